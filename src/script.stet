@@ -1,0 +1,228 @@
+// Reads the text that describes a theater. README.md has the format.
+import ./theater { Color, Layer, Motor, Piece, Scene, Theater, Travel }
+
+// Far more than any stage needs. It's here so that sums of cells and ticks can't overflow.
+const max_number = 1_000_000
+
+pub data Mistake { line: Int, message: Text }
+
+type Section = top | piece | scene
+
+type Reader {
+  theater: Theater,
+  line: Int = 0,
+  section: Section = :top,
+  section_line: Int = 0,
+  given: Set<Text> = Set(),  // what this section has set, so that nothing is set twice
+  piece_ids: Map<Text, Int> = Map(),
+}
+
+pub fn parse(text: Str) -> Theater {
+  empty = Theater { width: 0, height: 0, clutch_ticks: 2, paints: Map(), pieces: [], scenes: [] }
+  var reader = Reader { theater: empty }
+  for index, line in text.lines() {
+    reader.line = index + 1
+    reader.read_line(line.trim_start())
+  }
+
+  reader.end_section()
+  if reader.theater.scenes.is_empty() { fail reader.mistake("there's no scene") }
+  reader.theater
+}
+
+fn Reader.mistake(self, message: Str) -> Mistake { Mistake { line: max(@line, 1), message } }
+
+fn Reader.read_line(edit self, line: Str) {
+  if line.strip_prefix("|") is some(row) { return @add_row(row.trim_end()) }
+
+  words = line.cut_text("//").0.words().list()
+  match words {
+    [] => {}
+    ["piece", name] => @begin_piece(name)
+    ["scene", _, ..] => @begin_scene(words[1..].join(" "))
+    else => match @section {
+      :top => @read_setting(words)
+      :piece => @read_piece_line(words)
+      :scene => @read_scene_line(words)
+    }
+  }
+}
+
+fn Reader.read_setting(edit self, words: [Str]) {
+  match words {
+    ["opening", width, height] => {
+      @give("opening")
+      @theater.width = @number(width, 1)
+      @theater.height = @number(height, 1)
+      @theater.pieces.push(theater.new_curtain(@theater.width, @theater.height))
+    }
+    ["clutch", ticks] => {
+      @give("clutch")
+      @theater.clutch_ticks = @number(ticks, 1)
+    }
+    ["paint", symbol, hex] => {
+      @give("paint {symbol}")
+      if symbol.size != 1 { fail @mistake("a paint is for one ASCII character") }
+      color = parse_color(hex) else fail @mistake("a color is six hex digits, such as 2e7d32")
+      @theater.paints[symbol[0]] = color
+    }
+    else => fail @mistake(
+      "expected opening WIDTH HEIGHT, clutch TICKS, paint CHARACTER COLOR, "
+        + "piece NAME or scene TITLE"
+    )
+  }
+}
+
+fn parse_color(hex: Str) -> Color? {
+  if hex.size != 6 { return none }
+  rgb = try hex.parse_digits(16)
+  Color { red: u8.wrap(rgb >> 16), green: u8.wrap(rgb >> 8), blue: u8.wrap(rgb) }
+}
+
+fn Reader.begin_piece(edit self, name: Str) {
+  if @section is :scene { fail @mistake("the pieces have to come before the scenes") }
+  @begin_section(:piece, name)
+  if name == "curtain" or @piece_ids.has(name) { fail @mistake("the name {name} is taken") }
+  @piece_ids[name] = @theater.pieces.size
+  @theater.pieces.push(Piece { name })
+}
+
+fn Reader.piece(self) -> edit Piece { @theater.pieces[@theater.pieces.size - 1] }
+
+fn Reader.read_piece_line(edit self, words: [Str]) {
+  match words {
+    ["at", x, y, z] => {
+      @give("at")
+      @piece().x = @number(x, -max_number)
+      @piece().y = @number(y, -max_number)
+      @piece().z = @number(z, 1)
+    }
+    ["slide", cells] => @set_travel(:slide(@number(cells, -max_number)))
+    ["fly", cells] => @set_travel(:fly(@number(cells, -max_number)))
+    ["turn", notches] => @set_travel(:turn(@number(notches, 2)))
+    ["pace", ticks] => {
+      @give("pace")
+      @piece().pace = @number(ticks, 1)
+    }
+    ["motors", _, ..] => {
+      @give("motors")
+      motors = words[1..].map(letter => @motor(letter))
+      @piece().motors = Motor.all.filter(motor => motors.has(motor))
+    }
+    ["secret"] => @piece().is_secret = true
+    ["mark", name, notch] => {
+      @give("mark {name}")
+      if name.to_int() is not none { fail @mistake("a mark's name can't be a number") }
+      @check_printable(name)
+      marked = @number(notch, 0, @piece().notch_count() - 1)
+      @piece().marks[name] = marked
+    }
+    ["layer", cells] => {
+      thickness = @number(cells, 1)
+      @piece().layers.push(Layer { thickness })
+    }
+    else => fail @mistake(
+      "expected at X Y DEPTH, slide CELLS, fly CELLS, turn NOTCHES, "
+        + "pace TICKS, motors LETTERS, secret, mark NAME NOTCH, layer CELLS or a row after |"
+    )
+  }
+}
+
+fn Reader.set_travel(edit self, travel: Travel) {
+  @give("the piece's travel")
+  @piece().travel = travel
+}
+
+fn Reader.motor(self, letter: Str) -> Motor {
+  Motor.from_name(letter.lower_ascii()) else fail @mistake("the motors are A, B and C")
+}
+
+fn Reader.add_row(edit self, row: Str) {
+  if @section is not :piece { fail @mistake("a row of a picture has to be in a piece") }
+  if not row.bytes.all(symbol => symbol is ' '..='~') {
+    fail @mistake("a picture can only have printable ASCII characters and spaces")
+  }
+
+  edit layers = @piece().layers
+  if layers.is_empty() { layers.push(Layer { thickness: 1 }) }
+  layers[layers.size - 1].rows.push(row)
+}
+
+// A piece stays where the last scene had it, unless this one sets it.
+fn Reader.begin_scene(edit self, name: Str) {
+  @begin_section(:scene, name)
+  notches = if @theater.scenes.last() is some(last) {
+    copy last.notches
+  } else {
+    List.filled(@theater.pieces.size, 0)
+  }
+
+  @theater.scenes.push(Scene { name, notches })
+}
+
+fn Reader.scene(self) -> edit Scene { @theater.scenes[@theater.scenes.size - 1] }
+
+fn Reader.read_scene_line(edit self, words: [Str]) {
+  match words {
+    ["hold", ticks] => {
+      @give("hold")
+      @scene().hold = @number(ticks, 1)
+    }
+    ["within", ticks] => {
+      @give("within")
+      @scene().limit = @number(ticks, 0)
+    }
+    ["set", name, place] => {
+      @give("the place of {name}")
+      id = @piece_ids.get(name) else fail @mistake("there's no piece named {name}")
+      notch = @notch(@theater.pieces[id], place)
+      @scene().notches[id] = notch
+    }
+    else => fail @mistake("expected hold TICKS, within TICKS or set PIECE PLACE")
+  }
+}
+
+fn Reader.notch(self, piece: Piece, place: Str) -> Int {
+  if place.to_int() is not none { return @number(place, 0, piece.notch_count() - 1) }
+  piece.marks.get(place) else fail @mistake("{piece.name} has no mark named {place}")
+}
+
+fn Reader.begin_section(edit self, section: Section, name: Str) {
+  @end_section()
+  @check_printable(name)
+  @section = section
+  @section_line = @line
+  @given.clear()
+}
+
+fn Reader.end_section(self) {
+  if @theater.pieces.is_empty() { fail @mistake("opening WIDTH HEIGHT has to come first") }
+  if @section is not :piece { return }
+
+  if not @given.has("at") {
+    fail Mistake { line: @section_line, message: "{@piece().name} needs at X Y DEPTH" }
+  }
+
+  if @piece().layers.all(layer => layer.rows.all(row => row.is_empty())) {
+    fail Mistake { line: @section_line, message: "{@piece().name} has no picture" }
+  }
+}
+
+fn Reader.give(edit self, what: Str) {
+  if @given.has(what) { fail @mistake("{what} is given twice") }
+  @given.add(what)
+}
+
+// Names are printed on a terminal, so they mustn't hold its control codes.
+fn Reader.check_printable(self, name: Str) {
+  if name.chars.any(symbol => symbol.is_unsafe_to_print()) {
+    fail @mistake("a name can't have control characters")
+  }
+}
+
+fn Reader.number(self, word: Str, low: Int, high: Int = max_number) -> Int {
+  claim if succeeds { low <= result <= high }
+
+  if word.to_int() is some(number) and low <= number <= high { return number }
+  fail @mistake("expected a number from {low} to {high}, but found {word}")
+}

@@ -1,0 +1,76 @@
+// What a model maker describes: the pieces, how they travel, and the scenes.
+//
+// Space is a grid of cells. x runs to the audience's right, y runs up, and z runs away from the
+// audience. The proscenium masks everything but the opening, whose bottom left cell is (0, 0).
+
+pub type Motor = a | b | c
+
+pub fn Motor.letter(self) -> Text { @name.upper_ascii() }
+
+// A slide or a fly goes this many cells right or up, a notch for each, or left or down if it's
+// negative. A turntable has this many notches in a full circle.
+pub type Travel = fixed | slide(Int) | fly(Int) | turn(Int)
+
+// A flat picture that's `thickness` cells deep. Its rows run from the top down, and a space is air.
+pub data Layer { thickness: Int, rows: List<Text> = [] }
+
+pub data Piece {
+  name: Text,
+  // The bottom left front corner, at notch 0.
+  x: Int = 0,
+  y: Int = 0,
+  z: Int = 1,
+  travel: Travel = :fixed,
+  pace: Int = 1,                       // ticks from one notch to the next
+  motors: List<Motor> = [:a, :b, :c],  // those that have a clutch for this piece
+  is_secret: Bool = false,
+  marks: Map<Text, Int> = Map(),  // names for notches
+  layers: List<Layer> = [],       // from front to back
+}
+
+pub data Scene {
+  name: Text,
+  notches: List<Int>,  // where each piece stands
+  hold: Int = 20,      // ticks that the scene is shown for
+  limit: Int? = none,  // the most ticks that the change into it may take in full view
+}
+
+pub data Color { red: u8, green: u8, blue: u8 }
+
+pub data Theater {
+  width: Int,
+  height: Int,
+  clutch_ticks: Int,  // to engage a clutch, and again to release it
+  paints: Map<u8, Color>,
+  pieces: List<Piece>,
+  scenes: List<Scene>,
+}
+
+// The curtain is the first piece of every theater. It's open at notch 0, and closed at its last.
+pub const curtain = 0
+
+// Makes a curtain that hangs just above the opening, at a depth that no other piece can be given.
+pub fn new_curtain(width: Int, height: Int) -> Piece {
+  folds = "(||)".repeat(width.ceil_div(4))
+  var rows = List.filled(height - 1, copy folds[..width])
+  rows.push("=".repeat(width))
+  layers: List<Layer> = [Layer { thickness: 1, rows }]
+  Piece { name: "curtain", y: height, z: 0, travel: :fly(-height), layers }
+}
+
+pub fn Piece.notch_count(self) -> Int {
+  match @travel {
+    :fixed => 1
+    :slide(cells) | :fly(cells) => cells.abs() + 1
+    :turn(notches) => notches
+  }
+}
+
+// Returns the name that the script gave a notch, or else its number.
+pub fn Piece.notch_name(self, notch: Int) -> Text {
+  for name, marked in @marks {
+    if marked == notch { return name }
+  }
+
+  "{notch}"
+}
