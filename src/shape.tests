@@ -1,0 +1,65 @@
+import ./moves
+import ./script
+
+fn piece_from(lines: Str) -> Piece {
+  script.parse("opening 4 4\npiece it\n{lines.replace(";", "\n")}\nscene one").pieces[1]
+}
+
+fn cells_at(piece: Piece, notch: Int) -> List<(Int, Int, Int, u8)> {
+  var cells = List<(Int, Int, Int, u8)>()
+  Shape(piece).each_cell(notch, (x, y, z, symbol) => cells.push((x, y, z, symbol)))
+  cells.sorted()
+}
+
+test "layers stand on the same floor, one behind another" {
+  expect cells_at(piece_from("at 5 1 2; fly -1; | a; |b; layer 2; |c"), 1)
+    == [(5, 0, 2, 'b'), (5, 0, 3, 'c'), (5, 0, 4, 'c'), (6, 1, 2, 'a')]
+}
+
+test "a gap is the space of the notches on each side" {
+  poses = Shape(piece_from("at 64 0 1; slide -2; |a a")).pose_solids()
+  columns = poses.map(pose => List.filled_by(9, i => 60 + i).filter(x => pose.has(x, 0, 1)))
+  expect columns == [[64, 66], [63, 64, 65, 66], [63, 65], [62, 63, 64, 65], [62, 64]]
+}
+
+test "a turntable is exact at right angles" {
+  revolve = piece_from("at 0 0 5; turn 4; |abc")
+  expect cells_at(revolve, 1) == [(1, 0, 4, 'a'), (1, 0, 5, 'b'), (1, 0, 6, 'c')]
+  expect cells_at(revolve, 2) == [(0, 0, 5, 'c'), (1, 0, 5, 'b'), (2, 0, 5, 'a')]
+}
+
+test "a turntable sweeps only the quarters that it passes through" {
+  gap = Shape(piece_from("at -4 0 9; turn 4; |#########")).pose_solids()[1]
+  expect gap.has(3, 0, 12) and gap.has(-3, 0, 6)
+  expect not gap.has(3, 0, 6) and not gap.has(-3, 0, 12) and not gap.has(5, 0, 13)
+}
+
+type Side = Int where 1 <= it <= 12
+type Fraction = Int where 1 <= it <= 999
+
+test "every point of a turning piece is in its gap's space" (
+  width: Side,
+  thickness: Side,
+  gaps: Side,
+  time: Fraction,
+  along: Fraction,
+  behind: Fraction,
+) {
+  notches = gaps + 1
+  piece = piece_from("at 60 0 20; turn {notches}; layer {thickness}; |{"#".repeat(width)}")
+  poses = Shape(piece).pose_solids()
+  expect poses.size == moves.pose_count(piece)
+
+  // The point is given by its distance and bearing from the axle.
+  (dx, dz) = (F64(width * (along - 500)) / 1000.0, F64(thickness * (behind - 500)) / 1000.0)
+  for notch in 0..notches {
+    gap = poses[2 * notch + 1]
+    bearing = dz.atan2(dx) + tau * (F64(notch) + F64(time) / 1000.0) / F64(notches)
+    x = 60.0 + F64(width) / 2.0 + dx.hypot(dz) * bearing.cos()
+    z = 20.0 + F64(thickness) / 2.0 + dx.hypot(dz) * bearing.sin()
+    expect gap.has(whole(x), 0, whole(z))
+
+    ends = [gap, poses[2 * notch], poses[(2 * notch + 2) % poses.size]]
+    expect solid.union(ends).cell_count() == gap.cell_count()
+  }
+}
