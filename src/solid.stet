@@ -8,7 +8,7 @@ pub data Bounds { left: Int, right: Int, bottom: Int, top: Int, front: Int, back
 
 pub const nowhere = Bounds { left: 0, right: 0, bottom: 0, top: 0, front: 0, back: 0 }
 
-pub fn Bounds.is_empty(self) -> Bool { @left >= @right or @bottom >= @top or @front >= @back }
+fn Bounds.is_empty(self) -> Bool { @left >= @right or @bottom >= @top or @front >= @back }
 
 // Returns the smallest box around both.
 pub fn Bounds.hull(self, other: Bounds) -> Bounds {
@@ -24,7 +24,7 @@ pub fn Bounds.hull(self, other: Bounds) -> Bounds {
   }
 }
 
-pub fn Bounds.common(self, other: Bounds) -> Bounds {
+fn Bounds.common(self, other: Bounds) -> Bounds {
   Bounds {
     left: max(@left, other.left),
     right: min(@right, other.right),
@@ -167,7 +167,7 @@ inline fn low_bits(count: Int) -> u64 {
 }
 
 // Returns the box of all the places that a solid within these bounds could hide from the audience.
-pub fn Bounds.shadow(self) -> Bounds { Bounds { ..self, front: @front + 1, back: Int.max_value() } }
+fn Bounds.shadow(self) -> Bounds { Bounds { ..self, front: @front + 1, back: Int.max_value() } }
 
 // Removes each cell that has one of the cover's straight in front of it.
 pub fn Solid.hide_behind(edit self, cover: Solid) {
@@ -186,6 +186,14 @@ pub fn Solid.hide_behind(edit self, cover: Solid) {
       }
     }
   }
+}
+
+// Whether the cover hides any of this solid's cells.
+pub fn Solid.is_partly_behind(self, cover: Solid) -> Bool {
+  if @bounds.common(cover.bounds.shadow()).is_empty() { return false }
+  var seen = copy self
+  seen.hide_behind(cover)
+  seen.words != @words
 }
 
 spec fn has_bit(word: u64, bit: Int) -> Bool { 0 <= bit < 64 and (word >> bit) & 1 == 1 }

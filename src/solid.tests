@@ -52,4 +52,5 @@ test "a cover hides only what's straight behind it" (spots: List<Spot>, cover_sp
   expected =
     cells.keys().filter(((x, y, z)) => not cover.any(c => c.0 == x and c.1 == y and c.2 < z))
   expect seen.is_exactly(expected)
+  expect solid_of(cells).is_partly_behind(solid_of(cover)) == (expected.size < cells.size)
 }
