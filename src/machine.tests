@@ -1,0 +1,72 @@
+import ./moves { Move }
+import ./samples
+
+const described = """
+  opening 4 1; clutch 2
+  piece cart; at 0 0 3; slide 4; |#
+  piece horse; at 1 0 3; slide 4; pace 3; motors A B; |#
+  piece ghost; at 2 0 5; slide 2; secret; |#
+  piece cloth; at 0 1 1; fly -1; |####
+  scene one
+  """
+
+const cart = 1
+const horse = 2
+const ghost = 3
+const cloth = 4
+
+fn cue_at(start: Int, motor: Motor, piece: Int, origin: Int, steps: Int) -> Cue {
+  Cue { start, motor, move: Move { piece, origin, steps } }
+}
+
+fn fault_in(cues: [Cue]) -> (Int, Int, Breach)? {
+  built = samples.rig_from(described)
+  var machine = Machine(built, [0, 0, 0, 0, 0], cues)
+  machine.run_to(100) catch fault { return (fault.tick, fault.piece, fault.breach) }
+  expect machine.is_still()
+  none
+}
+
+test "a clutch engages, drives its piece a notch at a time, and lets go" {
+  built = samples.rig_from(described)
+  cues = [cue_at(1, :b, horse, 0, 2), cue_at(11, :b, horse, 2, -1)]
+  var machine = Machine(built, [0, 0, 0, 0, 0], cues), notches = "", poses = "", clutch = ""
+  for tick in 0..20 {
+    machine.run_to(tick)
+    notches.add("{machine.notch(horse)}")
+    poses.add("{machine.stage.pose(horse)}")
+    clutch.add(if machine.is_still() { "." } else { "B" })
+  }
+
+  expect notches == "00000011122222221111"
+  expect poses == "00011133344443332222"
+  expect clutch == ".BBBBBBBBBBBBBBBBB.."
+}
+
+test "a piece can follow another, but not by a tick too soon" {
+  lead = cue_at(1, :a, horse, 0, 4)
+  expect fault_in([lead, cue_at(10, :b, cart, 0, 4)]) is none
+  expect fault_in([lead, cue_at(9, :b, cart, 0, 4)]) == (14, horse, :collision(cart))
+  expect fault_in([cue_at(1, :b, cart, 0, 1)]) == (3, cart, :collision(horse))
+}
+
+test "a motor has one piece, and a piece has one motor, until the clutch is released" {
+  first = cue_at(1, :a, horse, 0, 1)
+  expect fault_in([first, cue_at(7, :a, cloth, 0, 1)]) == (7, cloth, :clutch_busy)
+  expect fault_in([first, cue_at(7, :b, horse, 1, 1)]) == (7, horse, :clutch_busy)
+  expect fault_in([first, cue_at(8, :a, cloth, 0, 1), cue_at(8, :b, horse, 1, 1)]) is none
+}
+
+test "a cue has to use a motor that reaches its piece, and follow the track" {
+  expect fault_in([cue_at(1, :c, horse, 0, 1)]) == (1, horse, :wrong_motor)
+  expect fault_in([cue_at(1, :a, horse, 1, 1)]) == (1, horse, :off_track)
+  expect fault_in([cue_at(1, :a, horse, 0, each(-1, 0, 5))]) == (1, horse, :off_track)
+}
+
+test "a secret piece has to be hidden from its first step to its last" {
+  cover = each(cloth, theater.curtain)
+  (lower, glide) = (cue_at(1, :a, cover, 0, 1), cue_at(5, :b, ghost, 0, 2))
+  expect fault_in([lower, glide, cue_at(7, :c, cover, 1, -1)]) is none
+  expect fault_in([lower, glide, cue_at(6, :c, cover, 1, -1)]) == (8, ghost, :seen_moving)
+  expect fault_in([lower, Cue { ..glide, start: 1 }]) == (3, ghost, :seen_moving)
+}
