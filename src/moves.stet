@@ -29,6 +29,13 @@ pub fn Move.gap(self, piece: Piece, step: Int) -> Int {
   standing(@notch_after(piece, if @steps > 0 { step } else { step + 1 })) + 1
 }
 
+pub fn Move.first_steps(self, count: Int) -> Move { Move { ..self, steps: @steps.sign() * count } }
+
+// Returns what's left of the move after some of its steps.
+pub fn Move.after_steps(self, piece: Piece, count: Int) -> Move {
+  Move { ..self, origin: @notch_after(piece, count), steps: @steps - @steps.sign() * count }
+}
+
 // Nearly every notch is in range already, and then this saves a division.
 inline fn wrap(notch: Int, count: Int) -> Int {
   if 0 <= notch < count { notch } else { notch.floor_mod(count) }

@@ -4,6 +4,7 @@
 // row for each of its poses, with the set of other pieces' poses that it collides with. A row
 // leaves out the words of pieces that it can never touch, so it's only a few words long on any
 // stage.
+import ./moves { Move }
 import ./shape { Shape }
 import ./solid { Solid }
 import ./theater { Piece, Theater }
@@ -125,6 +126,30 @@ pub fn Rig.neighbor(self, id: Int, other: Int) -> Neighbor? {
 
 pub inline fn Rig.collides(self, id: Int, pose: Int, neighbor: Neighbor, other_pose: Int) -> Bool {
   @tables[id].row(pose)[neighbor.offset + (other_pose >> 6)] & bit(other_pose) != 0
+}
+
+// Says, for each notch of a neighbor, whether standing there would leave room for a whole move.
+pub fn Rig.clear_notches(self, move: Move, neighbor: Neighbor) -> List<Bool> {
+  var swept = List.filled(@word_count(neighbor.piece), u64(0))
+  for step in 0..move.length() {
+    row = @tables[move.piece].row(move.gap(@piece(move.piece), step))
+    for i, edit word in swept { word |= row[neighbor.offset + i] }
+  }
+
+  List.filled_by(@piece(neighbor.piece).notch_count(), notch => {
+    pose = moves.standing(notch)
+    swept[pose >> 6] & bit(pose) == 0
+  })
+}
+
+// Returns all the space that a move passes through.
+pub fn Rig.sweep(self, move: Move) -> Solid {
+  gaps = List.filled_by(move.length(), step => move.gap(@piece(move.piece), step))
+  var bounds = solid.nowhere
+  for gap in gaps { bounds = bounds.hull(@solids[move.piece][gap].bounds) }
+  var swept = Solid.new(bounds)
+  for gap in gaps { swept.add_all(@solids[move.piece][gap]) }
+  swept
 }
 
 pub type PoseSet { words: List<u64> }

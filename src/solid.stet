@@ -188,12 +188,15 @@ pub fn Solid.hide_behind(edit self, cover: Solid) {
   }
 }
 
-// Whether the cover hides any of this solid's cells.
-pub fn Solid.is_partly_behind(self, cover: Solid) -> Bool {
-  if @bounds.common(cover.bounds.shadow()).is_empty() { return false }
+pub fn Solid.count_not_behind(self, cover: Solid) -> Int {
   var seen = copy self
   seen.hide_behind(cover)
-  seen.words != @words
+  seen.cell_count()
+}
+
+// Whether the cover hides any of this solid's cells.
+pub fn Solid.is_partly_behind(self, cover: Solid) -> Bool {
+  not @bounds.common(cover.bounds.shadow()).is_empty() and @count_not_behind(cover) < @cell_count()
 }
 
 spec fn has_bit(word: u64, bit: Int) -> Bool { 0 <= bit < 64 and (word >> bit) & 1 == 1 }

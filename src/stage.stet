@@ -41,12 +41,13 @@ pub fn Stage.blocker(self, id: Int, pose: Int) -> Int? {
 pub fn Stage.is_curtain_closed(self) -> Bool { @notch(theater.curtain) == @rig.theater.height }
 
 // Returns the cells of some space that the audience could see a secret piece in. Only scenery
-// that's standing still counts as hiding it.
-pub fn Stage.in_view(self, secret: Int, space: Solid) -> Solid {
+// that's standing still counts as hiding it, and `without` leaves out one piece of that.
+pub fn Stage.in_view(self, secret: Int, space: Solid, without: Int? = none) -> Solid {
   if @is_curtain_closed() { return Solid.new(solid.nowhere) }
   var seen = space.framed(@rig.theater.width, @rig.theater.height)
   for cover in @rig.covers(secret) {
-    if moves.is_standing(@poses[cover]) { seen.hide_behind(@rig.solid(cover, @poses[cover])) }
+    if cover == without or not moves.is_standing(@poses[cover]) { continue }
+    seen.hide_behind(@rig.solid(cover, @poses[cover]))
   }
 
   seen
@@ -68,3 +69,8 @@ pub fn Stage.free_steps(self, move: Move) -> Int {
 }
 
 pub fn Stage.allows(self, move: Move) -> Bool { @free_steps(move) == move.length() }
+
+// Returns the ways for a piece to get from where it is to a notch, whether or not they're free.
+pub fn Stage.routes(self, id: Int, notch: Int) -> List<Move> {
+  moves.routes(@rig.piece(id), id, @notch(id), notch)
+}
