@@ -38,6 +38,17 @@ pub fn Stage.blocker(self, id: Int, pose: Int) -> Int? {
   found
 }
 
+// Returns every piece that's in the way of a move.
+pub fn Stage.blockers(self, move: Move) -> List<Int> {
+  var found = List<Int>()
+  for step in 0..move.length() {
+    gap = move.gap(@rig.piece(move.piece), step)
+    @rig.each_hit(move.piece, gap, @taken, other => { found.push_unique(other) })
+  }
+
+  found
+}
+
 pub fn Stage.is_curtain_closed(self) -> Bool { @notch(theater.curtain) == @rig.theater.height }
 
 // Returns the cells of some space that the audience could see a secret piece in. Only scenery

@@ -1,0 +1,37 @@
+import ./samples
+
+const crossing = """
+  opening 9 2
+  piece cart; at 0 0 1; slide 8; |#
+  piece gate; at 4 0 1; fly 3; |#
+  piece wall; at 8 0 1; |#
+  scene one
+  """
+
+fn search_for(cart_goal: Int, is_gate_settled: Bool, choices: Choices, effort: Int) -> Outcome {
+  built = samples.rig_from(crossing)
+  var stage = Stage(built, [0, 0, 0, 0])
+  prices = Prices { ticks: List.filled(4, 1.0), obstacle: 50.0 }
+  (goals, is_settled) = ([0, cart_goal, 0, 0], [true, false, is_gate_settled, true])
+  outcome = run(edit stage, Errand { piece: 1, goals, is_settled, prices }, choices, effort)
+  for id in 0..4 { expect stage.pose(id) == 0 }
+  outcome
+}
+
+const lift = Move { piece: 2, origin: 0, steps: 1 }
+const cross = Move { piece: 1, origin: 0, steps: 7 }
+const lower = Move { piece: 2, origin: 1, steps: -1 }
+
+test "a blocker is moved aside, and put back only if it was settled" {
+  expect search_for(7, false, :hinted, 100) == :found([lift, cross])
+  expect search_for(7, true, :hinted, 100) == :found([lift, cross, lower])
+}
+
+test "single steps get there too" {
+  expect search_for(7, true, :steps_of([1, 2]), 100) is :found(steps) and steps.size == 9
+}
+
+test "running out of arrangements isn't the same as running out of effort" {
+  expect search_for(8, true, :steps_of([1, 2]), 100) == :no_way
+  expect search_for(8, true, :steps_of([1, 2]), 5) == :gave_up
+}
