@@ -1,7 +1,9 @@
 // Theaters for the other tests.
 import random
+import ./moves { Move }
 import ./rig { Rig }
 import ./script
+import ./stage { Stage }
 import ./theater { Layer, Motor, Piece, Theater, Travel }
 
 // A semicolon stands for a new line.
@@ -43,4 +45,44 @@ fn random_piece(edit rng: random.Rng, name: Str) -> Piece {
     is_secret,
     layers: [Layer { thickness: rng.between(1, 2), rows }],
   }
+}
+
+// Returns a notch for each piece, with the curtain open, or none if they keep overlapping.
+pub fn random_notches(built: Rig, edit rng: random.Rng) -> List<Int>? {
+  for _ in 0..20 {
+    var notches = built.theater.pieces.map(piece => rng.below(piece.notch_count()))
+    notches[theater.curtain] = 0
+    stage = Stage(built, notches)
+    if range_of(notches.size).all(id => not stage.is_blocked(id, stage.pose(id))) { return notches }
+  }
+
+  none
+}
+
+pub fn range_of(count: Int) -> List<Int> { List.filled_by(count, i => i) }
+
+// Makes the moves one at a time, expecting each to be possible, and returns where that ends.
+pub fn replay(start: Stage, sequence: [Move]) -> List<Int> {
+  var stage = copy start
+  for move in sequence {
+    expect move.origin == stage.notch(move.piece) and move.is_on_track(stage.rig.piece(move.piece))
+    expect stage.allows(move)
+    stage.make(move)
+  }
+
+  range_of(stage.rig.piece_count()).map(id => stage.notch(id))
+}
+
+// Returns some possible moves that have no purpose.
+pub fn wander(start: Stage, edit rng: random.Rng, tries: Int) -> List<Move> {
+  var stage = copy start, sequence = List<Move>()
+  for _ in 0..tries {
+    piece = rng.between(1, stage.rig.piece_count() - 1)
+    move = Move { piece, origin: stage.notch(piece), steps: rng.between(-3, 3) }
+    if not move.is_on_track(stage.rig.piece(piece)) or not stage.allows(move) { continue }
+    stage.make(move)
+    sequence.push(move)
+  }
+
+  sequence
 }
