@@ -1,0 +1,80 @@
+// A slow and plain version of the rules, on sets of cells. It shares nothing with the program but
+// the cells of each pose, which shape.tests checks.
+import ./rig { Rig }
+
+type Cell = (Int, Int, Int)
+
+pub type Model { rig: read Rig, cells: List<List<Set<Cell>>> }
+
+pub fn Model.new(rig: Rig) -> Model {
+  cells = List.filled_by(rig.piece_count(), id => {
+    piece = rig.piece(id)
+    pose_count = 2 * piece.notch_count() - if piece.travel is :turn(_) { 0 } else { 1 }
+    List.filled_by(pose_count, pose => cells_of(rig, id, pose))
+  })
+
+  Model { rig, cells }
+}
+
+fn cells_of(rig: Rig, id: Int, pose: Int) -> Set<Cell> {
+  solid = rig.solid(id, pose)
+  var cells = Set<Cell>()
+  for x in solid.bounds.left..solid.bounds.right {
+    for y in solid.bounds.bottom..solid.bounds.top {
+      for z in solid.bounds.front..solid.bounds.back {
+        if solid.has(x, y, z) { cells.add((x, y, z)) }
+      }
+    }
+  }
+
+  cells
+}
+
+// Whether a piece shares no cell with another, and isn't a secret that's seen moving.
+pub fn Model.is_safe(self, poses: [Int], id: Int) -> Bool {
+  must_hide = @rig.piece(id).is_secret and poses[id] % 2 == 1
+  for cell in @cells[id][poses[id]] {
+    for other, pose in poses {
+      if other != id and @cells[other][pose].has(cell) { return false }
+    }
+
+    if must_hide and @is_seen(poses, cell) { return false }
+  }
+
+  true
+}
+
+fn Model.is_seen(self, poses: [Int], cell: Cell) -> Bool {
+  (x, y, depth) = cell
+  if not (0 <= x < @rig.theater.width and 0 <= y < @rig.theater.height) { return false }
+  for other, pose in poses {
+    if pose % 2 == 1 { continue }
+    for z in 0..depth {
+      if @cells[other][pose].has((x, y, z)) { return false }
+    }
+  }
+
+  true
+}
+
+// Returns every arrangement that single steps can lead to, with the curtain left alone.
+pub fn Model.reachable(self, start: [Int]) -> Set<List<Int>> {
+  var found = Set.of([copy start]), unvisited: List<List<Int>> = [copy start]
+  while unvisited.pop() is some(notches) {
+    for id in 1..notches.size {
+      pose_count = @cells[id].size
+      for direction in [1, -1] {
+        var poses = notches.map(notch => 2 * notch), next = copy notches
+        poses[id] += direction
+        if @rig.piece(id).travel is :turn(_) { poses[id] = poses[id].floor_mod(pose_count) }
+        if not 0 <= poses[id] < pose_count { continue }
+        next[id] = (notches[id] + direction).floor_mod(@rig.piece(id).notch_count())
+        if found.has(next) or not @is_safe(poses, id) { continue }
+        found.add(next)
+        unvisited.push(next)
+      }
+    }
+  }
+
+  found
+}

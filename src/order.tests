@@ -1,0 +1,67 @@
+import ./model { Model }
+import ./samples
+
+// Returns each move as the piece's name and its steps.
+fn order_for(pieces: Str, start: [Int], goals: [Int], effort: Int = 1000) -> Text {
+  built = samples.rig_from("opening 9 2; {pieces}; scene one")
+  stage = Stage(built, start)
+  sequence = find(stage, goals, effort, 0) catch stuck {
+    return "{built.piece(stuck.piece).name}: {stuck.cause.name}"
+  }
+
+  expect samples.replay(stage, sequence) == goals
+  sequence.map(move => "{built.piece(move.piece).name} {move.steps}").join(", ")
+}
+
+test "a gate that's closing waits for the cart" {
+  pieces = "piece gate; at 4 0 1; fly 3; |#; piece cart; at 0 0 1; slide 8; |#"
+  expect order_for(pieces, [0, 3, 0], [0, 0, 8]) == "cart 8, gate -3"
+}
+
+test "a turntable goes the long way round a post" {
+  arm = "piece arm; at 0 0 6; turn 8; |      ###"
+  expect order_for("{arm}; piece post; at 7 0 9; |#", [0, 0, 0], [0, 2, 0]) == "arm -6"
+}
+
+test "a cloth comes in once, to hide two secret pieces" {
+  pieces = """
+    piece cloth; at 0 2 1; fly -2; |#########; |#########
+    piece ghost; at 0 0 3; slide 8; secret; |#
+    piece imp; at 0 0 4; slide 8; secret; |#
+    """
+  expect order_for(pieces, [0, 0, 0, 0], [0, 0, 8, 4]) == "cloth 2, ghost 8, imp 4, cloth -2"
+}
+
+test "a secret piece crosses in stages, behind a bush that's too narrow" {
+  pieces = "piece ghost; at 0 0 3; slide 8; secret; |#; piece bush; at 0 0 1; slide 8; |#####"
+  expect order_for(pieces, [0, 0, 0], [0, 8, 4]) == "ghost 4, bush 4, ghost 4"
+}
+
+test "it says why it's stuck" {
+  ghost = "piece ghost; at 0 0 3; slide 8; secret; |#"
+  expect order_for(ghost, [0, 0], [0, 8]) == "ghost: no_cover"
+  expect order_for(ghost, [2, 0], [2, 8]) == "ghost 8"
+
+  groove = "piece left; at 0 0 1; slide 8; |#; piece right; at 8 0 1; slide -8; |#"
+  expect order_for(groove, [0, 0, 0], [0, 8, 8]) == "left: no_way"
+  expect order_for(groove, [0, 0, 0], [0, 8, 8], effort: 3) == "left: gave_up"
+}
+
+test "it finds an order exactly when trying every step would" (seed: u64, variation: u8) {
+  var rng = random.new(seed)
+  built = Rig(samples.random_theater(edit rng, 4))
+  var notches = samples.random_notches(built, edit rng) else return
+  if rng.chance(0.2) { notches[theater.curtain] = built.theater.height }
+  start = Stage(built, notches)
+  reachable = Model(built).reachable(notches)
+  for _ in 0..5 {
+    var goals = samples.random_notches(built, edit rng) else continue
+    goals[theater.curtain] = notches[theater.curtain]
+    sequence = find(start, goals, 10_000, variation) catch stuck {
+      expect stuck.cause != :gave_up and not reachable.has(goals)
+      continue
+    }
+
+    expect reachable.has(goals) and samples.replay(start, sequence) == goals
+  }
+}
