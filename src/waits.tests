@@ -1,0 +1,32 @@
+import ./samples
+
+// Each move is a piece, the notch that it starts from, and its steps.
+fn waits_for(pieces: Str, sequence: [(Int, Int, Int)]) -> List<List<(Int, Int)>> {
+  built = samples.rig_from("opening 9 1; clutch 2; {pieces}; scene one")
+  start = Stage(built, built.theater.scenes[0].notches)
+  all = of(start, sequence.map(((piece, origin, steps)) => Move { piece, origin, steps }))
+  all.map(waits => waits.map(wait => (wait.earlier, wait.lag)))
+}
+
+test "a piece waits for its own clutch, and not for a piece in another groove" {
+  pieces = "piece a; at 0 0 1; slide 8; pace 3; |#; piece b; at 0 0 2; slide 8; |#"
+  expect waits_for(pieces, [(1, 0, 2), (2, 0, 8), (1, 2, 1)]) == [[], [], [(0, 10)]]
+}
+
+// machine.tests has the same pair collide at a lag of 8.
+test "a quick piece follows a slow one as closely as it can" {
+  pieces = "piece cart; at 0 0 1; slide 4; |#; piece horse; at 1 0 1; slide 4; pace 3; |#"
+  expect waits_for(pieces, [(2, 0, 4), (1, 0, 4)]) == [[], [(0, 9)]]
+}
+
+test "a cart can set off before a distant gate opens" {
+  pieces = "piece cart; at 0 0 1; slide 8; |#; piece gate; at 7 0 1; fly 3; |#"
+  expect waits_for(pieces, [(2, 0, 3), (1, 0, 8)]) == [[], [(0, -5)]]
+}
+
+test "a secret piece and its cover wait for each other, unless something else hides it" {
+  pieces = "piece ghost; at 0 0 3; slide 8; secret; |#; piece cloth; at 0 3 1; fly -3; |#########"
+  sequence = [(2, 0, 3), (1, 0, 8), (2, 3, -3)]
+  expect waits_for(pieces, sequence) == [[], [(0, 3)], [(0, 7), (1, 8)]]
+  expect waits_for("{pieces}; piece wall; at 0 0 2; |#########", sequence) == [[], [], [(0, 7)]]
+}
