@@ -1,6 +1,8 @@
 // A slow and plain version of the rules, on sets of cells. It shares nothing with the program but
 // the cells of each pose, which shape.tests checks.
+import ./clutches { Cue }
 import ./rig { Rig }
+import ./theater { Motor }
 
 type Cell = (Int, Int, Int)
 
@@ -77,4 +79,37 @@ pub fn Model.reachable(self, start: [Int]) -> Set<List<Int>> {
   }
 
   found
+}
+
+// Returns each piece's pose at a tick, and expects the motors to be used properly then.
+pub fn Model.poses_at(self, start: [Int], cues: [Cue], tick: Int) -> List<Int> {
+  clutch = @rig.theater.clutch_ticks
+  var poses = start.map(notch => 2 * notch), busy_motors = Set<Motor>(), busy_pieces = Set<Int>()
+  for cue in cues.filter(cue => cue.start <= tick) {
+    (id, steps) = (cue.move.piece, cue.move.steps)
+    piece = @rig.piece(id)
+    (driven, driving_ticks) = (tick - cue.start - clutch, steps.abs() * piece.pace)
+    if driven < driving_ticks + clutch {
+      expect piece.motors.has(cue.motor)
+      expect not busy_motors.has(cue.motor) and not busy_pieces.has(id)
+      busy_motors.add(cue.motor)
+      busy_pieces.add(id)
+    }
+
+    if driven < 0 { continue }
+    poses[id] += steps.sign() * min(2 * (driven / piece.pace) + 1, 2 * steps.abs())
+    if piece.travel is :turn(notches) { poses[id] = poses[id].floor_mod(2 * notches) }
+  }
+
+  poses
+}
+
+// Expects every rule to hold at every tick up to `last_tick`, and returns the poses then.
+pub fn Model.watch(self, start: [Int], cues: [Cue], last_tick: Int) -> List<Int> {
+  for tick in 0..=last_tick {
+    poses = @poses_at(start, cues, tick)
+    for id in 1..poses.size { expect @is_safe(poses, id) }
+  }
+
+  @poses_at(start, cues, last_tick)
 }
