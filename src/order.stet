@@ -45,7 +45,9 @@ fn preferences(rig: Rig, variation: Int) -> (List<Int>, Prices) {
     var rng = random.new(variation)
     rng.shuffle(edit pieces)
     for edit price in prices.ticks { price += 2.0 * rng.float() }
-    prices.obstacle *= rng.float().powi(3)
+    greed = rng.float().powi(3)
+    prices.obstacle *= greed
+    prices.haste = 1.0 + greed
   }
 
   // Secret pieces go first, while their covers are free to stay wherever they're needed.

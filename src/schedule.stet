@@ -11,6 +11,10 @@ import ./waits { Wait }
 // The cues are in order of their starts, which count from 0. By `ticks`, every clutch is released.
 pub data Timetable { cues: List<Cue>, ticks: Int }
 
+pub fn Timetable.cues_from(self, tick: Int) -> List<Cue> {
+  @cues.map(cue => Cue { ..cue, start: tick + cue.start })
+}
+
 type Job {
   move: Move,
   motors: List<Motor>,

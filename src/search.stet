@@ -6,11 +6,10 @@ import ./hints
 import ./moves { Move }
 import ./stage { Stage }
 
-// Above 1, the search prefers getting nearer to looking for a cheaper way.
-const haste = 2.0
-
-// What the search takes a tick of each piece's time to cost, and each obstacle that's left.
-pub data Prices { ticks: List<F64>, obstacle: F64 }
+// What the search takes a tick of each piece's time to cost, and each obstacle that's left. Travel
+// that's still to come costs `haste` times as much, so above 1 it prefers getting nearer to looking
+// for a cheaper way.
+pub data Prices { ticks: List<F64>, obstacle: F64, haste: F64 = 2.0 }
 
 pub data Errand { piece: Int, goals: [Int], is_settled: [Bool], prices: read Prices }
 
@@ -23,13 +22,19 @@ pub type Outcome = found(List<Move>) | no_way | gave_up
 // The pieces that aren't where they were when the search began, in order, each with its notch.
 type Arrangement = List<(Int, Int)>
 
-type Node { arrangement: Arrangement, cost: F64, reached_by: (Int, Move)? }
+type Node {
+  arrangement: Arrangement,
+  estimate: F64,
+  cost: F64,
+  reached_by: (Int, Move)?,  // the node before, and the move from there
+  is_expanded: Bool = false,
+}
 
 type Search {
   errand: read Errand,
   origins: List<Int>,
   nodes: List<Node> = [],
-  seen: Set<Arrangement> = Set(),
+  seen: Map<Arrangement, Int> = Map(),
   queue: Heap<(F64, Int)> = Heap(),
 }
 
@@ -37,8 +42,9 @@ type Search {
 pub fn run(edit stage: Stage, errand: Errand, choices: Choices, effort: Int) -> Outcome {
   origins = List.filled_by(stage.rig.piece_count(), id => stage.notch(id))
   var search = Search { errand, origins }
-  search.add(stage, Node { arrangement: [], cost: 0.0, reached_by: none })
+  search.reach(stage, [], 0.0, none)
   while search.queue.pop((a, b) => a < b) is some((_, index)) {
+    if search.nodes[index].is_expanded { continue }
     if search.strays(search.nodes[index].arrangement).is_empty() {
       return :found(search.moves_to(index))
     }
@@ -61,19 +67,18 @@ fn Search.strays(self, arrangement: Arrangement) -> List<Int> {
 fn Search.expand(edit self, edit stage: Stage, index: Int, choices: Choices) {
   from constants
 
+  @nodes[index].is_expanded = true
   node = copy @nodes[index]
   for (id, notch) in node.arrangement { stage.stand(id, notch) }
   for move in @options(stage, node.arrangement, choices) {
     stage.make(move)
     arrangement = @rearranged(node.arrangement, move.piece, stage.notch(move.piece))
-    if not @seen.has(arrangement) {
-      // A move that carries on from the last needs no new clutching.
-      is_same_run = node.reached_by is some((_, last)) and last.piece == move.piece
-      clutch_ticks = if is_same_run { 0 } else { stage.rig.theater.clutch_ticks }
-      cost = node.cost + @price(move, move.ticks(stage.rig.piece(move.piece), clutch_ticks))
-      @add(stage, Node { arrangement, cost, reached_by: (index, move) })
-    }
 
+    // A move that carries on from the last needs no new clutching.
+    is_same_run = node.reached_by is some((_, last)) and last.piece == move.piece
+    clutch_ticks = if is_same_run { 0 } else { stage.rig.theater.clutch_ticks }
+    cost = node.cost + @price(move, move.ticks(stage.rig.piece(move.piece), clutch_ticks))
+    @reach(stage, arrangement, cost, (index, move))
     stage.stand(move.piece, move.origin)
   }
 
@@ -101,11 +106,26 @@ fn Search.rearranged(self, arrangement: Arrangement, id: Int, notch: Int) -> Arr
   next
 }
 
-// The stage has to be in the node's arrangement.
-fn Search.add(edit self, stage: Stage, take node: Node) {
-  @queue.push((node.cost + @estimate(stage, node.arrangement), @nodes.size), (a, b) => a < b)
-  @seen.add(node.arrangement)
-  @nodes.push(node)
+// Notes a way to the arrangement that the stage is in. Until its node has been expanded, a cheaper
+// way replaces an earlier one.
+fn Search.reach(
+  edit self,
+  stage: Stage,
+  take arrangement: Arrangement,
+  cost: F64,
+  way: (Int, Move)?,
+) {
+  index = @seen.get_or_insert(arrangement, @nodes.size)
+  if index == @nodes.size {
+    estimate = @estimate(stage, arrangement)
+    @nodes.push(Node { arrangement, estimate, cost: F64.infinity(), reached_by: none })
+  }
+
+  edit node = @nodes[index]
+  if node.is_expanded or node.cost <= cost { return }
+  node.cost = cost
+  node.reached_by = way
+  @queue.push((cost + node.estimate, index), (a, b) => a < b)
 }
 
 // Guesses at the cost that's left, compared with other arrangements.
@@ -134,7 +154,8 @@ fn Search.cost_from(self, stage: Stage, id: Int, notch: Int) -> F64 {
 }
 
 fn Search.travel_cost(self, stage: Stage, move: Move) -> F64 {
-  haste * @price(move, move.ticks(stage.rig.piece(move.piece), stage.rig.theater.clutch_ticks))
+  ticks = move.ticks(stage.rig.piece(move.piece), stage.rig.theater.clutch_ticks)
+  @errand.prices.haste * @price(move, ticks)
 }
 
 fn Search.price(self, move: Move, ticks: Int) -> F64 {

@@ -35,3 +35,17 @@ test "running out of arrangements isn't the same as running out of effort" {
   expect search_for(8, true, :steps_of([1, 2]), 100) == :no_way
   expect search_for(8, true, :steps_of([1, 2]), 5) == :gave_up
 }
+
+test "a turntable that's free to go either way takes the shorter" {
+  built = samples.rig_from("""
+    opening 9 2
+    piece arm; at 0 0 6; turn 8; pace 9; |      ###
+    piece post; at 7 0 9; fly 1; |#
+    scene one
+    """)
+  var stage = Stage(built, [0, 0, 0])
+  prices = Prices { ticks: List.filled(3, 1.0), obstacle: 50.0 }
+  errand = Errand { piece: 1, goals: [0, 2, 1], is_settled: [true, false, false], prices }
+  expect run(edit stage, errand, :hinted, 100)
+    == :found([lift, Move { piece: 1, origin: 0, steps: 2 }])
+}

@@ -1,0 +1,81 @@
+// Plans the change from one scene to the next: in full view if it can, or else behind the curtain.
+import ./clutches { Cue }
+import ./moves { Move }
+import ./order { Stuck }
+import ./schedule { Jobs, Timetable }
+import ./stage { Stage }
+import ./theater { Scene }
+
+// How many orders are tried before an open change is judged too slow.
+const variations = 16
+
+// Why there's no acceptable open change. `too_slow` has the ticks of the quickest that was found.
+pub type Objection = stuck(Stuck) | too_slow(Int)
+
+// `curtain` is none if the change is made in full view.
+pub data Change { timetable: Timetable, curtain: Objection? }
+
+type Attempt = accepted(Timetable) | refused(Objection)
+
+// Fails if the change can't be made even behind the curtain.
+pub fn plan(start: Stage, scene: Scene, effort: Int) -> Change {
+  // The curtain is added only after the search for an open change has failed.
+  claim before behind_curtain(_, _, _) { last in_full_view returned :refused(_) }
+
+  // The audience never has to watch a change for longer than the scene allows.
+  claim if succeeds and result.curtain is none { is_in_time(result.timetable, scene) }
+
+  match in_full_view(start, scene, effort) {
+    :accepted(timetable) => Change { timetable, curtain: none }
+    :refused(why) => Change { timetable: behind_curtain(start, scene, effort), curtain: why }
+  }
+}
+
+spec fn is_in_time(timetable: Timetable, scene: Scene) -> Bool {
+  scene.limit is not some(limit) or timetable.ticks <= limit
+}
+
+fn in_full_view(start: Stage, scene: Scene, effort: Int) -> Attempt {
+  claim if result is :accepted(timetable) { is_in_time(timetable, scene) }
+
+  limit = scene.limit else Int.max_value()
+  var objection: Objection? = none, tried = Set<List<Move>>()
+  for variation in 0..variations {
+    // The later variations share as much effort as the first has to itself.
+    share = if variation == 0 { effort } else { effort.ceil_div(variations) }
+    sequence = order.find(start, scene.notches, share, variation) catch stuck {
+      if stuck.cause is not :gave_up { return :refused(:stuck(stuck)) }
+      objection = objection else :stuck(stuck)
+      continue
+    }
+
+    if tried.has(sequence) { continue }
+    tried.add(sequence)
+    jobs = Jobs(start, sequence)
+    if jobs.fit(limit, share) is some(timetable) { return :accepted(timetable) }
+    ticks = jobs.first_fit().ticks
+    if objection is not some(:too_slow(quickest)) or ticks < quickest {
+      objection = :too_slow(ticks)
+    }
+  }
+
+  :refused(objection else panic("the first variation is accepted or objected to"))
+}
+
+// The curtain closes, the scenery is changed, and the curtain opens, each after the one before.
+fn behind_curtain(start: Stage, scene: Scene, effort: Int) -> Timetable {
+  height = start.rig.theater.height
+  close = Move { piece: theater.curtain, origin: 0, steps: height }
+  open = Move { piece: theater.curtain, origin: height, steps: -height }
+  curtain_ticks = close.ticks(start.rig.piece(theater.curtain), start.rig.theater.clutch_ticks)
+
+  var hidden = copy start, goals = copy scene.notches
+  hidden.make(close)
+  goals[theater.curtain] = height
+  scenery = Jobs(hidden, order.find(hidden, goals, effort, 0)).first_fit()
+
+  var cues: List<Cue> = [Cue { start: 0, motor: :a, move: close }]
+  cues.append(scenery.cues_from(curtain_ticks))
+  cues.push(Cue { start: curtain_ticks + scenery.ticks, motor: :a, move: open })
+  Timetable { cues, ticks: scenery.ticks + 2 * curtain_ticks }
+}

@@ -1,0 +1,47 @@
+import ./samples
+
+// Plans the change from every piece at notch 0 to a scene.
+fn change_to(pieces: Str, scene: Str, effort: Int = 1000) -> Change {
+  built = samples.rig_from("opening 9 2; clutch 1; {pieces}; scene one; scene two; {scene}")
+  plan(Stage(built, built.theater.scenes[0].notches), built.theater.scenes[1], effort)
+}
+
+fn Change.summary(self) -> List<(Int, Int, Int)> {
+  @timetable.cues.map(cue => (cue.start, cue.move.piece, cue.move.steps))
+}
+
+const ghost = "piece ghost; at 0 0 3; slide 8; secret; |#"
+const cloth = "piece cloth; at 0 2 1; fly -2; |#########"
+
+test "a cloth that can hide a secret piece is used in place of the curtain" {
+  change = change_to("{ghost}; {cloth}", "set ghost 8")
+  expect change.curtain is none
+  expect change.summary() == [(0, 2, 2), (2, 1, 8), (10, 2, -2)] and change.timetable.ticks == 14
+}
+
+test "with nothing to hide behind, the curtain is closed for the whole change" {
+  change = change_to("{ghost}; piece cart; at 0 1 5; slide 1; |#", "set ghost 8; set cart 1")
+  expect change.curtain == :stuck(Stuck { piece: 1, cause: :no_cover })
+  expect change.summary() == [(0, 0, 2), (4, 1, 8), (4, 2, 1), (14, 0, -2)]
+  expect change.timetable.ticks == 18
+}
+
+test "an open change is accepted at its limit, and not a tick over" {
+  expect change_to("{ghost}; {cloth}", "set ghost 8; within 14").curtain is none
+  expect change_to("{ghost}; {cloth}", "set ghost 8; within 13").curtain == :too_slow(14)
+  expect change_to(ghost, "within 0")
+    == Change { timetable: Timetable { cues: [], ticks: 0 }, curtain: none }
+}
+
+test "another order is tried before the curtain is" {
+  // The long way round has no obstacle, but it's quicker to lift the post.
+  pieces = "piece arm; at 0 0 6; turn 10; pace 9; |      ###; piece post; at 7 0 9; fly 1; |#"
+  expect change_to(pieces, "set arm 4").summary() == [(0, 1, -6)]
+  quick = change_to(pieces, "set arm 4; within 45")
+  expect quick.curtain is none and quick.summary().map(it => (it.1, it.2)).has((1, 4))
+}
+
+test "the curtain can't help pieces past each other" {
+  groove = "piece left; at 0 0 1; slide 8; |#; piece right; at 8 0 1; slide -8; |#"
+  expect change_to(groove, "set left 8; set right 8") fails Stuck { piece: 1, cause: :no_way }
+}
