@@ -4,7 +4,7 @@ import ./moves { Move }
 import ./rig { Rig }
 import ./script
 import ./stage { Stage }
-import ./theater { Layer, Motor, Piece, Theater, Travel }
+import ./theater { Layer, Motor, Piece, Scene, Theater, Travel }
 
 // A semicolon stands for a new line.
 pub fn rig_from(text: Str) -> Rig { Rig(script.parse(text.replace(";", "\n"))) }
@@ -85,4 +85,21 @@ pub fn wander(start: Stage, edit rng: random.Rng, tries: Int) -> List<Move> {
   }
 
   sequence
+}
+
+// Makes a theater whose scenes can all be reached, though perhaps only behind the curtain.
+pub fn random_show(edit rng: random.Rng, piece_count: Int) -> Rig? {
+  var described = random_theater(edit rng, piece_count)
+  built = Rig(described)
+  var notches = try random_notches(built, edit rng)
+  for number in 1..=4 {
+    limit: Int? = if rng.chance(0.5) { rng.between(5, 40) } else { none }
+    described.scenes.push(Scene { name: "{number}", notches, hold: rng.between(1, 3), limit })
+    notches[theater.curtain] = described.height
+    hidden = Stage(built, notches)
+    notches = replay(hidden, wander(hidden, edit rng, 30))
+    notches[theater.curtain] = 0
+  }
+
+  Rig(described)
 }

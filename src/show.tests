@@ -1,0 +1,53 @@
+import random
+import ./model { Model }
+import ./samples
+
+test "each scene is held for its time, after its change" {
+  built = samples.rig_from("""
+    opening 9 1; clutch 1
+    piece cart; at 0 0 1; slide 8; |#
+    scene one; hold 5; scene two; set cart 8; hold 3; scene three; hold 1
+    """)
+  show = plan(built, 100)
+  expect show.acts.map(act => (act.change_start, act.scene_start, act.end))
+    == [(0, 0, 5), (5, 15, 18), (18, 18, 19)]
+  expect [0, 4, 5, 17, 18].map(tick => show.act_at(tick)) == [0, 0, 1, 1, 2] and show.ticks() == 19
+}
+
+test "a scene can't have two pieces in one place" {
+  built = samples.rig_from("""
+    opening 9 1; piece cart; at 0 0 1; slide 8; |#; piece rock; at 8 0 1; |#
+    scene one; scene two; set cart 8
+    """)
+  expect plan(built, 100) fails Unplayable { scene: 1, problem: :overlap(1, 2) }
+}
+
+test "a whole show keeps every rule at every tick" (seed: u64) {
+  var rng = random.new(seed)
+  built = samples.random_show(edit rng, 4) else return
+  (show, plain, scenes) = (plan(built, 10_000), Model(built), built.theater.scenes)
+  _ = plain.watch(scenes[0].notches, show.cues, show.ticks())
+
+  var machine = show.start()
+  for tick in 0..show.ticks() {
+    advance(edit machine, tick)
+    poses = plain.poses_at(scenes[0].notches, show.cues, tick)
+    for id, pose in poses { expect machine.stage.pose(id) == pose }
+
+    (act, scene) = (show.acts[show.act_at(tick)], scenes[show.act_at(tick)])
+    if tick >= act.scene_start { expect poses == scene.notches.map(notch => 2 * notch) }
+    if act.curtain is none { expect poses[theater.curtain] == 0 }
+  }
+
+  for index in 1..scenes.size {
+    (act, scene) = (show.acts[index], scenes[index])
+    (ticks, limit) = (act.scene_start - act.change_start, scene.limit else Int.max_value())
+    is_possible = plain.reachable(scenes[index - 1].notches).has(scene.notches)
+    expect act.end - act.scene_start == scene.hold
+    match act.curtain {
+      none => expect is_possible and ticks <= limit
+      some(:too_slow(quickest)) => expect is_possible and quickest > limit
+      some(:stuck(_)) => expect not is_possible
+    }
+  }
+}
