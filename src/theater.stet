@@ -55,7 +55,8 @@ pub fn new_curtain(width: Int, height: Int) -> Piece {
   var rows = List.filled(height - 1, copy folds[..width])
   rows.push("=".repeat(width))
   layers: List<Layer> = [Layer { thickness: 1, rows }]
-  Piece { name: "curtain", y: height, z: 0, travel: :fly(-height), layers }
+  marks = Map<Text, Int>.of_pairs([("open", 0), ("closed", height)])
+  Piece { name: "curtain", y: height, z: 0, travel: :fly(-height), marks, layers }
 }
 
 pub fn Piece.notch_count(self) -> Int {
