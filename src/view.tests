@@ -1,0 +1,58 @@
+import random
+import ./samples
+import ./show
+
+fn drawn(text: Str, notches: [Int], ink: Ink) -> List<Text> {
+  built = samples.rig_from("{text}; scene one")
+  View(built.theater, ink).draw(notches)
+}
+
+const yard = """
+  opening 5 2
+  piece fence; at -1 0 1; slide 2; |# #
+  piece sky; at 0 0 2; |.......; |.......; |...
+  """
+
+test "nearer pieces hide those behind, and the proscenium hides the wings" {
+  expect drawn(yard, [0, 0, 0], :plain) == ["+-----+", "|.....|", "|.#.  |", "+-----+"]
+  expect drawn(yard, [1, 1, 0], :plain) == ["+-----+", "|=====|", "|#.#  |", "+-----+"]
+}
+
+test "half a turn shows a turntable's back, from the other side" {
+  sign = "opening 3 1; piece sign; at 0 0 5; turn 4; |abc; layer 2; |xyz"
+  rows = [0, 1, 2].map(notch => copy drawn(sign, [0, notch], :plain)[1])
+  expect rows == ["|abc|", "|xxa|", "|zyx|"]
+}
+
+test "in color, a character holds two cells" {
+  dot = "opening 1 2; paint o ff8700; piece dot; at 0 1 1; |o"
+  expect drawn(dot, [0, 0], :true_color)[0]
+    == "\u{1b}[38;2;196;150;52;48;2;196;150;52m▀\u{1b}[38;2;196;150;52;48;2;255;135;0m▀"
+      + "\u{1b}[38;2;196;150;52;48;2;196;150;52m▀\u{1b}[0m"
+  lines = drawn(dot, [0, 0], :ansi256)
+  expect lines.size == 2 and lines[0].contains("48;5;208m") and lines[1].contains("38;5;16;")
+}
+
+test "nothing of a secret piece is drawn while it moves" (seed: u64) {
+  var rng = random.new(seed)
+  built = samples.random_show(edit rng, 5) else return
+  planned = show.plan(built, 100_000)
+
+  // Each piece is redrawn in its own digit.
+  var numbered = copy built.theater
+  for id, edit piece in numbered.pieces {
+    for edit layer in piece.layers { layer.rows = layer.rows.map(row => row.replace("#", "{id}")) }
+  }
+
+  view = View(numbered, :plain)
+  var machine = planned.start()
+  for tick in 0..planned.ticks() {
+    before = samples.range_of(6).map(id => machine.notch(id))
+    show.advance(edit machine, tick)
+    after = samples.range_of(6).map(id => machine.notch(id))
+    for id, piece in numbered.pieces {
+      if not piece.is_secret or before[id] == after[id] { continue }
+      expect not (view.draw(before) + view.draw(after)).any(line => line.contains("{id}"))
+    }
+  }
+}
