@@ -4,23 +4,35 @@
 import cli
 import io
 import system
+import terminal
 import ./cue_sheet
+import ./performance { Performance }
 import ./rig { Rig }
 import ./script
 import ./show { Show }
+import ./view { Ink }
 
 // Plans and plays the scene changes of a clockwork toy theater.
 data Options {
   effort: Effort = 20_000,  // how many arrangements a search may try
+  color: When = :auto,      // whether to draw in color
   command: Command,
 }
 
 type Command =
-  | plan(script: cli.File)  // print the cue sheet
+  | plan(script: cli.File)         // print the cue sheet
+  | show(script: cli.File, Still)  // draw each scene
+
+data Still {
+  at: Tick?,  // draw just this tick
+}
 
 type Effort = Int where it >= 1
+type Tick = Int where it >= 0
+type When = auto | on | off
 
-Options is cli.Cli { command as "COMMAND" }
+Options is cli.Cli { color as "--color", command as "COMMAND" }
+Still is cli.Cli { at as "--at TICK" }
 
 table Failure | exit_code: u8 {
   unplayable  | 1
@@ -53,12 +65,39 @@ fn print(text: Str) {
   }
 }
 
+fn choose_ink(color: When) -> Ink {
+  if color is :off { return :plain }
+  match terminal.palette(:output) {
+    :true_color => :true_color
+    :ansi256 => :ansi256
+    :plain | :no_color | :ansi16 => if color is :on { :true_color } else { :plain }
+  }
+}
+
+fn print_stills(planned: Show, at: Tick?, ink: Ink) {
+  if at is some(tick) and tick >= planned.ticks() {
+    fail Stop { failure: :bad_input, message: "the show's last tick is {planned.ticks() - 1}" }
+  }
+
+  ticks: List<Int> = if at is some(tick) {
+    [tick]
+  } else {
+    planned.acts.map(act => act.scene_start)
+  }
+
+  var playing = Performance(planned, ink)
+  for tick in ticks { print(playing.frame(tick).join("\n") + "\n\n") }
+}
+
 fn run(options: Options) {
+  built = load(match options.command {
+    :plan(file) | :show(file, _) => file
+  })
+
+  planned = plan_show(built, options.effort)
   match options.command {
-    :plan(file) => {
-      built = load(file)
-      print(cue_sheet.text(plan_show(built, options.effort)))
-    }
+    :plan(_) => print(cue_sheet.text(planned))
+    :show(_, still) => print_stills(planned, still.at, choose_ink(options.color))
   }
 }
 

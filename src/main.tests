@@ -60,6 +60,31 @@ test "plan prints the cue sheet" with scenarios {
   })
 }
 
+test "show draws each scene, or one tick" with scenarios {
+  dusk =
+    "+------+\n|      |\n|G     |\n+------+\ntick 0, scene 1: Dusk\nA  idle\nB  idle\nC  idle\n\n"
+  gliding = """
+    +------+
+    |      |
+    |~~~~~~|
+    +------+
+    tick 9, changing to scene 2: Midnight
+    A  engaging cloth
+    B  ghost slides right from 0 to 5, unseen
+    C  idle
+
+
+    """
+  with_script(haunting, () => {
+    stills = run_command("show in").stdout
+    expect stills.starts_with(dusk) and stills.count("tick") == 3
+    expect stills.contains("|     G|\n+------+\ntick 13, scene 2: Midnight")
+    expect run_command("show in --at 9") == CommandResult { stdout: gliding }
+    expect run_command("show in --at 30 --color on").stdout.contains("2;255;255;255")
+    expect run_command("show in --at 31") == refusal(2, "the show's last tick is 30")
+  })
+}
+
 test "input that can't be read exits with 2" with scenarios {
   with_script("opening 4 0", () => {
     expect run_command("plan in")
