@@ -121,3 +121,14 @@ test "a reader that goes away ends the tool with 141" with scenarios {
     expect process.wait_for_exit(1m) == 141
   })
 }
+
+const lighthouse: [u8] = embed "../examples/lighthouse.theater"
+
+test "the example hides its serpent in a cloud, and needs the curtain only for its moon"
+    with scenarios {
+  with_script(lighthouse.utf8_lossy(), () => {
+    sheet = run_command("plan in").stdout
+    expect sheet.count("open change") == 3 and sheet.count("cloud    flies down") == 2
+    expect sheet.contains("nothing can hide moon") and sheet.ends_with("502 ticks, 1 curtain\n")
+  })
+}
