@@ -7,6 +7,7 @@ import system
 import terminal
 import ./cue_sheet
 import ./performance { Performance }
+import ./player
 import ./rig { Rig }
 import ./script
 import ./show { Show }
@@ -22,9 +23,14 @@ data Options {
 type Command =
   | plan(script: cli.File)         // print the cue sheet
   | show(script: cli.File, Still)  // draw each scene
+  | play(script: cli.File, Tempo)  // play the whole show
 
 data Still {
   at: Tick?,  // draw just this tick
+}
+
+data Tempo {
+  tick: Duration = 60ms,  // how long a tick lasts
 }
 
 type Effort = Int where it >= 1
@@ -33,6 +39,7 @@ type When = auto | on | off
 
 Options is cli.Cli { color as "--color", command as "COMMAND" }
 Still is cli.Cli { at as "--at TICK" }
+Tempo is cli.Cli { tick as "--tick TIME" }
 
 table Failure | exit_code: u8 {
   unplayable  | 1
@@ -60,9 +67,11 @@ fn plan_show(built: Rig, effort: Int) -> Show {
 }
 
 fn print(text: Str) {
-  io.with_stdout(add => add(text)) catch e {
-    fail Stop { failure: :lost_output, message: "the output is incomplete: {e}" }
-  }
+  io.with_stdout(add => add(text)) catch e { fail lost_output(e) }
+}
+
+fn lost_output(error: io.Error) -> Stop {
+  Stop { failure: :lost_output, message: "the output is incomplete: {error}" }
 }
 
 fn choose_ink(color: When) -> Ink {
@@ -89,15 +98,28 @@ fn print_stills(planned: Show, at: Tick?, ink: Ink) {
   for tick in ticks { print(playing.frame(tick).join("\n") + "\n\n") }
 }
 
+fn play(planned: Show, tick_time: Duration, ink: Ink) {
+  player.play(planned, ink, tick_time) catch e {
+    fail match e {
+      player.TerminalTooSmall(needed) => Stop {
+        failure: :bad_input,
+        message: "this show needs a terminal of {needed.columns} columns and {needed.rows} rows",
+      }
+      io.Error(error) => lost_output(error)
+    }
+  }
+}
+
 fn run(options: Options) {
   built = load(match options.command {
-    :plan(file) | :show(file, _) => file
+    :plan(file) | :show(file, _) | :play(file, _) => file
   })
 
   planned = plan_show(built, options.effort)
   match options.command {
     :plan(_) => print(cue_sheet.text(planned))
     :show(_, still) => print_stills(planned, still.at, choose_ink(options.color))
+    :play(_, tempo) => play(planned, tempo.tick, choose_ink(options.color))
   }
 }
 

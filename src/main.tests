@@ -85,6 +85,29 @@ test "show draws each scene, or one tick" with scenarios {
   })
 }
 
+test "play draws every tick, and takes as long as the show" with scenarios {
+  with_script(haunting, () => {
+    started = Clock.monotonic()
+    played = run_command("play in --tick 1s")
+    expect 31s <= Clock.monotonic() - started < 32s
+    frames = List.filled_by(31, tick => run_command("show in --at {tick}").stdout)
+    expect played == CommandResult { stdout: frames.join("") }
+  })
+}
+
+test "on a terminal, play draws in place if there's room" with scenarios {
+  with_script(haunting.replace("Dawn", "Dawn".repeat(50)), () => {
+    fitting = start_command("play in --color off", has_terminal: true)
+    expect fitting.wait_for_exit(1m) == 0
+    drawn = fitting.terminal_output()
+    expect drawn.count("\u{1b}[H") == 31 and not drawn.contains("Dawn".repeat(20))
+
+    write_file("in", haunting.replace("opening 6 2", "opening 500 2"))
+    cramped = start_command("play in --color off", has_terminal: true)
+    expect cramped.wait_for_exit(1m) == 2
+  })
+}
+
 test "input that can't be read exits with 2" with scenarios {
   with_script("opening 4 0", () => {
     expect run_command("plan in")

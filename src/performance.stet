@@ -5,6 +5,9 @@ import ./show { Show }
 import ./theater { Motor }
 import ./view { Ink, View }
 
+// The lines below the picture: one for the scene, and one for each motor.
+pub const caption_count = 4
+
 pub type Performance { planned: read Show, works: Machine, seat: View }
 
 pub fn Performance.new(planned: Show, ink: Ink) -> Performance {

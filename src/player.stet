@@ -1,0 +1,67 @@
+// Plays a show in real time.
+import io
+import tasks
+import unicode
+import ./performance { Performance }
+import ./show { Show }
+import ./view { Ink }
+
+const clear_screen = "\u{1b}[2J"
+const go_to_top = "\u{1b}[H"
+const clear_to_edge = "\u{1b}[K"
+
+pub data TerminalTooSmall { columns: Int, rows: Int }
+
+// On a terminal each frame is drawn over the last, and elsewhere it follows it. No mode of the
+// terminal's is changed, so there's nothing to restore after Ctrl-C.
+pub fn play(planned: Show, ink: Ink, tick_time: Duration) {
+  is_terminal = Terminal.is_terminal(:output)
+  var playing = Performance(planned, ink), due = Clock.monotonic()
+  for tick in 0..planned.ticks() {
+    lines = playing.frame(tick)
+    if is_terminal {
+      frame = in_place(lines, planned.rig.theater.width + 2)
+      print(if tick == 0 { clear_screen + frame } else { frame })
+    } else {
+      print(lines.join("\n") + "\n\n")
+    }
+
+    // After a pause, the show carries on from there and doesn't race to catch up.
+    now = Clock.monotonic()
+    due = max(due + tick_time, now)
+    if due > now and tasks.sleep(due - now) is not :woke { return }
+  }
+}
+
+// A line that wrapped or scrolled would spoil the next frame, so long captions are cut short.
+fn in_place(lines: [Text], picture_width: Int) -> Text {
+  needed = TerminalTooSmall { columns: picture_width + 1, rows: lines.size + 1 }
+  var room = Int.max_value()
+  if Terminal.size(:output) is :ok(columns, rows) {
+    if columns < needed.columns or rows < needed.rows { fail needed }
+    room = columns - 1
+  }
+
+  var frame = copy go_to_top
+  for index, line in lines {
+    is_caption = index >= lines.size - performance.caption_count
+    frame.add(if is_caption { cut_to(line, room) } else { line })
+    frame.add("{clear_to_edge}\n")
+  }
+
+  frame
+}
+
+fn cut_to(line: Str, columns: Int) -> Text {
+  var kept = "", width = 0
+  for symbol in line.chars {
+    width += unicode.char_width(symbol)
+    if width > columns { break }
+    kept.push_char(symbol)
+  }
+
+  kept
+}
+
+// What's buffered is written before the next sleep.
+fn print(text: Str) { io.with_stdout(add => add(text)) }
