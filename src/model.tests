@@ -49,6 +49,7 @@ pub fn Model.is_safe(self, poses: [Int], id: Int) -> Bool {
 fn Model.is_seen(self, poses: [Int], cell: Cell) -> Bool {
   (x, y, depth) = cell
   if not (0 <= x < @rig.theater.width and 0 <= y < @rig.theater.height) { return false }
+  if poses[theater.curtain] == 2 * @rig.theater.height { return false }
   for other, pose in poses {
     if pose % 2 == 1 { continue }
     for z in 0..depth {

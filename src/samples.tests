@@ -12,7 +12,7 @@ pub fn rig_from(text: Str) -> Rig { Rig(script.parse(text.replace(";", "\n"))) }
 // Makes a small, crowded stage with no scenes. Its pieces stray across x = 0, where one word of a
 // row ends and the next begins.
 pub fn random_theater(edit rng: random.Rng, piece_count: Int) -> Theater {
-  var pieces: List<Piece> = [theater.new_curtain(5, 3)]
+  var pieces: List<Piece> = [theater.new_curtain(3)]
   for id in 1..=piece_count { pieces.push(random_piece(edit rng, "piece{id}")) }
   clutch_ticks = rng.between(1, 3)
   Theater { width: 5, height: 3, clutch_ticks, paints: Map(), pieces, scenes: [] }

@@ -54,7 +54,7 @@ fn Reader.read_setting(edit self, words: [Str]) {
       @give("opening")
       @theater.width = @number(width, 1)
       @theater.height = @number(height, 1)
-      @theater.pieces.push(theater.new_curtain(@theater.width, @theater.height))
+      @theater.pieces.push(theater.new_curtain(@theater.height))
     }
     ["clutch", ticks] => {
       @give("clutch")

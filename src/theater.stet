@@ -49,14 +49,10 @@ pub data Theater {
 // The curtain is the first piece of every theater. It's open at notch 0, and closed at its last.
 pub const curtain = 0
 
-// Makes a curtain that hangs just above the opening, at a depth that no other piece can be given.
-pub fn new_curtain(width: Int, height: Int) -> Piece {
-  folds = "(||)".repeat(width.ceil_div(4))
-  var rows = List.filled(height - 1, copy folds[..width])
-  rows.push("=".repeat(width))
-  layers: List<Layer> = [Layer { thickness: 1, rows }]
+// The curtain hangs in front of all the scenery and touches none of it, so it needs no cells.
+pub fn new_curtain(height: Int) -> Piece {
   marks = Map<Text, Int>.of_pairs([("open", 0), ("closed", height)])
-  Piece { name: "curtain", y: height, z: 0, travel: :fly(-height), marks, layers }
+  Piece { name: "curtain", y: height, z: 0, travel: :fly(-height), marks }
 }
 
 pub fn Piece.notch_count(self) -> Int {

@@ -20,11 +20,13 @@ pub fn View.new(scenery: Theater, ink: Ink) -> View {
 
 // Returns the lines of the picture, in a frame, given the notch that each piece is at.
 pub fn View.draw(self, notches: [Int]) -> List<Text> {
-  spots = @nearest_spots(notches)
+  var spots = @nearest_spots(notches)
+  @drop_curtain(edit spots, notches[theater.curtain])
   if @ink is :plain { @in_characters(spots) } else { @in_color(spots) }
 }
 
-// Returns what's nearest the audience at each cell of the opening, row by row from the top.
+// Returns the scenery that's nearest the audience at each cell of the opening, row by row from the
+// top.
 fn View.nearest_spots(self, notches: [Int]) -> List<Spot> {
   (width, height) = (@scenery.width, @scenery.height)
   var spots = List.filled(width * height, Spot {})
@@ -32,7 +34,9 @@ fn View.nearest_spots(self, notches: [Int]) -> List<Spot> {
     piece_shape.each_cell(notches[id], (x, y, depth, symbol) => {
       if 0 <= x < width and 0 <= y < height {
         edit spot = spots[(height - 1 - y) * width + x]
-        if depth <= spot.depth { spot = Spot { symbol, color: @paint(id, symbol), depth } }
+        if depth <= spot.depth {
+          spot = Spot { symbol, color: @scenery.paints.get(symbol) else bare_card, depth }
+        }
       }
     })
   }
@@ -40,15 +44,21 @@ fn View.nearest_spots(self, notches: [Int]) -> List<Spot> {
   spots
 }
 
-fn View.paint(self, id: Int, symbol: u8) -> Color {
-  if id == theater.curtain { velvet(symbol) } else { @scenery.paints.get(symbol) else bare_card }
-}
+const folds = [
+  Spot { symbol: '(', color: Color { red: 112, green: 14, blue: 30 } },
+  Spot { symbol: '|', color: Color { red: 178, green: 30, blue: 48 } },
+  Spot { symbol: '|', color: Color { red: 178, green: 30, blue: 48 } },
+  Spot { symbol: ')', color: Color { red: 144, green: 20, blue: 38 } },
+]
 
-table velvet(symbol: u8) -> Color {
-  '='  => gilt
-  '('  => Color { red: 112, green: 14, blue: 30 }
-  ')'  => Color { red: 144, green: 20, blue: 38 }
-  else => Color { red: 178, green: 30, blue: 48 }
+const fringe = Spot { symbol: '=', color: gilt }
+
+fn View.drop_curtain(self, edit spots: [Spot], rows: Int) {
+  for row in 0..rows {
+    for x in 0..@scenery.width {
+      spots[row * @scenery.width + x] = if row == rows - 1 { fringe } else { folds[x % folds.size] }
+    }
+  }
 }
 
 fn View.in_characters(self, spots: [Spot]) -> List<Text> {

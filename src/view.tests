@@ -16,6 +16,7 @@ const yard = """
 test "nearer pieces hide those behind, and the proscenium hides the wings" {
   expect drawn(yard, [0, 0, 0], :plain) == ["+-----+", "|.....|", "|.#.  |", "+-----+"]
   expect drawn(yard, [1, 1, 0], :plain) == ["+-----+", "|=====|", "|#.#  |", "+-----+"]
+  expect drawn(yard, [2, 1, 0], :plain) == ["+-----+", "|(||)(|", "|=====|", "+-----+"]
 }
 
 test "half a turn shows a turntable's back, from the other side" {
