@@ -65,3 +65,11 @@ test "it finds an order exactly when trying every step would" (seed: u64, variat
     expect reachable.has(goals) and samples.replay(start, sequence) == goals
   }
 }
+
+test "on a packed stage, it finds its way to wherever wandering leads" (seed: u64) {
+  var rng = random.new(seed)
+  (built, notches) = samples.packed_theater(edit rng, 12)
+  start = Stage(built, notches)
+  goals = samples.replay(start, samples.wander(start, edit rng, 1000))
+  expect samples.replay(start, find(start, goals, 20_000, 0)) == goals
+}

@@ -47,13 +47,36 @@ fn random_piece(edit rng: random.Rng, name: Str) -> Piece {
   }
 }
 
+// Adds pieces for as long as there's room to stand them, and returns where they stand.
+pub fn packed_theater(edit rng: random.Rng, piece_count: Int) -> (Rig, List<Int>) {
+  var described = random_theater(edit rng, 0), notches: List<Int> = [0]
+  for attempt in 0..10 * piece_count {
+    var piece = random_piece(edit rng, "piece{attempt}")
+    piece.x += rng.below(4)
+    piece.z += rng.below(2)
+    notches.push(rng.below(piece.notch_count()))
+    described.pieces.push(piece)
+    (built, id) = (Rig(described), notches.size - 1)
+    if Stage(built, notches).is_blocked(id, moves.standing(notches[id])) {
+      notches.truncate(id)
+      described.pieces.truncate(id)
+    }
+
+    if notches.size > piece_count { break }
+  }
+
+  (Rig(described), notches)
+}
+
 // Returns a notch for each piece, with the curtain open, or none if they keep overlapping.
 pub fn random_notches(built: Rig, edit rng: random.Rng) -> List<Int>? {
-  for _ in 0..20 {
-    var notches = built.theater.pieces.map(piece => rng.below(piece.notch_count()))
-    notches[theater.curtain] = 0
+  var notches = built.theater.pieces.map(piece => rng.below(piece.notch_count()))
+  notches[theater.curtain] = 0
+  for _ in 0..100 {
     stage = Stage(built, notches)
-    if range_of(notches.size).all(id => not stage.is_blocked(id, stage.pose(id))) { return notches }
+    crowded = range_of(notches.size).filter(id => stage.is_blocked(id, stage.pose(id)))
+    id = rng.choice(crowded) else return notches
+    notches[id] = rng.below(built.piece(id).notch_count())
   }
 
   none

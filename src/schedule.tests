@@ -1,6 +1,5 @@
 import random
 import ./model { Model }
-import ./rig { Rig }
 import ./samples
 
 // Makes a job for each of these flats, which have a groove each. A job takes 2 ticks more than its
@@ -55,8 +54,7 @@ test "it finds the best way to share out separate moves" (seed: u64) {
 
 test "overlapped moves keep every rule, and end where they would one by one" (seed: u64) {
   var rng = random.new(seed)
-  built = Rig(samples.random_theater(edit rng, 6))
-  notches = samples.random_notches(built, edit rng) else return
+  (built, notches) = samples.packed_theater(edit rng, 8)
   start = Stage(built, notches)
   sequence = samples.wander(start, edit rng, 40)
   expected = samples.replay(start, sequence).map(moves.standing)
