@@ -15,19 +15,23 @@ pub type Objection = stuck(Stuck) | too_slow(Int)
 // `curtain` is none if the change is made in full view.
 pub data Change { timetable: Timetable, curtain: Objection? }
 
-type Attempt = accepted(Timetable) | refused(Objection)
+// A refusal keeps an order that was safe but too slow, if there was one.
+type Attempt = accepted(Timetable) | refused(Objection, List<Move>?)
 
 // Fails if the change can't be made even behind the curtain.
 pub fn plan(start: Stage, scene: Scene, effort: Int) -> Change {
   // The curtain is added only after the search for an open change has failed.
-  claim before behind_curtain(_, _, _) { last in_full_view returned :refused(_) }
+  claim before behind_curtain(_, _, _, _) { last in_full_view returned :refused(_, _) }
 
   // The audience never has to watch a change for longer than the scene allows.
   claim if succeeds and result.curtain is none { is_in_time(result.timetable, scene) }
 
   match in_full_view(start, scene, effort) {
     :accepted(timetable) => Change { timetable, curtain: none }
-    :refused(why) => Change { timetable: behind_curtain(start, scene, effort), curtain: why }
+    :refused(why, slow_order) => Change {
+      timetable: behind_curtain(start, scene, effort, slow_order),
+      curtain: why,
+    }
   }
 }
 
@@ -39,12 +43,12 @@ fn in_full_view(start: Stage, scene: Scene, effort: Int) -> Attempt {
   claim if result is :accepted(timetable) { is_in_time(timetable, scene) }
 
   limit = scene.limit else Int.max_value()
-  var objection: Objection? = none, tried = Set<List<Move>>()
+  var objection: Objection? = none, slow_order: List<Move>? = none, tried = Set<List<Move>>()
   for variation in 0..variations {
     // The later variations share as much effort as the first has to itself.
     share = if variation == 0 { effort } else { effort.ceil_div(variations) }
     sequence = order.find(start, scene.notches, share, variation) catch stuck {
-      if stuck.cause is not :gave_up { return :refused(:stuck(stuck)) }
+      if stuck.cause is not :gave_up { return :refused(:stuck(stuck), none) }
       objection = objection else :stuck(stuck)
       continue
     }
@@ -56,14 +60,15 @@ fn in_full_view(start: Stage, scene: Scene, effort: Int) -> Attempt {
     ticks = jobs.first_fit().ticks
     if objection is not some(:too_slow(quickest)) or ticks < quickest {
       objection = :too_slow(ticks)
+      slow_order = sequence
     }
   }
 
-  :refused(objection else panic("the first variation is accepted or objected to"))
+  :refused(objection else panic("the first variation is accepted or objected to"), slow_order)
 }
 
 // The curtain closes, the scenery is changed, and the curtain opens, each after the one before.
-fn behind_curtain(start: Stage, scene: Scene, effort: Int) -> Timetable {
+fn behind_curtain(start: Stage, scene: Scene, effort: Int, slow_order: List<Move>?) -> Timetable {
   height = start.rig.theater.height
   close = Move { piece: theater.curtain, origin: 0, steps: height }
   open = Move { piece: theater.curtain, origin: height, steps: -height }
@@ -72,7 +77,10 @@ fn behind_curtain(start: Stage, scene: Scene, effort: Int) -> Timetable {
   var hidden = copy start, goals = copy scene.notches
   hidden.make(close)
   goals[theater.curtain] = height
-  scenery = Jobs(hidden, order.find(hidden, goals, effort, 0)).first_fit()
+
+  // A new order is better, as it needs no covers. But the search for one may give up.
+  sequence = order.find(hidden, goals, effort, 0) catch stuck { slow_order else fail stuck }
+  scenery = Jobs(hidden, sequence).first_fit()
 
   var cues: List<Cue> = [Cue { start: 0, motor: :a, move: close }]
   cues.append(scenery.cues_from(curtain_ticks))

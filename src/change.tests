@@ -1,3 +1,4 @@
+import random
 import ./samples
 
 // Plans the change from every piece at notch 0 to a scene.
@@ -44,4 +45,28 @@ test "another order is tried before the curtain is" {
 test "the curtain can't help pieces past each other" {
   groove = "piece left; at 0 0 1; slide 8; |#; piece right; at 8 0 1; slide -8; |#"
   expect change_to(groove, "set left 8; set right 8") fails Stuck { piece: 1, cause: :no_way }
+}
+
+fn expect_curtain_to_work(seed: u64) {
+  var rng = random.new(seed)
+  (built, notches) = samples.packed_theater(edit rng, 10)
+  start = Stage(built, notches)
+  scene = Scene {
+    name: "next",
+    notches: samples.replay(start, samples.wander(start, edit rng, 500)),
+  }
+
+  for effort in 1..=4 {
+    :accepted(timetable) = in_full_view(start, scene, effort) else continue
+    hurried = plan(start, Scene { ..scene, limit: 0 }, effort)
+    expect (hurried.curtain is none) == timetable.cues.is_empty()
+  }
+}
+
+test "a change that can be made in full view can be made behind the curtain" (seed: u64) {
+  expect_curtain_to_work(seed)
+}
+
+test "a slow open order is used if the search behind the curtain gives up" {
+  expect_curtain_to_work(0)
 }
