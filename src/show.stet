@@ -17,6 +17,8 @@ pub type Problem = overlap(Int, Int) | stuck(order.Stuck)
 pub data Unplayable { scene: Int, problem: Problem }
 
 pub fn plan(rig: Rig, effort: Int) -> Show {
+  claim if succeeds { Show.rehearse returned _ }
+
   scenes = rig.theater.scenes
   for index, scene in scenes {
     if find_overlap(rig, scene) is some(problem) { fail Unplayable { scene: index, problem } }
