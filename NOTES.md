@@ -11,3 +11,14 @@
 3. The audience never sees a secret piece move.
 4. The curtain comes down only when the planner has found no acceptable open change.
 5. Every scene is shown exactly as I set it, for as long as I asked.
+
+## Other rules
+- A piece that's between two notches takes up all the space that it sweeps, and is drawn at the notch that it last reached.
+- A turntable takes up every cell that it's partly over. While it turns it's given a margin of an eighth of a cell, so it can't turn while it's flush against another piece. It has to stay at depth 1 or more all the way round.
+- Only scenery that's standing still hides a secret piece, and the curtain only when it's fully closed. A secret piece may be seen while it stands still.
+- The planner may move any piece during a change, even one that neither scene sets, and puts it back.
+- Nothing moves while a scene is held. The show starts and ends with the curtain open.
+- The curtain moves one row a tick, on motor A. It closes before anything else moves, and opens when all is done, so a change that was too slow in full view may take longer still. The later scenes then start later.
+- A scene with two pieces in one space, or a change that's impossible even behind the curtain, refuses the whole show.
+- A number in a script is at most a million either way, so that sums can't overflow. Nothing else is limited, and memory grows with each piece's size times its travel.
+- `play` refuses a terminal that's too small for the picture. Into a pipe, it prints one frame after another.
