@@ -57,6 +57,7 @@ pub fn Jobs.first_fit(self) -> Timetable {
 pub fn Jobs.fit(self, limit: Int, effort: Int) -> Timetable? {
   claim if result is some(found) { found.ticks <= limit }
 
+  if limit < 0 { return none }
   var draft = Draft(self), rejected: Choice? = none, taken_back = 0
   while draft.chosen.size < @jobs.size {
     if draft.next_choice(rejected, limit) is some(choice) {
