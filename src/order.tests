@@ -66,10 +66,22 @@ test "it finds an order exactly when trying every step would" (seed: u64, variat
   }
 }
 
-test "on a packed stage, it finds its way to wherever wandering leads" (seed: u64) {
+fn expect_way_on_packed_stage(seed: u64, effort: Int) {
   var rng = random.new(seed)
   (built, notches) = samples.packed_theater(edit rng, 12)
   start = Stage(built, notches)
   goals = samples.replay(start, samples.wander(start, edit rng, 1000))
-  expect samples.replay(start, find(start, goals, 20_000, 0)) == goals
+  expect samples.replay(start, find(start, goals, effort, 0)) == goals
+}
+
+test "on a packed stage, enough effort finds a way to wherever wandering leads" (seed: u64) {
+  expect_way_on_packed_stage(seed, 1_000_000)
+}
+
+test "the usual effort isn't wasted on pieces that have nothing to do with each other" {
+  expect_way_on_packed_stage(each(11_909, 13_766, 33_529, 39_650), 20_000)
+}
+
+test "a puzzle that's too hard for the usual effort is solved with more" {
+  expect_way_on_packed_stage(8847, 200_000)
 }

@@ -27,30 +27,33 @@ type Node {
   estimate: F64,
   cost: F64,
   reached_by: (Int, Move)?,  // the node before, and the move from there
+  is_familiar: Bool,
   is_expanded: Bool = false,
 }
 
 type Search {
   errand: read Errand,
+  choices: read Choices,
   origins: List<Int>,
   nodes: List<Node> = [],
   seen: Map<Arrangement, Int> = Map(),
-  queue: Heap<(F64, Int)> = Heap(),
+  seen_pairs: Set<(Int, Int, Int, Int)> = Set(),
+  queue: Heap<(Bool, F64, Int)> = Heap(),
 }
 
 // Looks at about `effort` arrangements at most. The stage is left as it was.
 pub fn run(edit stage: Stage, errand: Errand, choices: Choices, effort: Int) -> Outcome {
   origins = List.filled_by(stage.rig.piece_count(), id => stage.notch(id))
-  var search = Search { errand, origins }
+  var search = Search { errand, choices, origins }
   search.reach(stage, [], 0.0, none)
-  while search.queue.pop((a, b) => a < b) is some((_, index)) {
+  while search.queue.pop((a, b) => a < b) is some((_, _, index)) {
     if search.nodes[index].is_expanded { continue }
     if search.strays(search.nodes[index].arrangement).is_empty() {
       return :found(search.moves_to(index))
     }
 
     if search.nodes.size > effort { return :gave_up }
-    search.expand(edit stage, index, choices)
+    search.expand(edit stage, index)
   }
 
   :no_way
@@ -64,13 +67,13 @@ fn Search.strays(self, arrangement: Arrangement) -> List<Int> {
   strays
 }
 
-fn Search.expand(edit self, edit stage: Stage, index: Int, choices: Choices) {
+fn Search.expand(edit self, edit stage: Stage, index: Int) {
   from constants
 
   @nodes[index].is_expanded = true
   node = copy @nodes[index]
   for (id, notch) in node.arrangement { stage.stand(id, notch) }
-  for move in @options(stage, node.arrangement, choices) {
+  for move in @options(stage, node.arrangement) {
     stage.make(move)
     arrangement = @rearranged(node.arrangement, move.piece, stage.notch(move.piece))
 
@@ -85,8 +88,8 @@ fn Search.expand(edit self, edit stage: Stage, index: Int, choices: Choices) {
   for (id, _) in node.arrangement { stage.stand(id, @origins[id]) }
 }
 
-fn Search.options(self, stage: Stage, arrangement: Arrangement, choices: Choices) -> List<Move> {
-  match choices {
+fn Search.options(self, stage: Stage, arrangement: Arrangement) -> List<Move> {
+  match @choices {
     :hinted => {
       wishes = @strays(arrangement).flat_map(id => stage.routes(id, @errand.goals[id]))
       hints.useful_moves(stage, @errand.goals, wishes)
@@ -118,14 +121,29 @@ fn Search.reach(
   index = @seen.get_or_insert(arrangement, @nodes.size)
   if index == @nodes.size {
     estimate = @estimate(stage, arrangement)
-    @nodes.push(Node { arrangement, estimate, cost: F64.infinity(), reached_by: none })
+    is_familiar = @choices is :steps_of(_)
+      and way is some((_, move))
+      and not @note_pairs(arrangement, move.piece, stage.notch(move.piece))
+    @nodes.push(Node { arrangement, estimate, is_familiar, cost: F64.infinity(), reached_by: none })
   }
 
   edit node = @nodes[index]
   if node.is_expanded or node.cost <= cost { return }
   node.cost = cost
   node.reached_by = way
-  @queue.push((cost + node.estimate, index), (a, b) => a < b)
+  @queue.push((node.is_familiar, cost + node.estimate, index), (a, b) => a < b)
+}
+
+// Returns whether a piece that has just moved makes a new pair of places with any that's displaced.
+// Arrangements that don't are tried last, or single steps would be spent on every combination of
+// pieces that have nothing to do with each other.
+fn Search.note_pairs(edit self, arrangement: Arrangement, id: Int, notch: Int) -> Bool {
+  known = @seen_pairs.size
+  for (other, other_notch) in arrangement {
+    @seen_pairs.add(min((id, notch, other, other_notch), (other, other_notch, id, notch)))
+  }
+
+  @seen_pairs.size > known
 }
 
 // Guesses at the cost that's left, compared with other arrangements.
