@@ -33,6 +33,7 @@ test "a time limit makes it look past its first choices" {
 
 test "no moves take no time" {
   expect flats([], []).fit(0, 0) == Timetable { cues: [], ticks: 0 }
+  expect flats([], []).fit(-1, 0) is none
 }
 
 test "it finds the best way to share out separate moves" (seed: u64) {
