@@ -4,7 +4,7 @@ import ./moves { Move }
 import ./rig { Rig }
 import ./script
 import ./stage { Stage }
-import ./theater { Layer, Motor, Piece, Scene, Theater, Travel }
+import ./theater { Color, Layer, Motor, Piece, Scene, Theater, Travel }
 
 // A semicolon stands for a new line.
 pub fn rig_from(text: Str) -> Rig { Rig(script.parse(text.replace(";", "\n"))) }
@@ -45,6 +45,58 @@ fn random_piece(edit rng: random.Rng, name: Str) -> Piece {
     is_secret,
     layers: [Layer { thickness: rng.between(1, 2), rows }],
   }
+}
+
+// Makes a stage with no scenes, whose rows and travels can take several words. Its pieces have
+// layers, and their pictures are solid, ragged or full of holes.
+pub fn wide_theater(edit rng: random.Rng, piece_count: Int) -> Theater {
+  (width, height) = (rng.between(20, 140), rng.between(3, 8))
+  var pieces: List<Piece> = [theater.new_curtain(height)]
+  for id in 1..=piece_count { pieces.push(wide_piece(edit rng, "piece{id}", width)) }
+  paints = Map.of("#o=".bytes, symbol => (symbol, Color { red: symbol, green: 200, blue: 7 }))
+  Theater { width, height, clutch_ticks: rng.between(1, 3), paints, pieces, scenes: [] }
+}
+
+pub fn wide_piece(edit rng: random.Rng, name: Str, stage_width: Int) -> Piece {
+  direction = if rng.chance(0.5) { 1 } else { -1 }
+  travel: Travel = match rng.below(10) {
+    0 => :fixed
+    1..=2 => :turn(rng.between(2, 9))
+    3..=5 => :fly(direction * rng.between(1, 12))
+    else => :slide(direction * rng.between(0, 70))
+  }
+
+  is_secret = rng.chance(0.3)
+  is_small = travel is :turn(_) or rng.chance(if is_secret { 0.9 } else { 0.4 })
+  width = rng.between(1, if is_small { 7 } else { 100 })
+  Piece {
+    name,
+    x: rng.between(-10, stage_width / 2),
+    y: rng.between(-3, 4),
+    z: rng.between(1, 5) + if travel is :turn(_) { 4 } else { 3 * Int(is_secret) },
+    travel,
+    pace: rng.between(1, 3),
+    motors: rng.sample(Motor.all, rng.between(1, 3)),
+    is_secret,
+    layers: List.filled_by(rng.between(1, 2), _ => random_layer(edit rng, width)),
+  }
+}
+
+pub fn random_layer(edit rng: random.Rng, width: Int) -> Layer {
+  (is_ragged, holes) = (rng.chance(0.4), if rng.chance(0.3) { rng.float() } else { 0.0 })
+  var rows = List<Text>()
+  for _ in 0..rng.between(1, 3) {
+    margin = if is_ragged { rng.below(width) } else { 0 }
+    var row = " ".repeat(margin / 2)
+    for _ in margin..width {
+      row.push_char(Char(if rng.chance(holes) { ' ' } else { "#o=x"[rng.below(4)] }))
+    }
+
+    rows.grow_by(rng.between(1, 2), row)
+  }
+
+  rows[0] = "#" + rows[0][1..]
+  Layer { thickness: rng.between(1, 2), rows }
 }
 
 // Adds pieces for as long as there's room to stand them, and returns where they stand.

@@ -1,0 +1,75 @@
+// The other files in this folder are the program as it was before it was tuned. They're kept as
+// they were, so that these tests can hold the tuned code to exactly the same answers.
+import random
+import ./change as plain_change
+import ./rig as plain_rig
+import ./stage as plain_stage
+import ./view as plain_view
+import /src/change { Change }
+import /src/order { Stuck }
+import /src/rig { Rig }
+import /src/samples
+import /src/script
+import /src/stage { Stage }
+import /src/theater { Scene, Theater }
+import /src/view { Ink, View }
+
+type Answer = planned(Change) | stuck(Stuck)
+
+fn plain_answer(start: plain_stage.Stage, scene: Scene, effort: Int) -> Answer {
+  :planned(plain_change.plan(start, scene, effort) catch stuck { return :stuck(stuck) })
+}
+
+fn tuned_answer(start: Stage, scene: Scene, effort: Int) -> Answer {
+  :planned(change.plan(start, scene, effort) catch stuck { return :stuck(stuck) })
+}
+
+fn expect_same_changes(described: Theater, effort: Int) {
+  (tuned, plain) = (Rig(described), plain_rig.Rig(described))
+  for index in 1..described.scenes.size {
+    (notches, scene) = (described.scenes[index - 1].notches, described.scenes[index])
+    expect tuned_answer(Stage(tuned, notches), scene, effort)
+      == plain_answer(plain_stage.Stage(plain, notches), scene, effort)
+  }
+}
+
+// Some of these scenes can't be reached, and some are given too little time.
+fn with_random_scenes(take described: Theater, edit rng: random.Rng) -> Theater {
+  built = Rig(described)
+  for _ in 0..4 {
+    notches = samples.random_notches(built, edit rng) else continue
+    limit: Int? = if rng.chance(0.5) { rng.between(5, 60) } else { none }
+    described.scenes.push(Scene { name: "next", notches, limit })
+  }
+
+  described
+}
+
+test "changes on a small, crowded stage are the plain planner's" (seed: u64) {
+  var rng = random.new(seed)
+  described = with_random_scenes(samples.random_theater(edit rng, 6), edit rng)
+  expect_same_changes(described, rng.between(1, 300))
+}
+
+test "changes on a wide stage are the plain planner's" (seed: u64) {
+  var rng = random.new(seed)
+  expect_same_changes(with_random_scenes(samples.wide_theater(edit rng, 6), edit rng), 60)
+}
+
+const lighthouse: [u8] = embed "../../examples/lighthouse.theater"
+
+test "the example's changes are the plain planner's" {
+  expect_same_changes(script.parse(lighthouse.utf8_lossy()), 20_000)
+}
+
+test "pictures are drawn as the plain view draws them" (seed: u64, ink: Ink) {
+  var rng = random.new(seed)
+  described = samples.wide_theater(edit rng, 6)
+  (tuned, plain) = (View(described, ink), plain_view.View(described, ink))
+  var notches = List.filled(described.pieces.size, 0)
+  for _ in 0..12 {
+    id = rng.below(notches.size)
+    notches[id] = rng.below(described.pieces[id].notch_count())
+    expect tuned.draw(notches) == plain.draw(notches)
+  }
+}
