@@ -71,3 +71,8 @@ pub fn Piece.notch_name(self, notch: Int) -> Text {
 
   "{notch}"
 }
+
+pub fn Piece.width(self) -> Int { @layers.map(layer => layer.width()).max() else 0 }
+pub fn Piece.height(self) -> Int { @layers.map(layer => layer.rows.size).max() else 0 }
+pub fn Piece.thickness(self) -> Int { @layers.sum(layer => layer.thickness) }
+pub fn Layer.width(self) -> Int { @rows.max_by(row => row.size)?.size else 0 }

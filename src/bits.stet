@@ -1,0 +1,76 @@
+// Rows of bits. Bit i of a row is bit i mod 64 of its word i div 64.
+
+pub fn cleared(bit_count: Int) -> List<u64> { List.filled(word_count(bit_count), u64(0)) }
+pub inline fn word_count(bit_count: Int) -> Int { (bit_count + 63) >> 6 }
+pub inline fn has(row: [u64], at: Int) -> Bool { (row[at >> 6] >> (at & 63)) & 1 == 1 }
+
+// Returns a word that has the bits from `start` up to `end`, which may lie outside it.
+pub inline fn span(start: Int, end: Int) -> u64 { low_bits(end) & ~low_bits(start) }
+
+inline fn low_bits(count: Int) -> u64 {
+  claim every i in 0..64 { has_bit(result, i) == (i < count) } by bits
+
+  if count >= 64 { u64.max_value() } else if count <= 0 { 0 } else { (u64(1) << count) - 1 }
+}
+
+// Returns the 64 bits that start anywhere. Those outside the row are clear.
+pub inline fn window(row: [u64], at: Int) -> u64 {
+  across(row.get(at >> 6) else 0, row.get((at >> 6) + 1) else 0, at & 63)
+}
+
+// Returns the word that starts partway through one, and ends in the next.
+inline fn across(low: u64, high: u64, shift: Int) -> u64 {
+  require 0 <= shift < 64
+
+  // Each bit moves by exactly `shift`, and none is lost or made up.
+  claim every i in 0..64 {
+    has_bit(result, i) == (has_bit(low, i + shift) or has_bit(high, i + shift - 64))
+  } by bits
+
+  (low >> shift) | ((high <<% 1) <<% (63 - shift))
+}
+
+pub fn fill(edit row: [u64], start: Int, end: Int) {
+  for index in start >> 6..word_count(end) {
+    row[index] |= span(start - 64 * index, end - 64 * index)
+  }
+}
+
+// Returns the first bit from `start` on that's set, or else the row's end.
+pub fn next_set(row: [u64], start: Int) -> Int { next_unlike(row, start, 0) }
+
+// Returns the first bit from `start` on that's clear, or else the row's end.
+pub fn next_clear(row: [u64], start: Int) -> Int { next_unlike(row, start, u64.max_value()) }
+
+inline fn next_unlike(row: [u64], start: Int, usual: u64) -> Int {
+  var wanted = u64.max_value() <<% (start & 63)
+  for index in start >> 6..row.size {
+    found = (row[index] ^ usual) & wanted
+    if found != 0 { return 64 * index + found.trailing_zeros() }
+    wanted = u64.max_value()
+  }
+
+  64 * row.size
+}
+
+// Returns the last bit before `end` that's set, or else -1.
+pub fn last_set(row: [u64], end: Int) -> Int {
+  for index in reverse 0..word_count(end) {
+    found = row[index] & low_bits(end - 64 * index)
+    if found != 0 { return 64 * index + found.bit_width() - 1 }
+  }
+
+  -1
+}
+
+// Calls visit with the start and end of each unbroken run of set bits.
+pub inline fn each_run(row: [u64], visit: fn(Int, Int)) {
+  var start = next_set(row, 0)
+  while start < 64 * row.size {
+    end = next_clear(row, start)
+    visit(start, end)
+    start = next_set(row, end)
+  }
+}
+
+spec fn has_bit(word: u64, bit: Int) -> Bool { 0 <= bit < 64 and (word >> bit) & 1 == 1 }
