@@ -1,0 +1,28 @@
+import random
+import ./cells
+import ./plain/shape { Shape }
+import ./samples
+import ./theater { Layer }
+
+fn expect_plain_poses(piece: Piece) {
+  expect pose_bodies(piece).map(cells.of_body) == Shape(piece).pose_solids().map(cells.of_solid)
+}
+
+test "blocks take up the cells that their posts would" (seed: u64) {
+  var rng = random.new(seed)
+  width = rng.between(1, 12)
+  layers = List.filled_by(rng.between(1, 3), _ => samples.random_layer(edit rng, width))
+  (x, z) = (rng.between(-70, 70), rng.between(1, 20))
+  expect_plain_poses(Piece { name: "it", x, z, travel: :turn(rng.between(2, 12)), layers })
+}
+
+test "so they do at right angles and at 30 degrees, where they only touch some squares" {
+  layer = Layer { thickness: each(1, 2, 5), rows: ["#".repeat(each(1, 4, 7))] }
+  far = each(0, 1_000_000)
+  expect_plain_poses(Piece { name: "it", x: -far, z: far, travel: :turn(12), layers: [layer] })
+}
+
+test "a row of the floor can take several words" {
+  layer = Layer { thickness: 1, rows: ["#".repeat(30) + "  " + "#".repeat(38)] }
+  expect_plain_poses(Piece { name: "it", travel: :turn(3), layers: [layer] })
+}
