@@ -1,0 +1,236 @@
+// A collision table: for each pose of a neighbor, a bit mask of the poses of a piece that it
+// blocks.
+//
+// A mask is kept only from its first set bit to its last, and those two answer most questions. If
+// both pieces travel along one axis, then all that matters is how far apart they are. So their
+// table has just two rows, for a notch and a gap, which shift along with the neighbor.
+import hint
+import ./bits
+import ./moves { Move }
+import ./theater { Piece }
+
+// The poses from `start` up to `end`.
+pub data Poses { start: Int, end: Int }
+
+data Row { first: i32, last: i32, first_word: Int }
+
+// Further than any piece can go, so that an empty row needs no test of its own.
+const far = 1 << 30
+const empty_row = Row { first: far, last: -far, first_word: 0 }
+
+pub type Table {
+  circle: Int,               // the piece's poses if it's a turntable, and otherwise 0
+  slope: Int,                // the poses that a row shifts by for each of the neighbor's
+  row_mask: Int,             // turns the neighbor's pose into its row
+  is_one_run: Bool = false,  // whether the rows shift, and have no holes
+  rows: List<Row> = [],
+  words: List<u64> = [],
+}
+
+// Starts a table that has a row for each pose.
+pub fn Table.new(circle: Int) -> Table { Table { circle, slope: 0, row_mask: -1 } }
+
+// Makes a table from the poses that are blocked when the neighbor is at notch 0. They may be off
+// the track, since a shift can bring them onto it.
+pub fn Table.shifting(blocked: [Poses], slope: Int) -> Table {
+  var table = Table { circle: 0, slope, row_mask: 1 }
+  table.add_row(blocked)
+  next = blocked.map(run => Poses { start: run.start + 2 * slope, end: run.end + 2 * slope })
+  table.add_row(blocked + next)
+  row = table.rows[0]
+  table.is_one_run = bits.next_clear(table.mask(row), 0) > row.last - row.first
+  table
+}
+
+// The runs may overlap, and be in any order. A gap takes up the space of both of its notches, so if
+// a notch is blocked, the gaps beside it have to be too.
+pub fn Table.add_row(edit self, blocked: [Poses]) {
+  if blocked.is_empty() { return @rows.push(empty_row) }
+  var first = far, end = -far
+  for run in blocked { (first, end) = (min(first, run.start), max(end, run.end)) }
+  row = Row { first: i32(first), last: i32(end - 1), first_word: @words.size }
+  @words.grow_by(bits.word_count(end - first), 0)
+  for run in blocked {
+    bits.fill(edit @words[row.first_word..], run.start - first, run.end - first)
+  }
+
+  if @rows.last() is some(before) and @is_alike(before, row) {
+    @words.truncate(row.first_word)
+    @rows.push(before)
+  } else {
+    @rows.push(row)
+  }
+}
+
+fn Table.is_alike(self, a: Row, b: Row) -> Bool {
+  a.first == b.first and a.last == b.last and @mask(a) == @mask(b)
+}
+
+// Bit 0 is for the row's first pose.
+inline fn Table.mask(self, row: Row) -> [u64] {
+  if row.first > row.last { return @words[..0] }
+  @words[row.first_word..row.first_word + bits.word_count(Int(row.last) - row.first + 1)]
+}
+
+pub fn Table.is_empty(self) -> Bool { @words.is_empty() }
+
+// Returns the neighbor's table for the piece. Neither may be one that shifts.
+pub fn Table.transposed(self, pose_count: Int, neighbor_circle: Int) -> Table {
+  // Each of the piece's poses is blocked for runs of rows, which begin and end where a row differs
+  // from the one before.
+  var edges = List<(Int, Int)>(), before = empty_row
+  for index in 0..=@rows.size {
+    row = @rows.get(index) else empty_row
+    if row == before { continue }
+    for start in Int(min(row.first, before.first))..=max(row.last, before.last) by 64 {
+      var changed = bits.window(@mask(row), start - row.first)
+        ^ bits.window(@mask(before), start - before.first)
+      while changed != 0 {
+        edges.push((start + changed.trailing_zeros(), index))
+        changed &= changed - 1
+      }
+    }
+
+    before = row
+  }
+
+  edges.sort_by_int(edge => edge.0)
+  var other = Table(neighbor_circle), blocked = List<Poses>(), at = 0
+  other.rows.reserve_exact(pose_count)
+  for pose in 0..pose_count {
+    blocked.clear()
+    while at < edges.size and edges[at].0 == pose {
+      blocked.push(Poses { start: edges[at].1, end: edges[at + 1].1 })
+      at += 2
+    }
+
+    other.add_row(blocked)
+  }
+
+  other
+}
+
+inline fn Table.row(self, neighbor_pose: Int) -> Row { @rows[neighbor_pose & @row_mask] }
+inline fn Table.shift(self, neighbor_pose: Int) -> Int { (neighbor_pose & ~1) * @slope }
+
+pub inline fn Table.collides(self, pose: Int, neighbor_pose: Int) -> Bool {
+  (row, at) = (@row(neighbor_pose), pose - @shift(neighbor_pose))
+  row.first <= at <= row.last and bits.has(@words[row.first_word..], at - row.first)
+}
+
+// Returns how many steps the piece could take in a move's direction before it hit the neighbor. If
+// it never would, that's more than any track has.
+pub inline fn Table.room(self, move: Move, neighbor_pose: Int) -> Int {
+  (row, origin) = (@row(neighbor_pose), moves.standing(move.origin) - @shift(neighbor_pose))
+  if move.steps > 0 {
+    gap = origin + 1
+    if gap <= row.first { return (row.first - gap) >> 1 }
+    if gap <= row.last { return @room_ahead(row, gap) }
+    if @circle == 0 { far } else { (row.first + @circle - gap) >> 1 }
+  } else {
+    gap = origin - 1
+    if gap >= row.last { return (gap - row.last) >> 1 }
+    if gap >= row.first { return @room_behind(row, gap) }
+    if @circle == 0 { far } else { (gap + @circle - row.last) >> 1 }
+  }
+}
+
+fn Table.room_ahead(self, row: Row, gap: Int) -> Int {
+  hint.no_inline()
+  (row.first + bits.next_set(@mask(row), gap - row.first) - gap) >> 1
+}
+
+fn Table.room_behind(self, row: Row, gap: Int) -> Int {
+  hint.no_inline()
+  (gap - row.first - bits.last_set(@mask(row), gap - row.first + 1)) >> 1
+}
+
+pub inline fn Table.blocks(self, move: Move, neighbor_pose: Int) -> Bool {
+  @room(move, neighbor_pose) < move.length()
+}
+
+// The neighbor is at a notch where it blocks a move. This returns how far it has to go in a
+// direction to be clear of it, or none if it can't be.
+pub inline fn Table.steps_aside(
+  self,
+  move: Move,
+  neighbor: Piece,
+  notch: Int,
+  direction: Int,
+) -> Int? {
+  count = neighbor.notch_count()
+  most = if neighbor.travel is :turn(_) {
+    count - 1
+  } else if direction > 0 {
+    count - 1 - notch
+  } else {
+    notch
+  }
+
+  if not @is_one_run { return @search_aside(move, count, notch, direction, most) }
+
+  (row, shift) = (@rows[0], @shift(moves.standing(notch)))
+  (origin, target) = (moves.standing(move.origin), moves.standing(move.origin + move.steps))
+  overlap = if direction == @slope {
+    max(origin, target) - (row.first + shift)
+  } else {
+    row.last + shift - min(origin, target)
+  }
+
+  steps = (overlap + 1) >> 1
+  if steps <= most { steps } else { none }
+}
+
+fn Table.search_aside(self, move: Move, count: Int, start: Int, direction: Int, most: Int) -> Int? {
+  var notch = start
+  for steps in 1..=most {
+    notch += direction
+    if notch == count { notch = 0 } else if notch < 0 { notch = count - 1 }
+    if not @blocks(move, moves.standing(notch)) { return steps }
+  }
+
+  none
+}
+
+// Returns the least lag at which `later`, a move of the piece, enters no gap until `earlier`, a
+// move of the neighbor, has left all that collide with it. Returns none if their paths don't meet.
+pub fn Table.clearance(self, earlier: Move, leader: Piece, later: Move, pace: Int) -> Int? {
+  if not @is_one_run {
+    var lag: Int? = none
+    for step in 0..earlier.length() {
+      room = @room(later, earlier.gap(leader, step))
+      if room >= later.length() { continue }
+      needed = (step + 1) * leader.pace - room * pace
+      lag = max(needed, lag else needed)
+    }
+
+    return lag
+  }
+
+  // The leader's first step blocks the follower's from `near` to `away`, and each of its other
+  // steps moves those along by `drift`.
+  (row, shift) = (@rows[1], @shift(moves.standing(earlier.origin) + earlier.steps.sign()))
+  gap = moves.standing(later.origin) + later.steps.sign() - shift
+  (near, away) = if later.steps > 0 {
+    ((row.first - gap) >> 1, (row.last - gap) >> 1)
+  } else {
+    ((gap - row.last) >> 1, (gap - row.first) >> 1)
+  }
+
+  drift = @slope * earlier.steps.sign() * later.steps.sign()
+  (low, high) = if drift > 0 {
+    (-away, later.length() - 1 - near)
+  } else {
+    (near - later.length() + 1, away)
+  }
+
+  (first, last) = (max(low, 0), min(high, earlier.length() - 1))
+  if first > last { return none }
+
+  // The lag that a step needs can only peak at the last one, or where the follower first has room.
+  peak = (-drift * near).clamp(first, last)
+  max(
+    (last + 1) * leader.pace - max(near + drift * last, 0) * pace,
+    (peak + 1) * leader.pace - max(near + drift * peak, 0) * pace,
+  )
+}
