@@ -30,6 +30,11 @@ pub inline fn Body.strips(self, band: Band) -> [Strip] {
   @all_strips[band.first_strip..band.end_strip]
 }
 
+pub inline fn Body.strip(self, index: Int) -> Strip { @all_strips[index] }
+
+// Whether every cell within the bounds is there.
+pub inline fn Body.is_box(self) -> Bool { @all_strips is [only] and only.is_unbroken() }
+
 inline fn Body.bits(self, strip: Strip) -> [u64] {
   @words[strip.first_word..strip.first_word + bits.word_count(strip.right - strip.left)]
 }

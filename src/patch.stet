@@ -1,0 +1,202 @@
+// A set of cells that scenery can hide, with a bit for each.
+//
+// It's cut into planes, at the depths where it or anything that might hide it changes. A plane is
+// stored a column of 64 cells at a time, so that a band of scenery hides a run of words with one
+// mask.
+import ./bits
+import ./body { Body }
+import ./box { Bounds }
+import ./figure { Figure, Placed }
+import ./moves
+
+// `depths` has the front of each plane, and then the back of the last.
+pub type Patch { pub readonly bounds: Bounds, depths: [Int], words: List<u64> }
+
+// Returns the depths to cut a piece's space at, given the bounds of all that might hide it.
+pub fn depths_for(figure: Figure, covers: [Bounds]) -> List<Int> {
+  (front, back) = (figure.reach.front, figure.reach.back)
+  var depths = Set.of([front, back])
+  for body in figure.bodies {
+    for band in body.bands {
+      for strip in body.strips(band) { depths.extend([strip.front, strip.back]) }
+    }
+  }
+
+  for cover in covers {
+    for z in max(cover.front, front) + 1..=min(cover.back, back) { depths.add(z) }
+  }
+
+  depths.keys().sorted()
+}
+
+pub fn Patch.empty(depths: [Int]) -> Patch { Patch { bounds: box.nowhere, depths, words: [] } }
+
+// Returns the part of some bounds that a piece passes through, in going forward from a notch.
+pub fn Patch.swept(figure: Figure, depths: [Int], notch: Int, steps: Int, clip: Bounds) -> Patch {
+  (start, end) =
+    (figure.at_notch(notch), figure.at_notch(if figure.is_turntable { 0 } else { notch + steps }))
+  around = if figure.is_turntable { figure.reach } else { start.bounds().hull(end.bounds()) }
+  bounds = around.common(clip)
+  if bounds.is_empty() { return Patch.empty(depths) }
+  size =
+    (depths.size - 1) * bits.word_count(bounds.right - bounds.left) * (bounds.top - bounds.bottom)
+  var patch = Patch { bounds, depths, words: List.filled(size, u64(0)) }
+  if figure.is_turntable {
+    for step in 0..steps {
+      patch.add(
+        Placed { body: figure.bodies[moves.standing((notch + step) % figure.notch_count) + 1] },
+        0,
+        0,
+      )
+    }
+  } else {
+    corner = Placed {
+      body: start.body,
+      right: min(start.right, end.right),
+      up: min(start.up, end.up),
+    }
+
+    patch.add(corner, (end.right - start.right).abs(), (end.up - start.up).abs())
+  }
+
+  patch
+}
+
+inline fn Patch.planes(self) -> Int { @depths.size - 1 }
+inline fn Patch.columns(self) -> Int { bits.word_count(@bounds.right - @bounds.left) }
+inline fn Patch.height(self) -> Int { @bounds.top - @bounds.bottom }
+inline fn Patch.thickness(self, plane: Int) -> Int { @depths[plane + 1] - @depths[plane] }
+
+// Returns where a column's bottom word is.
+inline fn Patch.start(self, plane: Int, column: Int) -> Int {
+  (plane * @columns() + column) * @height()
+}
+
+// Adds all the space that a body passes through, in going some cells right or up.
+fn Patch.add(edit self, placed: Placed, right: Int, up: Int) {
+  (body, bottom) = (placed.body, @bounds.bottom - placed.up)
+  for band in body.bands_between(bottom - up, bottom + @height()) {
+    (low, high) = (max(band.bottom - bottom, 0), min(band.top + up - bottom, @height()))
+    var first_plane = 0
+    for strip in body.strips(band) {
+      while @depths[first_plane] < strip.front { first_plane += 1 }
+      for column in 0..@columns() {
+        x = @bounds.left + 64 * column - placed.right
+        var cells = body.cells(strip, x)
+        if right > 0 {
+          body.each_run(strip, (start, end) => cells |= bits.span(start - x, end + right - x))
+        }
+
+        cells &= bits.span(0, @bounds.right - @bounds.left - 64 * column)
+        var plane = first_plane
+        while @depths[plane] < strip.back {
+          start = @start(plane, column)
+          for edit word in @words[start + low..start + high] { word |= cells }
+          plane += 1
+        }
+      }
+    }
+  }
+}
+
+pub fn Patch.is_empty(self) -> Bool { @words.all(word => word == 0) }
+
+pub fn Patch.cell_count(self) -> Int {
+  var count = 0
+  for plane in 0..@planes() {
+    words = @words[@start(plane, 0)..@start(plane + 1, 0)]
+    count += @thickness(plane) * words.sum(word => word.count_ones())
+  }
+
+  count
+}
+
+// Returns the smallest box around the cells, at the depth of the whole patch.
+pub fn Patch.tight_bounds(self) -> Bounds {
+  var tight = box.nowhere
+  for plane in 0..@planes() {
+    for column in 0..@columns() {
+      words = @words[@start(plane, column)..@start(plane, column + 1)]
+      low = words.find_where(word => word != 0) else continue
+      high = words.find_last_where(word => word != 0) else continue
+      var all: u64 = 0
+      for word in words { all |= word }
+      x = @bounds.left + 64 * column
+      tight = tight.hull(Bounds {
+        ..@bounds,
+        left: x + all.trailing_zeros(),
+        right: x + all.bit_width(),
+        bottom: @bounds.bottom + low,
+        top: @bounds.bottom + high + 1,
+      })
+    }
+  }
+
+  tight
+}
+
+// Calls visit with each run of words that a cover is in front of: the cells of each word that it
+// hides, their plane, and the run's start and end.
+inline fn each_shade(bounds: Bounds, depths: [Int], cover: Placed, visit: fn(u64, Int, Int, Int)) {
+  (body, shaded) = (cover.body, bounds.common(cover.bounds().shadow()))
+  if shaded.is_empty() { return }
+  (columns, height) = (bits.word_count(bounds.right - bounds.left), bounds.top - bounds.bottom)
+  bottom = bounds.bottom - cover.up
+  bands = body.bands_between(bottom, bottom + height)
+  for column in (shaded.left - bounds.left) >> 6..bits.word_count(shaded.right - bounds.left) {
+    x = bounds.left + 64 * column - cover.right
+    for band in bands {
+      (low, high) = (max(band.bottom - bottom, 0), min(band.top - bottom, height))
+      var shade: u64 = 0, next = band.first_strip
+      for plane in 0..depths.size - 1 {
+        while next < band.end_strip and body.strip(next).front < depths[plane] {
+          shade |= body.cells(body.strip(next), x)
+          next += 1
+        }
+
+        start = (plane * columns + column) * height
+        if shade != 0 { visit(shade, plane, start + low, start + high) }
+      }
+    }
+  }
+}
+
+// Removes each cell that has one of the cover's straight in front of it.
+pub fn Patch.hide_behind(edit self, cover: Placed) {
+  if cover.body.is_box() and cover.bounds().shadow().common(@bounds) == @bounds {
+    @bounds = box.nowhere
+    @words.clear()
+    return
+  }
+
+  (bounds, depths) = (@bounds, @depths)
+  each_shade(bounds, depths, cover, (shade, _, start, end) => {
+    for edit word in @words[start..end] { word &= ~shade }
+  })
+}
+
+// Returns how many of the cells a cover hides.
+pub fn Patch.count_behind(self, cover: Placed) -> Int {
+  var count = 0
+  each_shade(@bounds, @depths, cover, (shade, plane, start, end) => {
+    count += @thickness(plane) * @words[start..end].sum(word => (word & shade).count_ones())
+  })
+
+  count
+}
+
+pub fn Patch.is_partly_behind(self, cover: Placed) -> Bool { @count_behind(cover) > 0 }
+
+pub fn Patch.to_body(self) -> Body {
+  var made = Body(), cells = List.filled(@columns(), u64(0))
+  for row in 0..@height() {
+    for plane in 0..@planes() {
+      for column, edit word in cells { word = @words[@start(plane, column) + row] }
+      made.add_strip(@depths[plane], @depths[plane + 1], @bounds.left, cells)
+    }
+
+    made.end_band(@bounds.bottom + row, @bounds.bottom + row + 1)
+  }
+
+  made
+}
