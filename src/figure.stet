@@ -42,7 +42,47 @@ pub fn Figure.new(piece: Piece) -> Figure {
 
 pub fn Figure.pose_count(self) -> Int { 2 * @notch_count - Int(not @is_turntable) }
 
+pub fn Figure.gap_count(self) -> Int { @notch_count - Int(not @is_turntable) }
+
 pub inline fn Figure.at_notch(self, notch: Int) -> Placed {
   body = @bodies[if @is_turntable { moves.standing(notch) } else { 0 }]
   Placed { body, right: @right * notch, up: @up * notch }
+}
+
+// The notches from `start` up to `end`.
+pub data Notches { start: Int, end: Int }
+
+// Returns the notches at which the piece may be in line with any of a box, seen from the front.
+pub fn Figure.notches_meeting(self, other: Bounds) -> Notches {
+  ours = @bodies[0].bounds
+  @notches_within(
+    (other.left - ours.right + 1, other.right - ours.left - 1),
+    (other.bottom - ours.top + 1, other.top - ours.bottom - 1),
+  )
+}
+
+// Returns the notches at which the piece may be in line with all of a box.
+pub fn Figure.notches_around(self, other: Bounds) -> Notches {
+  ours = @bodies[0].bounds
+  @notches_within(
+    (other.right - ours.right, other.left - ours.left),
+    (other.top - ours.top, other.bottom - ours.bottom),
+  )
+}
+
+// Takes the least and the most that the piece may have gone right, and up.
+fn Figure.notches_within(self, right: (Int, Int), up: (Int, Int)) -> Notches {
+  var found = Notches { start: 0, end: @notch_count }
+  if @is_turntable { return found }
+  for (step, (least, most)) in [(@right, right), (@up, up)] {
+    if least > most or (step == 0 and not least <= 0 <= most) {
+      return Notches { start: 0, end: 0 }
+    }
+
+    if step == 0 { continue }
+    found.start = max(found.start, min(step * least, step * most))
+    found.end = min(found.end, max(step * least, step * most) + 1)
+  }
+
+  found
 }

@@ -1,6 +1,8 @@
 // Suggests moves as a stagehand would: go as far as you can, ask whatever's in the way to step
 // aside, and ask for something to hide behind.
 import ./moves { Move }
+import ./covering
+import ./rig { Neighbor }
 import ./stage { Stage }
 
 // Returns moves that can be made now, and that help with one of the wishes. `goals` has the notch
@@ -15,7 +17,7 @@ pub fn useful_moves(stage: Stage, goals: [Int], take wishes: List<Move>) -> List
     piece = stage.rig.piece(wish.piece)
     rest = wish.after_steps(piece, free)
     requests = if stage.blocker(wish.piece, rest.gap(piece, 0)) is some(blocker) {
-      ways_aside(stage, blocker, goals[blocker], rest)
+      ways_aside(stage, blocker, goals[blocker.piece], rest)
     } else {
       ways_to_hide(stage, rest)
     }
@@ -30,50 +32,34 @@ pub fn useful_moves(stage: Stage, goals: [Int], take wishes: List<Move>) -> List
 }
 
 // Returns moves that would take a blocker clear of a wish, or failing that, of its first step.
-fn ways_aside(stage: Stage, blocker: Int, goal: Int, wish: Move) -> List<Move> {
-  neighbor = stage.rig.neighbor(wish.piece, blocker) else panic("a blocker is a neighbor")
-  var is_clear = stage.rig.clear_notches(wish, neighbor)
-  if not is_clear.has(true) {
-    is_clear = stage.rig.clear_notches(wish.first_steps(1), neighbor)
+fn ways_aside(stage: Stage, blocker: Neighbor, goal: Int, whole: Move) -> List<Move> {
+  var wish = whole
+  (piece, origin) = (stage.rig.piece(blocker.piece), stage.notch(blocker.piece))
+  var forward = blocker.table.steps_aside(wish, piece, origin, 1)
+  var backward = blocker.table.steps_aside(wish, piece, origin, -1)
+  if forward is none and backward is none {
+    wish = wish.first_steps(1)
+    forward = blocker.table.steps_aside(wish, piece, origin, 1)
+    backward = blocker.table.steps_aside(wish, piece, origin, -1)
   }
 
-  var ways: List<Move> = if is_clear[goal] { stage.routes(blocker, goal) } else { [] }
-  piece = stage.rig.piece(blocker)
-  for direction in [1, -1] {
-    for distance in 1..piece.notch_count() {
-      way = Move { piece: blocker, origin: stage.notch(blocker), steps: direction * distance }
-      if not way.is_on_track(piece) { break }
-      if is_clear[way.target(piece)] {
-        ways.push_unique(way)
-        break
-      }
-    }
+  is_goal_clear = not blocker.table.blocks(wish, moves.standing(goal))
+  var ways: List<Move> = if is_goal_clear { stage.routes(blocker.piece, goal) } else { [] }
+  if forward is some(steps) {
+    ways.push_unique(Move { piece: blocker.piece, origin, steps })
+  }
+
+  if backward is some(steps) {
+    ways.push_unique(Move { piece: blocker.piece, origin, steps: -steps })
   }
 
   ways
 }
 
 // For each piece that could hide more of a secret wish's first step, returns the moves to its best
-// notch. That's the one that hides most of the step, then most of the whole wish, then the nearest.
+// notch.
 fn ways_to_hide(stage: Stage, wish: Move) -> List<Move> {
-  rig = stage.rig
-  (step_space, whole_space) = (rig.sweep(wish.first_steps(1)), rig.sweep(wish))
-  exposed = stage.in_view(wish.piece, step_space)
   var ways = List<Move>()
-  for cover in rig.covers(wish.piece) {
-    if not exposed.is_partly_behind(rig.reach(cover)) { continue }
-    step = stage.in_view(wish.piece, step_space, without: cover)
-    whole = stage.in_view(wish.piece, whole_space, without: cover)
-    scores = List.filled_by(rig.piece(cover).notch_count(), notch => {
-      standing = rig.solid(cover, moves.standing(notch))
-      distance = (notch - stage.notch(cover)).abs()
-      (step.count_not_behind(standing), whole.count_not_behind(standing), distance, notch)
-    })
-
-    if scores.min() is some((still_exposed, _, _, notch)) and still_exposed < exposed.cell_count() {
-      ways.append(stage.routes(cover, notch))
-    }
-  }
-
+  covering.each_best_notch(stage, wish, (cover, notch) => ways.append(stage.routes(cover, notch)))
   ways
 }

@@ -2,7 +2,7 @@
 //
 // It takes nothing about the cues on trust, so running a plan here checks the planner.
 import ./clutches { Clutches, Cue }
-import ./moves
+import ./moves { Move }
 import ./rig { Rig }
 import ./stage { Stage }
 import ./theater { Motor }
@@ -115,8 +115,9 @@ fn Machine.engage(edit self, cue: Cue) {
 fn Machine.check(self, id: Int) {
   pose = @stage.pose(id)
   if moves.is_standing(pose) { return }
-  if @stage.blocker(id, pose) is some(other) { fail @fault(id, :collision(other)) }
-  if @stage.is_exposed(id, pose) { fail @fault(id, :seen_moving) }
+  if @stage.blocker(id, pose) is some(other) { fail @fault(id, :collision(other.piece)) }
+  step = Move { piece: id, origin: moves.notch_of(pose), steps: 1 }
+  if @stage.is_exposed(step) { fail @fault(id, :seen_moving) }
 }
 
 fn Machine.fault(self, piece: Int, breach: Breach) -> Fault { Fault { tick: @now, piece, breach } }

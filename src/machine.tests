@@ -1,4 +1,3 @@
-import ./moves { Move }
 import ./samples
 
 const described = """

@@ -1,35 +1,19 @@
 // A slow and plain version of the rules, on sets of cells. It shares nothing with the program but
-// the cells of each pose, which shape.tests checks.
+// the plain solid of each pose, which plain/shape_rules.tests checks.
+import ./cells { Cell }
+import ./plain/shape { Shape }
 import ./clutches { Cue }
 import ./rig { Rig }
 import ./theater { Motor }
 
-type Cell = (Int, Int, Int)
-
 pub type Model { rig: read Rig, cells: List<List<Set<Cell>>> }
 
 pub fn Model.new(rig: Rig) -> Model {
-  cells = List.filled_by(rig.piece_count(), id => {
-    piece = rig.piece(id)
-    pose_count = 2 * piece.notch_count() - if piece.travel is :turn(_) { 0 } else { 1 }
-    List.filled_by(pose_count, pose => cells_of(rig, id, pose))
+  all = List.filled_by(rig.piece_count(), id => {
+    Shape(rig.piece(id)).pose_solids().map(solid => Set.of(cells.of_solid(solid)))
   })
 
-  Model { rig, cells }
-}
-
-fn cells_of(rig: Rig, id: Int, pose: Int) -> Set<Cell> {
-  solid = rig.solid(id, pose)
-  var cells = Set<Cell>()
-  for x in solid.bounds.left..solid.bounds.right {
-    for y in solid.bounds.bottom..solid.bounds.top {
-      for z in solid.bounds.front..solid.bounds.back {
-        if solid.has(x, y, z) { cells.add((x, y, z)) }
-      }
-    }
-  }
-
-  cells
+  Model { rig, cells: all }
 }
 
 // Whether a piece shares no cell with another, and isn't a secret that's seen moving.

@@ -74,8 +74,12 @@ fn settle(edit stage: Stage, errand: Errand, effort: Int) -> List<Move> {
 fn is_beyond_hiding(stage: Stage, route: Move) -> Bool {
   rig = stage.rig
   if not rig.piece(route.piece).is_secret { return false }
-  var seen = stage.in_view(route.piece, rig.sweep(route))
-  for cover in rig.covers(route.piece) { seen.hide_behind(rig.reach(cover)) }
+  var seen = stage.in_view(route)
+  for cover in rig.covers(route.piece) {
+    if seen.is_empty() { break }
+    seen.hide_behind(rig.reach(cover.piece))
+  }
+
   not seen.is_empty()
 }
 
@@ -86,7 +90,7 @@ fn linked_pieces(stage: Stage, piece: Int) -> List<Int> {
   var linked = Set.of([piece]), unvisited: List<Int> = [piece]
   while unvisited.pop() is some(id) {
     var others = rig.neighbors(id).map(neighbor => neighbor.piece)
-    if not stage.is_curtain_closed() { others.extend(rig.covers(id)) }
+    if not stage.is_curtain_closed() { others.extend(rig.covers(id).map(cover => cover.piece)) }
     for other in others {
       if linked.has(other) or rig.piece(other).travel is :fixed { continue }
       linked.add(other)

@@ -1,178 +1,118 @@
 // A theater with its collision tables, which are built once so that later checks need no geometry.
-//
-// A set of poses is a bit mask, in which each piece has its own run of words. A piece's table has a
-// row for each of its poses, with the set of other pieces' poses that it collides with. A row
-// leaves out the words of pieces that it can never touch, so it's only a few words long on any
-// stage.
+import parallel
+import ./body { Body }
+import ./collisions
+import ./figure { Figure, Notches, Placed }
 import ./moves { Move }
-import ./shape { Shape }
-import ./solid { Solid }
+import ./patch { Patch }
+import ./table { Table }
 import ./theater { Piece, Theater }
+import ./box
 
-// A piece that another can touch, and where its words start in that one's rows.
-pub data Neighbor { piece: Int, offset: Int }
+// A piece that another can touch, and which of the other's poses it blocks.
+pub data Neighbor { piece: Int, table: Table }
 
-type Table {
-  neighbors: List<Neighbor> = [],
-  words: List<Int> = [],  // which word of a whole set each word of a row stands for
-  rows: List<u64> = [],
-}
+// A piece that can hide some of a secret one, and the only notches at which it might.
+pub data Cover { piece: Int, notches: Notches }
+
+// What can hide a secret piece, and the depths to cut its patches at.
+data Hiding { covers: List<Cover> = [], depths: List<Int> = [] }
 
 pub type Rig {
   pub readonly theater: Theater,
-  solids: List<List<Solid>>,    // by piece and pose
-  reaches: List<Solid>,         // all the space that each piece ever takes up
-  first_words: List<Int> = [],  // where each piece's words start in a whole set
-  owners: List<Int> = [],       // the piece that each word of a whole set belongs to
-  tables: List<Table> = [],
-  covers: List<List<Int>> = [],
+  figures: List<Figure>,
+  all_neighbors: List<List<Neighbor>>,
+  reaches: List<Body> = [],  // all the space that each cover ever takes up
+  hidings: List<Hiding> = [],
 }
 
 pub data TurnsThroughCurtain { piece: Text }
 
 pub fn Rig.new(take described: Theater) -> Rig {
-  solids = described.pieces.map(piece => Shape(piece).pose_solids())
-  reaches = solids.map(poses => solid.union(poses))
+  figures = parallel.map(described.pieces, piece => Figure(piece))
   for id, piece in described.pieces {
-    if id != theater.curtain and reaches[id].bounds.front < 1 {
+    if id != theater.curtain and figures[id].reach.front < 1 {
       fail TurnsThroughCurtain { piece: piece.name }
     }
   }
 
-  var rig = Rig { theater: described, solids, reaches }
-  rig.lay_out_tables()
-  rig.fill_tables()
-  rig.covers = List.filled_by(rig.piece_count(), id => rig.find_covers(id))
+  var rig = Rig { theater: described, all_neighbors: find_neighbors(figures), figures }
+  candidates = List.filled_by(rig.piece_count(), id => rig.may_cover(id))
+  all_candidates = Set.of(candidates.flatten())
+  rig.reaches = parallel.filled_by(rig.piece_count(), id => {
+    if all_candidates.has(id) { reach_of(rig.figures[id]) } else { Body() }
+  })
+
+  rig.hidings = parallel.filled_by(rig.piece_count(), id => rig.find_hiding(id, candidates[id]))
   rig
 }
 
-pub fn Rig.piece_count(self) -> Int { @theater.pieces.size }
-pub fn Rig.piece(self, id: Int) -> read Piece { @theater.pieces[id] }
-pub fn Rig.solid(self, id: Int, pose: Int) -> read Solid { @solids[id][pose] }
-pub fn Rig.reach(self, id: Int) -> read Solid { @reaches[id] }
-pub fn Rig.neighbors(self, id: Int) -> [Neighbor] { @tables[id].neighbors }
+// Each piece's neighbors are in order.
+fn find_neighbors(figures: [Figure]) -> List<List<Neighbor>> {
+  var pairs = List<(Int, Int)>()
+  for id, figure in figures {
+    for other in id + 1..figures.size {
+      if figure.reach.meets(figures[other].reach) { pairs.push((id, other)) }
+    }
+  }
+
+  var all = List.filled_by(figures.size, _ => List<Neighbor>())
+  tables = parallel.map(pairs, ((a, b)) => collisions.between(figures[a], figures[b]))
+  for index, found in take tables {
+    (for_a, for_b) = take found else continue
+    (a, b) = pairs[index]
+    all[a].push(Neighbor { piece: b, table: for_a })
+    all[b].push(Neighbor { piece: a, table: for_b })
+  }
+
+  all
+}
+
+// Returns the pieces whose bounds are in front of a secret piece's.
+fn Rig.may_cover(self, id: Int) -> List<Int> {
+  if not @piece(id).is_secret { return [] }
+  in_view = @figures[id].reach.framed(@theater.width, @theater.height)
+  List.filled_by(@piece_count(), other => other).filter(other => {
+    other != id and other != theater.curtain and @figures[other].reach.shadow().meets(in_view)
+  })
+}
+
+fn reach_of(figure: Figure) -> Body {
+  Patch.swept(figure, patch.depths_for(figure, []), 0, figure.gap_count(), figure.reach).to_body()
+}
+
+fn Rig.find_hiding(self, id: Int, candidates: [Int]) -> Hiding {
+  if not @piece(id).is_secret { return Hiding {} }
+  figure = @figures[id]
+  depths = patch.depths_for(figure, candidates.map(other => @figures[other].reach))
+  frame = figure.reach.framed(@theater.width, @theater.height)
+  in_view = Patch.swept(figure, depths, 0, figure.gap_count(), frame)
+  covers = candidates
+    .filter(other => in_view.is_partly_behind(@reach(other)))
+    .map(piece => Cover { piece, notches: @figures[piece].notches_meeting(frame) })
+  Hiding { covers, depths }
+}
+
+pub inline fn Rig.piece_count(self) -> Int { @theater.pieces.size }
+pub inline fn Rig.piece(self, id: Int) -> read Piece { @theater.pieces[id] }
+pub inline fn Rig.figure(self, id: Int) -> read Figure { @figures[id] }
+pub inline fn Rig.neighbors(self, id: Int) -> [Neighbor] { @all_neighbors[id] }
 
 // Returns the scenery that could ever hide some of a secret piece. Other pieces have none.
-pub fn Rig.covers(self, id: Int) -> [Int] { @covers[id] }
+pub inline fn Rig.covers(self, id: Int) -> [Cover] { @hidings[id].covers }
 
-fn Rig.word_count(self, id: Int) -> Int { (@solids[id].size + 63) >> 6 }
+// Returns all the space that a cover ever takes up.
+pub fn Rig.reach(self, cover: Int) -> Placed { Placed { body: @reaches[cover] } }
 
-fn Rig.lay_out_tables(edit self) {
-  for id in 0..@piece_count() {
-    @first_words.push(@owners.size)
-    @owners.grow_by(@word_count(id), id)
-  }
+// Returns all the space that a secret piece's move passes through.
+pub fn Rig.sweep(self, move: Move) -> Patch { @swept(move, @figures[move.piece].reach) }
 
-  for id in 0..@piece_count() {
-    var table = Table {}
-    for other in 0..@piece_count() {
-      if other == id or not @reaches[id].overlaps(@reaches[other]) { continue }
-      table.neighbors.push(Neighbor { piece: other, offset: table.words.size })
-      for word in 0..@word_count(other) { table.words.push(@first_words[other] + word) }
-    }
-
-    table.rows = List.filled(@solids[id].size * table.words.size, u64(0))
-    @tables.push(table)
-  }
+// Returns the part of that which is in line with the opening.
+pub fn Rig.framed_sweep(self, move: Move) -> Patch {
+  @swept(move, @figures[move.piece].reach.framed(@theater.width, @theater.height))
 }
 
-// Compares each pair of neighbors once, and marks a collision in both of their tables.
-fn Rig.fill_tables(edit self) {
-  for id in 0..@piece_count() {
-    for neighbor in copy @tables[id].neighbors {
-      other = neighbor.piece
-      if other < id { continue }
-      mirror = @neighbor(other, id) else panic("touching goes both ways")
-      other_poses = @poses_in_reach(other, id)
-      for pose in @poses_in_reach(id, other) {
-        for other_pose in other_poses {
-          if not @solids[id][pose].overlaps(@solids[other][other_pose]) { continue }
-          @tables[id].mark(pose, neighbor, other_pose)
-          @tables[other].mark(other_pose, mirror, pose)
-        }
-      }
-    }
-  }
-}
-
-fn Rig.poses_in_reach(self, id: Int, other: Int) -> List<Int> {
-  List
-    .filled_by(@solids[id].size, pose => pose)
-    .filter(pose => @solids[id][pose].overlaps(@reaches[other]))
-}
-
-fn Table.mark(edit self, pose: Int, neighbor: Neighbor, other_pose: Int) {
-  @rows[pose * @words.size + neighbor.offset + (other_pose >> 6)] |= bit(other_pose)
-}
-
-inline fn Table.row(self, pose: Int) -> [u64] {
-  @rows[pose * @words.size..(pose + 1) * @words.size]
-}
-
-inline fn bit(pose: Int) -> u64 { u64(1) << (pose & 63) }
-
-fn Rig.find_covers(self, id: Int) -> List<Int> {
-  if not @piece(id).is_secret { return [] }
-  in_view = @reaches[id].framed(@theater.width, @theater.height)
-  List.filled_by(@piece_count(), other => other).filter(other => {
-    other != id and other != theater.curtain and in_view.is_partly_behind(@reaches[other])
-  })
-}
-
-// Returns none if the two pieces can never touch.
-pub fn Rig.neighbor(self, id: Int, other: Int) -> Neighbor? {
-  @tables[id].neighbors.first_where(neighbor => neighbor.piece == other)
-}
-
-pub inline fn Rig.collides(self, id: Int, pose: Int, neighbor: Neighbor, other_pose: Int) -> Bool {
-  @tables[id].row(pose)[neighbor.offset + (other_pose >> 6)] & bit(other_pose) != 0
-}
-
-// Says, for each notch of a neighbor, whether standing there would leave room for a whole move.
-pub fn Rig.clear_notches(self, move: Move, neighbor: Neighbor) -> List<Bool> {
-  var swept = List.filled(@word_count(neighbor.piece), u64(0))
-  for step in 0..move.length() {
-    row = @tables[move.piece].row(move.gap(@piece(move.piece), step))
-    for i, edit word in swept { word |= row[neighbor.offset + i] }
-  }
-
-  List.filled_by(@piece(neighbor.piece).notch_count(), notch => {
-    pose = moves.standing(notch)
-    swept[pose >> 6] & bit(pose) == 0
-  })
-}
-
-// Returns all the space that a move passes through.
-pub fn Rig.sweep(self, move: Move) -> Solid {
-  gaps = List.filled_by(move.length(), step => move.gap(@piece(move.piece), step))
-  var bounds = solid.nowhere
-  for gap in gaps { bounds = bounds.hull(@solids[move.piece][gap].bounds) }
-  var swept = Solid.new(bounds)
-  for gap in gaps { swept.add_all(@solids[move.piece][gap]) }
-  swept
-}
-
-pub type PoseSet { words: List<u64> }
-
-pub fn Rig.no_poses(self) -> PoseSet { PoseSet { words: List.filled(@owners.size, u64(0)) } }
-
-// Adds a pose to a set, or takes it out if it's there.
-pub inline fn Rig.toggle(self, edit set: PoseSet, id: Int, pose: Int) {
-  set.words[@first_words[id] + (pose >> 6)] ^= bit(pose)
-}
-
-// Whether a pose collides with any in the set. This is the check that's made at every step.
-pub inline fn Rig.hits(self, id: Int, pose: Int, set: PoseSet) -> Bool {
-  table = @tables[id]
-  var common: u64 = 0
-  for i, mask in table.row(pose) { common |= mask & set.words[table.words[i]] }
-  common != 0
-}
-
-// Calls visit with each piece that a pose hits, given a set that has one pose for each piece.
-pub inline fn Rig.each_hit(self, id: Int, pose: Int, set: PoseSet, visit: fn(Int)) {
-  table = @tables[id]
-  for i, mask in table.row(pose) {
-    if mask & set.words[table.words[i]] != 0 { visit(@owners[table.words[i]]) }
-  }
+fn Rig.swept(self, move: Move, clip: box.Bounds) -> Patch {
+  notch = if move.steps > 0 { move.origin } else { move.target(@piece(move.piece)) }
+  Patch.swept(@figures[move.piece], @hidings[move.piece].depths, notch, move.length(), clip)
 }

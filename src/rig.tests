@@ -1,22 +1,17 @@
 import random
+import ./plain/shape { Shape }
 import ./samples
 
 fn expect_true_tables(rig: Rig, edit rng: random.Rng) {
-  poses = rig.solids.map(solids => rng.below(solids.size))
-  var set = rig.no_poses()
-  for id, pose in poses { rig.toggle(edit set, id, pose) }
-  for id, solids in rig.solids {
-    for pose, space in solids {
-      var expected = List<Int>(), found = List<Int>()
-      for other, other_pose in poses {
-        overlaps = other != id and space.overlaps(rig.solid(other, other_pose))
-        if overlaps { expected.push(other) }
-        expect overlaps
-          == (rig.neighbor(id, other) is some(it) and rig.collides(id, pose, it, other_pose))
-      }
-
-      rig.each_hit(id, pose, set, other => found.push(other))
-      expect found == expected and rig.hits(id, pose, set) == not expected.is_empty()
+  solids = rig.theater.pieces.map(piece => Shape(piece).pose_solids())
+  poses = solids.map(all => rng.below(all.size))
+  for id, all in solids {
+    for pose, space in all {
+      expected = samples.range_of(poses.size)
+        .filter(other => other != id and space.overlaps(solids[other][poses[other]]))
+      found =
+        rig.neighbors(id).filter(it => it.table.collides(pose, poses[it.piece])).map(it => it.piece)
+      expect found == expected
     }
   }
 }
@@ -47,7 +42,7 @@ test "a secret piece's covers are those that can get in front of it" {
     piece behind; at 0 0 3; |####
     scene one
     """)
-  expect rig.covers(1) == [2] and rig.covers(4).is_empty()
+  expect rig.covers(1).map(cover => cover.piece) == [2] and rig.covers(4).is_empty()
 }
 
 test "a turntable needs room behind the curtain" {

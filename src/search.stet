@@ -183,15 +183,11 @@ fn Search.price(self, move: Move, ticks: Int) -> F64 {
 // Each piece in the way counts as one. Being seen counts as one too, and more the more is seen, so
 // that a cover that does half of the job looks like progress.
 fn obstacles(stage: Stage, route: Move) -> F64 {
-  blockers = F64(stage.blockers(route).size)
+  blockers = F64(stage.blocker_count(route))
   if not stage.rig.piece(route.piece).is_secret { return blockers }
-  space = stage.rig.sweep(route)
-  exposed = stage.in_view(route.piece, space).cell_count()
-  if exposed == 0 {
-    blockers
-  } else {
-    blockers + 1.0 + 8.0 * F64(exposed) / F64(space.cell_count())
-  }
+  exposed = stage.in_view(route).cell_count()
+  if exposed == 0 { return blockers }
+  blockers + 1.0 + 8.0 * F64(exposed) / F64(stage.rig.sweep(route).cell_count())
 }
 
 fn Search.moves_to(self, index: Int) -> List<Move> {

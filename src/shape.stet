@@ -1,11 +1,7 @@
-// Works out which cells a piece takes up in each of its poses.
+// Works out which cells a piece is drawn in at each notch.
 import math { tau }
-import ./solid { Bounds, Solid }
+import ./box { Bounds }
 import ./theater { Piece }
-
-// A turn is sampled so often that no point of the piece is ever further than this, in cells, from
-// where a sample has it. Each sample is widened by as much, so nothing slips between two of them.
-const sweep_margin = 0.125
 
 // Cells that only touch don't overlap, whichever way the floats were rounded.
 const touching = 1e-7
@@ -67,56 +63,6 @@ fn Shape.offset(self, notch: Int) -> (Int, Int) {
     :fly(cells) => (0, cells.sign() * notch)
     :fixed | :turn(_) => (0, 0)
   }
-}
-
-// Returns the space that each pose takes up. A gap includes the notches at both of its ends.
-pub fn Shape.pose_solids(self) -> List<Solid> {
-  match @travel {
-    :fixed => @straight_poses(0)
-    :slide(cells) | :fly(cells) => @straight_poses(cells.abs())
-    :turn(notches) => @turning_poses(notches)
-  }
-}
-
-fn Shape.straight_poses(self, gap_count: Int) -> List<Solid> {
-  var first = Solid.new(@bounds)
-  @each_cell(0, (x, y, z, _) => first.add(x, y, z))
-  (step_right, step_up) = @offset(1)
-  first_gap = solid.union([first, first.shifted(step_right, step_up)])
-  List.filled_by(2 * gap_count + 1, pose => {
-    (right, up) = @offset(pose / 2)
-    if pose % 2 == 0 { first.shifted(right, up) } else { first_gap.shifted(right, up) }
-  })
-}
-
-fn Shape.turning_poses(self, notches: Int) -> List<Solid> {
-  gap_angle = angle(1, notches)
-  samples = whole(@radius() * gap_angle / (2.0 * sweep_margin)) + 1
-  List.filled_by(2 * notches, pose => {
-    start = angle(pose / 2, notches)
-    @solid_over(
-      if pose % 2 == 0 {
-        @landings([start], 0.0)
-      } else {
-        angles = List.filled_by(samples + 1, i => start + gap_angle * F64(i) / F64(samples))
-        @landings(angles, sweep_margin)
-      }
-    )
-  })
-}
-
-fn Shape.solid_over(self, landings: [Landing]) -> Solid {
-  var bounds = solid.nowhere
-  for Landing { x, z, .. } in landings {
-    bounds = bounds.hull(Bounds { ..@bounds, left: x, right: x + 1, front: z, back: z + 1 })
-  }
-
-  var made = Solid.new(bounds)
-  for landing in landings {
-    for (y, _) in @posts[landing.post].cells { made.add(landing.x, y, landing.z) }
-  }
-
-  made
 }
 
 // A turntable's axle is in the middle of its bounds. This is how far the corners are from it.

@@ -49,7 +49,7 @@ pub fn plan(rig: Rig, effort: Int) -> Show {
 fn find_overlap(rig: Rig, scene: Scene) -> Problem? {
   stage = Stage(rig, scene.notches)
   for id in 0..rig.piece_count() {
-    if stage.blocker(id, stage.pose(id)) is some(other) { return :overlap(id, other) }
+    if stage.blocker(id, stage.pose(id)) is some(other) { return :overlap(id, other.piece) }
   }
 
   none

@@ -1,85 +1,86 @@
 // Where every piece is at one moment, and what that lets each of them do.
 import ./moves { Move }
-import ./rig { PoseSet, Rig }
-import ./solid { Solid }
+import ./patch { Patch }
+import ./rig { Cover, Neighbor, Rig }
 import ./theater
 
-// `taken` is the same poses as a bit mask.
-pub type Stage { pub readonly rig: read Rig, poses: List<Int>, taken: PoseSet }
+pub type Stage { pub readonly rig: read Rig, poses: List<Int> }
 
 pub fn Stage.new(rig: Rig, notches: [Int]) -> Stage {
   require notches.size == rig.piece_count()
 
-  poses = notches.map(moves.standing)
-  var taken = rig.no_poses()
-  for id, pose in poses { rig.toggle(edit taken, id, pose) }
-  Stage { rig, poses, taken }
+  Stage { rig, poses: notches.map(moves.standing) }
 }
 
-pub fn Stage.pose(self, id: Int) -> Int { @poses[id] }
-pub fn Stage.notch(self, id: Int) -> Int { moves.notch_of(@poses[id]) }
+pub inline fn Stage.pose(self, id: Int) -> Int { @poses[id] }
+pub inline fn Stage.notch(self, id: Int) -> Int { moves.notch_of(@poses[id]) }
 
 // Puts a piece in a pose, whether or not there's room.
-pub fn Stage.place(edit self, id: Int, pose: Int) {
-  @rig.toggle(edit @taken, id, @poses[id])
-  @rig.toggle(edit @taken, id, pose)
-  @poses[id] = pose
-}
+pub inline fn Stage.place(edit self, id: Int, pose: Int) { @poses[id] = pose }
 
 pub fn Stage.stand(edit self, id: Int, notch: Int) { @place(id, moves.standing(notch)) }
 pub fn Stage.make(edit self, move: Move) { @stand(move.piece, move.target(@rig.piece(move.piece))) }
 
-pub fn Stage.is_blocked(self, id: Int, pose: Int) -> Bool { @rig.hits(id, pose, @taken) }
+pub fn Stage.is_blocked(self, id: Int, pose: Int) -> Bool { @blocker(id, pose) is not none }
 
 // Returns a piece that's where this one would be in a pose.
-pub fn Stage.blocker(self, id: Int, pose: Int) -> Int? {
-  var found: Int? = none
-  @rig.each_hit(id, pose, @taken, other => found = other)
-  found
+pub fn Stage.blocker(self, id: Int, pose: Int) -> read Neighbor? {
+  @rig.neighbors(id).last_where(it => it.table.collides(pose, @poses[it.piece]))
 }
 
-// Returns every piece that's in the way of a move.
-pub fn Stage.blockers(self, move: Move) -> List<Int> {
-  var found = List<Int>()
-  for step in 0..move.length() {
-    gap = move.gap(@rig.piece(move.piece), step)
-    @rig.each_hit(move.piece, gap, @taken, other => { found.push_unique(other) })
-  }
-
-  found
+// Returns how many pieces are in the way of a move.
+pub fn Stage.blocker_count(self, move: Move) -> Int {
+  @rig.neighbors(move.piece).count(it => it.table.blocks(move, @poses[it.piece]))
 }
 
 pub fn Stage.is_curtain_closed(self) -> Bool { @notch(theater.curtain) == @rig.theater.height }
 
-// Returns the cells of some space that the audience could see a secret piece in. Only scenery
+// Returns the cells that the audience could see a secret piece in during a move. Only scenery
 // that's standing still counts as hiding it, and `without` leaves out one piece of that.
-pub fn Stage.in_view(self, secret: Int, space: Solid, without: Int? = none) -> Solid {
-  if @is_curtain_closed() { return Solid.new(solid.nowhere) }
-  var seen = space.framed(@rig.theater.width, @rig.theater.height)
-  for cover in @rig.covers(secret) {
-    if cover == without or not moves.is_standing(@poses[cover]) { continue }
-    seen.hide_behind(@rig.solid(cover, @poses[cover]))
+pub fn Stage.in_view(self, move: Move, without: Int? = none) -> Patch {
+  if @is_curtain_closed() { return Patch.empty([0]) }
+  var seen = @rig.framed_sweep(move)
+  for cover in @rig.covers(move.piece) {
+    if not @is_in_line(cover) or cover.piece == without { continue }
+    seen.hide_behind(@rig.figure(cover.piece).at_notch(@notch(cover.piece)))
+    if seen.is_empty() { break }
   }
 
   seen
 }
 
-// Whether the piece is a secret one, and some of it would be seen in this pose.
-pub fn Stage.is_exposed(self, id: Int, pose: Int) -> Bool {
-  @rig.piece(id).is_secret and not @in_view(id, @rig.solid(id, pose)).is_empty()
+// Whether a cover is standing still where it might hide some of its secret piece.
+pub inline fn Stage.is_in_line(self, cover: Cover) -> Bool {
+  (cover.notches.start <= @notch(cover.piece))
+    & (@notch(cover.piece) < cover.notches.end)
+    & moves.is_standing(@poses[cover.piece])
+}
+
+// Whether the piece is a secret one, and some of it would be seen during this move.
+pub inline fn Stage.is_exposed(self, move: Move) -> Bool {
+  @rig.piece(move.piece).is_secret and not @in_view(move).is_empty()
 }
 
 // Returns how many of a move's steps can be made while everything else stands still.
 pub fn Stage.free_steps(self, move: Move) -> Int {
-  for step in 0..move.length() {
-    gap = move.gap(@rig.piece(move.piece), step)
-    if @is_blocked(move.piece, gap) or @is_exposed(move.piece, gap) { return step }
+  var room = move.length()
+  for it in @rig.neighbors(move.piece) { room = min(room, it.table.room(move, @poses[it.piece])) }
+  if room == 0 or not @is_exposed(move.first_steps(room)) { return room }
+
+  // Most often it's the first step that would be seen, so that's tried before the halving.
+  var hidden = 0, seen = room, steps = 1
+  while steps < seen {
+    if @is_exposed(move.first_steps(steps)) { seen = steps } else { hidden = steps }
+    steps = (hidden + seen + 1) / 2
   }
 
-  move.length()
+  hidden
 }
 
-pub fn Stage.allows(self, move: Move) -> Bool { @free_steps(move) == move.length() }
+pub fn Stage.allows(self, move: Move) -> Bool {
+  not @rig.neighbors(move.piece).any(it => it.table.blocks(move, @poses[it.piece]))
+    and not @is_exposed(move)
+}
 
 // Returns the ways for a piece to get from where it is to a notch, whether or not they're free.
 pub fn Stage.routes(self, id: Int, notch: Int) -> List<Move> {

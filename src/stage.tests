@@ -28,7 +28,7 @@ test "the curtain hides everything, and moving scenery hides nothing" {
 test "a piece stops short of one that's in its way, until that has moved" {
   built = samples.rig_from(haunted)
   var stage = Stage(built, [0, 0, 0, 1, 1])
-  expect stage.free_steps(glide) == 10 and stage.blocker(1, 21) == 4
+  expect stage.free_steps(glide) == 10 and stage.blocker(1, 21)?.piece == 4
   stage.make(Move { piece: 4, origin: 1, steps: -1 })
   expect stage.allows(glide) and stage.blocker(1, 21) is none
 }

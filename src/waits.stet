@@ -3,7 +3,7 @@
 // Pieces use any shared space in the sequence's order, but one only waits until the other has left
 // that space, and not until it has stopped. So two flats can follow each other along one groove.
 import ./moves { Move }
-import ./rig { Neighbor, Rig }
+import ./rig { Rig }
 import ./stage { Stage }
 
 // A move can't start until `lag` ticks after an earlier one has. That's negative if the later move
@@ -26,7 +26,12 @@ pub fn of(start: Stage, sequence: [Move]) -> List<List<Wait>> {
 
     for neighbor in rig.neighbors(move.piece) {
       for earlier in made[neighbor.piece] {
-        lag = clearance(rig, sequence[earlier], move, neighbor) else continue
+        lag = neighbor.table.clearance(
+          sequence[earlier],
+          rig.piece(neighbor.piece),
+          move,
+          rig.piece(move.piece).pace,
+        ) else continue
         waits.push(Wait { earlier, lag })
       }
     }
@@ -52,37 +57,17 @@ fn until_stopped(rig: Rig, sequence: [Move], earlier: Int) -> Wait {
   Wait { earlier, lag: sequence[earlier].length() * rig.piece(sequence[earlier].piece).pace }
 }
 
-// Returns the least lag at which `later` enters no gap until `earlier`, a move of its neighbor, has
-// left all that collide with it. Returns none if their paths don't meet.
-fn clearance(rig: Rig, earlier: Move, later: Move, neighbor: Neighbor) -> Int? {
-  (leader, follower) = (rig.piece(earlier.piece), rig.piece(later.piece))
-
-  // A later step only needs a longer lag if it meets a later step of the leader's.
-  var lag: Int? = none, steps_cleared = 0
-  for step in 0..later.length() {
-    gap = later.gap(follower, step)
-    for leader_step in reverse steps_cleared..earlier.length() {
-      if not rig.collides(later.piece, gap, neighbor, earlier.gap(leader, leader_step)) { continue }
-      steps_cleared = leader_step + 1
-      needed = steps_cleared * leader.pace - step * follower.pace
-      lag = max(needed, lag else needed)
-      break
-    }
-  }
-
-  lag
-}
-
 // Returns enough scenery to hide a move, choosing first from what isn't going to move at all.
 fn needed_covers(stage: Stage, move: Move, movers: Set<Int>) -> List<Int> {
   rig = stage.rig
   if not rig.piece(move.piece).is_secret or stage.is_curtain_closed() { return [] }
-  var seen = rig.sweep(move).framed(rig.theater.width, rig.theater.height), needed = List<Int>()
-  for cover in rig.covers(move.piece).sorted_by(id => movers.has(id)) {
-    standing = rig.solid(cover, stage.pose(cover))
+  var seen = rig.framed_sweep(move), needed = List<Int>()
+  for cover in rig.covers(move.piece).sorted_by(cover => movers.has(cover.piece)) {
+    if not stage.is_in_line(cover) { continue }
+    standing = rig.figure(cover.piece).at_notch(stage.notch(cover.piece))
     if not seen.is_partly_behind(standing) { continue }
     seen.hide_behind(standing)
-    needed.push(cover)
+    needed.push(cover.piece)
   }
 
   needed

@@ -1,5 +1,9 @@
-import ./moves
-import ./script
+import math { tau }
+import ./shape { Shape }
+import ./solid
+import /src/moves
+import /src/script
+import /src/theater { Piece }
 
 fn piece_from(lines: Str) -> Piece {
   script.parse("opening 4 4\npiece it\n{lines.replace(";", "\n")}\nscene one").pieces[1]
@@ -57,7 +61,11 @@ test "every point of a turning piece is in its gap's space" (
     bearing = dz.atan2(dx) + tau * (F64(notch) + F64(time) / 1000.0) / F64(notches)
     x = 60.0 + F64(width) / 2.0 + dx.hypot(dz) * bearing.cos()
     z = 20.0 + F64(thickness) / 2.0 + dx.hypot(dz) * bearing.sin()
-    expect gap.has(whole(x), 0, whole(z))
+    expect gap.has(
+      x.floor().to_int() else panic("finite"),
+      0,
+      z.floor().to_int() else panic("finite"),
+    )
 
     ends = [gap, poses[2 * notch], poses[(2 * notch + 2) % poses.size]]
     expect solid.union(ends).cell_count() == gap.cell_count()

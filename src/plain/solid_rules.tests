@@ -1,5 +1,7 @@
 // The plain version of a solid is a Set of cells. The cells are few, and lie on each side of the
 // joins between words, so that they often meet.
+import ./solid { Bounds, Solid, nowhere, union }
+
 type Cell = (Int, Int, Int)
 type Few = Int where 0 <= it <= 2
 data Spot { join: Few, x: Few, y: Few, z: Few }
