@@ -1,7 +1,9 @@
 // Plans the change from one scene to the next: in full view if it can, or else behind the curtain.
 import ./clutches { Cue }
 import ./moves { Move }
-import ./order { Stuck }
+import ./order { Preferences, Stuck }
+import ./rig { Rig }
+import ./search { Search }
 import ./schedule { Jobs, Timetable }
 import ./stage { Stage }
 import ./theater { Scene }
@@ -18,18 +20,32 @@ pub data Change { timetable: Timetable, curtain: Objection? }
 // A refusal keeps an order that was safe but too slow, if there was one.
 type Attempt = accepted(Timetable) | refused(Objection, List<Move>?)
 
+// Returns the preferences that each order is found with.
+pub fn all_preferences(rig: Rig) -> List<Preferences> {
+  List.filled_by(variations, variation => Preferences(rig, variation))
+}
+
+// One of these plans many changes. Nothing that it keeps from one can affect the next.
+pub type Planner { preferences: [Preferences], effort: Int, search: Search }
+
+pub fn Planner.new(rig: Rig, preferences: [Preferences], effort: Int) -> Planner {
+  Planner { preferences, effort, search: Search(rig.piece_count()) }
+}
+
 // Fails if the change can't be made even behind the curtain.
-pub fn plan(start: Stage, scene: Scene, effort: Int) -> Change {
+pub fn Planner.plan(edit self, start: Stage, scene: Scene) -> Change {
   // The curtain is added only after the search for an open change has failed.
-  claim before behind_curtain(_, _, _, _) { last in_full_view returned :refused(_, _) }
+  claim before Planner.behind_curtain(_, _, _, _) {
+    last Planner.in_full_view returned :refused(_, _)
+  }
 
   // The audience never has to watch a change for longer than the scene allows.
   claim if succeeds and result.curtain is none { is_in_time(result.timetable, scene) }
 
-  match in_full_view(start, scene, effort) {
+  match @in_full_view(start, scene) {
     :accepted(timetable) => Change { timetable, curtain: none }
     :refused(why, slow_order) => Change {
-      timetable: behind_curtain(start, scene, effort, slow_order),
+      timetable: @behind_curtain(start, scene, slow_order),
       curtain: why,
     }
   }
@@ -39,22 +55,27 @@ spec fn is_in_time(timetable: Timetable, scene: Scene) -> Bool {
   scene.limit is not some(limit) or timetable.ticks <= limit
 }
 
-fn in_full_view(start: Stage, scene: Scene, effort: Int) -> Attempt {
+fn Planner.in_full_view(edit self, start: Stage, scene: Scene) -> Attempt {
   claim if result is :accepted(timetable) { is_in_time(timetable, scene) }
 
   limit = scene.limit else Int.max_value()
-  var objection: Objection? = none, slow_order: List<Move>? = none, tried = Set<List<Move>>()
+  var objection: Objection? = none, slow_order: List<Move>? = none, tried = List<List<Move>>()
   for variation in 0..variations {
     // The later variations share as much effort as the first has to itself.
-    share = if variation == 0 { effort } else { effort.ceil_div(variations) }
-    sequence = order.find(start, scene.notches, share, variation) catch stuck {
+    share = if variation == 0 { @effort } else { @effort.ceil_div(variations) }
+    sequence = order.find(
+      edit @search,
+      start,
+      scene.notches,
+      share,
+      @preferences[variation],
+    ) catch stuck {
       if stuck.cause is not :gave_up { return :refused(:stuck(stuck), none) }
       objection = objection else :stuck(stuck)
       continue
     }
 
     if tried.has(sequence) { continue }
-    tried.add(sequence)
     jobs = Jobs(start, sequence)
     if jobs.fit(limit, share) is some(timetable) { return :accepted(timetable) }
     ticks = jobs.first_fit().ticks
@@ -62,13 +83,20 @@ fn in_full_view(start: Stage, scene: Scene, effort: Int) -> Attempt {
       objection = :too_slow(ticks)
       slow_order = sequence
     }
+
+    tried.push(sequence)
   }
 
   :refused(objection else panic("the first variation is accepted or objected to"), slow_order)
 }
 
 // The curtain closes, the scenery is changed, and the curtain opens, each after the one before.
-fn behind_curtain(start: Stage, scene: Scene, effort: Int, slow_order: List<Move>?) -> Timetable {
+fn Planner.behind_curtain(
+  edit self,
+  start: Stage,
+  scene: Scene,
+  slow_order: List<Move>?,
+) -> Timetable {
   height = start.rig.theater.height
   close = Move { piece: theater.curtain, origin: 0, steps: height }
   open = Move { piece: theater.curtain, origin: height, steps: -height }
@@ -79,7 +107,10 @@ fn behind_curtain(start: Stage, scene: Scene, effort: Int, slow_order: List<Move
   goals[theater.curtain] = height
 
   // A new order is better, as it needs no covers. But the search for one may give up.
-  sequence = order.find(hidden, goals, effort, 0) catch stuck { slow_order else fail stuck }
+  sequence = order.find(edit @search, hidden, goals, @effort, @preferences[0]) catch stuck {
+    slow_order else fail stuck
+  }
+
   scenery = Jobs(hidden, sequence).first_fit()
 
   var cues: List<Cue> = [Cue { start: 0, motor: :a, move: close }]

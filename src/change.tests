@@ -1,6 +1,12 @@
 import random
 import ./samples
 
+fn plan(start: Stage, scene: Scene, effort: Int) -> Change {
+  preferences = all_preferences(start.rig)
+  var planner = Planner(start.rig, preferences, effort)
+  planner.plan(start, scene)
+}
+
 // Plans the change from every piece at notch 0 to a scene.
 fn change_to(pieces: Str, scene: Str, effort: Int = 1000) -> Change {
   built = samples.rig_from("opening 9 2; clutch 1; {pieces}; scene one; scene two; {scene}")
@@ -56,8 +62,10 @@ fn expect_curtain_to_work(seed: u64) {
     notches: samples.replay(start, samples.wander(start, edit rng, 500)),
   }
 
+  preferences = all_preferences(built)
   for effort in 1..=4 {
-    :accepted(timetable) = in_full_view(start, scene, effort) else continue
+    var planner = Planner(built, preferences, effort)
+    :accepted(timetable) = planner.in_full_view(start, scene) else continue
     hurried = plan(start, Scene { ..scene, limit: 0 }, effort)
     expect (hurried.curtain is none) == timetable.cues.is_empty()
   }

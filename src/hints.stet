@@ -3,63 +3,97 @@
 import ./moves { Move }
 import ./covering
 import ./rig { Neighbor }
-import ./stage { Stage }
+import ./stage { Headway, Stage }
 
-// Returns moves that can be made now, and that help with one of the wishes. `goals` has the notch
-// that each piece has to end up at.
-pub fn useful_moves(stage: Stage, goals: [Int], take wishes: List<Move>) -> List<Move> {
-  var useful = List<Move>(), asked = Set.of(wishes)
-  while wishes.pop() is some(wish) {
-    free = stage.free_steps(wish)
-    if free > 0 { useful.push_unique(wish.first_steps(free)) }
-    if free == wish.length() { continue }
+// Moves that all start from one arrangement, in the order that they were added. Each is linked to
+// the one before it of the same piece, of which there are few.
+type MoveSet { moves: List<Move> = [], earlier: List<Int> = [], latest: List<Int> }
 
-    piece = stage.rig.piece(wish.piece)
-    rest = wish.after_steps(piece, free)
-    requests = if stage.blocker(wish.piece, rest.gap(piece, 0)) is some(blocker) {
-      ways_aside(stage, blocker, goals[blocker.piece], rest)
+// Returns whether the move is new.
+inline fn MoveSet.add(edit self, move: Move) -> Bool {
+  var at = @latest[move.piece]
+  while at >= 0 {
+    if @moves[at].steps == move.steps { return false }
+    at = @earlier[at]
+  }
+
+  @earlier.push(replace(edit @latest[move.piece], @moves.size))
+  @moves.push(move)
+  true
+}
+
+fn MoveSet.clear(edit self) {
+  for move in @moves { @latest[move.piece] = -1 }
+  @moves.clear()
+  @earlier.clear()
+}
+
+// One of these is used for many arrangements, so that its lists are made just once.
+pub type Hints { wishes: List<Move> = [], asked: MoveSet, useful: MoveSet }
+
+pub fn Hints.new(piece_count: Int) -> Hints {
+  empty = MoveSet { latest: List.filled(piece_count, -1) }
+  Hints { asked: empty, useful: empty }
+}
+
+pub inline fn Hints.wish(edit self, move: Move) {
+  if @asked.add(move) { @wishes.push(move) }
+}
+
+// Replaces `found` with moves that can be made now, and that help with one of the wishes, which are
+// used up. `goals` has the notch that each piece has to end up at.
+pub fn Hints.find_useful(edit self, stage: Stage, goals: [Int], edit found: List<Move>) {
+  while @wishes.pop() is some(wish) {
+    Headway { steps, blocker } = stage.headway(wish)
+    if steps > 0 { _ = @useful.add(wish.first_steps(steps)) }
+    if steps == wish.length() { continue }
+
+    rest = wish.after_steps(stage.rig.piece(wish.piece), steps)
+    if blocker is some(neighbor) {
+      @ask_aside(stage, neighbor, goals[neighbor.piece], rest)
     } else {
-      ways_to_hide(stage, rest)
-    }
-
-    for request in requests {
-      if not asked.has(request) { wishes.push(request) }
-      asked.add(request)
+      @ask_for_cover(stage, rest)
     }
   }
 
-  useful
+  found.clear()
+  found.extend(@useful.moves)
+  @useful.clear()
+  @asked.clear()
 }
 
-// Returns moves that would take a blocker clear of a wish, or failing that, of its first step.
-fn ways_aside(stage: Stage, blocker: Neighbor, goal: Int, whole: Move) -> List<Move> {
+// Asks for moves that would take a blocker clear of a wish, or failing that, of its first step.
+inline fn Hints.ask_aside(edit self, stage: Stage, blocker: Neighbor, goal: Int, whole: Move) {
+  (id, piece, origin) = (blocker.piece, stage.rig.piece(blocker.piece), stage.notch(blocker.piece))
   var wish = whole
-  (piece, origin) = (stage.rig.piece(blocker.piece), stage.notch(blocker.piece))
-  var forward = blocker.table.steps_aside(wish, piece, origin, 1)
-  var backward = blocker.table.steps_aside(wish, piece, origin, -1)
-  if forward is none and backward is none {
-    wish = wish.first_steps(1)
+  loop {
     forward = blocker.table.steps_aside(wish, piece, origin, 1)
     backward = blocker.table.steps_aside(wish, piece, origin, -1)
-  }
+    if forward is none and backward is none {
+      if wish.length() == 1 { return }
+      wish = wish.first_steps(1)
+      continue
+    }
 
-  is_goal_clear = not blocker.table.blocks(wish, moves.standing(goal))
-  var ways: List<Move> = if is_goal_clear { stage.routes(blocker.piece, goal) } else { [] }
-  if forward is some(steps) {
-    ways.push_unique(Move { piece: blocker.piece, origin, steps })
-  }
+    if not blocker.table.blocks(wish, moves.standing(goal)) {
+      moves.each_route(piece, id, origin, goal, route => @wish(route))
+    }
 
-  if backward is some(steps) {
-    ways.push_unique(Move { piece: blocker.piece, origin, steps: -steps })
+    if forward is some(steps) { @wish(Move { piece: id, origin, steps }) }
+    if backward is some(steps) { @wish(Move { piece: id, origin, steps: -steps }) }
+    return
   }
-
-  ways
 }
 
-// For each piece that could hide more of a secret wish's first step, returns the moves to its best
-// notch.
-fn ways_to_hide(stage: Stage, wish: Move) -> List<Move> {
-  var ways = List<Move>()
-  covering.each_best_notch(stage, wish, (cover, notch) => ways.append(stage.routes(cover, notch)))
-  ways
+// Asks each piece that could hide more of a secret wish's first step to go to its best notch.
+fn Hints.ask_for_cover(edit self, stage: Stage, wish: Move) {
+  covering.each_best_notch(stage, wish, (cover, notch) => {
+    moves.each_route(
+      stage.rig.piece(cover),
+      cover,
+      stage.notch(cover),
+      notch,
+      route => @wish(route),
+    )
+  })
 }

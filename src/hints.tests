@@ -4,7 +4,10 @@ import ./samples
 fn hints_for(pieces: Str, notches: [Int], goals: [Int]) -> List<(Int, Int)> {
   built = samples.rig_from("opening 9 2; {pieces}; scene one")
   stage = Stage(built, notches)
-  useful_moves(stage, goals, stage.routes(1, goals[1])).map(it => (it.piece, it.steps)).sorted()
+  var hints = Hints(notches.size), found = List<Move>()
+  for route in stage.routes(1, goals[1]) { hints.wish(route) }
+  hints.find_useful(stage, goals, edit found)
+  found.map(it => (it.piece, it.steps)).sorted()
 }
 
 test "a blocker is asked to go just clear on either side, or to its own goal" {

@@ -18,14 +18,17 @@ pub data Move { piece: Int, origin: Int, steps: Int }
 
 pub fn Move.length(self) -> Int { @steps.abs() }
 
-pub fn Move.notch_after(self, piece: Piece, step_count: Int) -> Int {
-  wrap(@origin + @steps.sign() * step_count, piece.notch_count())
+// Nearly every notch is on the track already, and then this needs no division.
+pub inline fn Move.notch_after(self, piece: Piece, step_count: Int) -> Int {
+  notch = @origin + if @steps > 0 { step_count } else { -step_count }
+  :turn(count) = piece.travel else return notch
+  if 0 <= notch < count { notch } else { notch.floor_mod(count) }
 }
 
-pub fn Move.target(self, piece: Piece) -> Int { @notch_after(piece, @length()) }
+pub inline fn Move.target(self, piece: Piece) -> Int { @notch_after(piece, @length()) }
 
 // Returns the pose that the piece is in during a step. The first is step 0.
-pub fn Move.gap(self, piece: Piece, step: Int) -> Int {
+pub inline fn Move.gap(self, piece: Piece, step: Int) -> Int {
   standing(@notch_after(piece, if @steps > 0 { step } else { step + 1 })) + 1
 }
 
@@ -34,11 +37,6 @@ pub fn Move.first_steps(self, count: Int) -> Move { Move { ..self, steps: @steps
 // Returns what's left of the move after some of its steps.
 pub fn Move.after_steps(self, piece: Piece, count: Int) -> Move {
   Move { ..self, origin: @notch_after(piece, count), steps: @steps - @steps.sign() * count }
-}
-
-// Nearly every notch is in range already, and then this saves a division.
-inline fn wrap(notch: Int, count: Int) -> Int {
-  if 0 <= notch < count { notch } else { notch.floor_mod(count) }
 }
 
 // Whether the move goes somewhere, and stays within the piece's travel.
@@ -51,11 +49,31 @@ pub fn Move.ticks(self, piece: Piece, clutch_ticks: Int) -> Int {
   2 * clutch_ticks + @length() * piece.pace
 }
 
-// Returns the ways from one notch to another, with the shortest first. A turntable has two.
-pub fn routes(piece: Piece, id: Int, origin: Int, target: Int) -> List<Move> {
-  if origin == target { return [] }
+// Returns the shortest way from one notch to another, which has no steps if they're the same.
+pub inline fn shortest_route(piece: Piece, id: Int, origin: Int, target: Int) -> Move {
   direct = Move { piece: id, origin, steps: target - origin }
-  :turn(notches) = piece.travel else return [direct]
-  around = Move { ..direct, steps: direct.steps - direct.steps.sign() * notches }
-  if around.length() < direct.length() { [around, direct] } else { [direct, around] }
+  if piece.travel is :turn(notches) and 2 * direct.length() > notches {
+    direct.other_way(notches)
+  } else {
+    direct
+  }
+}
+
+inline fn Move.other_way(self, notches: Int) -> Move {
+  Move { ..self, steps: @steps - @steps.sign() * notches }
+}
+
+// Calls visit with the ways from one notch to another, with the shortest first. A turntable has
+// two.
+pub inline fn each_route(piece: Piece, id: Int, origin: Int, target: Int, visit: fn(Move)) {
+  if origin == target { return }
+  shortest = shortest_route(piece, id, origin, target)
+  visit(shortest)
+  if piece.travel is :turn(notches) { visit(shortest.other_way(notches)) }
+}
+
+pub fn routes(piece: Piece, id: Int, origin: Int, target: Int) -> List<Move> {
+  var all = List<Move>()
+  each_route(piece, id, origin, target, route => all.push(route))
+  all
 }

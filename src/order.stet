@@ -5,7 +5,7 @@
 import random
 import ./moves { Move }
 import ./rig { Rig }
-import ./search { Errand, Prices }
+import ./search { Errand, Prices, Search }
 import ./stage { Stage }
 import ./theater
 import ./tidy
@@ -14,18 +14,30 @@ import ./tidy
 pub type Cause = no_cover | no_way | gave_up
 pub data Stuck { piece: Int, cause: Cause }
 
-// The curtain stays as it is. `effort` limits each search, and each variation after 0 shuffles the
-// planner's preferences, so that it may find another order.
-pub fn find(start: Stage, goals: [Int], effort: Int, variation: Int) -> List<Move> {
+// The curtain stays as it is. `effort` limits each search.
+pub fn find(
+  edit search: Search,
+  start: Stage,
+  goals: [Int],
+  effort: Int,
+  preferences: Preferences,
+) -> List<Move> {
   require goals[theater.curtain] == start.notch(theater.curtain)
 
-  (pieces, prices) = preferences(start.rig, variation)
   var stage = copy start, sequence = List<Move>()
-  var is_settled = List.filled(pieces.size, false)
-  for piece in pieces {
-    for move in settle(edit stage, Errand { piece, goals, is_settled, prices }, effort) {
-      stage.make(move)
-      sequence.push(move)
+  var is_settled = List.filled(goals.size, false)
+  for piece in preferences.pieces {
+    route = moves.shortest_route(stage.rig.piece(piece), piece, stage.notch(piece), goals[piece])
+    if route.steps != 0 {
+      first = sequence.size
+      if stage.allows(route) {
+        sequence.push(route)
+      } else {
+        errand = Errand { piece, goals, is_settled, prices: preferences.prices }
+        sequence.append(settle(edit search, edit stage, errand, effort))
+      }
+
+      for move in sequence[first..] { stage.make(move) }
     }
 
     is_settled[piece] = true
@@ -34,8 +46,11 @@ pub fn find(start: Stage, goals: [Int], effort: Int, variation: Int) -> List<Mov
   tidy.joined(start, sequence)
 }
 
-// Returns the order to settle the pieces in, and the prices to search with.
-fn preferences(rig: Rig, variation: Int) -> (List<Int>, Prices) {
+// The order to settle the pieces in, and the prices to search with.
+pub type Preferences { pieces: List<Int>, prices: Prices }
+
+// Each variation after 0 shuffles the preferences, so that the planner may find another order.
+pub fn Preferences.new(rig: Rig, variation: Int) -> Preferences {
   // At this price, removing an obstacle is progress even if the longest move has to be made twice.
   longest = rig.theater.pieces.map(piece => piece.notch_count() * piece.pace).max() else 0
   obstacle = 4.0 * F64(longest + 2 * rig.theater.clutch_ticks)
@@ -51,16 +66,18 @@ fn preferences(rig: Rig, variation: Int) -> (List<Int>, Prices) {
   }
 
   // Secret pieces go first, while their covers are free to stay wherever they're needed.
-  (pieces.sorted_by(id => not rig.piece(id).is_secret), prices)
+  Preferences { pieces: pieces.sorted_by(id => not rig.piece(id).is_secret), prices }
 }
 
-// Returns the moves that get a piece to its goal. The stage is left as it was.
-fn settle(edit stage: Stage, errand: Errand, effort: Int) -> List<Move> {
+// Returns the moves that get a piece to its goal, when its shortest route isn't free. The stage is
+// left as it was.
+fn settle(edit search: Search, edit stage: Stage, errand: Errand, effort: Int) -> List<Move> {
   piece = errand.piece
-  routes = stage.routes(piece, errand.goals[piece])
-  shortest = routes.first() else return []
-  if stage.allows(shortest) { return [shortest] }
-  if routes.all(route => is_beyond_hiding(stage, route)) { fail Stuck { piece, cause: :no_cover } }
+  if stage.rig.piece(piece).is_secret
+      and stage.routes(piece, errand.goals[piece]).all(route => is_beyond_hiding(stage, route)) {
+    fail Stuck { piece, cause: :no_cover }
+  }
+
   if search.run(edit stage, errand, :hinted, effort) is :found(sequence) { return sequence }
 
   match search.run(edit stage, errand, :steps_of(linked_pieces(stage, piece)), effort) {
@@ -73,7 +90,6 @@ fn settle(edit stage: Stage, errand: Errand, effort: Int) -> List<Move> {
 // Whether a secret move would be seen even if each cover could be at all of its notches at once.
 fn is_beyond_hiding(stage: Stage, route: Move) -> Bool {
   rig = stage.rig
-  if not rig.piece(route.piece).is_secret { return false }
   var seen = stage.in_view(route)
   for cover in rig.covers(route.piece) {
     if seen.is_empty() { break }

@@ -1,11 +1,16 @@
 import ./model { Model }
 import ./samples
 
+fn find_once(start: Stage, goals: [Int], effort: Int, variation: Int) -> List<Move> {
+  var search = Search(goals.size)
+  find(edit search, start, goals, effort, Preferences(start.rig, variation))
+}
+
 // Returns each move as the piece's name and its steps.
 fn order_for(pieces: Str, start: [Int], goals: [Int], effort: Int = 1000) -> Text {
   built = samples.rig_from("opening 9 2; {pieces}; scene one")
   stage = Stage(built, start)
-  sequence = find(stage, goals, effort, 0) catch stuck {
+  sequence = find_once(stage, goals, effort, 0) catch stuck {
     return "{built.piece(stuck.piece).name}: {stuck.cause.name}"
   }
 
@@ -57,7 +62,7 @@ test "it finds an order exactly when trying every step would" (seed: u64, variat
   for _ in 0..5 {
     var goals = samples.random_notches(built, edit rng) else continue
     goals[theater.curtain] = notches[theater.curtain]
-    sequence = find(start, goals, 10_000, variation) catch stuck {
+    sequence = find_once(start, goals, 10_000, variation) catch stuck {
       expect stuck.cause != :gave_up and not reachable.has(goals)
       continue
     }
@@ -71,7 +76,7 @@ fn expect_way_on_packed_stage(seed: u64, effort: Int) {
   (built, notches) = samples.packed_theater(edit rng, 12)
   start = Stage(built, notches)
   goals = samples.replay(start, samples.wander(start, edit rng, 1000))
-  expect samples.replay(start, find(start, goals, effort, 0)) == goals
+  expect samples.replay(start, find_once(start, goals, effort, 0)) == goals
 }
 
 test "on a packed stage, enough effort finds a way to wherever wandering leads" (seed: u64) {

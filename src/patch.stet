@@ -9,13 +9,13 @@ import ./box { Bounds }
 import ./figure { Figure, Placed }
 import ./moves
 
-// `depths` has the front of each plane, and then the back of the last.
-pub type Patch { pub readonly bounds: Bounds, depths: [Int], words: List<u64> }
+// `cuts` has the depths at which one plane ends and the next begins. Most patches have just one.
+pub type Patch { pub readonly bounds: Bounds, cuts: List<Int>, words: List<u64> }
 
 // Returns the depths to cut a piece's space at, given the bounds of all that might hide it.
-pub fn depths_for(figure: Figure, covers: [Bounds]) -> List<Int> {
+pub fn cuts_for(figure: Figure, covers: [Bounds]) -> List<Int> {
   (front, back) = (figure.reach.front, figure.reach.back)
-  var depths = Set.of([front, back])
+  var depths = Set<Int>()
   for body in figure.bodies {
     for band in body.bands {
       for strip in body.strips(band) { depths.extend([strip.front, strip.back]) }
@@ -26,21 +26,21 @@ pub fn depths_for(figure: Figure, covers: [Bounds]) -> List<Int> {
     for z in max(cover.front, front) + 1..=min(cover.back, back) { depths.add(z) }
   }
 
-  depths.keys().sorted()
+  depths.keys().filter(z => front < z < back).sorted()
 }
 
-pub fn Patch.empty(depths: [Int]) -> Patch { Patch { bounds: box.nowhere, depths, words: [] } }
+pub fn Patch.empty() -> Patch { Patch { bounds: box.nowhere, cuts: [], words: [] } }
 
 // Returns the part of some bounds that a piece passes through, in going forward from a notch.
-pub fn Patch.swept(figure: Figure, depths: [Int], notch: Int, steps: Int, clip: Bounds) -> Patch {
+pub fn Patch.swept(figure: Figure, cuts: [Int], notch: Int, steps: Int, clip: Bounds) -> Patch {
   (start, end) =
     (figure.at_notch(notch), figure.at_notch(if figure.is_turntable { 0 } else { notch + steps }))
   around = if figure.is_turntable { figure.reach } else { start.bounds().hull(end.bounds()) }
   bounds = around.common(clip)
-  if bounds.is_empty() { return Patch.empty(depths) }
+  if bounds.is_empty() { return Patch.empty() }
   size =
-    (depths.size - 1) * bits.word_count(bounds.right - bounds.left) * (bounds.top - bounds.bottom)
-  var patch = Patch { bounds, depths, words: List.filled(size, u64(0)) }
+    (cuts.size + 1) * bits.word_count(bounds.right - bounds.left) * (bounds.top - bounds.bottom)
+  var patch = Patch { bounds, cuts, words: List.filled(size, u64(0)) }
   if figure.is_turntable {
     for step in 0..steps {
       patch.add(
@@ -62,10 +62,19 @@ pub fn Patch.swept(figure: Figure, depths: [Int], notch: Int, steps: Int, clip: 
   patch
 }
 
-inline fn Patch.planes(self) -> Int { @depths.size - 1 }
+inline fn Patch.planes(self) -> Int { @cuts.size + 1 }
 inline fn Patch.columns(self) -> Int { bits.word_count(@bounds.right - @bounds.left) }
 inline fn Patch.height(self) -> Int { @bounds.top - @bounds.bottom }
-inline fn Patch.thickness(self, plane: Int) -> Int { @depths[plane + 1] - @depths[plane] }
+
+inline fn Patch.front(self, plane: Int) -> Int {
+  if plane == 0 { @bounds.front } else { @cuts[plane - 1] }
+}
+
+inline fn Patch.back(self, plane: Int) -> Int {
+  if plane == @cuts.size { @bounds.back } else { @cuts[plane] }
+}
+
+inline fn Patch.thickness(self, plane: Int) -> Int { @back(plane) - @front(plane) }
 
 // Returns where a column's bottom word is.
 inline fn Patch.start(self, plane: Int, column: Int) -> Int {
@@ -79,7 +88,7 @@ fn Patch.add(edit self, placed: Placed, right: Int, up: Int) {
     (low, high) = (max(band.bottom - bottom, 0), min(band.top + up - bottom, @height()))
     var first_plane = 0
     for strip in body.strips(band) {
-      while @depths[first_plane] < strip.front { first_plane += 1 }
+      while @front(first_plane) < strip.front { first_plane += 1 }
       for column in 0..@columns() {
         x = @bounds.left + 64 * column - placed.right
         var cells = body.cells(strip, x)
@@ -89,7 +98,7 @@ fn Patch.add(edit self, placed: Placed, right: Int, up: Int) {
 
         cells &= bits.span(0, @bounds.right - @bounds.left - 64 * column)
         var plane = first_plane
-        while @depths[plane] < strip.back {
+        while plane < @planes() and @front(plane) < strip.back {
           start = @start(plane, column)
           for edit word in @words[start + low..start + high] { word |= cells }
           plane += 1
@@ -137,7 +146,7 @@ pub fn Patch.tight_bounds(self) -> Bounds {
 
 // Calls visit with each run of words that a cover is in front of: the cells of each word that it
 // hides, their plane, and the run's start and end.
-inline fn each_shade(bounds: Bounds, depths: [Int], cover: Placed, visit: fn(u64, Int, Int, Int)) {
+inline fn each_shade(bounds: Bounds, cuts: [Int], cover: Placed, visit: fn(u64, Int, Int, Int)) {
   (body, shaded) = (cover.body, bounds.common(cover.bounds().shadow()))
   if shaded.is_empty() { return }
   (columns, height) = (bits.word_count(bounds.right - bounds.left), bounds.top - bounds.bottom)
@@ -148,8 +157,9 @@ inline fn each_shade(bounds: Bounds, depths: [Int], cover: Placed, visit: fn(u64
     for band in bands {
       (low, high) = (max(band.bottom - bottom, 0), min(band.top - bottom, height))
       var shade: u64 = 0, next = band.first_strip
-      for plane in 0..depths.size - 1 {
-        while next < band.end_strip and body.strip(next).front < depths[plane] {
+      for plane in 0..=cuts.size {
+        front = if plane == 0 { bounds.front } else { cuts[plane - 1] }
+        while next < band.end_strip and body.strip(next).front < front {
           shade |= body.cells(body.strip(next), x)
           next += 1
         }
@@ -169,16 +179,16 @@ pub fn Patch.hide_behind(edit self, cover: Placed) {
     return
   }
 
-  (bounds, depths) = (@bounds, @depths)
-  each_shade(bounds, depths, cover, (shade, _, start, end) => {
-    for edit word in @words[start..end] { word &= ~shade }
+  edit words = @words
+  each_shade(@bounds, @cuts, cover, (shade, _, start, end) => {
+    for edit word in words[start..end] { word &= ~shade }
   })
 }
 
 // Returns how many of the cells a cover hides.
 pub fn Patch.count_behind(self, cover: Placed) -> Int {
   var count = 0
-  each_shade(@bounds, @depths, cover, (shade, plane, start, end) => {
+  each_shade(@bounds, @cuts, cover, (shade, plane, start, end) => {
     count += @thickness(plane) * @words[start..end].sum(word => (word & shade).count_ones())
   })
 
@@ -192,7 +202,7 @@ pub fn Patch.to_body(self) -> Body {
   for row in 0..@height() {
     for plane in 0..@planes() {
       for column, edit word in cells { word = @words[@start(plane, column) + row] }
-      made.add_strip(@depths[plane], @depths[plane + 1], @bounds.left, cells)
+      made.add_strip(@front(plane), @back(plane), @bounds.left, cells)
     }
 
     made.end_band(@bounds.bottom + row, @bounds.bottom + row + 1)

@@ -9,7 +9,7 @@ test "a patch is swept, framed and hidden as a plain solid is" (seed: u64) {
   piece = samples.wide_piece(edit rng, "secret", 20)
   covers = List.filled_by(3, _ => samples.wide_piece(edit rng, "cover", 20))
   (figure, poses) = (Figure(piece), Shape(piece).pose_solids())
-  depths = depths_for(figure, covers.map(cover => Figure(cover).reach))
+  cuts = cuts_for(figure, covers.map(cover => Figure(cover).reach))
   notch = rng.below(piece.notch_count())
   steps = if figure.is_turntable {
     rng.between(1, 10)
@@ -19,7 +19,7 @@ test "a patch is swept, framed and hidden as a plain solid is" (seed: u64) {
 
   (width, height) = (rng.between(1, 140), rng.between(1, 8))
 
-  var patch = Patch.swept(figure, depths, notch, steps, figure.reach.framed(width, height))
+  var patch = Patch.swept(figure, cuts, notch, steps, figure.reach.framed(width, height))
   passed = List.filled_by(2 * steps + 1, i => copy poses[(2 * notch + i) % poses.size])
   var expected = solid.union(passed).framed(width, height)
   for cover in covers {

@@ -16,7 +16,7 @@ pub data Neighbor { piece: Int, table: Table }
 pub data Cover { piece: Int, notches: Notches }
 
 // What can hide a secret piece, and the depths to cut its patches at.
-data Hiding { covers: List<Cover> = [], depths: List<Int> = [] }
+data Hiding { covers: List<Cover> = [], cuts: List<Int> = [] }
 
 pub type Rig {
   pub readonly theater: Theater,
@@ -78,19 +78,19 @@ fn Rig.may_cover(self, id: Int) -> List<Int> {
 }
 
 fn reach_of(figure: Figure) -> Body {
-  Patch.swept(figure, patch.depths_for(figure, []), 0, figure.gap_count(), figure.reach).to_body()
+  Patch.swept(figure, patch.cuts_for(figure, []), 0, figure.gap_count(), figure.reach).to_body()
 }
 
 fn Rig.find_hiding(self, id: Int, candidates: [Int]) -> Hiding {
   if not @piece(id).is_secret { return Hiding {} }
   figure = @figures[id]
-  depths = patch.depths_for(figure, candidates.map(other => @figures[other].reach))
+  cuts = patch.cuts_for(figure, candidates.map(other => @figures[other].reach))
   frame = figure.reach.framed(@theater.width, @theater.height)
-  in_view = Patch.swept(figure, depths, 0, figure.gap_count(), frame)
+  in_view = Patch.swept(figure, cuts, 0, figure.gap_count(), frame)
   covers = candidates
     .filter(other => in_view.is_partly_behind(@reach(other)))
     .map(piece => Cover { piece, notches: @figures[piece].notches_meeting(frame) })
-  Hiding { covers, depths }
+  Hiding { covers, cuts }
 }
 
 pub inline fn Rig.piece_count(self) -> Int { @theater.pieces.size }
@@ -114,5 +114,5 @@ pub fn Rig.framed_sweep(self, move: Move) -> Patch {
 
 fn Rig.swept(self, move: Move, clip: box.Bounds) -> Patch {
   notch = if move.steps > 0 { move.origin } else { move.target(@piece(move.piece)) }
-  Patch.swept(@figures[move.piece], @hidings[move.piece].depths, notch, move.length(), clip)
+  Patch.swept(@figures[move.piece], @hidings[move.piece].cuts, notch, move.length(), clip)
 }

@@ -2,7 +2,8 @@
 //
 // The pieces that are already settled may be moved out of the way, but have to be put back. The
 // others can be left anywhere.
-import ./hints
+import ./hints { Hints }
+import ./patch { Patch }
 import ./moves { Move }
 import ./stage { Stage }
 
@@ -19,183 +20,360 @@ pub type Choices = hinted | steps_of(List<Int>)
 // `no_way` means that every arrangement that the choices lead to was tried.
 pub type Outcome = found(List<Move>) | no_way | gave_up
 
-// The pieces that aren't where they were when the search began, in order, each with its notch.
-type Arrangement = List<(Int, Int)>
+// A piece that isn't where it was when the search began. `detour` is how much that adds to the cost
+// of getting it to its goal later, or none if it has to be there when this search ends.
+data Place { piece: Int, notch: Int, origin: Int, detour: F64? }
 
-type Node {
-  arrangement: Arrangement,
+// A node's arrangement is a run of the search's places, in order of their pieces.
+data Node {
+  first_place: Int,
+  end_place: Int,
+  hash: u64,
   estimate: F64,
   cost: F64,
-  reached_by: (Int, Move)?,  // the node before, and the move from there
+  parent: Int,  // the node before, or -1
+  move: Move,   // the move from there
+  is_done: Bool,
   is_familiar: Bool,
   is_expanded: Bool = false,
 }
 
-type Search {
-  errand: read Errand,
-  choices: read Choices,
-  origins: List<Int>,
-  nodes: List<Node> = [],
-  seen: Map<Arrangement, Int> = Map(),
-  seen_pairs: Set<(Int, Int, Int, Int)> = Set(),
-  queue: Heap<(Bool, F64, Int)> = Heap(),
+// The least is tried first.
+data Entry { is_familiar: Bool, total: F64, node: Int }
+
+inline fn is_sooner(a: Entry, b: Entry) -> Bool {
+  if a.is_familiar != b.is_familiar { return b.is_familiar }
+  a.total < b.total or (a.total == b.total and a.node < b.node)
 }
 
-// Looks at about `effort` arrangements at most. The stage is left as it was.
-pub fn run(edit stage: Stage, errand: Errand, choices: Choices, effort: Int) -> Outcome {
-  origins = List.filled_by(stage.rig.piece_count(), id => stage.notch(id))
-  var search = Search { errand, choices, origins }
-  search.reach(stage, [], 0.0, none)
-  while search.queue.pop((a, b) => a < b) is some((_, _, index)) {
-    if search.nodes[index].is_expanded { continue }
-    if search.strays(search.nodes[index].arrangement).is_empty() {
-      return :found(search.moves_to(index))
-    }
+// What's seen of a secret route from the node that's being expanded.
+data Sighting { route: Move, seen: Patch, seen_count: Int }
 
-    if search.nodes.size > effort { return :gave_up }
-    search.expand(edit stage, index)
+// One of these is used for many searches, so that its lists are made just once.
+pub type Search {
+  hints: Hints,
+  nodes: List<Node> = [],
+  places: List<Place> = [],
+  slots: List<u32> = [],  // a hash table of nodes, each as its index and 1
+  seen_pairs: Set<(Int, Int, Int, Int)> = Set(),
+  queue: Heap<Entry> = Heap(),
+  options: List<Move> = [],
+  sweep_size: (Move, Int)? = none,  // the cells of the last secret route that was measured
+}
+
+pub fn Search.new(piece_count: Int) -> Search { Search { hints: Hints(piece_count) } }
+
+// Looks at about `effort` arrangements at most. The stage is left as it was.
+pub fn Search.run(
+  edit self,
+  edit stage: Stage,
+  errand: Errand,
+  choices: Choices,
+  effort: Int,
+) -> Outcome {
+  @nodes.clear()
+  @places.clear()
+  @seen_pairs.clear()
+  @queue.clear()
+  @slots.clear()
+  @slots.grow_by(128, 0)
+
+  // The first node has no rivals, so it needs no estimate.
+  still = Move { piece: -1, origin: 0, steps: 0 }
+  @nodes.push(Node {
+    first_place: 0,
+    end_place: 0,
+    hash: 0,
+    estimate: 0.0,
+    cost: 0.0,
+    parent: -1,
+    move: still,
+    is_done: false,
+    is_familiar: false,
+  })
+
+  @slots[0] = 1
+  @queue.push(Entry { is_familiar: false, total: 0.0, node: 0 }, is_sooner)
+  while @queue.pop(is_sooner) is some(Entry { node, .. }) {
+    if @nodes[node].is_expanded { continue }
+    if @nodes[node].is_done { return :found(@moves_to(node)) }
+    if @nodes.size > effort { return :gave_up }
+    @expand(edit stage, errand, choices, node)
   }
 
   :no_way
 }
 
-// Returns the pieces that have to be at their goals, and aren't.
-fn Search.strays(self, arrangement: Arrangement) -> List<Int> {
-  (piece, goals) = (@errand.piece, @errand.goals)
-  var strays = arrangement.map(((id, _)) => id).filter(id => @errand.is_settled[id])
-  if not arrangement.has((piece, goals[piece])) { strays.push(piece) }
-  strays
+inline fn Search.arrangement(self, node: Node) -> [Place] {
+  @places[node.first_place..node.end_place]
 }
 
-fn Search.expand(edit self, edit stage: Stage, index: Int) {
-  from constants
+// Calls visit with each piece that has to be at its goal, and isn't.
+inline fn each_stray(stage: Stage, errand: Errand, arrangement: [Place], visit: fn(Int)) {
+  for place in arrangement {
+    if errand.is_settled[place.piece] { visit(place.piece) }
+  }
 
+  if stage.notch(errand.piece) != errand.goals[errand.piece] { visit(errand.piece) }
+}
+
+fn Search.expand(edit self, edit stage: Stage, errand: Errand, choices: Choices, index: Int) {
   @nodes[index].is_expanded = true
-  node = copy @nodes[index]
-  for (id, notch) in node.arrangement { stage.stand(id, notch) }
-  for move in @options(stage, node.arrangement) {
+  node = @nodes[index]
+  for place in @arrangement(node) { stage.stand(place.piece, place.notch) }
+  @find_options(stage, errand, choices, node)
+  var sightings = List<Sighting>()
+  for option in 0..@options.size {
+    move = @options[option]
     stage.make(move)
-    arrangement = @rearranged(node.arrangement, move.piece, stage.notch(move.piece))
 
     // A move that carries on from the last needs no new clutching.
-    is_same_run = node.reached_by is some((_, last)) and last.piece == move.piece
-    clutch_ticks = if is_same_run { 0 } else { stage.rig.theater.clutch_ticks }
-    cost = node.cost + @price(move, move.ticks(stage.rig.piece(move.piece), clutch_ticks))
-    @reach(stage, arrangement, cost, (index, move))
+    clutch_ticks = if node.move.piece == move.piece { 0 } else { stage.rig.theater.clutch_ticks }
+    cost = node.cost + errand.price(move, move.ticks(stage.rig.piece(move.piece), clutch_ticks))
+    reached = @reach(stage, errand, choices, node, move, edit sightings)
     stage.stand(move.piece, move.origin)
+
+    // Until a node has been expanded, a cheaper way replaces an earlier one.
+    edit next = @nodes[reached]
+    if next.is_expanded or next.cost <= cost { continue }
+    (next.cost, next.parent, next.move) = (cost, index, move)
+    @queue.push(
+      Entry { is_familiar: next.is_familiar, total: cost + next.estimate, node: reached },
+      is_sooner,
+    )
   }
 
-  for (id, _) in node.arrangement { stage.stand(id, @origins[id]) }
+  for place in @arrangement(node) { stage.stand(place.piece, place.origin) }
 }
 
-fn Search.options(self, stage: Stage, arrangement: Arrangement) -> List<Move> {
-  match @choices {
-    :hinted => {
-      wishes = @strays(arrangement).flat_map(id => stage.routes(id, @errand.goals[id]))
-      hints.useful_moves(stage, @errand.goals, wishes)
-    }
-    :steps_of(pieces) => pieces
-      .flat_map(piece => [1, -1].map(steps => Move { piece, origin: stage.notch(piece), steps }))
-      .filter(step => step.is_on_track(stage.rig.piece(step.piece)) and stage.allows(step))
-  }
-}
-
-fn Search.rearranged(self, arrangement: Arrangement, id: Int, notch: Int) -> Arrangement {
-  var next = arrangement.filter(((other, _)) => other != id)
-  if notch != @origins[id] {
-    next.insert(next.partition_point(it => it.0 < id), (id, notch))
-  }
-
-  next
-}
-
-// Notes a way to the arrangement that the stage is in. Until its node has been expanded, a cheaper
-// way replaces an earlier one.
-fn Search.reach(
+inline fn Search.find_options(
   edit self,
   stage: Stage,
-  take arrangement: Arrangement,
-  cost: F64,
-  way: (Int, Move)?,
+  errand: Errand,
+  choices: Choices,
+  node: Node,
 ) {
-  index = @seen.get_or_insert(arrangement, @nodes.size)
-  if index == @nodes.size {
-    estimate = @estimate(stage, arrangement)
-    is_familiar = @choices is :steps_of(_)
-      and way is some((_, move))
-      and not @note_pairs(arrangement, move.piece, stage.notch(move.piece))
-    @nodes.push(Node { arrangement, estimate, is_familiar, cost: F64.infinity(), reached_by: none })
+  match choices {
+    :hinted => {
+      edit hints = @hints
+      each_stray(stage, errand, @places[node.first_place..node.end_place], id => {
+        moves.each_route(
+          stage.rig.piece(id),
+          id,
+          stage.notch(id),
+          errand.goals[id],
+          route => hints.wish(route),
+        )
+      })
+
+      @hints.find_useful(stage, errand.goals, edit @options)
+    }
+    :steps_of(pieces) => {
+      @options.clear()
+      for piece in pieces {
+        for steps in [1, -1] {
+          step = Move { piece, origin: stage.notch(piece), steps }
+          if step.is_on_track(stage.rig.piece(piece)) and stage.allows(step) { @options.push(step) }
+        }
+      }
+    }
+  }
+}
+
+// Returns the node of the arrangement that a move has just put the stage in, and adds it if it's
+// new.
+inline fn Search.reach(
+  edit self,
+  stage: Stage,
+  errand: Errand,
+  choices: Choices,
+  parent: Node,
+  move: Move,
+  edit sightings: List<Sighting>,
+) -> Int {
+  notch = stage.notch(move.piece)
+  hash = parent.hash ^ place_hash(move.piece, move.origin) ^ place_hash(move.piece, notch)
+  var slot = Int.wrap(hash) & (@slots.size - 1)
+  while @slots[slot] != 0 {
+    known = Int(@slots[slot]) - 1
+    if @nodes[known].hash == hash and @is_same(@nodes[known], parent, stage, move) { return known }
+    slot = (slot + 1) & (@slots.size - 1)
   }
 
-  edit node = @nodes[index]
-  if node.is_expanded or node.cost <= cost { return }
-  node.cost = cost
-  node.reached_by = way
-  @queue.push((node.is_familiar, cost + node.estimate, index), (a, b) => a < b)
+  first_place = @places.size
+  @add_places(stage, errand, parent, move)
+  arrangement = @places[first_place..]
+  var total = 0.0, is_done = true
+  edit sweep_size = @sweep_size
+  each_stray(stage, errand, arrangement, id => {
+    var least = F64.infinity()
+    moves.each_route(stage.rig.piece(id), id, stage.notch(id), errand.goals[id], route => {
+      var obstacles = F64(stage.blocker_count(route))
+      if stage.rig.piece(id).is_secret {
+        obstacles = with_exposure(obstacles, stage, route, move, edit sightings, edit sweep_size)
+      }
+
+      cost = errand.travel_cost(stage, route) + errand.prices.obstacle * obstacles
+      if cost < least { least = cost }
+    })
+
+    total += least
+    is_done = false
+  })
+
+  // A piece that has to step aside anyway had better do it toward its goal.
+  for place in arrangement {
+    if place.detour is some(detour) { total += detour }
+  }
+
+  is_familiar = choices is :steps_of(_) and not @note_pairs(first_place, move.piece, notch)
+  @nodes.push(Node {
+    first_place,
+    end_place: @places.size,
+    hash,
+    estimate: total,
+    cost: F64.infinity(),
+    parent: -1,
+    move,
+    is_done,
+    is_familiar,
+  })
+
+  @slots[slot] = u32(@nodes.size)
+  if 2 * @nodes.size > @slots.size { @grow_slots() }
+  @nodes.size - 1
+}
+
+// An arrangement's hash has one of these for each displaced piece, and another for its origin.
+inline fn place_hash(piece: Int, notch: Int) -> u64 {
+  mixed = (u64.wrap(piece) <<% 32 | u64.wrap(notch)) *% 0x9e37_79b9_7f4a_7c15
+  again = (mixed ^ (mixed >> 32)) *% 0xd6e8_feb8_6659_fd93
+  again ^ (again >> 32)
+}
+
+// Whether a node's arrangement is the stage's, which is one move on from the parent's.
+fn Search.is_same(self, node: Node, parent: Node, stage: Stage, move: Move) -> Bool {
+  moved = @arrangement(parent).first_where(place => place.piece == move.piece)
+  change = if moved is some(place) { -Int(place.origin == stage.notch(move.piece)) } else { 1 }
+  @arrangement(node).size == @arrangement(parent).size + change
+    and @arrangement(node).all(place => place.notch == stage.notch(place.piece))
+}
+
+fn Search.grow_slots(edit self) {
+  size = 4 * @slots.size
+  @slots.clear()
+  @slots.grow_by(size, 0)
+  for index, node in @nodes {
+    var slot = Int.wrap(node.hash) & (size - 1)
+    while @slots[slot] != 0 { slot = (slot + 1) & (size - 1) }
+    @slots[slot] = u32(index + 1)
+  }
+}
+
+// Adds the parent's places, as a move has changed them.
+inline fn Search.add_places(edit self, stage: Stage, errand: Errand, parent: Node, move: Move) {
+  (piece, notch) = (move.piece, stage.notch(move.piece))
+  var at = parent.first_place, origin = move.origin
+  while at < parent.end_place and @places[at].piece < piece {
+    @places.push(@places[at])
+    at += 1
+  }
+
+  if at < parent.end_place and @places[at].piece == piece {
+    origin = @places[at].origin
+    at += 1
+  }
+
+  if notch != origin {
+    is_free = not errand.is_settled[piece] and piece != errand.piece
+    detour: F64? = if is_free {
+      errand.cost_from(stage, piece, notch) - errand.cost_from(stage, piece, origin)
+    } else {
+      none
+    }
+
+    @places.push(Place { piece, notch, origin, detour })
+  }
+
+  for rest in at..parent.end_place { @places.push(@places[rest]) }
 }
 
 // Returns whether a piece that has just moved makes a new pair of places with any that's displaced.
 // Arrangements that don't are tried last, or single steps would be spent on every combination of
 // pieces that have nothing to do with each other.
-fn Search.note_pairs(edit self, arrangement: Arrangement, id: Int, notch: Int) -> Bool {
+fn Search.note_pairs(edit self, first_place: Int, id: Int, notch: Int) -> Bool {
   known = @seen_pairs.size
-  for (other, other_notch) in arrangement {
-    @seen_pairs.add(min((id, notch, other, other_notch), (other, other_notch, id, notch)))
+  for other in @places[first_place..] {
+    @seen_pairs.add(
+      min((id, notch, other.piece, other.notch), (other.piece, other.notch, id, notch))
+    )
   }
 
   @seen_pairs.size > known
 }
 
-// Guesses at the cost that's left, compared with other arrangements.
-fn Search.estimate(self, stage: Stage, arrangement: Arrangement) -> F64 {
-  var total = 0.0
-  for id in @strays(arrangement) {
-    costs = stage.routes(id, @errand.goals[id]).map(route => {
-      @travel_cost(stage, route) + @errand.prices.obstacle * obstacles(stage, route)
-    })
-
-    total += costs.min() else panic("a stray has somewhere to go")
-  }
-
-  // A piece that has to step aside anyway had better do it toward its goal.
-  for (id, notch) in arrangement {
-    if @errand.is_settled[id] or id == @errand.piece { continue }
-    total += @cost_from(stage, id, notch) - @cost_from(stage, id, @origins[id])
-  }
-
-  total
+inline fn Errand.cost_from(self, stage: Stage, id: Int, notch: Int) -> F64 {
+  if notch == @goals[id] { return 0.0 }
+  @travel_cost(stage, moves.shortest_route(stage.rig.piece(id), id, notch, @goals[id]))
 }
 
-fn Search.cost_from(self, stage: Stage, id: Int, notch: Int) -> F64 {
-  shortest = moves.routes(stage.rig.piece(id), id, notch, @errand.goals[id]).first() else return 0.0
-  @travel_cost(stage, shortest)
-}
-
-fn Search.travel_cost(self, stage: Stage, move: Move) -> F64 {
+inline fn Errand.travel_cost(self, stage: Stage, move: Move) -> F64 {
   ticks = move.ticks(stage.rig.piece(move.piece), stage.rig.theater.clutch_ticks)
-  @errand.prices.haste * @price(move, ticks)
+  @prices.haste * @price(move, ticks)
 }
 
-fn Search.price(self, move: Move, ticks: Int) -> F64 {
-  @errand.prices.ticks[move.piece] * F64(ticks)
+inline fn Errand.price(self, move: Move, ticks: Int) -> F64 {
+  @prices.ticks[move.piece] * F64(ticks)
 }
 
-// Each piece in the way counts as one. Being seen counts as one too, and more the more is seen, so
-// that a cover that does half of the job looks like progress.
-fn obstacles(stage: Stage, route: Move) -> F64 {
-  blockers = F64(stage.blocker_count(route))
-  if not stage.rig.piece(route.piece).is_secret { return blockers }
-  exposed = stage.in_view(route).cell_count()
+// Each piece in the way of a route counts as one obstacle. Being seen counts as one too, and more
+// the more is seen, so that a cover that does half of the job looks like progress.
+fn with_exposure(
+  blockers: F64,
+  stage: Stage,
+  route: Move,
+  last: Move,
+  edit sightings: List<Sighting>,
+  edit sweep_size: (Move, Int)?,
+) -> F64 {
+  exposed = exposed_count(stage, route, last, edit sightings)
   if exposed == 0 { return blockers }
-  blockers + 1.0 + 8.0 * F64(exposed) / F64(stage.rig.sweep(route).cell_count())
+  size = if sweep_size is some((known, cells)) and known == route {
+    cells
+  } else {
+    stage.rig.sweep(route).cell_count()
+  }
+
+  sweep_size = (route, size)
+  blockers + 1.0 + 8.0 * F64(exposed) / F64(size)
+}
+
+// Most moves start from where they hid none of the route. Without their pieces, the same cells are
+// seen after all of them.
+fn exposed_count(stage: Stage, route: Move, last: Move, edit sightings: List<Sighting>) -> Int {
+  (secret, mover) = (stage.rig.figure(route.piece), stage.rig.figure(last.piece))
+  if last.piece == route.piece
+      or mover.at_notch(last.origin).bounds().shadow().meets(secret.reach) {
+    return stage.in_view(route).cell_count()
+  }
+
+  index = sightings.find_where(it => it.route == route) else sightings.size
+  if index == sightings.size {
+    seen = stage.in_view(route, without: last.piece)
+    sightings.push(Sighting { route, seen_count: seen.cell_count(), seen })
+  }
+
+  sightings[index].seen_count
+    - sightings[index].seen.count_behind(mover.at_notch(stage.notch(last.piece)))
 }
 
 fn Search.moves_to(self, index: Int) -> List<Move> {
   var path = List<Move>(), at = index
-  while @nodes[at].reached_by is some((parent, move)) {
-    path.push(move)
-    at = parent
+  while at > 0 {
+    path.push(@nodes[at].move)
+    at = @nodes[at].parent
   }
 
-  path.reversed()
+  path.reverse()
+  path
 }

@@ -13,7 +13,8 @@ fn search_for(cart_goal: Int, is_gate_settled: Bool, choices: Choices, effort: I
   var stage = Stage(built, [0, 0, 0, 0])
   prices = Prices { ticks: List.filled(4, 1.0), obstacle: 50.0 }
   (goals, is_settled) = ([0, cart_goal, 0, 0], [true, false, is_gate_settled, true])
-  outcome = run(edit stage, Errand { piece: 1, goals, is_settled, prices }, choices, effort)
+  var search = Search(4)
+  outcome = search.run(edit stage, Errand { piece: 1, goals, is_settled, prices }, choices, effort)
   for id in 0..4 { expect stage.pose(id) == 0 }
   outcome
 }
@@ -46,6 +47,7 @@ test "a turntable that's free to go either way takes the shorter" {
   var stage = Stage(built, [0, 0, 0])
   prices = Prices { ticks: List.filled(3, 1.0), obstacle: 50.0 }
   errand = Errand { piece: 1, goals: [0, 2, 1], is_settled: [true, false, false], prices }
-  expect run(edit stage, errand, :hinted, 100)
+  var search = Search(3)
+  expect search.run(edit stage, errand, :hinted, 100)
     == :found([lift, Move { piece: 1, origin: 0, steps: 2 }])
 }

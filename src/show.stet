@@ -1,5 +1,5 @@
 // Puts the scenes and their changes on one clock.
-import ./change { Change, Objection }
+import ./change { Change, Objection, Planner }
 import ./clutches { Cue }
 import ./machine { Machine }
 import ./order
@@ -24,14 +24,11 @@ pub fn plan(rig: Rig, effort: Int) -> Show {
     if find_overlap(rig, scene) is some(problem) { fail Unplayable { scene: index, problem } }
   }
 
-  var acts = List<Act>(), now = 0
+  preferences = change.all_preferences(rig)
+  var planner = Planner(rig, preferences, effort), acts = List<Act>(), now = 0
   for index, scene in scenes {
     previous = scenes[max(index - 1, 0)]
-    Change { timetable, curtain } = change.plan(
-      Stage(rig, previous.notches),
-      scene,
-      effort,
-    ) catch stuck {
+    Change { timetable, curtain } = planner.plan(Stage(rig, previous.notches), scene) catch stuck {
       fail Unplayable { scene: index, problem: :stuck(stuck) }
     }
 

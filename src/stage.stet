@@ -38,7 +38,7 @@ pub fn Stage.is_curtain_closed(self) -> Bool { @notch(theater.curtain) == @rig.t
 // Returns the cells that the audience could see a secret piece in during a move. Only scenery
 // that's standing still counts as hiding it, and `without` leaves out one piece of that.
 pub fn Stage.in_view(self, move: Move, without: Int? = none) -> Patch {
-  if @is_curtain_closed() { return Patch.empty([0]) }
+  if @is_curtain_closed() { return Patch.empty() }
   var seen = @rig.framed_sweep(move)
   for cover in @rig.covers(move.piece) {
     if not @is_in_line(cover) or cover.piece == without { continue }
@@ -61,14 +61,31 @@ pub inline fn Stage.is_exposed(self, move: Move) -> Bool {
   @rig.piece(move.piece).is_secret and not @in_view(move).is_empty()
 }
 
-// Returns how many of a move's steps can be made while everything else stands still.
-pub fn Stage.free_steps(self, move: Move) -> Int {
-  var room = move.length()
-  for it in @rig.neighbors(move.piece) { room = min(room, it.table.room(move, @poses[it.piece])) }
-  if room == 0 or not @is_exposed(move.first_steps(room)) { return room }
+// How many of a move's steps can be made, and the piece that's in the way of the next. There's none
+// if that step would be seen, or if the move is complete.
+pub data Headway { steps: Int, blocker: read Neighbor? }
 
+// Returns how far a move can go while everything else stands still.
+pub inline fn Stage.headway(self, move: Move) -> Headway {
+  neighbors = @rig.neighbors(move.piece)
+  var room = move.length(), nearest = 0
+  for index, it in neighbors {
+    steps = it.table.room(move, @poses[it.piece])
+    nearest = if steps <= room { index } else { nearest }
+    room = min(room, steps)
+  }
+
+  if room > 0 and @is_exposed(move.first_steps(room)) {
+    return Headway { steps: @hidden_steps(move.first_steps(room)), blocker: none }
+  }
+
+  Headway { steps: room, blocker: if room < move.length() { neighbors[nearest] } else { none } }
+}
+
+// Takes a move that would be seen somewhere.
+fn Stage.hidden_steps(self, move: Move) -> Int {
   // Most often it's the first step that would be seen, so that's tried before the halving.
-  var hidden = 0, seen = room, steps = 1
+  var hidden = 0, seen = move.length(), steps = 1
   while steps < seen {
     if @is_exposed(move.first_steps(steps)) { seen = steps } else { hidden = steps }
     steps = (hidden + seen + 1) / 2

@@ -13,7 +13,7 @@ const glide = Move { piece: 1, origin: 0, steps: 12 }
 
 test "a secret piece gets as far as the proscenium and the scenery hide it" {
   built = samples.rig_from(haunted)
-  expect Stage(built, [0, 0, 0, 0, 0]).free_steps(glide) == 4
+  expect Stage(built, [0, 0, 0, 0, 0]).headway(glide).steps == 4
   expect Stage(built, [0, 0, 0, 1, 0]).allows(glide)
 }
 
@@ -22,13 +22,13 @@ test "the curtain hides everything, and moving scenery hides nothing" {
   expect Stage(built, [1, 0, 0, 0, 0]).allows(glide)
   var stage = Stage(built, [0, 0, 0, 0, 0])
   stage.place(each(0, 3), 1)
-  expect stage.free_steps(glide) == 4
+  expect stage.headway(glide).steps == 4
 }
 
 test "a piece stops short of one that's in its way, until that has moved" {
   built = samples.rig_from(haunted)
   var stage = Stage(built, [0, 0, 0, 1, 1])
-  expect stage.free_steps(glide) == 10 and stage.blocker(1, 21)?.piece == 4
+  expect stage.headway(glide).steps == 10 and stage.blocker(1, 21)?.piece == 4
   stage.make(Move { piece: 4, origin: 1, steps: -1 })
   expect stage.allows(glide) and stage.blocker(1, 21) is none
 }

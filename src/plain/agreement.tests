@@ -5,7 +5,7 @@ import ./change as plain_change
 import ./rig as plain_rig
 import ./stage as plain_stage
 import ./view as plain_view
-import /src/change { Change }
+import /src/change { Change, Planner }
 import /src/order { Stuck }
 import /src/rig { Rig }
 import /src/samples
@@ -20,15 +20,17 @@ fn plain_answer(start: plain_stage.Stage, scene: Scene, effort: Int) -> Answer {
   :planned(plain_change.plan(start, scene, effort) catch stuck { return :stuck(stuck) })
 }
 
-fn tuned_answer(start: Stage, scene: Scene, effort: Int) -> Answer {
-  :planned(change.plan(start, scene, effort) catch stuck { return :stuck(stuck) })
+fn tuned_answer(edit planner: Planner, start: Stage, scene: Scene) -> Answer {
+  :planned(planner.plan(start, scene) catch stuck { return :stuck(stuck) })
 }
 
 fn expect_same_changes(described: Theater, effort: Int) {
   (tuned, plain) = (Rig(described), plain_rig.Rig(described))
+  preferences = change.all_preferences(tuned)
+  var planner = Planner(tuned, preferences, effort)
   for index in 1..described.scenes.size {
     (notches, scene) = (described.scenes[index - 1].notches, described.scenes[index])
-    expect tuned_answer(Stage(tuned, notches), scene, effort)
+    expect tuned_answer(edit planner, Stage(tuned, notches), scene)
       == plain_answer(plain_stage.Stage(plain, notches), scene, effort)
   }
 }
