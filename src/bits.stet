@@ -4,6 +4,8 @@ pub fn cleared(bit_count: Int) -> List<u64> { List.filled(word_count(bit_count),
 pub inline fn word_count(bit_count: Int) -> Int { (bit_count + 63) >> 6 }
 pub inline fn has(row: [u64], at: Int) -> Bool { (row[at >> 6] >> (at & 63)) & 1 == 1 }
 
+pub inline fn flip(edit row: [u64], at: Int) { row[at >> 6] ^= u64(1) << (at & 63) }
+
 // Returns a word that has the bits from `start` up to `end`, which may lie outside it.
 pub inline fn span(start: Int, end: Int) -> u64 { low_bits(end) & ~low_bits(start) }
 

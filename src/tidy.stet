@@ -11,8 +11,10 @@ pub fn joined(start: Stage, take sequence: List<Move>) -> List<Move> {
     while first < sequence.size {
       piece = sequence[first].piece
       if sequence[first + 1..].find_where(move => move.piece == piece) is some(between)
-          and join_ends(edit stage, sequence[first..first + between + 2]) is some(shorter) {
-        sequence = sequence[..first] + shorter + sequence[first + between + 2..]
+          and join_ends(edit stage, sequence[first..first + between + 2]) is some(join) {
+        sequence.remove(first + between + 1)
+        sequence.remove(first)
+        if join.move.steps != 0 { sequence.insert(first + join.after, join.move) }
       } else {
         stage.make(sequence[first])
         first += 1
@@ -23,44 +25,60 @@ pub fn joined(start: Stage, take sequence: List<Move>) -> List<Move> {
   }
 }
 
+// A move that replaces two, and how many of the moves between them it comes after. It has no steps
+// if the two cancel out.
+data Join { move: Move, after: Int }
+
 // A stretch begins and ends with a move of one piece. This looks for a point in it at which the
 // piece could go the whole way at once. The stage is left as it was, at the stretch's start.
-fn join_ends(edit stage: Stage, stretch: [Move]) -> List<Move>? {
+fn join_ends(edit stage: Stage, stretch: [Move]) -> Join? {
   (first, last) = (stretch[0], stretch[stretch.size - 1])
   between = stretch[1..stretch.size - 1]
-  target = last.target(stage.rig.piece(last.piece))
-  ways =
-    stage.routes(first.piece, target).filter(way => way.length() <= first.length() + last.length())
+  piece = stage.rig.piece(first.piece)
+  target = last.target(piece)
 
   // The piece can't go until after every move that it would spoil by being at its target.
   var earliest = 0
   stage.stand(first.piece, target)
   for index, move in between {
-    if not stage.allows(move) { earliest = index + 1 }
+    if is_spoiled(stage, move, first.piece) { earliest = index + 1 }
     stage.make(move)
   }
 
   undo(edit stage, between)
   stage.stand(first.piece, first.origin)
   if target == first.origin {
-    return if earliest == 0 { copy between } else { none }
+    return if earliest == 0 { Join { move: first.first_steps(0), after: 0 } } else { none }
   }
 
   // And it has to go before any that it would spoil by staying.
-  var done = 0, found: List<Move>? = none
+  var done = 0, found: Join? = none
   loop {
-    if done >= earliest and ways.first_where(way => stage.allows(way)) is some(way) {
-      found = between[..done] + [way] + between[done..]
+    if done >= earliest {
+      moves.each_route(piece, first.piece, first.origin, target, way => {
+        if found is none and way.length() <= first.length() + last.length() and stage.allows(way) {
+          found = Join { move: way, after: done }
+        }
+      })
+    }
+
+    if found is not none or done == between.size or is_spoiled(stage, between[done], first.piece) {
       break
     }
 
-    if done == between.size or not stage.allows(between[done]) { break }
     stage.make(between[done])
     done += 1
   }
 
   undo(edit stage, between[..done])
   found
+}
+
+// Takes a move that was possible while just one piece stood somewhere else.
+inline fn is_spoiled(stage: Stage, move: Move, piece: Int) -> Bool {
+  stage.rig.neighbors(move.piece)
+      .any(it => it.piece == piece and it.table.blocks(move, stage.pose(piece)))
+    or stage.is_exposed(move)
 }
 
 fn undo(edit stage: Stage, made: [Move]) {

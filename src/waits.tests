@@ -5,7 +5,10 @@ fn waits_for(pieces: Str, sequence: [(Int, Int, Int)]) -> List<List<(Int, Int)>>
   built = samples.rig_from("opening 9 1; clutch 2; {pieces}; scene one")
   start = Stage(built, built.theater.scenes[0].notches)
   all = of(start, sequence.map(((piece, origin, steps)) => Move { piece, origin, steps }))
-  all.map(waits => waits.map(wait => (wait.earlier, wait.lag)))
+  List.filled_by(
+    sequence.size,
+    later => all.filter(wait => wait.later == later).map(wait => (wait.earlier, wait.lag)),
+  )
 }
 
 test "a piece waits for its own clutch, and not for a piece in another groove" {
