@@ -1,10 +1,12 @@
 // Steps the clutches, the scenery and the curtain on one clock, and stops at any broken rule.
 //
 // It takes nothing about the cues on trust, so running a plan here checks the planner.
+import arrays
 import ./clutches { Clutches, Cue }
 import ./moves { Move }
 import ./rig { Rig }
 import ./stage { Stage }
+import ./table { Table }
 import ./theater { Motor }
 
 pub type Breach = wrong_motor | off_track | clutch_busy | collision(Int) | seen_moving
@@ -21,7 +23,7 @@ pub type Machine {
 }
 
 pub fn Machine.new(rig: Rig, notches: [Int], cues: [Cue]) -> Machine {
-  require cues.all(cue => cue.start > 0), cues.map(cue => cue.start).is_sorted()
+  require cues.all(cue => cue.start > 0), cues.is_sorted_by(cue => cue.start)
 
   Machine { stage: Stage(rig, notches), clutches: Clutches(), now: 0, waiting: cues }
 }
@@ -30,9 +32,16 @@ pub fn Machine.new(rig: Rig, notches: [Int], cues: [Cue]) -> Machine {
 pub fn Machine.run_to(edit self, tick: Int) {
   require tick >= @now
 
+  var steady_until = @now
   while @next_event() is some(next) and next <= tick {
     @now = next
     @step()
+
+    // A stretch that breaks a rule is stepped through, to find just where.
+    if @now >= steady_until {
+      steady_until = min(tick, @next_switch() - 1)
+      if steady_until > @now and @is_safe_until(steady_until) { @leap(steady_until) }
+    }
   }
 
   @now = tick
@@ -51,7 +60,7 @@ pub fn Machine.phase(self, cue: Cue) -> (Phase, Int) {
     return (if @now < released { :releasing } else { :done }, released)
   }
 
-  step = (@now - engaged) / pace
+  step = if pace == 1 { @now - engaged } else { (@now - engaged) / pace }
   (:driving(step), engaged + (step + 1) * pace)
 }
 
@@ -75,6 +84,82 @@ fn Machine.next_event(self) -> Int? {
   }
 
   next
+}
+
+// Returns the next tick at which any clutch begins or ends a phase.
+fn Machine.next_switch(self) -> Int {
+  var next = @waiting.first()?.start else Int.max_value()
+  for held in @clutches.cues {
+    cue = held else continue
+    (phase, ends) = @phase(cue)
+    steps_left = if phase is :driving(step) { cue.move.length() - step - 1 } else { 0 }
+    next = min(next, ends + steps_left * @stage.rig.piece(cue.move.piece).pace)
+  }
+
+  next
+}
+
+// The part of a cue's move from the step that it's in now to the one that it will be in at a later
+// tick. Its first step ends at `step_end`.
+data Stretch { move: Move, step_end: Int }
+
+fn Machine.stretch(self, held: Cue?, until: Int) -> Stretch? {
+  cue = try held
+  (:driving(step), step_end) = @phase(cue) else return none
+  piece = @stage.rig.piece(cue.move.piece)
+  steps = 1 + max(until + 1 - step_end, 0).ceil_div(piece.pace)
+  Stretch { move: cue.move.after_steps(piece, step).first_steps(steps), step_end }
+}
+
+// Makes the checks of every tick up to one that's before the next switch. Against what's standing
+// still, that's one look at a mask for all of a piece's steps.
+fn Machine.is_safe_until(self, until: Int) -> Bool {
+  stretches = arrays.map(@clutches.cues, held => @stretch(held, until))
+  for found in stretches {
+    ours = found else continue
+    for neighbor in @stage.rig.neighbors(ours.move.piece) {
+      pose = @stage.pose(neighbor.piece)
+      if moves.is_standing(pose) {
+        if neighbor.table.blocks(ours.move, pose) { return false }
+      } else if neighbor.piece > ours.move.piece {
+        for other in stretches {
+          if other is some(theirs)
+              and theirs.move.piece == neighbor.piece
+              and @do_meet(ours, theirs, neighbor.table) {
+            return false
+          }
+        }
+      }
+    }
+
+    if @stage.is_exposed(ours.move) { return false }
+  }
+
+  true
+}
+
+// Whether two pieces that are both moving are ever in gaps that collide.
+fn Machine.do_meet(self, ours: Stretch, theirs: Stretch, table: Table) -> Bool {
+  (piece, other) = (@stage.rig.piece(ours.move.piece), @stage.rig.piece(theirs.move.piece))
+  var step = 0, step_end = ours.step_end, other_step = 0, other_end = theirs.step_end
+  while step < ours.move.length() and other_step < theirs.move.length() {
+    if table.collides(ours.move.gap(piece, step), theirs.move.gap(other, other_step)) {
+      return true
+    }
+
+    tick = min(step_end, other_end)
+    if step_end == tick { (step, step_end) = (step + 1, tick + piece.pace) }
+    if other_end == tick {
+      (other_step, other_end) = (other_step + 1, tick + other.pace)
+    }
+  }
+
+  false
+}
+
+fn Machine.leap(edit self, tick: Int) {
+  @now = tick
+  for motor in Motor.all { @drive(motor) }
 }
 
 // Everything moves before anything is checked, so one piece can enter a space as another leaves it.
