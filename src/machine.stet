@@ -49,6 +49,8 @@ pub fn Machine.run_to(edit self, tick: Int) {
 
 pub fn Machine.is_still(self) -> Bool { @clutches.cues.all(cue => cue is none) }
 
+pub fn Machine.is_done(self) -> Bool { @is_still() and @waiting.is_empty() }
+
 // Returns what a cue is doing now, and the tick at which that will end.
 pub fn Machine.phase(self, cue: Cue) -> (Phase, Int) {
   pace = @stage.rig.piece(cue.move.piece).pace

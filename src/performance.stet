@@ -8,16 +8,21 @@ import ./view { Ink, View }
 // The lines below the picture: one for the scene, and one for each motor.
 pub const caption_count = 4
 
-pub type Performance { planned: read Show, works: Machine, seat: View }
+pub type Performance { planned: read Show, act: Int, works: Machine, seat: View }
 
 pub fn Performance.new(planned: Show, ink: Ink) -> Performance {
-  Performance { planned, works: planned.start(), seat: View(planned.rig.theater, ink) }
+  Performance { planned, act: 0, works: planned.start(0), seat: View(planned.rig.theater, ink) }
 }
 
 // Runs on to a tick of the show, which can't be before the last one, and returns the lines to
 // print.
 pub fn Performance.frame(edit self, tick: Int) -> List<Text> {
   require tick < @planned.ticks()
+
+  if tick >= @planned.acts[@act].end {
+    @act = @planned.act_at(tick)
+    @works = @planned.start(@act)
+  }
 
   show.advance(edit @works, tick)
   notches = List.filled_by(@planned.rig.piece_count(), id => @works.notch(id))

@@ -1,51 +1,92 @@
 // Puts the scenes and their changes on one clock.
+import parallel
 import ./change { Change, Objection, Planner }
 import ./clutches { Cue }
 import ./machine { Machine }
 import ./order
 import ./rig { Rig }
 import ./stage { Stage }
-import ./theater { Scene }
 
 // A scene, and the change that leads to it. The first scene's change takes no time.
 pub data Act { change_start: Int, cues: List<Cue>, curtain: Objection?, scene_start: Int, end: Int }
 
 // There's an act for each scene. Only `plan` can make a Show, so each one has been rehearsed.
-pub type Show { pub readonly rig: read Rig, pub readonly acts: List<Act>, cues: List<Cue> }
+pub type Show { pub readonly rig: read Rig, pub readonly acts: List<Act> }
 
 pub type Problem = overlap(Int, Int) | stuck(order.Stuck)
 pub data Unplayable { scene: Int, problem: Problem }
+
+// A change depends only on the scenes at its ends, so the changes are shared among the cores, in
+// about this many batches.
+const batch_count = 128
 
 pub fn plan(rig: Rig, effort: Int) -> Show {
   claim if succeeds { Show.rehearse returned _ }
 
   scenes = rig.theater.scenes
-  for index, scene in scenes {
-    if find_overlap(rig, scene) is some(problem) { fail Unplayable { scene: index, problem } }
+  for index in 0..scenes.size {
+    if find_overlap(rig, index) is some(problem) { fail Unplayable { scene: index, problem } }
   }
 
   preferences = change.all_preferences(rig)
-  var planner = Planner(rig, preferences, effort), acts = List<Act>(), now = 0
-  for index, scene in scenes {
-    previous = scenes[max(index - 1, 0)]
-    Change { timetable, curtain } = planner.plan(Stage(rig, previous.notches), scene) catch stuck {
-      fail Unplayable { scene: index, problem: :stuck(stuck) }
-    }
+  var acts = List.filled(scenes.size, Act {
+    change_start: 0,
+    cues: [],
+    curtain: none,
+    scene_start: 0,
+    end: 0,
+  })
 
-    scene_start = now + timetable.ticks
-    end = scene_start + scene.hold
-    acts.push(Act { change_start: now, cues: timetable.cues_from(now), curtain, scene_start, end })
-    now = end
+  acts.parallel_chunks(max(scenes.size.ceil_div(batch_count), 1), (first, edit batch) => {
+    var planner = Planner(rig, preferences, effort)
+    for offset, edit act in batch { act = plan_act(edit planner, rig, first + offset) }
+  })
+
+  var now = 0
+  for edit act in acts {
+    for edit cue in act.cues { cue.start += now }
+    (act.change_start, act.scene_start, act.end) = (now, now + act.scene_start, now + act.end)
+    now = act.end
   }
 
-  show = Show { rig, cues: acts.flat_map(act => copy act.cues), acts }
+  show = Show { rig, acts }
   show.rehearse()
   show
 }
 
-fn find_overlap(rig: Rig, scene: Scene) -> Problem? {
-  stage = Stage(rig, scene.notches)
-  for id in 0..rig.piece_count() {
+// Returns an act as it would be if it began at tick 0.
+fn plan_act(edit planner: Planner, rig: Rig, index: Int) -> Act {
+  scene = rig.theater.scenes[index]
+  Change { timetable, curtain } = planner.plan(
+    Stage(rig, notches_before(rig, index)),
+    scene,
+  ) catch stuck {
+    fail Unplayable { scene: index, problem: :stuck(stuck) }
+  }
+
+  ticks = timetable.ticks
+  Act {
+    change_start: 0,
+    cues: take timetable.cues,
+    curtain,
+    scene_start: ticks,
+    end: ticks + scene.hold,
+  }
+}
+
+fn notches_before(rig: Rig, index: Int) -> [Int] { rig.theater.scenes[max(index - 1, 0)].notches }
+
+// The scenes before this one have to be free of overlaps, since only what has moved is looked at.
+fn find_overlap(rig: Rig, index: Int) -> Problem? {
+  (before, notches) = (notches_before(rig, index), rig.theater.scenes[index].notches)
+  stage = Stage(rig, notches)
+  var is_clear = index > 0
+  for id, notch in notches {
+    if notch != before[id] and stage.is_blocked(id, stage.pose(id)) { is_clear = false }
+  }
+
+  if is_clear { return none }
+  for id in 0..notches.size {
     if stage.blocker(id, stage.pose(id)) is some(other) { return :overlap(id, other.piece) }
   }
 
@@ -58,20 +99,26 @@ pub fn Show.ticks(self) -> Int { @acts[@acts.size - 1].end }
 // Returns the position of the act that a tick is in.
 pub fn Show.act_at(self, tick: Int) -> Int { @acts.partition_point(act => act.end <= tick) }
 
-pub fn Show.start(self) -> Machine { Machine(@rig, @rig.theater.scenes[0].notches, @cues) }
+// Returns a machine for one act, with the scene before it on the stage.
+pub fn Show.start(self, index: Int) -> Machine {
+  Machine(@rig, notches_before(@rig, index), @acts[index].cues)
+}
 
-// Runs the whole show. Only a bug in the planner can make it go wrong.
+// Runs the whole show. Only a bug in the planner can make it go wrong. Each act has to leave the
+// machine just as the next one finds it, so they can be run side by side.
 fn Show.rehearse(self) {
-  var machine = @start()
-  for index, act in @acts {
-    for tick in [act.scene_start, act.end - 1] {
-      advance(edit machine, tick)
-      notches = List.filled_by(@rig.piece_count(), id => machine.notch(id))
-      if not machine.is_still() or notches != @rig.theater.scenes[index].notches {
-        panic("the plan doesn't set a scene")
-      }
+  parallel.each_index(@acts.size, index => {
+    act = @acts[index]
+    if index > 0 and act.cues.any(cue => cue.start < @acts[index - 1].end) {
+      panic("the plan cuts a scene short")
     }
-  }
+
+    var machine = @start(index)
+    advance(edit machine, act.scene_start)
+    if not machine.is_done() or not machine.stage.is_set_as(@rig.theater.scenes[index].notches) {
+      panic("the plan doesn't set a scene")
+    }
+  })
 }
 
 // Runs a machine that came from `Show.start`.

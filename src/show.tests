@@ -1,6 +1,7 @@
 import random
 import ./model { Model }
 import ./samples
+import ./theater
 
 test "each scene is held for its time, after its change" {
   built = samples.rig_from("""
@@ -26,12 +27,14 @@ test "a whole show keeps every rule at every tick" (seed: u64) {
   var rng = random.new(seed)
   built = samples.random_show(edit rng, 4) else return
   (show, plain, scenes) = (plan(built, 10_000), Model(built), built.theater.scenes)
-  _ = plain.watch(scenes[0].notches, show.cues, show.ticks())
+  cues = show.acts.flat_map(act => copy act.cues)
+  _ = plain.watch(scenes[0].notches, cues, show.ticks())
 
-  var machine = show.start()
+  var machine = show.start(0)
   for tick in 0..show.ticks() {
+    if tick == show.acts[show.act_at(tick)].change_start { machine = show.start(show.act_at(tick)) }
     advance(edit machine, tick)
-    poses = plain.poses_at(scenes[0].notches, show.cues, tick)
+    poses = plain.poses_at(scenes[0].notches, cues, tick)
     for id, pose in poses { expect machine.stage.pose(id) == pose }
 
     (act, scene) = (show.acts[show.act_at(tick)], scenes[show.act_at(tick)])

@@ -15,6 +15,8 @@ pub fn Stage.new(rig: Rig, notches: [Int]) -> Stage {
 pub inline fn Stage.pose(self, id: Int) -> Int { @poses[id] }
 pub inline fn Stage.notch(self, id: Int) -> Int { moves.notch_of(@poses[id]) }
 
+pub fn Stage.is_set_as(self, notches: [Int]) -> Bool { @poses == notches.map(moves.standing) }
+
 // Puts a piece in a pose, whether or not there's room.
 pub inline fn Stage.place(edit self, id: Int, pose: Int) { @poses[id] = pose }
 

@@ -1,4 +1,5 @@
 import random
+import ./machine { Machine }
 import ./samples
 import ./show
 
@@ -46,7 +47,8 @@ test "nothing of a secret piece is drawn while it moves" (seed: u64) {
   }
 
   view = View(numbered, :plain)
-  var machine = planned.start()
+  cues = planned.acts.flat_map(act => copy act.cues)
+  var machine = Machine(built, built.theater.scenes[0].notches, cues)
   for tick in 0..planned.ticks() {
     before = samples.range_of(6).map(id => machine.notch(id))
     show.advance(edit machine, tick)
