@@ -2,7 +2,6 @@ import random
 import ./cells
 import ./plain/shape { Shape }
 import ./samples
-import ./theater { Layer }
 
 test "a piece's body has the cells of its plain solid, in the tightest bounds" (seed: u64) {
   var rng = random.new(seed)
@@ -22,7 +21,7 @@ test "a piece's body has the cells of its plain solid, in the tightest bounds" (
 
 test "rows with cells in the same places share a band" {
   rows: List<Text> = ["a b", "c d", "", "e f", "ghi", "jkl"]
-  made = of_piece(Piece { name: "it", layers: [Layer { thickness: 1, rows }] })
+  made = of_piece(Piece { name: "it", layers: [samples.layer(1, rows)] })
   expect made.bands.map(band => (band.bottom, band.top)) == [(0, 2), (2, 3), (4, 6)]
   expect made.bands_between(2, 4) == made.bands[1..2] and made.words.size == 2
 }

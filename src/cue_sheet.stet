@@ -1,62 +1,95 @@
 // Puts a plan into words.
 import unicode
 import ./change { Objection }
-import ./clutches { Cue }
 import ./moves { Move }
 import ./order { Stuck }
 import ./rig { Rig }
 import ./show { Show, Unplayable }
-import ./theater { Piece }
+import ./theater { Motor, Piece }
 
-pub fn text(planned: Show) -> Text {
+// The sheet is printed in parts of about this many bytes.
+const part_size = 60_000
+
+pub fn write<E>(planned: Show, print: fn(Str) fails E) {
   rig = planned.rig
   tick_width = "{planned.ticks()}".size
   name_width = rig.theater.pieces.map(piece => unicode.display_width(piece.name)).max() else 0
+  names = rig.theater.pieces.map(piece => {
+    "{piece.name}{" ".repeat(name_width - unicode.display_width(piece.name))}  "
+  })
+
+  motors = Motor.all.map(motor => "    {motor.letter()}  ")
   var sheet = ""
   for index, act in planned.acts {
-    scene = rig.theater.scenes[index]
     if not act.cues.is_empty() {
       ticks = (act.scene_start - act.change_start).with_noun("tick", "ticks")
-      sheet.add(span(act.change_start, act.scene_start, tick_width))
-      sheet.add(
-        if act.curtain is some(objection) {
-          "  curtain change, {ticks}: {objection_text(rig, objection)}\n"
-        } else {
-          "  open change, {ticks}\n"
-        }
-      )
+      add_span(edit sheet, act.change_start, act.scene_start, tick_width)
+      if act.curtain is some(objection) {
+        sheet.add("  curtain change, {ticks}: {objection_text(rig, objection)}\n")
+      } else {
+        sheet.add("  open change, {ticks}\n")
+      }
     }
 
-    for cue in act.cues { sheet.add(cue_line(rig, cue, tick_width, name_width)) }
-    sheet.add("{span(act.scene_start, act.end, tick_width)}  SCENE {index + 1}: {scene.name}\n\n")
+    for cue in act.cues {
+      piece = rig.piece(cue.move.piece)
+      add_span(
+        edit sheet,
+        cue.start,
+        cue.start + cue.move.ticks(piece, rig.theater.clutch_ticks),
+        tick_width,
+      )
+      sheet.add(motors[Int(cue.motor)])
+      sheet.add(names[cue.move.piece])
+      add_move(edit sheet, piece, cue.move)
+      sheet.push('\n')
+    }
+
+    add_span(edit sheet, act.scene_start, act.end, tick_width)
+    sheet.add("  SCENE {index + 1}: {rig.theater.scenes[index].name}\n\n")
+    if sheet.size >= part_size {
+      print(sheet)
+      sheet.clear()
+    }
   }
 
   curtains = planned.acts.count(act => act.curtain is not none).with_noun("curtain", "curtains")
-  sheet + "{planned.ticks().with_noun("tick", "ticks")}, {curtains}\n"
+  sheet.add("{planned.ticks().with_noun("tick", "ticks")}, {curtains}\n")
+  print(sheet)
 }
 
-fn cue_line(rig: Rig, cue: Cue, tick_width: Int, name_width: Int) -> Text {
-  piece = rig.piece(cue.move.piece)
-  ticks = span(cue.start, cue.start + cue.move.ticks(piece, rig.theater.clutch_ticks), tick_width)
-  name = piece.name + " ".repeat(name_width - unicode.display_width(piece.name))
-  "{ticks}    {cue.motor.letter()}  {name}  {move_text(piece, cue.move)}\n"
+// Adds the first and last ticks, for a time that's over by `end`.
+fn add_span(edit sheet: Text, start: Int, end: Int, width: Int) {
+  line_end = sheet.size + 2 * width + 1
+  for _ in max(start, 1).ilog10() + 1..width { sheet.push(' ') }
+  sheet.add("{start}-{end - 1}")
+  while sheet.size < line_end { sheet.push(' ') }
 }
 
-// Gives the first and last ticks, for a time that's over by `end`.
-fn span(start: Int, end: Int, width: Int) -> Text {
-  "{"{start}".pad_start(width)}-{"{end - 1}".pad_end(width)}"
-}
-
-pub fn move_text(piece: Piece, move: Move) -> Text {
-  action = match piece.travel {
-    :slide(cells) => if cells.sign() == move.steps.sign() { "slides right" } else { "slides left" }
-    :fly(cells) => if cells.sign() == move.steps.sign() { "flies up" } else { "flies down" }
-    :turn(_) => if move.steps > 0 { "turns counterclockwise" } else { "turns clockwise" }
+pub fn add_move(edit text: Text, piece: Piece, move: Move) {
+  text.add(match piece.travel {
+    :slide(cells) => if cells.sign() == move.steps.sign() {
+      "slides right from "
+    } else {
+      "slides left from "
+    }
+    :fly(cells) => if cells.sign() == move.steps.sign() {
+      "flies up from "
+    } else {
+      "flies down from "
+    }
+    :turn(_) => if move.steps > 0 {
+      "turns counterclockwise from "
+    } else {
+      "turns clockwise from "
+    }
     :fixed => panic("a fixed piece has no moves")
-  }
+  })
 
-  (origin, target) = (piece.notch_name(move.origin), piece.notch_name(move.target(piece)))
-  "{action} from {origin} to {target}{if piece.is_secret { ", unseen" } else { "" }}"
+  piece.add_notch_name(move.origin, edit text)
+  text.add(" to ")
+  piece.add_notch_name(move.target(piece), edit text)
+  if piece.is_secret { text.add(", unseen") }
 }
 
 fn objection_text(rig: Rig, objection: Objection) -> Text {

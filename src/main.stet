@@ -11,6 +11,7 @@ import ./player
 import ./rig { Rig }
 import ./script
 import ./show { Show }
+import ./theater { Theater }
 import ./view { Ink }
 
 // Plans and plays the scene changes of a clockwork toy theater.
@@ -49,10 +50,28 @@ table Failure | exit_code: u8 {
 
 data Stop { failure: Failure, message: Text }
 
+// A file that isn't text is refused as that, even if it has a mistake on an earlier line.
+fn read_script(path: Path) -> Theater {
+  var reader = script.Reader(), first_mistake: script.Mistake? = none
+  io.reader(path).each_line(bytes => {
+    line = bytes.utf8() else fail io.error(path, :not_utf8)
+    if first_mistake is none {
+      reader.read_line(line) catch mistake { first_mistake = mistake }
+    }
+  })
+
+  if first_mistake is some(mistake) { fail mistake }
+  reader.finish()
+}
+
 fn load(file: cli.File) -> Rig {
-  text = io.read_text(file.path()) catch e { fail Stop { failure: :bad_input, message: "{e}" } }
-  described = script.parse(text) catch mistake {
-    fail Stop { failure: :bad_input, message: "{file.text()}:{mistake.line}: {mistake.message}" }
+  described = read_script(file.path()) catch e {
+    message = match e {
+      io.Error(error) => "{error}"
+      script.Mistake(mistake) => "{file.text()}:{mistake.line}: {mistake.message}"
+    }
+
+    fail Stop { failure: :bad_input, message }
   }
 
   Rig(described) catch e {
@@ -117,7 +136,7 @@ fn run(options: Options) {
 
   planned = plan_show(built, options.effort)
   match options.command {
-    :plan(_) => print(cue_sheet.text(planned))
+    :plan(_) => cue_sheet.write(planned, print)
     :show(_, still) => print_stills(planned, still.at, choose_ink(options.color))
     :play(_, tempo) => play(planned, tempo.tick, choose_ink(options.color))
   }

@@ -108,11 +108,21 @@ test "on a terminal, play draws in place if there's room" with scenarios {
   })
 }
 
+test "a script may have a byte-order mark, and lines that end with CR LF" with scenarios {
+  with_script(haunting, () => {
+    expected = run_command("plan in")
+    write_file("in", "\u{feff}" + haunting.replace("\n", "\r\n"))
+    expect run_command("plan in") == expected
+  })
+}
+
 test "input that can't be read exits with 2" with scenarios {
   with_script("opening 4 0", () => {
     expect run_command("plan in")
       == refusal(2, "in:1: expected a number from 1 to 1000000, but found 0")
     expect run_command("plan x") == refusal(2, "\"x\": no such file or folder")
+    write_file("in", concat(["opening 4 0\n", [u8(0xff)]]))
+    expect run_command("plan in") == refusal(2, "\"in\": it isn't UTF-8 text")
     expect run_command("--effort 0 plan in").exit_code == 2
   })
 }

@@ -40,7 +40,11 @@ fn Performance.motor_caption(self, motor: Motor) -> Text {
   piece = @planned.rig.piece(cue.move.piece)
   doing = match @works.phase(cue).0 {
     :engaging => "engaging {piece.name}"
-    :driving(_) => "{piece.name} {cue_sheet.move_text(piece, cue.move)}"
+    :driving(_) => {
+      var text = "{piece.name} "
+      cue_sheet.add_move(edit text, piece, cue.move)
+      text
+    }
     :releasing | :done => "releasing {piece.name}"
   }
 

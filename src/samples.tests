@@ -9,6 +9,10 @@ import ./theater { Color, Layer, Motor, Piece, Scene, Theater, Travel }
 // A semicolon stands for a new line.
 pub fn rig_from(text: Str) -> Rig { Rig(script.parse(text.replace(";", "\n"))) }
 
+pub fn layer(thickness: Int, rows: [Text]) -> Layer {
+  Layer { thickness, rows: rows.map(row => Frozen.of(copy row)) }
+}
+
 // Makes a small, crowded stage with no scenes. Its pieces stray across x = 0, where one word of a
 // row ends and the next begins.
 pub fn random_theater(edit rng: random.Rng, piece_count: Int) -> Theater {
@@ -43,7 +47,7 @@ fn random_piece(edit rng: random.Rng, name: Str) -> Piece {
     pace: rng.between(1, 3),
     motors: rng.sample(Motor.all, rng.between(1, 3)),
     is_secret,
-    layers: [Layer { thickness: rng.between(1, 2), rows }],
+    layers: [layer(rng.between(1, 2), rows)],
   }
 }
 
@@ -96,7 +100,7 @@ pub fn random_layer(edit rng: random.Rng, width: Int) -> Layer {
   }
 
   rows[0] = "#" + rows[0][1..]
-  Layer { thickness: rng.between(1, 2), rows }
+  layer(rng.between(1, 2), rows)
 }
 
 // Adds pieces for as long as there's room to stand them, and returns where they stand.

@@ -4,38 +4,67 @@ import ./theater { Color, Layer, Motor, Piece, Scene, Theater, Travel }
 // Far more than any stage needs. It's here so that sums of cells and ticks can't overflow.
 const max_number = 1_000_000
 
+const printable = ascii_set_where(symbol => symbol is ' '..='~')
+
 pub data Mistake { line: Int, message: Text }
 
 type Section = top | piece | scene
 
-type Reader {
+pub type Reader {
   theater: Theater,
   line: Int = 0,
   section: Section = :top,
   section_line: Int = 0,
   given: Set<Text> = Set(),  // what this section has set, so that nothing is set twice
   piece_ids: Map<Text, Int> = Map(),
+  last_set: List<Int> = [],  // the line that began the last scene to set each piece
 }
 
 pub fn parse(text: Str) -> Theater {
-  empty = Theater { width: 0, height: 0, clutch_ticks: 2, paints: Map(), pieces: [], scenes: [] }
-  var reader = Reader { theater: empty }
-  for index, line in text.lines() {
-    reader.line = index + 1
-    reader.read_line(line.trim_start())
-  }
+  var reader = Reader()
+  for line in text.lines() { reader.read_line(line) }
+  reader.finish()
+}
 
-  reader.end_section()
-  if reader.theater.scenes.is_empty() { fail reader.mistake("there's no scene") }
-  reader.theater
+// A script is read a line at a time, so that it needn't all be in memory.
+pub fn Reader.new() -> Reader {
+  Reader {
+    theater: Theater {
+      width: 0,
+      height: 0,
+      clutch_ticks: 2,
+      paints: Map(),
+      pieces: [],
+      scenes: [],
+    },
+  }
+}
+
+pub fn Reader.finish(take self) -> Theater {
+  @end_section()
+  if @theater.scenes.is_empty() { fail @mistake("there's no scene") }
+  take @theater
 }
 
 fn Reader.mistake(self, message: Str) -> Mistake { Mistake { line: max(@line, 1), message } }
 
-fn Reader.read_line(edit self, line: Str) {
-  if line.strip_prefix("|") is some(row) { return @add_row(row.trim_end()) }
+pub fn Reader.read_line(edit self, line: Str) {
+  @line += 1
+  if line.trim_start().strip_prefix("|") is some(row) { return @add_row(row.trim_end()) }
 
-  words = line.cut_text("//").0.words().list()
+  // Nearly every line has three words or fewer, and then they need no list.
+  command = if line.has('/') { line.cut_text("//").0 } else { line }
+  var few: [Str; 3] = ["", "", ""], count = 0
+  for word in command.words() {
+    if count == few.size { return @read_words(command.words().list()) }
+    few[count] = word
+    count += 1
+  }
+
+  @read_words(few[..count])
+}
+
+fn Reader.read_words(edit self, words: [Str]) {
   match words {
     [] => {}
     ["piece", name] => @begin_piece(name)
@@ -139,13 +168,14 @@ fn Reader.motor(self, letter: Str) -> Motor {
 
 fn Reader.add_row(edit self, row: Str) {
   if @section is not :piece { fail @mistake("a row of a picture has to be in a piece") }
-  if not row.bytes.all(symbol => symbol is ' '..='~') {
-    fail @mistake("a picture can only have printable ASCII characters and spaces")
-  }
-
   edit layers = @piece().layers
   if layers.is_empty() { layers.push(Layer { thickness: 1 }) }
-  layers[layers.size - 1].rows.push(row)
+  edit rows = layers[layers.size - 1].rows
+  if rows.last() is some(above) and above.value == row { return rows.push(copy above) }
+  rows.push(Frozen.of(copy row))
+  if row.bytes.skip(0, printable) < row.size {
+    fail @mistake("a picture can only have printable ASCII characters and spaces")
+  }
 }
 
 // A piece stays where the last scene had it, unless this one sets it.
@@ -157,6 +187,7 @@ fn Reader.begin_scene(edit self, name: Str) {
     List.filled(@theater.pieces.size, 0)
   }
 
+  @last_set.grow_to(notches.size, 0)
   @theater.scenes.push(Scene { name, notches })
 }
 
@@ -173,8 +204,11 @@ fn Reader.read_scene_line(edit self, words: [Str]) {
       @scene().limit = @number(ticks, 0)
     }
     ["set", name, place] => {
-      @give("the place of {name}")
       id = @piece_ids.get(name) else fail @mistake("there's no piece named {name}")
+      if replace(edit @last_set[id], @section_line) == @section_line {
+        fail @mistake("the place of {name} is given twice")
+      }
+
       notch = @notch(@theater.pieces[id], place)
       @scene().notches[id] = notch
     }

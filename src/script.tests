@@ -1,3 +1,5 @@
+import ./samples
+
 const sample = """
   opening 8 4  // a comment
   clutch 3
@@ -43,7 +45,7 @@ test "a script gives the pieces, after the curtain" {
     motors: [:a, :c],
     is_secret: true,
     marks: Map.of_pairs([("on", 4)]),
-    layers: [Layer { thickness: 1, rows: [" #//", "###"] }, Layer { thickness: 2, rows: ["#"] }],
+    layers: [samples.layer(1, [" #//", "###"]), samples.layer(2, ["#"])],
   }
 }
 

@@ -12,7 +12,8 @@ pub fn Motor.letter(self) -> Text { @name.upper_ascii() }
 pub type Travel = fixed | slide(Int) | fly(Int) | turn(Int)
 
 // A flat picture that's `thickness` cells deep. Its rows run from the top down, and a space is air.
-pub data Layer { thickness: Int, rows: List<Text> = [] }
+// A row that repeats the one above shares its text.
+pub data Layer { thickness: Int, rows: List<Frozen<Text>> = [] }
 
 pub data Piece {
   name: Text,
@@ -63,13 +64,13 @@ pub fn Piece.notch_count(self) -> Int {
   }
 }
 
-// Returns the name that the script gave a notch, or else its number.
-pub fn Piece.notch_name(self, notch: Int) -> Text {
+// Adds the name that the script gave a notch, or else its number.
+pub fn Piece.add_notch_name(self, notch: Int, edit text: Text) {
   for name, marked in @marks {
-    if marked == notch { return name }
+    if marked == notch { return text.add(name) }
   }
 
-  "{notch}"
+  text.add_int(notch)
 }
 
 pub fn Piece.width(self) -> Int { @layers.map(layer => layer.width()).max() else 0 }

@@ -2,7 +2,6 @@ import random
 import ./cells
 import ./plain/shape { Shape }
 import ./samples
-import ./theater { Layer }
 
 fn expect_plain_poses(piece: Piece) {
   expect pose_bodies(piece).map(cells.of_body) == Shape(piece).pose_solids().map(cells.of_solid)
@@ -17,12 +16,12 @@ test "blocks take up the cells that their posts would" (seed: u64) {
 }
 
 test "so they do at right angles and at 30 degrees, where they only touch some squares" {
-  layer = Layer { thickness: each(1, 2, 5), rows: ["#".repeat(each(1, 4, 7))] }
+  layer = samples.layer(each(1, 2, 5), ["#".repeat(each(1, 4, 7))])
   far = each(0, 1_000_000)
   expect_plain_poses(Piece { name: "it", x: -far, z: far, travel: :turn(12), layers: [layer] })
 }
 
 test "a row of the floor can take several words" {
-  layer = Layer { thickness: 1, rows: ["#".repeat(30) + "  " + "#".repeat(38)] }
+  layer = samples.layer(1, ["#".repeat(30) + "  " + "#".repeat(38)])
   expect_plain_poses(Piece { name: "it", travel: :turn(3), layers: [layer] })
 }

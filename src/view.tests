@@ -43,7 +43,9 @@ test "nothing of a secret piece is drawn while it moves" (seed: u64) {
   // Each piece is redrawn in its own digit.
   var numbered = copy built.theater
   for id, edit piece in numbered.pieces {
-    for edit layer in piece.layers { layer.rows = layer.rows.map(row => row.replace("#", "{id}")) }
+    for edit layer in piece.layers {
+      layer.rows = layer.rows.map(row => Frozen.of(row.replace("#", "{id}")))
+    }
   }
 
   view = View(numbered, :plain)
