@@ -18,7 +18,7 @@ pub fn write<E>(planned: Show, print: fn(Str) fails E) {
     "{piece.name}{" ".repeat(name_width - unicode.display_width(piece.name))}  "
   })
 
-  motors = Motor.all.map(motor => "    {motor.letter()}  ")
+  motors = Motor.all.map(motor => "    {motor.letter}  ")
   var sheet = ""
   for index, act in planned.acts {
     if not act.cues.is_empty() {

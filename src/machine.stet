@@ -66,15 +66,15 @@ pub fn Machine.phase(self, cue: Cue) -> (Phase, Int) {
   (:driving(step), engaged + (step + 1) * pace)
 }
 
-// Returns the last notch that a piece has reached.
-pub fn Machine.notch(self, id: Int) -> Int {
+// Replaces a list with the last notch that each piece has reached.
+pub fn Machine.list_notches(self, edit notches: List<Int>) {
+  notches.grow_to(@stage.rig.piece_count(), 0)
+  for id, edit notch in notches { notch = @stage.notch(id) }
   for held in @clutches.cues {
-    if held is some(cue) and cue.move.piece == id and @phase(cue).0 is :driving(step) {
-      return cue.move.notch_after(@stage.rig.piece(id), step)
+    if held is some(cue) and @phase(cue).0 is :driving(step) {
+      notches[cue.move.piece] = cue.move.notch_after(@stage.rig.piece(cue.move.piece), step)
     }
   }
-
-  @stage.notch(id)
 }
 
 fn Machine.next_event(self) -> Int? {

@@ -33,7 +33,7 @@ test "a clutch engages, drives its piece a notch at a time, and lets go" {
   var machine = Machine(built, [0, 0, 0, 0, 0], cues), notches = "", poses = "", clutch = ""
   for tick in 0..20 {
     machine.run_to(tick)
-    notches.add("{machine.notch(horse)}")
+    notches.add("{samples.notches_of(machine)[horse]}")
     poses.add("{machine.stage.pose(horse)}")
     clutch.add(if machine.is_still() { "." } else { "B" })
   }

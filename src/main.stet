@@ -12,7 +12,7 @@ import ./rig { Rig }
 import ./script
 import ./show { Show }
 import ./theater { Theater }
-import ./view { Ink }
+import ./view { Artwork, Ink }
 
 // Plans and plays the scene changes of a clockwork toy theater.
 data Options {
@@ -85,7 +85,7 @@ fn plan_show(built: Rig, effort: Int) -> Show {
   }
 }
 
-fn print(text: Str) {
+fn print(text: [u8]) {
   io.with_stdout(add => add(text)) catch e { fail lost_output(e) }
 }
 
@@ -113,8 +113,14 @@ fn print_stills(planned: Show, at: Tick?, ink: Ink) {
     planned.acts.map(act => act.scene_start)
   }
 
-  var playing = Performance(planned, ink)
-  for tick in ticks { print(playing.frame(tick).join("\n") + "\n\n") }
+  artwork = Artwork(planned.rig, ink)
+  var playing = Performance(planned, artwork), frame = List<u8>()
+  for tick in ticks {
+    frame.clear()
+    playing.add_frame(tick, edit frame)
+    frame.push('\n')
+    print(frame)
+  }
 }
 
 fn play(planned: Show, tick_time: Duration, ink: Ink) {
@@ -136,7 +142,7 @@ fn run(options: Options) {
 
   planned = plan_show(built, options.effort)
   match options.command {
-    :plan(_) => cue_sheet.write(planned, print)
+    :plan(_) => cue_sheet.write(planned, part => print(part))
     :show(_, still) => print_stills(planned, still.at, choose_ink(options.color))
     :play(_, tempo) => play(planned, tempo.tick, choose_ink(options.color))
   }

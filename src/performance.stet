@@ -3,20 +3,26 @@ import ./cue_sheet
 import ./machine { Machine }
 import ./show { Show }
 import ./theater { Motor }
-import ./view { Ink, View }
+import ./view { Artwork, View }
 
 // The lines below the picture: one for the scene, and one for each motor.
 pub const caption_count = 4
 
-pub type Performance { planned: read Show, act: Int, works: Machine, seat: View }
-
-pub fn Performance.new(planned: Show, ink: Ink) -> Performance {
-  Performance { planned, act: 0, works: planned.start(0), seat: View(planned.rig.theater, ink) }
+pub type Performance {
+  planned: read Show,
+  act: Int = 0,
+  works: Machine,
+  seat: View,
+  notches: List<Int> = [],
+  captions: Text = "",
 }
 
-// Runs on to a tick of the show, which can't be before the last one, and returns the lines to
-// print.
-pub fn Performance.frame(edit self, tick: Int) -> List<Text> {
+pub fn Performance.new(planned: Show, artwork: Artwork) -> Performance {
+  Performance { planned, works: planned.start(0), seat: View(artwork) }
+}
+
+// Runs on to a tick of the show, which can't be before the last one, and adds the lines to print.
+pub fn Performance.add_frame(edit self, tick: Int, edit out: List<u8>) {
   require tick < @planned.ticks()
 
   if tick >= @planned.acts[@act].end {
@@ -25,28 +31,28 @@ pub fn Performance.frame(edit self, tick: Int) -> List<Text> {
   }
 
   show.advance(edit @works, tick)
-  notches = List.filled_by(@planned.rig.piece_count(), id => @works.notch(id))
-  @seat.draw(notches) + [@caption(tick)] + Motor.all.map(motor => @motor_caption(motor))
+  @works.list_notches(edit @notches)
+  @seat.draw(@notches, edit out)
+
+  doing = if tick < @planned.acts[@act].scene_start { "changing to scene" } else { "scene" }
+  @captions.clear()
+  @captions.add("tick {tick}, {doing} {@act + 1}: {@planned.rig.theater.scenes[@act].name}\n")
+  for motor in Motor.all { add_motor_caption(edit @captions, @works, motor) }
+  out.extend(@captions)
 }
 
-fn Performance.caption(self, tick: Int) -> Text {
-  index = @planned.act_at(tick)
-  doing = if tick < @planned.acts[index].scene_start { "changing to scene" } else { "scene" }
-  "tick {tick}, {doing} {index + 1}: {@planned.rig.theater.scenes[index].name}"
-}
-
-fn Performance.motor_caption(self, motor: Motor) -> Text {
-  cue = @works.clutches.cues[Int(motor)] else return "{motor.letter()}  idle"
-  piece = @planned.rig.piece(cue.move.piece)
-  doing = match @works.phase(cue).0 {
-    :engaging => "engaging {piece.name}"
+fn add_motor_caption(edit captions: Text, works: Machine, motor: Motor) {
+  captions.add("{motor.letter}  ")
+  cue = works.clutches.cues[Int(motor)] else return captions.add("idle\n")
+  piece = works.stage.rig.piece(cue.move.piece)
+  match works.phase(cue).0 {
+    :engaging => captions.add("engaging {piece.name}")
     :driving(_) => {
-      var text = "{piece.name} "
-      cue_sheet.add_move(edit text, piece, cue.move)
-      text
+      captions.add("{piece.name} ")
+      cue_sheet.add_move(edit captions, piece, cue.move)
     }
-    :releasing | :done => "releasing {piece.name}"
+    :releasing | :done => captions.add("releasing {piece.name}")
   }
 
-  "{motor.letter()}  {doing}"
+  captions.push('\n')
 }

@@ -4,7 +4,7 @@ import tasks
 import unicode
 import ./performance { Performance }
 import ./show { Show }
-import ./view { Ink }
+import ./view { Artwork, Ink }
 
 const clear_screen = "\u{1b}[2J"
 const go_to_top = "\u{1b}[H"
@@ -16,14 +16,18 @@ pub data TerminalTooSmall { columns: Int, rows: Int }
 // terminal's is changed, so there's nothing to restore after Ctrl-C.
 pub fn play(planned: Show, ink: Ink, tick_time: Duration) {
   is_terminal = Terminal.is_terminal(:output)
-  var playing = Performance(planned, ink), due = Clock.monotonic()
+  artwork = Artwork(planned.rig, ink)
+  var playing = Performance(planned, artwork), frame = List<u8>(), due = Clock.monotonic()
   for tick in 0..planned.ticks() {
-    lines = playing.frame(tick)
+    frame.clear()
+    playing.add_frame(tick, edit frame)
     if is_terminal {
-      frame = in_place(lines, planned.rig.theater.width + 2)
-      print(if tick == 0 { clear_screen + frame } else { frame })
+      lines = (frame.utf8() else panic("a frame is text")).lines()
+      drawn = in_place(lines, planned.rig.theater.width + 2)
+      print(if tick == 0 { clear_screen + drawn } else { drawn })
     } else {
-      print(lines.join("\n") + "\n\n")
+      frame.push('\n')
+      print(frame)
     }
 
     // After a pause, the show carries on from there and doesn't race to catch up.
@@ -34,7 +38,7 @@ pub fn play(planned: Show, ink: Ink, tick_time: Duration) {
 }
 
 // A line that wrapped or scrolled would spoil the next frame, so long captions are cut short.
-fn in_place(lines: [Text], picture_width: Int) -> Text {
+fn in_place(lines: [Str], picture_width: Int) -> Text {
   needed = TerminalTooSmall { columns: picture_width + 1, rows: lines.size + 1 }
   var room = Int.max_value()
   if Terminal.size(:output) is :ok(columns, rows) {
@@ -64,4 +68,4 @@ fn cut_to(line: Str, columns: Int) -> Text {
 }
 
 // What's buffered is written before the next sleep.
-fn print(text: Str) { io.with_stdout(add => add(text)) }
+fn print(text: [u8]) { io.with_stdout(add => add(text)) }

@@ -1,5 +1,7 @@
 // Theaters for the other tests.
 import random
+import ./machine { Machine }
+import ./view { View }
 import ./moves { Move }
 import ./rig { Rig }
 import ./script
@@ -136,6 +138,18 @@ pub fn random_notches(built: Rig, edit rng: random.Rng) -> List<Int>? {
   }
 
   none
+}
+
+pub fn notches_of(works: Machine) -> List<Int> {
+  var notches = List<Int>()
+  works.list_notches(edit notches)
+  notches
+}
+
+pub fn lines_of(edit seat: View, notches: [Int]) -> List<Text> {
+  var out = List<u8>()
+  seat.draw(notches, edit out)
+  out.lines().map(line => line.utf8_lossy())
 }
 
 pub fn range_of(count: Int) -> List<Int> { List.filled_by(count, i => i) }

@@ -3,9 +3,11 @@
 // Space is a grid of cells. x runs to the audience's right, y runs up, and z runs away from the
 // audience. The proscenium masks everything but the opening, whose bottom left cell is (0, 0).
 
-pub type Motor = a | b | c
-
-pub fn Motor.letter(self) -> Text { @name.upper_ascii() }
+pub table Motor | letter: Str {
+  a             | "A"
+  b             | "B"
+  c             | "C"
+}
 
 // A slide or a fly goes this many cells right or up, a notch for each, or left or down if it's
 // negative. A turntable has this many notches in a full circle.

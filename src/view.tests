@@ -5,7 +5,9 @@ import ./show
 
 fn drawn(text: Str, notches: [Int], ink: Ink) -> List<Text> {
   built = samples.rig_from("{text}; scene one")
-  View(built.theater, ink).draw(notches)
+  artwork = Artwork(built, ink)
+  var view = View(artwork)
+  samples.lines_of(edit view, notches)
 }
 
 const yard = """
@@ -48,16 +50,18 @@ test "nothing of a secret piece is drawn while it moves" (seed: u64) {
     }
   }
 
-  view = View(numbered, :plain)
+  artwork = Artwork(Rig(numbered), :plain)
+  var view = View(artwork)
   cues = planned.acts.flat_map(act => copy act.cues)
   var machine = Machine(built, built.theater.scenes[0].notches, cues)
   for tick in 0..planned.ticks() {
-    before = samples.range_of(6).map(id => machine.notch(id))
+    before = samples.notches_of(machine)
     show.advance(edit machine, tick)
-    after = samples.range_of(6).map(id => machine.notch(id))
+    after = samples.notches_of(machine)
     for id, piece in numbered.pieces {
       if not piece.is_secret or before[id] == after[id] { continue }
-      expect not (view.draw(before) + view.draw(after)).any(line => line.contains("{id}"))
+      lines = samples.lines_of(edit view, before) + samples.lines_of(edit view, after)
+      expect not lines.any(line => line.contains("{id}"))
     }
   }
 }

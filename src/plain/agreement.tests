@@ -11,8 +11,8 @@ import /src/rig { Rig }
 import /src/samples
 import /src/script
 import /src/stage { Stage }
-import /src/theater { Scene, Theater }
-import /src/view { Ink, View }
+import /src/theater { Color, Scene, Theater }
+import /src/view { Artwork, Ink, View }
 
 type Answer = planned(Change) | stuck(Stuck)
 
@@ -66,12 +66,25 @@ test "the example's changes are the plain planner's" {
 
 test "pictures are drawn as the plain view draws them" (seed: u64, ink: Ink) {
   var rng = random.new(seed)
-  described = samples.wide_theater(edit rng, 6)
-  (tuned, plain) = (View(described, ink), plain_view.View(described, ink))
-  var notches = List.filled(described.pieces.size, 0)
-  for _ in 0..12 {
-    id = rng.below(notches.size)
-    notches[id] = rng.below(described.pieces[id].notch_count())
-    expect tuned.draw(notches) == plain.draw(notches)
+  var described = samples.wide_theater(edit rng, 6)
+
+  // Paints may match each other, or the theater's own colors.
+  colors = [
+    Color { red: 16, green: 14, blue: 24 },
+    Color { red: 196, green: 150, blue: 52 },
+    Color { red: 1, green: 2, blue: 3 },
+  ]
+  for symbol in "#o".bytes { described.paints[symbol] = colors[rng.below(3)] }
+
+  (artwork, plain) = (Artwork(Rig(described), ink), plain_view.View(described, ink))
+  var tuned = View(artwork), notches = List.filled(described.pieces.size, 0)
+  for _ in 0..16 {
+    for _ in 0..rng.below(4) {
+      id = rng.below(notches.size)
+      count = described.pieces[id].notch_count()
+      notches[id] = if rng.chance(0.5) { (notches[id] + 1) % count } else { rng.below(count) }
+    }
+
+    expect samples.lines_of(edit tuned, notches) == plain.draw(notches)
   }
 }

@@ -1,0 +1,154 @@
+// Cuts the scenery into flat pictures that can be drawn one behind another.
+import parallel
+import ./rig { Rig }
+import ./theater { Layer, Piece }
+import ./turning
+
+// A space is air.
+pub const air: u8 = ' '
+
+// Rows are drawn this many cells at a time, so there have to be as many after the last.
+pub const lanes = 32
+
+// The cells go row by row from the top. An opaque card has no air.
+pub data Card { left: Int, bottom: Int, width: Int, height: Int, cells: List<u8>, is_opaque: Bool }
+
+// The part of a piece that's at some depths, where no other piece has a front. A turntable has a
+// card for each notch. Any other piece has one, which goes `right` and `up` with each.
+pub data Slice { piece: Int, front: Int, cards: List<Card>, right: Int = 0, up: Int = 0 }
+
+pub inline fn Slice.card(self, notch: Int) -> read Card {
+  @cards[if @cards.size == 1 { 0 } else { notch }]
+}
+
+// Returns the slices from the front back. `inks` has what to draw for each character.
+pub fn slices(rig: Rig, inks: [u8; 256]) -> List<Slice> {
+  var all = List<Slice>()
+  for id, piece in rig.theater.pieces {
+    figure = rig.figure(id)
+    if figure.is_turntable {
+      all.append(turned_slices(rig, id, inks))
+      continue
+    }
+
+    for index, front in layer_fronts(piece) {
+      cards: List<Card> = [flat_card(piece, piece.layers[index], inks)]
+      all.push(Slice { piece: id, front, cards, right: figure.right, up: figure.up })
+    }
+  }
+
+  all.sorted_by(slice => (slice.front, -slice.piece))
+}
+
+fn layer_fronts(piece: Piece) -> List<Int> {
+  var back = piece.z
+  piece.layers.map(layer => replace(edit back, back + layer.thickness))
+}
+
+fn Card.blank(left: Int, bottom: Int, width: Int, height: Int) -> Card {
+  Card {
+    left,
+    bottom,
+    width,
+    height,
+    cells: List.filled(width * height + lanes, air),
+    is_opaque: false,
+  }
+}
+
+fn Card.finish(edit self, inks: [u8; 256]) {
+  edit cells = @cells[..@width * @height]
+  @is_opaque = not cells.has(air)
+  for edit cell in cells { cell = inks[cell] }
+}
+
+fn flat_card(piece: Piece, layer: Layer, inks: [u8; 256]) -> Card {
+  var card = Card.blank(piece.x, piece.y, layer.width(), layer.rows.size)
+  for down, row in layer.rows {
+    card.cells[down * card.width..][..row.size].copy_from(row.bytes)
+  }
+
+  card.finish(inks)
+  card
+}
+
+// A square of the floor that a turned post is over. `depth` is exactly how far back the post is.
+data Landing { x: Int, z: Int, depth: F64, layer: Int, across: Int }
+
+// A turntable is cut on each side of any depth where another piece may have a front.
+fn turned_slices(rig: Rig, id: Int, inks: [u8; 256]) -> List<Slice> {
+  (piece, reach) = (rig.piece(id), rig.figure(id).reach)
+  var cuts = Set.of([reach.front, reach.back])
+  for other, figure in List.filled_by(rig.piece_count(), other => rig.figure(other).reach) {
+    if other == id { continue }
+    if rig.figure(other).is_turntable {
+      for z in max(figure.front, reach.front)..=min(figure.back, reach.back) { cuts.add(z) }
+    } else {
+      for z in layer_fronts(rig.piece(other)) { cuts.extend([z, z + 1]) }
+    }
+  }
+
+  depths = cuts.keys().filter(z => reach.front <= z <= reach.back).sorted()
+  by_notch = parallel.filled_by(piece.notch_count(), notch => {
+    found = landings(piece, notch, rig.theater.width)
+    List.filled_by(depths.size - 1, index => {
+      start = found.partition_point(it => it.z < depths[index])
+      turned_card(piece, found[start..found.partition_point(it => it.z < depths[index + 1])], inks)
+    })
+  })
+
+  var all =
+    List.filled_by(depths.size - 1, index => Slice { piece: id, front: depths[index], cards: [] })
+  for cards in take by_notch {
+    for index, card in take cards { all[index].cards.push(card) }
+  }
+
+  all
+}
+
+// Returns those in line with the opening, with the nearest first. Of two that are just as near, the
+// later post comes first.
+fn landings(piece: Piece, notch: Int, opening_width: Int) -> List<Landing> {
+  turn = turning.at_notch(piece, notch)
+  var found = List<Landing>()
+  for layer, front in reverse layer_fronts(piece) {
+    for across in reverse 0..piece.layers[layer].width() {
+      if not piece.layers[layer].rows.any(
+        row => row.get(across) is some(symbol) and symbol != air
+      ) {
+        continue
+      }
+
+      for post_z in reverse front..front + piece.layers[layer].thickness {
+        turn.each_square_under(piece.x + across, post_z, (x, z, depth) => {
+          if 0 <= x < opening_width { found.push(Landing { x, z, depth, layer, across }) }
+        })
+      }
+    }
+  }
+
+  found.sort_with((a, b) => a.z < b.z or (a.z == b.z and a.depth < b.depth))
+  found
+}
+
+fn turned_card(piece: Piece, found: [Landing], inks: [u8; 256]) -> Card {
+  left = found.min_by(it => it.x)?.x else return Card.blank(0, 0, 0, 0)
+  right = found.max_by(it => it.x)?.x else left
+  var card = Card.blank(left, piece.y, right + 1 - left, piece.height())
+  var filled = List.filled(card.width, 0)
+  for landing in found {
+    column = landing.x - left
+    if filled[column] == card.height { continue }
+    rows = piece.layers[landing.layer].rows
+    for down, row in rows {
+      edit cell = card.cells[(card.height - rows.size + down) * card.width + column]
+      if cell == air and row.get(landing.across) is some(symbol) and symbol != air {
+        cell = symbol
+        filled[column] += 1
+      }
+    }
+  }
+
+  card.finish(inks)
+  card
+}
