@@ -13,12 +13,18 @@ pub type Canvas {
   height: Int,
   slices: [Slice],
   trimmings: Trimmings,
-  notches: List<Int> = [],   // those that are drawn
-  showing: List<Area> = [],  // where each slice's card is, within the opening
+  printed_size: Int = 0,
+  notches: List<Int> = [],                // those that are drawn
+  showing: List<Showing> = [],            // one for each slice
+  slices_of: List<List<Int>> = [],        // each piece's, from the front back
+  pub readonly redrawn: List<Area> = [],  // where cells may have changed in the last drawing
 }
 
+// Where a slice's card is, within the opening.
+data Showing { area: Area, is_opaque: Bool }
+
 // Each range leaves out its second end.
-data Area { left: Int, right: Int, bottom: Int, top: Int }
+pub data Area { left: Int, right: Int, bottom: Int, top: Int }
 
 inline fn Area.is_empty(self) -> Bool { (@left >= @right) | (@bottom >= @top) }
 
@@ -80,56 +86,69 @@ pub fn Canvas.new(width: Int, height: Int, slices: [Slice], trimmings: Trimmings
   Canvas { cells, width, height, slices, trimmings }
 }
 
-pub fn Canvas.stride(self) -> Int { @width + 3 }
-
-// Returns the rows of the frame and all that's in it.
-pub fn Canvas.rows(self) -> [u8] { @cells[..@stride() * (@height + 2)] }
-
+inline fn Canvas.stride(self) -> Int { @width + 3 }
 inline fn Canvas.start(self, x: Int, y: Int) -> Int { (@height - y) * @stride() + 1 + x }
 
-// Draws each piece at its notch, and returns whether any cell may have changed.
-pub fn Canvas.draw(edit self, notches: [Int]) -> Bool {
-  if @notches == notches { return false }
-  opening = Area { left: 0, right: @width, bottom: 0, top: @height }
-  if @notches.is_empty() {
-    @notches.extend(notches)
-    @showing = @slices.map(slice => area_of(slice, notches[slice.piece]).common(opening))
-    @redraw(opening)
-    return true
-  }
+// Prints the picture in characters, with a caption in place of the spare row.
+pub fn Canvas.set_caption(edit self, caption: [u8]) {
+  end = @stride() * (@height + 2)
+  @printed_size = end + caption.size
+  @cells.grow_to(@printed_size, air)
+  @cells[end..@printed_size].copy_from(caption)
+}
+
+pub fn Canvas.printed(self) -> [u8] { @cells[..@printed_size] }
+
+// Draws each piece at its notch.
+pub fn Canvas.draw(edit self, notches: [Int]) {
+  @redrawn.clear()
+  if @notches.is_empty() { return @draw_first(notches) }
 
   // Each piece is moved and redrawn in turn, so that the picture is always one of `@notches`.
-  var is_changed = false
   for id, notch in notches {
     if notch == @notches[id] { continue }
-    was = replace(edit @notches[id], notch)
-    var changed = Area { left: 0, right: 0, bottom: 0, top: 0 }, nearest = 0
-    for index, slice in reverse @slices {
-      if slice.piece != id { continue }
-      area = area_of(slice, notch).common(opening)
-      changed = changed.hull(replace(edit @showing[index], area)).hull(area)
-      nearest = index
-    }
+    changed = @move_piece(id, notch)
+    if not changed.is_empty() { @redraw(changed) }
+  }
+}
 
-    if id == theater.curtain {
-      changed = Area {
-        ..opening,
-        bottom: @height - max(was, notch),
-        top: min(@height - min(was, notch) + 1, @height),
-      }
-    } else {
-      changed.top = min(changed.top, @height - @notches[theater.curtain])
-      for index in 0..nearest {
-        if @is_opaque(index) { changed.trim(@showing[index]) }
-      }
-    }
-
-    if changed.is_empty() { continue }
-    @redraw(changed)
-    is_changed = true
+fn Canvas.draw_first(edit self, notches: [Int]) {
+  @notches.extend(notches)
+  @slices_of.grow_to(notches.size, [])
+  for index, slice in @slices {
+    @slices_of[slice.piece].push(index)
+    @showing.push(@showing_of(slice, notches[slice.piece]))
   }
 
-  is_changed
+  @redraw(@opening())
+}
+
+inline fn Canvas.opening(self) -> Area { Area { left: 0, right: @width, bottom: 0, top: @height } }
+
+inline fn Canvas.showing_of(self, slice: Slice, notch: Int) -> Showing {
+  Showing { area: area_of(slice, notch).common(@opening()), is_opaque: slice.card(notch).is_opaque }
+}
+
+// Returns the area in which that may be seen.
+fn Canvas.move_piece(edit self, id: Int, notch: Int) -> Area {
+  was = replace(edit @notches[id], notch)
+  if id == theater.curtain {
+    top = min(@height - min(was, notch) + 1, @height)
+    return Area { ..@opening(), bottom: @height - max(was, notch), top }
+  }
+
+  var changed = Area { left: 0, right: 0, bottom: 0, top: 0 }
+  for index in @slices_of[id] {
+    showing = @showing_of(@slices[index], notch)
+    changed = changed.hull(replace(edit @showing[index], showing).area).hull(showing.area)
+  }
+
+  changed.top = min(changed.top, @height - @notches[theater.curtain])
+  for nearer in @showing[..@slices_of[id][0]] {
+    if nearer.is_opaque { changed.trim(nearer.area) }
+  }
+
+  changed
 }
 
 inline fn area_of(slice: Slice, notch: Int) -> Area {
@@ -138,12 +157,9 @@ inline fn area_of(slice: Slice, notch: Int) -> Area {
   Area { left, right: left + card.width, bottom, top: bottom + card.height }
 }
 
-inline fn Canvas.is_opaque(self, index: Int) -> Bool {
-  @slices[index].card(@notches[@slices[index].piece]).is_opaque
-}
-
 // Clears an area, and then draws from the front back, on the cells that are still air.
 simd fn Canvas.redraw(edit self, whole: Area) {
+  @redrawn.push(whole)
   hem = @height - @notches[theater.curtain]
   for y in max(whole.bottom, hem)..whole.top {
     for x, edit cell in @cells[@start(0, y)..@start(@width, y)] {
@@ -165,7 +181,7 @@ simd fn Canvas.redraw(edit self, whole: Area) {
   }
 
   for index, showing in @showing {
-    part = showing.common(open)
+    part = showing.area.common(open)
     if part.is_empty() { continue }
     slice = @slices[index]
     notch = @notches[slice.piece]
@@ -183,7 +199,7 @@ simd fn Canvas.redraw(edit self, whole: Area) {
       )
     }
 
-    if card.is_opaque { open.trim(showing) }
+    if showing.is_opaque { open.trim(showing.area) }
     if open.is_empty() { return }
   }
 }

@@ -114,12 +114,10 @@ fn print_stills(planned: Show, at: Tick?, ink: Ink) {
   }
 
   artwork = Artwork(planned.rig, ink)
-  var playing = Performance(planned, artwork), frame = List<u8>()
+  var playing = Performance(planned, artwork)
   for tick in ticks {
-    frame.clear()
-    playing.add_frame(tick, edit frame)
-    frame.push('\n')
-    print(frame)
+    playing.run_to(tick)
+    print(playing.frame())
   }
 }
 

@@ -21,8 +21,8 @@ pub fn Performance.new(planned: Show, artwork: Artwork) -> Performance {
   Performance { planned, works: planned.start(0), seat: View(artwork) }
 }
 
-// Runs on to a tick of the show, which can't be before the last one, and adds the lines to print.
-pub fn Performance.add_frame(edit self, tick: Int, edit out: List<u8>) {
+// Runs on to a tick of the show, which can't be before the last one, and draws it.
+pub fn Performance.run_to(edit self, tick: Int) {
   require tick < @planned.ticks()
 
   if tick >= @planned.acts[@act].end {
@@ -32,14 +32,17 @@ pub fn Performance.add_frame(edit self, tick: Int, edit out: List<u8>) {
 
   show.advance(edit @works, tick)
   @works.list_notches(edit @notches)
-  @seat.draw(@notches, edit out)
 
   doing = if tick < @planned.acts[@act].scene_start { "changing to scene" } else { "scene" }
   @captions.clear()
   @captions.add("tick {tick}, {doing} {@act + 1}: {@planned.rig.theater.scenes[@act].name}\n")
   for motor in Motor.all { add_motor_caption(edit @captions, @works, motor) }
-  out.extend(@captions)
+  @captions.push('\n')
+  @seat.draw(@notches, @captions)
 }
+
+// Returns the lines to print for the last tick, which end with a blank one.
+pub fn Performance.frame(self) -> [u8] { @seat.printed() }
 
 fn add_motor_caption(edit captions: Text, works: Machine, motor: Motor) {
   captions.add("{motor.letter}  ")

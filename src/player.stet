@@ -17,18 +17,19 @@ pub data TerminalTooSmall { columns: Int, rows: Int }
 pub fn play(planned: Show, ink: Ink, tick_time: Duration) {
   is_terminal = Terminal.is_terminal(:output)
   artwork = Artwork(planned.rig, ink)
-  var playing = Performance(planned, artwork), frame = List<u8>(), due = Clock.monotonic()
+  var playing = Performance(planned, artwork), due = Clock.monotonic()
   for tick in 0..planned.ticks() {
-    frame.clear()
-    playing.add_frame(tick, edit frame)
+    playing.run_to(tick)
+    frame = playing.frame()
     if is_terminal {
-      lines = (frame.utf8() else panic("a frame is text")).lines()
+      lines = (frame[..frame.size - 1].utf8() else panic("a frame is text")).lines()
       drawn = in_place(lines, planned.rig.theater.width + 2)
       print(if tick == 0 { clear_screen + drawn } else { drawn })
     } else {
-      frame.push('\n')
       print(frame)
     }
+
+    if tick_time <= 0s { continue }
 
     // After a pause, the show carries on from there and doesn't race to catch up.
     now = Clock.monotonic()

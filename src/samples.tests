@@ -147,9 +147,8 @@ pub fn notches_of(works: Machine) -> List<Int> {
 }
 
 pub fn lines_of(edit seat: View, notches: [Int]) -> List<Text> {
-  var out = List<u8>()
-  seat.draw(notches, edit out)
-  out.lines().map(line => line.utf8_lossy())
+  seat.draw(notches, "")
+  seat.printed().lines().map(line => line.utf8_lossy())
 }
 
 pub fn range_of(count: Int) -> List<Int> { List.filled_by(count, i => i) }

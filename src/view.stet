@@ -42,7 +42,7 @@ pub type View { artwork: read Artwork, picture: Canvas, lines: ColorLines? }
 pub fn View.new(artwork: Artwork) -> View {
   (width, height) = (artwork.width, artwork.height)
   var lines: ColorLines? = none
-  if artwork.colors is not none { lines = ColorLines(width + 2, height + 2) }
+  if artwork.colors is not none { lines = ColorLines(width, height) }
   View {
     artwork,
     picture: Canvas(width, height, artwork.slices, artwork.colors?.trimmings else plain_trimmings),
@@ -50,11 +50,16 @@ pub fn View.new(artwork: Artwork) -> View {
   }
 }
 
-// Adds the lines of the picture, in a frame, given the notch that each piece is at.
-pub fn View.draw(edit self, notches: [Int], edit out: List<u8>) {
-  is_changed = @picture.draw(notches)
-  colors = @artwork.colors else return out.extend(@picture.rows())
+// Draws each piece at its notch, with some lines below the picture.
+pub fn View.draw(edit self, notches: [Int], caption: [u8]) {
+  @picture.draw(notches)
+  colors = @artwork.colors else return @picture.set_caption(caption)
   edit lines = @lines else panic("a view in color has lines")
-  if is_changed { lines.update(@picture.cells, colors.value) }
-  lines.add_to(edit out)
+  lines.update(@picture, colors.value)
+  lines.set_caption(caption)
+}
+
+// Returns the lines of the last drawing.
+pub fn View.printed(self) -> [u8] {
+  if @lines is some(lines) { lines.printed[..] } else { @picture.printed() }
 }
