@@ -20,6 +20,8 @@ pub type Machine {
   pub readonly clutches: Clutches,
   pub readonly now: Int,
   waiting: [Cue],
+  safe_until: Int = 0,      // every tick up to this one is known to pass its checks
+  is_doomed: Bool = false,  // whether one is known to fail
 }
 
 pub fn Machine.new(rig: Rig, notches: [Int], cues: [Cue]) -> Machine {
@@ -28,23 +30,21 @@ pub fn Machine.new(rig: Rig, notches: [Int], cues: [Cue]) -> Machine {
   Machine { stage: Stage(rig, notches), clutches: Clutches(), now: 0, waiting: cues }
 }
 
-// Ticks in which nothing changes are skipped, since they'd pass the same checks as the one before.
+// Whenever a piece starts or stops, the ticks until the next one does are checked together. If they
+// pass, only the clutches have to be watched. If not, it goes step by step, to find just where.
 pub fn Machine.run_to(edit self, tick: Int) {
   require tick >= @now
 
-  var steady_until = @now
-  while @next_event() is some(next) and next <= tick {
+  loop {
+    next = @next_event()
+    if next > tick { break }
     @now = next
     @step()
-
-    // A stretch that breaks a rule is stepped through, to find just where.
-    if @now >= steady_until {
-      steady_until = min(tick, @next_switch() - 1)
-      if steady_until > @now and @is_safe_until(steady_until) { @leap(steady_until) }
-    }
   }
 
+  if @now == tick { return }
   @now = tick
+  for motor in Motor.all { @drive(motor) }
 }
 
 pub fn Machine.is_still(self) -> Bool { @clutches.cues.all(cue => cue is none) }
@@ -52,10 +52,9 @@ pub fn Machine.is_still(self) -> Bool { @clutches.cues.all(cue => cue is none) }
 pub fn Machine.is_done(self) -> Bool { @is_still() and @waiting.is_empty() }
 
 // Returns what a cue is doing now, and the tick at which that will end.
-pub fn Machine.phase(self, cue: Cue) -> (Phase, Int) {
+pub inline fn Machine.phase(self, cue: Cue) -> (Phase, Int) {
   pace = @stage.rig.piece(cue.move.piece).pace
-  engaged = cue.start + @stage.rig.theater.clutch_ticks
-  stopped = engaged + cue.move.length() * pace
+  (engaged, stopped) = @run_of(cue)
   released = stopped + @stage.rig.theater.clutch_ticks
   if @now < engaged { return (:engaging, engaged) }
   if @now >= stopped {
@@ -77,25 +76,34 @@ pub fn Machine.list_notches(self, edit notches: List<Int>) {
   }
 }
 
-fn Machine.next_event(self) -> Int? {
-  var next = @waiting.first()?.start
+// Returns the ticks at which a cue's piece starts and stops.
+inline fn Machine.run_of(self, cue: Cue) -> (Int, Int) {
+  engaged = cue.start + @stage.rig.theater.clutch_ticks
+  (engaged, engaged + cue.move.length() * @stage.rig.piece(cue.move.piece).pace)
+}
+
+// Returns the next tick at which any clutch changes, or after a failed check, any piece does.
+fn Machine.next_event(self) -> Int {
+  var next = @waiting.first()?.start else Int.max_value()
   for held in @clutches.cues {
     cue = held else continue
-    ends = @phase(cue).1
-    next = min(ends, next else ends)
+    (engaged, stopped) = @run_of(cue)
+    is_driving = engaged <= @now < stopped
+    next = min(next, if is_driving and not @is_doomed { stopped } else { @phase(cue).1 })
   }
 
   next
 }
 
-// Returns the next tick at which any clutch begins or ends a phase.
-fn Machine.next_switch(self) -> Int {
-  var next = @waiting.first()?.start else Int.max_value()
+// Returns the next tick at which any piece starts or stops, or none if none will.
+fn Machine.next_start_or_stop(self) -> Int? {
+  var next = @waiting.first().map(cue => cue.start + @stage.rig.theater.clutch_ticks)
   for held in @clutches.cues {
     cue = held else continue
-    (phase, ends) = @phase(cue)
-    steps_left = if phase is :driving(step) { cue.move.length() - step - 1 } else { 0 }
-    next = min(next, ends + steps_left * @stage.rig.piece(cue.move.piece).pace)
+    (engaged, stopped) = @run_of(cue)
+    if @now >= stopped { continue }
+    change = if @now < engaged { engaged } else { stopped }
+    next = min(change, next else change)
   }
 
   next
@@ -109,12 +117,13 @@ fn Machine.stretch(self, held: Cue?, until: Int) -> Stretch? {
   cue = try held
   (:driving(step), step_end) = @phase(cue) else return none
   piece = @stage.rig.piece(cue.move.piece)
-  steps = 1 + max(until + 1 - step_end, 0).ceil_div(piece.pace)
+  ticks = max(until + 1 - step_end, 0)
+  steps = 1 + if piece.pace == 1 { ticks } else { ticks.ceil_div(piece.pace) }
   Stretch { move: cue.move.after_steps(piece, step).first_steps(steps), step_end }
 }
 
-// Makes the checks of every tick up to one that's before the next switch. Against what's standing
-// still, that's one look at a mask for all of a piece's steps.
+// Makes the checks of every tick from now up to one that's before the next start or stop. Against
+// what's standing still, that's one look at a mask for all of a piece's steps.
 fn Machine.is_safe_until(self, until: Int) -> Bool {
   stretches = arrays.map(@clutches.cues, held => @stretch(held, until))
   for found in stretches {
@@ -143,8 +152,12 @@ fn Machine.is_safe_until(self, until: Int) -> Bool {
 // Whether two pieces that are both moving are ever in gaps that collide.
 fn Machine.do_meet(self, ours: Stretch, theirs: Stretch, table: Table) -> Bool {
   (piece, other) = (@stage.rig.piece(ours.move.piece), @stage.rig.piece(theirs.move.piece))
+
+  // Two that keep in step along one axis only repeat the distances of their first two steps.
+  is_in_step = piece.pace == other.pace and table.drift(theirs.move, ours.move) > 0
+  length = if is_in_step { min(ours.move.length(), 2) } else { ours.move.length() }
   var step = 0, step_end = ours.step_end, other_step = 0, other_end = theirs.step_end
-  while step < ours.move.length() and other_step < theirs.move.length() {
+  while step < length and other_step < theirs.move.length() {
     if table.collides(ours.move.gap(piece, step), theirs.move.gap(other, other_step)) {
       return true
     }
@@ -159,17 +172,23 @@ fn Machine.do_meet(self, ours: Stretch, theirs: Stretch, table: Table) -> Bool {
   false
 }
 
-fn Machine.leap(edit self, tick: Int) {
-  @now = tick
-  for motor in Motor.all { @drive(motor) }
-}
-
 // Everything moves before anything is checked, so one piece can enter a space as another leaves it.
 fn Machine.step(edit self) {
   for motor in Motor.all { @drive(motor) }
   while @waiting.first() is some(cue) and cue.start == @now {
     @engage(cue)
     @waiting = @waiting[1..]
+  }
+
+  if @now <= @safe_until { return }
+  if not @is_doomed {
+    until = (@next_start_or_stop() else @now + 1) - 1
+    if @is_safe_until(until) {
+      @safe_until = until
+      return
+    }
+
+    @is_doomed = true
   }
 
   for held in @clutches.cues {

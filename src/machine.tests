@@ -1,4 +1,3 @@
-import random
 import ./samples
 
 const described = """
@@ -69,40 +68,4 @@ test "a secret piece has to be hidden from its first step to its last" {
   expect fault_in([lower, glide, cue_at(7, :c, cover, 1, -1)]) is none
   expect fault_in([lower, glide, cue_at(6, :c, cover, 1, -1)]) == (8, ghost, :seen_moving)
   expect fault_in([lower, Cue { ..glide, start: 1 }]) == (3, ghost, :seen_moving)
-}
-
-fn outcome(built: Rig, notches: [Int], cues: [Cue], stride: Int) -> (Fault?, List<Int>) {
-  var machine = Machine(built, notches, cues), found: Fault? = none
-  for tick in stride..=240 by stride {
-    machine.run_to(tick) catch fault {
-      found = fault
-      break
-    }
-  }
-
-  (found, samples.range_of(notches.size).map(id => machine.stage.pose(id)))
-}
-
-test "leaping finds just what a tick at a time does" (seed: u64, is_wide: Bool) {
-  var rng = random.new(seed)
-  built = Rig(
-    if is_wide { samples.wide_theater(edit rng, 6) } else { samples.random_theater(edit rng, 8) }
-  )
-  notches = samples.random_notches(built, edit rng) else return
-  for _ in 0..40 {
-    var cues = List<Cue>()
-    for piece in rng.sample(samples.range_of(notches.size), 3) {
-      limit = built.piece(piece).notch_count()
-      move = Move { piece, origin: notches[piece], steps: rng.between(-limit, limit) }
-      motor =
-        built.piece(piece).motors.first_where(it => cues.all(cue => cue.motor != it)) else continue
-      if move.is_on_track(built.piece(piece)) {
-        cues.push(Cue { start: rng.between(1, 9), motor, move })
-      }
-    }
-
-    cues.sort_by(cue => cue.start)
-    expected = outcome(built, notches, cues, 1)
-    for stride in [5, 240] { expect outcome(built, notches, cues, stride) == expected }
-  }
 }

@@ -192,6 +192,12 @@ fn Table.search_aside(self, move: Move, count: Int, start: Int, direction: Int, 
   none
 }
 
+// Returns 1 if a move of the neighbor and one of the piece go the same way along one axis, -1 if
+// they go opposite ways, and otherwise 0.
+pub inline fn Table.drift(self, theirs: Move, ours: Move) -> Int {
+  @slope * theirs.steps.sign() * ours.steps.sign()
+}
+
 // Returns the least lag at which `later`, a move of the piece, enters no gap until `earlier`, a
 // move of the neighbor, has left all that collide with it. Returns none if their paths don't meet.
 pub fn Table.clearance(self, earlier: Move, leader: Piece, later: Move, pace: Int) -> Int? {
@@ -217,7 +223,7 @@ pub fn Table.clearance(self, earlier: Move, leader: Piece, later: Move, pace: In
     ((gap - row.last) >> 1, (gap - row.first) >> 1)
   }
 
-  drift = @slope * earlier.steps.sign() * later.steps.sign()
+  drift = @drift(earlier, later)
   (low, high) = if drift > 0 {
     (-away, later.length() - 1 - near)
   } else {

@@ -2,10 +2,14 @@
 // they were, so that these tests can hold the tuned code to exactly the same answers.
 import random
 import ./change as plain_change
+import ./machine as plain_machine
 import ./rig as plain_rig
 import ./stage as plain_stage
 import ./view as plain_view
 import /src/change { Change, Planner }
+import /src/clutches { Cue }
+import /src/machine { Fault, Machine }
+import /src/moves { Move }
 import /src/order { Stuck }
 import /src/rig { Rig }
 import /src/samples
@@ -56,6 +60,48 @@ test "changes on a small, crowded stage are the plain planner's" (seed: u64) {
 test "changes on a wide stage are the plain planner's" (seed: u64) {
   var rng = random.new(seed)
   expect_same_changes(with_random_scenes(samples.wide_theater(edit rng, 6), edit rng), 60)
+}
+
+// These take no care to keep the rules.
+fn random_cues(built: Rig, start: [Int], edit rng: random.Rng) -> List<Cue> {
+  var cues = List<Cue>(), notches = copy start, tick = 1
+  for _ in 0..5 {
+    id = rng.below(notches.size)
+    (piece, most) = (built.piece(id), built.piece(id).notch_count())
+    move = Move { piece: id, origin: notches[id], steps: rng.between(-most, most) }
+    if not move.is_on_track(piece) { continue }
+    tick += rng.below(if cues.size < 3 { 4 } else { 30 })
+    motor = piece.motors.first_where(it => cues.all(cue => cue.motor != it)) else piece.motors[0]
+    cues.push(Cue { start: tick, motor, move })
+    notches[id] = move.target(piece)
+  }
+
+  cues
+}
+
+test "the machine is where the plain one is, and finds the same fault" (seed: u64, is_wide: Bool) {
+  var rng = random.new(seed)
+  described = if is_wide {
+    samples.wide_theater(edit rng, 6)
+  } else {
+    samples.random_theater(edit rng, 8)
+  }
+
+  (built, plain_built) = (Rig(described), plain_rig.Rig(described))
+  notches = samples.random_notches(built, edit rng) else return
+  for _ in 0..60 {
+    cues = random_cues(built, notches, edit rng)
+    var tuned = Machine(built, notches, cues)
+    var plain = plain_machine.Machine(plain_built, notches, cues)
+    var fault: Fault? = none, plain_fault: Fault? = none
+    while tuned.now < 300 and fault is none {
+      tick = tuned.now + rng.below(if rng.chance(0.5) { 3 } else { 40 })
+      tuned.run_to(tick) catch e { fault = e }
+      plain.run_to(tick) catch e { plain_fault = e }
+      expect fault == plain_fault and tuned.clutches.cues == plain.clutches.cues
+      for id in 0..notches.size { expect tuned.stage.pose(id) == plain.stage.pose(id) }
+    }
+  }
 }
 
 const lighthouse: [u8] = embed "../../examples/lighthouse.theater"
