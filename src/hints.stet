@@ -36,16 +36,17 @@ pub fn Hints.new(piece_count: Int) -> Hints {
   Hints { asked: empty, useful: empty }
 }
 
-pub inline fn Hints.wish(edit self, move: Move) {
+inline fn Hints.wish(edit self, move: Move) {
   if @asked.add(move) { @wishes.push(move) }
 }
 
-// Replaces `found` with moves that can be made now, and that help with one of the wishes, which are
-// used up. `goals` has the notch that each piece has to end up at.
-pub fn Hints.find_useful(edit self, stage: Stage, goals: [Int], edit found: List<Move>) {
+// Calls visit with moves that can be made now, and that help with one of the wishes. `goals` has
+// the notch that each piece has to end up at.
+pub fn Hints.each_useful(edit self, stage: Stage, goals: [Int], wishes: [Move], visit: fn(Move)) {
+  for wish in wishes { @wish(wish) }
   while @wishes.pop() is some(wish) {
     Headway { steps, blocker } = stage.headway(wish)
-    if steps > 0 { _ = @useful.add(wish.first_steps(steps)) }
+    if steps > 0 and @useful.add(wish.first_steps(steps)) { visit(wish.first_steps(steps)) }
     if steps == wish.length() { continue }
 
     rest = wish.after_steps(stage.rig.piece(wish.piece), steps)
@@ -56,8 +57,6 @@ pub fn Hints.find_useful(edit self, stage: Stage, goals: [Int], edit found: List
     }
   }
 
-  found.clear()
-  found.extend(@useful.moves)
   @useful.clear()
   @asked.clear()
 }

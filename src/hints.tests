@@ -5,8 +5,7 @@ fn hints_for(pieces: Str, notches: [Int], goals: [Int]) -> List<(Int, Int)> {
   built = samples.rig_from("opening 9 2; {pieces}; scene one")
   stage = Stage(built, notches)
   var hints = Hints(notches.size), found = List<Move>()
-  for route in stage.routes(1, goals[1]) { hints.wish(route) }
-  hints.find_useful(stage, goals, edit found)
+  hints.each_useful(stage, goals, stage.routes(1, goals[1]), move => found.push(move))
   found.map(it => (it.piece, it.steps)).sorted()
 }
 

@@ -5,6 +5,7 @@
 import ./hints { Hints }
 import ./patch { Patch }
 import ./moves { Move }
+import ./recall { Option, Recall }
 import ./stage { Stage }
 
 // What the search takes a tick of each piece's time to cost, and each obstacle that's left. Travel
@@ -57,7 +58,9 @@ pub type Search {
   slots: List<u32> = [],  // a hash table of nodes, each as its index and 1
   seen_pairs: Set<(Int, Int, Int, Int)> = Set(),
   queue: Heap<Entry> = Heap(),
-  options: List<Move> = [],
+  wishes: List<Move> = [],
+  options: List<Option> = [],
+  earlier: Recall = Recall(),
   sweep_size: (Move, Int)? = none,  // the cells of the last secret route that was measured
 }
 
@@ -121,16 +124,16 @@ fn Search.expand(edit self, edit stage: Stage, errand: Errand, choices: Choices,
   @nodes[index].is_expanded = true
   node = @nodes[index]
   for place in @arrangement(node) { stage.stand(place.piece, place.notch) }
-  @find_options(stage, errand, choices, node)
+  is_worth_keeping = @find_options(stage, errand, choices, node)
   var sightings = List<Sighting>()
   for option in 0..@options.size {
-    move = @options[option]
+    move = @options[option].move
     stage.make(move)
 
     // A move that carries on from the last needs no new clutching.
     clutch_ticks = if node.move.piece == move.piece { 0 } else { stage.rig.theater.clutch_ticks }
     cost = node.cost + errand.price(move, move.ticks(stage.rig.piece(move.piece), clutch_ticks))
-    reached = @reach(stage, errand, choices, node, move, edit sightings)
+    reached = @reach(stage, errand, choices, node, option, edit sightings)
     stage.stand(move.piece, move.origin)
 
     // Until a node has been expanded, a cheaper way replaces an earlier one.
@@ -143,41 +146,48 @@ fn Search.expand(edit self, edit stage: Stage, errand: Errand, choices: Choices,
     )
   }
 
+  if is_worth_keeping { @earlier.keep(stage, errand.goals, @wishes, @options) }
   for place in @arrangement(node) { stage.stand(place.piece, place.origin) }
 }
 
+// Lists the moves to try from a node. Returns whether they're new hints for a secret piece.
 inline fn Search.find_options(
   edit self,
   stage: Stage,
   errand: Errand,
   choices: Choices,
   node: Node,
-) {
-  match choices {
-    :hinted => {
-      edit hints = @hints
-      each_stray(stage, errand, @places[node.first_place..node.end_place], id => {
-        moves.each_route(
-          stage.rig.piece(id),
-          id,
-          stage.notch(id),
-          errand.goals[id],
-          route => hints.wish(route),
-        )
-      })
-
-      @hints.find_useful(stage, errand.goals, edit @options)
-    }
-    :steps_of(pieces) => {
-      @options.clear()
-      for piece in pieces {
-        for steps in [1, -1] {
-          step = Move { piece, origin: stage.notch(piece), steps }
-          if step.is_on_track(stage.rig.piece(piece)) and stage.allows(step) { @options.push(step) }
+) -> Bool {
+  edit options = @options
+  options.clear()
+  if choices is :steps_of(pieces) {
+    for piece in pieces {
+      for steps in [1, -1] {
+        move = Move { piece, origin: stage.notch(piece), steps }
+        if move.is_on_track(stage.rig.piece(piece)) and stage.allows(move) {
+          options.push(Option { move })
         }
       }
     }
+
+    return false
   }
+
+  edit wishes = @wishes
+  wishes.clear()
+  each_stray(stage, errand, @places[node.first_place..node.end_place], id => {
+    (piece, goal) = (stage.rig.piece(id), errand.goals[id])
+    moves.each_route(piece, id, stage.notch(id), goal, route => wishes.push(route))
+  })
+
+  is_secret = stage.rig.piece(errand.piece).is_secret
+  if is_secret and @earlier.find(stage, errand.goals, wishes) is some(known) {
+    options.extend(known)
+    return false
+  }
+
+  @hints.each_useful(stage, errand.goals, wishes, move => options.push(Option { move }))
+  is_secret
 }
 
 // Returns the node of the arrangement that a move has just put the stage in, and adds it if it's
@@ -188,9 +198,10 @@ inline fn Search.reach(
   errand: Errand,
   choices: Choices,
   parent: Node,
-  move: Move,
+  option: Int,
   edit sightings: List<Sighting>,
 ) -> Int {
+  move = @options[option].move
   notch = stage.notch(move.piece)
   hash = parent.hash ^ place_hash(move.piece, move.origin) ^ place_hash(move.piece, notch)
   var slot = Int.wrap(hash) & (@slots.size - 1)
@@ -205,12 +216,18 @@ inline fn Search.reach(
   arrangement = @places[first_place..]
   var total = 0.0, is_done = true
   edit sweep_size = @sweep_size
+  edit known = @options[option].obstacles
   each_stray(stage, errand, arrangement, id => {
     var least = F64.infinity()
     moves.each_route(stage.rig.piece(id), id, stage.notch(id), errand.goals[id], route => {
-      var obstacles = F64(stage.blocker_count(route))
-      if stage.rig.piece(id).is_secret {
-        obstacles = with_exposure(obstacles, stage, route, move, edit sightings, edit sweep_size)
+      obstacles = if not stage.rig.piece(id).is_secret {
+        F64(stage.blocker_count(route))
+      } else if known is some((known_route, count)) and known_route == route {
+        count
+      } else {
+        count = secret_obstacles(stage, route, move, edit sightings, edit sweep_size)
+        known = (route, count)
+        count
       }
 
       cost = errand.travel_cost(stage, route) + errand.prices.obstacle * obstacles
@@ -328,14 +345,14 @@ inline fn Errand.price(self, move: Move, ticks: Int) -> F64 {
 
 // Each piece in the way of a route counts as one obstacle. Being seen counts as one too, and more
 // the more is seen, so that a cover that does half of the job looks like progress.
-fn with_exposure(
-  blockers: F64,
+fn secret_obstacles(
   stage: Stage,
   route: Move,
   last: Move,
   edit sightings: List<Sighting>,
   edit sweep_size: (Move, Int)?,
 ) -> F64 {
+  blockers = F64(stage.blocker_count(route))
   exposed = exposed_count(stage, route, last, edit sightings)
   if exposed == 0 { return blockers }
   size = if sweep_size is some((known, cells)) and known == route {

@@ -4,7 +4,7 @@ import ./patch { Patch }
 import ./rig { Cover, Neighbor, Rig }
 import ./theater
 
-pub type Stage { pub readonly rig: read Rig, poses: List<Int> }
+pub type Stage { pub readonly rig: read Rig, pub readonly poses: List<Int> }
 
 pub fn Stage.new(rig: Rig, notches: [Int]) -> Stage {
   require notches.size == rig.piece_count()

@@ -19,7 +19,7 @@ const far = 1 << 30
 const empty_row = Row { first: far, last: -far, first_word: 0 }
 
 pub type Table {
-  circle: Int,               // the piece's poses if it's a turntable, and otherwise 0
+  lap: Int,                  // the piece's poses if it's a turntable, and otherwise far
   slope: Int,                // the poses that a row shifts by for each of the neighbor's
   row_mask: Int,             // turns the neighbor's pose into its row
   is_one_run: Bool = false,  // whether the rows shift, and have no holes
@@ -28,12 +28,14 @@ pub type Table {
 }
 
 // Starts a table that has a row for each pose.
-pub fn Table.new(circle: Int) -> Table { Table { circle, slope: 0, row_mask: -1 } }
+pub fn Table.new(circle: Int) -> Table {
+  Table { lap: if circle == 0 { far } else { circle }, slope: 0, row_mask: -1 }
+}
 
 // Makes a table from the poses that are blocked when the neighbor is at notch 0. They may be off
 // the track, since a shift can bring them onto it.
 pub fn Table.shifting(blocked: [Poses], slope: Int) -> Table {
-  var table = Table { circle: 0, slope, row_mask: 1 }
+  var table = Table { lap: far, slope, row_mask: 1 }
   table.add_row(blocked)
   next = blocked.map(run => Poses { start: run.start + 2 * slope, end: run.end + 2 * slope })
   table.add_row(blocked + next)
@@ -122,17 +124,18 @@ pub inline fn Table.collides(self, pose: Int, neighbor_pose: Int) -> Bool {
 // it never would, that's more than any track has.
 pub inline fn Table.room(self, move: Move, neighbor_pose: Int) -> Int {
   (row, origin) = (@row(neighbor_pose), moves.standing(move.origin) - @shift(neighbor_pose))
-  if move.steps > 0 {
-    gap = origin + 1
-    if gap <= row.first { return (row.first - gap) >> 1 }
-    if gap <= row.last { return @room_ahead(row, gap) }
-    if @circle == 0 { far } else { (row.first + @circle - gap) >> 1 }
+  (near, away) = if move.steps > 0 {
+    (row.first - origin, row.last - origin)
   } else {
-    gap = origin - 1
-    if gap >= row.last { return (gap - row.last) >> 1 }
-    if gap >= row.first { return @room_behind(row, gap) }
-    if @circle == 0 { far } else { (gap + @circle - row.last) >> 1 }
+    (origin - row.last, origin - row.first)
   }
+
+  if (near <= 0) & (away > 0) {
+    if @is_one_run { return 0 }
+    return if move.steps > 0 { @room_ahead(row, origin + 1) } else { @room_behind(row, origin - 1) }
+  }
+
+  (near + if near > 0 { 0 } else { @lap }) >> 1
 }
 
 fn Table.room_ahead(self, row: Row, gap: Int) -> Int {

@@ -4,6 +4,7 @@
 // that it's partly over, and `each_square_under` says which those are. That's slow for a whole
 // turntable, so posts that are alike are turned together, as a block.
 import math { tau }
+import parallel
 import ./bits
 import ./body { Body }
 import ./moves
@@ -182,7 +183,7 @@ fn Turntable.samples(self, pose: Int, notches: Int) -> List<Turn> {
 pub fn pose_bodies(piece: Piece) -> List<Body> {
   (turntable, upright) = (Turntable.sized(piece), body.of_piece(piece))
   blocks = blocks_of(upright)
-  List.filled_by(moves.pose_count(piece), pose => {
+  parallel.filled_by(moves.pose_count(piece), pose => {
     turns = turntable.samples(pose, piece.notch_count())
     turntable.stack(upright, blocks, blocks.map(block => turntable.runs_under(block, turns)))
   })
@@ -210,7 +211,7 @@ fn blocks_of(upright: Body) -> List<Block> {
 }
 
 // One sample is much like the last, so most of a row's runs join the one before.
-fn Turntable.runs_under(self, block: Block, turns: [Turn]) -> List<Run> {
+simd fn Turntable.runs_under(self, block: Block, turns: [Turn]) -> List<Run> {
   var runs = List<Run>(), latest = List.filled(@side, -1)
   for turn in turns {
     turn.each_run_under(block, run => {
