@@ -21,7 +21,7 @@ pub inline fn window(row: [u64], at: Int) -> u64 {
 }
 
 // Returns the word that starts partway through one, and ends in the next.
-inline fn across(low: u64, high: u64, shift: Int) -> u64 {
+pub inline fn across(low: u64, high: u64, shift: Int) -> u64 {
   require 0 <= shift < 64
 
   // Each bit moves by exactly `shift`, and none is lost or made up.

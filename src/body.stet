@@ -22,6 +22,7 @@ pub type Body {
   pub readonly bands: List<Band> = [],
   all_strips: List<Strip> = [],
   words: List<u64> = [],
+  outline: List<u64> = [],
 }
 
 pub fn Body.new() -> Body { Body {} }
@@ -113,6 +114,34 @@ fn Body.is_alike(self, first: Band, second: Band) -> Bool {
   true
 }
 
+// Whether the body also has a bit for each cell that it's in line with, seen from the front.
+pub inline fn Body.has_outline(self) -> Bool { not @outline.is_empty() }
+
+// Returns some rows of a column of 64 cells, counting both from the corner of the bounds. A column
+// that's outside the bounds is given as the nearest one, with a mask that leaves nothing of it.
+pub inline fn Body.outline_column(self, column: Int, low: Int, high: Int) -> ([u64], u64) {
+  nearest = max(min(column, bits.word_count(@bounds.right - @bounds.left) - 1), 0)
+  start = nearest * (@bounds.top - @bounds.bottom)
+  (@outline[start + low..start + high], if nearest == column { u64.max_value() } else { 0 })
+}
+
+// Rows are quicker to go through than bands, unless the bands are tall.
+fn Body.add_outline(edit self) {
+  (columns, height) = (bits.word_count(@bounds.right - @bounds.left), @bounds.top - @bounds.bottom)
+  if @bands.size < 2 or height > 16 * @bands.size { return }
+  var outline = List.filled(columns * height, u64(0))
+  for band in @bands {
+    for column in 0..columns {
+      var cells: u64 = 0
+      for strip in @strips(band) { cells |= @cells(strip, @bounds.left + 64 * column) }
+      start = column * height - @bounds.bottom
+      outline[start + band.bottom..start + band.top].fill(cells)
+    }
+  }
+
+  @outline = outline
+}
+
 // Returns the cells of a piece at notch 0.
 pub fn of_piece(piece: Piece) -> Body {
   var made = Body(), cells = List<u64>()
@@ -131,6 +160,7 @@ pub fn of_piece(piece: Piece) -> Body {
     made.end_band(piece.y + up, piece.y + up + 1)
   }
 
+  made.add_outline()
   made
 }
 

@@ -171,23 +171,76 @@ inline fn each_shade(bounds: Bounds, cuts: [Int], cover: Placed, visit: fn(u64, 
   }
 }
 
+// The part of a cover's outline that's in front of a run of words. Each word's cells are partly in
+// the left column, and partly in the right.
+data Mask { left: [u64], left_kept: u64, right: [u64], right_kept: u64, shift: Shift }
+type Shift = Int where 0 <= it < 64
+
+inline fn Mask.shade(self, row: Int) -> u64 {
+  bits.across(@left[row] & @left_kept, @right[row] & @right_kept, @shift)
+}
+
+inline fn Patch.is_behind_outline(self, cover: Placed) -> Bool {
+  cover.body.has_outline() and cover.body.bounds.back <= @bounds.front
+}
+
+// Calls visit with each run of words that's in line with a cover's outline, as `each_shade` does.
+inline fn each_mask(bounds: Bounds, planes: Int, cover: Placed, visit: fn(Mask, Int, Int, Int)) {
+  theirs = cover.bounds()
+  shaded = bounds.common(theirs.shadow())
+  if shaded.is_empty() { return }
+  (columns, height) = (bits.word_count(bounds.right - bounds.left), bounds.top - bounds.bottom)
+  (low, high) = (shaded.bottom - theirs.bottom, shaded.top - theirs.bottom)
+  for column in (shaded.left - bounds.left) >> 6..bits.word_count(shaded.right - bounds.left) {
+    x = bounds.left + 64 * column - theirs.left
+    (left, left_kept) = cover.body.outline_column(x >> 6, low, high)
+    (right, right_kept) = cover.body.outline_column((x >> 6) + 1, low, high)
+    for plane in 0..planes {
+      start = (plane * columns + column) * height + shaded.bottom - bounds.bottom
+      visit(
+        Mask { left, left_kept, right, right_kept, shift: x & 63 },
+        plane,
+        start,
+        start + high - low,
+      )
+    }
+  }
+}
+
 // Removes each cell that has one of the cover's straight in front of it.
-pub fn Patch.hide_behind(edit self, cover: Placed) {
+pub simd fn Patch.hide_behind(edit self, cover: Placed) {
   if cover.body.is_box() and cover.bounds().shadow().common(@bounds) == @bounds {
     @bounds = box.nowhere
     @words.clear()
     return
   }
 
+  (is_outlined, planes) = (@is_behind_outline(cover), @planes())
   edit words = @words
+  if is_outlined {
+    return each_mask(@bounds, planes, cover, (mask, _, start, end) => {
+      for row, edit word in words[start..end] { word &= ~mask.shade(row) }
+    })
+  }
+
   each_shade(@bounds, @cuts, cover, (shade, _, start, end) => {
     for edit word in words[start..end] { word &= ~shade }
   })
 }
 
 // Returns how many of the cells a cover hides.
-pub fn Patch.count_behind(self, cover: Placed) -> Int {
+pub simd fn Patch.count_behind(self, cover: Placed) -> Int {
   var count = 0
+  if @is_behind_outline(cover) {
+    each_mask(@bounds, @planes(), cover, (mask, plane, start, end) => {
+      var hidden = 0
+      for row, word in @words[start..end] { hidden += (word & mask.shade(row)).count_ones() }
+      count += @thickness(plane) * hidden
+    })
+
+    return count
+  }
+
   each_shade(@bounds, @cuts, cover, (shade, plane, start, end) => {
     count += @thickness(plane) * @words[start..end].sum(word => (word & shade).count_ones())
   })
