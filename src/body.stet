@@ -99,6 +99,13 @@ pub fn Body.end_band(edit self, bottom: Int, top: Int) {
   @bands.push(band)
 }
 
+// Gives back the room that was kept for more bands.
+pub fn Body.finish(edit self) {
+  @bands.shrink_to_fit()
+  @all_strips.shrink_to_fit()
+  @words.shrink_to_fit()
+}
+
 fn Body.is_alike(self, first: Band, second: Band) -> Bool {
   (ours, theirs) = (@strips(first), @strips(second))
   if ours.size != theirs.size { return false }
@@ -160,6 +167,7 @@ pub fn of_piece(piece: Piece) -> Body {
     made.end_band(piece.y + up, piece.y + up + 1)
   }
 
+  made.finish()
   made.add_outline()
   made
 }

@@ -40,6 +40,13 @@ pub fn Figure.new(piece: Piece) -> Figure {
   Figure { bodies: [only], right, up, notch_count, reach }
 }
 
+// Once the tables are built, only a secret piece's gaps are needed.
+pub fn Figure.drop_gaps(edit self) {
+  for pose, edit each in @bodies {
+    if not moves.is_standing(pose) { each = Body() }
+  }
+}
+
 pub fn Figure.pose_count(self) -> Int { 2 * @notch_count - Int(not @is_turntable) }
 
 pub fn Figure.gap_count(self) -> Int { @notch_count - Int(not @is_turntable) }

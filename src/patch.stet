@@ -261,5 +261,6 @@ pub fn Patch.to_body(self) -> Body {
     made.end_band(@bounds.bottom + row, @bounds.bottom + row + 1)
   }
 
+  made.finish()
   made
 }

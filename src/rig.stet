@@ -44,6 +44,10 @@ pub fn Rig.new(take described: Theater) -> Rig {
   })
 
   rig.hidings = parallel.filled_by(rig.piece_count(), id => rig.find_hiding(id, candidates[id]))
+  for id, edit figure in rig.figures {
+    if not rig.theater.pieces[id].is_secret { figure.drop_gaps() }
+  }
+
   rig
 }
 

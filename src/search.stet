@@ -22,8 +22,8 @@ pub type Choices = hinted | steps_of(List<Int>)
 pub type Outcome = found(List<Move>) | no_way | gave_up
 
 // A piece that isn't where it was when the search began. `detour` is how much that adds to the cost
-// of getting it to its goal later, or none if it has to be there when this search ends.
-data Place { piece: Int, notch: Int, origin: Int, detour: F64? }
+// of getting it to its goal later, or 0 if it has to be there when this search ends.
+data Place { piece: Int, notch: Int, origin: Int, detour: F64 }
 
 // A node's arrangement is a run of the search's places, in order of their pieces.
 data Node {
@@ -239,9 +239,7 @@ inline fn Search.reach(
   })
 
   // A piece that has to step aside anyway had better do it toward its goal.
-  for place in arrangement {
-    if place.detour is some(detour) { total += detour }
-  }
+  for place in arrangement { total += place.detour }
 
   is_familiar = choices is :steps_of(_) and not @note_pairs(first_place, move.piece, notch)
   @nodes.push(Node {
@@ -303,10 +301,10 @@ inline fn Search.add_places(edit self, stage: Stage, errand: Errand, parent: Nod
 
   if notch != origin {
     is_free = not errand.is_settled[piece] and piece != errand.piece
-    detour: F64? = if is_free {
+    detour = if is_free {
       errand.cost_from(stage, piece, notch) - errand.cost_from(stage, piece, origin)
     } else {
-      none
+      0.0
     }
 
     @places.push(Place { piece, notch, origin, detour })

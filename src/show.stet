@@ -101,6 +101,7 @@ pub fn Show.act_at(self, tick: Int) -> Int { @acts.partition_point(act => act.en
 
 // Returns a machine for one act, with the scene before it on the stage.
 pub fn Show.start(self, index: Int) -> Machine {
+  // allow(slow-guard): the machine goes through an act's few cues anyway
   Machine(@rig, notches_before(@rig, index), @acts[index].cues)
 }
 

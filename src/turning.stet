@@ -255,6 +255,7 @@ fn Turntable.stack(self, upright: Body, blocks: [Block], runs: [List<Run>]) -> B
     floor.fill(0)
   }
 
+  made.finish()
   made
 }
 
