@@ -5,6 +5,7 @@
 import ./bits
 import ./body { Band, Body, Strip }
 import ./figure { Figure, Placed }
+import ./patch
 import ./table { Poses, Table }
 
 // Returns the first piece's table for the second, and the second's for the first. Returns none if
@@ -12,6 +13,7 @@ import ./table { Poses, Table }
 pub fn between(a: Figure, b: Figure) -> (Table, Table)? {
   is_crossing = (a.right != 0 and b.up != 0) or (a.up != 0 and b.right != 0)
   if not (a.is_turntable or b.is_turntable or is_crossing) { return along_one_axis(a, b) }
+  if a.is_turntable and b.is_turntable { return between_turntables(a, b) }
   if a.is_turntable or b.right != 0 {
     (for_b, for_a) = try pose_by_pose(b, a)
     return (for_a, for_b)
@@ -38,12 +40,34 @@ fn direction(straight: Figure) -> Int {
   if straight.right + straight.up < 0 { -1 } else { 1 }
 }
 
-fn circle(figure: Figure) -> Int {
-  if figure.is_turntable { figure.pose_count() } else { 0 }
+fn between_turntables(a: Figure, b: Figure) -> (Table, Table)? {
+  (reach_a, reach_b) = (patch.reach_of(a), patch.reach_of(b))
+  near =
+    List.filled_by(a.pose_count(), pose => pose).filter(pose => overlaps(a.bodies[pose], reach_b))
+  var table = Table(a.pose_count())
+  for body in b.bodies {
+    blocked: List<Int> = if overlaps(body, reach_a) {
+      near.filter(pose => overlaps(a.bodies[pose], body))
+    } else {
+      []
+    }
+
+    table.add_row(blocked.map(pose => Poses { start: pose, end: pose + 1 }))
+  }
+
+  with_mirror(table, a, b)
 }
 
+fn with_mirror(take table: Table, ours: Figure, theirs: Figure) -> (Table, Table)? {
+  if table.is_empty() { return none }
+  mirror =
+    table.transposed(ours.pose_count(), if theirs.is_turntable { theirs.pose_count() } else { 0 })
+  (table, mirror)
+}
+
+// The mover isn't a turntable.
 fn pose_by_pose(mover: Figure, other: Figure) -> (Table, Table)? {
-  var table = Table(circle(mover)), before = List<Poses>()
+  var table = Table(0), before = List<Poses>()
   if other.is_turntable {
     for body in other.bodies { table.add_row(blocked_poses(mover, Placed { body })) }
   } else {
@@ -55,25 +79,12 @@ fn pose_by_pose(mover: Figure, other: Figure) -> (Table, Table)? {
     }
   }
 
-  if table.is_empty() { return none }
-  mirror = table.transposed(mover.pose_count(), circle(other))
-  (table, mirror)
+  with_mirror(table, mover, other)
 }
 
 fn blocked_poses(mover: Figure, obstacle: Placed) -> List<Poses> {
   var blocked = List<Poses>()
   if not mover.reach.meets(obstacle.bounds()) { return blocked }
-  if mover.is_turntable {
-    for pose, body in mover.bodies {
-      if not body.bounds.meets(obstacle.bounds()) { continue }
-      if meetings(body, false, 0, 1, obstacle).has(0) {
-        blocked.push(Poses { start: pose, end: pose + 1 })
-      }
-    }
-
-    return blocked
-  }
-
   (low, high) = (min(travel(mover), 0), max(travel(mover), 0))
   meetings(mover.bodies[0], mover.up != 0, low, high + 1, obstacle)
     .add_poses(direction(mover), edit blocked)
@@ -89,10 +100,6 @@ type Offsets { start: Int, end: Int, marked: List<u64> }
 
 fn Offsets.new(start: Int, end: Int) -> Offsets {
   Offsets { start, end, marked: bits.cleared(max(end - start, 0)) }
-}
-
-fn Offsets.has(self, offset: Int) -> Bool {
-  @start <= offset < @end and bits.has(@marked, offset - @start)
 }
 
 // Both of these leave out any offsets that are out of range.
@@ -136,28 +143,21 @@ fn meetings(body: Body, is_upward: Bool, start: Int, end: Int, obstacle: Placed)
 }
 
 fn mark_sideways(edit offsets: Offsets, body: Body, obstacle: Placed) {
-  (other, up) = (obstacle.body, obstacle.up)
-  ours = body.bands_between(other.bounds.bottom + up, other.bounds.top + up)
-  theirs = other.bands_between(body.bounds.bottom - up, body.bounds.top - up)
-  var i = 0, j = 0
-  while i < ours.size and j < theirs.size {
-    if ours[i].bottom < theirs[j].top + up and theirs[j].bottom + up < ours[i].top {
-      each_level_pair(body, ours[i], other, theirs[j], (a, b) => {
-        (start, end) = (b.left + obstacle.right - a.right + 1, b.right + obstacle.right - a.left)
-        if a.is_unbroken() and b.is_unbroken() { return offsets.mark(start, end) }
-        var offset = offsets.next_unmarked(start)
-        while offset < min(end, offsets.end) {
-          if strips_meet(body, a, other, b, obstacle.right - offset) {
-            offsets.mark(offset, offset + 1)
-          }
-
-          offset = offsets.next_unmarked(offset + 1)
+  other = obstacle.body
+  each_band_pair(body, other, obstacle.up, (ours, theirs) => {
+    each_level_pair(body, ours, other, theirs, (a, b) => {
+      (start, end) = (b.left + obstacle.right - a.right + 1, b.right + obstacle.right - a.left)
+      if a.is_unbroken() and b.is_unbroken() { return offsets.mark(start, end) }
+      var offset = offsets.next_unmarked(start)
+      while offset < min(end, offsets.end) {
+        if strips_meet(body, a, other, b, obstacle.right - offset) {
+          offsets.mark(offset, offset + 1)
         }
-      })
-    }
 
-    if ours[i].top < theirs[j].top + up { i += 1 } else { j += 1 }
-  }
+        offset = offsets.next_unmarked(offset + 1)
+      }
+    })
+  })
 }
 
 fn mark_upward(edit offsets: Offsets, body: Body, obstacle: Placed) {
@@ -173,6 +173,38 @@ fn mark_upward(edit offsets: Offsets, body: Body, obstacle: Placed) {
         if strips_meet(body, a, other, b, obstacle.right) { offsets.mark(start, end) }
       })
     }
+  }
+}
+
+fn overlaps(body: Body, other: Body) -> Bool {
+  if not body.bounds.meets(other.bounds) { return false }
+  var is_found = false
+  each_band_pair(body, other, 0, (ours, theirs) => {
+    if is_found { return }
+    each_level_pair(
+      body,
+      ours,
+      other,
+      theirs,
+      (a, b) => is_found = is_found or strips_meet(body, a, other, b, 0),
+    )
+  })
+
+  is_found
+}
+
+// Calls visit with each band of one body and each of another that share a row, when that's moved
+// up.
+inline fn each_band_pair(body: Body, other: Body, up: Int, visit: fn(Band, Band)) {
+  ours = body.bands_between(other.bounds.bottom + up, other.bounds.top + up)
+  theirs = other.bands_between(body.bounds.bottom - up, body.bounds.top - up)
+  var i = 0, j = 0
+  while i < ours.size and j < theirs.size {
+    if ours[i].bottom < theirs[j].top + up and theirs[j].bottom + up < ours[i].top {
+      visit(ours[i], theirs[j])
+    }
+
+    if ours[i].top < theirs[j].top + up { i += 1 } else { j += 1 }
   }
 }
 

@@ -92,7 +92,11 @@ fn Patch.add(edit self, placed: Placed, right: Int, up: Int) {
       for column in 0..@columns() {
         x = @bounds.left + 64 * column - placed.right
         var cells = body.cells(strip, x)
-        if right > 0 {
+
+        // A strip that goes as far as its own width fills in all of its holes.
+        if right >= strip.right - strip.left {
+          cells = bits.span(strip.left - x, strip.right + right - x)
+        } else if right > 0 {
           body.each_run(strip, (start, end) => cells |= bits.span(start - x, end + right - x))
         }
 
@@ -250,7 +254,12 @@ pub simd fn Patch.count_behind(self, cover: Placed) -> Int {
 
 pub fn Patch.is_partly_behind(self, cover: Placed) -> Bool { @count_behind(cover) > 0 }
 
-pub fn Patch.to_body(self) -> Body {
+// Returns all the space that a piece ever takes up.
+pub fn reach_of(figure: Figure) -> Body {
+  Patch.swept(figure, cuts_for(figure, []), 0, figure.gap_count(), figure.reach).to_body()
+}
+
+fn Patch.to_body(self) -> Body {
   var made = Body(), cells = List.filled(@columns(), u64(0))
   for row in 0..@height() {
     for plane in 0..@planes() {

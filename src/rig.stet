@@ -40,7 +40,7 @@ pub fn Rig.new(take described: Theater) -> Rig {
   candidates = List.filled_by(rig.piece_count(), id => rig.may_cover(id))
   all_candidates = Set.of(candidates.flatten())
   rig.reaches = parallel.filled_by(rig.piece_count(), id => {
-    if all_candidates.has(id) { reach_of(rig.figures[id]) } else { Body() }
+    if all_candidates.has(id) { patch.reach_of(rig.figures[id]) } else { Body() }
   })
 
   rig.hidings = parallel.filled_by(rig.piece_count(), id => rig.find_hiding(id, candidates[id]))
@@ -79,10 +79,6 @@ fn Rig.may_cover(self, id: Int) -> List<Int> {
   List.filled_by(@piece_count(), other => other).filter(other => {
     other != id and other != theater.curtain and @figures[other].reach.shadow().meets(in_view)
   })
-}
-
-fn reach_of(figure: Figure) -> Body {
-  Patch.swept(figure, patch.cuts_for(figure, []), 0, figure.gap_count(), figure.reach).to_body()
 }
 
 fn Rig.find_hiding(self, id: Int, candidates: [Int]) -> Hiding {
