@@ -1,7 +1,6 @@
 // Steps the clutches, the scenery and the curtain on one clock, and stops at any broken rule.
 //
 // It takes nothing about the cues on trust, so running a plan here checks the planner.
-import arrays
 import ./clutches { Clutches, Cue }
 import ./moves { Move }
 import ./rig { Rig }
@@ -113,8 +112,8 @@ fn Machine.next_start_or_stop(self) -> Int? {
 // tick. Its first step ends at `step_end`.
 data Stretch { move: Move, step_end: Int }
 
-fn Machine.stretch(self, held: Cue?, until: Int) -> Stretch? {
-  cue = try held
+fn Machine.stretch(self, motor: Motor, until: Int) -> Stretch? {
+  cue = try @clutches.cues[Int(motor)]
   (:driving(step), step_end) = @phase(cue) else return none
   piece = @stage.rig.piece(cue.move.piece)
   ticks = max(until + 1 - step_end, 0)
@@ -125,7 +124,7 @@ fn Machine.stretch(self, held: Cue?, until: Int) -> Stretch? {
 // Makes the checks of every tick from now up to one that's before the next start or stop. Against
 // what's standing still, that's one look at a mask for all of a piece's steps.
 fn Machine.is_safe_until(self, until: Int) -> Bool {
-  stretches = arrays.map(@clutches.cues, held => @stretch(held, until))
+  stretches = [@stretch(:a, until), @stretch(:b, until), @stretch(:c, until)]
   for found in stretches {
     ours = found else continue
     for neighbor in @stage.rig.neighbors(ours.move.piece) {

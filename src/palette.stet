@@ -1,5 +1,4 @@
 // Gives each color a number, which the canvas holds in place of a character.
-import arrays
 import ./canvas { Trimmings }
 import ./cards { air }
 import ./theater { Color }
@@ -33,13 +32,15 @@ pub fn Palette.new(paints: Map<u8, Color>, is_true_color: Bool) -> Palette {
   }
 
   frame = number_of(edit numbers, gilt)
-  trimmings = Trimmings {
+  var trimmings = Trimmings {
     corner: frame,
     edge: frame,
     side: frame,
     fringe: frame,
-    folds: arrays.map(folds, color => number_of(edit numbers, color)),
+    folds: [0; 4],
   }
+
+  for index, color in folds { trimmings.folds[index] = number_of(edit numbers, color) }
 
   var uppers = [code(""); 128], lowers = uppers
   for color, number in numbers {

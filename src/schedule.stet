@@ -2,7 +2,6 @@
 //
 // It always tries first the move that can start soonest, and of those, the one with most waiting on
 // it. If that misses a time limit, it goes back and tries the other choices.
-import arrays
 import ./clutches { Cue }
 import ./moves { Move }
 import ./stage { Stage }
@@ -75,7 +74,7 @@ pub fn Jobs.new(start: Stage, sequence: [Move]) -> Jobs {
     follower_count += job.end_follower
     Job {
       ..job,
-      motors: arrays.map(motors, motor => job.motors[Int(motor)]),
+      motors: [job.motors[Int(motors[0])], job.motors[Int(motors[1])], job.motors[Int(motors[2])]],
       first_follower: first,
       end_follower: first,
     }

@@ -109,17 +109,17 @@ pub fn Show.start(self, index: Int) -> Machine {
 // machine just as the next one finds it, so they can be run side by side.
 fn Show.rehearse(self) {
   parallel.each_index(@acts.size, index => {
-    act = @acts[index]
-    if index > 0 and act.cues.any(cue => cue.start < @acts[index - 1].end) {
-      panic("the plan cuts a scene short")
-    }
-
-    var machine = @start(index)
-    advance(edit machine, act.scene_start)
-    if not machine.is_done() or not machine.stage.is_set_as(@rig.theater.scenes[index].notches) {
-      panic("the plan doesn't set a scene")
-    }
+    if not @is_sound(index) { panic("the plan breaks a rule, or doesn't set a scene") }
   })
+}
+
+// Whether an act waits for the one before, keeps the rules, and sets its scene in time.
+fn Show.is_sound(self, index: Int) -> Bool {
+  act = @acts[index]
+  if index > 0 and act.cues.any(cue => cue.start < @acts[index - 1].end) { return false }
+  var machine = @start(index)
+  machine.run_to(act.scene_start) catch _ { return false }
+  machine.is_done() and machine.stage.is_set_as(@rig.theater.scenes[index].notches)
 }
 
 // Runs a machine that came from `Show.start`.

@@ -54,3 +54,17 @@ test "a whole show keeps every rule at every tick" (seed: u64) {
     }
   }
 }
+
+test "the rehearsal refuses an act that's early, late, short of its scene or unsafe" {
+  built = samples.rig_from("""
+    opening 9 1; piece cart; at 0 0 1; slide 8; |#; piece rock; at 8 0 1; |#
+    scene one; scene two; set cart 4
+    """)
+  var show = plan(built, 100)
+  expect show.is_sound(1)
+  edit cue = show.acts[1].cues[0]
+  (sooner, further) = each((1, 0), (-1, 0), (0, -1), (0, 4))
+  cue.start -= sooner
+  cue.move.steps += further
+  expect not show.is_sound(1)
+}

@@ -4,7 +4,6 @@
 // A mask is kept only from its first set bit to its last, and those two answer most questions. If
 // both pieces travel along one axis, then all that matters is how far apart they are. So their
 // table has just two rows, for a notch and a gap, which shift along with the neighbor.
-import hint
 import ./bits
 import ./moves { Move }
 import ./theater { Piece }
@@ -139,12 +138,10 @@ pub inline fn Table.room(self, move: Move, neighbor_pose: Int) -> Int {
 }
 
 fn Table.room_ahead(self, row: Row, gap: Int) -> Int {
-  hint.no_inline()
   (row.first + bits.next_set(@mask(row), gap - row.first) - gap) >> 1
 }
 
 fn Table.room_behind(self, row: Row, gap: Int) -> Int {
-  hint.no_inline()
   (gap - row.first - bits.last_set(@mask(row), gap - row.first + 1)) >> 1
 }
 
