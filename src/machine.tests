@@ -1,3 +1,5 @@
+import random
+import ./model { Model }
 import ./samples
 
 const described = """
@@ -68,4 +70,51 @@ test "a secret piece has to be hidden from its first step to its last" {
   expect fault_in([lower, glide, cue_at(7, :c, cover, 1, -1)]) is none
   expect fault_in([lower, glide, cue_at(6, :c, cover, 1, -1)]) == (8, ghost, :seen_moving)
   expect fault_in([lower, Cue { ..glide, start: 1 }]) == (3, ghost, :seen_moving)
+}
+
+// Each piece has its own motor, so only the cells can make these cues go wrong.
+fn expect_fault_as_in_model(built: Rig, plain: Model, notches: [Int], cues: [Cue]) {
+  var machine = Machine(built, notches, cues), found: Int? = none
+  machine.run_to(60) catch fault { found = fault.tick }
+  expect found == samples.range_of(61).find_where(tick => {
+    poses = plain.poses_at(notches, cues, tick)
+    not samples.range_of(poses.size).all(id => plain.is_safe(poses, id))
+  })
+}
+
+test "two moves are stopped at the first tick at which the cells break a rule, if any" {
+  built = samples.rig_from("""
+    opening 6 1; clutch 1
+    piece cart; at 0 0 3; slide 6; pace {each(1, 2)}; |#
+    piece ghost; at 2 0 3; slide 4; pace {each(1, 2, 3)}; secret; |#
+    piece cloth; at -3 0 1; slide 6; |########
+    scene one
+    """)
+  (plain, notches) = (Model(built), [0, 0, 1, 2])
+  for (id, steps) in [(1, 1), (1, 3), (1, 6), (3, -1), (3, 3)] {
+    for ghost_steps in [-1, 1, 3] {
+      for start in 1..20 {
+        cues = [cue_at(start, :a, id, notches[id], steps), cue_at(10, :b, 2, 1, ghost_steps)]
+        expect_fault_as_in_model(built, plain, notches, cues.sorted_by(cue => cue.start))
+      }
+    }
+  }
+}
+
+test "so are three moves on a random stage" (seed: u64) {
+  var rng = random.new(seed), crowded = samples.random_theater(edit rng, 5)
+  for edit piece in crowded.pieces { piece.motors = Motor.all }
+  built = Rig(crowded)
+  notches = samples.random_notches(built, edit rng) else return
+  plain = Model(built)
+  for _ in 0..10 {
+    ids = rng.sample(samples.range_of(notches.size), 3)
+    cues = Motor.all
+      .map(motor => {
+        id = ids[Int(motor)]
+        cue_at(rng.between(1, 8), motor, id, notches[id], rng.between(-5, 5))
+      })
+      .filter(cue => cue.move.is_on_track(built.piece(cue.move.piece)))
+    expect_fault_as_in_model(built, plain, notches, cues.sorted_by(cue => cue.start))
+  }
 }

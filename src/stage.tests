@@ -32,3 +32,16 @@ test "a piece stops short of one that's in its way, until that has moved" {
   stage.make(Move { piece: 4, origin: 1, steps: -1 })
   expect stage.allows(glide) and stage.blocker(1, 21) is none
 }
+
+test "a cloth that's moving hides nothing, though it's in front all the way" {
+  built = samples.rig_from("""
+    opening 2 1
+    piece ghost; at 0 0 3; slide 1; secret; |#
+    piece cloth; at -2 0 1; slide 2; |####
+    scene one
+    """)
+  var stage = Stage(built, [0, 0, 0])
+  pose = each(0..5)
+  stage.place(2, pose)
+  expect stage.is_exposed(Move { piece: 1, origin: 0, steps: 1 }) == (pose == 1 or pose == 3)
+}
