@@ -30,6 +30,10 @@ pub fn Model.is_safe(self, poses: [Int], id: Int) -> Bool {
   true
 }
 
+pub fn Model.do_overlap(self, poses: [Int], a: Int, b: Int) -> Bool {
+  @cells[a][poses[a]].has_any(@cells[b][poses[b]])
+}
+
 fn Model.is_seen(self, poses: [Int], cell: Cell) -> Bool {
   (x, y, depth) = cell
   if not (0 <= x < @rig.theater.width and 0 <= y < @rig.theater.height) { return false }

@@ -23,6 +23,42 @@ test "a scene can't have two pieces in one place" {
   expect plan(built, 100) fails Unplayable { scene: 1, problem: :overlap(1, 2) }
 }
 
+test "an overlap is found in any scene, whichever of the two pieces has moved" {
+  (earlier, (setting, problem)) =
+    (each(0..5), each(("cart 8", Problem.overlap(1, 2)), ("horse 1", Problem.overlap(2, 3))))
+  built = samples.rig_from("""
+    opening 9 1
+    piece cart; at 0 0 1; slide 8; |#; piece rock; at 8 0 1; |#; piece horse; at 9 0 1; slide -1; |#
+    {"scene before;".repeat(earlier)} scene crowded; set {setting}; scene after; set cart 0
+    """)
+  expect plan(built, 100) fails Unplayable { scene: earlier, problem }
+}
+
+test "the first scene in which two pieces share a cell is refused, with their names" (seed: u64) {
+  var rng = random.new(seed)
+  var described = copy (samples.random_show(edit rng, 4) else return).theater
+  for _ in 0..4 {
+    var scene = copy described.scenes[described.scenes.size - 1]
+    id = rng.between(1, 4)
+    scene.notches[id] = rng.below(described.pieces[id].notch_count())
+    described.scenes.push(scene)
+  }
+
+  built = Rig(described)
+  plain = Model(built)
+  poses = described.scenes.map(scene => scene.notches.map(notch => 2 * notch))
+  crowded = poses.find_where(all => not samples.range_of(5).all(id => plain.is_safe(all, id)))
+  var refused: Int? = none
+  _ = plan(built, 1000) catch e {
+    if e.problem is :overlap(a, b) {
+      expect a != b and plain.do_overlap(poses[e.scene], a, b)
+      refused = e.scene
+    }
+  }
+
+  expect refused == crowded
+}
+
 test "a whole show keeps every rule at every tick" (seed: u64) {
   var rng = random.new(seed)
   built = samples.random_show(edit rng, 4) else return
