@@ -2,7 +2,7 @@ import random
 import ./moves { Move }
 import ./plain/shape { Shape }
 import ./plain/solid { Solid }
-import ./samples
+import ./samples { Build }
 import ./theater { Piece }
 
 // A piece's table for a neighbor, and the plain solids of their poses.
@@ -18,9 +18,9 @@ fn Pair.first_hit(self, move: Move, neighbor_pose: Int) -> Int? {
 }
 
 // Returns both ways round of two pieces that can touch.
-fn random_pairs(edit rng: random.Rng) -> List<Pair> {
+fn random_pairs(edit rng: random.Rng, build: Build) -> List<Pair> {
   loop {
-    (a, b) = (samples.wide_piece(edit rng, "a", 20), samples.wide_piece(edit rng, "b", 20))
+    (a, b) = (build.piece(edit rng, "a"), build.piece(edit rng, "b"))
     (solids_a, solids_b) = (Shape(a).pose_solids(), Shape(b).pose_solids())
     tables = between(Figure(a), Figure(b))
     expect (tables is not none) == solid.union(solids_a).overlaps(solid.union(solids_b))
@@ -38,9 +38,9 @@ fn random_move(piece: Piece, edit rng: random.Rng) -> Move? {
   if move.is_on_track(piece) { move } else { none }
 }
 
-test "a table says what comparing the solids would" (seed: u64) {
+test "a table says what comparing the solids would" (seed: u64, build: Build) {
   var rng = random.new(seed)
-  for pair in random_pairs(edit rng) {
+  for pair in random_pairs(edit rng, build) {
     for pose in 0..pair.ours.size {
       for other in 0..pair.theirs.size {
         expect pair.table.collides(pose, other) == pair.collides(pose, other)
@@ -49,9 +49,12 @@ test "a table says what comparing the solids would" (seed: u64) {
   }
 }
 
-test "a piece has room until its first collision, and its blocker goes just clear" (seed: u64) {
+test "a piece has room until its first collision, and its blocker goes just clear" (
+  seed: u64,
+  build: Build,
+) {
   var rng = random.new(seed)
-  for pair in random_pairs(edit rng) {
+  for pair in random_pairs(edit rng, build) {
     for _ in 0..20 {
       move = random_move(pair.piece, edit rng) else continue
       pose = rng.below(pair.theirs.size)
@@ -72,9 +75,9 @@ test "a piece has room until its first collision, and its blocker goes just clea
   }
 }
 
-test "a follower's lag is the most that any pair of steps needs" (seed: u64) {
+test "a follower's lag is the most that any pair of steps needs" (seed: u64, build: Build) {
   var rng = random.new(seed)
-  for pair in random_pairs(edit rng) {
+  for pair in random_pairs(edit rng, build) {
     for _ in 0..20 {
       later = random_move(pair.piece, edit rng) else continue
       earlier = random_move(pair.neighbor, edit rng) else continue

@@ -2,12 +2,12 @@ import random
 import ./cells
 import ./plain/shape { Shape }
 import ./plain/solid
-import ./samples
+import ./samples { Build }
 
-test "a patch is swept, framed and hidden as a plain solid is" (seed: u64) {
+test "a patch is swept, framed and hidden as a plain solid is" (seed: u64, build: Build) {
   var rng = random.new(seed)
-  piece = samples.wide_piece(edit rng, "secret", 20)
-  covers = List.filled_by(3, _ => samples.wide_piece(edit rng, "cover", 20))
+  piece = build.piece(edit rng, "secret")
+  covers = List.filled_by(3, _ => build.piece(edit rng, "cover"))
   (figure, poses) = (Figure(piece), Shape(piece).pose_solids())
   cuts = cuts_for(figure, covers.map(cover => Figure(cover).reach))
   notch = rng.below(piece.notch_count())
@@ -17,7 +17,7 @@ test "a patch is swept, framed and hidden as a plain solid is" (seed: u64) {
     rng.below(piece.notch_count() - notch)
   }
 
-  (width, height) = (rng.between(1, 140), rng.between(1, 8))
+  (width, height) = (rng.between(1, 140), rng.between(1, if build is :tall { 140 } else { 8 }))
 
   var patch = Patch.swept(figure, cuts, notch, steps, figure.reach.framed(width, height))
   passed = List.filled_by(2 * steps + 1, i => copy poses[(2 * notch + i) % poses.size])

@@ -88,6 +88,56 @@ pub fn wide_piece(edit rng: random.Rng, name: Str, stage_width: Int) -> Piece {
   }
 }
 
+// Makes a stage with no scenes, whose flies and turntables can have several words of poses. Its
+// pieces are narrow, and some are made of many bands or of very tall ones.
+pub fn tall_theater(edit rng: random.Rng, piece_count: Int) -> Theater {
+  var described = Theater { ..wide_theater(edit rng, 0), width: 12, height: rng.between(20, 140) }
+  described.pieces = [theater.new_curtain(described.height)]
+  for id in 1..=piece_count { described.pieces.push(tall_piece(edit rng, "piece{id}")) }
+  described
+}
+
+pub fn tall_piece(edit rng: random.Rng, name: Str) -> Piece {
+  var piece = wide_piece(edit rng, name, 12)
+  direction = if rng.chance(0.5) { 1 } else { -1 }
+  piece.travel = match piece.travel {
+    :fixed => :fixed
+    :turn(_) => :turn(rng.between(10, 70))
+    :fly(_) => :slide(direction * rng.between(1, 12))
+    :slide(_) => :fly(direction * rng.between(1, 70))
+  }
+
+  is_small = piece.travel is :turn(_) or piece.is_secret
+  (piece.x, piece.y) = (rng.between(-3, 5), rng.between(-10, 25))
+  for edit each in piece.layers {
+    each = random_layer(edit rng, rng.between(1, if is_small { 4 } else { 12 }))
+    (motif, repeats) = (copy each.rows, rng.between(0, if is_small { 2 } else { 12 }))
+    for _ in 0..repeats { each.rows.extend(motif) }
+    if rng.chance(0.3) {
+      each.rows.grow_by(if is_small { 8 } else { 50 }, copy motif[0])
+    }
+  }
+
+  piece
+}
+
+// The kinds of stage on which a row of cells or of poses can take several words.
+pub type Build = wide | tall
+
+pub fn Build.theater(self, edit rng: random.Rng, piece_count: Int) -> Theater {
+  match self {
+    :wide => wide_theater(edit rng, piece_count)
+    :tall => tall_theater(edit rng, piece_count)
+  }
+}
+
+pub fn Build.piece(self, edit rng: random.Rng, name: Str) -> Piece {
+  match self {
+    :wide => wide_piece(edit rng, name, 20)
+    :tall => tall_piece(edit rng, name)
+  }
+}
+
 pub fn random_layer(edit rng: random.Rng, width: Int) -> Layer {
   (is_ragged, holes) = (rng.chance(0.4), if rng.chance(0.3) { rng.float() } else { 0.0 })
   var rows = List<Text>()

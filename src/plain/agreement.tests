@@ -12,7 +12,7 @@ import /src/machine { Fault, Machine }
 import /src/moves { Move }
 import /src/order { Stuck }
 import /src/rig { Rig }
-import /src/samples
+import /src/samples { Build }
 import /src/script
 import /src/stage { Stage }
 import /src/theater { Color, Scene, Theater }
@@ -57,9 +57,9 @@ test "changes on a small, crowded stage are the plain planner's" (seed: u64) {
   expect_same_changes(described, rng.between(1, 300))
 }
 
-test "changes on a wide stage are the plain planner's" (seed: u64) {
+test "changes on a wide or a tall stage are the plain planner's" (seed: u64, build: Build) {
   var rng = random.new(seed)
-  expect_same_changes(with_random_scenes(samples.wide_theater(edit rng, 6), edit rng), 60)
+  expect_same_changes(with_random_scenes(build.theater(edit rng, 6), edit rng), 60)
 }
 
 // These take no care to keep the rules.
@@ -79,10 +79,10 @@ fn random_cues(built: Rig, start: [Int], edit rng: random.Rng) -> List<Cue> {
   cues
 }
 
-test "the machine is where the plain one is, and finds the same fault" (seed: u64, is_wide: Bool) {
+test "the machine is where the plain one is, and finds the same fault" (seed: u64, build: Build?) {
   var rng = random.new(seed)
-  described = if is_wide {
-    samples.wide_theater(edit rng, 6)
+  described = if build is some(large) {
+    large.theater(edit rng, 6)
   } else {
     samples.random_theater(edit rng, 8)
   }
@@ -110,9 +110,9 @@ test "the example's changes are the plain planner's" {
   expect_same_changes(script.parse(lighthouse.utf8_lossy()), 20_000)
 }
 
-test "pictures are drawn as the plain view draws them" (seed: u64, ink: Ink) {
+test "pictures are drawn as the plain view draws them" (seed: u64, ink: Ink, build: Build) {
   var rng = random.new(seed)
-  var described = samples.wide_theater(edit rng, 6)
+  var described = build.theater(edit rng, 6)
 
   // Paints may match each other, or the theater's own colors.
   colors = [
