@@ -231,10 +231,13 @@ pub fn wander(start: Stage, edit rng: random.Rng, tries: Int) -> List<Move> {
 
 // Makes a theater whose scenes can all be reached, though perhaps only behind the curtain.
 pub fn random_show(edit rng: random.Rng, piece_count: Int) -> Rig? {
-  var described = random_theater(edit rng, piece_count)
+  show_on(random_theater(edit rng, piece_count), edit rng, 4)
+}
+
+pub fn show_on(take described: Theater, edit rng: random.Rng, scene_count: Int) -> Rig? {
   built = Rig(described)
   var notches = try random_notches(built, edit rng)
-  for number in 1..=4 {
+  for number in 1..=scene_count {
     limit: Int? = if rng.chance(0.5) { rng.between(5, 40) } else { none }
     described.scenes.push(Scene { name: "{number}", notches, hold: rng.between(1, 3), limit })
     notches[theater.curtain] = described.height

@@ -1,6 +1,6 @@
 import random
 import ./model { Model }
-import ./samples
+import ./samples { Build }
 import ./theater
 
 test "each scene is held for its time, after its change" {
@@ -59,35 +59,84 @@ test "the first scene in which two pieces share a cell is refused, with their na
   expect refused == crowded
 }
 
+// Follows a show a tick at a time, both on the machine and by the cells.
+fn expect_rules_kept(show: Show, plain: Model) {
+  scenes = show.rig.theater.scenes
+  var poses = scenes[0].notches.map(notch => 2 * notch), tick = 0
+  for index, act in show.acts {
+    (scene, start) = (scenes[index], poses.map(pose => pose / 2))
+    expect act.change_start == tick and act.end - act.scene_start == scene.hold
+    expect act.cues.all(cue => {
+      piece = show.rig.piece(cue.move.piece)
+      ticks = cue.move.steps.abs() * piece.pace + 2 * show.rig.theater.clutch_ticks
+      act.change_start <= cue.start <= act.scene_start - ticks
+    })
+
+    var machine = show.start(index)
+    while tick < act.end {
+      advance(edit machine, tick)
+      poses = plain.poses_at(start, act.cues, tick)
+      expect show.act_at(tick) == index and machine.stage.poses == poses
+      for id in 1..poses.size { expect plain.is_safe(poses, id) }
+      if tick >= act.scene_start { expect poses == scene.notches.map(notch => 2 * notch) }
+      if act.curtain is none { expect poses[theater.curtain] == 0 }
+      tick += 1
+    }
+  }
+
+  expect show.ticks() == tick
+}
+
 test "a whole show keeps every rule at every tick" (seed: u64) {
   var rng = random.new(seed)
   built = samples.random_show(edit rng, 4) else return
   (show, plain, scenes) = (plan(built, 10_000), Model(built), built.theater.scenes)
-  cues = show.acts.flat_map(act => copy act.cues)
-  _ = plain.watch(scenes[0].notches, cues, show.ticks())
-
-  var machine = show.start(0)
-  for tick in 0..show.ticks() {
-    if tick == show.acts[show.act_at(tick)].change_start { machine = show.start(show.act_at(tick)) }
-    advance(edit machine, tick)
-    poses = plain.poses_at(scenes[0].notches, cues, tick)
-    for id, pose in poses { expect machine.stage.pose(id) == pose }
-
-    (act, scene) = (show.acts[show.act_at(tick)], scenes[show.act_at(tick)])
-    if tick >= act.scene_start { expect poses == scene.notches.map(notch => 2 * notch) }
-    if act.curtain is none { expect poses[theater.curtain] == 0 }
-  }
-
+  expect_rules_kept(show, plain)
   for index in 1..scenes.size {
     (act, scene) = (show.acts[index], scenes[index])
     (ticks, limit) = (act.scene_start - act.change_start, scene.limit else Int.max_value())
     is_possible = plain.reachable(scenes[index - 1].notches).has(scene.notches)
-    expect act.end - act.scene_start == scene.hold
     match act.curtain {
       none => expect is_possible and ticks <= limit
       some(:too_slow(quickest)) => expect is_possible and quickest > limit
       some(:stuck(_)) => expect not is_possible
     }
+  }
+}
+
+test "so does a show on a wide or a tall stage" (seed: u64, build: Build) {
+  var rng = random.new(seed)
+  built = samples.show_on(build.theater(edit rng, 4), edit rng, 3) else return
+  expect_rules_kept(plan(built, 10_000), Model(built))
+}
+
+test "so does a long show, whose changes are planned in batches just as they'd be alone" (
+  seed: u64,
+) {
+  var rng = random.new(seed)
+  scene_count = rng.between(batch_count + 1, 3 * batch_count)
+  built = samples.show_on(samples.random_theater(edit rng, 4), edit rng, scene_count) else return
+  (show, preferences) = (plan(built, 10_000), change.all_preferences(built))
+  expect_rules_kept(show, Model(built))
+  for index in 1..scene_count {
+    var planner = Planner(built, preferences, 10_000)
+    (act, scenes) = (show.acts[index], built.theater.scenes)
+    alone = planner.plan(Stage(built, scenes[index - 1].notches), scenes[index])
+    expect act.cues == alone.timetable.cues_from(act.change_start) and act.curtain == alone.curtain
+    expect act.scene_start == act.change_start + alone.timetable.ticks
+  }
+}
+
+test "of several changes that can't be made, the first is reported" {
+  (earlier, later) = each((1, 1), (2 * batch_count, 1), (2 * batch_count + 1, batch_count))
+  built = samples.rig_from("""
+    opening 9 1; piece left; at 0 0 1; slide 8; |#; piece right; at 8 0 1; slide -8; |#
+    {"scene before;".repeat(earlier)} scene crossed; set left 8; set right 8
+    {"scene after;".repeat(later)} scene back; set left 0; set right 0
+    """)
+  expect plan(built, 100) fails Unplayable {
+    scene: earlier,
+    problem: :stuck(order.Stuck { piece: 1, cause: :no_way }),
   }
 }
 
