@@ -6,6 +6,7 @@ import io
 import system
 import terminal
 import ./cue_sheet
+import ./order
 import ./performance { Performance }
 import ./player
 import ./rig { Rig }
@@ -16,8 +17,8 @@ import ./view { Artwork, Ink }
 
 // Plans and plays the scene changes of a clockwork toy theater.
 data Options {
-  effort: Effort = 20_000,  // how many arrangements a search may try
-  color: When = :auto,      // whether to draw in color
+  effort: Effort = order.usual_effort,  // how many arrangements a search may try
+  color: When = :auto,                  // whether to draw in color
   command: Command,
 }
 

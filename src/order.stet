@@ -14,6 +14,9 @@ import ./tidy
 pub type Cause = no_cover | no_way | gave_up
 pub data Stuck { piece: Int, cause: Cause }
 
+// How many arrangements a search may try, unless the maker says otherwise.
+pub const usual_effort = 20_000
+
 // The curtain stays as it is. `effort` limits each search.
 pub fn find(
   edit search: Search,

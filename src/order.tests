@@ -76,7 +76,8 @@ fn expect_way_on_packed_stage(seed: u64, effort: Int) {
   (built, notches) = samples.packed_theater(edit rng, 12)
   start = Stage(built, notches)
   goals = samples.replay(start, samples.wander(start, edit rng, 1000))
-  expect samples.replay(start, find_once(start, goals, effort, 0)) == goals
+  sequence = find_once(start, goals, effort, 0)
+  expect samples.replay(start, sequence) == goals
 }
 
 test "on a packed stage, enough effort finds a way to wherever wandering leads" (seed: u64) {
@@ -84,7 +85,19 @@ test "on a packed stage, enough effort finds a way to wherever wandering leads" 
 }
 
 test "the usual effort isn't wasted on pieces that have nothing to do with each other" {
-  expect_way_on_packed_stage(each(11_909, 13_766, 33_529, 39_650), 20_000)
+  expect_way_on_packed_stage(each(11_909, 13_766, 33_529, 39_650), usual_effort)
+}
+
+test "the usual effort gives up on just one of these 2,000 packed stages" {
+  set_time_limit(120s)
+  var too_hard = List<Int>()
+  for seed in 8000..10_000 {
+    expect_way_on_packed_stage(u64(seed), usual_effort) catch Stuck { cause: :gave_up, .. } {
+      too_hard.push(seed)
+    }
+  }
+
+  expect too_hard == [8847]
 }
 
 test "a puzzle that's too hard for the usual effort is solved with more" {
