@@ -1,13 +1,27 @@
 // Rows of bits. Bit i of a row is bit i mod 64 of its word i div 64.
 
+// No bit outside the row is set.
+pub spec fn is_set(row: [u64], at: Int) -> Bool {
+  0 <= at < 64 * row.size and has_bit(row[at / 64], at % 64)
+}
+
 pub fn cleared(bit_count: Int) -> List<u64> { List.filled(word_count(bit_count), u64(0)) }
 pub inline fn word_count(bit_count: Int) -> Int { (bit_count + 63) >> 6 }
-pub inline fn has(row: [u64], at: Int) -> Bool { (row[at >> 6] >> (at & 63)) & 1 == 1 }
+
+pub inline fn has(row: [u64], at: Int) -> Bool {
+  claim result == is_set(row, at)
+
+  (row[at >> 6] >> (at & 63)) & 1 == 1
+}
 
 pub inline fn flip(edit row: [u64], at: Int) { row[at >> 6] ^= u64(1) << (at & 63) }
 
 // Returns a word that has the bits from `start` up to `end`, which may lie outside it.
-pub inline fn span(start: Int, end: Int) -> u64 { low_bits(end) & ~low_bits(start) }
+pub inline fn span(start: Int, end: Int) -> u64 {
+  claim every i in 0..64 { has_bit(result, i) == (start <= i < end) }
+
+  low_bits(end) & ~low_bits(start)
+}
 
 inline fn low_bits(count: Int) -> u64 {
   claim every i in 0..64 { has_bit(result, i) == (i < count) } by bits
@@ -17,6 +31,8 @@ inline fn low_bits(count: Int) -> u64 {
 
 // Returns the 64 bits that start anywhere. Those outside the row are clear.
 pub inline fn window(row: [u64], at: Int) -> u64 {
+  claim every i in 0..64 { has_bit(result, i) == is_set(row, at + i) }
+
   across(row.get(at >> 6) else 0, row.get((at >> 6) + 1) else 0, at & 63)
 }
 
@@ -33,20 +49,47 @@ pub inline fn across(low: u64, high: u64, shift: Int) -> u64 {
 }
 
 pub fn fill(edit row: [u64], start: Int, end: Int) {
+  claim row.size == (old row).size
+  claim every at in 0..64 * row.size {
+    is_set(row, at) == (is_set(old row, at) or start <= at < end)
+  }
+
   for index in start >> 6..word_count(end) {
+    invariant every at in 0..64 * row.size {
+      is_set(row, at) == (is_set(old row, at) or start <= at < min(end, 64 * index))
+    }
+
     row[index] |= span(start - 64 * index, end - 64 * index)
   }
 }
 
 // Returns the first bit from `start` on that's set, or else the row's end.
-pub fn next_set(row: [u64], start: Int) -> Int { next_unlike(row, start, 0) }
+pub fn next_set(row: [u64], start: Int) -> Int {
+  claim every at in start..result { not is_set(row, at) }
+  claim result == 64 * row.size or (start <= result and is_set(row, result))
+
+  next_unlike(row, start, 0)
+}
 
 // Returns the first bit from `start` on that's clear, or else the row's end.
-pub fn next_clear(row: [u64], start: Int) -> Int { next_unlike(row, start, u64.max_value()) }
+pub fn next_clear(row: [u64], start: Int) -> Int {
+  claim every at in max(start, 0)..result { is_set(row, at) }
+  claim result == 64 * row.size or (start <= result < 64 * row.size and not is_set(row, result))
+
+  next_unlike(row, start, u64.max_value())
+}
 
 inline fn next_unlike(row: [u64], start: Int, usual: u64) -> Int {
+  claim every at in start..result { is_set(row, at) == has_bit(usual, at % 64) }
+  claim result == 64 * row.size
+    or (max(start, 0) <= result < 64 * row.size
+      and is_set(row, result) != has_bit(usual, result % 64))
+
   var wanted = u64.max_value() <<% (start & 63)
   for index in start >> 6..row.size {
+    invariant every i in 0..64 { has_bit(wanted, i) == (64 * index + i >= start) }
+    invariant every at in start..64 * index { is_set(row, at) == has_bit(usual, at % 64) }
+
     found = (row[index] ^ usual) & wanted
     if found != 0 { return 64 * index + found.trailing_zeros() }
     wanted = u64.max_value()
@@ -57,12 +100,24 @@ inline fn next_unlike(row: [u64], start: Int, usual: u64) -> Int {
 
 // Returns the last bit before `end` that's set, or else -1.
 pub fn last_set(row: [u64], end: Int) -> Int {
+  claim every at in result + 1..end { not is_set(row, at) }
+  claim result == -1 or (result < end and is_set(row, result))
+
   for index in reverse 0..word_count(end) {
+    invariant every at in 64 * index..end { not is_set(row, at) }
+
     found = row[index] & low_bits(end - 64 * index)
-    if found != 0 { return 64 * index + found.bit_width() - 1 }
+    if found != 0 { return 64 * index + highest_bit(found) }
   }
 
   -1
+}
+
+inline fn highest_bit(word: u64) -> Int {
+  claim word == 0 or has_bit(word, result) by bits
+  claim every i in 0..64 { i <= result or not has_bit(word, i) } by bits
+
+  word.bit_width() - 1
 }
 
 // Calls visit with the start and end of each unbroken run of set bits.
@@ -74,5 +129,3 @@ pub inline fn each_run(row: [u64], visit: fn(Int, Int)) {
     start = next_set(row, end)
   }
 }
-
-spec fn has_bit(word: u64, bit: Int) -> Bool { 0 <= bit < 64 and (word >> bit) & 1 == 1 }
