@@ -16,10 +16,27 @@ pub fn pose_count(piece: Piece) -> Int {
 // One unbroken run of a piece, by a number of notches that's negative if it goes backward.
 pub data Move { piece: Int, origin: Int, steps: Int }
 
+// A turntable's notches go round and round.
+pub spec fn wrapped(piece: Piece, notch: Int) -> Int {
+  if piece.travel is :turn(count) { notch.floor_mod(count) } else { notch }
+}
+
+pub spec fn Move.step_count(self) -> Int { max(@steps, -@steps) }
+
+// The pose that a move's piece is in during one of its steps.
+pub spec fn Move.pose_in(self, piece: Piece, step: Int) -> Int {
+  2 * wrapped(piece, if @steps > 0 { @origin + step } else { @origin - step - 1 }) + 1
+}
+
+pub spec fn Move.last_pose(self, piece: Piece) -> Int { 2 * wrapped(piece, @origin + @steps) }
+
 pub fn Move.length(self) -> Int { @steps.abs() }
 
 // Nearly every notch is on the track already, and then this needs no division.
 pub inline fn Move.notch_after(self, piece: Piece, step_count: Int) -> Int {
+  claim result
+    == wrapped(piece, if @steps > 0 { @origin + step_count } else { @origin - step_count })
+
   notch = @origin + if @steps > 0 { step_count } else { -step_count }
   :turn(count) = piece.travel else return notch
   if 0 <= notch < count { notch } else { notch.floor_mod(count) }
@@ -29,6 +46,8 @@ pub inline fn Move.target(self, piece: Piece) -> Int { @notch_after(piece, @leng
 
 // Returns the pose that the piece is in during a step. The first is step 0.
 pub inline fn Move.gap(self, piece: Piece, step: Int) -> Int {
+  claim result == @pose_in(piece, step)
+
   standing(@notch_after(piece, if @steps > 0 { step } else { step + 1 })) + 1
 }
 
@@ -36,6 +55,12 @@ pub fn Move.first_steps(self, count: Int) -> Move { Move { ..self, steps: @steps
 
 // Returns what's left of the move after some of its steps.
 pub fn Move.after_steps(self, piece: Piece, count: Int) -> Move {
+  claim if 0 <= count < @step_count() {
+    every step in 0..result.step_count() {
+      result.pose_in(piece, step) == @pose_in(piece, count + step)
+    }
+  }
+
   Move { ..self, origin: @notch_after(piece, count), steps: @steps - @steps.sign() * count }
 }
 

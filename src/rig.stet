@@ -25,6 +25,18 @@ pub type Rig {
   reaches: List<Body> = [],  // all the space that each cover ever takes up
   hidings: List<Hiding> = [],
 }
+  claim @all_neighbors.size == @theater.pieces.size
+  claim every id in 0..@all_neighbors.size {
+    every neighbor in @all_neighbors[id] { neighbor.suits(@theater.pieces, id) }
+  }
+
+// A table only shifts if both pieces go straight.
+pub spec fn Neighbor.suits(self, pieces: [Piece], id: Int) -> Bool {
+  0 <= id < pieces.size
+    and 0 <= @piece < pieces.size
+    and @table.suits(pieces[id])
+    and (@table.slope == 0 or pieces[@piece].travel is not :turn(_))
+}
 
 pub data TurnsThroughCurtain { piece: Text }
 
@@ -36,7 +48,9 @@ pub fn Rig.new(take described: Theater) -> Rig {
     }
   }
 
-  var rig = Rig { theater: described, all_neighbors: find_neighbors(figures), figures }
+  all_neighbors = find_neighbors(figures)
+  for id, neighbors in all_neighbors { check_tables(described.pieces, id, neighbors) }
+  var rig = Rig { theater: described, all_neighbors, figures }
   candidates = List.filled_by(rig.piece_count(), id => rig.may_cover(id))
   all_candidates = Set.of(candidates.flatten())
   rig.reaches = parallel.filled_by(rig.piece_count(), id => {
@@ -51,8 +65,21 @@ pub fn Rig.new(take described: Theater) -> Rig {
   rig
 }
 
+fn check_tables(pieces: [Piece], id: Int, neighbors: [Neighbor]) {
+  claim every neighbor in neighbors { neighbor.suits(pieces, id) }
+
+  for it in neighbors {
+    is_straight = pieces[it.piece].travel is not :turn(_)
+    if not (it.table.is_for(pieces[id]) and (is_straight or it.table.slope == 0)) {
+      panic("a table is made for its two pieces")
+    }
+  }
+}
+
 // Each piece's neighbors are in order.
 fn find_neighbors(figures: [Figure]) -> List<List<Neighbor>> {
+  claim result.size == figures.size
+
   var pairs = List<(Int, Int)>()
   for id, figure in figures {
     for other in id + 1..figures.size {

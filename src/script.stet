@@ -1,8 +1,5 @@
 // Reads the text that describes a theater. README.md has the format.
-import ./theater { Color, Layer, Motor, Piece, Scene, Theater, Travel }
-
-// Far more than any stage needs. It's here so that sums of cells and ticks can't overflow.
-const max_number = 1_000_000
+import ./theater { Color, Layer, Motor, Piece, Scene, Theater, Travel, max_number }
 
 const printable = ascii_set_where(symbol => symbol is ' '..='~')
 

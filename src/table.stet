@@ -19,12 +19,13 @@ const empty_row = Row { first: far, last: -far, first_word: 0 }
 
 pub type Table {
   lap: Int,                  // the piece's poses if it's a turntable, and otherwise far
-  slope: Int,                // the poses that a row shifts by for each of the neighbor's
+  pub readonly slope: Int,   // the poses that a row shifts by for each of the neighbor's
   row_mask: Int,             // turns the neighbor's pose into its row
   is_one_run: Bool = false,  // whether the rows shift, and have no holes
   rows: List<Row> = [],
   words: List<u64> = [],
 }
+  claim (@slope == 0 and @row_mask == -1) or ((@slope == 1 or @slope == -1) and @row_mask == 1)
 
 // Starts a table that has a row for each pose.
 pub fn Table.new(circle: Int) -> Table {
@@ -34,6 +35,8 @@ pub fn Table.new(circle: Int) -> Table {
 // Makes a table from the poses that are blocked when the neighbor is at notch 0. They may be off
 // the track, since a shift can bring them onto it.
 pub fn Table.shifting(blocked: [Poses], slope: Int) -> Table {
+  require slope == 1 or slope == -1
+
   var table = Table { lap: far, slope, row_mask: 1 }
   table.add_row(blocked)
   next = blocked.map(run => Poses { start: run.start + 2 * slope, end: run.end + 2 * slope })
@@ -69,6 +72,10 @@ fn Table.is_alike(self, a: Row, b: Row) -> Bool {
 
 // Bit 0 is for the row's first pose.
 inline fn Table.mask(self, row: Row) -> [u64] {
+  claim every pose in Int(row.first)..=row.last {
+    bits.is_set(result, pose - row.first) == @row_has(row, pose)
+  }
+
   if row.first > row.last { return @words[..0] }
   @words[row.first_word..row.first_word + bits.word_count(Int(row.last) - row.first + 1)]
 }
@@ -114,14 +121,66 @@ pub fn Table.transposed(self, pose_count: Int, neighbor_circle: Int) -> Table {
 inline fn Table.row(self, neighbor_pose: Int) -> Row { @rows[neighbor_pose & @row_mask] }
 inline fn Table.shift(self, neighbor_pose: Int) -> Int { (neighbor_pose & ~1) * @slope }
 
+// Whether the table says that the piece and its neighbor share a cell in these poses.
+pub spec fn Table.marks(self, pose: Int, neighbor_pose: Int) -> Bool {
+  row = @rows.get(if @row_mask == 1 { neighbor_pose.floor_mod(2) } else { neighbor_pose })
+    else return false
+  @row_has(row, pose - 2 * neighbor_pose.floor_div(2) * @slope)
+}
+
+spec fn Table.row_has(self, row: Row, pose: Int) -> Bool {
+  row.first <= pose <= row.last and bits.is_set(@words, 64 * row.first_word + pose - row.first)
+}
+
+// What the shortcuts below rely on. A turntable's rows are within its circle, and start and end
+// with a pose that's blocked.
+pub spec fn Table.suits(self, piece: Piece) -> Bool {
+  if piece.travel is :turn(notches) {
+    @slope == 0 and @lap == 2 * notches and every row in @rows { @is_within_lap(row) }
+  }
+}
+
+spec fn Table.is_within_lap(self, row: Row) -> Bool {
+  row == empty_row
+    or (0 <= row.first and row.last < @lap and @row_has(row, row.first) and @row_has(row, row.last))
+}
+
+pub fn Table.is_for(self, piece: Piece) -> Bool {
+  claim result == @suits(piece)
+
+  :turn(notches) = piece.travel else return true
+  if @slope != 0 or @lap != 2 * notches { return false }
+  for row in @rows {
+    if row == empty_row { continue }
+    if row.first < 0 or row.last >= @lap { return false }
+    if not (@is_blocked(row, row.first) and @is_blocked(row, row.last)) { return false }
+  }
+
+  true
+}
+
+inline fn Table.is_blocked(self, row: Row, pose: Int) -> Bool {
+  claim result == @row_has(row, pose)
+
+  row.first <= pose <= row.last and bits.has(@words[row.first_word..], pose - row.first)
+}
+
 pub inline fn Table.collides(self, pose: Int, neighbor_pose: Int) -> Bool {
-  (row, at) = (@row(neighbor_pose), pose - @shift(neighbor_pose))
-  row.first <= at <= row.last and bits.has(@words[row.first_word..], at - row.first)
+  claim result == @marks(pose, neighbor_pose)
+
+  @is_blocked(@row(neighbor_pose), pose - @shift(neighbor_pose))
 }
 
 // Returns how many steps the piece could take in a move's direction before it hit the neighbor. If
 // it never would, that's more than any track has.
 pub inline fn Table.room(self, move: Move, neighbor_pose: Int) -> Int {
+  // No step that it has room for would hit the neighbor.
+  claim every piece: Piece {
+    if @suits(piece) and 0 <= move.origin < piece.notch_count() {
+      every step in 0..result { not @marks(move.pose_in(piece, step), neighbor_pose) }
+    }
+  }
+
   (row, origin) = (@row(neighbor_pose), moves.standing(move.origin) - @shift(neighbor_pose))
   (near, away) = if move.steps > 0 {
     (row.first - origin, row.last - origin)
@@ -138,10 +197,18 @@ pub inline fn Table.room(self, move: Move, neighbor_pose: Int) -> Int {
 }
 
 fn Table.room_ahead(self, row: Row, gap: Int) -> Int {
+  claim every pose in gap..gap + 2 * result { not @row_has(row, pose) }
+  claim if row.first <= gap <= row.last and @row_has(row, row.last) { gap + 2 * result <= row.last }
+
   (row.first + bits.next_set(@mask(row), gap - row.first) - gap) >> 1
 }
 
 fn Table.room_behind(self, row: Row, gap: Int) -> Int {
+  claim every pose in gap - 2 * result + 1..=gap { not @row_has(row, pose) }
+  claim if row.first <= gap <= row.last and @row_has(row, row.first) {
+    gap - 2 * result >= row.first
+  }
+
   (gap - row.first - bits.last_set(@mask(row), gap - row.first + 1)) >> 1
 }
 
@@ -195,6 +262,15 @@ fn Table.search_aside(self, move: Move, count: Int, start: Int, direction: Int, 
 // Returns 1 if a move of the neighbor and one of the piece go the same way along one axis, -1 if
 // they go opposite ways, and otherwise 0.
 pub inline fn Table.drift(self, theirs: Move, ours: Move) -> Int {
+  // While two pieces keep in step, it's only how far apart they are that matters.
+  claim every pose: Int {
+    every other: Int {
+      if result > 0 {
+        @marks(pose, other) == @marks(pose + 2 * ours.steps.sign(), other + 2 * theirs.steps.sign())
+      }
+    }
+  }
+
   @slope * theirs.steps.sign() * ours.steps.sign()
 }
 

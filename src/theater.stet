@@ -3,6 +3,12 @@
 // Space is a grid of cells. x runs to the audience's right, y runs up, and z runs away from the
 // audience. The proscenium masks everything but the opening, whose bottom left cell is (0, 0).
 
+// Far more than any stage needs. It's here so that sums of cells and ticks can't overflow.
+pub const max_number = 1_000_000
+
+pub type Count = Int where 1 <= it <= max_number
+pub type Distance = Int where -max_number <= it <= max_number
+
 pub table Motor | letter: Str {
   a             | "A"
   b             | "B"
@@ -11,7 +17,7 @@ pub table Motor | letter: Str {
 
 // A slide or a fly goes this many cells right or up, a notch for each, or left or down if it's
 // negative. A turntable has this many notches in a full circle.
-pub type Travel = fixed | slide(Int) | fly(Int) | turn(Int)
+pub type Travel = fixed | slide(Distance) | fly(Distance) | turn(Count)
 
 // A flat picture that's `thickness` cells deep. Its rows run from the top down, and a space is air.
 // A row that repeats the one above shares its text.
@@ -24,7 +30,7 @@ pub data Piece {
   y: Int = 0,
   z: Int = 1,
   travel: Travel = :fixed,
-  pace: Int = 1,                       // ticks from one notch to the next
+  pace: Count = 1,                     // ticks from one notch to the next
   motors: List<Motor> = [:a, :b, :c],  // those that have a clutch for this piece
   is_secret: Bool = false,
   marks: Map<Text, Int> = Map(),  // names for notches
@@ -34,7 +40,7 @@ pub data Piece {
 pub data Scene {
   name: Text,
   notches: List<Int>,  // where each piece stands
-  hold: Int = 20,      // ticks that the scene is shown for
+  hold: Count = 20,    // ticks that the scene is shown for
   limit: Int? = none,  // the most ticks that the change into it may take in full view
 }
 
@@ -43,7 +49,7 @@ pub data Color { red: u8, green: u8, blue: u8 }
 pub data Theater {
   width: Int,
   height: Int,
-  clutch_ticks: Int,  // to engage a clutch, and again to release it
+  clutch_ticks: Count,  // to engage a clutch, and again to release it
   paints: Map<u8, Color>,
   pieces: List<Piece>,
   scenes: List<Scene>,
