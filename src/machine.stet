@@ -1,9 +1,12 @@
 // Steps the clutches, the scenery and the curtain on one clock, and stops at any broken rule.
 //
 // It takes nothing about the cues on trust, so running a plan here checks the planner.
+part proofs/machine
+
 import ./clutches { Clutches, Cue }
 import ./moves { Move }
-import ./rig { Rig }
+import ./rig { Neighbor, Rig }
+import ./rules { Plot }
 import ./stage { Stage }
 import ./table { Table }
 import ./theater { Motor }
@@ -18,40 +21,83 @@ pub type Machine {
   pub readonly stage: Stage,
   pub readonly clutches: Clutches,
   pub readonly now: Int,
-  waiting: [Cue],
+  first_notches: ProofOnly<List<Int>>,
+  cues: [Cue],
+  begun: Size = 0,          // how many of the cues have started
   safe_until: Int = 0,      // every tick up to this one is known to pass its checks
   is_doomed: Bool = false,  // whether one is known to fail
 }
 
+pub spec fn Machine.plot(self) -> Plot {
+  Plot { rig: @stage.rig, notches: @first_notches, cues: @cues }
+}
+
+// Unless it has found a fault ahead, the machine is just where its plot has it, and the plot has
+// kept the rules so far.
+pub spec fn Machine.is_faithful(self) -> Bool {
+  @is_doomed
+    or (@is_current()
+      and (@begun == @cues.size or @cues[@begun].start > @now)
+      and @now <= @safe_until
+      and @plot().is_safe_through(@safe_until))
+}
+
 pub fn Machine.new(rig: Rig, notches: [Int], cues: [Cue]) -> Machine {
   require cues.all(cue => cue.start > 0), cues.is_sorted_by(cue => cue.start)
+  claim identical(result.plot(), Plot { rig, notches, cues }) and result.now == 0
+  claim result.is_faithful()
 
-  Machine { stage: Stage(rig, notches), clutches: Clutches(), now: 0, waiting: cues }
+  Machine {
+    stage: Stage(rig, notches),
+    clutches: Clutches(),
+    now: 0,
+    first_notches: proof_only(copy notches),
+    cues,
+  }
 }
 
 // Whenever a piece starts or stops, the ticks until the next one does are checked together. If they
 // pass, only the clutches have to be watched. If not, it goes step by step, to find just where.
 pub fn Machine.run_to(edit self, tick: Int) {
-  require tick >= @now
+  require @now <= tick < Int.max_value()
+  claim if succeeds { identical(@plot(), (old self).plot()) and @now == tick }
+
+  // No tick that it skips could have broken a rule.
+  claim if succeeds and (old self).is_faithful() { @is_faithful() }
 
   loop {
+    invariant identical(@plot(), (old self).plot()) and @now <= tick
+    invariant if (old self).is_faithful() { @is_faithful() }
+
     next = @next_event()
     if next > tick { break }
-    @now = next
-    @step()
+    @step(next)
   }
 
-  if @now == tick { return }
-  @now = tick
-  for motor in Motor.all { @drive(motor) }
+  if @now < tick { @drive_to(tick) }
 }
 
 pub fn Machine.is_still(self) -> Bool { @clutches.cues.all(cue => cue is none) }
 
-pub fn Machine.is_done(self) -> Bool { @is_still() and @waiting.is_empty() }
+// Whether every cue has been played to its end, and has left the pieces at these notches.
+pub fn Machine.has_set(self, notches: [Int]) -> Bool {
+  claim if result and @is_faithful() { @plot().keeps_rules() and @plot().has_set(notches, @now) }
+
+  @is_still() and @begun == @cues.size and not @is_doomed and @stage.is_set_as(notches)
+}
 
 // Returns what a cue is doing now, and the tick at which that will end.
 pub inline fn Machine.phase(self, cue: Cue) -> (Phase, Int) {
+  claim match result.0 {
+    :engaging => @now < @plot().engaged(cue)
+    :driving(step) => @plot().engaged(cue) <= @now < @plot().stopped(cue)
+      and 0 <= step < cue.move.step_count()
+      and step == (@now - @plot().engaged(cue)) / @plot().pace(cue.move)
+      and result.1 == @plot().engaged(cue) + (step + 1) * @plot().pace(cue.move)
+    :releasing => @plot().stopped(cue) <= @now < @plot().released(cue)
+    :done => @plot().released(cue) <= @now
+  }
+
   pace = @stage.rig.piece(cue.move.piece).pace
   (engaged, stopped) = @run_of(cue)
   released = stopped + @stage.rig.theater.clutch_ticks
@@ -81,31 +127,39 @@ inline fn Machine.run_of(self, cue: Cue) -> (Int, Int) {
   (engaged, engaged + cue.move.length() * @stage.rig.piece(cue.move.piece).pace)
 }
 
-// Returns the next tick at which any clutch changes, or after a failed check, any piece does.
+// Returns the next tick at which a cue begins, or something has to be checked.
 fn Machine.next_event(self) -> Int {
-  var next = @waiting.first()?.start else Int.max_value()
+  claim if @is_faithful() and not @is_doomed { @now < result <= @safe_until + 1 }
+  claim @begun >= @cues.size or result <= @cues[@begun].start
+
+  var next = @cues.get(@begun)?.start else Int.max_value()
+  if not @is_doomed { return min(next, @safe_until + 1) }
   for held in @clutches.cues {
-    cue = held else continue
-    (engaged, stopped) = @run_of(cue)
-    is_driving = engaged <= @now < stopped
-    next = min(next, if is_driving and not @is_doomed { stopped } else { @phase(cue).1 })
+    if held is some(cue) { next = min(next, @phase(cue).1) }
   }
 
   next
 }
 
-// Returns the next tick at which any piece starts or stops, or none if none will.
-fn Machine.next_start_or_stop(self) -> Int? {
-  var next = @waiting.first().map(cue => cue.start + @stage.rig.theater.clutch_ticks)
+// Returns the last tick before any piece starts or stops.
+fn Machine.steady_until(self) -> Int {
+  claim if @is_current()
+      and @now < Int.max_value()
+      and (@begun == @cues.size or @cues[@begun].start > @now) {
+    @is_steady(result)
+  }
+
+  clutch_ticks = @stage.rig.theater.clutch_ticks
+  var next = @cues.get(@begun).map(cue => cue.start + clutch_ticks) else Int.max_value()
   for held in @clutches.cues {
     cue = held else continue
     (engaged, stopped) = @run_of(cue)
-    if @now >= stopped { continue }
-    change = if @now < engaged { engaged } else { stopped }
-    next = min(change, next else change)
+    if @now < stopped {
+      next = min(next, if @now < engaged { engaged } else { stopped })
+    }
   }
 
-  next
+  next - 1
 }
 
 // The part of a cue's move from the step that it's in now to the one that it will be in at a later
@@ -113,43 +167,117 @@ fn Machine.next_start_or_stop(self) -> Int? {
 data Stretch { move: Move, step_end: Int }
 
 fn Machine.stretch(self, motor: Motor, until: Int) -> Stretch? {
+  claim if @is_current() and @is_steady(until) { @is_stretch_of(Int(motor), result, until) }
+
   cue = try @clutches.cues[Int(motor)]
   (:driving(step), step_end) = @phase(cue) else return none
   piece = @stage.rig.piece(cue.move.piece)
   ticks = max(until + 1 - step_end, 0)
   steps = 1 + if piece.pace == 1 { ticks } else { ticks.ceil_div(piece.pace) }
-  Stretch { move: cue.move.after_steps(piece, step).first_steps(steps), step_end }
+  found = Stretch { move: cue.move.after_steps(piece, step).first_steps(steps), step_end }
+  prove if @is_current() and @is_steady(until) { @follows(found, until) } by {
+    only_begun_cues_count(self, cue.move.piece, until)
+    prove @now <= until < @plot().stopped(cue)
+    prove steps == @step_at(found, until) + 1
+    prove step + steps <= cue.move.step_count()
+    prove found.move.step_count() == steps and found.move.is_within(piece)
+    prove every tick in @now..=until { 0 <= @step_at(found, tick) < steps }
+    prove every tick in @now..=until {
+      (tick - @plot().engaged(cue)) / piece.pace == step + @step_at(found, tick)
+    }
+
+    prove every k in 0..steps {
+      found.move.pose_in(piece, k) == cue.move.pose_in(piece, step + k)
+    }
+  }
+
+  found
 }
 
-// Makes the checks of every tick from now up to one that's before the next start or stop. Against
-// what's standing still, that's one look at a mask for all of a piece's steps.
+// Makes the checks of every tick from now up to one that's before the next start or stop.
 fn Machine.is_safe_until(self, until: Int) -> Bool {
+  claim if result and @is_current() and @is_steady(until) {
+    every tick in @now..=until { @plot().is_safe_at(tick) }
+  }
+
   stretches = [@stretch(:a, until), @stretch(:b, until), @stretch(:c, until)]
-  for found in stretches {
-    ours = found else continue
-    for neighbor in @stage.rig.neighbors(ours.move.piece) {
-      pose = @stage.pose(neighbor.piece)
-      if moves.is_standing(pose) {
-        if neighbor.table.blocks(ours.move, pose) { return false }
-      } else if neighbor.piece > ours.move.piece {
-        for other in stretches {
-          if other is some(theirs)
-              and theirs.move.piece == neighbor.piece
-              and @do_meet(ours, theirs, neighbor.table) {
-            return false
-          }
-        }
+  spec is_known = @is_current() and @is_steady(until)
+  prove if is_known { @is_foretold(stretches, until) } by {
+    stretches_foretell(self, stretches, until)
+  }
+
+  for motor, found in stretches {
+    invariant if is_known {
+      every passed in 0..motor {
+        stretches[passed] is not some(it) or @is_safe_for(it.move.piece, until)
       }
     }
 
-    if @stage.is_exposed(ours.move) { return false }
+    if found is some(ours) and not @is_safe_along(ours, stretches, proof_only(until)) {
+      return false
+    }
   }
 
   true
 }
 
+// Against what's standing still, it takes one look at a mask to check all of a stretch's steps.
+fn Machine.is_safe_along(
+  self,
+  ours: Stretch,
+  stretches: [Stretch?; 3],
+  until: ProofOnly<Int>,
+) -> Bool {
+  claim if result and @is_foretold(stretches, until) and @follows(ours, until) {
+    @is_safe_for(ours.move.piece, until)
+  }
+
+  for at, neighbor in @stage.rig.neighbors(ours.move.piece) {
+    invariant if @is_foretold(stretches, until) and @follows(ours, until) {
+      every passed in 0..at {
+        @keeps_clear(ours, @stage.rig.neighbors_of(ours.move.piece)[passed], until)
+      }
+    }
+
+    if @is_in_way(neighbor, ours, stretches, until) { return false }
+  }
+
+  not @stage.is_exposed(ours.move)
+}
+
+inline fn Machine.is_in_way(
+  self,
+  neighbor: Neighbor,
+  ours: Stretch,
+  stretches: [Stretch?; 3],
+  until: ProofOnly<Int>,
+) -> Bool {
+  claim if not result
+      and @is_foretold(stretches, until)
+      and @follows(ours, until)
+      and neighbor.suits(@stage.rig.theater.pieces, ours.move.piece) {
+    @keeps_clear(ours, neighbor, until)
+  }
+
+  pose = @stage.pose(neighbor.piece)
+  if moves.is_standing(pose) { return neighbor.table.blocks(ours.move, pose) }
+  stretches.any(
+    other => other is some(theirs)
+      and theirs.move.piece == neighbor.piece
+      and @do_meet(ours, theirs, neighbor.table)
+  )
+}
+
 // Whether two pieces that are both moving are ever in gaps that collide.
 fn Machine.do_meet(self, ours: Stretch, theirs: Stretch, table: Table) -> Bool {
+  claim if not result and @can_compare(ours, theirs, table) {
+    every step in 0..ours.move.step_count() {
+      every other_step in 0..theirs.move.step_count() {
+        not @meet_in(ours, step, theirs, other_step, table)
+      }
+    }
+  }
+
   (piece, other) = (@stage.rig.piece(ours.move.piece), @stage.rig.piece(theirs.move.piece))
 
   // Two that keep in step along one axis only repeat the distances of their first two steps.
@@ -157,6 +285,16 @@ fn Machine.do_meet(self, ours: Stretch, theirs: Stretch, table: Table) -> Bool {
   length = if is_in_step { min(ours.move.length(), 2) } else { ours.move.length() }
   var step = 0, step_end = ours.step_end, other_step = 0, other_end = theirs.step_end
   while step < length and other_step < theirs.move.length() {
+    invariant 0 <= step and step_end == ours.step_end + step * piece.pace
+    invariant 0 <= other_step and other_end == theirs.step_end + other_step * other.pace
+    invariant if @can_compare(ours, theirs, table) {
+      every a in 0..ours.move.step_count() {
+        every b in 0..theirs.move.step_count() {
+          (a >= step and b >= other_step) or not @meet_in(ours, a, theirs, b, table)
+        }
+      }
+    }
+
     if table.collides(ours.move.gap(piece, step), theirs.move.gap(other, other_step)) {
       return true
     }
@@ -168,20 +306,39 @@ fn Machine.do_meet(self, ours: Stretch, theirs: Stretch, table: Table) -> Bool {
     }
   }
 
+  prove if is_in_step and @can_compare(ours, theirs, table) {
+    every a in 0..ours.move.step_count() {
+      every b in 0..theirs.move.step_count() { not @meet_in(ours, a, theirs, b, table) }
+    }
+  } by {
+    never_meet_in_step(self, ours, theirs, table)
+  }
+
   false
 }
 
 // Everything moves before anything is checked, so one piece can enter a space as another leaves it.
-fn Machine.step(edit self) {
-  for motor in Motor.all { @drive(motor) }
-  while @waiting.first() is some(cue) and cue.start == @now {
+fn Machine.step(edit self, tick: Int) {
+  claim if succeeds { identical(@plot(), (old self).plot()) and @now == tick }
+  claim if succeeds and (old self).is_faithful() and (old @is_doomed or (old self).is_due(tick)) {
+    @is_faithful()
+  }
+
+  spec was_true = @is_faithful() and not @is_doomed and @is_due(tick)
+  @drive_to(tick)
+  while @cues.get(@begun) is some(cue) and cue.start == @now {
+    invariant identical(@plot(), (old self).plot()) and @now == tick
+    invariant @safe_until == old @safe_until and @is_doomed == old @is_doomed
+    invariant if was_true {
+      @is_current() and (@begun == @cues.size or @cues[@begun].start >= @now)
+    }
+
     @engage(cue)
-    @waiting = @waiting[1..]
   }
 
   if @now <= @safe_until { return }
   if not @is_doomed {
-    until = (@next_start_or_stop() else @now + 1) - 1
+    until = @steady_until()
     if @is_safe_until(until) {
       @safe_until = until
       return
@@ -195,18 +352,46 @@ fn Machine.step(edit self) {
   }
 }
 
+fn Machine.drive_to(edit self, tick: Int) {
+  claim @is_like(old self) and @now == tick and @begun == old @begun
+  claim if (old self).is_current() and tick >= old @now { @is_current() }
+
+  @now = tick
+  @drive(:a)
+  @drive(:b)
+  @drive(:c)
+}
+
 fn Machine.drive(edit self, motor: Motor) {
+  claim @is_like(old self) and @now == old @now and @begun == old @begun
+  claim if (old self).is_following() {
+    @is_following() and @has_driven(Int(motor)) and every other in 0..3 {
+      if (old self).has_driven(other) { @has_driven(other) }
+    }
+  }
+
   cue = @clutches.cues[Int(motor)] else return
   id = cue.move.piece
   match @phase(cue).0 {
     :engaging => {}
     :driving(step) => @stage.place(id, cue.move.gap(@stage.rig.piece(id), step))
     :releasing => @stage.make(cue.move)
-    :done => @clutches.release(motor)
+    :done => {
+      @stage.make(cue.move)
+      @clutches.release(motor)
+    }
   }
 }
 
+// Takes the next cue, which starts now.
 fn Machine.engage(edit self, cue: Cue) {
+  proved require @cues.get(@begun) == cue and cue.start == @now
+  claim if succeeds {
+    @is_like(old self) and @now == old @now and @begun == old @begun + 1
+  }
+
+  claim if succeeds and (old self).is_current() { @is_current() }
+
   id = cue.move.piece
   piece = @stage.rig.piece(id)
   if not piece.motors.has(cue.motor) { fail @fault(id, :wrong_motor) }
@@ -214,6 +399,8 @@ fn Machine.engage(edit self, cue: Cue) {
   if cue.move.origin != @stage.notch(id) or not cue.move.is_on_track(piece) {
     fail @fault(id, :off_track)
   }
+
+  @begun += 1
 }
 
 // A piece that has stopped is within the gap that it came through, so it needs no more checks.

@@ -30,6 +30,13 @@ pub spec fn Move.pose_in(self, piece: Piece, step: Int) -> Int {
 
 pub spec fn Move.last_pose(self, piece: Piece) -> Int { 2 * wrapped(piece, @origin + @steps) }
 
+// Whether a move goes somewhere, and both of its ends are notches of the piece.
+pub spec fn Move.is_within(self, piece: Piece) -> Bool {
+  @steps != 0
+    and 0 <= @origin < piece.notch_count()
+    and 0 <= wrapped(piece, @origin + @steps) < piece.notch_count()
+}
+
 pub fn Move.length(self) -> Int { @steps.abs() }
 
 // Nearly every notch is on the track already, and then this needs no division.
@@ -66,7 +73,12 @@ pub fn Move.after_steps(self, piece: Piece, count: Int) -> Move {
 
 // Whether the move goes somewhere, and stays within the piece's travel.
 pub fn Move.is_on_track(self, piece: Piece) -> Bool {
-  @steps != 0 and (piece.travel is :turn(_) or 0 <= @origin + @steps < piece.notch_count())
+  claim result == @is_within(piece)
+
+  count = piece.notch_count()
+  @steps != 0
+    and 0 <= @origin < count
+    and (piece.travel is :turn(_) or 0 <= @origin + @steps < count)
 }
 
 // Returns the ticks that a motor is busy for: engaging its clutch, driving and releasing.

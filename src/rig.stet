@@ -125,6 +125,10 @@ pub inline fn Rig.piece(self, id: Int) -> read Piece { @theater.pieces[id] }
 pub inline fn Rig.figure(self, id: Int) -> read Figure { @figures[id] }
 pub inline fn Rig.neighbors(self, id: Int) -> [Neighbor] { @all_neighbors[id] }
 
+pub spec fn Rig.neighbors_of(self, id: Int) -> [Neighbor] {
+  if 0 <= id < @all_neighbors.size { @all_neighbors[id] } else { [] }
+}
+
 // Returns the scenery that could ever hide some of a secret piece. Other pieces have none.
 pub inline fn Rig.covers(self, id: Int) -> [Cover] { @hidings[id].covers }
 

@@ -119,7 +119,7 @@ fn Show.is_sound(self, index: Int) -> Bool {
   if index > 0 and act.cues.any(cue => cue.start < @acts[index - 1].end) { return false }
   var machine = @start(index)
   machine.run_to(act.scene_start) catch _ { return false }
-  machine.is_done() and machine.stage.is_set_as(@rig.theater.scenes[index].notches)
+  machine.has_set(@rig.theater.scenes[index].notches)
 }
 
 // Runs a machine that came from `Show.start`.

@@ -1,0 +1,219 @@
+// How a machine's state answers to its plot. Only the proofs in machine.stet use these.
+part of machine
+
+// Nothing that the clutches do changes these.
+spec fn Machine.is_like(self, other: Machine) -> Bool {
+  identical(@plot(), other.plot())
+    and @safe_until == other.safe_until
+    and @is_doomed == other.is_doomed
+}
+
+// Nothing has to be done or checked before this tick.
+spec fn Machine.is_due(self, tick: Int) -> Bool {
+  @now < tick <= @safe_until + 1
+    and tick < Int.max_value()
+    and (@begun >= @cues.size or tick <= @cues[@begun].start)
+}
+
+spec fn Machine.holds(self, motor: Int, id: Int) -> Bool {
+  @clutches.cues.get(motor) is some(some(cue)) and cue.move.piece == id
+}
+
+spec fn Machine.is_idle(self, id: Int) -> Bool {
+  not (@holds(0, id) or @holds(1, id) or @holds(2, id))
+}
+
+// The cues that have begun kept the rules for motors and tracks, and the clutches and the idle
+// pieces account for all that those will do from now on. This still holds once `now` has gone on.
+spec fn Machine.is_following(self) -> Bool {
+  @stage.poses.size == @stage.rig.theater.pieces.size
+    and @begun <= @cues.size
+    and is_in_order(@cues)
+    and (every index in 0..@begun { @is_accounted_for(index) })
+    and (every motor in 0..3 {
+      @clutches.cues[motor] is not some(cue) or @is_in_charge(cue, motor)
+    })
+    and every id in 0..@stage.poses.size { not @is_idle(id) or @stays(id) }
+}
+
+spec fn is_in_order(cues: [Cue]) -> Bool {
+  every later in 0..cues.size {
+    every earlier in 0..later { cues[earlier].start <= cues[later].start }
+  }
+}
+
+spec fn Machine.is_accounted_for(self, index: Int) -> Bool {
+  @plot().has_own_motor(index)
+    and @plot().follows_track(index)
+    and @cues.get(index) is some(cue)
+    and (@clutches.cues[Int(cue.motor)] == cue or @plot().released(cue) <= @now)
+}
+
+spec fn Machine.is_in_charge(self, cue: Cue, motor: Int) -> Bool {
+  id = cue.move.piece
+  Int(cue.motor) == motor
+    and @stage.rig.theater.pieces.get(id) is some(piece)
+    and cue.move.is_within(piece)
+    and (@now >= @plot().engaged(cue) or @stage.poses.get(id) == 2 * cue.move.origin)
+    and every tick: Int {
+      tick < @now or @plot().pose_after(@begun, id, tick) == @plot().pose_by(cue, tick)
+    }
+}
+
+spec fn Machine.stays(self, id: Int) -> Bool {
+  @stage.poses.get(id) is some(pose)
+    and not rules.is_moving(pose)
+    and every tick: Int { tick < @now or @plot().pose_after(@begun, id, tick) == pose }
+}
+
+// A motor's piece has been brought up to now.
+spec fn Machine.has_driven(self, motor: Int) -> Bool {
+  @clutches.cues.get(motor) is not some(some(cue))
+    or (@now < @plot().released(cue)
+      and @stage.poses.get(cue.move.piece) == @plot().pose_by(cue, @now))
+}
+
+spec fn Machine.is_current(self) -> Bool {
+  @is_following() and @has_driven(0) and @has_driven(1) and @has_driven(2)
+}
+
+// No piece starts or stops after now and up to this tick.
+spec fn Machine.is_steady(self, until: Int) -> Bool {
+  @now <= until
+    and (@begun >= @cues.size or until < @plot().engaged(@cues[@begun]))
+    and every motor in 0..3 {
+      if @clutches.cues[motor] is some(cue) {
+        not @now < @plot().engaged(cue) <= until and not @now < @plot().stopped(cue) <= until
+      }
+    }
+}
+
+// Cues that are still to engage make no difference yet.
+proof fn later_cues_wait(plot: Plot, begun: Int, count: Int, id: Int, tick: Int) {
+  require 0 <= begun <= count <= plot.cues.size
+  require every index in begun..count { tick < plot.engaged(plot.cues[index]) }
+  claim plot.pose_after(count, id, tick) == plot.pose_after(begun, id, tick)
+}
+
+proof fn only_begun_cues_count(machine: Machine, id: Int, until: Int) {
+  require machine.is_current() and machine.is_steady(until)
+  claim every tick in machine.now..=until {
+    machine.plot().pose(id, tick) == machine.plot().pose_after(machine.begun, id, tick)
+  } by {
+    later_cues_wait(machine.plot(), machine.begun, machine.cues.size, id, tick)
+  }
+}
+
+spec fn Machine.step_at(self, stretch: Stretch, tick: Int) -> Int {
+  pace = @plot().pace(stretch.move)
+  (tick - stretch.step_end + pace) / pace
+}
+
+// Up to a tick, a stretch has all that its piece does.
+spec fn Machine.follows(self, stretch: Stretch, until: Int) -> Bool {
+  id = stretch.move.piece
+  @stage.rig.theater.pieces.get(id) is some(piece)
+    and stretch.move.is_within(piece)
+    and @now < stretch.step_end <= @now + piece.pace
+    and every tick in @now..=until {
+      0 <= @step_at(stretch, tick) < stretch.move.step_count()
+        and @plot().pose(id, tick) == stretch.move.pose_in(piece, @step_at(stretch, tick))
+    }
+}
+
+spec fn Machine.stands(self, id: Int, until: Int) -> Bool {
+  @stage.poses.get(id) is some(pose)
+    and not rules.is_moving(pose)
+    and every tick in @now..=until { @plot().pose(id, tick) == pose }
+}
+
+spec fn Machine.is_stretch_of(self, motor: Int, found: Stretch?, until: Int) -> Bool {
+  some(some(cue)) = @clutches.cues.get(motor) else return found is none
+  stretch = found else return @stands(cue.move.piece, until)
+  stretch.move.piece == cue.move.piece
+    and @follows(stretch, until)
+    and rules.is_moving(@stage.poses.get(cue.move.piece) else 0)
+}
+
+// Up to a tick, each piece stands where it is now, or else follows one of the stretches.
+spec fn Machine.is_foretold(self, stretches: [Stretch?; 3], until: Int) -> Bool {
+  @stage.poses.size == @stage.rig.theater.pieces.size and every id in 0..@stage.poses.size {
+    if rules.is_moving(@stage.poses[id]) {
+      any motor in 0..3 {
+        stretches[motor] is some(it) and it.move.piece == id and @follows(it, until)
+      }
+    } else {
+      @stands(id, until)
+    }
+  }
+}
+
+proof fn stretches_foretell(machine: Machine, stretches: [Stretch?; 3], until: Int) {
+  require machine.is_current() and machine.is_steady(until)
+  require every motor in 0..3 { machine.is_stretch_of(motor, stretches[motor], until) }
+  claim machine.is_foretold(stretches, until)
+
+  prove every id in 0..machine.stage.poses.size {
+    not machine.is_idle(id) or machine.stands(id, until)
+  } by {
+    only_begun_cues_count(machine, id, until)
+  }
+}
+
+spec fn Machine.is_safe_for(self, id: Int, until: Int) -> Bool {
+  every tick in @now..=until { rules.is_clear(@stage.rig, @plot().poses(tick), id) }
+}
+
+spec fn Machine.keeps_clear(self, ours: Stretch, neighbor: Neighbor, until: Int) -> Bool {
+  every tick in @now..=until {
+    not neighbor.table.marks(
+      @plot().pose(ours.move.piece, tick),
+      @plot().pose(neighbor.piece, tick),
+    )
+  }
+}
+
+// Both are in their first steps now, and the table is theirs.
+spec fn Machine.can_compare(self, ours: Stretch, theirs: Stretch, table: Table) -> Bool {
+  @now < ours.step_end <= @now + @plot().pace(ours.move)
+    and @now < theirs.step_end <= @now + @plot().pace(theirs.move)
+    and @stage.rig.theater.pieces.get(ours.move.piece) is some(piece)
+    and @stage.rig.theater.pieces.get(theirs.move.piece) is some(other)
+    and (table.slope == 0 or (piece.travel is not :turn(_) and other.travel is not :turn(_)))
+}
+
+// Whether two steps are made at the same time, and in poses that collide.
+spec fn Machine.meet_in(
+  self,
+  ours: Stretch,
+  step: Int,
+  theirs: Stretch,
+  other_step: Int,
+  table: Table,
+) -> Bool {
+  piece = @stage.rig.theater.pieces.get(ours.move.piece) else return false
+  other = @stage.rig.theater.pieces.get(theirs.move.piece) else return false
+  (end, other_end) = (ours.step_end + step * piece.pace, theirs.step_end + other_step * other.pace)
+  end - piece.pace < other_end
+    and other_end - other.pace < end
+    and table.marks(ours.move.pose_in(piece, step), theirs.move.pose_in(other, other_step))
+}
+
+// Two that keep in step along one axis only repeat the distances of their first two steps.
+proof fn never_meet_in_step(machine: Machine, ours: Stretch, theirs: Stretch, table: Table) {
+  require machine.can_compare(ours, theirs, table)
+  require machine.plot().pace(ours.move) == machine.plot().pace(theirs.move)
+  require table.drift(theirs.move, ours.move) > 0
+  require every a in 0..min(ours.move.step_count(), 2) {
+    every b in 0..theirs.move.step_count() { not machine.meet_in(ours, a, theirs, b, table) }
+  }
+
+  claim every a in 0..ours.move.step_count() {
+    every b in 0..theirs.move.step_count() { not machine.meet_in(ours, a, theirs, b, table) }
+  } by {
+    if a >= 2 and machine.meet_in(ours, a, theirs, b, table) {
+      prove a - 1 <= b <= a + 1
+      prove machine.meet_in(ours, 1, theirs, b - a + 1, table)
+    }
+  }
+}
