@@ -4,14 +4,40 @@ import ./change { Change, Objection, Planner }
 import ./clutches { Cue }
 import ./machine { Machine }
 import ./order
-import ./rig { Rig }
+import ./rig { Neighbor, Rig }
+import ./rules { Plot }
 import ./stage { Stage }
+import ./theater { Scene }
 
 // A scene, and the change that leads to it. The first scene's change takes no time.
 pub data Act { change_start: Int, cues: List<Cue>, curtain: Objection?, scene_start: Int, end: Int }
 
-// There's an act for each scene. Only `plan` can make a Show, so each one has been rehearsed.
 pub type Show { pub readonly rig: read Rig, pub readonly acts: List<Act> }
+  // There's an act for each scene, and each keeps the rules at every tick.
+  claim @acts.size == @rig.theater.scenes.size
+  claim every index in 0..@acts.size { keeps_rules(@rig, @acts, index) }
+
+spec fn keeps_rules(rig: Rig, acts: [Act], index: Int) -> Bool {
+  act = acts.get(index) else return false
+  scene = rig.theater.scenes.get(index) else return false
+  before = rig.theater.scenes.get(max(index - 1, 0)) else return false
+  plot = Plot { rig, notches: before.notches, cues: act.cues }
+  plot.keeps_rules()
+    and plot.has_set(scene.notches, act.scene_start)
+    and act.keeps_time(acts.get(index - 1)?.end else 0, scene)
+}
+
+// An act begins when the scene before it has been held, and holds its own for as long as was asked.
+// Unless it gives a reason for the curtain, it leaves that alone, and is as quick as was asked.
+spec fn Act.keeps_time(self, start: Int, scene: Scene) -> Bool {
+  start == @change_start <= @scene_start
+    and (every cue in @cues { cue.start >= start })
+    and @end == @scene_start + scene.hold
+    and if @curtain is none {
+      (every cue in @cues { cue.move.piece != theater.curtain })
+        and (scene.limit is not some(limit) or @scene_start - start <= limit)
+    }
+}
 
 pub type Problem = overlap(Int, Int) | stuck(order.Stuck)
 pub data Unplayable { scene: Int, problem: Problem }
@@ -21,7 +47,10 @@ pub data Unplayable { scene: Int, problem: Problem }
 const batch_count = 128
 
 pub fn plan(rig: Rig, effort: Int) -> Show {
-  claim if succeeds { Show.rehearse returned _ }
+  claim if succeeds { identical(result.rig, rig) }
+  claim if succeeds {
+    every index in 0..rig.theater.scenes.size { is_uncrowded(rig, index) }
+  }
 
   scenes = rig.theater.scenes
   for index in 0..scenes.size {
@@ -49,9 +78,8 @@ pub fn plan(rig: Rig, effort: Int) -> Show {
     now = act.end
   }
 
-  show = Show { rig, acts }
-  show.rehearse()
-  show
+  rehearse(rig, acts)
+  Show { rig, acts }
 }
 
 // Returns an act as it would be if it began at tick 0.
@@ -76,17 +104,55 @@ fn plan_act(edit planner: Planner, rig: Rig, index: Int) -> Act {
 
 fn notches_before(rig: Rig, index: Int) -> [Int] { rig.theater.scenes[max(index - 1, 0)].notches }
 
+spec fn pose_in_scene(rig: Rig, index: Int, id: Int) -> Int {
+  scene = rig.theater.scenes.get(index) else return 0
+  2 * (scene.notches.get(id) else 0)
+}
+
+spec fn are_marked(rig: Rig, index: Int, id: Int, neighbor: Neighbor) -> Bool {
+  neighbor.table.marks(pose_in_scene(rig, index, id), pose_in_scene(rig, index, neighbor.piece))
+}
+
+spec fn has_room(rig: Rig, index: Int, id: Int) -> Bool {
+  every it in rig.neighbors_of(id) { not are_marked(rig, index, id, it) }
+}
+
+spec fn is_uncrowded(rig: Rig, index: Int) -> Bool {
+  every id in 0..rig.theater.pieces.size {
+    if index == 0 or pose_in_scene(rig, index, id) != pose_in_scene(rig, index - 1, id) {
+      has_room(rig, index, id)
+    }
+  }
+}
+
 // The scenes before this one have to be free of overlaps, since only what has moved is looked at.
 fn find_overlap(rig: Rig, index: Int) -> Problem? {
+  // The two pieces that it names do overlap, and no piece that has moved there is missed.
+  claim if result is some(:overlap(a, b)) {
+    any it in rig.neighbors_of(a) { it.piece == b and are_marked(rig, index, a, it) }
+  }
+
+  claim result is none or result is some(:overlap(_, _))
+  claim if result is none { is_uncrowded(rig, index) }
+
   (before, notches) = (notches_before(rig, index), rig.theater.scenes[index].notches)
   stage = Stage(rig, notches)
+  prove every id in 0..notches.size { stage.poses[id] == pose_in_scene(rig, index, id) }
   var is_clear = index > 0
   for id, notch in notches {
+    invariant if is_clear {
+      index > 0 and every passed in 0..id {
+        notches[passed] == before.get(passed) or has_room(rig, index, passed)
+      }
+    }
+
     if notch != before[id] and stage.is_blocked(id, stage.pose(id)) { is_clear = false }
   }
 
   if is_clear { return none }
   for id in 0..notches.size {
+    invariant every passed in 0..id { has_room(rig, index, passed) }
+
     if stage.blocker(id, stage.pose(id)) is some(other) { return :overlap(id, other.piece) }
   }
 
@@ -100,26 +166,44 @@ pub fn Show.ticks(self) -> Int { @acts[@acts.size - 1].end }
 pub fn Show.act_at(self, tick: Int) -> Int { @acts.partition_point(act => act.end <= tick) }
 
 // Returns a machine for one act, with the scene before it on the stage.
-pub fn Show.start(self, index: Int) -> Machine {
+pub fn Show.start(self, index: Int) -> Machine { start_act(@rig, @acts[index], index) }
+
+fn start_act(rig: Rig, act: Act, index: Int) -> Machine {
   // allow(slow-guard): the machine goes through an act's few cues anyway
-  Machine(@rig, notches_before(@rig, index), @acts[index].cues)
+  Machine(rig, notches_before(rig, index), act.cues)
 }
 
 // Runs the whole show. Only a bug in the planner can make it go wrong. Each act has to leave the
 // machine just as the next one finds it, so they can be run side by side.
-fn Show.rehearse(self) {
-  parallel.each_index(@acts.size, index => {
-    if not @is_sound(index) { panic("the plan breaks a rule, or doesn't set a scene") }
+fn rehearse(rig: Rig, acts: [Act]) {
+  claim every index in 0..acts.size { keeps_rules(rig, acts, index) }
+
+  parallel.each_index(acts.size, index => {
+    invariant every passed in 0..index { keeps_rules(rig, acts, passed) }
+
+    if not is_sound(rig, acts, index) { panic("the plan breaks a rule, or doesn't set a scene") }
   })
 }
 
 // Whether an act waits for the one before, keeps the rules, and sets its scene in time.
-fn Show.is_sound(self, index: Int) -> Bool {
-  act = @acts[index]
-  if index > 0 and act.cues.any(cue => cue.start < @acts[index - 1].end) { return false }
-  var machine = @start(index)
+fn is_sound(rig: Rig, acts: [Act], index: Int) -> Bool {
+  claim if result { keeps_rules(rig, acts, index) }
+
+  (act, scene) = (acts[index], rig.theater.scenes[index])
+  if not act.is_on_time(acts.get(index - 1)?.end else 0, scene) { return false }
+  var machine = start_act(rig, act, index)
   machine.run_to(act.scene_start) catch _ { return false }
-  machine.has_set(@rig.theater.scenes[index].notches)
+  machine.has_set(scene.notches)
+}
+
+fn Act.is_on_time(self, start: Int, scene: Scene) -> Bool {
+  claim result == @keeps_time(start, scene)
+
+  if @change_start != start or @cues.any(cue => cue.start < start) { return false }
+  if @scene_start < start or @end - @scene_start != scene.hold { return false }
+  if @curtain is not none { return true }
+  is_too_slow = scene.limit is some(limit) and @scene_start - start > limit
+  not is_too_slow and not @cues.any(cue => cue.move.piece == theater.curtain)
 }
 
 // Runs a machine that came from `Show.start`.

@@ -140,16 +140,41 @@ test "of several changes that can't be made, the first is reported" {
   }
 }
 
-test "the rehearsal refuses an act that's early, late, short of its scene or unsafe" {
-  built = samples.rig_from("""
+fn cart_and_rock() -> Rig {
+  samples.rig_from("""
     opening 9 1; piece cart; at 0 0 1; slide 8; |#; piece rock; at 8 0 1; |#
-    scene one; scene two; set cart 4
+    scene one; scene two; set cart 4; scene three; set cart 7; within 7
     """)
-  var show = plan(built, 100)
-  expect show.is_sound(1)
-  edit cue = show.acts[1].cues[0]
-  (sooner, further) = each((1, 0), (-1, 0), (0, -1), (0, 4))
+}
+
+test "the rehearsal refuses an act that's early, late, short of its scene or unsafe" {
+  built = cart_and_rock()
+  var acts = copy plan(built, 100).acts
+  index = each(1, 2)
+  expect is_sound(built, acts, index)
+  edit cue = acts[index].cues[0]
+  (sooner, further) = each((1, 0), (-1, 0), (0, -1), (0, 1), (0, 4))
   cue.start -= sooner
   cue.move.steps += further
-  expect not show.is_sound(1)
+  expect not is_sound(built, acts, index)
+}
+
+test "it refuses a scene that's held for the wrong time, and a change that's too slow" {
+  built = cart_and_rock()
+  var acts = copy plan(built, 100).acts
+  (change, setting, ending) = each((0, 0, 1), (0, 0, -1), (-1, 0, 0), (0, 1, 1))
+  acts[2].change_start += change
+  acts[2].scene_start += setting
+  acts[2].end += ending
+  expect not is_sound(built, acts, 2)
+}
+
+test "it refuses to move the curtain without a reason" {
+  built = samples.rig_from(
+    "opening 9 1; piece ghost; at 0 0 1; slide 8; secret; |#; scene one; scene two; set ghost 1"
+  )
+  var acts = copy plan(built, 100).acts
+  expect is_sound(built, acts, 1)
+  acts[1].curtain = none
+  expect not is_sound(built, acts, 1)
 }

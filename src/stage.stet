@@ -8,6 +8,8 @@ pub type Stage { pub readonly rig: read Rig, pub readonly poses: List<Int> }
 
 pub fn Stage.new(rig: Rig, notches: [Int]) -> Stage {
   require notches.size == rig.piece_count()
+  claim identical(result.rig, rig) and result.poses.size == notches.size
+  claim every id in 0..notches.size { result.poses[id] == 2 * notches[id] }
 
   Stage { rig, poses: notches.map(moves.standing) }
 }
@@ -27,7 +29,17 @@ pub fn Stage.is_blocked(self, id: Int, pose: Int) -> Bool { @blocker(id, pose) i
 
 // Returns a piece that's where this one would be in a pose.
 pub fn Stage.blocker(self, id: Int, pose: Int) -> read Neighbor? {
+  claim match result {
+    some(it) => @is_marked(it, pose)
+      and any at in 0..@rig.neighbors_of(id).size { identical(@rig.neighbors_of(id)[at], it) }
+    none => every it in @rig.neighbors_of(id) { not @is_marked(it, pose) }
+  }
+
   @rig.neighbors(id).last_where(it => it.table.collides(pose, @poses[it.piece]))
+}
+
+pub spec fn Stage.is_marked(self, neighbor: Neighbor, pose: Int) -> Bool {
+  @poses.get(neighbor.piece) is some(other) and neighbor.table.marks(pose, other)
 }
 
 // Returns how many pieces are in the way of a move.
