@@ -3,7 +3,7 @@
 // Rows that are alike make one band, and each band has a strip of cells for each range of depths.
 // So a plain flat of any size is one band of one strip.
 import ./bits
-import ./box { Bounds }
+import ./box { Bounds, Cell }
 import ./theater { Piece }
 
 // The cells at `left` and just before `right` are both there. `first_word` is where the bits for
@@ -16,13 +16,122 @@ pub fn Strip.is_unbroken(self) -> Bool { @first_word == unbroken }
 
 pub data Band { bottom: Int, top: Int, first_strip: Int, end_strip: Int }
 
-// The bands go from the bottom up, and each one's strips from the front back. The bounds are tight.
 pub type Body {
   pub readonly bounds: Bounds = box.nowhere,
   pub readonly bands: List<Band> = [],
   all_strips: List<Strip> = [],
   words: List<u64> = [],
   outline: List<u64> = [],
+}
+  claim is_in_order(@bounds, @bands, @all_strips, @words)
+  claim @outline.is_empty() or is_outline(@outline, @bounds, @bands, @all_strips, @words)
+
+// The bands go from the bottom up, and each one's strips from the front back, within the bounds. A
+// single strip fills them.
+spec fn is_in_order(bounds: Bounds, bands: [Band], strips: [Strip], words: [u64]) -> Bool {
+  (every later in 0..bands.size {
+    every earlier in 0..later { bands[earlier].top <= bands[later].bottom }
+  })
+    and (every band in bands { band.is_within(bounds, strips) })
+    and (every strip in strips { strip.is_within(bounds, words) })
+    and if strips.size == 1 { bands.size == 1 and bounds == bands[0].around(strips[0]) }
+}
+
+spec fn Band.is_within(self, bounds: Bounds, strips: [Strip]) -> Bool {
+  bounds.bottom <= @bottom < @top <= bounds.top
+    and 0 <= @first_strip < @end_strip <= strips.size
+    and every later in @first_strip..@end_strip {
+      every earlier in @first_strip..later { strips[earlier].back <= strips[later].front }
+    }
+}
+
+spec fn Strip.is_within(self, bounds: Bounds, words: [u64]) -> Bool {
+  bounds.left <= @left < @right <= bounds.right
+    and bounds.front <= @front < @back <= bounds.back
+    and (@is_unbroken()
+      or (@first_word >= 0 and every x in @right..@left + 64 * ((@right - @left + 63) / 64) {
+        not bits.is_set(words, 64 * @first_word + x - @left)
+      }))
+}
+
+fn Band.around(self, strip: Strip) -> Bounds {
+  Strip { left, right, front, back, .. } = strip
+  Bounds { left, right, bottom: @bottom, top: @top, front, back }
+}
+
+spec fn Strip.has(self, words: [u64], x: Int) -> Bool {
+  @left <= x < @right and (@is_unbroken() or bits.is_set(words, 64 * @first_word + x - @left))
+}
+
+// The outline has a bit only where there's a cell.
+spec fn is_outline(
+  outline: [u64],
+  bounds: Bounds,
+  bands: [Band],
+  strips: [Strip],
+  words: [u64],
+) -> Bool {
+  every index in 0..outline.size {
+    every bit in 0..64 {
+      height = max(bounds.top - bounds.bottom, 1)
+      not has_bit(outline[index], bit)
+        or is_in_line(
+          bands,
+          strips,
+          words,
+          bounds.left + 64 * (index / height) + bit,
+          bounds.bottom + index % height,
+        )
+    }
+  }
+}
+
+spec fn is_in_line(bands: [Band], strips: [Strip], words: [u64], x: Int, y: Int) -> Bool {
+  any band in bands {
+    band.bottom <= y < band.top and any index in band.first_strip..band.end_strip {
+      strips.get(index) is some(strip) and strip.has(words, x)
+    }
+  }
+}
+
+pub spec fn Body.has(self, cell: Cell) -> Bool {
+  any band in @bands {
+    band.bottom <= cell.y < band.top and @band_has(band, cell.x, cell.z)
+  }
+}
+
+pub spec fn Body.band_has(self, band: Band, x: Int, z: Int) -> Bool {
+  any index in band.first_strip..band.end_strip {
+    @strip_at(index) is some(strip) and strip.front <= z < strip.back and @strip_has(strip, x)
+  }
+}
+
+pub spec fn Body.strip_at(self, index: Int) -> Strip? { @all_strips.get(index) }
+pub spec fn Body.owns(self, strip: Strip) -> Bool { strip.is_within(@bounds, @words) }
+pub spec fn Body.strip_has(self, strip: Strip, x: Int) -> Bool { strip.has(@words, x) }
+
+// Whether one of the body's cells is straight in front of this one.
+pub spec fn Body.hides(self, cell: Cell) -> Bool {
+  any z in @bounds.front..cell.z { @has(Cell { ..cell, z }) }
+}
+
+pub proof fn is_within_bounds(body: Body, cell: Cell) {
+  require body.has(cell)
+  claim body.bounds.has(cell)
+}
+
+proof fn outline_hides(body: Body, x: Int, y: Int) {
+  claim if is_in_line(body.bands, body.all_strips, body.words, x, y) {
+    body.hides(Cell { x, y, z: body.bounds.back })
+  }
+
+  prove every band in body.bands {
+    every index in band.first_strip..band.end_strip {
+      if band.bottom <= y < band.top and body.all_strips[index].has(body.words, x) {
+        body.has(Cell { x, y, z: body.all_strips[index].front })
+      }
+    }
+  }
 }
 
 pub fn Body.new() -> Body { Body {} }
@@ -34,14 +143,42 @@ pub inline fn Body.strips(self, band: Band) -> [Strip] {
 pub inline fn Body.strip(self, index: Int) -> Strip { @all_strips[index] }
 
 // Whether every cell within the bounds is there.
-pub inline fn Body.is_box(self) -> Bool { @all_strips is [only] and only.is_unbroken() }
+pub inline fn Body.is_box(self) -> Bool {
+  claim if result {
+    every cell: Cell { @has(cell) == @bounds.has(cell) }
+  }
+
+  @all_strips is [only] and only.is_unbroken()
+}
+
+inline fn Strip.bits(self, words: [u64]) -> [u64] {
+  from words
+  claim @first_word >= 0 and result.size == (@right - @left + 63).floor_div(64)
+  claim every x in @left..@left + 64 * result.size {
+    bits.is_set(result, x - @left) == bits.is_set(words, 64 * @first_word + x - @left)
+  }
+
+  words[@first_word..@first_word + bits.word_count(@right - @left)]
+}
 
 inline fn Body.bits(self, strip: Strip) -> [u64] {
-  @words[strip.first_word..strip.first_word + bits.word_count(strip.right - strip.left)]
+  claim if @owns(strip) and not strip.is_unbroken() {
+    every at in 0..64 * result.size {
+      bits.is_set(result, at) == @strip_has(strip, strip.left + at)
+    }
+  }
+
+  claim 64 * result.size >= strip.right - strip.left
+
+  strip.bits(@words)
 }
 
 // Returns the 64 cells of a strip that start at any x.
 pub inline fn Body.cells(self, strip: Strip, x: Int) -> u64 {
+  claim if @owns(strip) {
+    every i in 0..64 { has_bit(result, i) == @strip_has(strip, x + i) }
+  }
+
   if strip.is_unbroken() { return bits.span(strip.left - x, strip.right - x) }
   bits.window(@bits(strip), x - strip.left)
 }
@@ -54,13 +191,30 @@ pub inline fn Body.each_run(self, strip: Strip, visit: fn(Int, Int)) {
 
 // Returns the bands that have any of these rows.
 pub inline fn Body.bands_between(self, bottom: Int, top: Int) -> [Band] {
+  claim every band in result { @bands.has(band) }
+  claim every band in @bands { band.top <= bottom or band.bottom >= top or result.has(band) }
+
   start = if @bounds.bottom >= bottom { 0 } else { @bands.partition_point(it => it.top <= bottom) }
   above = @bands[start..]
   if @bounds.top <= top { above } else { above[..above.partition_point(it => it.bottom < top)] }
 }
 
+// A body that's being built, from the bottom up.
+pub type Draft {
+  bounds: Bounds = box.nowhere,
+  bands: List<Band> = [],
+  all_strips: List<Strip> = [],
+  words: List<u64> = [],
+}
+
+pub fn Draft.new() -> Draft { Draft {} }
+
+inline fn Draft.strips(self, band: Band) -> [Strip] {
+  @all_strips[band.first_strip..band.end_strip]
+}
+
 // Adds a strip behind the others of the band that's being built. Bit 0 of its cells is at `left`.
-pub fn Body.add_strip(edit self, front: Int, back: Int, left: Int, cells: [u64]) {
+pub fn Draft.add_strip(edit self, front: Int, back: Int, left: Int, cells: [u64]) {
   (start, end) = (bits.next_set(cells, 0), bits.last_set(cells, 64 * cells.size) + 1)
   if start >= end { return }
   var strip = Strip { front, back, left: left + start, right: left + end }
@@ -73,7 +227,7 @@ pub fn Body.add_strip(edit self, front: Int, back: Int, left: Int, cells: [u64])
 }
 
 // Makes a band, above the others, of the strips that have been added since the last one.
-pub fn Body.end_band(edit self, bottom: Int, top: Int) {
+pub fn Draft.end_band(edit self, bottom: Int, top: Int) {
   band = Band {
     bottom,
     top,
@@ -92,28 +246,84 @@ pub fn Body.end_band(edit self, bottom: Int, top: Int) {
   }
 
   for index in band.first_strip..band.end_strip {
-    Strip { left, right, front, back, .. } = @all_strips[index]
-    @bounds = @bounds.hull(Bounds { left, right, bottom, top, front, back })
+    @bounds = @bounds.hull(band.around(@all_strips[index]))
   }
 
   @bands.push(band)
 }
 
 // Gives back the room that was kept for more bands.
-pub fn Body.finish(edit self) {
-  @bands.shrink_to_fit()
-  @all_strips.shrink_to_fit()
-  @words.shrink_to_fit()
+pub fn Draft.finish(take self) -> Body {
+  if not @is_in_order() {
+    panic("bands are added from the bottom up, and strips from the front back")
+  }
+
+  var Draft { bounds, bands, all_strips, words } = take self
+  bands.shrink_to_fit()
+  all_strips.shrink_to_fit()
+  words.shrink_to_fit()
+  Body { bounds, bands, all_strips, words }
 }
 
-fn Body.is_alike(self, first: Band, second: Band) -> Bool {
+fn Draft.is_in_order(self) -> Bool {
+  claim if result { is_in_order(@bounds, @bands, @all_strips, @words) }
+
+  var floor = @bounds.bottom
+  for at, band in @bands {
+    invariant floor >= @bounds.bottom and every earlier in 0..at { @bands[earlier].top <= floor }
+    invariant every later in 0..at {
+      every earlier in 0..later { @bands[earlier].top <= @bands[later].bottom }
+    }
+
+    if not (floor <= band.bottom and @has_room_for_band(band)) { return false }
+    floor = band.top
+  }
+
+  @all_strips.all(strip => @has_room_for_strip(strip))
+    and (@all_strips is not [only] or (@bands is [band] and @bounds == band.around(only)))
+}
+
+inline fn Draft.has_room_for_band(self, band: Band) -> Bool {
+  claim if result { band.is_within(@bounds, @all_strips) }
+
+  var front = Int.min_value()
+  for index in band.first_strip..band.end_strip {
+    invariant every earlier in band.first_strip..index {
+      @all_strips.get(earlier) is some(it) and it.back <= front
+    }
+
+    invariant every later in band.first_strip..index {
+      every earlier in band.first_strip..later {
+        @all_strips[earlier].back <= @all_strips[later].front
+      }
+    }
+
+    strip = @all_strips[index]
+    if not front <= strip.front < strip.back { return false }
+    front = strip.back
+  }
+
+  @bounds.bottom <= band.bottom < band.top <= @bounds.top and band.first_strip < band.end_strip
+}
+
+inline fn Draft.has_room_for_strip(self, strip: Strip) -> Bool {
+  claim if result { strip.is_within(@bounds, @words) }
+
+  width = strip.right - strip.left
+  @bounds.left <= strip.left < strip.right <= @bounds.right
+    and @bounds.front <= strip.front < strip.back <= @bounds.back
+    and (strip.is_unbroken()
+      or bits.next_set(strip.bits(@words), width) == 64 * bits.word_count(width))
+}
+
+fn Draft.is_alike(self, first: Band, second: Band) -> Bool {
   (ours, theirs) = (@strips(first), @strips(second))
   if ours.size != theirs.size { return false }
   for index, a in ours {
     b = theirs[index]
     if a.is_unbroken() or b.is_unbroken() {
       if a != b { return false }
-    } else if Strip { ..a, first_word: b.first_word } != b or @bits(a) != @bits(b) {
+    } else if Strip { ..a, first_word: b.first_word } != b or a.bits(@words) != b.bits(@words) {
       return false
     }
   }
@@ -127,8 +337,39 @@ pub inline fn Body.has_outline(self) -> Bool { not @outline.is_empty() }
 // Returns some rows of a column of 64 cells, counting both from the corner of the bounds. A column
 // that's outside the bounds is given as the nearest one, with a mask that leaves nothing of it.
 pub inline fn Body.outline_column(self, column: Int, low: Int, high: Int) -> ([u64], u64) {
+  claim result.0.size == high - low
+  claim if @has_outline() and 0 <= low and high <= @bounds.top - @bounds.bottom {
+    every row in 0..result.0.size {
+      every bit in 0..64 {
+        if has_bit(result.0[row] & result.1, bit) {
+          @hides(Cell {
+            x: @bounds.left + 64 * column + bit,
+            y: @bounds.bottom + low + row,
+            z: @bounds.back,
+          })
+        }
+      }
+    }
+  }
+
   nearest = max(min(column, bits.word_count(@bounds.right - @bounds.left) - 1), 0)
   start = nearest * (@bounds.top - @bounds.bottom)
+  prove every row in max(low, 0)..min(high, @bounds.top - @bounds.bottom) {
+    every bit in 0..64 {
+      if @outline.get(start + row) is some(word) and has_bit(word, bit) {
+        @hides(Cell {
+          x: @bounds.left + 64 * nearest + bit,
+          y: @bounds.bottom + row,
+          z: @bounds.back,
+        })
+      }
+    }
+  } by {
+    spec height = @bounds.top - @bounds.bottom
+    prove (start + row) / height == nearest and (start + row) % height == row
+    outline_hides(self, @bounds.left + 64 * nearest + bit, @bounds.bottom + row)
+  }
+
   (@outline[start + low..start + high], if nearest == column { u64.max_value() } else { 0 })
 }
 
@@ -138,10 +379,17 @@ fn Body.add_outline(edit self) {
   if @bands.size < 2 or height > 16 * @bands.size { return }
   var outline = List.filled(columns * height, u64(0))
   for band in @bands {
+    invariant is_outline(outline, @bounds, @bands, @all_strips, @words)
+
     for column in 0..columns {
-      var cells: u64 = 0
-      for strip in @strips(band) { cells |= @cells(strip, @bounds.left + 64 * column) }
+      invariant is_outline(outline, @bounds, @bands, @all_strips, @words)
+
+      cells = @band_outline(band, @bounds.left + 64 * column)
       start = column * height - @bounds.bottom
+      prove every index in start + band.bottom..start + band.top {
+        index / height == column and index % height == index - start - @bounds.bottom
+      }
+
       outline[start + band.bottom..start + band.top].fill(cells)
     }
   }
@@ -149,9 +397,34 @@ fn Body.add_outline(edit self) {
   @outline = outline
 }
 
+inline fn Body.band_outline(self, band: Band, x: Int) -> u64 {
+  claim every bit in 0..64 {
+    if has_bit(result, bit) {
+      any index in band.first_strip..band.end_strip {
+        @all_strips.get(index) is some(strip) and strip.has(@words, x + bit)
+      }
+    }
+  }
+
+  var cells: u64 = 0
+  for index in band.first_strip..band.end_strip {
+    invariant every bit in 0..64 {
+      if has_bit(cells, bit) {
+        any passed in band.first_strip..index {
+          @all_strips.get(passed) is some(strip) and strip.has(@words, x + bit)
+        }
+      }
+    }
+
+    cells |= @cells(@all_strips[index], x)
+  }
+
+  cells
+}
+
 // Returns the cells of a piece at notch 0.
 pub fn of_piece(piece: Piece) -> Body {
-  var made = Body(), cells = List<u64>()
+  var made = Draft(), cells = List<u64>()
   for up in 0..piece.height() {
     var front = piece.z
     for layer in piece.layers {
@@ -167,9 +440,9 @@ pub fn of_piece(piece: Piece) -> Body {
     made.end_band(piece.y + up, piece.y + up + 1)
   }
 
-  made.finish()
-  made.add_outline()
-  made
+  var finished = made.finish()
+  finished.add_outline()
+  finished
 }
 
 // Replaces the bits with one for each character that isn't a space.

@@ -1,6 +1,16 @@
 // A box of cells. Each range leaves out its second end.
 pub data Bounds { left: Int, right: Int, bottom: Int, top: Int, front: Int, back: Int }
 
+pub spec data Cell { x: Int, y: Int, z: Int }
+
+pub spec fn Cell.shifted(self, right: Int, up: Int) -> Cell {
+  Cell { x: @x + right, y: @y + up, z: @z }
+}
+
+pub spec fn Bounds.has(self, cell: Cell) -> Bool {
+  @left <= cell.x < @right and @bottom <= cell.y < @top and @front <= cell.z < @back
+}
+
 pub const nowhere = Bounds { left: 0, right: 0, bottom: 0, top: 0, front: 0, back: 0 }
 
 pub fn Bounds.is_empty(self) -> Bool { @left >= @right or @bottom >= @top or @front >= @back }

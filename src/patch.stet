@@ -260,7 +260,7 @@ pub fn reach_of(figure: Figure) -> Body {
 }
 
 fn Patch.to_body(self) -> Body {
-  var made = Body(), cells = List.filled(@columns(), u64(0))
+  var made = body.Draft(), cells = List.filled(@columns(), u64(0))
   for row in 0..@height() {
     for plane in 0..@planes() {
       for column, edit word in cells { word = @words[@start(plane, column) + row] }
@@ -271,5 +271,4 @@ fn Patch.to_body(self) -> Body {
   }
 
   made.finish()
-  made
 }

@@ -232,7 +232,7 @@ simd fn Turntable.runs_under(self, block: Block, turns: [Turn]) -> List<Run> {
 // Makes each band of a pose from the squares under the blocks that have cells at its height.
 fn Turntable.stack(self, upright: Body, blocks: [Block], runs: [List<Run>]) -> Body {
   columns = bits.word_count(@side)
-  var made = Body(), floor = List.filled(@side * columns, u64(0))
+  var made = body.Draft(), floor = List.filled(@side * columns, u64(0))
   for band in upright.bands {
     strips = upright.strips(band)
     for index, block in blocks {
@@ -256,7 +256,6 @@ fn Turntable.stack(self, upright: Body, blocks: [Block], runs: [List<Run>]) -> B
   }
 
   made.finish()
-  made
 }
 
 inline fn whole(number: F64) -> Int { number.floor().to_int() else panic("a stage is finite") }
