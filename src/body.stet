@@ -116,8 +116,8 @@ pub spec fn Body.hides(self, cell: Cell) -> Bool {
 }
 
 pub proof fn is_within_bounds(body: Body, cell: Cell) {
-  require body.has(cell)
-  claim body.bounds.has(cell)
+  about body.has(cell)
+  claim if body.has(cell) { body.bounds.has(cell) }
 }
 
 proof fn outline_hides(body: Body, x: Int, y: Int) {
@@ -181,6 +181,41 @@ pub inline fn Body.cells(self, strip: Strip, x: Int) -> u64 {
 
   if strip.is_unbroken() { return bits.span(strip.left - x, strip.right - x) }
   bits.window(@bits(strip), x - strip.left)
+}
+
+// Returns those of the 64 cells from x that a strip passes through, in going some cells right.
+pub inline fn Body.swept_cells(self, strip: Strip, x: Int, right: Int) -> u64 {
+  claim if @owns(strip) {
+    every i in 0..64 {
+      every source in x + i - right..=x + i { has_bit(result, i) or not @strip_has(strip, source) }
+    }
+  }
+
+  if right <= 0 { return @cells(strip, x) }
+
+  // A strip that goes as far as its own width fills in all of its holes.
+  if strip.is_unbroken() or right >= strip.right - strip.left {
+    return bits.span(strip.left - x, strip.right + right - x)
+  }
+
+  row = @bits(strip)
+  var cells: u64 = 0, start = bits.next_set(row, 0)
+  while start < 64 * row.size {
+    invariant start >= 0
+    invariant if @owns(strip) {
+      every i in 0..64 {
+        every source in x + i - right..=x + i {
+          has_bit(cells, i) or source >= strip.left + start or not @strip_has(strip, source)
+        }
+      }
+    }
+
+    end = bits.next_clear(row, start)
+    cells |= bits.span(strip.left + start - x, strip.left + end + right - x)
+    start = bits.next_set(row, end)
+  }
+
+  cells
 }
 
 // Calls visit with the left and right of each unbroken run of a strip's cells.

@@ -1,12 +1,15 @@
 // The space that a piece takes up in each of its poses.
 import ./body { Body }
-import ./box { Bounds }
+import ./box { Bounds, Cell }
 import ./moves
 import ./theater { Piece }
 import ./turning
 
 // A body that has been moved by some cells.
 pub data Placed { body: read Body, right: Int = 0, up: Int = 0 }
+
+pub spec fn Placed.has(self, cell: Cell) -> Bool { @body.has(cell.shifted(-@right, -@up)) }
+pub spec fn Placed.hides(self, cell: Cell) -> Bool { @body.hides(cell.shifted(-@right, -@up)) }
 
 pub fn Placed.bounds(self) -> Bounds { @body.bounds.shifted(@right, @up) }
 
@@ -20,8 +23,44 @@ pub type Figure {
   pub readonly notch_count: Int,
   pub readonly reach: Bounds,  // around all that it ever takes up
 }
+  claim @notch_count >= 1 and -1 <= @right <= 1 and -1 <= @up <= 1 and (@right == 0 or @up == 0)
+  claim if @is_turntable {
+    @right == 0 and @up == 0 and @bodies.size == 2 * @notch_count
+  } else {
+    @bodies.size == 1
+  }
+  claim every body in @bodies {
+    every notch in 0..@notch_count {
+      every cell: Cell {
+        not body.has(cell) or @reach.has(cell.shifted(@right * notch, @up * notch))
+      }
+    }
+  }
+
+// Whether the piece takes up a cell in a pose.
+pub spec fn Figure.has(self, pose: Int, cell: Cell) -> Bool {
+  if @is_turntable { return @bodies.get(pose) is some(body) and body.has(cell) }
+  @has_at(pose.floor_div(2), cell) or @has_at((pose + 1).floor_div(2), cell)
+}
+
+pub spec fn Figure.has_at(self, notch: Int, cell: Cell) -> Bool {
+  @bodies.get(if @is_turntable { 2 * notch } else { 0 }) is some(body)
+    and body.has(cell.shifted(-@right * notch, -@up * notch))
+}
+
+// Whether the piece is straight in front of a cell, when it's at a notch.
+pub spec fn Figure.hides(self, notch: Int, cell: Cell) -> Bool {
+  @bodies.get(if @is_turntable { 2 * notch } else { 0 }) is some(body)
+    and body.hides(cell.shifted(-@right * notch, -@up * notch))
+}
+
+pub spec fn Figure.suits(self, piece: Piece) -> Bool {
+  @notch_count == piece.notch_count() and @is_turntable == (piece.travel is :turn(_))
+}
 
 pub fn Figure.new(piece: Piece) -> Figure {
+  claim result.suits(piece)
+
   notch_count = piece.notch_count()
   (right, up) = match piece.travel {
     :fixed => (0, 0)
@@ -30,7 +69,14 @@ pub fn Figure.new(piece: Piece) -> Figure {
     :turn(_) => {
       bodies = turning.pose_bodies(piece)
       var reach = box.nowhere
-      for each in bodies { reach = reach.hull(each.bounds) }
+      for at, each in bodies {
+        invariant every passed in 0..at {
+          every cell: Cell { not bodies[passed].bounds.has(cell) or reach.has(cell) }
+        }
+
+        reach = reach.hull(each.bounds)
+      }
+
       return Figure { bodies, is_turntable: true, notch_count, reach }
     }
   }
@@ -42,9 +88,12 @@ pub fn Figure.new(piece: Piece) -> Figure {
 
 // Once the tables are built, only a secret piece's gaps are needed.
 pub fn Figure.drop_gaps(edit self) {
-  for pose, edit each in @bodies {
-    if not moves.is_standing(pose) { each = Body() }
+  claim identical(self, Figure { ..old self, bodies: @bodies })
+  claim every pose in 0..@bodies.size {
+    pose % 2 == 1 or identical(@bodies[pose], (old @bodies)[pose])
   }
+
+  for pose in 1..@bodies.size by 2 { @bodies[pose] = Body() }
 }
 
 pub fn Figure.pose_count(self) -> Int { 2 * @notch_count - Int(not @is_turntable) }

@@ -3,14 +3,24 @@
 // It's cut into planes, at the depths where it or anything that might hide it changes. A plane is
 // stored a column of 64 cells at a time, so that a band of scenery hides a run of words with one
 // mask.
+part proofs/patch
+
 import ./bits
-import ./body { Body }
-import ./box { Bounds }
+import ./body { Band, Body, Strip }
+import ./box { Bounds, Cell }
 import ./figure { Figure, Placed }
 import ./moves
 
 // `cuts` has the depths at which one plane ends and the next begins. Most patches have just one.
 pub type Patch { pub readonly bounds: Bounds, cuts: List<Int>, words: List<u64> }
+
+// Whether the patch has a cell, or one that's straight in front of it. Either way, the audience
+// can't see the cell unless they can see some of the patch.
+pub spec fn Patch.holds(self, cell: Cell) -> Bool {
+  any plane in 0..=@cuts.size {
+    is_in_plane(@bounds, @cuts, plane, cell) and is_marked(@bounds, @words, plane, cell)
+  }
+}
 
 // Returns the depths to cut a piece's space at, given the bounds of all that might hide it.
 pub fn cuts_for(figure: Figure, covers: [Bounds]) -> List<Int> {
@@ -33,6 +43,18 @@ pub fn Patch.empty() -> Patch { Patch { bounds: box.nowhere, cuts: [], words: []
 
 // Returns the part of some bounds that a piece passes through, in going forward from a notch.
 pub fn Patch.swept(figure: Figure, cuts: [Int], notch: Int, steps: Int, clip: Bounds) -> Patch {
+  // No cell that the piece passes through is left out.
+  claim if 0 <= notch < figure.notch_count
+      and (figure.is_turntable or notch + steps < figure.notch_count) {
+    every step in 0..steps {
+      every cell: Cell {
+        if clip.has(cell) and figure.has(2 * ((notch + step) % figure.notch_count) + 1, cell) {
+          result.holds(cell)
+        }
+      }
+    }
+  }
+
   (start, end) =
     (figure.at_notch(notch), figure.at_notch(if figure.is_turntable { 0 } else { notch + steps }))
   around = if figure.is_turntable { figure.reach } else { start.bounds().hull(end.bounds()) }
@@ -43,6 +65,16 @@ pub fn Patch.swept(figure: Figure, cuts: [Int], notch: Int, steps: Int, clip: Bo
   var patch = Patch { bounds, cuts, words: List.filled(size, u64(0)) }
   if figure.is_turntable {
     for step in 0..steps {
+      invariant patch.bounds == bounds
+      invariant every passed in 0..step {
+        every cell: Cell {
+          if bounds.has(cell)
+              and figure.has(2 * ((notch + passed) % figure.notch_count) + 1, cell) {
+            patch.holds(cell)
+          }
+        }
+      }
+
       patch.add(
         Placed { body: figure.bodies[moves.standing((notch + step) % figure.notch_count) + 1] },
         0,
@@ -83,36 +115,101 @@ inline fn Patch.start(self, plane: Int, column: Int) -> Int {
 
 // Adds all the space that a body passes through, in going some cells right or up.
 fn Patch.add(edit self, placed: Placed, right: Int, up: Int) {
+  claim @has_grown_from(old self)
+  claim every band in placed.body.bands { @has_band(placed, band, band.end_strip, right, up) }
+
   (body, bottom) = (placed.body, @bounds.bottom - placed.up)
-  for band in body.bands_between(bottom - up, bottom + @height()) {
-    (low, high) = (max(band.bottom - bottom, 0), min(band.top + up - bottom, @height()))
-    var first_plane = 0
-    for strip in body.strips(band) {
-      while @front(first_plane) < strip.front { first_plane += 1 }
-      for column in 0..@columns() {
-        x = @bounds.left + 64 * column - placed.right
-        var cells = body.cells(strip, x)
+  bands = body.bands_between(bottom - up, bottom + @height())
+  for at, band in bands {
+    invariant @has_grown_from(old self)
+    invariant every passed in 0..at {
+      @has_band(placed, bands[passed], bands[passed].end_strip, right, up)
+    }
 
-        // A strip that goes as far as its own width fills in all of its holes.
-        if right >= strip.right - strip.left {
-          cells = bits.span(strip.left - x, strip.right + right - x)
-        } else if right > 0 {
-          body.each_run(strip, (start, end) => cells |= bits.span(start - x, end + right - x))
-        }
+    @add_band(placed, band, right, up)
+  }
+}
 
-        cells &= bits.span(0, @bounds.right - @bounds.left - 64 * column)
-        var plane = first_plane
-        while plane < @planes() and @front(plane) < strip.back {
-          start = @start(plane, column)
-          for edit word in @words[start + low..start + high] { word |= cells }
-          plane += 1
-        }
-      }
+inline fn Patch.add_band(edit self, placed: Placed, band: Band, right: Int, up: Int) {
+  proved require placed.body.bands.has(band)
+  claim @has_grown_from(old self)
+  claim @has_band(placed, band, band.end_strip, right, up)
+
+  bottom = @bounds.bottom - placed.up
+  (low, high) = (max(band.bottom - bottom, 0), min(band.top + up - bottom, @height()))
+  var first_plane = 0
+  for index in band.first_strip..band.end_strip {
+    invariant @has_grown_from(old self) and @has_band(placed, band, index, right, up)
+
+    strip = placed.body.strip(index)
+    while @front(first_plane) < strip.front { first_plane += 1 }
+    if @front(first_plane) != strip.front { panic("a patch is cut where each strip starts") }
+    for column in 0..@columns() {
+      invariant @has_grown_from(old self) and @has_band(placed, band, index, right, up)
+      invariant @has_strip(placed, band, strip, right, up, @bounds.left + 64 * column)
+
+      x = @bounds.left + 64 * column - placed.right
+      cells = placed.body.swept_cells(strip, x, right)
+        & bits.span(0, @bounds.right - @bounds.left - 64 * column)
+      @mark(first_plane, strip.back, column, low, high, cells)
     }
   }
 }
 
-pub fn Patch.is_empty(self) -> Bool { @words.all(word => word == 0) }
+// Adds the same cells to some rows of a column, in each plane from one on that starts before
+// `back`.
+inline fn Patch.mark(
+  edit self,
+  first_plane: Int,
+  back: Int,
+  column: Int,
+  low: Int,
+  high: Int,
+  cells: u64,
+) {
+  claim @has_grown_from(old self)
+  claim if 0 <= first_plane <= @cuts.size {
+    every cell: Cell {
+      if is_in_plane(@bounds, @cuts, first_plane, cell)
+          and cell.z < back
+          and low <= cell.y - @bounds.bottom < high
+          and (cell.x - @bounds.left) / 64 == column
+          and has_bit(cells, (cell.x - @bounds.left) % 64) {
+        @holds(cell)
+      }
+    }
+  }
+
+  spec first = (first_plane * columns_of(@bounds) + column) * (@bounds.top - @bounds.bottom)
+  var plane = first_plane
+  while plane < @planes() and @front(plane) < back {
+    invariant @bounds == old @bounds and @cuts == old @cuts and has_all_bits(@words, old @words)
+    invariant plane == first_plane
+      or (plane > first_plane and every index in first + low..first + high {
+        @words.get(index) is some(word)
+          and every bit in 0..64 { has_bit(word, bit) or not has_bit(cells, bit) }
+      })
+
+    start = @start(plane, column)
+    add_bits(edit @words[start + low..start + high], cells)
+    plane += 1
+  }
+}
+
+inline fn add_bits(edit words: [u64], cells: u64) {
+  claim words.size == (old words).size
+  claim every index in 0..words.size { words[index] == (old words)[index] | cells }
+
+  for edit word in words { word |= cells }
+}
+
+pub fn Patch.is_empty(self) -> Bool {
+  claim if result {
+    every cell: Cell { not @holds(cell) }
+  }
+
+  @words.all(word => word == 0)
+}
 
 pub fn Patch.cell_count(self) -> Int {
   var count = 0
