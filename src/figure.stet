@@ -54,6 +54,11 @@ pub spec fn Figure.hides(self, notch: Int, cell: Cell) -> Bool {
     and body.hides(cell.shifted(-@right * notch, -@up * notch))
 }
 
+// The pose of one of the steps forward from a notch.
+pub spec fn Figure.gap_after(self, notch: Int, step: Int) -> Int {
+  2 * ((notch + step) % @notch_count) + 1
+}
+
 pub spec fn Figure.suits(self, piece: Piece) -> Bool {
   @notch_count == piece.notch_count() and @is_turntable == (piece.travel is :turn(_))
 }
@@ -101,6 +106,10 @@ pub fn Figure.pose_count(self) -> Int { 2 * @notch_count - Int(not @is_turntable
 pub fn Figure.gap_count(self) -> Int { @notch_count - Int(not @is_turntable) }
 
 pub inline fn Figure.at_notch(self, notch: Int) -> Placed {
+  claim identical(result.body, @bodies[if @is_turntable { 2 * notch } else { 0 }])
+  claim result.right == @right * notch and result.up == @up * notch
+  claim every cell: Cell { result.hides(cell) == @hides(notch, cell) }
+
   body = @bodies[if @is_turntable { moves.standing(notch) } else { 0 }]
   Placed { body, right: @right * notch, up: @up * notch }
 }

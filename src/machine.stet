@@ -3,6 +3,7 @@
 // It takes nothing about the cues on trust, so running a plan here checks the planner.
 part proofs/machine
 
+import ./box { Cell }
 import ./clutches { Clutches, Cue }
 import ./moves { Move }
 import ./rig { Neighbor, Rig }
@@ -242,6 +243,7 @@ fn Machine.is_safe_along(
     if @is_in_way(neighbor, ours, stretches, until) { return false }
   }
 
+  proof if @is_foretold(stretches, until) { stays_unseen(self, stretches, until) }
   not @stage.is_exposed(ours.move)
 }
 

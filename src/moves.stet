@@ -21,6 +21,10 @@ pub spec fn wrapped(piece: Piece, notch: Int) -> Int {
   if piece.travel is :turn(count) { notch.floor_mod(count) } else { notch }
 }
 
+pub proof fn wraps_once(piece: Piece, notch: Int, steps: Int) {
+  claim wrapped(piece, wrapped(piece, notch) + steps) == wrapped(piece, notch + steps)
+}
+
 pub spec fn Move.step_count(self) -> Int { max(@steps, -@steps) }
 
 // The pose that a move's piece is in during one of its steps.

@@ -13,6 +13,7 @@ import ./moves
 
 // `cuts` has the depths at which one plane ends and the next begins. Most patches have just one.
 pub type Patch { pub readonly bounds: Bounds, cuts: List<Int>, words: List<u64> }
+  claim is_ascending(@cuts)
 
 // Whether the patch has a cell, or one that's straight in front of it. Either way, the audience
 // can't see the cell unless they can see some of the patch.
@@ -43,14 +44,14 @@ pub fn Patch.empty() -> Patch { Patch { bounds: box.nowhere, cuts: [], words: []
 
 // Returns the part of some bounds that a piece passes through, in going forward from a notch.
 pub fn Patch.swept(figure: Figure, cuts: [Int], notch: Int, steps: Int, clip: Bounds) -> Patch {
+  require cuts.is_sorted()
+
   // No cell that the piece passes through is left out.
   claim if 0 <= notch < figure.notch_count
       and (figure.is_turntable or notch + steps < figure.notch_count) {
     every step in 0..steps {
       every cell: Cell {
-        if clip.has(cell) and figure.has(2 * ((notch + step) % figure.notch_count) + 1, cell) {
-          result.holds(cell)
-        }
+        if clip.has(cell) and figure.has(figure.gap_after(notch, step), cell) { result.holds(cell) }
       }
     }
   }
@@ -68,8 +69,7 @@ pub fn Patch.swept(figure: Figure, cuts: [Int], notch: Int, steps: Int, clip: Bo
       invariant patch.bounds == bounds
       invariant every passed in 0..step {
         every cell: Cell {
-          if bounds.has(cell)
-              and figure.has(2 * ((notch + passed) % figure.notch_count) + 1, cell) {
+          if bounds.has(cell) and figure.has(figure.gap_after(notch, passed), cell) {
             patch.holds(cell)
           }
         }
@@ -89,6 +89,16 @@ pub fn Patch.swept(figure: Figure, cuts: [Int], notch: Int, steps: Int, clip: Bo
     }
 
     patch.add(corner, (end.right - start.right).abs(), (end.up - start.up).abs())
+    prove every passed in notch..=notch + steps {
+      every cell: Cell {
+        if clip.has(cell) and figure.has_at(passed, cell) { patch.holds(cell) }
+      }
+    } by {
+      spec (right, up) = (figure.right * passed - corner.right, figure.up * passed - corner.up)
+      prove 0 <= right <= max(end.right - start.right, start.right - end.right)
+      prove 0 <= up <= max(end.up - start.up, start.up - end.up)
+      prove corner.has(cell.shifted(-right, -up)) and bounds.has(cell)
+    }
   }
 
   patch
@@ -116,7 +126,13 @@ inline fn Patch.start(self, plane: Int, column: Int) -> Int {
 // Adds all the space that a body passes through, in going some cells right or up.
 fn Patch.add(edit self, placed: Placed, right: Int, up: Int) {
   claim @has_grown_from(old self)
-  claim every band in placed.body.bands { @has_band(placed, band, band.end_strip, right, up) }
+  claim every cell: Cell {
+    every gone_right in 0..=right {
+      every gone_up in 0..=up {
+        if @bounds.has(cell) and placed.has(cell.shifted(-gone_right, -gone_up)) { @holds(cell) }
+      }
+    }
+  }
 
   (body, bottom) = (placed.body, @bounds.bottom - placed.up)
   bands = body.bands_between(bottom - up, bottom + @height())
@@ -128,6 +144,8 @@ fn Patch.add(edit self, placed: Placed, right: Int, up: Int) {
 
     @add_band(placed, band, right, up)
   }
+
+  prove every band in body.bands { @has_band(placed, band, band.end_strip, right, up) }
 }
 
 inline fn Patch.add_band(edit self, placed: Placed, band: Band, right: Int, up: Int) {
@@ -248,6 +266,8 @@ pub fn Patch.tight_bounds(self) -> Bounds {
 // Calls visit with each run of words that a cover is in front of: the cells of each word that it
 // hides, their plane, and the run's start and end.
 inline fn each_shade(bounds: Bounds, cuts: [Int], cover: Placed, visit: fn(u64, Int, Int, Int)) {
+  proved require is_ascending(cuts)
+
   (body, shaded) = (cover.body, bounds.common(cover.bounds().shadow()))
   if shaded.is_empty() { return }
   (columns, height) = (bits.word_count(bounds.right - bounds.left), bounds.top - bounds.bottom)
@@ -259,13 +279,21 @@ inline fn each_shade(bounds: Bounds, cuts: [Int], cover: Placed, visit: fn(u64, 
       (low, high) = (max(band.bottom - bottom, 0), min(band.top - bottom, height))
       var shade: u64 = 0, next = band.first_strip
       for plane in 0..=cuts.size {
+        invariant band.first_strip <= next
+          and is_shade(body, band, x, depth_of(bounds, cuts, plane - 1), shade)
+
         front = if plane == 0 { bounds.front } else { cuts[plane - 1] }
+        prove depth_of(bounds, cuts, plane - 1) <= depth_of(bounds, cuts, plane)
         while next < band.end_strip and body.strip(next).front < front {
+          invariant band.first_strip <= next
+            and is_shade(body, band, x, depth_of(bounds, cuts, plane), shade)
+
           shade |= body.cells(body.strip(next), x)
           next += 1
         }
 
         start = (plane * columns + column) * height
+        proof shade_hides(bounds, cuts, cover, band, plane, column, shade)
         if shade != 0 { visit(shade, plane, start + low, start + high) }
       }
     }
@@ -278,7 +306,20 @@ data Mask { left: [u64], left_kept: u64, right: [u64], right_kept: u64, shift: S
 type Shift = Int where 0 <= it < 64
 
 inline fn Mask.shade(self, row: Int) -> u64 {
+  claim every bit in 0..64 { has_bit(result, bit) == @has(row, bit) }
+
   bits.across(@left[row] & @left_kept, @right[row] & @right_kept, @shift)
+}
+
+inline fn Mask.clear(self, edit words: [u64]) {
+  claim words.size == (old words).size
+  claim every row in 0..words.size {
+    every bit in 0..64 {
+      has_bit(words[row], bit) == (has_bit((old words)[row], bit) and not @has(row, bit))
+    }
+  }
+
+  for row, edit word in words { word &= ~@shade(row) }
 }
 
 inline fn Patch.is_behind_outline(self, cover: Placed) -> Bool {
@@ -286,7 +327,9 @@ inline fn Patch.is_behind_outline(self, cover: Placed) -> Bool {
 }
 
 // Calls visit with each run of words that's in line with a cover's outline, as `each_shade` does.
-inline fn each_mask(bounds: Bounds, planes: Int, cover: Placed, visit: fn(Mask, Int, Int, Int)) {
+inline fn each_mask(bounds: Bounds, cuts: [Int], cover: Placed, visit: fn(Mask, Int, Int, Int)) {
+  proved require cover.body.has_outline() and cover.body.bounds.back <= bounds.front
+
   theirs = cover.bounds()
   shaded = bounds.common(theirs.shadow())
   if shaded.is_empty() { return }
@@ -296,44 +339,90 @@ inline fn each_mask(bounds: Bounds, planes: Int, cover: Placed, visit: fn(Mask, 
     x = bounds.left + 64 * column - theirs.left
     (left, left_kept) = cover.body.outline_column(x >> 6, low, high)
     (right, right_kept) = cover.body.outline_column((x >> 6) + 1, low, high)
-    for plane in 0..planes {
+    mask = Mask { left, left_kept, right, right_kept, shift: x & 63 }
+    prove every row in 0..high - low {
+      every bit in 0..64 {
+        if mask.has(row, bit) {
+          cover.hides(Cell {
+            x: bounds.left + 64 * column + bit,
+            y: shaded.bottom + row,
+            z: bounds.front,
+          })
+        }
+      }
+    }
+
+    for plane in 0..=cuts.size {
       start = (plane * columns + column) * height + shaded.bottom - bounds.bottom
-      visit(
-        Mask { left, left_kept, right, right_kept, shift: x & 63 },
-        plane,
-        start,
-        start + high - low,
-      )
+      prove every index in start..start + high - low {
+        every bit in 0..64 {
+          not mask.has(index - start, bit) or may_clear(bounds, cuts, cover, index, bit)
+        }
+      } by {
+        hidden_bit(
+          bounds,
+          cuts,
+          cover,
+          plane,
+          column,
+          shaded.bottom - bounds.bottom + index - start,
+          bit,
+          bounds.front,
+        )
+      }
+
+      visit(mask, plane, start, start + high - low)
     }
   }
 }
 
 // Removes each cell that has one of the cover's straight in front of it.
 pub simd fn Patch.hide_behind(edit self, cover: Placed) {
+  // No other cell is lost.
+  claim every cell: Cell {
+    @holds(cell) or not (old self).holds(cell) or cover.hides(cell)
+  }
+
   if cover.body.is_box() and cover.bounds().shadow().common(@bounds) == @bounds {
+    prove every cell: Cell { not @bounds.has(cell) or cover.hides(cell) } by {
+      prove if @bounds.has(cell) { cover.has(Cell { ..cell, z: cover.bounds().front }) }
+    }
+
     @bounds = box.nowhere
     @words.clear()
     return
   }
 
-  (is_outlined, planes) = (@is_behind_outline(cover), @planes())
+  is_outlined = @is_behind_outline(cover)
   edit words = @words
+  spec before = words
   if is_outlined {
-    return each_mask(@bounds, planes, cover, (mask, _, start, end) => {
-      for row, edit word in words[start..end] { word &= ~mask.shade(row) }
+    return each_mask(@bounds, @cuts, cover, (mask, _, start, end) => {
+      invariant is_only_shaded(@bounds, @cuts, cover, before, words)
+
+      mask.clear(edit words[start..end])
     })
   }
 
   each_shade(@bounds, @cuts, cover, (shade, _, start, end) => {
-    for edit word in words[start..end] { word &= ~shade }
+    invariant is_only_shaded(@bounds, @cuts, cover, before, words)
+
+    clear_bits(edit words[start..end], shade)
   })
+}
+
+inline fn clear_bits(edit words: [u64], cells: u64) {
+  claim words.size == (old words).size
+  claim every index in 0..words.size { words[index] == (old words)[index] & ~cells }
+
+  for edit word in words { word &= ~cells }
 }
 
 // Returns how many of the cells a cover hides.
 pub simd fn Patch.count_behind(self, cover: Placed) -> Int {
   var count = 0
   if @is_behind_outline(cover) {
-    each_mask(@bounds, @planes(), cover, (mask, plane, start, end) => {
+    each_mask(@bounds, @cuts, cover, (mask, plane, start, end) => {
       var hidden = 0
       for row, word in @words[start..end] { hidden += (word & mask.shade(row)).count_ones() }
       count += @thickness(plane) * hidden

@@ -7,7 +7,7 @@ import ./moves { Move }
 import ./patch { Patch }
 import ./table { Table }
 import ./theater { Piece, Theater }
-import ./box
+import ./box { Bounds, Cell }
 
 // A piece that another can touch, and which of the other's poses it blocks.
 pub data Neighbor { piece: Int, table: Table }
@@ -25,6 +25,8 @@ pub type Rig {
   reaches: List<Body> = [],  // all the space that each cover ever takes up
   hidings: List<Hiding> = [],
 }
+  claim @figures.size == @theater.pieces.size
+  claim every id in 0..@figures.size { @figures[id].suits(@theater.pieces[id]) }
   claim @all_neighbors.size == @theater.pieces.size
   claim every id in 0..@all_neighbors.size {
     every neighbor in @all_neighbors[id] { neighbor.suits(@theater.pieces, id) }
@@ -135,15 +137,64 @@ pub inline fn Rig.covers(self, id: Int) -> [Cover] { @hidings[id].covers }
 // Returns all the space that a cover ever takes up.
 pub fn Rig.reach(self, cover: Int) -> Placed { Placed { body: @reaches[cover] } }
 
+// Whether a piece takes up a cell in a pose.
+pub spec fn Rig.has(self, id: Int, pose: Int, cell: Cell) -> Bool {
+  @figures.get(id) is some(figure) and figure.has(pose, cell)
+}
+
+// Whether a piece that stands at a notch is straight in front of a cell.
+pub spec fn Rig.hides(self, id: Int, notch: Int, cell: Cell) -> Bool {
+  @figures.get(id) is some(figure) and figure.hides(notch, cell)
+}
+
+pub spec fn Rig.is_framed(self, cell: Cell) -> Bool {
+  0 <= cell.x < @theater.width and 0 <= cell.y < @theater.height
+}
+
+pub spec fn Rig.sweeps(self, move: Move, cell: Cell) -> Bool {
+  @theater.pieces.get(move.piece) is some(piece)
+    and move.is_within(piece)
+    and any step in 0..move.step_count() { @has(move.piece, move.pose_in(piece, step), cell) }
+}
+
 // Returns all the space that a secret piece's move passes through.
 pub fn Rig.sweep(self, move: Move) -> Patch { @swept(move, @figures[move.piece].reach) }
 
 // Returns the part of that which is in line with the opening.
 pub fn Rig.framed_sweep(self, move: Move) -> Patch {
+  claim every cell: Cell {
+    not (@is_framed(cell) and @sweeps(move, cell)) or result.holds(cell)
+  }
+
   @swept(move, @figures[move.piece].reach.framed(@theater.width, @theater.height))
 }
 
-fn Rig.swept(self, move: Move, clip: box.Bounds) -> Patch {
+fn Rig.swept(self, move: Move, clip: Bounds) -> Patch {
+  claim every cell: Cell {
+    not (clip.has(cell) and @sweeps(move, cell)) or result.holds(cell)
+  }
+
   notch = if move.steps > 0 { move.origin } else { move.target(@piece(move.piece)) }
-  Patch.swept(@figures[move.piece], @hidings[move.piece].cuts, notch, move.length(), clip)
+  patch = Patch.swept(@figures[move.piece], @hidings[move.piece].cuts, notch, move.length(), clip)
+  spec piece = @theater.pieces[move.piece]
+  prove every step in 0..move.step_count() {
+    every cell: Cell {
+      if move.is_within(piece)
+          and clip.has(cell)
+          and @has(move.piece, move.pose_in(piece, step), cell) {
+        patch.holds(cell)
+      }
+    }
+  } by {
+    spec forward = if move.steps > 0 { step } else { -move.steps - 1 - step }
+    spec figure = @figures[move.piece]
+    prove 0 <= notch < figure.notch_count and 0 <= forward < move.length()
+    prove figure.is_turntable or notch + move.length() < figure.notch_count
+    moves.wraps_once(piece, move.origin + move.steps, forward)
+    prove move.pose_in(piece, step) == 2 * moves.wrapped(piece, notch + forward) + 1
+    prove move.pose_in(piece, step) == figure.gap_after(notch, forward)
+    prove figure.has(figure.gap_after(notch, forward), cell)
+  }
+
+  patch
 }

@@ -1,8 +1,10 @@
 // The rules in NOTES.md, as claims state them: what some cues do at each tick, and what they may
 // never do. None of this is built into the program.
+import ./box { Cell }
 import ./clutches { Cue }
 import ./moves { Move }
 import ./rig { Rig }
+import ./theater
 
 // Some cues, in order of their starts, and the notches that the pieces are at before them.
 pub spec data Plot { rig: Rig, notches: [Int], cues: [Cue] }
@@ -56,11 +58,31 @@ pub spec fn is_clear(rig: Rig, poses: [Int], id: Int) -> Bool {
   }
 }
 
+// Rule 3: each cell of a secret piece that's moving is out of the audience's sight.
+pub spec fn is_discreet(rig: Rig, poses: [Int], id: Int) -> Bool {
+  pose = poses.get(id) else return false
+  piece = rig.theater.pieces.get(id) else return false
+  not piece.is_secret
+    or every cell: Cell { not rig.has(id, pose, cell) or is_unseen(rig, poses, cell) }
+}
+
+// A cell is outside the opening, behind the closed curtain, or behind a piece that's standing
+// still.
+pub spec fn is_unseen(rig: Rig, poses: [Int], cell: Cell) -> Bool {
+  not rig.is_framed(cell)
+    or poses.get(theater.curtain) == 2 * rig.theater.height
+    or any id in 0..poses.size {
+      not is_moving(poses[id]) and rig.hides(id, poses[id].floor_div(2), cell)
+    }
+}
+
 pub spec fn is_moving(pose: Int) -> Bool { pose.floor_mod(2) == 1 }
 
 pub spec fn Plot.is_safe_at(self, tick: Int) -> Bool {
   every id in 0..@rig.theater.pieces.size {
-    if is_moving(@pose(id, tick)) { is_clear(@rig, @poses(tick), id) }
+    if is_moving(@pose(id, tick)) {
+      is_clear(@rig, @poses(tick), id) and is_discreet(@rig, @poses(tick), id)
+    }
   }
 }
 

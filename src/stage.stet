@@ -1,7 +1,9 @@
 // Where every piece is at one moment, and what that lets each of them do.
+import ./box { Cell }
 import ./moves { Move }
 import ./patch { Patch }
 import ./rig { Cover, Neighbor, Rig }
+import ./rules
 import ./theater
 
 pub type Stage { pub readonly rig: read Rig, pub readonly poses: List<Int> }
@@ -47,20 +49,37 @@ pub fn Stage.blocker_count(self, move: Move) -> Int {
   @rig.neighbors(move.piece).count(it => it.table.blocks(move, @poses[it.piece]))
 }
 
-pub fn Stage.is_curtain_closed(self) -> Bool { @notch(theater.curtain) == @rig.theater.height }
+pub fn Stage.is_curtain_closed(self) -> Bool {
+  @pose(theater.curtain) == moves.standing(@rig.theater.height)
+}
 
 // Returns the cells that the audience could see a secret piece in during a move. Only scenery
 // that's standing still counts as hiding it, and `without` leaves out one piece of that.
 pub fn Stage.in_view(self, move: Move, without: Int? = none) -> Patch {
+  claim @is_all_seen_in(result, move)
+
   if @is_curtain_closed() { return Patch.empty() }
   var seen = @rig.framed_sweep(move)
   for cover in @rig.covers(move.piece) {
+    invariant @is_all_seen_in(seen, move)
+
     if not @is_in_line(cover) or cover.piece == without { continue }
-    seen.hide_behind(@rig.figure(cover.piece).at_notch(@notch(cover.piece)))
+    standing = @rig.figure(cover.piece).at_notch(@notch(cover.piece))
+    prove every cell: Cell {
+      not standing.hides(cell) or rules.is_unseen(@rig, @poses, cell)
+    }
+
+    seen.hide_behind(standing)
     if seen.is_empty() { break }
   }
 
   seen
+}
+
+spec fn Stage.is_all_seen_in(self, seen: Patch, move: Move) -> Bool {
+  every cell: Cell {
+    if @rig.sweeps(move, cell) { seen.holds(cell) or rules.is_unseen(@rig, @poses, cell) }
+  }
 }
 
 // Whether a cover is standing still where it might hide some of its secret piece.
@@ -72,6 +91,12 @@ pub inline fn Stage.is_in_line(self, cover: Cover) -> Bool {
 
 // Whether the piece is a secret one, and some of it would be seen during this move.
 pub inline fn Stage.is_exposed(self, move: Move) -> Bool {
+  claim if not result and @rig.piece(move.piece).is_secret {
+    every cell: Cell {
+      not @rig.sweeps(move, cell) or rules.is_unseen(@rig, @poses, cell)
+    }
+  }
+
   @rig.piece(move.piece).is_secret and not @in_view(move).is_empty()
 }
 

@@ -161,7 +161,22 @@ proof fn stretches_foretell(machine: Machine, stretches: [Stretch?; 3], until: I
 }
 
 spec fn Machine.is_safe_for(self, id: Int, until: Int) -> Bool {
-  every tick in @now..=until { rules.is_clear(@stage.rig, @plot().poses(tick), id) }
+  every tick in @now..=until {
+    rules.is_clear(@stage.rig, @plot().poses(tick), id)
+      and rules.is_discreet(@stage.rig, @plot().poses(tick), id)
+  }
+}
+
+// What hides a cell now stands still for as long as the stretches last.
+proof fn stays_unseen(machine: Machine, stretches: [Stretch?; 3], until: Int) {
+  require machine.is_foretold(stretches, until)
+  claim every tick in machine.now..=until {
+    every cell: Cell {
+      if rules.is_unseen(machine.stage.rig, machine.stage.poses, cell) {
+        rules.is_unseen(machine.stage.rig, machine.plot().poses(tick), cell)
+      }
+    }
+  }
 }
 
 spec fn Machine.keeps_clear(self, ours: Stretch, neighbor: Neighbor, until: Int) -> Bool {
