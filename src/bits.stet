@@ -113,6 +113,17 @@ pub fn last_set(row: [u64], end: Int) -> Int {
   -1
 }
 
+// Clears a word's first set bit, and returns which that was.
+pub inline fn take_lowest(edit word: u64) -> Int {
+  require word != 0
+  claim has_bit(old word, result) by bits
+  claim every i in 0..64 { has_bit(word, i) == (has_bit(old word, i) and i != result) } by bits
+
+  lowest = word.trailing_zeros()
+  word &= word - 1
+  lowest
+}
+
 inline fn highest_bit(word: u64) -> Int {
   claim word == 0 or has_bit(word, result) by bits
   claim every i in 0..64 { i <= result or not has_bit(word, i) } by bits

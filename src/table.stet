@@ -4,12 +4,18 @@
 // A mask is kept only from its first set bit to its last, and those two answer most questions. If
 // both pieces travel along one axis, then all that matters is how far apart they are. So their
 // table has just two rows, for a notch and a gap, which shift along with the neighbor.
+part proofs/table
+
 import ./bits
 import ./moves { Move }
 import ./theater { Piece }
 
 // The poses from `start` up to `end`.
 pub data Poses { start: Int, end: Int }
+
+pub spec fn has_pose(runs: [Poses], pose: Int) -> Bool {
+  any run in runs { run.start <= pose < run.end }
+}
 
 data Row { first: i32, last: i32, first_word: Int }
 
@@ -26,9 +32,14 @@ pub type Table {
   words: List<u64> = [],
 }
   claim (@slope == 0 and @row_mask == -1) or ((@slope == 1 or @slope == -1) and @row_mask == 1)
+  claim every row in @rows { row.fits(@words.size) }
+
+pub spec fn Table.row_count(self) -> Int { @rows.size }
 
 // Starts a table that has a row for each pose.
 pub fn Table.new(circle: Int) -> Table {
+  claim result.slope == 0 and result.row_count() == 0
+
   Table { lap: if circle == 0 { far } else { circle }, slope: 0, row_mask: -1 }
 }
 
@@ -36,6 +47,16 @@ pub fn Table.new(circle: Int) -> Table {
 // the track, since a shift can bring them onto it.
 pub fn Table.shifting(blocked: [Poses], slope: Int) -> Table {
   require slope == 1 or slope == -1
+
+  // The neighbor's gap blocks all that the notches on each side of it do.
+  claim every neighbor_pose: Int {
+    every pose: Int {
+      if has_pose(blocked, pose - 2 * slope * neighbor_pose.floor_div(2))
+          or has_pose(blocked, pose - 2 * slope * (neighbor_pose + 1).floor_div(2)) {
+        result.marks(pose, neighbor_pose)
+      }
+    }
+  }
 
   var table = Table { lap: far, slope, row_mask: 1 }
   table.add_row(blocked)
@@ -49,15 +70,18 @@ pub fn Table.shifting(blocked: [Poses], slope: Int) -> Table {
 // The runs may overlap, and be in any order. A gap takes up the space of both of its notches, so if
 // a notch is blocked, the gaps beside it have to be too.
 pub fn Table.add_row(edit self, blocked: [Poses]) {
-  if blocked.is_empty() { return @rows.push(empty_row) }
-  var first = far, end = -far
-  for run in blocked { (first, end) = (min(first, run.start), max(end, run.end)) }
-  row = Row { first: i32(first), last: i32(end - 1), first_word: @words.size }
-  @words.grow_by(bits.word_count(end - first), 0)
-  for run in blocked {
-    bits.fill(edit @words[row.first_word..], run.start - first, run.end - first)
+  claim @slope == old @slope and @row_count() == (old self).row_count() + 1
+  claim every index in 0..@row_count() {
+    every pose: Int {
+      if (old self).row_marks(index, pose)
+          or (index == @row_count() - 1 and has_pose(blocked, pose)) {
+        @row_marks(index, pose)
+      }
+    }
   }
 
+  if blocked.is_empty() { return @rows.push(empty_row) }
+  row = add_mask(edit @words, blocked)
   if @rows.last() is some(before) and @is_alike(before, row) {
     @words.truncate(row.first_word)
     @rows.push(before)
@@ -66,7 +90,39 @@ pub fn Table.add_row(edit self, blocked: [Poses]) {
   }
 }
 
+inline fn add_mask(edit words: List<u64>, blocked: [Poses]) -> Row {
+  claim (old words).is_prefix_of(words)
+    and result.first_word == (old words).size
+    and result.fits(words.size)
+  claim every pose: Int { not has_pose(blocked, pose) or result.has(words, pose) }
+
+  var first = far, end = -far
+  for run in blocked { (first, end) = (min(first, run.start), max(end, run.end)) }
+  row = Row { first: i32(first), last: i32(end - 1), first_word: words.size }
+  words.grow_by(bits.word_count(end - first), 0)
+  fill_runs(edit words[row.first_word..], blocked, first)
+  row
+}
+
+inline fn fill_runs(edit mask: [u64], runs: [Poses], first: Int) {
+  claim mask.size == (old mask).size
+  claim every at in 0..64 * mask.size { not has_pose(runs, first + at) or bits.is_set(mask, at) }
+
+  for done, run in runs {
+    invariant mask.size == (old mask).size
+    invariant every at in 0..64 * mask.size {
+      not has_pose(runs[..done], first + at) or bits.is_set(mask, at)
+    }
+
+    bits.fill(edit mask, run.start - first, run.end - first)
+  }
+}
+
 fn Table.is_alike(self, a: Row, b: Row) -> Bool {
+  claim if result {
+    every pose: Int { @row_has(a, pose) == @row_has(b, pose) }
+  }
+
   a.first == b.first and a.last == b.last and @mask(a) == @mask(b)
 }
 
@@ -80,42 +136,116 @@ inline fn Table.mask(self, row: Row) -> [u64] {
   @words[row.first_word..row.first_word + bits.word_count(Int(row.last) - row.first + 1)]
 }
 
-pub fn Table.is_empty(self) -> Bool { @words.is_empty() }
+pub fn Table.is_empty(self) -> Bool {
+  claim if result {
+    every index in 0..@row_count() {
+      every pose: Int { not @row_marks(index, pose) }
+    }
+  }
+
+  @words.is_empty()
+}
 
 // Returns the neighbor's table for the piece. Neither may be one that shifts.
 pub fn Table.transposed(self, pose_count: Int, neighbor_circle: Int) -> Table {
-  // Each of the piece's poses is blocked for runs of rows, which begin and end where a row differs
-  // from the one before.
-  var edges = List<(Int, Int)>(), before = empty_row
-  for index in 0..=@rows.size {
-    row = @rows.get(index) else empty_row
-    if row == before { continue }
-    for start in Int(min(row.first, before.first))..=max(row.last, before.last) by 64 {
-      var changed = bits.window(@mask(row), start - row.first)
-        ^ bits.window(@mask(before), start - before.first)
-      while changed != 0 {
-        edges.push((start + changed.trailing_zeros(), index))
-        changed &= changed - 1
-      }
-    }
-
-    before = row
+  claim result.slope == 0
+  claim every pose in 0..pose_count {
+    every index in 0..@row_count() { not @row_marks(index, pose) or result.row_marks(pose, index) }
   }
 
-  edges.sort_by_int(edge => edge.0)
+  var runs = @blocking_runs(pose_count)
+  runs.sort_by_int(run => run.pose)
   var other = Table(neighbor_circle), blocked = List<Poses>(), at = 0
   other.rows.reserve_exact(pose_count)
   for pose in 0..pose_count {
-    blocked.clear()
-    while at < edges.size and edges[at].0 == pose {
-      blocked.push(Poses { start: edges[at].1, end: edges[at + 1].1 })
-      at += 2
+    invariant other.slope == 0 and other.row_count() == pose
+    invariant 0 <= at <= runs.size and every later in at..runs.size { runs[later].pose >= pose }
+    invariant every earlier in 0..at { runs[earlier].pose < pose }
+    invariant every passed in 0..pose {
+      every index in 0..@row_count() {
+        not @row_marks(index, passed) or other.row_marks(passed, index)
+      }
     }
 
+    spec first = at
+    blocked.clear()
+    while at < runs.size and runs[at].pose == pose {
+      invariant first <= at <= runs.size and blocked.size == at - first
+      invariant every taken in first..at {
+        runs[taken].pose == pose and blocked[taken - first] == runs[taken].rows
+      }
+
+      blocked.push(runs[at].rows)
+      at += 1
+    }
+
+    prove every index in 0..@row_count() { not @row_marks(index, pose) or has_pose(blocked, index) }
     other.add_row(blocked)
   }
 
   other
+}
+
+// Some rows in a run that all block one pose.
+data Blocking { pose: Int, rows: Poses }
+
+// Each of the piece's poses is blocked for runs of rows, which begin and end where a row differs
+// from the one before.
+fn Table.blocking_runs(self, pose_count: Int) -> List<Blocking> {
+  claim every run in result { run.pose >= 0 }
+  claim every pose in 0..pose_count {
+    every index in 0..@row_count() {
+      not @row_marks(index, pose) or is_in_run(result, pose, index)
+    }
+  }
+
+  var runs = List<Blocking>(), since = List.filled(pose_count, 0)
+  for index in 0..@rows.size + 1 {
+    invariant since.size == pose_count and every run in runs { run.pose >= 0 }
+    invariant every pose in 0..pose_count { @is_noted(runs, since, pose, index) }
+
+    (row, before) = (@rows.get(index) else empty_row, @rows.get(index - 1) else empty_row)
+    if row == before { continue }
+    var start = Int(min(row.first, before.first))
+    while start <= max(row.last, before.last) {
+      invariant since.size == pose_count and every run in runs { run.pose >= 0 }
+      invariant every pose in 0..pose_count {
+        @is_noted(runs, since, pose, index + Int(pose < start))
+      }
+
+      var changed = @window(row, start) ^ @window(before, start)
+      while changed != 0 {
+        invariant since.size == pose_count and every run in runs { run.pose >= 0 }
+        invariant every bit in 0..64 {
+          not has_bit(changed, bit) or @row_has(row, start + bit) != @row_has(before, start + bit)
+        }
+
+        invariant every pose in 0..pose_count {
+          @is_noted(
+            runs,
+            since,
+            pose,
+            index + Int(pose < start + 64 and not has_bit(changed, pose - start)),
+          )
+        }
+
+        pose = start + bits.take_lowest(edit changed)
+        rows = Poses { start: replace(edit since[pose], index), end: index }
+        if @is_blocked(before, pose) { runs.push(Blocking { pose, rows }) }
+      }
+
+      start += 64
+    }
+  }
+
+  runs
+}
+
+// Returns which of the 64 poses from one on a row blocks.
+inline fn Table.window(self, row: Row, start: Int) -> u64 {
+  claim every bit in 0..64 { has_bit(result, bit) == @row_has(row, start + bit) }
+
+  bits.window(@mask(row), start - row.first) & bits.span(row.first - start, row.last + 1 - start)
 }
 
 inline fn Table.row(self, neighbor_pose: Int) -> Row { @rows[neighbor_pose & @row_mask] }
@@ -123,13 +253,18 @@ inline fn Table.shift(self, neighbor_pose: Int) -> Int { (neighbor_pose & ~1) * 
 
 // Whether the table says that the piece and its neighbor share a cell in these poses.
 pub spec fn Table.marks(self, pose: Int, neighbor_pose: Int) -> Bool {
-  row = @rows.get(if @row_mask == 1 { neighbor_pose.floor_mod(2) } else { neighbor_pose })
-    else return false
-  @row_has(row, pose - 2 * neighbor_pose.floor_div(2) * @slope)
+  if @slope == 0 { return @row_marks(neighbor_pose, pose) }
+  @row_marks(neighbor_pose.floor_mod(2), pose - 2 * neighbor_pose.floor_div(2) * @slope)
 }
 
-spec fn Table.row_has(self, row: Row, pose: Int) -> Bool {
-  row.first <= pose <= row.last and bits.is_set(@words, 64 * row.first_word + pose - row.first)
+pub spec fn Table.row_marks(self, index: Int, pose: Int) -> Bool {
+  @rows.get(index) is some(row) and row.has(@words, pose)
+}
+
+spec fn Table.row_has(self, row: Row, pose: Int) -> Bool { row.has(@words, pose) }
+
+spec fn Row.has(self, words: [u64], pose: Int) -> Bool {
+  @first <= pose <= @last and bits.is_set(words, 64 * @first_word + pose - @first)
 }
 
 // What the shortcuts below rely on. A turntable's rows are within its circle, and start and end
