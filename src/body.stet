@@ -29,9 +29,7 @@ pub type Body {
 // The bands go from the bottom up, and each one's strips from the front back, within the bounds. A
 // single strip fills them.
 spec fn is_in_order(bounds: Bounds, bands: [Band], strips: [Strip], words: [u64]) -> Bool {
-  (every later in 0..bands.size {
-    every earlier in 0..later { bands[earlier].top <= bands[later].bottom }
-  })
+  are_stacked(bands)
     and (every band in bands { band.is_within(bounds, strips) })
     and (every strip in strips { strip.is_within(bounds, words) })
     and if strips.size == 1 { bands.size == 1 and bounds == bands[0].around(strips[0]) }
@@ -136,7 +134,26 @@ proof fn outline_hides(body: Body, x: Int, y: Int) {
 
 pub fn Body.new() -> Body { Body {} }
 
+pub spec fn Body.is_in(self, band: Band, strip: Strip) -> Bool {
+  any index in band.first_strip..band.end_strip { @strip_at(index) == strip }
+}
+
+pub spec fn are_stacked(bands: [Band]) -> Bool {
+  (every band in bands { band.bottom < band.top }) and every later in 0..bands.size {
+    every earlier in 0..later { bands[earlier].top <= bands[later].bottom }
+  }
+}
+
+pub spec fn are_layered(strips: [Strip]) -> Bool {
+  (every strip in strips { strip.front < strip.back }) and every later in 0..strips.size {
+    every earlier in 0..later { strips[earlier].back <= strips[later].front }
+  }
+}
+
 pub inline fn Body.strips(self, band: Band) -> [Strip] {
+  claim every strip: Strip { result.has(strip) == @is_in(band, strip) }
+  claim if @bands.has(band) { are_layered(result) }
+
   @all_strips[band.first_strip..band.end_strip]
 }
 
@@ -226,7 +243,7 @@ pub inline fn Body.each_run(self, strip: Strip, visit: fn(Int, Int)) {
 
 // Returns the bands that have any of these rows.
 pub inline fn Body.bands_between(self, bottom: Int, top: Int) -> [Band] {
-  claim every band in result { @bands.has(band) }
+  claim are_stacked(result) and every band in result { @bands.has(band) }
   claim every band in @bands { band.top <= bottom or band.bottom >= top or result.has(band) }
 
   start = if @bounds.bottom >= bottom { 0 } else { @bands.partition_point(it => it.top <= bottom) }
