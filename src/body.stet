@@ -258,28 +258,99 @@ pub type Draft {
   all_strips: List<Strip> = [],
   words: List<u64> = [],
 }
+  claim 0 <= @first_new() <= @all_strips.size
+  claim every band in @bands {
+    0 <= band.first_strip <= band.end_strip <= @first_new() and band.bottom < band.top
+  }
+  claim every strip in @all_strips { strip.is_stored_before(@words.size) }
+  claim every later in 0..@all_strips.size {
+    every earlier in 0..later {
+      @all_strips[later].is_unbroken()
+        or @all_strips[earlier].is_stored_before(@all_strips[later].first_word)
+    }
+  }
 
-pub fn Draft.new() -> Draft { Draft {} }
+spec fn Strip.is_stored_before(self, end: Int) -> Bool {
+  @is_unbroken() or (0 <= @first_word <= end and 64 * @first_word + @right - @left <= 64 * end)
+}
 
-inline fn Draft.strips(self, band: Band) -> [Strip] {
-  @all_strips[band.first_strip..band.end_strip]
+spec fn Draft.first_new(self) -> Int { @bands.last()?.end_strip else 0 }
+
+spec fn have_cell(strips: [Strip], start: Int, end: Int, words: [u64], cell: Cell) -> Bool {
+  any index in start..end {
+    strips.get(index) is some(strip)
+      and strip.front <= cell.z < strip.back
+      and strip.has(words, cell.x)
+  }
+}
+
+pub spec fn Draft.has(self, cell: Cell) -> Bool {
+  any band in @bands { band.bottom <= cell.y < band.top and @band_has(band, cell) }
+}
+
+// Whether the band that's being built would have a cell, if it were at that height.
+pub spec fn Draft.has_new(self, cell: Cell) -> Bool {
+  have_cell(@all_strips, @first_new(), @all_strips.size, @words, cell)
+}
+
+pub fn Draft.new() -> Draft {
+  claim every cell: Cell { not result.has(cell) and not result.has_new(cell) }
+
+  Draft {}
 }
 
 // Adds a strip behind the others of the band that's being built. Bit 0 of its cells is at `left`.
 pub fn Draft.add_strip(edit self, front: Int, back: Int, left: Int, cells: [u64]) {
+  claim every cell: Cell { @has(cell) == (old self).has(cell) }
+  claim every cell: Cell {
+    @has_new(cell)
+      == ((old self).has_new(cell)
+        or (front <= cell.z < back and bits.is_set(cells, cell.x - left)))
+  }
+
   (start, end) = (bits.next_set(cells, 0), bits.last_set(cells, 64 * cells.size) + 1)
   if start >= end { return }
   var strip = Strip { front, back, left: left + start, right: left + end }
   if bits.next_clear(cells, start) < end {
     strip.first_word = @words.size
-    for at in start..end by 64 { @words.push(bits.window(cells, at)) }
+    add_words(edit @words, cells, start, end)
+  }
+
+  prove every x in left..left + 64 * cells.size {
+    strip.has(@words, x) == bits.is_set(cells, x - left)
+  }
+
+  prove every it in @all_strips {
+    every x in it.left..it.right { it.has(@words, x) == it.has(old @words, x) }
   }
 
   @all_strips.push(strip)
 }
 
+inline fn add_words(edit words: List<u64>, cells: [u64], start: Int, end: Int) {
+  claim (old words).is_prefix_of(words) and 64 * (words.size - (old words).size) >= end - start
+  claim every at in start..end {
+    bits.is_set(words, 64 * (old words).size + at - start) == bits.is_set(cells, at)
+  }
+
+  for index in 0..bits.word_count(end - start) {
+    invariant (old words).is_prefix_of(words) and words.size == (old words).size + index
+    invariant every at in start..start + 64 * index {
+      bits.is_set(words, 64 * (old words).size + at - start) == bits.is_set(cells, at)
+    }
+
+    words.push(bits.window(cells, start + 64 * index))
+  }
+}
+
 // Makes a band, above the others, of the strips that have been added since the last one.
 pub fn Draft.end_band(edit self, bottom: Int, top: Int) {
+  require bottom < top
+  claim every cell: Cell { not @has_new(cell) }
+  claim every cell: Cell {
+    @has(cell) == ((old self).has(cell) or (bottom <= cell.y < top and (old self).has_new(cell)))
+  }
+
   band = Band {
     bottom,
     top,
@@ -289,11 +360,8 @@ pub fn Draft.end_band(edit self, bottom: Int, top: Int) {
 
   if band.first_strip == band.end_strip { return }
   if @bands.last() is some(below) and below.top == bottom and @is_alike(below, band) {
-    first_word = @strips(band).first_where(it => not it.is_unbroken())?.first_word else @words.size
-    @words.truncate(first_word)
-    @all_strips.truncate(band.first_strip)
-    @bands[@bands.size - 1].top = top
-    @bounds.top = top
+    @drop_new_strips()
+    @raise_last_band(top)
     return
   }
 
@@ -304,8 +372,45 @@ pub fn Draft.end_band(edit self, bottom: Int, top: Int) {
   @bands.push(band)
 }
 
+inline fn Draft.drop_new_strips(edit self) {
+  claim @bands == old @bands and @all_strips.size == @first_new()
+  claim every band in @bands {
+    every cell: Cell { @band_has(band, cell) == (old self).band_has(band, cell) }
+  }
+
+  first = @bands.last()?.end_strip else 0
+  first_word =
+    @all_strips[first..].first_where(it => not it.is_unbroken())?.first_word else @words.size
+  @words.truncate(first_word)
+  @all_strips.truncate(first)
+  prove every it in @all_strips {
+    every x in it.left..it.right { it.has(@words, x) == it.has(old @words, x) }
+  }
+}
+
+inline fn Draft.raise_last_band(edit self, top: Int) {
+  proved require @bands.last() is some(it) and it.top <= top
+  claim @first_new() == (old self).first_new() and @all_strips == old @all_strips
+  claim every cell: Cell {
+    @has(cell)
+      == ((old self).has(cell)
+        or ((old @bands).last() is some(it)
+          and it.top <= cell.y < top
+          and (old self).band_has(it, cell)))
+  }
+
+  @bands[@bands.size - 1].top = top
+  @bounds.top = top
+}
+
+spec fn Draft.band_has(self, band: Band, cell: Cell) -> Bool {
+  have_cell(@all_strips, band.first_strip, band.end_strip, @words, cell)
+}
+
 // Gives back the room that was kept for more bands.
 pub fn Draft.finish(take self) -> Body {
+  claim every cell: Cell { result.has(cell) == (old self).has(cell) }
+
   if not @is_in_order() {
     panic("bands are added from the bottom up, and strips from the front back")
   }
@@ -369,18 +474,33 @@ inline fn Draft.has_room_for_strip(self, strip: Strip) -> Bool {
 }
 
 fn Draft.is_alike(self, first: Band, second: Band) -> Bool {
-  (ours, theirs) = (@strips(first), @strips(second))
-  if ours.size != theirs.size { return false }
-  for index, a in ours {
-    b = theirs[index]
-    if a.is_unbroken() or b.is_unbroken() {
-      if a != b { return false }
-    } else if Strip { ..a, first_word: b.first_word } != b or a.bits(@words) != b.bits(@words) {
-      return false
+  claim if result {
+    every cell: Cell { @band_has(first, cell) == @band_has(second, cell) }
+  }
+
+  count = first.end_strip - first.first_strip
+  if second.end_strip - second.first_strip != count { return false }
+  for index in 0..count {
+    invariant every cell: Cell {
+      have_cell(@all_strips, first.first_strip, first.first_strip + index, @words, cell)
+        == have_cell(@all_strips, second.first_strip, second.first_strip + index, @words, cell)
     }
+
+    (a, b) = (@all_strips[first.first_strip + index], @all_strips[second.first_strip + index])
+    if not a.is_alike(b, @words) { return false }
   }
 
   true
+}
+
+inline fn Strip.is_alike(self, other: Strip, words: [u64]) -> Bool {
+  claim if result {
+    Strip { ..self, first_word: other.first_word } == other
+      and every x in @left..@right { @has(words, x) == other.has(words, x) }
+  }
+
+  if @is_unbroken() or other.is_unbroken() { return self == other }
+  Strip { ..self, first_word: other.first_word } == other and @bits(words) == other.bits(words)
 }
 
 // Whether the body also has a bit for each cell that it's in line with, seen from the front.
@@ -427,6 +547,8 @@ pub inline fn Body.outline_column(self, column: Int, low: Int, high: Int) -> ([u
 
 // Rows are quicker to go through than bands, unless the bands are tall.
 fn Body.add_outline(edit self) {
+  claim every cell: Cell { @has(cell) == (old self).has(cell) }
+
   (columns, height) = (bits.word_count(@bounds.right - @bounds.left), @bounds.top - @bounds.bottom)
   if @bands.size < 2 or height > 16 * @bands.size { return }
   var outline = List.filled(columns * height, u64(0))
@@ -476,10 +598,27 @@ inline fn Body.band_outline(self, band: Band, x: Int) -> u64 {
 
 // Returns the cells of a piece at notch 0.
 pub fn of_piece(piece: Piece) -> Body {
+  claim every cell: Cell { result.has(cell) == piece.has(cell) }
+
   var made = Draft(), cells = List<u64>()
   for up in 0..piece.height() {
+    invariant every cell: Cell { not made.has_new(cell) }
+    invariant every cell: Cell {
+      made.has(cell) == (cell.y < piece.y + up and piece.has(cell))
+    }
+
     var front = piece.z
-    for layer in piece.layers {
+    for index, layer in piece.layers {
+      invariant front == piece.z + piece.layers[..index].sum(it => it.thickness)
+      invariant every cell: Cell {
+        made.has(cell) == (cell.y < piece.y + up and piece.has(cell))
+      }
+
+      invariant every cell: Cell {
+        cell.y != piece.y + up
+          or made.has_new(cell) == any passed in 0..index { piece.layer_has(passed, cell) }
+      }
+
       back = front + layer.thickness
       if layer.rows.get(layer.rows.size - 1 - up) is some(row) {
         mark_cells(row, edit cells)
@@ -499,11 +638,21 @@ pub fn of_piece(piece: Piece) -> Body {
 
 // Replaces the bits with one for each character that isn't a space.
 simd fn mark_cells(row: [u8], edit cells: List<u64>) {
+  claim 64 * cells.size >= row.size
+  claim every at in 0..64 * cells.size { bits.is_set(cells, at) == theater.is_painted(row, at) }
+
   cells.clear()
   var at: Size = 0
   while at + 64 <= row.size {
+    invariant at == 64 * cells.size and at <= row.size
+    invariant every passed in 0..at {
+      bits.is_set(cells, passed) == theater.is_painted(row, passed)
+    }
+
     var word: u64 = 0
     for k in 0..64 {
+      invariant every bit in 0..64 { has_bit(word, bit) == (bit < k and row[at + bit] != ' ') }
+
       word |= if row[at + k] != ' ' { u64(1) << k } else { 0 }
     }
 
@@ -512,6 +661,13 @@ simd fn mark_cells(row: [u8], edit cells: List<u64>) {
   }
 
   var rest: u64 = 0
-  for k, symbol in row[at..] { rest |= u64(symbol != ' ') << k }
+  for k, symbol in row[at..] {
+    invariant every bit in 0..64 {
+      has_bit(rest, bit) == (bit < k and theater.is_painted(row, at + bit))
+    }
+
+    rest |= u64(symbol != ' ') << k
+  }
+
   cells.push(rest)
 }

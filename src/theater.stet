@@ -2,6 +2,7 @@
 //
 // Space is a grid of cells. x runs to the audience's right, y runs up, and z runs away from the
 // audience. The proscenium masks everything but the opening, whose bottom left cell is (0, 0).
+import ./box { Cell }
 
 // Far more than any stage needs. It's here so that sums of cells and ticks can't overflow.
 pub const max_number = 1_000_000
@@ -81,7 +82,27 @@ pub fn Piece.add_notch_name(self, notch: Int, edit text: Text) {
   text.add_int(notch)
 }
 
+// Whether the piece's pictures take up a cell, when it's at notch 0.
+pub spec fn Piece.has(self, cell: Cell) -> Bool {
+  any index in 0..@layers.size { @layer_has(index, cell) }
+}
+
+pub spec fn Piece.layer_has(self, index: Int, cell: Cell) -> Bool {
+  layer = @layers.get(index) else return false
+  row = layer.rows.get(layer.rows.size - 1 - (cell.y - @y)) else return false
+  front = @z + @layers[..index].sum(it => it.thickness)
+  front <= cell.z < front + layer.thickness and is_painted(row.value.bytes, cell.x - @x)
+}
+
+pub spec fn is_painted(row: [u8], at: Int) -> Bool { 0 <= at < row.size and row[at] != ' ' }
+
 pub fn Piece.width(self) -> Int { @layers.map(layer => layer.width()).max() else 0 }
-pub fn Piece.height(self) -> Int { @layers.map(layer => layer.rows.size).max() else 0 }
+
+pub fn Piece.height(self) -> Int {
+  claim result >= 0 and every layer in @layers { layer.rows.size <= result }
+
+  @layers.map(layer => layer.rows.size).max() else 0
+}
+
 pub fn Piece.thickness(self) -> Int { @layers.sum(layer => layer.thickness) }
 pub fn Layer.width(self) -> Int { @rows.max_by(row => row.size)?.size else 0 }
