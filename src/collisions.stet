@@ -1,12 +1,36 @@
 // Builds the collision tables for a pair of pieces.
+import ./body { Body }
+import ./box { Cell }
 import ./figure { Figure, Placed }
 import ./offsets { meetings, overlaps }
 import ./patch
-import ./table { Poses, Table }
+import ./table { Poses, Table, has_pose }
+
+// A piece's table for a neighbor marks every pair of poses in which they share a cell.
+pub spec fn misses_nothing(table: Table, ours: Figure, theirs: Figure) -> Bool {
+  every pose in 0..ours.pose_count() {
+    every other in 0..theirs.pose_count() {
+      table.marks(pose, other) or not ours.collides(pose, theirs, other)
+    }
+  }
+}
+
+pub spec fn never_touch(a: Figure, b: Figure) -> Bool {
+  every pose in 0..a.pose_count() {
+    every other in 0..b.pose_count() { not a.collides(pose, b, other) }
+  }
+}
+
+pub spec fn are_tables_of(found: (Table, Table)?, a: Figure, b: Figure) -> Bool {
+  (for_a, for_b) = found else return never_touch(a, b) and never_touch(b, a)
+  misses_nothing(for_a, a, b) and misses_nothing(for_b, b, a)
+}
 
 // Returns the first piece's table for the second, and the second's for the first. Returns none if
 // they can never touch.
 pub fn between(a: Figure, b: Figure) -> (Table, Table)? {
+  claim are_tables_of(result, a, b)
+
   is_crossing = (a.right != 0 and b.up != 0) or (a.up != 0 and b.right != 0)
   if not (a.is_turntable or b.is_turntable or is_crossing) { return along_one_axis(a, b) }
   if a.is_turntable and b.is_turntable { return between_turntables(a, b) }
@@ -19,13 +43,70 @@ pub fn between(a: Figure, b: Figure) -> (Table, Table)? {
 }
 
 fn along_one_axis(a: Figure, b: Figure) -> (Table, Table)? {
+  proved require not a.is_turntable and not b.is_turntable
+  proved require (a.right == 0 and b.right == 0) or (a.up == 0 and b.up == 0)
+  claim are_tables_of(result, a, b)
+
   (travel_a, travel_b) = (travel(a), travel(b))
   (low, high) = (min(travel_a, 0) - max(travel_b, 0), max(travel_a, 0) - min(travel_b, 0))
   found = meetings(a.bodies[0], a.up != 0 or b.up != 0, low, high + 1, b.at_notch(0))
   (for_a, for_b) = (found.poses(direction(a)), found.poses(-direction(b)))
-  if for_a.is_empty() { return none }
   slope = direction(a) * direction(b)
-  (Table.shifting(for_a, slope), Table.shifting(for_b, slope))
+  prove every ours in 0..a.notch_count {
+    every theirs in 0..b.notch_count {
+      every cell: Cell {
+        if a.has_at(ours, cell) and b.has_at(theirs, cell) {
+          offsets.has_notch(for_a, ours - slope * theirs)
+            and offsets.has_notch(for_b, theirs - slope * ours)
+        }
+      }
+    }
+  } by {
+    spec (right, up) = (a.right * ours - b.right * theirs, a.up * ours - b.up * theirs)
+    prove a.bodies[0].has(cell.shifted(-a.right * ours, -a.up * ours))
+    prove offsets.do_meet(a.bodies[0], right, up, b.at_notch(0))
+    prove right + up == direction(a) * ours - direction(b) * theirs and found.has(right + up)
+  }
+
+  prove has_notches(for_a, slope, a, b) and has_notches(for_b, slope, b, a)
+  if for_a.is_empty() { return none }
+  (shifting_table(for_a, slope, a, b), shifting_table(for_b, slope, b, a))
+}
+
+// The runs have each of our notches that collides with one of theirs, less the way that they've
+// gone.
+spec fn has_notches(blocked: [Poses], slope: Int, ours: Figure, theirs: Figure) -> Bool {
+  every notch in 0..ours.notch_count {
+    every other in 0..theirs.notch_count {
+      every cell: Cell {
+        if ours.has_at(notch, cell) and theirs.has_at(other, cell) {
+          offsets.has_notch(blocked, notch - slope * other)
+        }
+      }
+    }
+  }
+}
+
+inline fn shifting_table(blocked: [Poses], slope: Int, _ours: Figure, _theirs: Figure) -> Table {
+  proved require not _ours.is_turntable and not _theirs.is_turntable
+  proved require has_notches(blocked, slope, _ours, _theirs)
+  claim misses_nothing(result, _ours, _theirs)
+
+  table = Table.shifting(blocked, slope)
+  prove every pose in 0.._ours.pose_count() {
+    every other in 0.._theirs.pose_count() {
+      every cell: Cell {
+        if _ours.has(pose, cell) and _theirs.has(other, cell) { table.marks(pose, other) }
+      }
+    }
+  } by {
+    spec notch = if _ours.has_at(pose / 2, cell) { pose / 2 } else { (pose + 1) / 2 }
+    spec other_notch = if _theirs.has_at(other / 2, cell) { other / 2 } else { (other + 1) / 2 }
+    prove offsets.has_notch(blocked, notch - slope * other_notch)
+    prove has_pose(blocked, pose - 2 * slope * other_notch)
+  }
+
+  table
 }
 
 fn travel(straight: Figure) -> Int { direction(straight) * (straight.notch_count - 1) }
@@ -35,39 +116,108 @@ fn direction(straight: Figure) -> Int {
 }
 
 fn between_turntables(a: Figure, b: Figure) -> (Table, Table)? {
+  proved require a.is_turntable and b.is_turntable
+  claim are_tables_of(result, a, b)
+
   (reach_a, reach_b) = (patch.reach_of(a), patch.reach_of(b))
   near =
     List.filled_by(a.pose_count(), pose => pose).filter(pose => overlaps(a.bodies[pose], reach_b))
+  prove every pose in 0..a.pose_count() {
+    every other in 0..b.pose_count() { near.has(pose) or not a.collides(pose, b, other) }
+  }
+
   var table = Table(a.pose_count())
-  for body in b.bodies {
-    blocked: List<Int> = if overlaps(body, reach_a) {
-      near.filter(pose => overlaps(a.bodies[pose], body))
+  for other, body in b.bodies {
+    invariant has_rows(table, a, b, other)
+
+    blocked: List<Poses> = if overlaps(body, reach_a) {
+      poses_overlapping(a, near, body)
     } else {
       []
     }
 
-    table.add_row(blocked.map(pose => Poses { start: pose, end: pose + 1 }))
+    prove is_row(blocked, a, b, other)
+    table.add_row(blocked)
   }
 
   with_mirror(table, a, b)
 }
 
+fn poses_overlapping(turntable: Figure, near: [Int], body: Body) -> List<Poses> {
+  claim every pose in near {
+    every cell: Cell {
+      if turntable.bodies.get(pose) is some(ours) and ours.has(cell) and body.has(cell) {
+        has_pose(result, pose)
+      }
+    }
+  }
+
+  var blocked = List<Poses>()
+  for at, pose in near {
+    invariant every passed in near[..at] {
+      every cell: Cell {
+        if turntable.bodies.get(passed) is some(ours) and ours.has(cell) and body.has(cell) {
+          has_pose(blocked, passed)
+        }
+      }
+    }
+
+    if overlaps(turntable.bodies[pose], body) { blocked.push(Poses { start: pose, end: pose + 1 }) }
+  }
+
+  blocked
+}
+
+// The runs have each of our poses that collides with one of theirs.
+spec fn is_row(blocked: [Poses], ours: Figure, theirs: Figure, other: Int) -> Bool {
+  every pose in 0..ours.pose_count() {
+    has_pose(blocked, pose) or not ours.collides(pose, theirs, other)
+  }
+}
+
+spec fn has_rows(table: Table, ours: Figure, theirs: Figure, count: Int) -> Bool {
+  table.slope == 0 and table.row_count() == count and every other in 0..count {
+    every pose in 0..ours.pose_count() {
+      table.row_marks(other, pose) or not ours.collides(pose, theirs, other)
+    }
+  }
+}
+
 fn with_mirror(take table: Table, ours: Figure, theirs: Figure) -> (Table, Table)? {
+  proved require has_rows(table, ours, theirs, theirs.pose_count())
+  claim are_tables_of(result, ours, theirs)
+
   if table.is_empty() { return none }
   mirror =
     table.transposed(ours.pose_count(), if theirs.is_turntable { theirs.pose_count() } else { 0 })
   (table, mirror)
 }
 
-// The mover isn't a turntable.
 fn pose_by_pose(mover: Figure, other: Figure) -> (Table, Table)? {
+  proved require not mover.is_turntable
+  claim are_tables_of(result, mover, other)
+
   var table = Table(0), before = List<Poses>()
   if other.is_turntable {
-    for body in other.bodies { table.add_row(blocked_poses(mover, Placed { body })) }
+    for pose, body in other.bodies {
+      invariant has_rows(table, mover, other, pose)
+
+      blocked = blocked_poses(mover, Placed { body })
+      prove is_row(blocked, mover, other, pose)
+      table.add_row(blocked)
+    }
   } else {
     for notch in 0..other.notch_count {
+      invariant has_rows(table, mover, other, max(2 * notch - 1, 0))
+      invariant notch == 0 or is_row(before, mover, other, 2 * notch - 2)
+
       blocked = blocked_poses(mover, other.at_notch(notch))
-      if notch > 0 { table.add_row(before + blocked) }
+      prove is_row(blocked, mover, other, 2 * notch)
+      if notch > 0 {
+        prove is_row(before + blocked, mover, other, 2 * notch - 1)
+        table.add_row(before + blocked)
+      }
+
       table.add_row(blocked)
       before = blocked
     }
@@ -77,10 +227,27 @@ fn pose_by_pose(mover: Figure, other: Figure) -> (Table, Table)? {
 }
 
 fn blocked_poses(mover: Figure, obstacle: Placed) -> List<Poses> {
+  proved require not mover.is_turntable
+  claim every pose in 0..mover.pose_count() {
+    every cell: Cell {
+      if mover.has(pose, cell) and obstacle.has(cell) { has_pose(result, pose) }
+    }
+  }
+
   if not mover.reach.meets(obstacle.bounds()) { return [] }
   (low, high) = (min(travel(mover), 0), max(travel(mover), 0))
-  var blocked =
-    meetings(mover.bodies[0], mover.up != 0, low, high + 1, obstacle).poses(direction(mover))
+  found = meetings(mover.bodies[0], mover.up != 0, low, high + 1, obstacle)
+  var blocked = found.poses(direction(mover))
+  prove every notch in 0..mover.notch_count {
+    every cell: Cell {
+      if mover.has_at(notch, cell) and obstacle.has(cell) { offsets.has_notch(blocked, notch) }
+    }
+  } by {
+    prove mover.bodies[0].has(cell.shifted(-mover.right * notch, -mover.up * notch))
+    prove offsets.do_meet(mover.bodies[0], mover.right * notch, mover.up * notch, obstacle)
+    prove found.has(direction(mover) * notch)
+  }
+
   for edit run in blocked {
     run = Poses { start: max(run.start, 0), end: min(run.end, mover.pose_count()) }
   }

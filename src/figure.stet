@@ -23,7 +23,9 @@ pub type Figure {
   pub readonly notch_count: Int,
   pub readonly reach: Bounds,  // around all that it ever takes up
 }
-  claim @notch_count >= 1 and -1 <= @right <= 1 and -1 <= @up <= 1 and (@right == 0 or @up == 0)
+  claim 1 <= @notch_count <= theater.max_number + 1
+  claim @is_turntable or @notch_count == 1 or @right + @up != 0
+  claim -1 <= @right <= 1 and -1 <= @up <= 1 and (@right == 0 or @up == 0)
   claim if @is_turntable {
     @right == 0 and @up == 0 and @bodies.size == 2 * @notch_count
   } else {
@@ -48,6 +50,13 @@ pub spec fn Figure.has_at(self, notch: Int, cell: Cell) -> Bool {
     and body.has(cell.shifted(-@right * notch, -@up * notch))
 }
 
+// Whether two pieces share a cell in these poses.
+pub spec fn Figure.collides(self, pose: Int, other: Figure, other_pose: Int) -> Bool {
+  0 <= pose < @pose_count()
+    and 0 <= other_pose < other.pose_count()
+    and any cell: Cell { @has(pose, cell) and other.has(other_pose, cell) }
+}
+
 // Whether the piece is straight in front of a cell, when it's at a notch.
 pub spec fn Figure.hides(self, notch: Int, cell: Cell) -> Bool {
   @bodies.get(if @is_turntable { 2 * notch } else { 0 }) is some(body)
@@ -63,8 +72,21 @@ pub spec fn Figure.suits(self, piece: Piece) -> Bool {
   @notch_count == piece.notch_count() and @is_turntable == (piece.travel is :turn(_))
 }
 
+// Unless a piece turns, its figure has just the cells of its pictures, and goes the same way.
+pub spec fn Figure.depicts(self, piece: Piece) -> Bool {
+  has_same_way = match piece.travel {
+    :fixed | :turn(_) => @right == 0 and @up == 0
+    :slide(cells) => @right == cells.sign() and @up == 0
+    :fly(cells) => @right == 0 and @up == cells.sign()
+  }
+
+  @suits(piece)
+    and has_same_way
+    and (@is_turntable or every cell: Cell { @has_at(0, cell) == piece.has(cell) })
+}
+
 pub fn Figure.new(piece: Piece) -> Figure {
-  claim result.suits(piece)
+  claim result.depicts(piece)
 
   notch_count = piece.notch_count()
   (right, up) = match piece.travel {
@@ -93,12 +115,19 @@ pub fn Figure.new(piece: Piece) -> Figure {
 
 // Once the tables are built, only a secret piece's gaps are needed.
 pub fn Figure.drop_gaps(edit self) {
-  claim identical(self, Figure { ..old self, bodies: @bodies })
-  claim every pose in 0..@bodies.size {
-    pose % 2 == 1 or identical(@bodies[pose], (old @bodies)[pose])
-  }
+  claim @has_notches_of(old self)
 
   for pose in 1..@bodies.size by 2 { @bodies[pose] = Body() }
+}
+
+pub spec fn Figure.has_notches_of(self, whole: Figure) -> Bool {
+  @right == whole.right
+    and @up == whole.up
+    and @is_turntable == whole.is_turntable
+    and @bodies.size == whole.bodies.size
+    and every pose in 0..@bodies.size {
+      pose % 2 == 1 or identical(@bodies[pose], whole.bodies[pose])
+    }
 }
 
 pub fn Figure.pose_count(self) -> Int { 2 * @notch_count - Int(not @is_turntable) }
@@ -108,7 +137,9 @@ pub fn Figure.gap_count(self) -> Int { @notch_count - Int(not @is_turntable) }
 pub inline fn Figure.at_notch(self, notch: Int) -> Placed {
   claim identical(result.body, @bodies[if @is_turntable { 2 * notch } else { 0 }])
   claim result.right == @right * notch and result.up == @up * notch
-  claim every cell: Cell { result.hides(cell) == @hides(notch, cell) }
+  claim every cell: Cell {
+    result.hides(cell) == @hides(notch, cell) and result.has(cell) == @has_at(notch, cell)
+  }
 
   body = @bodies[if @is_turntable { moves.standing(notch) } else { 0 }]
   Placed { body, right: @right * notch, up: @up * notch }

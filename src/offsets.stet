@@ -75,12 +75,14 @@ fn Offsets.next_unmarked(self, start: Int) -> Int {
   @start + bits.next_clear(@marked, max(start - @start, 0))
 }
 
+pub spec fn has_notch(runs: [Poses], notch: Int) -> Bool {
+  any run in runs { run.start < 2 * notch and 2 * notch + 1 < run.end }
+}
+
 // Returns the notch that each offset stands for, and the gaps beside it.
 pub fn Offsets.poses(self, direction: Int) -> List<Poses> {
   claim every notch: Int {
-    if (direction == 1 or direction == -1) and @has(direction * notch) {
-      any run in result { run.start < 2 * notch and 2 * notch + 1 < run.end }
-    }
+    if (direction == 1 or direction == -1) and @has(direction * notch) { has_notch(result, notch) }
   }
 
   var poses = List<Poses>(), start = bits.next_set(@marked, 0)
@@ -89,7 +91,7 @@ pub fn Offsets.poses(self, direction: Int) -> List<Poses> {
       if (direction == 1 or direction == -1)
           and @has(direction * notch)
           and direction * notch < @start + start {
-        any run in poses { run.start < 2 * notch and 2 * notch + 1 < run.end }
+        has_notch(poses, notch)
       }
     }
 

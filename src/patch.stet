@@ -15,8 +15,6 @@ import ./moves
 pub type Patch { pub readonly bounds: Bounds, cuts: List<Int>, words: List<u64> }
   claim is_ascending(@cuts)
 
-// Whether the patch has a cell, or one that's straight in front of it. Either way, the audience
-// can't see the cell unless they can see some of the patch.
 pub spec fn Patch.holds(self, cell: Cell) -> Bool {
   any plane in 0..=@cuts.size {
     is_in_plane(@bounds, @cuts, plane, cell) and is_marked(@bounds, @words, plane, cell)
@@ -45,6 +43,12 @@ pub fn Patch.empty() -> Patch { Patch { bounds: box.nowhere, cuts: [], words: []
 // Returns the part of some bounds that a piece passes through, in going forward from a notch.
 pub fn Patch.swept(figure: Figure, cuts: [Int], notch: Int, steps: Int, clip: Bounds) -> Patch {
   require cuts.is_sorted()
+
+  claim if figure.is_turntable {
+    every cell: Cell {
+      result.bounds.has(cell) or not (clip.has(cell) and figure.reach.has(cell))
+    }
+  }
 
   // No cell that the piece passes through is left out.
   claim if 0 <= notch < figure.notch_count
@@ -186,32 +190,58 @@ inline fn Patch.mark(
   cells: u64,
 ) {
   claim @has_grown_from(old self)
-  claim if 0 <= first_plane <= @cuts.size {
-    every cell: Cell {
-      if is_in_plane(@bounds, @cuts, first_plane, cell)
-          and cell.z < back
-          and low <= cell.y - @bounds.bottom < high
-          and (cell.x - @bounds.left) / 64 == column
-          and has_bit(cells, (cell.x - @bounds.left) % 64) {
-        @holds(cell)
-      }
+  claim every cell: Cell {
+    if 0 <= first_plane <= @cuts.size
+        and @is_in_box(
+          front_of(@bounds, @cuts, first_plane),
+          back,
+          column,
+          low,
+          high,
+          cells,
+          cell,
+        ) {
+      @holds(cell)
     }
   }
 
-  spec first = (first_plane * columns_of(@bounds) + column) * (@bounds.top - @bounds.bottom)
+  spec front = front_of(@bounds, @cuts, first_plane)
   var plane = first_plane
   while plane < @planes() and @front(plane) < back {
-    invariant @bounds == old @bounds and @cuts == old @cuts and has_all_bits(@words, old @words)
-    invariant plane == first_plane
-      or (plane > first_plane and every index in first + low..first + high {
-        @words.get(index) is some(word)
-          and every bit in 0..64 { has_bit(word, bit) or not has_bit(cells, bit) }
-      })
+    invariant @has_grown_from(old self) and plane >= first_plane
+    invariant every cell: Cell {
+      if 0 <= first_plane <= @cuts.size
+          and @is_in_box(front, back, column, low, high, cells, cell)
+          and (plane > @cuts.size or cell.z < front_of(@bounds, @cuts, plane)) {
+        @holds(cell)
+      }
+    }
 
-    start = @start(plane, column)
-    add_bits(edit @words[start + low..start + high], cells)
+    @mark_plane(plane, column, low, high, cells)
     plane += 1
   }
+}
+
+inline fn Patch.mark_plane(edit self, plane: Int, column: Int, low: Int, high: Int, cells: u64) {
+  claim @has_grown_from(old self)
+  claim every cell: Cell {
+    if 0 <= plane <= @cuts.size
+        and @is_in_box(
+          front_of(@bounds, @cuts, plane),
+          back_of(@bounds, @cuts, plane),
+          column,
+          low,
+          high,
+          cells,
+          cell,
+        ) {
+      @holds(cell)
+    }
+  }
+
+  start = @start(plane, column)
+  add_bits(edit @words[start + low..start + high], cells)
+  prove has_all_bits(@words, old @words)
 }
 
 inline fn add_bits(edit words: [u64], cells: u64) {
@@ -442,14 +472,68 @@ pub fn Patch.is_partly_behind(self, cover: Placed) -> Bool { @count_behind(cover
 
 // Returns all the space that a piece ever takes up.
 pub fn reach_of(figure: Figure) -> Body {
-  Patch.swept(figure, cuts_for(figure, []), 0, figure.gap_count(), figure.reach).to_body()
+  claim if figure.is_turntable {
+    every body in figure.bodies {
+      every cell: Cell { result.has(cell) or not body.has(cell) }
+    }
+  }
+
+  var reach = Patch.swept(figure, cuts_for(figure, []), 0, figure.gap_count(), figure.reach)
+  if not figure.is_turntable { return reach.to_body() }
+  prove every pose in 0..figure.bodies.size {
+    every cell: Cell {
+      if pose % 2 == 1 and figure.bodies[pose].has(cell) { reach.holds(cell) }
+    }
+  } by {
+    prove figure.gap_after(0, pose / 2) == pose
+      and figure.has(pose, cell)
+      and figure.reach.has(cell)
+  }
+
+  // A turntable's gaps should have its notches in them already, but only floats say so.
+  for notch in 0..figure.notch_count {
+    invariant every cell: Cell { reach.bounds.has(cell) or not figure.reach.has(cell) }
+    invariant every pose in 0..figure.bodies.size {
+      every cell: Cell {
+        if (pose % 2 == 1 or pose < 2 * notch) and figure.bodies[pose].has(cell) {
+          reach.holds(cell)
+        }
+      }
+    }
+
+    reach.add(figure.at_notch(notch), 0, 0)
+  }
+
+  reach.to_body()
 }
 
 fn Patch.to_body(self) -> Body {
+  claim every cell: Cell { result.has(cell) or not @holds(cell) }
+
   var made = body.Draft(), cells = List.filled(@columns(), u64(0))
   for row in 0..@height() {
+    invariant cells.size == columns_of(@bounds)
+    invariant every cell: Cell {
+      made.has(cell) or cell.y >= @bounds.bottom + row or not @holds(cell)
+    }
+
     for plane in 0..@planes() {
-      for column, edit word in cells { word = @words[@start(plane, column) + row] }
+      invariant cells.size == columns_of(@bounds)
+      invariant every cell: Cell {
+        made.has(cell) or cell.y >= @bounds.bottom + row or not @holds(cell)
+      }
+
+      invariant every passed in 0..plane {
+        every cell: Cell {
+          if cell.y == @bounds.bottom + row
+              and is_in_plane(@bounds, @cuts, passed, cell)
+              and is_marked(@bounds, @words, passed, cell) {
+            made.has_new(cell)
+          }
+        }
+      }
+
+      @copy_row(plane, row, edit cells)
       made.add_strip(@front(plane), @back(plane), @bounds.left, cells)
     }
 
@@ -457,4 +541,26 @@ fn Patch.to_body(self) -> Body {
   }
 
   made.finish()
+}
+
+inline fn Patch.copy_row(self, plane: Int, row: Int, edit cells: [u64]) {
+  proved require cells.size == columns_of(@bounds)
+  claim cells.size == (old cells).size
+  claim every cell: Cell {
+    if cell.y == @bounds.bottom + row
+        and @bounds.has(cell)
+        and is_marked(@bounds, @words, plane, cell) {
+      bits.is_set(cells, cell.x - @bounds.left)
+    }
+  }
+
+  for column in 0..cells.size {
+    invariant cells.size == (old cells).size
+    invariant every passed in 0..column {
+      @words.get((plane * cells.size + passed) * (@bounds.top - @bounds.bottom) + row)
+        == cells[passed]
+    }
+
+    cells[column] = @words[@start(plane, column) + row]
+  }
 }

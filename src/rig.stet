@@ -21,16 +21,35 @@ data Hiding { covers: List<Cover> = [], cuts: List<Int> = [] }
 pub type Rig {
   pub readonly theater: Theater,
   figures: List<Figure>,
+  whole: ProofOnly<List<Figure>>,  // the figures, before any gaps were dropped
   all_neighbors: List<List<Neighbor>>,
   reaches: List<Body> = [],  // all the space that each cover ever takes up
   hidings: List<Hiding> = [],
 }
-  claim @figures.size == @theater.pieces.size
-  claim every id in 0..@figures.size { @figures[id].suits(@theater.pieces[id]) }
+  // The figures are those of the pieces, and no two can share a cell unless a table says so.
+  claim @whole.size == @theater.pieces.size
+  claim every id in 0..@whole.size { @whole[id].depicts(@theater.pieces[id]) }
+  claim every id in 0..@whole.size {
+    every other in 0..@whole.size { other == id or is_tabled(@whole, @all_neighbors, id, other) }
+  }
+  claim @figures.size == @whole.size
+  claim every id in 0..@figures.size { stands_for(@figures[id], @whole[id], @theater.pieces[id]) }
   claim @all_neighbors.size == @theater.pieces.size
   claim every id in 0..@all_neighbors.size {
     every neighbor in @all_neighbors[id] { neighbor.suits(@theater.pieces, id) }
   }
+
+spec fn is_tabled(figures: [Figure], all: [List<Neighbor>], id: Int, other: Int) -> Bool {
+  (some(ours), some(theirs), some(neighbors)) =
+    (figures.get(id), figures.get(other), all.get(id)) else return false
+  collisions.never_touch(ours, theirs) or any it in neighbors {
+    it.piece == other and collisions.misses_nothing(it.table, ours, theirs)
+  }
+}
+
+spec fn stands_for(kept: Figure, whole: Figure, piece: Piece) -> Bool {
+  if piece.is_secret { identical(kept, whole) } else { kept.has_notches_of(whole) }
+}
 
 // A table only shifts if both pieces go straight.
 pub spec fn Neighbor.suits(self, pieces: [Piece], id: Int) -> Bool {
@@ -52,7 +71,7 @@ pub fn Rig.new(take described: Theater) -> Rig {
 
   all_neighbors = find_neighbors(figures)
   for id, neighbors in all_neighbors { check_tables(described.pieces, id, neighbors) }
-  var rig = Rig { theater: described, all_neighbors, figures }
+  var rig = Rig { theater: described, all_neighbors, whole: proof_only(figures), figures }
   candidates = List.filled_by(rig.piece_count(), id => rig.may_cover(id))
   all_candidates = Set.of(candidates.flatten())
   rig.reaches = parallel.filled_by(rig.piece_count(), id => {
@@ -60,11 +79,19 @@ pub fn Rig.new(take described: Theater) -> Rig {
   })
 
   rig.hidings = parallel.filled_by(rig.piece_count(), id => rig.find_hiding(id, candidates[id]))
-  for id, edit figure in rig.figures {
-    if not rig.theater.pieces[id].is_secret { figure.drop_gaps() }
+  drop_gaps(edit rig.figures, rig.theater.pieces)
+  rig
+}
+
+fn drop_gaps(edit figures: [Figure], pieces: [Piece]) {
+  claim figures.size == (old figures).size
+  claim every id in 0..figures.size {
+    pieces.get(id) is some(piece) and stands_for(figures[id], (old figures)[id], piece)
   }
 
-  rig
+  for id, edit figure in figures {
+    if not pieces[id].is_secret { figure.drop_gaps() }
+  }
 }
 
 fn check_tables(pieces: [Piece], id: Int, neighbors: [Neighbor]) {
@@ -81,17 +108,23 @@ fn check_tables(pieces: [Piece], id: Int, neighbors: [Neighbor]) {
 // Each piece's neighbors are in order.
 fn find_neighbors(figures: [Figure]) -> List<List<Neighbor>> {
   claim result.size == figures.size
-
-  var pairs = List<(Int, Int)>()
-  for id, figure in figures {
-    for other in id + 1..figures.size {
-      if figure.reach.meets(figures[other].reach) { pairs.push((id, other)) }
-    }
+  claim every id in 0..figures.size {
+    every other in 0..figures.size { other == id or is_tabled(figures, result, id, other) }
   }
 
+  pairs = pairs_in_reach(figures)
   var all = List.filled_by(figures.size, _ => List<Neighbor>())
   tables = parallel.map(pairs, ((a, b)) => collisions.between(figures[a], figures[b]))
+  prove every index, (a, b) in pairs {
+    collisions.are_tables_of(tables[index], figures[a], figures[b])
+  }
+
   for index, found in take tables {
+    invariant all.size == figures.size
+    invariant every (a, b) in pairs[..index] {
+      is_tabled(figures, all, a, b) and is_tabled(figures, all, b, a)
+    }
+
     (for_a, for_b) = take found else continue
     (a, b) = pairs[index]
     all[a].push(Neighbor { piece: b, table: for_a })
@@ -99,6 +132,45 @@ fn find_neighbors(figures: [Figure]) -> List<List<Neighbor>> {
   }
 
   all
+}
+
+fn pairs_in_reach(figures: [Figure]) -> List<(Int, Int)> {
+  claim every (a, b) in result { 0 <= a < b < figures.size }
+  claim every a in 0..figures.size {
+    every b in a + 1..figures.size { is_listed(result, figures, a, b) }
+  }
+
+  var pairs = List<(Int, Int)>()
+  for id, figure in figures {
+    invariant every (a, b) in pairs { 0 <= a < b < figures.size }
+    invariant every a in 0..id {
+      every b in a + 1..figures.size { is_listed(pairs, figures, a, b) }
+    }
+
+    for other in id + 1..figures.size {
+      invariant every (a, b) in pairs { 0 <= a < b < figures.size }
+      invariant every a in 0..id {
+        every b in a + 1..figures.size { is_listed(pairs, figures, a, b) }
+      }
+
+      invariant every b in id + 1..other { is_listed(pairs, figures, id, b) }
+
+      if may_touch(figure, figures[other]) { pairs.push((id, other)) }
+    }
+  }
+
+  pairs
+}
+
+spec fn is_listed(pairs: [(Int, Int)], figures: [Figure], a: Int, b: Int) -> Bool {
+  (some(first), some(second)) = (figures.get(a), figures.get(b)) else return false
+  pairs.has((a, b)) or collisions.are_tables_of(none, first, second)
+}
+
+inline fn may_touch(a: Figure, b: Figure) -> Bool {
+  claim result or collisions.are_tables_of(none, a, b)
+
+  a.reach.meets(b.reach)
 }
 
 // Returns the pieces whose bounds are in front of a secret piece's.
@@ -131,6 +203,14 @@ pub spec fn Rig.neighbors_of(self, id: Int) -> [Neighbor] {
   if 0 <= id < @all_neighbors.size { @all_neighbors[id] } else { [] }
 }
 
+// The tables are enough to tell that a piece is in no other's space.
+pub proof fn tables_suffice(rig: Rig, id: Int, pose: Int, other: Int, other_pose: Int, cell: Cell) {
+  require id != other and rig.has(id, pose, cell) and rig.has(other, other_pose, cell)
+  claim any it in rig.neighbors_of(id) { it.piece == other and it.table.marks(pose, other_pose) }
+
+  prove rig.whole[id].collides(pose, rig.whole[other], other_pose)
+}
+
 // Returns the scenery that could ever hide some of a secret piece. Other pieces have none.
 pub inline fn Rig.covers(self, id: Int) -> [Cover] { @hidings[id].covers }
 
@@ -139,12 +219,12 @@ pub fn Rig.reach(self, cover: Int) -> Placed { Placed { body: @reaches[cover] } 
 
 // Whether a piece takes up a cell in a pose.
 pub spec fn Rig.has(self, id: Int, pose: Int, cell: Cell) -> Bool {
-  @figures.get(id) is some(figure) and figure.has(pose, cell)
+  @whole.get(id) is some(figure) and 0 <= pose < figure.pose_count() and figure.has(pose, cell)
 }
 
 // Whether a piece that stands at a notch is straight in front of a cell.
 pub spec fn Rig.hides(self, id: Int, notch: Int, cell: Cell) -> Bool {
-  @figures.get(id) is some(figure) and figure.hides(notch, cell)
+  @whole.get(id) is some(figure) and figure.hides(notch, cell)
 }
 
 pub spec fn Rig.is_framed(self, cell: Cell) -> Bool {
@@ -153,6 +233,7 @@ pub spec fn Rig.is_framed(self, cell: Cell) -> Bool {
 
 pub spec fn Rig.sweeps(self, move: Move, cell: Cell) -> Bool {
   @theater.pieces.get(move.piece) is some(piece)
+    and piece.is_secret
     and move.is_within(piece)
     and any step in 0..move.step_count() { @has(move.piece, move.pose_in(piece, step), cell) }
 }
@@ -179,7 +260,8 @@ fn Rig.swept(self, move: Move, clip: Bounds) -> Patch {
   spec piece = @theater.pieces[move.piece]
   prove every step in 0..move.step_count() {
     every cell: Cell {
-      if move.is_within(piece)
+      if piece.is_secret
+          and move.is_within(piece)
           and clip.has(cell)
           and @has(move.piece, move.pose_in(piece, step), cell) {
         patch.holds(cell)

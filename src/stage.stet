@@ -66,7 +66,9 @@ pub fn Stage.in_view(self, move: Move, without: Int? = none) -> Patch {
     if not @is_in_line(cover) or cover.piece == without { continue }
     standing = @rig.figure(cover.piece).at_notch(@notch(cover.piece))
     prove every cell: Cell {
-      not standing.hides(cell) or rules.is_unseen(@rig, @poses, cell)
+      if standing.hides(cell) { rules.is_unseen(@rig, @poses, cell) }
+    } by {
+      prove @rig.hides(cover.piece, @poses[cover.piece].floor_div(2), cell)
     }
 
     seen.hide_behind(standing)

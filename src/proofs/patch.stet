@@ -7,9 +7,10 @@ spec fn front_of(bounds: Bounds, cuts: [Int], plane: Int) -> Int {
   cuts.get(plane - 1) else bounds.front
 }
 
-// A plane stands for the cells behind it too.
+spec fn back_of(bounds: Bounds, cuts: [Int], plane: Int) -> Int { cuts.get(plane) else bounds.back }
+
 spec fn is_in_plane(bounds: Bounds, cuts: [Int], plane: Int, cell: Cell) -> Bool {
-  bounds.has(cell) and front_of(bounds, cuts, plane) <= cell.z
+  bounds.has(cell) and front_of(bounds, cuts, plane) <= cell.z < back_of(bounds, cuts, plane)
 }
 
 spec fn word_of(bounds: Bounds, plane: Int, cell: Cell) -> Int {
@@ -33,6 +34,24 @@ spec fn Patch.has_grown_from(self, smaller: Patch) -> Bool {
   @bounds == smaller.bounds
     and @cuts == smaller.cuts
     and every cell: Cell { @holds(cell) or not smaller.holds(cell) }
+}
+
+// Whether a cell is one of a word's, in some rows of a column and a range of depths.
+spec fn Patch.is_in_box(
+  self,
+  front: Int,
+  back: Int,
+  column: Int,
+  low: Int,
+  high: Int,
+  cells: u64,
+  cell: Cell,
+) -> Bool {
+  @bounds.has(cell)
+    and front <= cell.z < back
+    and low <= cell.y - @bounds.bottom < high
+    and (cell.x - @bounds.left) / 64 == column
+    and has_bit(cells, (cell.x - @bounds.left) % 64)
 }
 
 // The patch has all that a strip passes through, to the left of `end`.
