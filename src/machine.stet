@@ -46,7 +46,11 @@ pub spec fn Machine.is_faithful(self) -> Bool {
 pub fn Machine.new(rig: Rig, notches: [Int], cues: [Cue]) -> Machine {
   require cues.all(cue => cue.start > 0), cues.is_sorted_by(cue => cue.start)
   claim identical(result.plot(), Plot { rig, notches, cues }) and result.now == 0
-  claim result.is_faithful()
+  claim if rules.is_uncrowded(rig, notches) { result.is_faithful() }
+
+  proof if rules.is_uncrowded(rig, notches) and notches.size == rig.piece_count() {
+    starts_safe(Plot { rig, notches, cues })
+  }
 
   Machine {
     stage: Stage(rig, notches),
@@ -84,7 +88,9 @@ pub fn Machine.is_still(self) -> Bool { @clutches.cues.all(cue => cue is none) }
 pub fn Machine.has_set(self, notches: [Int]) -> Bool {
   claim if result and @is_faithful() { @plot().keeps_rules() and @plot().has_set(notches, @now) }
 
-  @is_still() and @begun == @cues.size and not @is_doomed and @stage.is_set_as(notches)
+  if @is_doomed or @begun != @cues.size or not @is_still() { return false }
+  proof if @is_faithful() { ends_safe(self) }
+  @stage.is_set_as(notches)
 }
 
 // Returns what a cue is doing now, and the tick at which that will end.
@@ -197,7 +203,7 @@ fn Machine.stretch(self, motor: Motor, until: Int) -> Stretch? {
 
 // Makes the checks of every tick from now up to one that's before the next start or stop.
 fn Machine.is_safe_until(self, until: Int) -> Bool {
-  claim if result and @is_current() and @is_steady(until) {
+  claim if result and @is_current() and @is_steady(until) and @plot().is_safe_at(@now - 1) {
     every tick in @now..=until { @plot().is_safe_at(tick) }
   }
 
@@ -215,6 +221,26 @@ fn Machine.is_safe_until(self, until: Int) -> Bool {
     }
 
     if found is some(ours) and not @is_safe_along(ours, stretches, proof_only(until)) {
+      return false
+    }
+  }
+
+  if not @can_all_stop() { return false }
+  proof if is_known and @plot().is_safe_at(@now - 1) { the_rest_stay_safe(self, stretches, until) }
+  true
+}
+
+// Whether each piece that stops now has room to stand. It's within the gap that it came through,
+// unless a turntable's floats are wrong.
+inline fn Machine.can_all_stop(self) -> Bool {
+  claim if result {
+    every motor in 0..3 { @has_stopped_clear(motor) }
+  }
+
+  for motor, held in @clutches.cues {
+    invariant every passed in 0..motor { @has_stopped_clear(passed) }
+
+    if held is some(cue) and @run_of(cue).1 == @now and not @stage.has_room(cue.move.piece) {
       return false
     }
   }
@@ -244,6 +270,14 @@ fn Machine.is_safe_along(
   }
 
   proof if @is_foretold(stretches, until) { stays_unseen(self, stretches, until) }
+  prove every tick in @now..=until {
+    if @is_foretold(stretches, until) and @follows(ours, until) {
+      rules.is_clear(@stage.rig, @plot().poses(tick), ours.move.piece)
+    }
+  } by {
+    rules.clear_by_tables(@stage.rig, @plot().poses(tick), ours.move.piece)
+  }
+
   not @stage.is_exposed(ours.move)
 }
 

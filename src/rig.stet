@@ -205,10 +205,12 @@ pub spec fn Rig.neighbors_of(self, id: Int) -> [Neighbor] {
 
 // The tables are enough to tell that a piece is in no other's space.
 pub proof fn tables_suffice(rig: Rig, id: Int, pose: Int, other: Int, other_pose: Int, cell: Cell) {
-  require id != other and rig.has(id, pose, cell) and rig.has(other, other_pose, cell)
-  claim any it in rig.neighbors_of(id) { it.piece == other and it.table.marks(pose, other_pose) }
+  spec do_share = id != other and rig.has(id, pose, cell) and rig.has(other, other_pose, cell)
+  claim if do_share {
+    any it in rig.neighbors_of(id) { it.piece == other and it.table.marks(pose, other_pose) }
+  }
 
-  prove rig.whole[id].collides(pose, rig.whole[other], other_pose)
+  prove if do_share { rig.whole[id].collides(pose, rig.whole[other], other_pose) }
 }
 
 // Returns the scenery that could ever hide some of a secret piece. Other pieces have none.

@@ -50,11 +50,24 @@ pub spec fn Plot.poses(self, tick: Int) -> [Int] {
   range_list(0, @rig.theater.pieces.size).map(id => @pose(id, tick))
 }
 
-// Rule 1: no piece that's moving is in another's space, as their table has it.
+// Rule 1: a piece has no cell that another has too.
 pub spec fn is_clear(rig: Rig, poses: [Int], id: Int) -> Bool {
   pose = poses.get(id) else return false
-  every neighbor in rig.neighbors_of(id) {
-    poses.get(neighbor.piece) is some(other) and not neighbor.table.marks(pose, other)
+  every other in 0..poses.size {
+    every cell: Cell {
+      other == id or not (rig.has(id, pose, cell) and rig.has(other, poses[other], cell))
+    }
+  }
+}
+
+pub spec fn is_uncrowded(rig: Rig, notches: [Int]) -> Bool {
+  every id in 0..notches.size {
+    every other in 0..notches.size {
+      every cell: Cell {
+        other == id
+          or not (rig.has(id, 2 * notches[id], cell) and rig.has(other, 2 * notches[other], cell))
+      }
+    }
   }
 }
 
@@ -80,9 +93,8 @@ pub spec fn is_moving(pose: Int) -> Bool { pose.floor_mod(2) == 1 }
 
 pub spec fn Plot.is_safe_at(self, tick: Int) -> Bool {
   every id in 0..@rig.theater.pieces.size {
-    if is_moving(@pose(id, tick)) {
-      is_clear(@rig, @poses(tick), id) and is_discreet(@rig, @poses(tick), id)
-    }
+    is_clear(@rig, @poses(tick), id)
+      and (not is_moving(@pose(id, tick)) or is_discreet(@rig, @poses(tick), id))
   }
 }
 
@@ -117,5 +129,22 @@ pub spec fn Plot.keeps_rules(self) -> Bool {
 pub spec fn Plot.has_set(self, notches: [Int], by_tick: Int) -> Bool {
   (every cue in @cues { @released(cue) <= by_tick }) and every id in 0..notches.size {
     every tick: Int { tick < by_tick or @pose(id, tick) == 2 * notches[id] }
+  }
+}
+
+pub proof fn clear_by_tables(built: Rig, poses: [Int], id: Int) {
+  require 0 <= id < poses.size
+  require every it in built.neighbors_of(id) {
+    poses.get(it.piece) is some(other) and not it.table.marks(poses[id], other)
+  }
+
+  claim is_clear(built, poses, id)
+
+  prove every other in 0..poses.size {
+    every cell: Cell {
+      other == id or not (built.has(id, poses[id], cell) and built.has(other, poses[other], cell))
+    }
+  } by {
+    rig.tables_suffice(built, id, poses[id], other, poses[other], cell)
   }
 }

@@ -4,7 +4,7 @@ import ./change { Change, Objection, Planner }
 import ./clutches { Cue }
 import ./machine { Machine }
 import ./order
-import ./rig { Neighbor, Rig }
+import ./rig { Rig }
 import ./rules { Plot }
 import ./stage { Stage }
 import ./theater { Scene }
@@ -48,12 +48,11 @@ const batch_count = 128
 
 pub fn plan(rig: Rig, effort: Int) -> Show {
   claim if succeeds { identical(result.rig, rig) }
-  claim if succeeds {
-    every index in 0..rig.theater.scenes.size { is_uncrowded(rig, index) }
-  }
 
   scenes = rig.theater.scenes
   for index in 0..scenes.size {
+    invariant every passed in 0..index { is_uncrowded(rig, passed) }
+
     if find_overlap(rig, index) is some(problem) { fail Unplayable { scene: index, problem } }
   }
 
@@ -104,59 +103,47 @@ fn plan_act(edit planner: Planner, rig: Rig, index: Int) -> Act {
 
 fn notches_before(rig: Rig, index: Int) -> [Int] { rig.theater.scenes[max(index - 1, 0)].notches }
 
-spec fn pose_in_scene(rig: Rig, index: Int, id: Int) -> Int {
-  scene = rig.theater.scenes.get(index) else return 0
-  2 * (scene.notches.get(id) else 0)
-}
-
-spec fn are_marked(rig: Rig, index: Int, id: Int, neighbor: Neighbor) -> Bool {
-  neighbor.table.marks(pose_in_scene(rig, index, id), pose_in_scene(rig, index, neighbor.piece))
-}
-
-spec fn has_room(rig: Rig, index: Int, id: Int) -> Bool {
-  every it in rig.neighbors_of(id) { not are_marked(rig, index, id, it) }
-}
-
-spec fn is_uncrowded(rig: Rig, index: Int) -> Bool {
-  every id in 0..rig.theater.pieces.size {
-    if index == 0 or pose_in_scene(rig, index, id) != pose_in_scene(rig, index - 1, id) {
-      has_room(rig, index, id)
-    }
-  }
-}
-
 // The scenes before this one have to be free of overlaps, since only what has moved is looked at.
 fn find_overlap(rig: Rig, index: Int) -> Problem? {
-  // The two pieces that it names do overlap, and no piece that has moved there is missed.
-  claim if result is some(:overlap(a, b)) {
-    any it in rig.neighbors_of(a) { it.piece == b and are_marked(rig, index, a, it) }
+  claim if result is none and (index == 0 or is_uncrowded(rig, index - 1)) {
+    is_uncrowded(rig, index)
   }
 
-  claim result is none or result is some(:overlap(_, _))
-  claim if result is none { is_uncrowded(rig, index) }
+  // The two pieces that it names do overlap, as their table has it.
+  claim result is none
+    or (result is some(:overlap(a, b)) and are_marked(rig, rig.theater.scenes[index].notches, a, b))
 
   (before, notches) = (notches_before(rig, index), rig.theater.scenes[index].notches)
   stage = Stage(rig, notches)
-  prove every id in 0..notches.size { stage.poses[id] == pose_in_scene(rig, index, id) }
   var is_clear = index > 0
   for id, notch in notches {
     invariant if is_clear {
       index > 0 and every passed in 0..id {
-        notches[passed] == before.get(passed) or has_room(rig, index, passed)
+        notches[passed] == before.get(passed) or rules.is_clear(rig, stage.poses, passed)
       }
     }
 
-    if notch != before[id] and stage.is_blocked(id, stage.pose(id)) { is_clear = false }
+    if notch != before[id] and not stage.has_room(id) { is_clear = false }
   }
 
   if is_clear { return none }
   for id in 0..notches.size {
-    invariant every passed in 0..id { has_room(rig, index, passed) }
+    invariant every passed in 0..id { rules.is_clear(rig, stage.poses, passed) }
 
     if stage.blocker(id, stage.pose(id)) is some(other) { return :overlap(id, other.piece) }
+    proof rules.clear_by_tables(rig, stage.poses, id)
   }
 
   none
+}
+
+spec fn is_uncrowded(rig: Rig, index: Int) -> Bool {
+  rig.theater.scenes.get(index) is some(scene) and rules.is_uncrowded(rig, scene.notches)
+}
+
+spec fn are_marked(rig: Rig, notches: [Int], a: Int, b: Int) -> Bool {
+  (some(ours), some(theirs)) = (notches.get(a), notches.get(b)) else return false
+  any it in rig.neighbors_of(a) { it.piece == b and it.table.marks(2 * ours, 2 * theirs) }
 }
 
 // The show's ticks run from 0 to one less than this.
@@ -176,6 +163,7 @@ fn start_act(rig: Rig, act: Act, index: Int) -> Machine {
 // Runs the whole show. Only a bug in the planner can make it go wrong. Each act has to leave the
 // machine just as the next one finds it, so they can be run side by side.
 fn rehearse(rig: Rig, acts: [Act]) {
+  proved require every index in 0..acts.size { is_uncrowded(rig, index) }
   claim every index in 0..acts.size { keeps_rules(rig, acts, index) }
 
   parallel.each_index(acts.size, index => {
@@ -187,7 +175,7 @@ fn rehearse(rig: Rig, acts: [Act]) {
 
 // Whether an act waits for the one before, keeps the rules, and sets its scene in time.
 fn is_sound(rig: Rig, acts: [Act], index: Int) -> Bool {
-  claim if result { keeps_rules(rig, acts, index) }
+  claim if result and is_uncrowded(rig, max(index - 1, 0)) { keeps_rules(rig, acts, index) }
 
   (act, scene) = (acts[index], rig.theater.scenes[index])
   if not act.is_on_time(acts.get(index - 1)?.end else 0, scene) { return false }

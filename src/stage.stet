@@ -29,6 +29,15 @@ pub fn Stage.make(edit self, move: Move) { @stand(move.piece, move.target(@rig.p
 
 pub fn Stage.is_blocked(self, id: Int, pose: Int) -> Bool { @blocker(id, pose) is not none }
 
+// Whether a piece has its space to itself, where it is now.
+pub fn Stage.has_room(self, id: Int) -> Bool {
+  claim if result { rules.is_clear(@rig, @poses, id) }
+
+  if @is_blocked(id, @pose(id)) { return false }
+  proof rules.clear_by_tables(@rig, @poses, id)
+  true
+}
+
 // Returns a piece that's where this one would be in a pose.
 pub fn Stage.blocker(self, id: Int, pose: Int) -> read Neighbor? {
   claim match result {

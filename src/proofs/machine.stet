@@ -27,6 +27,7 @@ spec fn Machine.is_idle(self, id: Int) -> Bool {
 // pieces account for all that those will do from now on. This still holds once `now` has gone on.
 spec fn Machine.is_following(self) -> Bool {
   @stage.poses.size == @stage.rig.theater.pieces.size
+    and @now >= 0
     and @begun <= @cues.size
     and is_in_order(@cues)
     and (every index in 0..@begun { @is_accounted_for(index) })
@@ -56,14 +57,14 @@ spec fn Machine.is_in_charge(self, cue: Cue, motor: Int) -> Bool {
     and cue.move.is_within(piece)
     and (@now >= @plot().engaged(cue) or @stage.poses.get(id) == 2 * cue.move.origin)
     and every tick: Int {
-      tick < @now or @plot().pose_after(@begun, id, tick) == @plot().pose_by(cue, tick)
+      tick < @now - 1 or @plot().pose_after(@begun, id, tick) == @plot().pose_by(cue, tick)
     }
 }
 
 spec fn Machine.stays(self, id: Int) -> Bool {
-  @stage.poses.get(id) is some(pose)
-    and not rules.is_moving(pose)
-    and every tick: Int { tick < @now or @plot().pose_after(@begun, id, tick) == pose }
+  @stage.poses.get(id) is some(pose) and not rules.is_moving(pose) and every tick: Int {
+    tick < @now - 1 or @plot().pose_after(@begun, id, tick) == pose
+  }
 }
 
 // A motor's piece has been brought up to now.
@@ -97,7 +98,7 @@ proof fn later_cues_wait(plot: Plot, begun: Int, count: Int, id: Int, tick: Int)
 
 proof fn only_begun_cues_count(machine: Machine, id: Int, until: Int) {
   require machine.is_current() and machine.is_steady(until)
-  claim every tick in machine.now..=until {
+  claim every tick in machine.now - 1..=until {
     machine.plot().pose(id, tick) == machine.plot().pose_after(machine.begun, id, tick)
   } by {
     later_cues_wait(machine.plot(), machine.begun, machine.cues.size, id, tick)
@@ -164,6 +165,95 @@ spec fn Machine.is_safe_for(self, id: Int, until: Int) -> Bool {
   every tick in @now..=until {
     rules.is_clear(@stage.rig, @plot().poses(tick), id)
       and rules.is_discreet(@stage.rig, @plot().poses(tick), id)
+  }
+}
+
+spec fn Machine.has_stopped_clear(self, motor: Int) -> Bool {
+  @clutches.cues.get(motor) is not some(some(cue))
+    or @plot().stopped(cue) != @now
+    or rules.is_clear(@stage.rig, @stage.poses, cue.move.piece)
+}
+
+// Of two pieces that stand still, one has just stopped, or else both stood there a tick ago.
+proof fn the_rest_stay_safe(machine: Machine, stretches: [Stretch?; 3], until: Int) {
+  spec (plot, poses) = (machine.plot(), machine.stage.poses)
+
+  require machine.is_current()
+    and machine.is_steady(until)
+    and machine.is_foretold(stretches, until)
+  require plot.is_safe_at(machine.now - 1)
+  require every motor in 0..3 { machine.has_stopped_clear(motor) }
+  require every motor in 0..3 {
+    stretches[motor] is not some(it) or machine.is_safe_for(it.move.piece, until)
+  }
+
+  claim every tick in machine.now..=until { plot.is_safe_at(tick) }
+
+  prove every id in 0..poses.size {
+    rules.is_moving(poses[id])
+      or rules.is_clear(plot.rig, poses, id)
+      or plot.pose(id, machine.now - 1) == poses[id]
+  } by {
+    only_begun_cues_count(machine, id, until)
+    prove if machine.is_idle(id) { plot.pose(id, machine.now - 1) == poses[id] }
+    prove every motor in 0..3 {
+      if machine.clutches.cues[motor] is some(cue)
+          and cue.move.piece == id
+          and not rules.is_moving(poses[id])
+          and plot.stopped(cue) != machine.now {
+        plot.pose_by(cue, machine.now - 1) == poses[id]
+          and plot.pose(id, machine.now - 1) == poses[id]
+      }
+    }
+  }
+
+  prove every id in 0..poses.size {
+    not rules.is_moving(poses[id]) or machine.is_safe_for(id, until)
+  }
+
+  prove every tick in machine.now..=until {
+    every id in 0..poses.size { rules.is_clear(plot.rig, plot.poses(tick), id) }
+  } by {
+    pairs_stay_clear(plot.rig, plot.poses(machine.now - 1), poses, plot.poses(tick), id)
+  }
+}
+
+proof fn pairs_stay_clear(rig: Rig, before: [Int], now: [Int], later: [Int], piece: Int) {
+  require before.size == now.size, now.size == later.size, 0 <= piece < now.size
+  require every id in 0..now.size { rules.is_clear(rig, before, id) }
+  require every id in 0..now.size {
+    rules.is_clear(rig, later, id)
+      or (later[id] == now[id] and (before[id] == now[id] or rules.is_clear(rig, now, id)))
+  }
+
+  claim rules.is_clear(rig, later, piece)
+}
+
+proof fn starts_safe(plot: Plot) {
+  require rules.is_uncrowded(plot.rig, plot.notches), plot.notches.size == plot.rig.piece_count()
+  require every cue in plot.cues { cue.start > 0 }
+  claim plot.is_safe_through(0)
+
+  prove every tick: Int {
+    every id in 0..plot.notches.size {
+      if tick <= 0 { plot.pose(id, tick) == 2 * plot.notches[id] }
+    }
+  } by {
+    later_cues_wait(plot, 0, plot.cues.size, id, tick)
+  }
+}
+
+// Nothing moves once every cue has let go.
+proof fn ends_safe(machine: Machine) {
+  spec plot = machine.plot()
+
+  require machine.is_faithful(), not machine.is_doomed, machine.begun == machine.cues.size
+  require every motor in 0..3 { machine.clutches.cues[motor] is none }
+
+  claim every tick: Int { plot.is_safe_at(tick) } by {
+    if tick > machine.now {
+      prove plot.poses(tick) == plot.poses(machine.now) and plot.is_safe_at(machine.now)
+    }
   }
 }
 
