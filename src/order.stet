@@ -3,6 +3,7 @@
 // It settles the pieces one by one. Every move can be undone, so no choice for an earlier piece can
 // make a later one impossible. If one piece has no way to its goal, neither has the whole change.
 import random
+import ./dead_end
 import ./moves { Move }
 import ./rig { Rig }
 import ./search { Errand, Prices, Search }
@@ -26,6 +27,7 @@ pub fn find(
   preferences: Preferences,
 ) -> List<Move> {
   require goals[theater.curtain] == start.notch(theater.curtain)
+  claim if fails Stuck { cause: :no_way, .. } { dead_end.has_no_way(start, goals) }
 
   var stage = copy start, sequence = List<Move>()
   var is_settled = List.filled(goals.size, false)
@@ -37,7 +39,13 @@ pub fn find(
         sequence.push(route)
       } else {
         errand = Errand { piece, goals, is_settled, prices: preferences.prices }
-        sequence.append(settle(edit search, edit stage, errand, effort))
+        sequence.append(settle(edit search, edit stage, errand, effort) catch stuck {
+          if stuck.cause is :no_way and not dead_end.is_stuck(start, goals, piece) {
+            panic("the search has tried every arrangement")
+          }
+
+          fail stuck
+        })
       }
 
       for move in sequence[first..] { stage.make(move) }
@@ -83,7 +91,7 @@ fn settle(edit search: Search, edit stage: Stage, errand: Errand, effort: Int) -
 
   if search.run(edit stage, errand, :hinted, effort) is :found(sequence) { return sequence }
 
-  match search.run(edit stage, errand, :steps_of(linked_pieces(stage, piece)), effort) {
+  match search.run(edit stage, errand, :steps_of(dead_end.linked_pieces(stage, piece)), effort) {
     :found(sequence) => sequence
     :no_way => fail Stuck { piece, cause: :no_way }
     :gave_up => fail Stuck { piece, cause: :gave_up }
@@ -100,22 +108,4 @@ fn is_beyond_hiding(stage: Stage, route: Move) -> Bool {
   }
 
   not seen.is_empty()
-}
-
-// Returns a piece, all that could block or hide it, all that could block or hide those, and so on.
-// Moving any other piece can't help it.
-fn linked_pieces(stage: Stage, piece: Int) -> List<Int> {
-  rig = stage.rig
-  var linked = Set.of([piece]), unvisited: List<Int> = [piece]
-  while unvisited.pop() is some(id) {
-    var others = rig.neighbors(id).map(neighbor => neighbor.piece)
-    if not stage.is_curtain_closed() { others.extend(rig.covers(id).map(cover => cover.piece)) }
-    for other in others {
-      if linked.has(other) or rig.piece(other).travel is :fixed { continue }
-      linked.add(other)
-      unvisited.push(other)
-    }
-  }
-
-  linked.keys()
 }

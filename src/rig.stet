@@ -216,6 +216,10 @@ pub proof fn tables_suffice(rig: Rig, id: Int, pose: Int, other: Int, other_pose
 // Returns the scenery that could ever hide some of a secret piece. Other pieces have none.
 pub inline fn Rig.covers(self, id: Int) -> [Cover] { @hidings[id].covers }
 
+pub spec fn Rig.covers_of(self, id: Int) -> [Cover] {
+  if 0 <= id < @hidings.size { @hidings[id].covers } else { [] }
+}
+
 // Returns all the space that a cover ever takes up.
 pub fn Rig.reach(self, cover: Int) -> Placed { Placed { body: @reaches[cover] } }
 
