@@ -200,6 +200,37 @@ pub inline fn Body.cells(self, strip: Strip, x: Int) -> u64 {
   bits.window(@bits(strip), x - strip.left)
 }
 
+// Whether the body has a cell at some x and y, within a range of depths.
+pub fn Body.has_between(self, x: Int, y: Int, front: Int, back: Int) -> Bool {
+  claim result == any z in front..back { @has(Cell { x, y, z }) }
+
+  if not @bounds.left <= x < @bounds.right or front >= back { return false }
+  bands = @bands_between(y, y + 1)
+  for at, band in bands {
+    invariant every passed in bands[..at] {
+      every z in front..back {
+        not (passed.bottom <= y < passed.top and @band_has(passed, x, z))
+      }
+    }
+
+    if not band.bottom <= y < band.top { continue }
+    for index in band.first_strip..band.end_strip {
+      invariant every passed in band.first_strip..index {
+        @strip_at(passed) is some(it)
+          and not (it.front < back and front < it.back and @strip_has(it, x))
+      }
+
+      strip = @strip(index)
+      if strip.front < back and front < strip.back and @cells(strip, x) & 1 == 1 {
+        prove @has(Cell { x, y, z: max(front, strip.front) })
+        return true
+      }
+    }
+  }
+
+  false
+}
+
 // Returns those of the 64 cells from x that a strip passes through, in going some cells right.
 pub inline fn Body.swept_cells(self, strip: Strip, x: Int, right: Int) -> u64 {
   claim if @owns(strip) {

@@ -11,6 +11,11 @@ pub spec fn Bounds.has(self, cell: Cell) -> Bool {
   @left <= cell.x < @right and @bottom <= cell.y < @top and @front <= cell.z < @back
 }
 
+// A cell that the program has found.
+pub data Spot { x: Int, y: Int, z: Int }
+
+pub spec fn Spot.cell(self) -> Cell { Cell { x: @x, y: @y, z: @z } }
+
 pub const nowhere = Bounds { left: 0, right: 0, bottom: 0, top: 0, front: 0, back: 0 }
 
 pub fn Bounds.is_empty(self) -> Bool { @left >= @right or @bottom >= @top or @front >= @back }

@@ -1,10 +1,54 @@
 // Confirms that a change can't be made, before the maker is told so for certain.
 //
 // The planner's tuned code finds each reason. These checks are plain enough to be proved.
+import ./box { Cell, Spot }
 import ./moves { Move }
 import ./rig { Rig }
 import ./stage { Stage }
 import ./theater
+
+// A secret move passes through a cell that's in the opening, and that no other piece is in front of
+// at any of its notches.
+pub spec fn is_beyond_hiding(rig: Rig, route: Move) -> Bool {
+  any cell: Cell {
+    rig.sweeps(route, cell)
+      and rig.is_framed(cell)
+      and is_bare(rig, route.piece, rig.piece_count(), cell)
+  }
+}
+
+// None of the first few pieces can hide a cell of a secret one.
+spec fn is_bare(rig: Rig, secret: Int, count: Int, cell: Cell) -> Bool {
+  every id in 0..count {
+    every notch in 0..(rig.theater.pieces.get(id)?.notch_count() else 0) {
+      id == secret or not rig.hides(id, notch, cell)
+    }
+  }
+}
+
+// Whether a spot shows that a move is beyond hiding.
+pub fn is_bare_spot(rig: Rig, route: Move, spot: Spot) -> Bool {
+  claim if result { is_beyond_hiding(rig, route) }
+
+  piece = rig.piece(route.piece)
+  is_framed = 0 <= spot.x < rig.theater.width and 0 <= spot.y < rig.theater.height
+  if not (is_framed and piece.is_secret and route.is_on_track(piece)) { return false }
+  for id in 0..rig.piece_count() {
+    invariant is_bare(rig, route.piece, id, spot.cell())
+
+    if id != route.piece and rig.figure(id).can_hide(spot) { return false }
+  }
+
+  for step in 0..route.length() {
+    if rig.figure(route.piece).is_at(route.gap(piece, step), spot) {
+      prove rig.has(route.piece, route.pose_in(piece, step), spot.cell())
+      prove rig.sweeps(route, spot.cell())
+      return true
+    }
+  }
+
+  false
+}
 
 // No steps that the stage allows get some pieces to their goals, and nothing else that can move is
 // able to block or hide them.

@@ -14,3 +14,17 @@ test "some piece is stuck exactly when the cells allow no way to a scene" (seed:
     expect [1, 2, 3, 4].any(piece => is_stuck(start, goals, piece)) == not reachable.has(goals)
   }
 }
+
+test "a spot is bare only if the piece passes through it, in the opening and behind nothing" {
+  built = samples.rig_from("""
+    opening 4 1
+    piece ghost; at 0 0 3; slide 5; secret; |#
+    piece cloth; at 1 2 1; fly -2; |#
+    piece sky; at 0 0 4; |####
+    scene one
+    """)
+  route = Move { piece: 1, origin: 1, steps: 4 }
+  expect samples.range_of(6).filter(x => is_bare_spot(built, route, Spot { x, y: 0, z: 3 }))
+    == [2, 3]
+  expect not is_bare_spot(built, route, Spot { x: 2, y: 0, z: 2 })
+}

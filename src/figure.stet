@@ -1,6 +1,6 @@
 // The space that a piece takes up in each of its poses.
 import ./body { Body }
-import ./box { Bounds, Cell }
+import ./box { Bounds, Cell, Spot }
 import ./moves
 import ./theater { Piece }
 import ./turning
@@ -12,6 +12,18 @@ pub spec fn Placed.has(self, cell: Cell) -> Bool { @body.has(cell.shifted(-@righ
 pub spec fn Placed.hides(self, cell: Cell) -> Bool { @body.hides(cell.shifted(-@right, -@up)) }
 
 pub fn Placed.bounds(self) -> Bounds { @body.bounds.shifted(@right, @up) }
+
+pub fn Placed.is_at(self, spot: Spot) -> Bool {
+  claim result == @has(spot.cell())
+
+  @body.has_between(spot.x - @right, spot.y - @up, spot.z, spot.z + 1)
+}
+
+pub fn Placed.is_before(self, spot: Spot) -> Bool {
+  claim result == @hides(spot.cell())
+
+  @body.has_between(spot.x - @right, spot.y - @up, @body.bounds.front, spot.z)
+}
 
 // A turntable has a body for each pose. Any other piece has just one, which goes `right` and `up`
 // by a cell or none for each notch, and whose gaps are the notches on each side.
@@ -121,7 +133,8 @@ pub fn Figure.drop_gaps(edit self) {
 }
 
 pub spec fn Figure.has_notches_of(self, whole: Figure) -> Bool {
-  @right == whole.right
+  @notch_count == whole.notch_count
+    and @right == whole.right
     and @up == whole.up
     and @is_turntable == whole.is_turntable
     and @bodies.size == whole.bodies.size
@@ -143,6 +156,33 @@ pub inline fn Figure.at_notch(self, notch: Int) -> Placed {
 
   body = @bodies[if @is_turntable { moves.standing(notch) } else { 0 }]
   Placed { body, right: @right * notch, up: @up * notch }
+}
+
+// Whether the piece takes up a spot in a pose.
+pub fn Figure.is_at(self, pose: Int, spot: Spot) -> Bool {
+  claim result == @has(pose, spot.cell())
+
+  if @is_turntable { return Placed { body: @bodies[pose] }.is_at(spot) }
+  @at_notch(moves.notch_of(pose)).is_at(spot) or @at_notch(moves.notch_of(pose + 1)).is_at(spot)
+}
+
+// Whether the piece is straight in front of a spot at any of its notches.
+pub fn Figure.can_hide(self, spot: Spot) -> Bool {
+  claim result == any notch in 0..@notch_count { @hides(notch, spot.cell()) }
+
+  if not (@reach.left <= spot.x < @reach.right
+      and @reach.bottom <= spot.y < @reach.top
+      and @reach.front < spot.z) {
+    return false
+  }
+
+  for notch in 0..@notch_count {
+    invariant every passed in 0..notch { not @hides(passed, spot.cell()) }
+
+    if @at_notch(notch).is_before(spot) { return true }
+  }
+
+  false
 }
 
 // The notches from `start` up to `end`.

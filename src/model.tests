@@ -48,6 +48,22 @@ fn Model.is_seen(self, poses: [Int], cell: Cell) -> Bool {
   true
 }
 
+// Whether a piece has a cell in the opening that no other is in front of at any notch.
+pub fn Model.is_bare(self, id: Int, pose: Int) -> Bool {
+  @cells[id][pose].any(((x, y, depth)) => {
+    if not (0 <= x < @rig.theater.width and 0 <= y < @rig.theater.height) { return false }
+    for other, all in @cells {
+      for notch in 0..@rig.piece(other).notch_count() {
+        for z in 0..depth {
+          if other != id and all[2 * notch].has((x, y, z)) { return false }
+        }
+      }
+    }
+
+    true
+  })
+}
+
 // Returns every arrangement that single steps can lead to, with the curtain left alone.
 pub fn Model.reachable(self, start: [Int]) -> Set<List<Int>> {
   var found = Set.of([copy start]), unvisited: List<List<Int>> = [copy start]

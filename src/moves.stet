@@ -100,7 +100,7 @@ pub inline fn shortest_route(piece: Piece, id: Int, origin: Int, target: Int) ->
   }
 }
 
-inline fn Move.other_way(self, notches: Int) -> Move {
+pub inline fn Move.other_way(self, notches: Int) -> Move {
   Move { ..self, steps: @steps - @steps.sign() * notches }
 }
 

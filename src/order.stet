@@ -28,6 +28,7 @@ pub fn find(
 ) -> List<Move> {
   require goals[theater.curtain] == start.notch(theater.curtain)
   claim if fails Stuck { cause: :no_way, .. } { dead_end.has_no_way(start, goals) }
+  claim if fails Stuck { piece: secret, cause: :no_cover } { cannot_hide(start.rig, secret, goals) }
 
   var stage = copy start, sequence = List<Move>()
   var is_settled = List.filled(goals.size, false)
@@ -83,12 +84,12 @@ pub fn Preferences.new(rig: Rig, variation: Int) -> Preferences {
 // Returns the moves that get a piece to its goal, when its shortest route isn't free. The stage is
 // left as it was.
 fn settle(edit search: Search, edit stage: Stage, errand: Errand, effort: Int) -> List<Move> {
-  piece = errand.piece
-  if stage.rig.piece(piece).is_secret
-      and stage.routes(piece, errand.goals[piece]).all(route => is_beyond_hiding(stage, route)) {
-    fail Stuck { piece, cause: :no_cover }
+  claim if fails Stuck { piece: secret, cause: :no_cover } {
+    cannot_hide((old stage).rig, secret, errand.goals)
   }
 
+  piece = errand.piece
+  if has_no_cover(stage, piece, errand.goals[piece]) { fail Stuck { piece, cause: :no_cover } }
   if search.run(edit stage, errand, :hinted, effort) is :found(sequence) { return sequence }
 
   match search.run(edit stage, errand, :steps_of(dead_end.linked_pieces(stage, piece)), effort) {
@@ -98,8 +99,45 @@ fn settle(edit search: Search, edit stage: Stage, errand: Errand, effort: Int) -
   }
 }
 
+// From where the planner has got a secret piece to, each way to its goal is beyond hiding.
+pub spec fn cannot_hide(rig: Rig, id: Int, goals: [Int]) -> Bool {
+  any origin: Int { is_cut_off(rig, id, origin, goals.get(id) else origin) }
+}
+
+spec fn is_cut_off(rig: Rig, id: Int, origin: Int, goal: Int) -> Bool {
+  piece = rig.theater.pieces.get(id) else return false
+  straight = goal - origin
+  origin != goal
+    and is_beyond_hiding(rig, id, origin, straight)
+    and (piece.travel is not :turn(notches)
+      or is_beyond_hiding(rig, id, origin, straight - straight.sign() * notches))
+}
+
+spec fn is_beyond_hiding(rig: Rig, id: Int, origin: Int, steps: Int) -> Bool {
+  any route: Move {
+    route.piece == id
+      and route.origin == origin
+      and route.steps == steps
+      and dead_end.is_beyond_hiding(rig, route)
+  }
+}
+
+fn has_no_cover(stage: Stage, id: Int, goal: Int) -> Bool {
+  claim if result { is_cut_off(stage.rig, id, stage.notch(id), goal) }
+
+  (piece, direct) = (
+    stage.rig.piece(id),
+    Move { piece: id, origin: stage.notch(id), steps: goal - stage.notch(id) },
+  )
+  piece.is_secret
+    and is_always_seen(stage, direct)
+    and (piece.travel is not :turn(notches) or is_always_seen(stage, direct.other_way(notches)))
+}
+
 // Whether a secret move would be seen even if each cover could be at all of its notches at once.
-fn is_beyond_hiding(stage: Stage, route: Move) -> Bool {
+fn is_always_seen(stage: Stage, route: Move) -> Bool {
+  claim if result { dead_end.is_beyond_hiding(stage.rig, route) }
+
   rig = stage.rig
   var seen = stage.in_view(route)
   for cover in rig.covers(route.piece) {
@@ -107,5 +145,10 @@ fn is_beyond_hiding(stage: Stage, route: Move) -> Bool {
     seen.hide_behind(rig.reach(cover.piece))
   }
 
-  not seen.is_empty()
+  spot = seen.any_spot() else return false
+  if not dead_end.is_bare_spot(rig, route, spot) {
+    panic("what's left of a patch is in no cover's shadow")
+  }
+
+  true
 }

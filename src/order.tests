@@ -71,6 +71,35 @@ test "it finds an order exactly when trying every step would" (seed: u64, variat
   }
 }
 
+test "it says that nothing can hide a piece only if each route has a cell that nothing can" (
+  seed: u64,
+  build: samples.Build?,
+) {
+  var rng = random.new(seed)
+  var described = if build is some(large) {
+    large.theater(edit rng, 4)
+  } else {
+    samples.random_theater(edit rng, 8)
+  }
+
+  described.pieces[1].is_secret = true
+  built = Rig(described)
+  notches = samples.random_notches(built, edit rng) else return
+  (stage, plain, piece) = (Stage(built, notches), Model(built), built.piece(1))
+  for _ in 0..4 {
+    goal = rng.below(piece.notch_count())
+    if goal == notches[1] { continue }
+    is_bare = stage.routes(1, goal).all(route => {
+      samples.range_of(route.length()).any(step => plain.is_bare(1, route.gap(piece, step)))
+    })
+
+    // A turntable is given the benefit of its gaps, where it couldn't really stand to hide
+    // anything.
+    is_exact = described.pieces[2..].all(it => it.travel is not :turn(_))
+    expect if has_no_cover(stage, 1, goal) { is_bare } else { not (is_bare and is_exact) }
+  }
+}
+
 fn expect_way_on_packed_stage(seed: u64, effort: Int) {
   var rng = random.new(seed)
   (built, notches) = samples.packed_theater(edit rng, 12)

@@ -7,7 +7,7 @@ part proofs/patch
 
 import ./bits
 import ./body { Band, Body, Strip }
-import ./box { Bounds, Cell }
+import ./box { Bounds, Cell, Spot }
 import ./figure { Figure, Placed }
 import ./moves
 
@@ -257,6 +257,17 @@ pub fn Patch.is_empty(self) -> Bool {
   }
 
   @words.all(word => word == 0)
+}
+
+// Returns one of the cells, unless there are none.
+pub fn Patch.any_spot(self) -> Spot? {
+  index = try @words.find_where(word => word != 0)
+  (run, row) = (index / @height(), index % @height())
+  Spot {
+    x: @bounds.left + 64 * (run % @columns()) + @words[index].trailing_zeros(),
+    y: @bounds.bottom + row,
+    z: @front(run / @columns()),
+  }
 }
 
 pub fn Patch.cell_count(self) -> Int {
