@@ -1,5 +1,6 @@
 // Plans the change from one scene to the next: in full view if it can, or else behind the curtain.
 import ./clutches { Cue }
+import ./dead_end
 import ./moves { Move }
 import ./order { Preferences, Stuck }
 import ./rig { Rig }
@@ -39,6 +40,10 @@ pub fn Planner.plan(edit self, start: Stage, scene: Scene) -> Change {
     last Planner.in_full_view returned :refused(_, _)
   }
 
+  // It's added only for a reason that holds, and an open change that's been found is always used.
+  claim if succeeds and result.curtain is some(why) { is_upheld(why, start, scene) }
+  claim if Planner.in_full_view returned :accepted(_) { succeeds and result.curtain is none }
+
   // The audience never has to watch a change for longer than the scene allows.
   claim if succeeds and result.curtain is none { is_in_time(result.timetable, scene) }
 
@@ -55,12 +60,46 @@ spec fn is_in_time(timetable: Timetable, scene: Scene) -> Bool {
   scene.limit is not some(limit) or timetable.ticks <= limit
 }
 
+// A search that gave up proves nothing, and the maker is told as much.
+spec fn is_upheld(objection: Objection, start: Stage, scene: Scene) -> Bool {
+  match objection {
+    :too_slow(ticks) => scene.limit is some(limit) and ticks > limit
+    :stuck(Stuck { piece, cause: :no_cover }) => order.cannot_hide(start.rig, piece, scene.notches)
+    :stuck(Stuck { cause: :no_way, .. }) => dead_end.has_no_way(start, scene.notches)
+    :stuck(Stuck { cause: :gave_up, .. }) => true
+  }
+}
+
 fn Planner.in_full_view(edit self, start: Stage, scene: Scene) -> Attempt {
   claim if result is :accepted(timetable) { is_in_time(timetable, scene) }
+  claim if result is :refused(why, _) { is_upheld(why, start, scene) }
+
+  // It refuses no timetable that it has found to be in time.
+  claim if result is :refused(_, _) {
+    every Jobs.fit returned found { found is not some(it) or not is_in_time(it, scene) }
+  }
+
+  // The first search is given all of the effort.
+  claim before order.find(_, _, _, effort, _) { order.find.calls.size > 0 or effort == old @effort }
+
+  // Short of a certain reason, it tries every variation. It gives up only if they all did.
+  claim if result is :refused(:too_slow(_) | :stuck(Stuck { cause: :gave_up, .. }), _) {
+    order.find.calls.size == variations
+  }
+
+  claim if result is :refused(:stuck(Stuck { cause: :gave_up, .. }), _) {
+    order.find never returned _
+  }
 
   limit = scene.limit else Int.max_value()
   var objection: Objection? = none, slow_order: List<Move>? = none, tried = List<List<Move>>()
   for variation in 0..variations {
+    invariant order.find.calls.size == variation
+      and every Jobs.fit returned found { found is not some(it) or not is_in_time(it, scene) }
+    invariant variation > 0 or @effort == old @effort
+    invariant objection is not some(why) or is_upheld(why, start, scene)
+    invariant objection is some(:too_slow(_)) or (tried.is_empty() and not order.find returned _)
+
     // The later variations share as much effort as the first has to itself.
     share = if variation == 0 { @effort } else { @effort.ceil_div(variations) }
     sequence = order.find(
@@ -77,8 +116,10 @@ fn Planner.in_full_view(edit self, start: Stage, scene: Scene) -> Attempt {
 
     if tried.has(sequence) { continue }
     jobs = Jobs(start, sequence)
+    first = jobs.first_fit()
+    ticks = first.ticks
+    if ticks <= limit { return :accepted(first) }
     if jobs.fit(limit, share) is some(timetable) { return :accepted(timetable) }
-    ticks = jobs.first_fit().ticks
     if objection is not some(:too_slow(quickest)) or ticks < quickest {
       objection = :too_slow(ticks)
       slow_order = sequence

@@ -29,6 +29,7 @@ pub fn find(
   require goals[theater.curtain] == start.notch(theater.curtain)
   claim if fails Stuck { cause: :no_way, .. } { dead_end.has_no_way(start, goals) }
   claim if fails Stuck { piece: secret, cause: :no_cover } { cannot_hide(start.rig, secret, goals) }
+  claim if fails Stuck { cause: :gave_up, .. } { search.has_spent(effort) }
 
   var stage = copy start, sequence = List<Move>()
   var is_settled = List.filled(goals.size, false)
@@ -87,6 +88,8 @@ fn settle(edit search: Search, edit stage: Stage, errand: Errand, effort: Int) -
   claim if fails Stuck { piece: secret, cause: :no_cover } {
     cannot_hide((old stage).rig, secret, errand.goals)
   }
+
+  claim if fails Stuck { cause: :gave_up, .. } { search.has_spent(effort) }
 
   piece = errand.piece
   if has_no_cover(stage, piece, errand.goals[piece]) { fail Stuck { piece, cause: :no_cover } }

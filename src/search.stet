@@ -74,6 +74,8 @@ pub fn Search.run(
   choices: Choices,
   effort: Int,
 ) -> Outcome {
+  claim if result is :gave_up { @has_spent(effort) }
+
   @nodes.clear()
   @places.clear()
   @seen_pairs.clear()
@@ -106,6 +108,9 @@ pub fn Search.run(
 
   :no_way
 }
+
+// The last search reached more arrangements than it was allowed to.
+pub spec fn Search.has_spent(self, effort: Int) -> Bool { @nodes.size > effort }
 
 inline fn Search.arrangement(self, node: Node) -> [Place] {
   @places[node.first_place..node.end_place]
