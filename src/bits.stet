@@ -104,8 +104,6 @@ pub fn last_set(row: [u64], end: Int) -> Int {
   claim result == -1 or (result < end and is_set(row, result))
 
   for index in reverse 0..word_count(end) {
-    invariant every at in 64 * index..end { not is_set(row, at) }
-
     found = row[index] & low_bits(end - 64 * index)
     if found != 0 { return 64 * index + highest_bit(found) }
   }

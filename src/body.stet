@@ -249,7 +249,6 @@ pub inline fn Body.swept_cells(self, strip: Strip, x: Int, right: Int) -> u64 {
   row = @bits(strip)
   var cells: u64 = 0, start = bits.next_set(row, 0)
   while start < 64 * row.size {
-    invariant start >= 0
     invariant if @owns(strip) {
       every i in 0..64 {
         every source in x + i - right..=x + i {
@@ -347,10 +346,6 @@ pub fn Draft.add_strip(edit self, front: Int, back: Int, left: Int, cells: [u64]
     add_words(edit @words, cells, start, end)
   }
 
-  prove every x in left..left + 64 * cells.size {
-    strip.has(@words, x) == bits.is_set(cells, x - left)
-  }
-
   prove every it in @all_strips {
     every x in it.left..it.right { it.has(@words, x) == it.has(old @words, x) }
   }
@@ -414,9 +409,6 @@ inline fn Draft.drop_new_strips(edit self) {
     @all_strips[first..].first_where(it => not it.is_unbroken())?.first_word else @words.size
   @words.truncate(first_word)
   @all_strips.truncate(first)
-  prove every it in @all_strips {
-    every x in it.left..it.right { it.has(@words, x) == it.has(old @words, x) }
-  }
 }
 
 inline fn Draft.raise_last_band(edit self, top: Int) {
@@ -459,9 +451,6 @@ fn Draft.is_in_order(self) -> Bool {
   var floor = @bounds.bottom
   for at, band in @bands {
     invariant floor >= @bounds.bottom and every earlier in 0..at { @bands[earlier].top <= floor }
-    invariant every later in 0..at {
-      every earlier in 0..later { @bands[earlier].top <= @bands[later].bottom }
-    }
 
     if not (floor <= band.bottom and @has_room_for_band(band)) { return false }
     floor = band.top
@@ -476,16 +465,6 @@ inline fn Draft.has_room_for_band(self, band: Band) -> Bool {
 
   var front = Int.min_value()
   for index in band.first_strip..band.end_strip {
-    invariant every earlier in band.first_strip..index {
-      @all_strips.get(earlier) is some(it) and it.back <= front
-    }
-
-    invariant every later in band.first_strip..index {
-      every earlier in band.first_strip..later {
-        @all_strips[earlier].back <= @all_strips[later].front
-      }
-    }
-
     strip = @all_strips[index]
     if not front <= strip.front < strip.back { return false }
     front = strip.back
@@ -512,11 +491,6 @@ fn Draft.is_alike(self, first: Band, second: Band) -> Bool {
   count = first.end_strip - first.first_strip
   if second.end_strip - second.first_strip != count { return false }
   for index in 0..count {
-    invariant every cell: Cell {
-      have_cell(@all_strips, first.first_strip, first.first_strip + index, @words, cell)
-        == have_cell(@all_strips, second.first_strip, second.first_strip + index, @words, cell)
-    }
-
     (a, b) = (@all_strips[first.first_strip + index], @all_strips[second.first_strip + index])
     if not a.is_alike(b, @words) { return false }
   }
@@ -568,8 +542,6 @@ pub inline fn Body.outline_column(self, column: Int, low: Int, high: Int) -> ([u
       }
     }
   } by {
-    spec height = @bounds.top - @bounds.bottom
-    prove (start + row) / height == nearest and (start + row) % height == row
     outline_hides(self, @bounds.left + 64 * nearest + bit, @bounds.bottom + row)
   }
 
@@ -587,8 +559,6 @@ fn Body.add_outline(edit self) {
     invariant is_outline(outline, @bounds, @bands, @all_strips, @words)
 
     for column in 0..columns {
-      invariant is_outline(outline, @bounds, @bands, @all_strips, @words)
-
       cells = @band_outline(band, @bounds.left + 64 * column)
       start = column * height - @bounds.bottom
       prove every index in start + band.bottom..start + band.top {
@@ -612,17 +582,7 @@ inline fn Body.band_outline(self, band: Band, x: Int) -> u64 {
   }
 
   var cells: u64 = 0
-  for index in band.first_strip..band.end_strip {
-    invariant every bit in 0..64 {
-      if has_bit(cells, bit) {
-        any passed in band.first_strip..index {
-          @all_strips.get(passed) is some(strip) and strip.has(@words, x + bit)
-        }
-      }
-    }
-
-    cells |= @cells(@all_strips[index], x)
-  }
+  for index in band.first_strip..band.end_strip { cells |= @cells(@all_strips[index], x) }
 
   cells
 }
@@ -633,11 +593,6 @@ pub fn of_piece(piece: Piece) -> Body {
 
   var made = Draft(), cells = List<u64>()
   for up in 0..piece.height() {
-    invariant every cell: Cell { not made.has_new(cell) }
-    invariant every cell: Cell {
-      made.has(cell) == (cell.y < piece.y + up and piece.has(cell))
-    }
-
     var front = piece.z
     for index, layer in piece.layers {
       invariant front == piece.z + piece.layers[..index].sum(it => it.thickness)

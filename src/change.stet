@@ -94,10 +94,6 @@ fn Planner.in_full_view(edit self, start: Stage, scene: Scene) -> Attempt {
   limit = scene.limit else Int.max_value()
   var objection: Objection? = none, slow_order: List<Move>? = none, tried = List<List<Move>>()
   for variation in 0..variations {
-    invariant order.find.calls.size == variation
-      and every Jobs.fit returned found { found is not some(it) or not is_in_time(it, scene) }
-    invariant variation > 0 or @effort == old @effort
-    invariant objection is not some(why) or is_upheld(why, start, scene)
     invariant objection is some(:too_slow(_)) or (tried.is_empty() and not order.find returned _)
 
     // The later variations share as much effort as the first has to itself.

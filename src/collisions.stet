@@ -63,9 +63,7 @@ fn along_one_axis(a: Figure, b: Figure) -> (Table, Table)? {
     }
   } by {
     spec (right, up) = (a.right * ours - b.right * theirs, a.up * ours - b.up * theirs)
-    prove a.bodies[0].has(cell.shifted(-a.right * ours, -a.up * ours))
     prove offsets.do_meet(a.bodies[0], right, up, b.at_notch(0))
-    prove right + up == direction(a) * ours - direction(b) * theirs and found.has(right + up)
   }
 
   prove has_notches(for_a, slope, a, b) and has_notches(for_b, slope, b, a)
@@ -103,7 +101,6 @@ inline fn shifting_table(blocked: [Poses], slope: Int, _ours: Figure, _theirs: F
     spec notch = if _ours.has_at(pose / 2, cell) { pose / 2 } else { (pose + 1) / 2 }
     spec other_notch = if _theirs.has_at(other / 2, cell) { other / 2 } else { (other + 1) / 2 }
     prove offsets.has_notch(blocked, notch - slope * other_notch)
-    prove has_pose(blocked, pose - 2 * slope * other_notch)
   }
 
   table
@@ -122,9 +119,6 @@ fn between_turntables(a: Figure, b: Figure) -> (Table, Table)? {
   (reach_a, reach_b) = (patch.reach_of(a), patch.reach_of(b))
   near =
     List.filled_by(a.pose_count(), pose => pose).filter(pose => overlaps(a.bodies[pose], reach_b))
-  prove every pose in 0..a.pose_count() {
-    every other in 0..b.pose_count() { near.has(pose) or not a.collides(pose, b, other) }
-  }
 
   var table = Table(a.pose_count())
   for other, body in b.bodies {
@@ -136,7 +130,6 @@ fn between_turntables(a: Figure, b: Figure) -> (Table, Table)? {
       []
     }
 
-    prove is_row(blocked, a, b, other)
     table.add_row(blocked)
   }
 
@@ -153,15 +146,7 @@ fn poses_overlapping(turntable: Figure, near: [Int], body: Body) -> List<Poses> 
   }
 
   var blocked = List<Poses>()
-  for at, pose in near {
-    invariant every passed in near[..at] {
-      every cell: Cell {
-        if turntable.bodies.get(passed) is some(ours) and ours.has(cell) and body.has(cell) {
-          has_pose(blocked, passed)
-        }
-      }
-    }
-
+  for pose in near {
     if overlaps(turntable.bodies[pose], body) { blocked.push(Poses { start: pose, end: pose + 1 }) }
   }
 
@@ -203,7 +188,6 @@ fn pose_by_pose(mover: Figure, other: Figure) -> (Table, Table)? {
       invariant has_rows(table, mover, other, pose)
 
       blocked = blocked_poses(mover, Placed { body })
-      prove is_row(blocked, mover, other, pose)
       table.add_row(blocked)
     }
   } else {
@@ -212,11 +196,7 @@ fn pose_by_pose(mover: Figure, other: Figure) -> (Table, Table)? {
       invariant notch == 0 or is_row(before, mover, other, 2 * notch - 2)
 
       blocked = blocked_poses(mover, other.at_notch(notch))
-      prove is_row(blocked, mover, other, 2 * notch)
-      if notch > 0 {
-        prove is_row(before + blocked, mover, other, 2 * notch - 1)
-        table.add_row(before + blocked)
-      }
+      if notch > 0 { table.add_row(before + blocked) }
 
       table.add_row(blocked)
       before = blocked
@@ -242,10 +222,6 @@ fn blocked_poses(mover: Figure, obstacle: Placed) -> List<Poses> {
     every cell: Cell {
       if mover.has_at(notch, cell) and obstacle.has(cell) { offsets.has_notch(blocked, notch) }
     }
-  } by {
-    prove mover.bodies[0].has(cell.shifted(-mover.right * notch, -mover.up * notch))
-    prove offsets.do_meet(mover.bodies[0], mover.right * notch, mover.up * notch, obstacle)
-    prove found.has(direction(mover) * notch)
   }
 
   for edit run in blocked {

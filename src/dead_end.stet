@@ -40,11 +40,7 @@ pub fn is_bare_spot(rig: Rig, route: Move, spot: Spot) -> Bool {
   }
 
   for step in 0..route.length() {
-    if rig.figure(route.piece).is_at(route.gap(piece, step), spot) {
-      prove rig.has(route.piece, route.pose_in(piece, step), spot.cell())
-      prove rig.sweeps(route, spot.cell())
-      return true
-    }
+    if rig.figure(route.piece).is_at(route.gap(piece, step), spot) { return true }
   }
 
   false

@@ -108,13 +108,7 @@ pub fn Figure.new(piece: Piece) -> Figure {
     :turn(_) => {
       bodies = turning.pose_bodies(piece)
       var reach = box.nowhere
-      for at, each in bodies {
-        invariant every passed in 0..at {
-          every cell: Cell { not bodies[passed].bounds.has(cell) or reach.has(cell) }
-        }
-
-        reach = reach.hull(each.bounds)
-      }
+      for each in bodies { reach = reach.hull(each.bounds) }
 
       return Figure { bodies, is_turntable: true, notch_count, reach }
     }
@@ -177,8 +171,6 @@ pub fn Figure.can_hide(self, spot: Spot) -> Bool {
   }
 
   for notch in 0..@notch_count {
-    invariant every passed in 0..notch { not @hides(passed, spot.cell()) }
-
     if @at_notch(notch).is_before(spot) { return true }
   }
 

@@ -71,9 +71,6 @@ pub fn Machine.run_to(edit self, tick: Int) {
   claim if succeeds and (old self).is_faithful() { @is_faithful() }
 
   loop {
-    invariant identical(@plot(), (old self).plot()) and @now <= tick
-    invariant if (old self).is_faithful() { @is_faithful() }
-
     next = @next_event()
     if next > tick { break }
     @step(next)
@@ -237,9 +234,7 @@ inline fn Machine.can_all_stop(self) -> Bool {
     every motor in 0..3 { @has_stopped_clear(motor) }
   }
 
-  for motor, held in @clutches.cues {
-    invariant every passed in 0..motor { @has_stopped_clear(passed) }
-
+  for held in @clutches.cues {
     if held is some(cue) and @run_of(cue).1 == @now and not @stage.has_room(cue.move.piece) {
       return false
     }
@@ -259,13 +254,7 @@ fn Machine.is_safe_along(
     @is_safe_for(ours.move.piece, until)
   }
 
-  for at, neighbor in @stage.rig.neighbors(ours.move.piece) {
-    invariant if @is_foretold(stretches, until) and @follows(ours, until) {
-      every passed in 0..at {
-        @keeps_clear(ours, @stage.rig.neighbors_of(ours.move.piece)[passed], until)
-      }
-    }
-
+  for neighbor in @stage.rig.neighbors(ours.move.piece) {
     if @is_in_way(neighbor, ours, stretches, until) { return false }
   }
 
@@ -363,8 +352,6 @@ fn Machine.step(edit self, tick: Int) {
   spec was_true = @is_faithful() and not @is_doomed and @is_due(tick)
   @drive_to(tick)
   while @cues.get(@begun) is some(cue) and cue.start == @now {
-    invariant identical(@plot(), (old self).plot()) and @now == tick
-    invariant @safe_until == old @safe_until and @is_doomed == old @is_doomed
     invariant if was_true {
       @is_current() and (@begun == @cues.size or @cues[@begun].start >= @now)
     }

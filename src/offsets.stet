@@ -144,7 +144,6 @@ fn Offsets.mark_sideways(edit self, body: Body, obstacle: Placed) {
   var rest = pairs.of_bands(body, obstacle.body, obstacle.up)
   spec all = rest
   while rest.next() is some((ours, theirs)) {
-    invariant @has_grown_from(old self)
     invariant every a: Band {
       every b: Band {
         if rest.has(a, b) {
@@ -172,7 +171,6 @@ inline fn Offsets.mark_bands(edit self, body: Body, ours: Band, obstacle: Placed
   var rest = pairs.of_strips(body, ours, obstacle.body, theirs)
   spec all = rest
   while rest.next() is some((near, far)) {
-    invariant @has_grown_from(old self)
     invariant every a: Strip {
       every b: Strip {
         if rest.has(a, b) {
@@ -208,8 +206,6 @@ inline fn Offsets.mark_strips(edit self, body: Body, a: Strip, obstacle: Placed,
   if a.is_unbroken() and b.is_unbroken() { return @mark(start, end) }
   var offset = @next_unmarked(start)
   while offset < min(end, @end) {
-    invariant @has_grown_from(old self) and @has_strips(body, a, obstacle, b, offset)
-
     if strips_meet(body, a, obstacle.body, b, obstacle.right - offset) { @mark(offset, offset + 1) }
     offset = @next_unmarked(offset + 1)
   }
@@ -222,7 +218,6 @@ fn Offsets.mark_upward(edit self, body: Body, obstacle: Placed) {
   }
 
   for at, ours in body.bands {
-    invariant @has_grown_from(old self)
     invariant every passed in 0..at {
       @has_passing(body, body.bands[passed], obstacle, obstacle.body.bands)
     }
@@ -317,10 +312,6 @@ fn strips_meet(body: Body, a: Strip, other: Body, b: Strip, right: Int) -> Bool 
 
   var x = max(a.left, b.left + right)
   while x < min(a.right, b.right + right) {
-    invariant every passed in a.left..x {
-      not (body.strip_has(a, passed) and other.strip_has(b, passed - right))
-    }
-
     if body.cells(a, x) & other.cells(b, x - right) != 0 { return true }
     x += 64
   }

@@ -70,7 +70,6 @@ pub fn Patch.swept(figure: Figure, cuts: [Int], notch: Int, steps: Int, clip: Bo
   var patch = Patch { bounds, cuts, words: List.filled(size, u64(0)) }
   if figure.is_turntable {
     for step in 0..steps {
-      invariant patch.bounds == bounds
       invariant every passed in 0..step {
         every cell: Cell {
           if bounds.has(cell) and figure.has(figure.gap_after(notch, passed), cell) {
@@ -99,8 +98,6 @@ pub fn Patch.swept(figure: Figure, cuts: [Int], notch: Int, steps: Int, clip: Bo
       }
     } by {
       spec (right, up) = (figure.right * passed - corner.right, figure.up * passed - corner.up)
-      prove 0 <= right <= max(end.right - start.right, start.right - end.right)
-      prove 0 <= up <= max(end.up - start.up, start.up - end.up)
       prove corner.has(cell.shifted(-right, -up)) and bounds.has(cell)
     }
   }
@@ -141,15 +138,12 @@ fn Patch.add(edit self, placed: Placed, right: Int, up: Int) {
   (body, bottom) = (placed.body, @bounds.bottom - placed.up)
   bands = body.bands_between(bottom - up, bottom + @height())
   for at, band in bands {
-    invariant @has_grown_from(old self)
     invariant every passed in 0..at {
       @has_band(placed, bands[passed], bands[passed].end_strip, right, up)
     }
 
     @add_band(placed, band, right, up)
   }
-
-  prove every band in body.bands { @has_band(placed, band, band.end_strip, right, up) }
 }
 
 inline fn Patch.add_band(edit self, placed: Placed, band: Band, right: Int, up: Int) {
@@ -208,7 +202,6 @@ inline fn Patch.mark(
   spec front = front_of(@bounds, @cuts, first_plane)
   var plane = first_plane
   while plane < @planes() and @front(plane) < back {
-    invariant @has_grown_from(old self) and plane >= first_plane
     invariant every cell: Cell {
       if 0 <= first_plane <= @cuts.size
           and @is_in_box(front, back, column, low, high, cells, cell)
@@ -324,11 +317,7 @@ inline fn each_shade(bounds: Bounds, cuts: [Int], cover: Placed, visit: fn(u64, 
           and is_shade(body, band, x, depth_of(bounds, cuts, plane - 1), shade)
 
         front = if plane == 0 { bounds.front } else { cuts[plane - 1] }
-        prove depth_of(bounds, cuts, plane - 1) <= depth_of(bounds, cuts, plane)
         while next < band.end_strip and body.strip(next).front < front {
-          invariant band.first_strip <= next
-            and is_shade(body, band, x, depth_of(bounds, cuts, plane), shade)
-
           shade |= body.cells(body.strip(next), x)
           next += 1
         }
@@ -425,9 +414,7 @@ pub simd fn Patch.hide_behind(edit self, cover: Placed) {
   }
 
   if cover.body.is_box() and cover.bounds().shadow().common(@bounds) == @bounds {
-    prove every cell: Cell { not @bounds.has(cell) or cover.hides(cell) } by {
-      prove if @bounds.has(cell) { cover.has(Cell { ..cell, z: cover.bounds().front }) }
-    }
+    prove every cell: Cell { not @bounds.has(cell) or cover.hides(cell) }
 
     @bounds = box.nowhere
     @words.clear()
@@ -523,13 +510,7 @@ fn Patch.to_body(self) -> Body {
 
   var made = body.Draft(), cells = List.filled(@columns(), u64(0))
   for row in 0..@height() {
-    invariant cells.size == columns_of(@bounds)
-    invariant every cell: Cell {
-      made.has(cell) or cell.y >= @bounds.bottom + row or not @holds(cell)
-    }
-
     for plane in 0..@planes() {
-      invariant cells.size == columns_of(@bounds)
       invariant every cell: Cell {
         made.has(cell) or cell.y >= @bounds.bottom + row or not @holds(cell)
       }
@@ -565,13 +546,5 @@ inline fn Patch.copy_row(self, plane: Int, row: Int, edit cells: [u64]) {
     }
   }
 
-  for column in 0..cells.size {
-    invariant cells.size == (old cells).size
-    invariant every passed in 0..column {
-      @words.get((plane * cells.size + passed) * (@bounds.top - @bounds.bottom) + row)
-        == cells[passed]
-    }
-
-    cells[column] = @words[@start(plane, column) + row]
-  }
+  for column in 0..cells.size { cells[column] = @words[@start(plane, column) + row] }
 }

@@ -115,12 +115,8 @@ fn find_neighbors(figures: [Figure]) -> List<List<Neighbor>> {
   pairs = pairs_in_reach(figures)
   var all = List.filled_by(figures.size, _ => List<Neighbor>())
   tables = parallel.map(pairs, ((a, b)) => collisions.between(figures[a], figures[b]))
-  prove every index, (a, b) in pairs {
-    collisions.are_tables_of(tables[index], figures[a], figures[b])
-  }
 
   for index, found in take tables {
-    invariant all.size == figures.size
     invariant every (a, b) in pairs[..index] {
       is_tabled(figures, all, a, b) and is_tabled(figures, all, b, a)
     }
@@ -142,18 +138,12 @@ fn pairs_in_reach(figures: [Figure]) -> List<(Int, Int)> {
 
   var pairs = List<(Int, Int)>()
   for id, figure in figures {
-    invariant every (a, b) in pairs { 0 <= a < b < figures.size }
     invariant every a in 0..id {
       every b in a + 1..figures.size { is_listed(pairs, figures, a, b) }
     }
 
     for other in id + 1..figures.size {
       invariant every (a, b) in pairs { 0 <= a < b < figures.size }
-      invariant every a in 0..id {
-        every b in a + 1..figures.size { is_listed(pairs, figures, a, b) }
-      }
-
-      invariant every b in id + 1..other { is_listed(pairs, figures, id, b) }
 
       if may_touch(figure, figures[other]) { pairs.push((id, other)) }
     }
@@ -276,12 +266,8 @@ fn Rig.swept(self, move: Move, clip: Bounds) -> Patch {
   } by {
     spec forward = if move.steps > 0 { step } else { -move.steps - 1 - step }
     spec figure = @figures[move.piece]
-    prove 0 <= notch < figure.notch_count and 0 <= forward < move.length()
-    prove figure.is_turntable or notch + move.length() < figure.notch_count
     moves.wraps_once(piece, move.origin + move.steps, forward)
-    prove move.pose_in(piece, step) == 2 * moves.wrapped(piece, notch + forward) + 1
     prove move.pose_in(piece, step) == figure.gap_after(notch, forward)
-    prove figure.has(figure.gap_after(notch, forward), cell)
   }
 
   patch

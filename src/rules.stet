@@ -139,12 +139,4 @@ pub proof fn clear_by_tables(built: Rig, poses: [Int], id: Int) {
   }
 
   claim is_clear(built, poses, id)
-
-  prove every other in 0..poses.size {
-    every cell: Cell {
-      other == id or not (built.has(id, poses[id], cell) and built.has(other, poses[other], cell))
-    }
-  } by {
-    rig.tables_suffice(built, id, poses[id], other, poses[other], cell)
-  }
 }

@@ -167,8 +167,6 @@ fn rehearse(rig: Rig, acts: [Act]) {
   claim every index in 0..acts.size { keeps_rules(rig, acts, index) }
 
   parallel.each_index(acts.size, index => {
-    invariant every passed in 0..index { keeps_rules(rig, acts, passed) }
-
     if not is_sound(rig, acts, index) { panic("the plan breaks a rule, or doesn't set a scene") }
   })
 }

@@ -34,7 +34,6 @@ pub fn Stage.has_room(self, id: Int) -> Bool {
   claim if result { rules.is_clear(@rig, @poses, id) }
 
   if @is_blocked(id, @pose(id)) { return false }
-  proof rules.clear_by_tables(@rig, @poses, id)
   true
 }
 
@@ -70,8 +69,6 @@ pub fn Stage.in_view(self, move: Move, without: Int? = none) -> Patch {
   if @is_curtain_closed() { return Patch.empty() }
   var seen = @rig.framed_sweep(move)
   for cover in @rig.covers(move.piece) {
-    invariant @is_all_seen_in(seen, move)
-
     if not @is_in_line(cover) or cover.piece == without { continue }
     standing = @rig.figure(cover.piece).at_notch(@notch(cover.piece))
     prove every cell: Cell {

@@ -108,14 +108,7 @@ inline fn fill_runs(edit mask: [u64], runs: [Poses], first: Int) {
   claim mask.size == (old mask).size
   claim every at in 0..64 * mask.size { not has_pose(runs, first + at) or bits.is_set(mask, at) }
 
-  for done, run in runs {
-    invariant mask.size == (old mask).size
-    invariant every at in 0..64 * mask.size {
-      not has_pose(runs[..done], first + at) or bits.is_set(mask, at)
-    }
-
-    bits.fill(edit mask, run.start - first, run.end - first)
-  }
+  for run in runs { bits.fill(edit mask, run.start - first, run.end - first) }
 }
 
 fn Table.is_alike(self, a: Row, b: Row) -> Bool {
@@ -179,7 +172,6 @@ pub fn Table.transposed(self, pose_count: Int, neighbor_circle: Int) -> Table {
       at += 1
     }
 
-    prove every index in 0..@row_count() { not @row_marks(index, pose) or has_pose(blocked, index) }
     other.add_row(blocked)
   }
 
@@ -201,25 +193,16 @@ fn Table.blocking_runs(self, pose_count: Int) -> List<Blocking> {
 
   var runs = List<Blocking>(), since = List.filled(pose_count, 0)
   for index in 0..@rows.size + 1 {
-    invariant since.size == pose_count and every run in runs { run.pose >= 0 }
-    invariant every pose in 0..pose_count { @is_noted(runs, since, pose, index) }
-
     (row, before) = (@rows.get(index) else empty_row, @rows.get(index - 1) else empty_row)
     if row == before { continue }
     var start = Int(min(row.first, before.first))
     while start <= max(row.last, before.last) {
-      invariant since.size == pose_count and every run in runs { run.pose >= 0 }
       invariant every pose in 0..pose_count {
         @is_noted(runs, since, pose, index + Int(pose < start))
       }
 
       var changed = @window(row, start) ^ @window(before, start)
       while changed != 0 {
-        invariant since.size == pose_count and every run in runs { run.pose >= 0 }
-        invariant every bit in 0..64 {
-          not has_bit(changed, bit) or @row_has(row, start + bit) != @row_has(before, start + bit)
-        }
-
         invariant every pose in 0..pose_count {
           @is_noted(
             runs,

@@ -89,19 +89,10 @@ spec fn Machine.is_steady(self, until: Int) -> Bool {
     }
 }
 
-// Cues that are still to engage make no difference yet.
-proof fn later_cues_wait(plot: Plot, begun: Int, count: Int, id: Int, tick: Int) {
-  require 0 <= begun <= count <= plot.cues.size
-  require every index in begun..count { tick < plot.engaged(plot.cues[index]) }
-  claim plot.pose_after(count, id, tick) == plot.pose_after(begun, id, tick)
-}
-
 proof fn only_begun_cues_count(machine: Machine, id: Int, until: Int) {
   require machine.is_current() and machine.is_steady(until)
   claim every tick in machine.now - 1..=until {
     machine.plot().pose(id, tick) == machine.plot().pose_after(machine.begun, id, tick)
-  } by {
-    later_cues_wait(machine.plot(), machine.begun, machine.cues.size, id, tick)
   }
 }
 
@@ -153,12 +144,6 @@ proof fn stretches_foretell(machine: Machine, stretches: [Stretch?; 3], until: I
   require machine.is_current() and machine.is_steady(until)
   require every motor in 0..3 { machine.is_stretch_of(motor, stretches[motor], until) }
   claim machine.is_foretold(stretches, until)
-
-  prove every id in 0..machine.stage.poses.size {
-    not machine.is_idle(id) or machine.stands(id, until)
-  } by {
-    only_begun_cues_count(machine, id, until)
-  }
 }
 
 spec fn Machine.is_safe_for(self, id: Int, until: Int) -> Bool {
@@ -238,8 +223,6 @@ proof fn starts_safe(plot: Plot) {
     every id in 0..plot.notches.size {
       if tick <= 0 { plot.pose(id, tick) == 2 * plot.notches[id] }
     }
-  } by {
-    later_cues_wait(plot, 0, plot.cues.size, id, tick)
   }
 }
 

@@ -130,15 +130,6 @@ spec fn is_only_shaded(
   }
 }
 
-// No two places share a word.
-proof fn one_place_each(size: Int, group: Int, at: Int, other_group: Int, other_at: Int) {
-  claim if 0 <= at < size
-      and 0 <= other_at < size
-      and group * size + at == other_group * size + other_at {
-    group == other_group and at == other_at
-  }
-}
-
 proof fn hidden_bit(
   bounds: Bounds,
   cuts: [Int],
@@ -169,16 +160,6 @@ proof fn hidden_bit(
         other == plane and (cell.x - bounds.left) / 64 == column and cell.y == bounds.bottom + row
       }
     }
-  } by {
-    spec its_column = (cell.x - bounds.left) / 64
-    one_place_each(
-      height,
-      other * columns + its_column,
-      cell.y - bounds.bottom,
-      plane * columns + column,
-      row,
-    )
-    one_place_each(columns, other, its_column, plane, column)
   }
 }
 
