@@ -1,4 +1,8 @@
 // Builds the collision tables for a pair of pieces.
+//
+// It's proved that a table misses no collision. That it marks no others is only tested.
+part proofs/collisions
+
 import ./body { Body }
 import ./box { Cell }
 import ./figure { Figure, Placed }
@@ -68,42 +72,10 @@ fn along_one_axis(a: Figure, b: Figure) -> (Table, Table)? {
 
   prove has_notches(for_a, slope, a, b) and has_notches(for_b, slope, b, a)
   if for_a.is_empty() { return none }
-  (shifting_table(for_a, slope, a, b), shifting_table(for_b, slope, b, a))
-}
-
-// The runs have each of our notches that collides with one of theirs, less the way that they've
-// gone.
-spec fn has_notches(blocked: [Poses], slope: Int, ours: Figure, theirs: Figure) -> Bool {
-  every notch in 0..ours.notch_count {
-    every other in 0..theirs.notch_count {
-      every cell: Cell {
-        if ours.has_at(notch, cell) and theirs.has_at(other, cell) {
-          offsets.has_notch(blocked, notch - slope * other)
-        }
-      }
-    }
-  }
-}
-
-inline fn shifting_table(blocked: [Poses], slope: Int, _ours: Figure, _theirs: Figure) -> Table {
-  proved require not _ours.is_turntable and not _theirs.is_turntable
-  proved require has_notches(blocked, slope, _ours, _theirs)
-  claim misses_nothing(result, _ours, _theirs)
-
-  table = Table.shifting(blocked, slope)
-  prove every pose in 0.._ours.pose_count() {
-    every other in 0.._theirs.pose_count() {
-      every cell: Cell {
-        if _ours.has(pose, cell) and _theirs.has(other, cell) { table.marks(pose, other) }
-      }
-    }
-  } by {
-    spec notch = if _ours.has_at(pose / 2, cell) { pose / 2 } else { (pose + 1) / 2 }
-    spec other_notch = if _theirs.has_at(other / 2, cell) { other / 2 } else { (other + 1) / 2 }
-    prove offsets.has_notch(blocked, notch - slope * other_notch)
-  }
-
-  table
+  tables = (Table.shifting(for_a, slope), Table.shifting(for_b, slope))
+  proof shifting_misses_nothing(tables.0, for_a, slope, a, b)
+  proof shifting_misses_nothing(tables.1, for_b, slope, b, a)
+  tables
 }
 
 fn travel(straight: Figure) -> Int { direction(straight) * (straight.notch_count - 1) }
@@ -153,21 +125,6 @@ fn poses_overlapping(turntable: Figure, near: [Int], body: Body) -> List<Poses> 
   blocked
 }
 
-// The runs have each of our poses that collides with one of theirs.
-spec fn is_row(blocked: [Poses], ours: Figure, theirs: Figure, other: Int) -> Bool {
-  every pose in 0..ours.pose_count() {
-    has_pose(blocked, pose) or not ours.collides(pose, theirs, other)
-  }
-}
-
-spec fn has_rows(table: Table, ours: Figure, theirs: Figure, count: Int) -> Bool {
-  table.slope == 0 and table.row_count() == count and every other in 0..count {
-    every pose in 0..ours.pose_count() {
-      table.row_marks(other, pose) or not ours.collides(pose, theirs, other)
-    }
-  }
-}
-
 fn with_mirror(take table: Table, ours: Figure, theirs: Figure) -> (Table, Table)? {
   proved require has_rows(table, ours, theirs, theirs.pose_count())
   claim are_tables_of(result, ours, theirs)
@@ -197,7 +154,6 @@ fn pose_by_pose(mover: Figure, other: Figure) -> (Table, Table)? {
 
       blocked = blocked_poses(mover, other.at_notch(notch))
       if notch > 0 { table.add_row(before + blocked) }
-
       table.add_row(blocked)
       before = blocked
     }

@@ -1,11 +1,36 @@
 // Confirms that a change can't be made, before the maker is told so for certain.
 //
 // The planner's tuned code finds each reason. These checks are plain enough to be proved.
+part proofs/dead_end
+
 import ./box { Cell, Spot }
 import ./moves { Move }
 import ./rig { Rig }
 import ./stage { Stage }
 import ./theater
+
+// From where the planner has got a secret piece to, each way to its goal is beyond hiding.
+pub spec fn cannot_hide(rig: Rig, id: Int, goals: [Int]) -> Bool {
+  any origin: Int { is_cut_off(rig, id, origin, goals.get(id) else origin) }
+}
+
+pub spec fn is_cut_off(rig: Rig, id: Int, origin: Int, goal: Int) -> Bool {
+  piece = rig.theater.pieces.get(id) else return false
+  straight = goal - origin
+  origin != goal
+    and is_bare_way(rig, id, origin, straight)
+    and (piece.travel is not :turn(notches)
+      or is_bare_way(rig, id, origin, straight - straight.sign() * notches))
+}
+
+spec fn is_bare_way(rig: Rig, id: Int, origin: Int, steps: Int) -> Bool {
+  any route: Move {
+    route.piece == id
+      and route.origin == origin
+      and route.steps == steps
+      and is_beyond_hiding(rig, route)
+  }
+}
 
 // A secret move passes through a cell that's in the opening, and that no other piece is in front of
 // at any of its notches.
@@ -100,9 +125,8 @@ fn after_step(start: Stage, group: [Int], notches: [Int], index: Int, steps: Int
   next
 }
 
-// Whether no arrangement of the pieces that are linked to one has them all at their goals. It tries
-// them all, so it's for when a search has just done so too, and there can't be more than its
-// effort.
+// Whether the pieces that are linked to one can't all get to their goals. It tries every
+// arrangement of them, so call it only when a search has done that within its effort.
 pub fn is_stuck(start: Stage, goals: [Int], piece: Int) -> Bool {
   claim if result { has_no_way(start, goals) }
 
@@ -145,35 +169,6 @@ inline fn note(edit found: Set<List<Int>>, edit unvisited: List<List<Int>>, take
   if found.has(next) { return }
   found.add(next)
   unvisited.push(next)
-}
-
-// Each step of the group's first few pieces leads to an arrangement that's been found.
-spec fn leads_within(
-  start: Stage,
-  group: [Int],
-  notches: [Int],
-  count: Int,
-  found: Set<List<Int>>,
-) -> Bool {
-  every index in 0..count {
-    (after_step(start, group, notches, index, 1) is not some(next) or found.has(next))
-      and (after_step(start, group, notches, index, -1) is not some(back) or found.has(back))
-  }
-}
-
-proof fn stays_within(
-  start: Stage,
-  group: [Int],
-  found: Set<List<Int>>,
-  path: [List<Int>],
-  at: Int,
-) {
-  require is_path(start, group, path), found.has(path[0]), 0 <= at < path.size
-  require every it in found { leads_within(start, group, it, group.size, found) }
-  decreases at
-  claim found.has(path[at])
-
-  if at > 0 { stays_within(start, group, found, path, at - 1) }
 }
 
 // Returns a piece, all that could block or hide it, all that could block or hide those, and so on.

@@ -426,7 +426,7 @@ fn Machine.engage(edit self, cue: Cue) {
   @begun += 1
 }
 
-// A piece that has stopped is within the gap that it came through, so it needs no more checks.
+// Finds the fault that a moving piece is to blame for, if this is its tick.
 fn Machine.check(self, id: Int) {
   pose = @stage.pose(id)
   if moves.is_standing(pose) { return }

@@ -2,6 +2,8 @@
 //
 // It's tried all along its track at once: each pair of strips gives a range of places where the two
 // could meet, and only a strip with holes has to be compared cell by cell.
+part proofs/offsets
+
 import ./bits
 import ./body { Band, Body, Strip }
 import ./box { Cell }
@@ -14,47 +16,11 @@ pub spec fn do_meet(body: Body, right: Int, up: Int, obstacle: Placed) -> Bool {
   any cell: Cell { body.has(cell) and obstacle.has(cell.shifted(right, up)) }
 }
 
-// Whether two bands have a cell at the same x and depth, when the second is moved right.
-spec fn do_bands_meet(body: Body, ours: Band, other: Body, theirs: Band, right: Int) -> Bool {
-  any a: Strip {
-    any b: Strip {
-      body.is_in(ours, a)
-        and other.is_in(theirs, b)
-        and pairs.share_depth(a, b)
-        and do_strips_meet(body, a, other, b, right)
-    }
-  }
-}
-
-spec fn do_strips_meet(body: Body, a: Strip, other: Body, b: Strip, right: Int) -> Bool {
-  any x in a.left..a.right { body.strip_has(a, x) and other.strip_has(b, x - right) }
-}
-
-proof fn meeting_is_in_bands(body: Body, right: Int, up: Int, obstacle: Placed) {
-  claim if do_meet(body, right, up, obstacle) {
-    any ours in body.bands {
-      any theirs in obstacle.body.bands {
-        pairs.share_row(ours, theirs, obstacle.up - up)
-          and do_bands_meet(body, ours, obstacle.body, theirs, obstacle.right - right)
-      }
-    }
-  }
-}
-
 // Some distances from `start` up to `end` that a body might be moved by.
 pub type Offsets { start: Int, end: Int, marked: List<u64> }
   claim 64 * @marked.size >= @end - @start
 
 pub spec fn Offsets.has(self, offset: Int) -> Bool { bits.is_set(@marked, offset - @start) }
-
-// It has an offset, unless that's out of range.
-spec fn Offsets.covers(self, offset: Int) -> Bool { @has(offset) or not @start <= offset < @end }
-
-spec fn Offsets.has_grown_from(self, fewer: Offsets) -> Bool {
-  @start == fewer.start
-    and @end == fewer.end
-    and every offset in @start..@end { @has(offset) or not fewer.has(offset) }
-}
 
 fn Offsets.new(start: Int, end: Int) -> Offsets {
   Offsets { start, end, marked: bits.cleared(max(end - start, 0)) }
@@ -158,12 +124,6 @@ fn Offsets.mark_sideways(edit self, body: Body, obstacle: Placed) {
   }
 }
 
-spec fn Offsets.has_bands(self, body: Body, ours: Band, obstacle: Placed, theirs: Band) -> Bool {
-  every offset in @start..@end {
-    @has(offset) or not do_bands_meet(body, ours, obstacle.body, theirs, obstacle.right - offset)
-  }
-}
-
 inline fn Offsets.mark_bands(edit self, body: Body, ours: Band, obstacle: Placed, theirs: Band) {
   proved require body.bands.has(ours) and obstacle.body.bands.has(theirs)
   claim @has_grown_from(old self) and @has_bands(body, ours, obstacle, theirs)
@@ -182,19 +142,6 @@ inline fn Offsets.mark_bands(edit self, body: Body, ours: Band, obstacle: Placed
     }
 
     @mark_strips(body, near, obstacle, far)
-  }
-}
-
-spec fn Offsets.has_strips(
-  self,
-  body: Body,
-  a: Strip,
-  obstacle: Placed,
-  b: Strip,
-  end: Int,
-) -> Bool {
-  every offset in @start..min(end, @end) {
-    @has(offset) or not do_strips_meet(body, a, obstacle.body, b, obstacle.right - offset)
   }
 }
 
@@ -223,23 +170,6 @@ fn Offsets.mark_upward(edit self, body: Body, obstacle: Placed) {
     }
 
     @mark_passing(body, ours, obstacle)
-  }
-}
-
-// It has each offset at which a rising band meets any of some others.
-spec fn Offsets.has_passing(
-  self,
-  body: Body,
-  ours: Band,
-  obstacle: Placed,
-  others: [Band],
-) -> Bool {
-  every theirs in others {
-    every offset in @start..@end {
-      @has(offset)
-        or not pairs.share_row(ours, theirs, obstacle.up - offset)
-        or not do_bands_meet(body, ours, obstacle.body, theirs, obstacle.right)
-    }
   }
 }
 

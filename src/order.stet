@@ -28,7 +28,10 @@ pub fn find(
 ) -> List<Move> {
   require goals[theater.curtain] == start.notch(theater.curtain)
   claim if fails Stuck { cause: :no_way, .. } { dead_end.has_no_way(start, goals) }
-  claim if fails Stuck { piece: secret, cause: :no_cover } { cannot_hide(start.rig, secret, goals) }
+  claim if fails Stuck { piece: secret, cause: :no_cover } {
+    dead_end.cannot_hide(start.rig, secret, goals)
+  }
+
   claim if fails Stuck { cause: :gave_up, .. } { search.has_spent(effort) }
 
   var stage = copy start, sequence = List<Move>()
@@ -43,7 +46,7 @@ pub fn find(
         errand = Errand { piece, goals, is_settled, prices: preferences.prices }
         sequence.append(settle(edit search, edit stage, errand, effort) catch stuck {
           if stuck.cause is :no_way and not dead_end.is_stuck(start, goals, piece) {
-            panic("the search has tried every arrangement")
+            panic("a search that has tried every arrangement has missed no way")
           }
 
           fail stuck
@@ -86,7 +89,7 @@ pub fn Preferences.new(rig: Rig, variation: Int) -> Preferences {
 // left as it was.
 fn settle(edit search: Search, edit stage: Stage, errand: Errand, effort: Int) -> List<Move> {
   claim if fails Stuck { piece: secret, cause: :no_cover } {
-    cannot_hide((old stage).rig, secret, errand.goals)
+    dead_end.cannot_hide((old stage).rig, secret, errand.goals)
   }
 
   claim if fails Stuck { cause: :gave_up, .. } { search.has_spent(effort) }
@@ -102,36 +105,11 @@ fn settle(edit search: Search, edit stage: Stage, errand: Errand, effort: Int) -
   }
 }
 
-// From where the planner has got a secret piece to, each way to its goal is beyond hiding.
-pub spec fn cannot_hide(rig: Rig, id: Int, goals: [Int]) -> Bool {
-  any origin: Int { is_cut_off(rig, id, origin, goals.get(id) else origin) }
-}
-
-spec fn is_cut_off(rig: Rig, id: Int, origin: Int, goal: Int) -> Bool {
-  piece = rig.theater.pieces.get(id) else return false
-  straight = goal - origin
-  origin != goal
-    and is_beyond_hiding(rig, id, origin, straight)
-    and (piece.travel is not :turn(notches)
-      or is_beyond_hiding(rig, id, origin, straight - straight.sign() * notches))
-}
-
-spec fn is_beyond_hiding(rig: Rig, id: Int, origin: Int, steps: Int) -> Bool {
-  any route: Move {
-    route.piece == id
-      and route.origin == origin
-      and route.steps == steps
-      and dead_end.is_beyond_hiding(rig, route)
-  }
-}
-
 fn has_no_cover(stage: Stage, id: Int, goal: Int) -> Bool {
-  claim if result { is_cut_off(stage.rig, id, stage.notch(id), goal) }
+  claim if result { dead_end.is_cut_off(stage.rig, id, stage.notch(id), goal) }
 
-  (piece, direct) = (
-    stage.rig.piece(id),
-    Move { piece: id, origin: stage.notch(id), steps: goal - stage.notch(id) },
-  )
+  (piece, origin) = (stage.rig.piece(id), stage.notch(id))
+  direct = Move { piece: id, origin, steps: goal - origin }
   piece.is_secret
     and is_always_seen(stage, direct)
     and (piece.travel is not :turn(notches) or is_always_seen(stage, direct.other_way(notches)))

@@ -1,4 +1,6 @@
 // A theater with its collision tables, which are built once so that later checks need no geometry.
+part proofs/rig
+
 import parallel
 import ./body { Body }
 import ./collisions
@@ -39,18 +41,6 @@ pub type Rig {
     every neighbor in @all_neighbors[id] { neighbor.suits(@theater.pieces, id) }
   }
 
-spec fn is_tabled(figures: [Figure], all: [List<Neighbor>], id: Int, other: Int) -> Bool {
-  (some(ours), some(theirs), some(neighbors)) =
-    (figures.get(id), figures.get(other), all.get(id)) else return false
-  collisions.never_touch(ours, theirs) or any it in neighbors {
-    it.piece == other and collisions.misses_nothing(it.table, ours, theirs)
-  }
-}
-
-spec fn stands_for(kept: Figure, whole: Figure, piece: Piece) -> Bool {
-  if piece.is_secret { identical(kept, whole) } else { kept.has_notches_of(whole) }
-}
-
 // A table only shifts if both pieces go straight.
 pub spec fn Neighbor.suits(self, pieces: [Piece], id: Int) -> Bool {
   0 <= id < pieces.size
@@ -62,6 +52,8 @@ pub spec fn Neighbor.suits(self, pieces: [Piece], id: Int) -> Bool {
 pub data TurnsThroughCurtain { piece: Text }
 
 pub fn Rig.new(take described: Theater) -> Rig {
+  claim if succeeds { identical(result.theater, old described) }
+
   figures = parallel.map(described.pieces, piece => Figure(piece))
   for id, piece in described.pieces {
     if id != theater.curtain and figures[id].reach.front < 1 {
@@ -150,11 +142,6 @@ fn pairs_in_reach(figures: [Figure]) -> List<(Int, Int)> {
   }
 
   pairs
-}
-
-spec fn is_listed(pairs: [(Int, Int)], figures: [Figure], a: Int, b: Int) -> Bool {
-  (some(first), some(second)) = (figures.get(a), figures.get(b)) else return false
-  pairs.has((a, b)) or collisions.are_tables_of(none, first, second)
 }
 
 inline fn may_touch(a: Figure, b: Figure) -> Bool {

@@ -47,16 +47,7 @@ pub fn Table.new(circle: Int) -> Table {
 // the track, since a shift can bring them onto it.
 pub fn Table.shifting(blocked: [Poses], slope: Int) -> Table {
   require slope == 1 or slope == -1
-
-  // The neighbor's gap blocks all that the notches on each side of it do.
-  claim every neighbor_pose: Int {
-    every pose: Int {
-      if has_pose(blocked, pose - 2 * slope * neighbor_pose.floor_div(2))
-          or has_pose(blocked, pose - 2 * slope * (neighbor_pose + 1).floor_div(2)) {
-        result.marks(pose, neighbor_pose)
-      }
-    }
-  }
+  claim result.shifts(blocked, slope)
 
   var table = Table { lap: far, slope, row_mask: 1 }
   table.add_row(blocked)
@@ -65,6 +56,18 @@ pub fn Table.shifting(blocked: [Poses], slope: Int) -> Table {
   row = table.rows[0]
   table.is_one_run = bits.next_clear(table.mask(row), 0) > row.last - row.first
   table
+}
+
+// The neighbor's gap blocks all that the notches on each side of it do.
+pub spec fn Table.shifts(self, blocked: [Poses], slope: Int) -> Bool {
+  every neighbor_pose: Int {
+    every pose: Int {
+      if has_pose(blocked, pose - 2 * slope * neighbor_pose.floor_div(2))
+          or has_pose(blocked, pose - 2 * slope * (neighbor_pose + 1).floor_div(2)) {
+        @marks(pose, neighbor_pose)
+      }
+    }
+  }
 }
 
 // The runs may overlap, and be in any order. A gap takes up the space of both of its notches, so if

@@ -1,0 +1,19 @@
+// How a rig's parts answer to each other. Only the proofs in rig.stet use these.
+part of rig
+
+spec fn is_tabled(figures: [Figure], all: [List<Neighbor>], id: Int, other: Int) -> Bool {
+  (some(ours), some(theirs), some(neighbors)) =
+    (figures.get(id), figures.get(other), all.get(id)) else return false
+  collisions.never_touch(ours, theirs) or any it in neighbors {
+    it.piece == other and collisions.misses_nothing(it.table, ours, theirs)
+  }
+}
+
+spec fn stands_for(kept: Figure, whole: Figure, piece: Piece) -> Bool {
+  if piece.is_secret { identical(kept, whole) } else { kept.has_notches_of(whole) }
+}
+
+spec fn is_listed(pairs: [(Int, Int)], figures: [Figure], a: Int, b: Int) -> Bool {
+  (some(first), some(second)) = (figures.get(a), figures.get(b)) else return false
+  pairs.has((a, b)) or collisions.are_tables_of(none, first, second)
+}
