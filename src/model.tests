@@ -34,6 +34,17 @@ pub fn Model.do_overlap(self, poses: [Int], a: Int, b: Int) -> Bool {
   @cells[a][poses[a]].has_any(@cells[b][poses[b]])
 }
 
+// Returns the piece that's nearest to the audience at a place in the opening.
+pub fn Model.nearest(self, notches: [Int], x: Int, y: Int) -> Int? {
+  for z in 0..20 {
+    for id, notch in notches {
+      if @cells[id][2 * notch].has((x, y, z)) { return id }
+    }
+  }
+
+  none
+}
+
 fn Model.is_seen(self, poses: [Int], cell: Cell) -> Bool {
   (x, y, depth) = cell
   if not (0 <= x < @rig.theater.width and 0 <= y < @rig.theater.height) { return false }

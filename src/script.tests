@@ -84,6 +84,68 @@ test "a mistake is reported with its line" {
   expect parse("opening 1 1") fails Mistake { line: 1, message: "there's no scene" }
 }
 
+test "each number is accepted up to its limits, and refused beyond them" {
+  (before, after, least) = each(
+    ("opening 8 4", "opening N 4", 1),
+    ("opening 8 4", "opening 8 N", 1),
+    ("clutch 3", "clutch N", 1),
+    ("at 0 4 5", "at N 4 5", -1_000_000),
+    ("at 0 4 5", "at 0 N 5", -1_000_000),
+    ("at 0 4 5", "at 0 4 N", 1),
+    ("slide 5", "slide N", -1_000_000),
+    ("fly -4", "fly N", -1_000_000),
+    ("pace 2", "pace N", 1),
+    ("layer 2", "layer N", 1),
+    ("hold 7", "hold N", 1),
+    ("within 30", "within N", 0),
+  )
+  for number in [least, 1_000_000] {
+    expect complaint(before, after.replace("N", "{number}")) == "accepted"
+  }
+
+  for number in [least - 1, 1_000_001] {
+    expect complaint(before, after.replace("N", "{number}"))
+      .ends_with(": expected a number from {least} to 1000000, but found {number}")
+  }
+}
+
+test "a line is refused if it's out of place or out of shape" {
+  expect complaint("fly -4", "turn 1") == "19: expected a number from 2 to 1000000, but found 1"
+  expect complaint("hold 7", "|#") == "24: a row of a picture has to be in a piece"
+  expect complaint("paint #", "paint ##") == "3: a paint is for one ASCII character"
+  expect complaint("piece sky", "piece curtain") == "17: the name curtain is taken"
+  expect complaint("clutch 3", "hold 3").starts_with("2: expected opening WIDTH HEIGHT")
+  expect complaint("secret", "hidden").starts_with("10: expected at X Y DEPTH")
+}
+
+type Digit = Int where 0 <= it <= 9
+
+test "every scene has what was last set for each piece, and its own hold" (
+  settings: List<(Bool, Bool, Digit)>,
+) {
+  var text = "opening 9 9", notches: List<Int> = [0, 0, 0], expected = List<Scene>()
+  for name in ["a", "b"] {
+    text.add("\npiece {name}\nat 0 0 1\nslide 9\nmark far 9\n|#")
+  }
+
+  for (sets_a, sets_b, digit) in [(false, false, 0)] + settings {
+    text.add("\nscene next\nhold {digit + 1}")
+    if sets_a {
+      text.add("\nset a {digit}")
+      notches[1] = digit
+    }
+
+    if sets_b {
+      text.add("\nset b {if digit == 0 { "far" } else { "{9 - digit}" }}")
+      notches[2] = 9 - digit
+    }
+
+    expected.push(Scene { name: "next", notches, hold: digit + 1 })
+  }
+
+  expect parse(text).scenes == expected
+}
+
 test "a damaged script is refused, or sets each piece on its track" (at: u16, symbol: u8?) {
   var bytes = copy sample.bytes
   index = Int(at) % bytes.size

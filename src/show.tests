@@ -1,5 +1,6 @@
 import random
 import ./model { Model }
+import ./moves { Move }
 import ./samples { Build }
 import ./theater
 
@@ -59,6 +60,23 @@ test "the first scene in which two pieces share a cell is refused, with their na
   expect refused == crowded
 }
 
+// The curtain closes on motor A before anything else moves, and opens when all is done.
+fn expect_curtain_around_change(act: Act, built: Rig) {
+  (height, clutch_ticks) = (built.theater.height, built.theater.clutch_ticks)
+  (closed, opening) =
+    (act.change_start + height + 2 * clutch_ticks, act.scene_start - height - 2 * clutch_ticks)
+  close = Move { piece: theater.curtain, origin: 0, steps: height }
+  expect act.cues.first() == Cue { start: act.change_start, motor: :a, move: close }
+  expect act.cues.last()
+    == Cue { start: opening, motor: :a, move: Move { ..close, origin: height, steps: -height } }
+  for cue in act.cues[1..act.cues.size - 1] {
+    expect cue.move.piece != theater.curtain
+    expect closed
+      <= cue.start
+      <= opening - cue.move.ticks(built.piece(cue.move.piece), clutch_ticks)
+  }
+}
+
 // Follows a show a tick at a time, both on the machine and by the cells.
 fn expect_rules_kept(show: Show, plain: Model) {
   scenes = show.rig.theater.scenes
@@ -72,6 +90,7 @@ fn expect_rules_kept(show: Show, plain: Model) {
       act.change_start <= cue.start <= act.scene_start - ticks
     })
 
+    if act.curtain is not none { expect_curtain_around_change(act, show.rig) }
     var machine = show.start(index)
     while tick < act.end {
       advance(edit machine, tick)

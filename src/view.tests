@@ -1,7 +1,9 @@
 import random
 import ./machine { Machine }
+import ./model { Model }
 import ./samples
 import ./show
+import ./theater
 
 fn drawn(text: Str, notches: [Int], ink: Ink) -> List<Text> {
   built = samples.rig_from("{text}; scene one")
@@ -37,12 +39,8 @@ test "in color, a character holds two cells" {
   expect lines.size == 2 and lines[0].contains("48;5;208m") and lines[1].contains("38;5;16;")
 }
 
-test "nothing of a secret piece is drawn while it moves" (seed: u64) {
-  var rng = random.new(seed)
-  built = samples.random_show(edit rng, 5) else return
-  planned = show.plan(built, 100_000)
-
-  // Each piece is redrawn in its own digit.
+// Each piece is redrawn in its own digit.
+fn in_digits(built: Rig) -> theater.Theater {
   var numbered = copy built.theater
   for id, edit piece in numbered.pieces {
     for edit layer in piece.layers {
@@ -50,6 +48,31 @@ test "nothing of a secret piece is drawn while it moves" (seed: u64) {
     }
   }
 
+  numbered
+}
+
+test "a scene is drawn with the cells that the rules count, and the nearest in front" (seed: u64) {
+  var rng = random.new(seed)
+  built = samples.random_show(edit rng, 5) else return
+  (artwork, plain) = (Artwork(Rig(in_digits(built)), :plain), Model(built))
+  var view = View(artwork)
+  for scene in built.theater.scenes {
+    rows = List.filled_by(3, row => {
+      cells =
+        List.filled_by(5, x => plain.nearest(scene.notches, x, 2 - row).map(id => "{id}") else " ")
+      "|{cells.join("")}|"
+    })
+
+    expect samples.lines_of(edit view, scene.notches)[1..4] == rows
+  }
+}
+
+test "nothing of a secret piece is drawn while it moves" (seed: u64) {
+  var rng = random.new(seed)
+  built = samples.random_show(edit rng, 5) else return
+  planned = show.plan(built, 100_000)
+
+  numbered = in_digits(built)
   artwork = Artwork(Rig(numbered), :plain)
   var view = View(artwork)
   cues = planned.acts.flat_map(act => copy act.cues)
