@@ -108,6 +108,30 @@ test "on a terminal, play draws in place if there's room" with scenarios {
   })
 }
 
+// The terminal has 80 columns and 24 rows. A frame has a border, four captions and room to spare.
+test "play needs a terminal that's just large enough, and says how large" with scenarios {
+  with_script(
+    haunting.replace("opening 6 2", "opening 77 17").replace("Dusk", "D".repeat(99)),
+    () => {
+      fitting = start_command("play in --color off --tick 0s", has_terminal: true)
+      expect fitting.wait_for_exit(1m) == 0
+      drawn = fitting.terminal_output()
+      expect drawn.starts_with("\u{1b}[2J\u{1b}[H+") and drawn.count("\u{1b}[2J") == 1
+      expect drawn.contains("tick 0, scene 1: {"D".repeat(62)}\u{1b}[K")
+
+      for (opening, needed) in [
+        ("78 17", "81 columns and 24 rows"),
+        ("77 18", "80 columns and 25 rows"),
+      ] {
+        write_file("in", haunting.replace("opening 6 2", "opening {opening}"))
+        cramped = start_command("play in --color off", has_terminal: true)
+        expect cramped.wait_for_exit(1m) == 2
+        expect cramped.terminal_output().trim() == "theater: this show needs a terminal of {needed}"
+      }
+    },
+  )
+}
+
 test "a script may have a byte-order mark, and lines that end with CR LF" with scenarios {
   with_script(haunting, () => {
     expected = run_command("plan in")
@@ -145,6 +169,25 @@ test "a show that can't be played exits with 1" with scenarios {
     write_file("in", lines("opening 9 1; piece mill; at 0 0 1; turn 4; |###; scene one"))
     expect run_command("plan in") == refusal(1, "mill would hit the curtain as it turns")
   })
+}
+
+test "the cue sheet says which way each piece goes" with scenarios {
+  (travel, out, back) = each(
+    ("slide 2", "slides right", "slides left"),
+    ("slide -2", "slides left", "slides right"),
+    ("fly 2", "flies up", "flies down"),
+    ("fly -2", "flies down", "flies up"),
+    ("turn 4", "turns counterclockwise", "turns clockwise"),
+  )
+  piece = "piece it; at 0 0 9; {travel}; motors C; |#"
+  with_script(
+    lines("opening 9 1; {piece}; scene one; scene two; set it 1; scene three; set it 0"),
+    () => {
+      sheet = run_command("plan in --effort 1").stdout
+      expect sheet.lines().filter(line => line.contains(" from "))
+        == ["20-24    C  it       {out} from 0 to 1", "45-49    C  it       {back} from 1 to 0"]
+    },
+  )
 }
 
 test "a reader that goes away ends the tool with 141" with scenarios {

@@ -12,3 +12,12 @@ code=0
 "$PROGRAM" plan missing 2> err || code=$?
 test "$code" = 2
 grep -q 'no such file or folder' err
+
+if test -c /dev/full; then
+  for command in 'plan' 'show' 'play --tick 0s'; do
+    code=0
+    "$PROGRAM" $command cart.theater > /dev/full 2> err || code=$?
+    test "$code" = 3
+    grep -q 'the output is incomplete' err
+  done
+fi
