@@ -51,3 +51,31 @@ test "a turntable that's free to go either way takes the shorter" {
   expect search.run(edit stage, errand, :hinted, 100)
     == :found([lift, Move { piece: 1, origin: 0, steps: 2 }])
 }
+
+test "a search that runs out of arrangements has met each of them once" {
+  built = samples.rig_from("""
+    opening 9 2
+    piece cart; at 0 0 1; slide 8; |#; piece wall; at 8 0 1; |#
+    piece cloth; at 0 0 2; fly 29; |#; piece mill; at 0 0 9; turn 7; |#
+    scene one
+    """)
+  var stage = Stage(built, [0, 0, 0, 0, 0]), search = Search(5)
+  prices = Prices { ticks: List.filled(5, 1.0), obstacle: 50.0 }
+  errand = Errand { piece: 1, goals: [0, 8, 0, 0, 0], is_settled: List.filled(5, false), prices }
+  expect search.run(edit stage, errand, :steps_of([1, 3, 4]), 8 * 30 * 7) == :no_way
+  expect search.nodes.size == 8 * 30 * 7
+}
+
+test "what's seen of each route is remembered apart from the others" {
+  built = samples.rig_from("""
+    opening 9 1
+    piece ghost; at 0 0 3; slide 8; secret; |#; piece cloth; at 2 1 1; fly -1; |###
+    scene one
+    """)
+  (stage, lowered) = (Stage(built, [0, 0, 1]), Move { piece: 2, origin: 0, steps: 1 })
+  var sightings = List<Sighting>()
+  for (steps, seen) in [(8, 6), (3, 2), (8, 6), (5, 3)] {
+    expect exposed_count(stage, Move { piece: 1, origin: 0, steps }, lowered, edit sightings)
+      == seen
+  }
+}

@@ -51,18 +51,33 @@ fn in_digits(built: Rig) -> theater.Theater {
   numbered
 }
 
+test "a turntable is drawn in front of a piece that's within its circle, or behind it" {
+  built = samples.rig_from("""
+    opening 9 1
+    piece arm; at 0 0 11; turn 12; |#       #
+    piece post; at 0 0 {each(7..16)}; {each("slide 8", "turn 2")}; |#########
+    scene one
+    """)
+  (artwork, plain) = (Artwork(Rig(in_digits(built)), :plain), Model(built))
+  var view = View(artwork)
+  for notch in 0..12 {
+    if plain.do_overlap([0, 2 * notch, 0], 1, 2) { continue }
+    expect samples.lines_of(edit view, [0, notch, 0])[1] == nearest_row(plain, [0, notch, 0], 9, 0)
+  }
+}
+
+fn nearest_row(plain: Model, notches: [Int], width: Int, y: Int) -> Text {
+  cells = List.filled_by(width, x => plain.nearest(notches, x, y).map(id => "{id}") else " ")
+  "|{cells.join("")}|"
+}
+
 test "a scene is drawn with the cells that the rules count, and the nearest in front" (seed: u64) {
   var rng = random.new(seed)
   built = samples.random_show(edit rng, 5) else return
   (artwork, plain) = (Artwork(Rig(in_digits(built)), :plain), Model(built))
   var view = View(artwork)
   for scene in built.theater.scenes {
-    rows = List.filled_by(3, row => {
-      cells =
-        List.filled_by(5, x => plain.nearest(scene.notches, x, 2 - row).map(id => "{id}") else " ")
-      "|{cells.join("")}|"
-    })
-
+    rows = List.filled_by(3, row => nearest_row(plain, scene.notches, 5, 2 - row))
     expect samples.lines_of(edit view, scene.notches)[1..4] == rows
   }
 }
