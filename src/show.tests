@@ -1,4 +1,6 @@
 import random
+import sim
+import tasks
 import ./model { Model }
 import ./moves { Move }
 import ./samples { Build }
@@ -196,4 +198,12 @@ test "it refuses to move the curtain without a reason" {
   expect is_sound(built, acts, 1)
   acts[1].curtain = none
   expect not is_sound(built, acts, 1)
+}
+
+test "a plan with an unsound act stops the program" {
+  built = cart_and_rock()
+  var acts = copy plan(built, 100).acts
+  acts[each(0..3)].end += 1
+  sim.allow_panics(1)
+  expect tasks.isolated(() => rehearse(built, acts)) fails tasks.StopReport { .. }
 }
