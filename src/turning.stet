@@ -183,10 +183,16 @@ fn Turntable.samples(self, pose: Int, notches: Int) -> List<Turn> {
 pub fn pose_bodies(piece: Piece) -> List<Body> {
   (turntable, upright) = (Turntable.sized(piece), body.of_piece(piece))
   blocks = blocks_of(upright)
-  parallel.filled_by(moves.pose_count(piece), pose => {
+
+  // A Body has claims, so `parallel.filled_by` would hold the list twice.
+  var bodies = List.filled_by(moves.pose_count(piece), _ => Body())
+  parallel.each_index(bodies.size, pose => {
     turns = turntable.samples(pose, piece.notch_count())
-    turntable.stack(upright, blocks, blocks.map(block => turntable.runs_under(block, turns)))
+    runs = blocks.map(block => turntable.runs_under(block, turns))
+    bodies[pose] = turntable.stack(upright, blocks, runs)
   })
+
+  bodies
 }
 
 // Cuts each layer wherever any of its rows starts or stops.
