@@ -74,6 +74,8 @@ fn along_one_axis(a: Figure, b: Figure) -> (Table, Table)? {
   if for_a.is_empty() { return none }
   tables = (Table.shifting(for_a, slope), Table.shifting(for_b, slope))
   proof shifting_misses_nothing(tables.0, for_a, slope, a, b)
+
+  // The second table is the first one, seen from the other piece.
   proof shifting_misses_nothing(tables.1, for_b, slope, b, a)
   tables
 }

@@ -161,6 +161,7 @@ inline fn Offsets.mark_strips(edit self, body: Body, a: Strip, obstacle: Placed,
 fn Offsets.mark_upward(edit self, body: Body, obstacle: Placed) {
   claim @has_grown_from(old self)
   claim every offset in @start..@end { @has(offset) or not do_meet(body, 0, offset, obstacle) } by {
+    // Two bodies meet only where two of their bands do.
     meeting_is_in_bands(body, 0, offset, obstacle)
   }
 

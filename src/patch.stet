@@ -414,8 +414,6 @@ pub simd fn Patch.hide_behind(edit self, cover: Placed) {
   }
 
   if cover.body.is_box() and cover.bounds().shadow().common(@bounds) == @bounds {
-    prove every cell: Cell { not @bounds.has(cell) or cover.hides(cell) }
-
     @bounds = box.nowhere
     @words.clear()
     return

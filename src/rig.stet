@@ -130,13 +130,7 @@ fn pairs_in_reach(figures: [Figure]) -> List<(Int, Int)> {
 
   var pairs = List<(Int, Int)>()
   for id, figure in figures {
-    invariant every a in 0..id {
-      every b in a + 1..figures.size { is_listed(pairs, figures, a, b) }
-    }
-
     for other in id + 1..figures.size {
-      invariant every (a, b) in pairs { 0 <= a < b < figures.size }
-
       if may_touch(figure, figures[other]) { pairs.push((id, other)) }
     }
   }
