@@ -171,6 +171,16 @@ test "a show that can't be played exits with 1" with scenarios {
   })
 }
 
+// The cart can get to its place, but only by leaving the tree on the wrong side of it.
+test "a change that can't be made is blamed on a piece that it moves, and for what's so"
+    with scenarios {
+  groove = "piece cart; at 8 0 1; slide -8; |#; piece tree; at 4 0 1; slide -8; |#"
+  with_script(lines("opening 9 1; {groove}; scene one; scene two; set cart 8"), () => {
+    stuck = "no order of moves gets cart to its place with the others in theirs"
+    expect run_command("plan in") == refusal(1, "scene 2, two: even behind the curtain, {stuck}")
+  })
+}
+
 test "the cue sheet says which way each piece goes" with scenarios {
   (travel, out, back) = each(
     ("slide 2", "slides right", "slides left"),
