@@ -9,15 +9,17 @@ import ./rig { Rig }
 import ./stage { Stage }
 import ./theater
 
-// From where the planner has got a secret piece to, each way to its goal is beyond hiding.
-pub spec fn cannot_hide(rig: Rig, id: Int, goals: [Int]) -> Bool {
-  any origin: Int { is_cut_off(rig, id, origin, goals.get(id) else origin) }
+// Whether a change asks for a piece to be somewhere other than where it starts.
+pub spec fn has_to_move(start: Stage, goals: [Int], id: Int) -> Bool {
+  start.poses.get(id) is some(pose) and goals.get(id) is some(goal) and pose.floor_div(2) != goal
 }
 
-pub spec fn is_cut_off(rig: Rig, id: Int, origin: Int, goal: Int) -> Bool {
+// A secret piece has to move, and each way from its start to its goal is beyond hiding.
+pub spec fn cannot_hide(start: Stage, goals: [Int], id: Int) -> Bool {
+  (rig, origin) = (start.rig, (start.poses.get(id) else 0).floor_div(2))
   piece = rig.theater.pieces.get(id) else return false
-  straight = goal - origin
-  origin != goal
+  straight = (goals.get(id) else origin) - origin
+  has_to_move(start, goals, id)
     and is_bare_way(rig, id, origin, straight)
     and (piece.travel is not :turn(notches)
       or is_bare_way(rig, id, origin, straight - straight.sign() * notches))

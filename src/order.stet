@@ -27,9 +27,14 @@ pub fn find(
   preferences: Preferences,
 ) -> List<Move> {
   require goals[theater.curtain] == start.notch(theater.curtain)
-  claim if fails Stuck { cause: :no_way, .. } { dead_end.has_no_way(start, goals) }
+
+  // A reason that's given as certain is true, and names a piece that the change has to move.
+  claim if fails Stuck { piece: blamed, cause: :no_way } {
+    dead_end.has_no_way(start, goals) and dead_end.has_to_move(start, goals, blamed)
+  }
+
   claim if fails Stuck { piece: secret, cause: :no_cover } {
-    dead_end.cannot_hide(start.rig, secret, goals)
+    dead_end.cannot_hide(start, goals, secret)
   }
 
   claim if fails Stuck { cause: :gave_up, .. } { search.has_spent(effort) }
@@ -89,13 +94,13 @@ pub fn Preferences.new(rig: Rig, variation: Int) -> Preferences {
 // left as it was.
 fn settle(edit search: Search, edit stage: Stage, errand: Errand, effort: Int) -> List<Move> {
   claim if fails Stuck { piece: secret, cause: :no_cover } {
-    dead_end.cannot_hide((old stage).rig, secret, errand.goals)
+    dead_end.cannot_hide(old stage, errand.goals, secret)
   }
 
   claim if fails Stuck { cause: :gave_up, .. } { search.has_spent(effort) }
 
   piece = errand.piece
-  if has_no_cover(stage, piece, errand.goals[piece]) { fail Stuck { piece, cause: :no_cover } }
+  if has_no_cover(stage, errand.goals, piece) { fail Stuck { piece, cause: :no_cover } }
   if search.run(edit stage, errand, :hinted, effort) is :found(sequence) { return sequence }
 
   match search.run(edit stage, errand, :steps_of(dead_end.linked_pieces(stage, piece)), effort) {
@@ -105,11 +110,11 @@ fn settle(edit search: Search, edit stage: Stage, errand: Errand, effort: Int) -
   }
 }
 
-fn has_no_cover(stage: Stage, id: Int, goal: Int) -> Bool {
-  claim if result { dead_end.is_cut_off(stage.rig, id, stage.notch(id), goal) }
+fn has_no_cover(stage: Stage, goals: [Int], id: Int) -> Bool {
+  claim if result { dead_end.cannot_hide(stage, goals, id) }
 
   (piece, origin) = (stage.rig.piece(id), stage.notch(id))
-  direct = Move { piece: id, origin, steps: goal - origin }
+  direct = Move { piece: id, origin, steps: goals[id] - origin }
   piece.is_secret
     and is_always_seen(stage, direct)
     and (piece.travel is not :turn(notches) or is_always_seen(stage, direct.other_way(notches)))

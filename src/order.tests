@@ -96,7 +96,9 @@ test "it says that nothing can hide a piece only if each route has a cell that n
     // A turntable is given the benefit of its gaps, where it couldn't really stand to hide
     // anything.
     is_exact = described.pieces[2..].all(it => it.travel is not :turn(_))
-    expect if has_no_cover(stage, 1, goal) { is_bare } else { not (is_bare and is_exact) }
+    var goals = copy notches
+    goals[1] = goal
+    expect if has_no_cover(stage, goals, 1) { is_bare } else { not (is_bare and is_exact) }
   }
 }
 
