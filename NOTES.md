@@ -20,6 +20,6 @@
 - Nothing moves while a scene is held. The show starts and ends with the curtain open.
 - The curtain moves one row a tick, on motor A. It closes before anything else moves, and opens when all is done, so a change that was too slow in full view may take longer still. The later scenes then start later.
 - A scene with two pieces in one space, or a change that's impossible even behind the curtain, refuses the whole show.
-- "No order of moves" is about the whole change. The piece that it names might get to its place if another were left out of its own.
+- "No order of moves" names a piece that the change moves, from among those that are stuck together. The fault may lie with another of them.
 - A number in a script is at most a million either way, so that sums can't overflow. Nothing else is limited, and memory grows with the pictures, with a turntable's notches, with the space that a secret piece or its cover sweeps, and with `--effort` for each core.
 - `play` refuses a terminal that's too small for the picture. Into a pipe, it prints one frame after another.

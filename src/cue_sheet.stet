@@ -103,7 +103,7 @@ fn stuck_text(rig: Rig, stuck: Stuck) -> Text {
   name = rig.piece(stuck.piece).name
   match stuck.cause {
     :no_cover => "nothing can hide {name}"
-    :no_way => "no order of moves gets {name} to its place"
+    :no_way => "no order of moves gets {name} to its place with the others in theirs"
     :gave_up => "the search for a way to move {name} gave up (a larger --effort may find one)"
   }
 }

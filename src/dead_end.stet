@@ -173,8 +173,8 @@ inline fn note(edit found: Set<List<Int>>, edit unvisited: List<List<Int>>, take
   unvisited.push(next)
 }
 
-// Returns a piece, all that could block or hide it, all that could block or hide those, and so on.
-// Moving any other piece can't help it.
+// Returns a piece, and after it all that could block or hide it, all that could block or hide
+// those, and so on. Moving any other piece can't help it.
 pub fn linked_pieces(stage: Stage, piece: Int) -> List<Int> {
   claim result.has(piece) and is_self_contained(stage, result)
 

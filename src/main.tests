@@ -157,7 +157,8 @@ test "a show that can't be played exits with 1" with scenarios {
   groove = "opening 9 1; piece a; at 0 0 1; slide 8; |#; piece b; at 8 0 1; slide -8; |#; scene one"
   with_script(lines("{groove}; scene two; set a 8; set b 8"), () => {
     stuck = "scene 2, two: even behind the curtain,"
-    expect run_command("plan in") == refusal(1, "{stuck} no order of moves gets a to its place")
+    expect run_command("plan in")
+      == refusal(1, "{stuck} no order of moves gets a to its place with the others in theirs")
     expect run_command("plan in --effort 2") == refusal(
       1,
       "{stuck} the search for a way to move a gave up (a larger --effort may find one)",

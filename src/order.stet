@@ -6,7 +6,7 @@ import random
 import ./dead_end
 import ./moves { Move }
 import ./rig { Rig }
-import ./search { Errand, Prices, Search }
+import ./search { Errand, Outcome, Prices, Search }
 import ./stage { Stage }
 import ./theater
 import ./tidy
@@ -48,14 +48,13 @@ pub fn find(
       if stage.allows(route) {
         sequence.push(route)
       } else {
+        if has_no_cover(start, goals, piece) { fail Stuck { piece, cause: :no_cover } }
         errand = Errand { piece, goals, is_settled, prices: preferences.prices }
-        sequence.append(settle(edit search, edit stage, errand, effort) catch stuck {
-          if stuck.cause is :no_way and not dead_end.is_stuck(start, goals, piece) {
-            panic("a search that has tried every arrangement has missed no way")
-          }
-
-          fail stuck
-        })
+        match settle(edit search, edit stage, errand, effort) {
+          :found(way) => sequence.append(way)
+          :no_way => fail Stuck { piece: piece_to_blame(start, goals, piece), cause: :no_way }
+          :gave_up => fail Stuck { piece, cause: :gave_up }
+        }
       }
 
       for move in sequence[first..] { stage.make(move) }
@@ -90,24 +89,27 @@ pub fn Preferences.new(rig: Rig, variation: Int) -> Preferences {
   Preferences { pieces: pieces.sorted_by(id => not rig.piece(id).is_secret), prices }
 }
 
-// Returns the moves that get a piece to its goal, when its shortest route isn't free. The stage is
+// Looks for moves that get a piece to its goal, when its shortest route isn't free. The stage is
 // left as it was.
-fn settle(edit search: Search, edit stage: Stage, errand: Errand, effort: Int) -> List<Move> {
-  claim if fails Stuck { piece: secret, cause: :no_cover } {
-    dead_end.cannot_hide(old stage, errand.goals, secret)
+fn settle(edit search: Search, edit stage: Stage, errand: Errand, effort: Int) -> Outcome {
+  claim if result is :gave_up { search.has_spent(effort) }
+
+  hinted = search.run(edit stage, errand, :hinted, effort)
+  if hinted is :found(_) { return hinted }
+  search.run(edit stage, errand, :steps_of(dead_end.linked_pieces(stage, errand.piece)), effort)
+}
+
+// Takes a piece that no arrangement gets to its goal. It may only have been moved aside for
+// another, so this returns the first piece that's linked to it and has to move, itself included.
+fn piece_to_blame(start: Stage, goals: [Int], stuck: Int) -> Int {
+  claim dead_end.has_no_way(start, goals) and dead_end.has_to_move(start, goals, result)
+
+  if not dead_end.is_stuck(start, goals, stuck) {
+    panic("a search that has tried every arrangement has missed no way")
   }
 
-  claim if fails Stuck { cause: :gave_up, .. } { search.has_spent(effort) }
-
-  piece = errand.piece
-  if has_no_cover(stage, errand.goals, piece) { fail Stuck { piece, cause: :no_cover } }
-  if search.run(edit stage, errand, :hinted, effort) is :found(sequence) { return sequence }
-
-  match search.run(edit stage, errand, :steps_of(dead_end.linked_pieces(stage, piece)), effort) {
-    :found(sequence) => sequence
-    :no_way => fail Stuck { piece, cause: :no_way }
-    :gave_up => fail Stuck { piece, cause: :gave_up }
-  }
+  dead_end.linked_pieces(start, stuck).first_where(id => start.notch(id) != goals[id])
+    else panic("pieces that are all at their goals aren't stuck")
 }
 
 fn has_no_cover(stage: Stage, goals: [Int], id: Int) -> Bool {
@@ -116,6 +118,7 @@ fn has_no_cover(stage: Stage, goals: [Int], id: Int) -> Bool {
   (piece, origin) = (stage.rig.piece(id), stage.notch(id))
   direct = Move { piece: id, origin, steps: goals[id] - origin }
   piece.is_secret
+    and direct.steps != 0
     and is_always_seen(stage, direct)
     and (piece.travel is not :turn(notches) or is_always_seen(stage, direct.other_way(notches)))
 }

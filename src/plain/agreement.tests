@@ -1,5 +1,5 @@
-// The other files in this folder are the program as it was before it was tuned. They're kept as
-// they were, so that these tests can hold the tuned code to exactly the same answers.
+// The other files in this folder are the program as it was before it was tuned. They're kept
+// plain, so that these tests can hold the tuned code to exactly the same answers.
 import random
 import ./change as plain_change
 import ./machine as plain_machine

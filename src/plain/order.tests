@@ -20,7 +20,13 @@ pub fn find(start: Stage, goals: [Int], effort: Int, variation: Int) -> List<Mov
   var stage = copy start, sequence = List<Move>()
   var is_settled = List.filled(pieces.size, false)
   for piece in pieces {
-    for move in settle(edit stage, Errand { piece, goals, is_settled, prices }, effort) {
+    way = settle(edit stage, Errand { piece, goals, is_settled, prices }, effort) catch stuck {
+      if stuck.cause is not :no_way { fail stuck }
+      movers = linked_pieces(start, piece).filter(id => start.notch(id) != goals[id])
+      fail Stuck { ..stuck, piece: movers[0] }
+    }
+
+    for move in way {
       stage.make(move)
       sequence.push(move)
     }
