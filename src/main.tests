@@ -132,6 +132,16 @@ test "play needs a terminal that's just large enough, and says how large" with s
   )
 }
 
+// Each sun is two characters, whose own widths add up to one column. Together they take two.
+test "a caption is cut by the columns that its emoji take" with scenarios {
+  sun = "\u{2600}\u{fe0f}"
+  with_script(haunting.replace("Dusk", sun.repeat(40)), () => {
+    playing = start_command("play in --color off --tick 0s", has_terminal: true)
+    expect playing.wait_for_exit(1m) == 0
+    expect playing.terminal_output().contains("tick 0, scene 1: {sun.repeat(31)}\u{1b}[K")
+  })
+}
+
 test "a script may have a byte-order mark, and lines that end with CR LF" with scenarios {
   with_script(haunting, () => {
     expected = run_command("plan in")
