@@ -50,22 +50,11 @@ fn in_place(lines: [Str], picture_width: Int) -> Text {
   var frame = copy go_to_top
   for index, line in lines {
     is_caption = index >= lines.size - performance.caption_count
-    frame.add(if is_caption { cut_to(line, room) } else { line })
+    frame.add(if is_caption { unicode.truncate(line, room, ellipsis: "") } else { line })
     frame.add("{clear_to_edge}\n")
   }
 
   frame
-}
-
-fn cut_to(line: Str, columns: Int) -> Text {
-  var kept = "", width = 0
-  for symbol in line.chars {
-    width += unicode.char_width(symbol)
-    if width > columns { break }
-    kept.push_char(symbol)
-  }
-
-  kept
 }
 
 // What's buffered is written before the next sleep.
