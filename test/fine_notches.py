@@ -1,0 +1,31 @@
+#!/usr/bin/env python3
+"""Checks that $PROGRAM stays quick when a secret piece has many notches.
+
+In each stage the flats are too narrow to hide the piece, so every search spends all its effort.
+"""
+import os
+import resource
+import subprocess
+
+TOWER = ["|" + ("#" * (20 - 2 * (row % 8))).center(20) for row in range(24)]
+
+
+def seconds_to_give_up(travel, goal, effort):
+    lines = ["opening 64 32", "piece tower", "at 20 0 20", travel, "secret", "layer 4", *TOWER]
+    for flat in range(3):
+        lines += [f"piece flat{flat}", f"at -6 0 {1 + flat}", "slide 70"] + ["|######"] * 32
+    lines += ["scene one", "scene two", f"set tower {goal}"]
+    with open("fine.theater", "w") as script:
+        script.write("\n".join(lines))
+
+    # This counts the processor's time, so a busy machine makes little difference.
+    before = resource.getrusage(resource.RUSAGE_CHILDREN).ru_utime
+    command = [os.environ["PROGRAM"], "plan", "fine.theater", "--effort", str(effort)]
+    sheet = subprocess.run(command, check=True, stdout=subprocess.PIPE, text=True).stdout
+    seconds = resource.getrusage(resource.RUSAGE_CHILDREN).ru_utime - before
+    print(f"{travel}, effort {effort}: {seconds:.2f} s")
+    assert "gave up" in sheet
+    return seconds
+
+
+assert seconds_to_give_up("turn 360", 180, 20_000) < 20
