@@ -29,3 +29,8 @@ def seconds_to_give_up(travel, goal, effort):
 
 
 assert seconds_to_give_up("turn 360", 180, 20_000) < 20
+
+# The time that a search takes depends on its effort, and hardly on how far the piece has to go.
+for kind in "slide", "fly", "turn":
+    few, many = (seconds_to_give_up(f"{kind} {2 * goal}", goal, 1000) for goal in (32, 1000))
+    assert many < 5 * few + 1
