@@ -2,6 +2,7 @@
 import ./body { Body }
 import ./box { Bounds, Cell, Spot }
 import ./moves
+import ./patch
 import ./theater { Piece }
 import ./turning
 
@@ -25,6 +26,9 @@ pub fn Placed.is_before(self, spot: Spot) -> Bool {
   @body.has_between(spot.x - @right, spot.y - @up, @body.bounds.front, spot.z)
 }
 
+// All the space that a turntable passes through in some steps forward.
+pub data Arc { steps: Int, body: Body }
+
 // A turntable has a body for each pose. Any other piece has just one, which goes `right` and `up`
 // by a cell or none for each notch, and whose gaps are the notches on each side.
 pub type Figure {
@@ -34,6 +38,7 @@ pub type Figure {
   pub readonly is_turntable: Bool = false,
   pub readonly notch_count: Int,
   pub readonly reach: Bounds,  // around all that it ever takes up
+  arcs: List<List<Arc>> = [],  // a secret turntable's, from each notch, with the shortest first
 }
   claim 1 <= @notch_count <= theater.max_number + 1
   claim @is_turntable or @notch_count == 1 or @right + @up != 0
@@ -49,6 +54,9 @@ pub type Figure {
         not body.has(cell) or @reach.has(cell.shifted(@right * notch, @up * notch))
       }
     }
+  }
+  claim every notch in 0..@arcs.size {
+    every arc in @arcs[notch] { @stays_in(arc.body, notch, arc.steps) }
   }
 
 // Whether the piece takes up a cell in a pose.
@@ -78,6 +86,13 @@ pub spec fn Figure.hides(self, notch: Int, cell: Cell) -> Bool {
 // The pose of one of the steps forward from a notch.
 pub spec fn Figure.gap_after(self, notch: Int, step: Int) -> Int {
   2 * ((notch + step) % @notch_count) + 1
+}
+
+// Whether a body has all that the piece passes through in some steps forward.
+pub spec fn Figure.stays_in(self, body: Body, notch: Int, steps: Int) -> Bool {
+  steps > 0 and every step in 0..steps {
+    every cell: Cell { body.has(cell) or not @has(@gap_after(notch, step), cell) }
+  }
 }
 
 pub spec fn Figure.suits(self, piece: Piece) -> Bool {
@@ -110,13 +125,47 @@ pub fn Figure.new(piece: Piece) -> Figure {
       var reach = box.nowhere
       for each in bodies { reach = reach.hull(each.bounds) }
 
-      return Figure { bodies, is_turntable: true, notch_count, reach }
+      var turntable = Figure { bodies, is_turntable: true, notch_count, reach }
+      if piece.is_secret { turntable.add_arcs() }
+      return turntable
     }
   }
 
   only = body.of_piece(piece)
   reach = only.bounds.hull(only.bounds.shifted(right * (notch_count - 1), up * (notch_count - 1)))
   Figure { bodies: [only], right, up, notch_count, reach }
+}
+
+// The planner sweeps a secret piece's moves again and again. So its gaps are joined in twos, fours,
+// eights and so on, and even a long turn is made of just a few.
+fn Figure.add_arcs(edit self) {
+  proved require @is_turntable
+  claim identical(self, Figure { ..old self, arcs: @arcs })
+
+  cuts = patch.cuts_for(self, [])
+  @arcs = List.filled_by(@notch_count, _ => List<Arc>())
+  var steps = 2
+  while steps <= @notch_count {
+    for notch in 0..@notch_count - steps + 1 by steps {
+      body = patch.arc_of(self, cuts, notch, steps)
+      @arcs[notch].push(Arc { steps, body })
+    }
+
+    steps *= 2
+  }
+}
+
+// Returns the space of as many of a turntable's steps forward from a notch as one body has, up to
+// `most`, and how many that is.
+pub inline fn Figure.longest_arc(self, notch: Int, most: Int) -> (Placed, Int) {
+  proved require @is_turntable and 0 <= notch < @notch_count and most > 0
+  claim @stays_in(result.0.body, notch, result.1) and result.0.right == 0 and result.0.up == 0
+
+  if @arcs.get(notch) is some(arcs) and arcs.last_where(it => it.steps <= most) is some(arc) {
+    return (Placed { body: arc.body }, arc.steps)
+  }
+
+  (Placed { body: @bodies[moves.standing(notch) + 1] }, 1)
 }
 
 // Once the tables are built, only a secret piece's gaps are needed.

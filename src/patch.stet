@@ -42,7 +42,7 @@ pub fn Patch.empty() -> Patch { Patch { bounds: box.nowhere, cuts: [], words: []
 
 // Returns the part of some bounds that a piece passes through, in going forward from a notch.
 pub fn Patch.swept(figure: Figure, cuts: [Int], notch: Int, steps: Int, clip: Bounds) -> Patch {
-  require cuts.is_sorted()
+  require cuts.is_sorted(), notch >= 0
 
   claim if figure.is_turntable {
     every cell: Cell {
@@ -69,7 +69,8 @@ pub fn Patch.swept(figure: Figure, cuts: [Int], notch: Int, steps: Int, clip: Bo
     (cuts.size + 1) * bits.word_count(bounds.right - bounds.left) * (bounds.top - bounds.bottom)
   var patch = Patch { bounds, cuts, words: List.filled(size, u64(0)) }
   if figure.is_turntable {
-    for step in 0..steps {
+    var step = 0
+    while step < steps {
       invariant every passed in 0..step {
         every cell: Cell {
           if bounds.has(cell) and figure.has(figure.gap_after(notch, passed), cell) {
@@ -78,11 +79,21 @@ pub fn Patch.swept(figure: Figure, cuts: [Int], notch: Int, steps: Int, clip: Bo
         }
       }
 
-      patch.add(
-        Placed { body: figure.bodies[moves.standing((notch + step) % figure.notch_count) + 1] },
-        0,
-        0,
-      )
+      reached = (notch + step) % figure.notch_count
+      (arc, length) = figure.longest_arc(reached, steps - step)
+      patch.add(arc, 0, 0)
+      prove every passed in step..step + length {
+        every cell: Cell {
+          if bounds.has(cell) and figure.has(figure.gap_after(notch, passed), cell) {
+            patch.holds(cell)
+          }
+        }
+      } by {
+        prove figure.gap_after(notch, passed) == figure.gap_after(reached, passed - step)
+        prove arc.body.has(cell) and arc.has(cell.shifted(0, 0))
+      }
+
+      step += length
     }
   } else {
     corner = Placed {
@@ -501,6 +512,14 @@ pub fn reach_of(figure: Figure) -> Body {
   }
 
   reach.to_body()
+}
+
+// Returns the space that a turntable passes through, in going forward from a notch.
+pub fn arc_of(figure: Figure, cuts: [Int], notch: Int, steps: Int) -> Body {
+  proved require figure.is_turntable and 0 <= notch < figure.notch_count and steps > 0
+  claim figure.stays_in(result, notch, steps)
+
+  Patch.swept(figure, cuts, notch, steps, figure.reach).to_body()
 }
 
 fn Patch.to_body(self) -> Body {

@@ -3,6 +3,7 @@ import ./cells
 import ./plain/shape { Shape }
 import ./plain/solid
 import ./samples { Build }
+import ./theater { Piece }
 
 test "a patch is swept, framed and hidden as a plain solid is" (seed: u64, build: Build) {
   var rng = random.new(seed)
@@ -37,4 +38,18 @@ test "a patch is swept, framed and hidden as a plain solid is" (seed: u64, build
   }
 
   expect cells.of_body(patch.to_body()) == cells.of_solid(expected)
+}
+
+test "a turn that's swept by arcs has just the cells of its gaps" (seed: u64) {
+  var rng = random.new(seed)
+  layer = samples.random_layer(edit rng, rng.between(1, 12))
+  notches = rng.between(2, 70)
+  piece = Piece { name: "it", travel: :turn(notches), layers: [layer] }
+  (by_gaps, by_arcs) = (Figure(piece), Figure(Piece { ..piece, is_secret: true }))
+  (cuts, clip) = (cuts_for(by_gaps, []), by_gaps.reach)
+  for _ in 0..10 {
+    (notch, steps) = (rng.below(notches), rng.between(1, notches))
+    expect Patch.swept(by_arcs, cuts, notch, steps, clip)
+      == Patch.swept(by_gaps, cuts, notch, steps, clip)
+  }
 }
