@@ -40,6 +40,12 @@ test "an open change is accepted at its limit, and not a tick over" {
     == Change { timetable: Timetable { cues: [], ticks: 0 }, curtain: none }
 }
 
+test "a cover can leave once its secret piece is in the wings, so no curtain is needed" {
+  pieces = "piece ghost; at 7 0 3; slide 60; secret; |#; piece flat; at 5 0 1; fly 60; |####"
+  change = change_to(pieces, "set ghost 60; set flat 60; within 70")
+  expect change.curtain is none and change.summary() == [(0, 1, 60), (2, 2, 60)]
+}
+
 test "another order is tried before the curtain is" {
   // The long way round has no obstacle, but it's quicker to lift the post.
   pieces = "piece arm; at 0 0 6; turn 10; pace 9; |      ###; piece post; at 7 0 9; fly 1; |#"
