@@ -1,3 +1,5 @@
+import random
+import ./model { Model }
 import ./samples
 
 // Each move is a piece, the notch that it starts from, and its steps.
@@ -32,4 +34,43 @@ test "a secret piece and its cover wait for each other, unless something else hi
   sequence = [(2, 0, 3), (1, 0, 8), (2, 3, -3)]
   expect waits_for(pieces, sequence) == [[], [(0, 3)], [(0, 7), (1, 8)]]
   expect waits_for("{pieces}; piece wall; at 0 0 2; |#########", sequence) == [[], [], [(0, 7)]]
+}
+
+// Whether two moves keep the rules by the cells, if the second starts some ticks after the first.
+fn is_safe_lag(plain: Model, start: Stage, pair: [Move], lag: Int) -> Bool {
+  (pieces, starts) = (pair.map(move => copy start.rig.piece(move.piece)), [0, lag])
+  for tick in min(lag, 0)
+      ..max(lag, 0) + max(pair[0].ticks(pieces[0], 0), pair[1].ticks(pieces[1], 0)) {
+    var poses = copy start.poses
+    for at, move in pair {
+      step = (tick - starts[at]).floor_div(pieces[at].pace)
+      if step >= move.length() {
+        poses[move.piece] = moves.standing(move.target(pieces[at]))
+      } else if step >= 0 {
+        poses[move.piece] = move.gap(pieces[at], step)
+      }
+    }
+
+    if not pair.all(move => plain.is_safe(poses, move.piece)) { return false }
+  }
+
+  true
+}
+
+test "a move waits for another until it's safe, and not a tick longer" (seed: u64) {
+  var rng = random.new(seed)
+  var described = samples.random_theater(edit rng, 6)
+  described.pieces[1].is_secret = true
+  built = Rig(described)
+  notches = samples.random_notches(built, edit rng) else return
+  var stage = Stage(built, notches)
+  (plain, sequence) = (Model(built), samples.wander(stage, edit rng, 300))
+  for later in 1..sequence.size {
+    pair = sequence[later - 1..later + 1]
+    if pair[0].piece != pair[1].piece and of(stage, pair).map(wait => wait.lag).max() is some(lag) {
+      expect is_safe_lag(plain, stage, pair, lag) and not is_safe_lag(plain, stage, pair, lag - 1)
+    }
+
+    stage.make(pair[0])
+  }
 }
