@@ -15,7 +15,7 @@
 ## Other rules
 - A piece that's between two notches takes up all the space that it sweeps, and is drawn at the notch that it last reached.
 - A turntable takes up every cell that it's partly over. While it turns it's given a margin of an eighth of a cell, so it can't turn while it's flush against another piece. It has to stay at depth 1 or more all the way round.
-- Only scenery that's standing still hides a secret piece, and the curtain only when it's fully closed. A secret piece may be seen while it stands still.
+- Only scenery that's standing still hides a secret piece, and the curtain only when it's fully closed. A cover may move before the secret piece gets behind it, or once that has passed. A secret piece may be seen while it stands still.
 - The planner may move any piece during a change, even one that neither scene sets, and puts it back.
 - Nothing moves while a scene is held. The show starts and ends with the curtain open.
 - The curtain moves one row a tick, on motor A. It closes before anything else moves, and opens when all is done, so a change that was too slow in full view may take longer still. The later scenes then start later.

@@ -226,6 +226,6 @@ test "the example hides its serpent in a cloud, and needs the curtain only for i
   with_script(lighthouse.utf8_lossy(), () => {
     sheet = run_command("plan in").stdout
     expect sheet.count("open change") == 3 and sheet.count("cloud    flies down") == 2
-    expect sheet.contains("nothing can hide moon") and sheet.ends_with("502 ticks, 1 curtain\n")
+    expect sheet.contains("nothing can hide moon") and sheet.ends_with("498 ticks, 1 curtain\n")
   })
 }

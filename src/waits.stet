@@ -2,6 +2,8 @@
 //
 // Pieces use any shared space in the sequence's order, but one only waits until the other has left
 // that space, and not until it has stopped. So two flats can follow each other along one groove.
+// Likewise, a cover only has to stand still while a secret piece is behind it.
+import ./figure { Placed }
 import ./moves { Move }
 import ./rig { Rig }
 import ./stage { Stage }
@@ -18,7 +20,7 @@ pub fn of(start: Stage, sequence: [Move]) -> List<Wait> {
   waits.reserve(4 * sequence.size)
   var latest = List.filled(rig.piece_count(), -1)  // each piece's last move so far
   var before = List.filled(sequence.size, -1)  // the same piece's move before each
-  var hidden = List<(Int, Int)>()  // each cover, with a move that it has hidden since its own last
+  var hidden = List<(Int, Shelter)>()  // the moves that each cover has hidden since its own last
   for later, move in sequence {
     piece = rig.piece(move.piece)
     if latest[move.piece] >= 0 {
@@ -42,18 +44,20 @@ pub fn of(start: Stage, sequence: [Move]) -> List<Wait> {
       }
     }
 
-    // A cover has to stop before a secret piece starts, and stay until that has stopped.
-    hidden.retain(((cover, earlier)) => {
-      if cover == move.piece { waits.push(until_stopped(rig, sequence, earlier, later)) }
-      cover != move.piece
+    // A cover has to stop before a secret piece needs it, and stay until that has passed. Both
+    // clutches take as long to engage, so they don't come into these lags.
+    hidden.retain(((earlier, shelter)) => {
+      if shelter.cover == move.piece { waits.push(Wait { earlier, later, lag: shelter.end }) }
+      shelter.cover != move.piece
     })
 
     if piece.is_secret and not stage.is_curtain_closed() {
-      for cover in needed_covers(stage, move, sequence) {
-        hidden.push((cover, later))
-        if latest[cover] >= 0 {
-          waits.push(until_stopped(rig, sequence, latest[cover], later))
-        }
+      for shelter in shelters(stage, move, sequence) {
+        hidden.push((later, shelter))
+        earlier = latest[shelter.cover]
+        if earlier < 0 { continue }
+        stopped = sequence[earlier].length() * rig.piece(shelter.cover).pace
+        waits.push(Wait { earlier, later, lag: stopped - shelter.start })
       }
     }
 
@@ -64,26 +68,46 @@ pub fn of(start: Stage, sequence: [Move]) -> List<Wait> {
   waits
 }
 
-// Both clutches take as long to engage, so they don't come into this lag, or into the next one.
-fn until_stopped(rig: Rig, sequence: [Move], earlier: Int, later: Int) -> Wait {
-  Wait { earlier, later, lag: sequence[earlier].length() * rig.piece(sequence[earlier].piece).pace }
-}
+// The ticks of a secret move for which it needs a cover, counting from its first step.
+data Shelter { cover: Int, start: Int, end: Int }
 
-// Returns enough scenery to hide a move, choosing first from what isn't going to move at all.
-fn needed_covers(stage: Stage, move: Move, sequence: [Move]) -> List<Int> {
-  rig = stage.rig
-  var seen = rig.framed_sweep(move), needed = List<Int>()
+// Chooses enough scenery to hide a move, first from what isn't going to move at all. Returns the
+// rest of what it chose.
+fn shelters(stage: Stage, move: Move, sequence: [Move]) -> List<Shelter> {
+  var seen = stage.rig.framed_sweep(move), chosen = List<Placed>(), found = List<Shelter>()
   for wants_movers in [false, true] {
-    for cover in rig.covers(move.piece) {
+    for cover in stage.rig.covers(move.piece) {
       if not stage.is_in_line(cover) { continue }
       if sequence.any(other => other.piece == cover.piece) != wants_movers { continue }
-      standing = rig.figure(cover.piece).at_notch(stage.notch(cover.piece))
+      standing = stage.rig.figure(cover.piece).at_notch(stage.notch(cover.piece))
       if not seen.is_partly_behind(standing) { continue }
+      if wants_movers {
+        (start, end) = ticks_behind(stage.rig, move, standing, chosen)
+        found.push(Shelter { cover: cover.piece, start, end })
+      }
+
       seen.hide_behind(standing)
-      needed.push(cover.piece)
-      if seen.is_empty() { return needed }
+      if seen.is_empty() { return found }
+      chosen.push(standing)
     }
   }
 
-  needed
+  found
+}
+
+// Returns when a move first has a cell that's behind a cover and none of the others, and when it
+// has had its last.
+fn ticks_behind(rig: Rig, move: Move, cover: Placed, others: [Placed]) -> (Int, Int) {
+  piece = rig.piece(move.piece)
+  first = move.length()
+    .partition_point(step => not needs_cover(rig, move.first_steps(step + 1), cover, others))
+  end = move.length()
+    .partition_point(step => needs_cover(rig, move.after_steps(piece, step), cover, others))
+  (first * piece.pace, end * piece.pace)
+}
+
+fn needs_cover(rig: Rig, move: Move, cover: Placed, others: [Placed]) -> Bool {
+  var seen = rig.framed_sweep(move)
+  for other in others { seen.hide_behind(other) }
+  seen.is_partly_behind(cover)
 }

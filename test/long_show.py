@@ -1,7 +1,7 @@
 #!/usr/bin/env python3
 """Plans and plays a long show for a full stage with $PROGRAM, and prints how long each run takes.
 
-The checksums are of what the program printed before it was tuned.
+The checksums are of shows whose changes are those of the plain planner, in src/plain.
 """
 import os
 import random
@@ -85,8 +85,8 @@ def expect_output(command, checksum):
 write_script("long.theater", 1000, 1)
 write_script("wide.theater", 300, 4)
 write_script("short.theater", 60, 1)
-expect_output("plan long.theater", 0x5ad2e781)
-expect_output("plan wide.theater", 0xb908f318)
-expect_output("show wide.theater --color off", 0x080decb4)
-expect_output("play short.theater --tick 0s --color off", 0xbae48687)
-expect_output("play short.theater --tick 0s --color on", 0x1121779d)
+expect_output("plan long.theater", 0x5c4ca30f)
+expect_output("plan wide.theater", 0xd678c827)
+expect_output("show wide.theater --color off", 0x2541922c)
+expect_output("play short.theater --tick 0s --color off", 0xfafc3aad)
+expect_output("play short.theater --tick 0s --color on", 0xc14b2282)

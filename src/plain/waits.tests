@@ -14,8 +14,10 @@ pub data Wait { earlier: Int, lag: Int }
 pub fn of(start: Stage, sequence: [Move]) -> List<List<Wait>> {
   rig = start.rig
   var stage = copy start, all = List<List<Wait>>()
-  var made = List.filled(rig.piece_count(), List<Int>())    // each piece's moves so far
-  var hidden = List.filled(rig.piece_count(), List<Int>())  // what it has hidden since its last
+  var made = List.filled(rig.piece_count(), List<Int>())  // each piece's moves so far
+
+  // for what it has hidden since its last
+  var hidden = List.filled(rig.piece_count(), List<Wait>())
   movers = Set.of(sequence.map(move => move.piece))
   for index, move in sequence {
     var waits = List<Wait>()
@@ -31,12 +33,15 @@ pub fn of(start: Stage, sequence: [Move]) -> List<List<Wait>> {
       }
     }
 
-    // A cover has to stop before a secret piece starts, and stay until that has stopped.
-    for earlier in hidden[move.piece] { waits.push(until_stopped(rig, sequence, earlier)) }
+    // A cover has to stop before a secret piece needs it, and stay until that has passed.
+    waits.extend(hidden[move.piece])
     hidden[move.piece].clear()
-    for cover in needed_covers(stage, move, movers) {
-      hidden[cover].push(index)
-      if made[cover].last() is some(earlier) { waits.push(until_stopped(rig, sequence, earlier)) }
+    pace = rig.piece(move.piece).pace
+    for cover, steps in needed_covers(stage, move, movers) {
+      hidden[cover].push(Wait { earlier: index, lag: (steps[steps.size - 1] + 1) * pace })
+      earlier = made[cover].last() else continue
+      stopped = sequence[earlier].length() * rig.piece(cover).pace
+      waits.push(Wait { earlier, lag: stopped - steps[0] * pace })
     }
 
     made[move.piece].push(index)
@@ -45,11 +50,6 @@ pub fn of(start: Stage, sequence: [Move]) -> List<List<Wait>> {
   }
 
   all
-}
-
-// Both clutches take as long to engage, so they don't come into this lag, or into the next one.
-fn until_stopped(rig: Rig, sequence: [Move], earlier: Int) -> Wait {
-  Wait { earlier, lag: sequence[earlier].length() * rig.piece(sequence[earlier].piece).pace }
 }
 
 // Returns the least lag at which `later` enters no gap until `earlier`, a move of its neighbor, has
@@ -73,16 +73,21 @@ fn clearance(rig: Rig, earlier: Move, later: Move, neighbor: Neighbor) -> Int? {
   lag
 }
 
-// Returns enough scenery to hide a move, choosing first from what isn't going to move at all.
-fn needed_covers(stage: Stage, move: Move, movers: Set<Int>) -> List<Int> {
-  rig = stage.rig
-  if not rig.piece(move.piece).is_secret or stage.is_curtain_closed() { return [] }
-  var seen = rig.sweep(move).framed(rig.theater.width, rig.theater.height), needed = List<Int>()
-  for cover in rig.covers(move.piece).sorted_by(id => movers.has(id)) {
-    standing = rig.solid(cover, stage.pose(cover))
-    if not seen.is_partly_behind(standing) { continue }
-    seen.hide_behind(standing)
-    needed.push(cover)
+// Returns enough scenery to hide a move, choosing first from what isn't going to move at all. Each
+// cover comes with the steps that it's needed for.
+fn needed_covers(stage: Stage, move: Move, movers: Set<Int>) -> Map<Int, List<Int>> {
+  (rig, piece) = (stage.rig, stage.rig.piece(move.piece))
+  var needed = Map<Int, List<Int>>()
+  if not piece.is_secret or stage.is_curtain_closed() { return needed }
+  for step in 0..move.length() {
+    var seen =
+      rig.solid(move.piece, move.gap(piece, step)).framed(rig.theater.width, rig.theater.height)
+    for cover in rig.covers(move.piece).sorted_by(id => movers.has(id)) {
+      standing = rig.solid(cover, stage.pose(cover))
+      if not seen.is_partly_behind(standing) { continue }
+      seen.hide_behind(standing)
+      needed.get_or_insert(cover, []).push(step)
+    }
   }
 
   needed
