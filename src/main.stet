@@ -135,6 +135,9 @@ fn play(planned: Show, tick_time: Duration, ink: Ink) {
 }
 
 fn run(options: Options) {
+  // The cue sheet may ask for a larger effort, so all of it has to reach the planner.
+  claim before show.plan(_, effort) { effort == options.effort }
+
   built = load(match options.command {
     :plan(file) | :show(file, _) | :play(file, _) => file
   })

@@ -28,8 +28,31 @@ const haunting = """
     hold 1
   """
 
-fn with_script(text: Str, scene: fn()) {
-  scenarios.run(main, autostart: false, files: [("in", text)], scene)
+// Its posts are one cell wide, with gaps of two.
+fn arcade() -> Text {
+  lines("""
+    opening 40 12
+    piece arcade; at 8 0 15; turn 24; motors A
+    |#########################
+    {"|I  I  I  I  I  I  I  I  I;".repeat(8)}
+    piece ghost; at 17 -6 30; fly 6; motors B; secret
+    {"|GGGGGG;".repeat(6)}
+    scene One; set arcade 1
+    scene Two; set ghost 6
+    """)
+}
+
+fn with_script(text: Str, scene: fn()) { with_settings(text, [], scene) }
+
+fn with_settings(text: Str, settings: [Str], scene: fn()) {
+  scenarios.run(main, autostart: false, settings, files: [("in", text)], scene)
+}
+
+// A terminal adds a CR to each line, which this takes out again.
+fn run_on_terminal(arguments: Str) -> CommandResult {
+  process = start_command(arguments, has_terminal: true)
+  exit_code = process.wait_for_exit(1m) else panic("the command ends")
+  CommandResult { exit_code, stdout: process.terminal_output().replace("\r\n", "\n") }
 }
 
 fn refusal(exit_code: u8, message: Str) -> CommandResult {
@@ -142,6 +165,15 @@ test "a caption is cut by the columns that its emoji take" with scenarios {
   })
 }
 
+test "a terminal that has colors gets them, unless they're turned off" with scenarios {
+  with_settings(arcade(), ["TERM=xterm-256color"], () => {
+    expect run_on_terminal("show in").stdout.contains("\u{1b}[38;5;")
+    plain = run_on_terminal("show in --color off")
+    expect plain.stdout.contains("III") and not plain.stdout.contains("\u{1b}")
+    expect plain == run_command("show in")
+  })
+}
+
 test "a script may have a byte-order mark, and lines that end with CR LF" with scenarios {
   with_script(haunting, () => {
     expected = run_command("plan in")
@@ -190,6 +222,42 @@ test "a change that can't be made is blamed on a piece that it moves, and for wh
     stuck = "no order of moves gets cart to its place with the others in theirs"
     expect run_command("plan in") == refusal(1, "scene 2, two: even behind the curtain, {stuck}")
   })
+}
+
+test "within 0 asks for the curtain on a change that moves something" with scenarios {
+  sheet = """
+     0-0   SCENE 1: One
+
+     1-11  curtain change, 11 ticks: the quickest open change found takes 5 ticks, which is too long
+     1-3     A  curtain  flies down from open to closed
+     4-8     B  cart     slides right from 0 to 3
+     9-11    A  curtain  flies up from closed to open
+    12-12  SCENE 2: Two
+
+    13 ticks, 1 curtain
+
+    """
+  cart = "opening 4 1; clutch 1; piece cart; at 0 0 1; slide 3; motors B; |#"
+  with_script(lines("{cart}; scene One; hold 1; scene Two; within 0; hold 1; set cart 3"), () => {
+    expect run_command("plan in") == CommandResult { stdout: sheet }
+  })
+}
+
+test "an effort that's larger than the usual one reaches the search" with scenarios {
+  groove = "piece cart; at 0 0 1; slide 400; |C; piece tree; at 400 0 1; slide -400; |T"
+  with_script(
+    lines("opening 9 1; {groove}; scene One; scene Two; set cart 400; set tree 400"),
+    () => {
+      stuck = "scene 2, Two: even behind the curtain,"
+      expect run_command("plan in") == refusal(
+        1,
+        "{stuck} the search for a way to move cart gave up (a larger --effort may find one)",
+      )
+
+      expect run_command("plan in --effort 1000000")
+        == refusal(1, "{stuck} no order of moves gets cart to its place with the others in theirs")
+    },
+  )
 }
 
 test "the cue sheet says which way each piece goes" with scenarios {
