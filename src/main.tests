@@ -165,6 +165,13 @@ test "a caption is cut by the columns that its emoji take" with scenarios {
   })
 }
 
+test "on a dumb terminal, play prints one frame after another" with scenarios {
+  with_settings(haunting, ["TERM=dumb"], () => {
+    played = run_on_terminal("play in --tick 0s")
+    expect played.stdout.count("tick ") == 31 and not played.stdout.contains("\u{1b}")
+  })
+}
+
 test "a terminal that has colors gets them, unless they're turned off" with scenarios {
   with_settings(arcade(), ["TERM=xterm-256color"], () => {
     expect run_on_terminal("show in").stdout.contains("\u{1b}[38;5;")
