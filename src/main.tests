@@ -172,6 +172,24 @@ test "on a dumb terminal, play prints one frame after another" with scenarios {
   })
 }
 
+// The last two openings are too wide and too tall for the terminal.
+test "a dumb terminal of any size gets just what a pipe does, from every command" with scenarios {
+  opening = each("6 2", "90 2", "6 50")
+  other_setting = each("LANG=C", "COLORTERM=truecolor", "NO_COLOR=1")
+  with_settings(
+    haunting.replace("opening 6 2", "opening {opening}"),
+    ["TERM=dumb", other_setting],
+    () => {
+      for command in ["plan in", "show in", "play in --tick 0s"] {
+        for color in When.all {
+          arguments = "{command} --color {color.name}"
+          expect run_on_terminal(arguments) == run_command(arguments)
+        }
+      }
+    },
+  )
+}
+
 test "a terminal that has colors gets them, unless they're turned off" with scenarios {
   with_settings(arcade(), ["TERM=xterm-256color"], () => {
     expect run_on_terminal("show in").stdout.contains("\u{1b}[38;5;")
