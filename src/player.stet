@@ -12,16 +12,16 @@ const clear_to_edge = "\u{1b}[K"
 
 pub data TerminalTooSmall { columns: Int, rows: Int }
 
-// On a terminal each frame is drawn over the last, and elsewhere it follows it. No mode of the
-// terminal's is changed, so there's nothing to restore after Ctrl-C.
+// Each frame is drawn over the last if the cursor can be moved, and otherwise it follows it. No
+// mode of the terminal's is changed, so there's nothing to restore after Ctrl-C.
 pub fn play(planned: Show, ink: Ink, tick_time: Duration) {
-  is_terminal = Terminal.is_terminal(:output)
+  can_move_cursor = Terminal.is_terminal(:output) and Env.get("TERM") != "dumb"
   artwork = Artwork(planned.rig, ink)
   var playing = Performance(planned, artwork), due = Clock.monotonic()
   for tick in 0..planned.ticks() {
     playing.run_to(tick)
     frame = playing.frame()
-    if is_terminal {
+    if can_move_cursor {
       lines = (frame[..frame.size - 1].utf8() else panic("a frame is text")).lines()
       drawn = in_place(lines, planned.rig.theater.width + 2)
       print(if tick == 0 { clear_screen + drawn } else { drawn })
