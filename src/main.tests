@@ -263,9 +263,7 @@ test "within 0 asks for the curtain on a change that moves something" with scena
 
     """
   cart = "opening 4 1; clutch 1; piece cart; at 0 0 1; slide 3; motors B; |#"
-  with_script(lines("{cart}; scene One; hold 1; scene Two; within 0; hold 1; set cart 3"), () => {
-    expect run_command("plan in") == CommandResult { stdout: sheet }
-  })
+  expect_sheet(lines("{cart}; scene One; hold 1; scene Two; within 0; hold 1; set cart 3"), sheet)
 }
 
 test "an effort that's larger than the usual one reaches the search" with scenarios {
@@ -301,6 +299,99 @@ test "the cue sheet says which way each piece goes" with scenarios {
       expect sheet.lines().filter(line => line.contains(" from "))
         == ["20-24    C  it       {out} from 0 to 1", "45-49    C  it       {back} from 1 to 0"]
     },
+  )
+}
+
+fn expect_sheet(text: Str, sheet: Str) {
+  with_script(text, () => {
+    expect run_command("plan in") == CommandResult { stdout: sheet }
+  })
+}
+
+test "an arcade turns until its posts close up, before a secret piece moves behind it"
+    with scenarios {
+  sheet = """
+     0-19  SCENE 1: One
+
+    20-37  open change, 18 ticks
+    20-27    A  arcade   turns counterclockwise from 1 to 5
+    24-33    B  ghost    flies up from 0 to 6, unseen
+    30-37    A  arcade   turns clockwise from 5 to 1
+    38-57  SCENE 2: Two
+
+    58 ticks, 0 curtains
+
+    """
+  expect_sheet(arcade(), sheet)
+}
+
+// A secret ghost rises into an opening of one row, behind a turntable that the first scene sets.
+fn rising_ghost(width: Int, turntable: Str, ghost: Str, setting: Str) -> Text {
+  lines("""
+    opening {width} 1; clutch 1
+    piece {turntable}; motors A
+    piece ghost; {ghost}; fly 1; motors B; secret
+    scene One; hold 1; {setting}
+    scene Two; hold 1; set ghost 1
+    """)
+}
+
+test "a turntable can't hide a cell that it covers only part of at each notch" with scenarios {
+  sheet = """
+     0-0   SCENE 1: One
+
+     1-9   curtain change, 9 ticks: nothing can hide ghost
+     1-3     A  curtain  flies down from open to closed
+     4-6     B  ghost    flies up from 0 to 1, unseen
+     7-9     A  curtain  flies up from closed to open
+    10-10  SCENE 2: Two
+
+    11 ticks, 1 curtain
+
+    """
+  porch = "porch; at 2 0 4; turn 5; |#; layer 3; |; layer 1; |# #"
+  text = each(
+    rising_ghost(3, "post; at 1 0 2; turn 8; |P", "at 0 -1 5; |GGG", ""),
+    rising_ghost(8, porch, "at 3 -1 7; |G", "set porch 3"),
+  )
+  expect_sheet(text, sheet)
+}
+
+test "a post or a wall at 45 degrees hides the cells that it covers, with no cracks"
+    with scenarios {
+  sheet = """
+    0-0  SCENE 1: One
+
+    1-3  open change, 3 ticks
+    1-3    B  ghost    flies up from 0 to 1, unseen
+    4-4  SCENE 2: Two
+
+    5 ticks, 0 curtains
+
+    """
+  text = each(
+    rising_ghost(3, "post; at 1 0 2; turn 8; |P", "at 1 -1 5; |G", "set post 1"),
+    rising_ghost(5, "wall; at 0 0 4; turn 8; |#####", "at 1 -1 9; |GGG", "set wall 1"),
+  )
+  expect_sheet(text, sheet)
+}
+
+test "a wall turns to face the audience if a secret piece would show past its edge" with scenarios {
+  sheet = """
+    0-0  SCENE 1: One
+
+    1-6  open change, 6 ticks
+    1-3    A  wall     turns clockwise from 1 to 0
+    2-4    B  ghost    flies up from 0 to 1, unseen
+    4-6    A  wall     turns counterclockwise from 0 to 1
+    7-7  SCENE 2: Two
+
+    8 ticks, 0 curtains
+
+    """
+  expect_sheet(
+    rising_ghost(5, "wall; at 0 0 4; turn 8; |#####", "at 0 -1 9; |GGGGG", "set wall 1"),
+    sheet,
   )
 }
 
