@@ -1,19 +1,24 @@
 // A slow and plain version of the rules, on sets of cells. It shares nothing with the program but
-// the plain solid of each pose, which plain/shape_rules.tests checks.
+// the plain solids of each pose and shade, which plain/shape_rules.tests checks.
 import ./cells { Cell }
 import ./plain/shape { Shape }
 import ./clutches { Cue }
 import ./rig { Rig }
 import ./theater { Motor }
 
-pub type Model { rig: read Rig, cells: List<List<Set<Cell>>> }
+pub type Model {
+  rig: read Rig,
+  cells: List<List<Set<Cell>>>,   // by piece and pose
+  shades: List<List<Set<Cell>>>,  // by piece and notch
+}
 
 pub fn Model.new(rig: Rig) -> Model {
-  all = List.filled_by(rig.piece_count(), id => {
-    Shape(rig.piece(id)).pose_solids().map(solid => Set.of(cells.of_solid(solid)))
-  })
-
-  Model { rig, cells: all }
+  shapes = rig.theater.pieces.map(piece => Shape(piece))
+  Model {
+    rig,
+    cells: shapes.map(shape => shape.pose_solids().map(it => Set.of(cells.of_solid(it)))),
+    shades: shapes.map(shape => shape.shade_solids().map(it => Set.of(cells.of_solid(it)))),
+  }
 }
 
 // Whether a piece shares no cell with another, and isn't a secret that's seen moving.
@@ -52,21 +57,21 @@ fn Model.is_seen(self, poses: [Int], cell: Cell) -> Bool {
   for other, pose in poses {
     if pose % 2 == 1 { continue }
     for z in 0..depth {
-      if @cells[other][pose].has((x, y, z)) { return false }
+      if @shades[other][pose / 2].has((x, y, z)) { return false }
     }
   }
 
   true
 }
 
-// Whether a piece has a cell in the opening that no other is in front of at any notch.
+// Whether a piece has a cell in the opening that no other hides at any notch.
 pub fn Model.is_bare(self, id: Int, pose: Int) -> Bool {
   @cells[id][pose].any(((x, y, depth)) => {
     if not (0 <= x < @rig.theater.width and 0 <= y < @rig.theater.height) { return false }
-    for other, all in @cells {
-      for notch in 0..@rig.piece(other).notch_count() {
+    for other, all in @shades {
+      for shade in all {
         for z in 0..depth {
-          if other != id and all[2 * notch].has((x, y, z)) { return false }
+          if other != id and shade.has((x, y, z)) { return false }
         }
       }
     }

@@ -71,17 +71,7 @@ test "it finds an order exactly when trying every step would" (seed: u64, variat
   }
 }
 
-test "it says that nothing can hide a piece only if each route has a cell that nothing can" (
-  seed: u64,
-  build: samples.Build?,
-) {
-  var rng = random.new(seed)
-  var described = if build is some(large) {
-    large.theater(edit rng, 4)
-  } else {
-    samples.random_theater(edit rng, 8)
-  }
-
+fn expect_true_verdicts_on_cover(take described: theater.Theater, edit rng: random.Rng) {
   described.pieces[1].is_secret = true
   built = Rig(described)
   notches = samples.random_notches(built, edit rng) else return
@@ -93,13 +83,29 @@ test "it says that nothing can hide a piece only if each route has a cell that n
       samples.range_of(route.length()).any(step => plain.is_bare(1, route.gap(piece, step)))
     })
 
-    // A turntable is given the benefit of its gaps, where it couldn't really stand to hide
-    // anything.
-    is_exact = described.pieces[2..].all(it => it.travel is not :turn(_))
     var goals = copy notches
     goals[1] = goal
-    expect if has_no_cover(stage, goals, 1) { is_bare } else { not (is_bare and is_exact) }
+    expect has_no_cover(stage, goals, 1) == is_bare
   }
+}
+
+test "it says that nothing can hide a piece exactly if each route has a cell that nothing can" (
+  seed: u64,
+  build: samples.Build?,
+) {
+  var rng = random.new(seed)
+  described = if build is some(large) {
+    large.theater(edit rng, 4)
+  } else {
+    samples.random_theater(edit rng, 8)
+  }
+
+  expect_true_verdicts_on_cover(described, edit rng)
+}
+
+test "so it does when the covers are turntables" (seed: u64) {
+  var rng = random.new(seed)
+  expect_true_verdicts_on_cover(samples.revolving_theater(edit rng), edit rng)
 }
 
 fn expect_way_on_packed_stage(seed: u64, effort: Int) {

@@ -53,6 +53,24 @@ fn random_piece(edit rng: random.Rng, name: Str) -> Piece {
   }
 }
 
+// Makes a small stage with no scenes, where two turntables and a flat may hide a secret piece. That
+// may be within a turntable's circle, and either turntable may be secret too.
+pub fn revolving_theater(edit rng: random.Rng) -> Theater {
+  var described = random_theater(edit rng, 4)
+  for id in 1..=4 {
+    edit piece = described.pieces[id]
+    (piece.x, piece.y) = (rng.between(0, 3), rng.between(0, 1))
+    if id == 1 { (piece.z, piece.is_secret) = (rng.between(6, 16), true) }
+    if id == 1 or id == 4 { continue }
+    width = rng.between(2, 7)
+    (piece.x, piece.y, piece.z) = (rng.between(-2, 2), 0, 5 * id - 5)
+    piece.travel = :turn(rng.between(3, 12))
+    piece.layers = List.filled_by(rng.between(1, 2), _ => random_layer(edit rng, width))
+  }
+
+  described
+}
+
 // Makes a stage with no scenes, whose rows and travels can take several words. Its pieces have
 // layers, and their pictures are solid, ragged or full of holes.
 pub fn wide_theater(edit rng: random.Rng, piece_count: Int) -> Theater {

@@ -108,9 +108,8 @@ fn expect_rules_kept(show: Show, plain: Model) {
   expect show.ticks() == tick
 }
 
-test "a whole show keeps every rule at every tick" (seed: u64) {
-  var rng = random.new(seed)
-  built = samples.random_show(edit rng, 4) else return
+// It keeps the rules, and has a curtain only where no open change is possible or in time.
+fn expect_good_show(built: Rig) {
   (show, plain, scenes) = (plan(built, 10_000), Model(built), built.theater.scenes)
   expect_rules_kept(show, plain)
   for index in 1..scenes.size {
@@ -123,6 +122,16 @@ test "a whole show keeps every rule at every tick" (seed: u64) {
       some(:stuck(_)) => expect not is_possible
     }
   }
+}
+
+test "a whole show keeps every rule at every tick" (seed: u64) {
+  var rng = random.new(seed)
+  expect_good_show(samples.random_show(edit rng, 4) else return)
+}
+
+test "so does a show whose covers are turntables" (seed: u64) {
+  var rng = random.new(seed)
+  expect_good_show(samples.show_on(samples.revolving_theater(edit rng), edit rng, 4) else return)
 }
 
 test "so does a show on a wide or a tall stage" (seed: u64, build: Build) {

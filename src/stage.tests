@@ -1,3 +1,5 @@
+import random
+import ./model { Model }
 import ./samples
 
 const haunted = """
@@ -44,4 +46,20 @@ test "a cloth that's moving hides nothing, though it's in front all the way" {
   pose = each(0..5)
   stage.place(2, pose)
   expect stage.is_exposed(Move { piece: 1, origin: 0, steps: 1 }) == (pose == 1 or pose == 3)
+}
+
+test "a secret step is allowed exactly when the real shapes hide it, at any angle" (seed: u64) {
+  var rng = random.new(seed)
+  built = Rig(samples.revolving_theater(edit rng))
+  plain = Model(built)
+  for _ in 0..40 {
+    stage = Stage(built, samples.random_notches(built, edit rng) else return)
+    for id in 1..=4 {
+      step = Move { piece: id, origin: stage.notch(id), steps: 1 }
+      if not step.is_on_track(built.piece(id)) { continue }
+      var poses = copy stage.poses
+      poses[id] += 1
+      expect stage.allows(step) == plain.is_safe(poses, id)
+    }
+  }
 }

@@ -1,6 +1,7 @@
 import random
 import ./model { Model }
 import ./samples
+import ./theater
 
 // Each move is a piece, the notch that it starts from, and its steps.
 fn waits_for(pieces: Str, sequence: [(Int, Int, Int)]) -> List<List<(Int, Int)>> {
@@ -57,9 +58,7 @@ fn is_safe_lag(plain: Model, start: Stage, pair: [Move], lag: Int) -> Bool {
   true
 }
 
-test "a move waits for another until it's safe, and not a tick longer" (seed: u64) {
-  var rng = random.new(seed)
-  var described = samples.random_theater(edit rng, 6)
+fn expect_least_waits(take described: theater.Theater, edit rng: random.Rng) {
   described.pieces[1].is_secret = true
   built = Rig(described)
   notches = samples.random_notches(built, edit rng) else return
@@ -73,4 +72,14 @@ test "a move waits for another until it's safe, and not a tick longer" (seed: u6
 
     stage.make(pair[0])
   }
+}
+
+test "a move waits for another until it's safe, and not a tick longer" (seed: u64) {
+  var rng = random.new(seed)
+  expect_least_waits(samples.random_theater(edit rng, 6), edit rng)
+}
+
+test "so it does when the covers are turntables" (seed: u64) {
+  var rng = random.new(seed)
+  expect_least_waits(samples.revolving_theater(edit rng), edit rng)
 }

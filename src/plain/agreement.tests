@@ -62,6 +62,12 @@ test "changes on a wide or a tall stage are the plain planner's" (seed: u64, bui
   expect_same_changes(with_random_scenes(build.theater(edit rng, 6), edit rng), 60)
 }
 
+test "changes whose covers are turntables are the plain planner's" (seed: u64) {
+  var rng = random.new(seed)
+  described = with_random_scenes(samples.revolving_theater(edit rng), edit rng)
+  expect_same_changes(described, rng.between(1, 300))
+}
+
 // These take no care to keep the rules.
 fn random_cues(built: Rig, start: [Int], edit rng: random.Rng) -> List<Cue> {
   var cues = List<Cue>(), notches = copy start, tick = 1

@@ -1,4 +1,4 @@
-// Works out which cells a piece takes up in each of its poses.
+// Works out which cells a piece takes up in each of its poses, and which it hides at each notch.
 import math { tau }
 import ./solid { Bounds, Solid }
 import /src/theater { Piece }
@@ -9,6 +9,9 @@ const sweep_margin = 0.125
 
 // Cells that only touch don't overlap, whichever way the floats were rounded.
 const touching = 1e-7
+
+// Each cube is widened by this much on each side, so that rounding leaves no crack between two.
+const overlap = 1e-6
 
 // The cells that stand on one square of the floor at notch 0, each with its y and its character.
 data Post { x: Int, z: Int, cells: List<(Int, u8)> }
@@ -117,6 +120,59 @@ fn Shape.solid_over(self, landings: [Landing]) -> Solid {
   }
 
   made
+}
+
+// Returns cells for each notch, such that the piece hides just what's behind them.
+pub fn Shape.shade_solids(self) -> List<Solid> {
+  :turn(notches) = @travel else return @pose_solids().chunks(2).map(poses => copy poses[0])
+  List.filled_by(notches, notch => @turned_shade(angle(notch, notches)))
+}
+
+// A cell is in the shade if the parts of cubes that are nearer than the next cover its whole width.
+fn Shape.turned_shade(self, by: F64) -> Solid {
+  var shade = Solid.new(@solid_over(@landings([by], 0.0)).bounds)
+  Bounds { left, right, bottom, top, front, back } = shade.bounds
+  for y in bottom..top {
+    cubes = @posts.filter(post => post.cells.any(cell => cell.0 == y)).map(it => @corners(it, by))
+    for z in front..back {
+      spans = cubes.filter_map(corners => span_before(corners, F64(z + 1))).sorted_by(it => it.0)
+      for x in left..right {
+        var reached = F64(x)
+        for (start, end) in spans {
+          if start <= reached { reached = max(reached, end) }
+        }
+
+        if reached >= F64(x + 1) { shade.add(x, y, z) }
+      }
+    }
+  }
+
+  shade
+}
+
+// Returns the x and the depth of each corner of a turned post, in order around it.
+fn Shape.corners(self, post: Post, by: F64) -> List<(F64, F64)> {
+  axle_x = F64(@bounds.left + @bounds.right) / 2.0
+  axle_z = F64(@bounds.front + @bounds.back) / 2.0
+  [(0, 0), (1, 0), (1, 1), (0, 1)].map(((right, back)) => {
+    (across, behind) = (F64(post.x + right) - axle_x, F64(post.z + back) - axle_z)
+    (axle_x + across * by.cos() - behind * by.sin(), axle_z + across * by.sin() + behind * by.cos())
+  })
+}
+
+// Returns the left and right of the part of a square that's nearer than a depth, if there is one.
+fn span_before(corners: [(F64, F64)], depth: F64) -> (F64, F64)? {
+  if corners.all(corner => corner.1 > depth - touching) { return none }
+  var left = F64.infinity(), right = -F64.infinity()
+  for index, (x, z) in corners {
+    if z > depth { continue }
+    for (far_x, far_z) in [corners[(index + 1) % 4], corners[(index + 3) % 4]] {
+      end = if far_z <= depth { far_x } else { x + (far_x - x) * (depth - z) / (far_z - z) }
+      (left, right) = (min(left, min(x, end)), max(right, max(x, end)))
+    }
+  }
+
+  (left - overlap, right + overlap)
 }
 
 // A turntable's axle is in the middle of its bounds. This is how far the corners are from it.

@@ -1,7 +1,9 @@
 import math { tau }
+import random
 import ./shape { Shape }
 import ./solid
 import /src/moves
+import /src/samples
 import /src/script
 import /src/theater { Piece }
 
@@ -69,5 +71,49 @@ test "every point of a turning piece is in its gap's space" (
 
     ends = [gap, poses[2 * notch], poses[(2 * notch + 2) % poses.size]]
     expect solid.union(ends).cell_count() == gap.cell_count()
+  }
+}
+
+// Whether a turntable stops each of some evenly spaced lines of sight to a cell. Here the lines are
+// turned, and the cubes are left as they're drawn.
+fn stops_sight(piece: Piece, notch: Int, cell: (Int, Int, Int), line_count: Int) -> Bool {
+  (x, y, depth) = cell
+  cubes = cells_at(Piece { ..piece, travel: :fixed }, 0).filter(cube => cube.1 == y)
+  axle_x = F64(piece.x) + F64(piece.width()) / 2.0
+  axle_z = F64(piece.z) + F64(piece.thickness()) / 2.0
+
+  // The tilt keeps a line from lying along a face.
+  angle = tau * F64(notch) / F64(piece.notch_count()) + 1e-12
+  (cos, sin) = (angle.cos(), angle.sin())
+  samples.range_of(line_count).all(line => {
+    across = F64(x) + (F64(line) + 0.5) / F64(line_count) - axle_x
+    cubes.any(((cube_x, _, cube_z, _)) => {
+      var enters = -F64.infinity(), leaves = F64(depth) - axle_z - 1e-9
+      for (face, origin, slope) in [
+        (F64(cube_x) - axle_x, across * cos, sin),
+        (F64(cube_z) - axle_z, -across * sin, cos),
+      ] {
+        (a, b) = ((face - origin) / slope, (face + 1.0 - origin) / slope)
+        (enters, leaves) = (max(enters, min(a, b)), min(leaves, max(a, b)))
+      }
+
+      enters < leaves
+    })
+  })
+}
+
+// A thousand lines find any gap that may not be ignored. It takes more to find one that may.
+test "a turntable hides a cell exactly when it stops every line of sight to it" (seed: u64) {
+  var rng = random.new(seed)
+  piece = copy samples.revolving_theater(edit rng).pieces[2]
+  shades = Shape(piece).shade_solids()
+  for _ in 0..20 {
+    notch = rng.below(shades.size)
+    (x, y, depth) = (piece.x + rng.below(piece.width()), rng.below(2), rng.between(3, 11))
+    if samples.range_of(depth).any(z => shades[notch].has(x, y, z)) {
+      expect stops_sight(piece, notch, (x, y, depth), 1000)
+    } else {
+      expect [1000, 500_000].any(count => not stops_sight(piece, notch, (x, y, depth), count))
+    }
   }
 }
