@@ -3,11 +3,14 @@
 // A post is what stands on one square of the floor at notch 0. A turned post takes up each square
 // that it's partly over, and `each_square_under` says which those are. That's slow for a whole
 // turntable, so posts that are alike are turned together, as a block.
+part shading
+
 import math { tau }
 import parallel
 import ./bits
-import ./body { Body }
+import ./body { Band, Body }
 import ./moves
+import ./shadow { Shadow, Span }
 import ./theater { Piece }
 
 // A turn is sampled so often that no point of the piece is ever further than this, in cells, from
@@ -216,6 +219,13 @@ fn blocks_of(upright: Body) -> List<Block> {
   blocks
 }
 
+// Whether a block has cells at a band's height.
+inline fn has_block(upright: Body, band: Band, block: Block) -> Bool {
+  strips = upright.strips(band)
+  strip = strips.get(strips.partition_point(it => it.front < block.front)) else return false
+  strip.front == block.front and upright.cells(strip, block.left) & 1 == 1
+}
+
 // One sample is much like the last, so most of a row's runs join the one before.
 simd fn Turntable.runs_under(self, block: Block, turns: [Turn]) -> List<Run> {
   var runs = List<Run>(), latest = List.filled(@side, -1)
@@ -240,10 +250,8 @@ fn Turntable.stack(self, upright: Body, blocks: [Block], runs: [List<Run>]) -> B
   columns = bits.word_count(@side)
   var made = body.Draft(), floor = List.filled(@side * columns, u64(0))
   for band in upright.bands {
-    strips = upright.strips(band)
     for index, block in blocks {
-      strip = strips.get(strips.partition_point(it => it.front < block.front)) else continue
-      if strip.front != block.front or upright.cells(strip, block.left) & 1 == 0 { continue }
+      if not has_block(upright, band, block) { continue }
       for run in runs[index] {
         bits.fill(
           edit floor.chunk(run.z - @floor_z, columns),

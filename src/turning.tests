@@ -5,9 +5,17 @@ import ./samples
 
 fn expect_plain_poses(piece: Piece) {
   expect pose_bodies(piece).map(cells.of_body) == Shape(piece).pose_solids().map(cells.of_solid)
+  expect shade_bodies(piece).map(it => fronts(cells.of_body(it)))
+    == Shape(piece).shade_solids().map(it => fronts(cells.of_solid(it)))
 }
 
-test "blocks take up the cells that their posts would" (seed: u64) {
+// Two shades hide the same cells if each line of sight meets them at the same depth.
+fn fronts(take sorted: List<cells.Cell>) -> List<cells.Cell> {
+  sorted.dedup_by(((x, y, _)) => (x, y))
+  sorted
+}
+
+test "blocks take up and hide the cells that their posts would" (seed: u64) {
   var rng = random.new(seed)
   width = rng.between(1, 12)
   layers = List.filled_by(rng.between(1, 3), _ => samples.random_layer(edit rng, width))
@@ -30,4 +38,18 @@ test "so they do at right angles and at 30 degrees, where they only touch some s
 test "a row of the floor can take several words" {
   layer = samples.layer(1, ["#".repeat(30) + "  " + "#".repeat(38)])
   expect_plain_poses(Piece { name: "it", travel: :turn(3), layers: [layer] })
+}
+
+test "a solid wall that's cut into many blocks has no cracks, and hides just its own width" {
+  (notches, far) = (each(8, 360, 997), each(0, 1_000_000))
+  layer = samples.layer(2, ["# ".repeat(19) + "#", "#".repeat(39)])
+  wall = Piece { name: "wall", x: far, z: far, travel: :turn(notches), layers: [layer] }
+  for notch, shade in shade_bodies(wall) {
+    bearing = tau * F64(notch) / F64(notches)
+    half_width = 19.5 * bearing.cos().abs() + bearing.sin().abs()
+    for x in -2..41 {
+      is_within = (F64(x) - 19.0).abs() + 0.5 <= half_width + overlap
+      expect shade.has_between(far + x, 0, far - 30, far + 30) == is_within
+    }
+  }
 }
