@@ -1,13 +1,13 @@
 # Notes
 
 ## Open questions about the spec
-- **How much does a turntable hide?** Taken as: every cell that it's drawn in, even one that it's only partly over. So a post one cell wide hides three at 45 degrees, where a real one would hide less than one and a half. The alternative is to count only cells that it covers fully, which is safer for a real model and brings more curtains.
+None.
 
 ## Rules that must always hold
 1. No two pieces are ever in the same space, whether they're standing or moving.
 2. A motor drives only one piece at a time, and a piece is driven by only one motor, which has to reach it.
-3. The audience never sees a secret piece move.
-4. The curtain comes down only when the planner has found no acceptable open change.
+3. The audience never sees a secret piece move, not even through a turntable or past its edge.
+4. The curtain comes down only when the planner has found no acceptable open change. A turntable that really covers a secret piece counts as its cover.
 5. Every scene is shown exactly as I set it, for as long as I asked.
 
 ## Other rules
@@ -16,7 +16,9 @@
 - If the search for an open change gives up, the curtain comes down, and the cue sheet says why.
 - Hidden means hidden from straight in front, which is the view that's drawn. Seats at the sides aren't considered.
 - A piece that's between two notches takes up all the space that it sweeps, and is drawn at the notch that it last reached.
-- A turntable takes up every cell that it's partly over. While it turns it's given a margin of an eighth of a cell, so it can't turn while it's flush against another piece. It has to stay at depth 1 or more all the way round.
+- A turntable takes up, and is drawn in, every cell that it's partly over. If it's secret, all of those have to be hidden. While it turns it's given a margin of an eighth of a cell, so it can't turn while it's flush against another piece. It has to stay at depth 1 or more all the way round.
+- A standing turntable hides a cell exactly when its real shape covers the cell's whole width. That shape is the cells of its pictures, each a solid cube, turned about the axle, and only the parts that are nearer than the cell's front count. So it may be drawn over a cell that it doesn't hide.
+- A turntable's cubes may cover a cell between them, but two pieces never add up their parts of one. A gap under a thousandth of a cell may be ignored, and one of up to two millionths is.
 - Only scenery that's standing still hides a secret piece, and the curtain only when it's fully closed. A cover may move before the secret piece gets behind it, or once that has passed. A secret piece may be seen while it stands still.
 - The planner may move any piece during a change, even one that neither scene sets, and puts it back.
 - Nothing moves while a scene is held. The show starts and ends with the curtain open.

@@ -12,7 +12,7 @@ pub fn each_best_notch(stage: Stage, move: Move, visit: fn(Int, Int)) {
   (step, whole) = (Seen(stage.in_view(first_step)), Seen(stage.in_view(move)))
   for cover in stage.rig.covers(move.piece) {
     (id, figure) = (cover.piece, stage.rig.figure(cover.piece))
-    if not step.patch.is_partly_behind(stage.rig.reach(id)) { continue }
+    if not step.patch.is_partly_behind(stage.rig.all_shade(id)) { continue }
 
     // What a cover is hiding now would be seen once it had moved.
     best = if stage.is_in_line(cover) {
@@ -55,7 +55,7 @@ fn best_notch(step: Seen, whole: Seen, cover: Figure, origin: Int) -> Score? {
   notches = cover.notches_meeting(step.bounds)
   hopes = List.filled_by(max(notches.end - notches.start, 0), index => {
     notch = notches.start + index
-    bounds = cover.at_notch(notch).bounds()
+    bounds = cover.shade_at(notch).bounds()
     Score {
       step: step.least_left(bounds),
       whole: whole.least_left(bounds),
@@ -75,7 +75,7 @@ fn best_notch(step: Seen, whole: Seen, cover: Figure, origin: Int) -> Score? {
 }
 
 fn improve(edit best: Score, hope: Score, step: Seen, whole: Seen, cover: Figure) {
-  standing = cover.at_notch(hope.notch)
+  standing = cover.shade_at(hope.notch)
   score = Score { ..hope, step: step.count - step.patch.count_behind(standing) }
   if score < best {
     best = min(best, Score { ..score, whole: whole.count - whole.patch.count_behind(standing) })
@@ -89,7 +89,7 @@ fn nearest_to_hide_all(seen: Seen, cover: Figure, origin: Int) -> Int? {
   while below >= notches.start or above < notches.end {
     is_below = above >= notches.end or (below >= notches.start and origin - below <= above - origin)
     notch = if is_below { below } else { above }
-    if seen.patch.count_behind(cover.at_notch(notch)) == seen.count { return notch }
+    if seen.patch.count_behind(cover.shade_at(notch)) == seen.count { return notch }
     if is_below { below -= 1 } else { above += 1 }
   }
 

@@ -34,8 +34,8 @@ spec fn is_bare_way(rig: Rig, id: Int, origin: Int, steps: Int) -> Bool {
   }
 }
 
-// A secret move passes through a cell that's in the opening, and that no other piece is in front of
-// at any of its notches.
+// A secret move passes through a cell that's in the opening, and that no other piece hides at any
+// of its notches.
 pub spec fn is_beyond_hiding(rig: Rig, route: Move) -> Bool {
   any cell: Cell {
     rig.sweeps(route, cell)

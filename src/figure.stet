@@ -1,4 +1,6 @@
-// The space that a piece takes up in each of its poses.
+// The space that a piece takes up in each of its poses, and its shade at each notch.
+//
+// A piece hides just what's behind its shade. Unless it turns, that's the same as its space.
 import ./body { Body }
 import ./box { Bounds, Cell, Spot }
 import ./moves
@@ -38,6 +40,7 @@ pub type Figure {
   pub readonly is_turntable: Bool = false,
   pub readonly notch_count: Int,
   pub readonly reach: Bounds,  // around all that it ever takes up
+  shades: List<Body> = [],     // a turntable's, at each notch, if there's anything for it to hide
   arcs: List<List<Arc>> = [],  // a secret turntable's, from each notch, with the shortest first
 }
   claim 1 <= @notch_count <= theater.max_number + 1
@@ -54,6 +57,9 @@ pub type Figure {
         not body.has(cell) or @reach.has(cell.shifted(@right * notch, @up * notch))
       }
     }
+  }
+  claim every shade in @shades {
+    every cell: Cell { not shade.has(cell) or @reach.has(cell) }
   }
   claim every notch in 0..@arcs.size {
     every arc in @arcs[notch] { @stays_in(arc.body, notch, arc.steps) }
@@ -77,10 +83,13 @@ pub spec fn Figure.collides(self, pose: Int, other: Figure, other_pose: Int) -> 
     and any cell: Cell { @has(pose, cell) and other.has(other_pose, cell) }
 }
 
-// Whether the piece is straight in front of a cell, when it's at a notch.
+// Whether the piece's shade is straight in front of a cell, when it's at a notch.
 pub spec fn Figure.hides(self, notch: Int, cell: Cell) -> Bool {
-  @bodies.get(if @is_turntable { 2 * notch } else { 0 }) is some(body)
-    and body.hides(cell.shifted(-@right * notch, -@up * notch))
+  if @is_turntable {
+    return @shades.get(notch) is some(shade) and shade.hides(cell)
+  }
+
+  @bodies.get(0) is some(body) and body.hides(cell.shifted(-@right * notch, -@up * notch))
 }
 
 // The pose of one of the steps forward from a notch.
@@ -112,7 +121,8 @@ pub spec fn Figure.depicts(self, piece: Piece) -> Bool {
     and (@is_turntable or every cell: Cell { @has_at(0, cell) == piece.has(cell) })
 }
 
-pub fn Figure.new(piece: Piece) -> Figure {
+// A turntable's shades take time and memory, so they're left out if `may_hide` is false.
+pub fn Figure.new(piece: Piece, may_hide: Bool = true) -> Figure {
   claim result.depicts(piece)
 
   notch_count = piece.notch_count()
@@ -122,10 +132,12 @@ pub fn Figure.new(piece: Piece) -> Figure {
     :fly(cells) => (0, cells.sign())
     :turn(_) => {
       bodies = turning.pose_bodies(piece)
+      shades: List<Body> = if may_hide { turning.shade_bodies(piece) } else { [] }
       var reach = box.nowhere
       for each in bodies { reach = reach.hull(each.bounds) }
+      for each in shades { reach = reach.hull(each.bounds) }
 
-      var turntable = Figure { bodies, is_turntable: true, notch_count, reach }
+      var turntable = Figure { bodies, is_turntable: true, notch_count, reach, shades }
       if piece.is_secret { turntable.add_arcs() }
       return turntable
     }
@@ -180,6 +192,7 @@ pub spec fn Figure.has_notches_of(self, whole: Figure) -> Bool {
     and @right == whole.right
     and @up == whole.up
     and @is_turntable == whole.is_turntable
+    and identical(@shades, whole.shades)
     and @bodies.size == whole.bodies.size
     and every pose in 0..@bodies.size {
       pose % 2 == 1 or identical(@bodies[pose], whole.bodies[pose])
@@ -193,12 +206,17 @@ pub fn Figure.gap_count(self) -> Int { @notch_count - Int(not @is_turntable) }
 pub inline fn Figure.at_notch(self, notch: Int) -> Placed {
   claim identical(result.body, @bodies[if @is_turntable { 2 * notch } else { 0 }])
   claim result.right == @right * notch and result.up == @up * notch
-  claim every cell: Cell {
-    result.hides(cell) == @hides(notch, cell) and result.has(cell) == @has_at(notch, cell)
-  }
+  claim every cell: Cell { result.has(cell) == @has_at(notch, cell) }
 
   body = @bodies[if @is_turntable { moves.standing(notch) } else { 0 }]
   Placed { body, right: @right * notch, up: @up * notch }
+}
+
+// Whatever asks what a piece hides has to use this, and not `at_notch`.
+pub inline fn Figure.shade_at(self, notch: Int) -> Placed {
+  claim every cell: Cell { result.hides(cell) == @hides(notch, cell) }
+
+  if @is_turntable { Placed { body: @shades[notch] } } else { @at_notch(notch) }
 }
 
 // Whether the piece takes up a spot in a pose.
@@ -209,7 +227,7 @@ pub fn Figure.is_at(self, pose: Int, spot: Spot) -> Bool {
   @at_notch(moves.notch_of(pose)).is_at(spot) or @at_notch(moves.notch_of(pose + 1)).is_at(spot)
 }
 
-// Whether the piece is straight in front of a spot at any of its notches.
+// Whether the piece hides a spot at any of its notches.
 pub fn Figure.can_hide(self, spot: Spot) -> Bool {
   claim result == any notch in 0..@notch_count { @hides(notch, spot.cell()) }
 
@@ -220,7 +238,7 @@ pub fn Figure.can_hide(self, spot: Spot) -> Bool {
   }
 
   for notch in 0..@notch_count {
-    if @at_notch(notch).is_before(spot) { return true }
+    if @shade_at(notch).is_before(spot) { return true }
   }
 
   false

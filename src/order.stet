@@ -131,7 +131,7 @@ fn is_always_seen(stage: Stage, route: Move) -> Bool {
   var seen = stage.in_view(route)
   for cover in rig.covers(route.piece) {
     if seen.is_empty() { break }
-    seen.hide_behind(rig.reach(cover.piece))
+    seen.hide_behind(rig.all_shade(cover.piece))
   }
 
   spot = seen.any_spot() else return false

@@ -514,6 +514,16 @@ pub fn reach_of(figure: Figure) -> Body {
   reach.to_body()
 }
 
+// Returns a piece's shades at all of its notches, joined into one.
+pub fn all_shade_of(figure: Figure) -> Body {
+  if not figure.is_turntable { return reach_of(figure) }
+
+  // A sweep of no steps is blank.
+  var joined = Patch.swept(figure, cuts_for(figure, [figure.reach]), 0, 0, figure.reach)
+  for notch in 0..figure.notch_count { joined.add(figure.shade_at(notch), 0, 0) }
+  joined.to_body()
+}
+
 // Returns the space that a turntable passes through, in going forward from a notch.
 pub fn arc_of(figure: Figure, cuts: [Int], notch: Int, steps: Int) -> Body {
   proved require figure.is_turntable and 0 <= notch < figure.notch_count and steps > 0

@@ -30,10 +30,10 @@ test "a patch is swept, framed and hidden as a plain solid is" (seed: u64, build
       == Bounds { ..patch.to_body().bounds, front: 0, back: 0 }
 
     (cover_figure, at) = (Figure(cover), rng.below(cover.notch_count()))
-    standing = Shape(cover).pose_solids()[moves.standing(at)]
-    expect patch.cell_count() - patch.count_behind(cover_figure.at_notch(at))
+    standing = Shape(cover).shade_solids()[at]
+    expect patch.cell_count() - patch.count_behind(cover_figure.shade_at(at))
       == expected.count_not_behind(standing)
-    patch.hide_behind(cover_figure.at_notch(at))
+    patch.hide_behind(cover_figure.shade_at(at))
     expected.hide_behind(standing)
   }
 

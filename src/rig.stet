@@ -25,7 +25,7 @@ pub type Rig {
   figures: List<Figure>,
   whole: ProofOnly<List<Figure>>,  // the figures, before any gaps were dropped
   all_neighbors: List<List<Neighbor>>,
-  reaches: List<Body> = [],  // all the space that each cover ever takes up
+  all_shades: List<Body> = [],  // each cover's shades, at all of its notches at once
   hidings: List<Hiding> = [],
 }
   // The figures are those of the pieces, and no two can share a cell unless a table says so.
@@ -54,7 +54,11 @@ pub data TurnsThroughCurtain { piece: Text }
 pub fn Rig.new(take described: Theater) -> Rig {
   claim if succeeds { identical(result.theater, old described) }
 
-  figures = parallel.map(described.pieces, piece => Figure(piece))
+  secret_count = described.pieces.count(piece => piece.is_secret)
+  figures = parallel.map(
+    described.pieces,
+    piece => Figure(piece, may_hide: secret_count > Int(piece.is_secret)),
+  )
   for id, piece in described.pieces {
     if id != theater.curtain and figures[id].reach.front < 1 {
       fail TurnsThroughCurtain { piece: piece.name }
@@ -66,8 +70,8 @@ pub fn Rig.new(take described: Theater) -> Rig {
   var rig = Rig { theater: described, all_neighbors, whole: proof_only(figures), figures }
   candidates = List.filled_by(rig.piece_count(), id => rig.may_cover(id))
   all_candidates = Set.of(candidates.flatten())
-  rig.reaches = parallel.filled_by(rig.piece_count(), id => {
-    if all_candidates.has(id) { patch.reach_of(rig.figures[id]) } else { Body() }
+  rig.all_shades = parallel.filled_by(rig.piece_count(), id => {
+    if all_candidates.has(id) { patch.all_shade_of(rig.figures[id]) } else { Body() }
   })
 
   rig.hidings = parallel.filled_by(rig.piece_count(), id => rig.find_hiding(id, candidates[id]))
@@ -160,7 +164,7 @@ fn Rig.find_hiding(self, id: Int, candidates: [Int]) -> Hiding {
   frame = figure.reach.framed(@theater.width, @theater.height)
   in_view = Patch.swept(figure, cuts, 0, figure.gap_count(), frame)
   covers = candidates
-    .filter(other => in_view.is_partly_behind(@reach(other)))
+    .filter(other => in_view.is_partly_behind(@all_shade(other)))
     .map(piece => Cover { piece, notches: @figures[piece].notches_meeting(frame) })
   Hiding { covers, cuts }
 }
@@ -191,15 +195,15 @@ pub spec fn Rig.covers_of(self, id: Int) -> [Cover] {
   if 0 <= id < @hidings.size { @hidings[id].covers } else { [] }
 }
 
-// Returns all the space that a cover ever takes up.
-pub fn Rig.reach(self, cover: Int) -> Placed { Placed { body: @reaches[cover] } }
+// Returns a shade that hides all that a cover does at one notch or another.
+pub fn Rig.all_shade(self, cover: Int) -> Placed { Placed { body: @all_shades[cover] } }
 
 // Whether a piece takes up a cell in a pose.
 pub spec fn Rig.has(self, id: Int, pose: Int, cell: Cell) -> Bool {
   @whole.get(id) is some(figure) and 0 <= pose < figure.pose_count() and figure.has(pose, cell)
 }
 
-// Whether a piece that stands at a notch is straight in front of a cell.
+// Whether a piece that stands at a notch hides a cell.
 pub spec fn Rig.hides(self, id: Int, notch: Int, cell: Cell) -> Bool {
   @whole.get(id) is some(figure) and figure.hides(notch, cell)
 }

@@ -79,7 +79,7 @@ pub spec fn is_discreet(rig: Rig, poses: [Int], id: Int) -> Bool {
     or every cell: Cell { not rig.has(id, pose, cell) or is_unseen(rig, poses, cell) }
 }
 
-// A cell is outside the opening, behind the closed curtain, or behind a piece that's standing
+// A cell is outside the opening, behind the closed curtain, or hidden by one piece that's standing
 // still.
 pub spec fn is_unseen(rig: Rig, poses: [Int], cell: Cell) -> Bool {
   not rig.is_framed(cell)

@@ -34,7 +34,9 @@ pub fn Shadow.new(cell_count: Int) -> Shadow {
 
 pub fn Shadow.add(edit self, span: Span) {
   require 0 <= span.left < span.right
-  claim every point: Int { @has(point) == ((old self).has(point) or span.left <= point < span.right) }
+  claim every point: Int {
+    @has(point) == ((old self).has(point) or span.left <= point < span.right)
+  }
 
   start = @spans.partition_point(it => it.right < span.left)
   end = @spans.partition_point(it => it.left <= span.right)

@@ -61,11 +61,11 @@ fn ways_to_hide(stage: Stage, wish: Move) -> List<Move> {
   exposed = stage.in_view(wish.piece, step_space)
   var ways = List<Move>()
   for cover in rig.covers(wish.piece) {
-    if not exposed.is_partly_behind(rig.reach(cover)) { continue }
+    if not exposed.is_partly_behind(rig.all_shade(cover)) { continue }
     step = stage.in_view(wish.piece, step_space, without: cover)
     whole = stage.in_view(wish.piece, whole_space, without: cover)
     scores = List.filled_by(rig.piece(cover).notch_count(), notch => {
-      standing = rig.solid(cover, moves.standing(notch))
+      standing = rig.shade(cover, notch)
       distance = (notch - stage.notch(cover)).abs()
       (step.count_not_behind(standing), whole.count_not_behind(standing), distance, notch)
     })

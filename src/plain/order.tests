@@ -78,7 +78,7 @@ fn is_beyond_hiding(stage: Stage, route: Move) -> Bool {
   rig = stage.rig
   if not rig.piece(route.piece).is_secret { return false }
   var seen = stage.in_view(route.piece, rig.sweep(route))
-  for cover in rig.covers(route.piece) { seen.hide_behind(rig.reach(cover)) }
+  for cover in rig.covers(route.piece) { seen.hide_behind(rig.all_shade(cover)) }
   not seen.is_empty()
 }
 

@@ -22,6 +22,8 @@ pub type Rig {
   pub readonly theater: Theater,
   solids: List<List<Solid>>,    // by piece and pose
   reaches: List<Solid>,         // all the space that each piece ever takes up
+  shades: List<List<Solid>>,    // by piece and notch
+  all_shades: List<Solid>,      // each piece's, at all of its notches at once
   first_words: List<Int> = [],  // where each piece's words start in a whole set
   owners: List<Int> = [],       // the piece that each word of a whole set belongs to
   tables: List<Table> = [],
@@ -39,7 +41,9 @@ pub fn Rig.new(take described: Theater) -> Rig {
     }
   }
 
-  var rig = Rig { theater: described, solids, reaches }
+  shades = described.pieces.map(piece => Shape(piece).shade_solids())
+  all_shades = shades.map(notches => solid.union(notches))
+  var rig = Rig { theater: described, solids, reaches, shades, all_shades }
   rig.lay_out_tables()
   rig.fill_tables()
   rig.covers = List.filled_by(rig.piece_count(), id => rig.find_covers(id))
@@ -49,7 +53,8 @@ pub fn Rig.new(take described: Theater) -> Rig {
 pub fn Rig.piece_count(self) -> Int { @theater.pieces.size }
 pub fn Rig.piece(self, id: Int) -> read Piece { @theater.pieces[id] }
 pub fn Rig.solid(self, id: Int, pose: Int) -> read Solid { @solids[id][pose] }
-pub fn Rig.reach(self, id: Int) -> read Solid { @reaches[id] }
+pub fn Rig.shade(self, id: Int, notch: Int) -> read Solid { @shades[id][notch] }
+pub fn Rig.all_shade(self, id: Int) -> read Solid { @all_shades[id] }
 pub fn Rig.neighbors(self, id: Int) -> [Neighbor] { @tables[id].neighbors }
 
 // Returns the scenery that could ever hide some of a secret piece. Other pieces have none.
@@ -115,7 +120,7 @@ fn Rig.find_covers(self, id: Int) -> List<Int> {
   if not @piece(id).is_secret { return [] }
   in_view = @reaches[id].framed(@theater.width, @theater.height)
   List.filled_by(@piece_count(), other => other).filter(other => {
-    other != id and other != theater.curtain and in_view.is_partly_behind(@reaches[other])
+    other != id and other != theater.curtain and in_view.is_partly_behind(@all_shades[other])
   })
 }
 

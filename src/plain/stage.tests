@@ -58,7 +58,7 @@ pub fn Stage.in_view(self, secret: Int, space: Solid, without: Int? = none) -> S
   var seen = space.framed(@rig.theater.width, @rig.theater.height)
   for cover in @rig.covers(secret) {
     if cover == without or not moves.is_standing(@poses[cover]) { continue }
-    seen.hide_behind(@rig.solid(cover, @poses[cover]))
+    seen.hide_behind(@rig.shade(cover, @notch(cover)))
   }
 
   seen

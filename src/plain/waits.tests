@@ -83,7 +83,7 @@ fn needed_covers(stage: Stage, move: Move, movers: Set<Int>) -> Map<Int, List<In
     var seen =
       rig.solid(move.piece, move.gap(piece, step)).framed(rig.theater.width, rig.theater.height)
     for cover in rig.covers(move.piece).sorted_by(id => movers.has(id)) {
-      standing = rig.solid(cover, stage.pose(cover))
+      standing = rig.shade(cover, stage.notch(cover))
       if not seen.is_partly_behind(standing) { continue }
       seen.hide_behind(standing)
       needed.get_or_insert(cover, []).push(step)
