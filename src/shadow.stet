@@ -9,21 +9,28 @@ pub const points_per_cell = 1 << 30
 pub data Span { left: Int, right: Int }
 
 pub type Shadow { spans: List<Span>, pub readonly cells: List<u64> }
-  // The spans go from left to right, and none touches the next.
-  claim every span in @spans { span.left < span.right }
-  claim every later in 0..@spans.size {
-    every earlier in 0..later { @spans[earlier].right < @spans[later].left }
-  }
+  claim are_apart(@spans)
 
   // A cell's bit is set exactly when all of its width is covered.
-  claim every x in 0..64 * @cells.size { bits.is_set(@cells, x) == @covers(x) }
+  claim every x in 0..64 * @cells.size { bits.is_set(@cells, x) == have_cell(@spans, x) }
 
-pub spec fn Shadow.has(self, point: Int) -> Bool {
-  any span in @spans { span.left <= point < span.right }
+pub spec fn Shadow.has(self, point: Int) -> Bool { have_point(@spans, point) }
+
+// The spans go from left to right, and none touches the next.
+spec fn are_apart(spans: [Span]) -> Bool {
+  (every span in spans { span.left < span.right }) and every later in 0..spans.size {
+    every earlier in 0..later { spans[earlier].right < spans[later].left }
+  }
 }
 
-spec fn Shadow.covers(self, x: Int) -> Bool {
-  every point in x * points_per_cell..(x + 1) * points_per_cell { @has(point) }
+spec fn Span.has(self, point: Int) -> Bool { @left <= point < @right }
+
+spec fn have_point(spans: [Span], point: Int) -> Bool {
+  any span in spans { span.has(point) }
+}
+
+spec fn have_cell(spans: [Span], x: Int) -> Bool {
+  every point in x * points_per_cell..(x + 1) * points_per_cell { have_point(spans, point) }
 }
 
 pub fn Shadow.new(cell_count: Int) -> Shadow {
@@ -34,19 +41,50 @@ pub fn Shadow.new(cell_count: Int) -> Shadow {
 
 pub fn Shadow.add(edit self, span: Span) {
   require 0 <= span.left < span.right
+  claim every point: Int { @has(point) == ((old self).has(point) or span.has(point)) }
+
+  joined = join(edit @spans, span)
+  (first, end) = (joined.left.ceil_div(points_per_cell), joined.right.floor_div(points_per_cell))
+  bits.fill(edit @cells, first, end)
+  prove every x in 0..64 * @cells.size {
+    have_cell(@spans, x) == (have_cell(old @spans, x) or first <= x < end)
+  } by {
+    spec (left, right) = (x * points_per_cell, (x + 1) * points_per_cell)
+    if left < joined.left <= right - 1 { prove not have_cell(@spans, x) }
+    if left <= joined.right < right { prove not have_cell(@spans, x) }
+  }
+}
+
+// Adds a span, and returns what it and those that it touches have become.
+fn join(edit spans: List<Span>, span: Span) -> Span {
+  proved require are_apart(spans) and span.left < span.right
+  claim are_apart(spans)
   claim every point: Int {
-    @has(point) == ((old self).has(point) or span.left <= point < span.right)
+    have_point(spans, point) == (have_point(old spans, point) or span.has(point))
   }
 
-  start = @spans.partition_point(it => it.right < span.left)
-  end = @spans.partition_point(it => it.left <= span.right)
+  claim every point: Int {
+    have_point(spans, point) == (have_point(old spans, point) or result.has(point))
+  }
+
+  claim not have_point(spans, result.left - 1) and not have_point(spans, result.right)
+
+  start = spans.partition_point(it => it.right < span.left)
+  end = spans.partition_point(it => it.left <= span.right)
   joined = if start < end {
-    Span { left: min(span.left, @spans[start].left), right: max(span.right, @spans[end - 1].right) }
+    Span { left: min(span.left, spans[start].left), right: max(span.right, spans[end - 1].right) }
   } else {
     span
   }
 
-  @spans.remove_range(start, end)
-  @spans.insert(start, joined)
-  bits.fill(edit @cells, joined.left.ceil_div(points_per_cell), joined.right / points_per_cell)
+  spans.remove_range(start, end)
+  spans.insert(start, joined)
+  prove spans[start] == joined
+  prove every at in 0..start { spans[at] == (old spans)[at] }
+  prove every at in end..(old spans).size { spans[at - end + start + 1] == (old spans)[at] }
+  prove every at in start..end {
+    joined.left <= (old spans)[at].left and (old spans)[at].right <= joined.right
+  }
+
+  joined
 }
