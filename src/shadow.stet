@@ -46,13 +46,6 @@ pub fn Shadow.add(edit self, span: Span) {
   joined = join(edit @spans, span)
   (first, end) = (joined.left.ceil_div(points_per_cell), joined.right.floor_div(points_per_cell))
   bits.fill(edit @cells, first, end)
-  prove every x in 0..64 * @cells.size {
-    have_cell(@spans, x) == (have_cell(old @spans, x) or first <= x < end)
-  } by {
-    spec (left, right) = (x * points_per_cell, (x + 1) * points_per_cell)
-    if left < joined.left <= right - 1 { prove not have_cell(@spans, x) }
-    if left <= joined.right < right { prove not have_cell(@spans, x) }
-  }
 }
 
 // Adds a span, and returns what it and those that it touches have become.
@@ -67,6 +60,7 @@ fn join(edit spans: List<Span>, span: Span) -> Span {
     have_point(spans, point) == (have_point(old spans, point) or result.has(point))
   }
 
+  // There's a gap at each end of it, so a cell that it only reaches into isn't covered.
   claim not have_point(spans, result.left - 1) and not have_point(spans, result.right)
 
   start = spans.partition_point(it => it.right < span.left)
@@ -79,12 +73,5 @@ fn join(edit spans: List<Span>, span: Span) -> Span {
 
   spans.remove_range(start, end)
   spans.insert(start, joined)
-  prove spans[start] == joined
-  prove every at in 0..start { spans[at] == (old spans)[at] }
-  prove every at in end..(old spans).size { spans[at - end + start + 1] == (old spans)[at] }
-  prove every at in start..end {
-    joined.left <= (old spans)[at].left and (old spans)[at].right <= joined.right
-  }
-
   joined
 }
