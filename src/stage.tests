@@ -63,3 +63,17 @@ test "a secret step is allowed exactly when the real shapes hide it, at any angl
     }
   }
 }
+
+// Edge on, each wall covers half of the ghost's cell.
+test "two turntables don't add up their parts of a cell" {
+  built = samples.rig_from("""
+    opening 3 1
+    piece ghost; at 1 -1 9; fly 1; secret; |#
+    piece left; at 0 0 3; turn 4; |##
+    piece right; at 1 0 6; turn 4; |##
+    scene one
+    """)
+  (left, right) = (each(0, 1), each(0, 1))
+  expect Stage(built, [0, 0, left, right]).is_exposed(Move { piece: 1, origin: 0, steps: 1 })
+    == (left == 1 and right == 1)
+}

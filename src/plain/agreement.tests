@@ -2,12 +2,15 @@
 // plain, so that these tests can hold the tuned code to exactly the same answers.
 import random
 import ./change as plain_change
+import ./hints as plain_hints
 import ./machine as plain_machine
 import ./rig as plain_rig
 import ./stage as plain_stage
 import ./view as plain_view
+import ./waits as plain_waits
 import /src/change { Change, Planner }
 import /src/clutches { Cue }
+import /src/hints { Hints }
 import /src/machine { Fault, Machine }
 import /src/moves { Move }
 import /src/order { Stuck }
@@ -17,6 +20,7 @@ import /src/script
 import /src/stage { Stage }
 import /src/theater { Color, Scene, Theater }
 import /src/view { Artwork, Ink, View }
+import /src/waits
 
 type Answer = planned(Change) | stuck(Stuck)
 
@@ -66,6 +70,31 @@ test "changes whose covers are turntables are the plain planner's" (seed: u64) {
   var rng = random.new(seed)
   described = with_random_scenes(samples.revolving_theater(edit rng), edit rng)
   expect_same_changes(described, rng.between(1, 300))
+}
+
+// A whole change seldom shows a poor hint or a wrong wait, so these are compared by themselves.
+test "hints and waits for a secret piece behind turntables are the plain planner's" (seed: u64) {
+  var rng = random.new(seed)
+  described = samples.revolving_theater(edit rng)
+  (built, plain_built) = (Rig(described), plain_rig.Rig(described))
+  var tuned = Hints(built.piece_count())
+  for _ in 0..10 {
+    notches = samples.random_notches(built, edit rng) else return
+    (stage, plain) = (Stage(built, notches), plain_stage.Stage(plain_built, notches))
+    wishes = stage.routes(1, rng.below(built.piece(1).notch_count()))
+    var found = List<Move>()
+    tuned.each_useful(stage, notches, wishes, move => found.push(move))
+    expect found == plain_hints.useful_moves(plain, notches, wishes)
+
+    sequence = samples.wander(stage, edit rng, 60)
+    all = waits.of(stage, sequence)
+    for later, expected in plain_waits.of(plain, sequence) {
+      for earlier in 0..later {
+        expect all.filter(it => it.later == later and it.earlier == earlier).map(it => it.lag).max()
+          == expected.filter(it => it.earlier == earlier).map(it => it.lag).max()
+      }
+    }
+  }
 }
 
 // These take no care to keep the rules.
