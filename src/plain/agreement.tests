@@ -1,4 +1,4 @@
-// The other files in this folder are the program as it was before it was tuned. They're kept
+// The other files in this folder are the program without its tuning. They're kept
 // plain, so that these tests can hold the tuned code to exactly the same answers.
 import random
 import ./change as plain_change
