@@ -1,4 +1,5 @@
 // Reads the text that describes a theater. README.md has the format.
+import ./seat { Seat, Viewpoint, max_slant }
 import ./theater { Color, Layer, Motor, Piece, Scene, Theater, Travel, max_number }
 
 const printable = ascii_set_where(symbol => symbol is ' '..='~')
@@ -92,9 +93,19 @@ fn Reader.read_setting(edit self, words: [Str]) {
       color = parse_color(hex) else fail @mistake("a color is six hex digits, such as 2e7d32")
       @theater.paints[symbol[0]] = color
     }
+    ["seat", name, right, up] => {
+      @check_printable(name)
+      @give("seat {name}")
+      viewpoint = Viewpoint {
+        right: @number(right, -max_slant, max_slant),
+        up: @number(up, -max_slant, max_slant),
+      }
+
+      @theater.seats.push(Seat { name, viewpoint })
+    }
     else => fail @mistake(
       "expected opening WIDTH HEIGHT, clutch TICKS, paint CHARACTER COLOR, "
-        + "piece NAME or scene TITLE"
+        + "seat NAME RIGHT UP, piece NAME or scene TITLE"
     )
   }
 }

@@ -118,6 +118,32 @@ test "a line is refused if it's out of place or out of shape" {
   expect complaint("secret", "hidden").starts_with("10: expected at X Y DEPTH")
 }
 
+test "seats are kept in the script's order, and may share a place or a piece's name" {
+  seats = "seat oak -100 100\nseat front 100 -100\nseat box 100 -100"
+  expect parse(sample).seats.is_empty()
+  expect parse(sample.replace("clutch 3", seats)).seats == [
+    Seat { name: "oak", viewpoint: Viewpoint { right: -100, up: 100 } },
+    Seat { name: "front", viewpoint: Viewpoint { right: 100, up: -100 } },
+    Seat { name: "box", viewpoint: Viewpoint { right: 100, up: -100 } },
+  ]
+}
+
+test "a seat needs a new name of one word and two numbers in range, before the pieces" {
+  for number in ["101", "-101", "1.5", "far"] {
+    for place in ["{number} 0", "0 {number}"] {
+      expect complaint("clutch 3", "seat left {place}")
+        == "2: expected a number from -100 to 100, but found {number}"
+    }
+  }
+
+  expect complaint("clutch 3", "seat left 1 2\nseat left 3 4") == "3: seat left is given twice"
+  expect complaint("clutch 3", "seat l\u{1b}t 1 2") == "2: a name can't have control characters"
+  expect complaint("clutch 3", "seat far left 1 2").contains("seat NAME RIGHT UP")
+  expect complaint("clutch 3", "seat left 1").contains("seat NAME RIGHT UP")
+  expect complaint("secret", "seat left 1 2").starts_with("10: expected at X Y DEPTH")
+  expect complaint("hold 7", "seat left 1 2").starts_with("24: expected hold TICKS")
+}
+
 type Digit = Int where 0 <= it <= 9
 
 test "every scene has what was last set for each piece, and its own hold" (

@@ -3,6 +3,7 @@
 // Space is a grid of cells. x runs to the audience's right, y runs up, and z runs away from the
 // audience. The proscenium masks everything but the opening, whose bottom left cell is (0, 0).
 import ./box { Cell }
+import ./seat { Seat }
 
 // Far more than any stage needs. It's here so that sums of cells and ticks can't overflow.
 pub const max_number = 1_000_000
@@ -52,6 +53,7 @@ pub data Theater {
   height: Int,
   clutch_ticks: Count,  // to engage a clutch, and again to release it
   paints: Map<u8, Color>,
+  seats: List<Seat> = [],
   pieces: List<Piece>,
   scenes: List<Scene>,
 }
