@@ -126,7 +126,11 @@ fn Canvas.draw_first(edit self, notches: [Int]) {
 inline fn Canvas.opening(self) -> Area { Area { left: 0, right: @width, bottom: 0, top: @height } }
 
 inline fn Canvas.showing_of(self, slice: Slice, notch: Int) -> Showing {
-  Showing { area: area_of(slice, notch).common(@opening()), is_opaque: slice.card(notch).is_opaque }
+  above_floor = Area { ..@opening(), bottom: max(slice.shift.1, 0) }
+  Showing {
+    area: area_of(slice, notch).common(above_floor),
+    is_opaque: slice.card(notch).is_opaque,
+  }
 }
 
 // Returns the area in which that may be seen.
@@ -138,13 +142,14 @@ fn Canvas.move_piece(edit self, id: Int, notch: Int) -> Area {
   }
 
   var changed = Area { left: 0, right: 0, bottom: 0, top: 0 }
+  nearest = @slices_of[id].first() else return changed
   for index in @slices_of[id] {
     showing = @showing_of(@slices[index], notch)
     changed = changed.hull(replace(edit @showing[index], showing).area).hull(showing.area)
   }
 
   changed.top = min(changed.top, @height - @notches[theater.curtain])
-  for nearer in @showing[..@slices_of[id][0]] {
+  for nearer in @showing[..nearest] {
     if nearer.is_opaque { changed.trim(nearer.area) }
   }
 
@@ -153,7 +158,8 @@ fn Canvas.move_piece(edit self, id: Int, notch: Int) -> Area {
 
 inline fn area_of(slice: Slice, notch: Int) -> Area {
   card = slice.card(notch)
-  (left, bottom) = (card.left + slice.right * notch, card.bottom + slice.up * notch)
+  left = card.left + slice.right * notch + slice.shift.0
+  bottom = card.bottom + slice.up * notch + slice.shift.1
   Area { left, right: left + card.width, bottom, top: bottom + card.height }
 }
 

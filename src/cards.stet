@@ -1,6 +1,8 @@
 // Cuts the scenery into flat pictures that can be drawn one behind another.
 import parallel
+import ./box { Bounds }
 import ./rig { Rig }
+import ./seat { Viewpoint }
 import ./theater { Layer, Piece }
 import ./turning
 
@@ -14,26 +16,45 @@ pub const lanes = 32
 pub data Card { left: Int, bottom: Int, width: Int, height: Int, cells: List<u8>, is_opaque: Bool }
 
 // The part of a piece that's at some depths, where no other piece has a front. A turntable has a
-// card for each notch. Any other piece has one, which goes `right` and `up` with each.
-pub data Slice { piece: Int, front: Int, cards: List<Card>, right: Int = 0, up: Int = 0 }
+// card for each notch. Any other piece has one, which goes `right` and `up` with each. All of it
+// appears shifted right and up by `shift`.
+pub data Slice {
+  piece: Int,
+  front: Int,
+  cards: Frozen<List<Card>>,
+  shift: (Int, Int),
+  right: Int = 0,
+  up: Int = 0,
+}
 
 pub inline fn Slice.card(self, notch: Int) -> read Card {
   @cards[if @cards.size == 1 { 0 } else { notch }]
 }
 
 // Returns the slices from the front back. `inks` has what to draw for each character.
-pub fn slices(rig: Rig, inks: [u8; 256]) -> List<Slice> {
+pub fn slices(rig: Rig, viewpoint: Viewpoint, inks: [u8; 256]) -> List<Slice> {
   var all = List<Slice>()
   for id, piece in rig.theater.pieces {
     figure = rig.figure(id)
     if figure.is_turntable {
-      all.append(turned_slices(rig, id, inks))
+      all.append(turned_slices(rig, id, viewpoint, inks))
       continue
     }
 
+    // From a seat, a thick layer shows its sides, as the same card at each of its shifts.
     for index, front in layer_fronts(piece) {
-      cards: List<Card> = [flat_card(piece, piece.layers[index], inks)]
-      all.push(Slice { piece: id, front, cards, right: figure.right, up: figure.up })
+      cards = Frozen<List<Card>>.of([flat_card(piece, piece.layers[index], inks)])
+      space = Bounds { ..figure.reach, front, back: front + piece.layers[index].thickness }
+      for slab in viewpoint.slabs(space, rig.theater.width, rig.theater.height) {
+        all.push(Slice {
+          piece: id,
+          front: slab.bounds.front,
+          cards,
+          shift: (slab.right, slab.up),
+          right: figure.right,
+          up: figure.up,
+        })
+      }
     }
   }
 
@@ -75,9 +96,14 @@ fn flat_card(piece: Piece, layer: Layer, inks: [u8; 256]) -> Card {
 // A square of the floor that a turned post is over. `depth` is exactly how far back the post is.
 data Landing { x: Int, z: Int, depth: F64, layer: Int, across: Int }
 
-// A turntable is cut on each side of any depth where another piece may have a front.
-fn turned_slices(rig: Rig, id: Int, inks: [u8; 256]) -> List<Slice> {
-  (piece, reach) = (rig.piece(id), rig.figure(id).reach)
+// Returns the depths to cut a turntable at, which are on each side of any where another piece may
+// have a front. From a seat, that's all of them.
+fn turned_depths(rig: Rig, id: Int, viewpoint: Viewpoint) -> List<Int> {
+  reach = rig.figure(id).reach
+  if viewpoint != seat.straight_on {
+    return List.filled_by(reach.back - reach.front + 1, index => reach.front + index)
+  }
+
   var cuts = Set.of([reach.front, reach.back])
   for other, figure in List.filled_by(rig.piece_count(), other => rig.figure(other).reach) {
     if other == id { continue }
@@ -88,19 +114,28 @@ fn turned_slices(rig: Rig, id: Int, inks: [u8; 256]) -> List<Slice> {
     }
   }
 
-  depths = cuts.keys().filter(z => reach.front <= z <= reach.back).sorted()
+  cuts.keys().filter(z => reach.front <= z <= reach.back).sorted()
+}
+
+fn turned_slices(rig: Rig, id: Int, viewpoint: Viewpoint, inks: [u8; 256]) -> List<Slice> {
+  (piece, depths) = (rig.piece(id), turned_depths(rig, id, viewpoint))
   by_notch = parallel.filled_by(piece.notch_count(), notch => {
-    found = landings(piece, notch, rig.theater.width)
+    found = landings(piece, notch, viewpoint, rig.theater.width)
     List.filled_by(depths.size - 1, index => {
       start = found.partition_point(it => it.z < depths[index])
       turned_card(piece, found[start..found.partition_point(it => it.z < depths[index + 1])], inks)
     })
   })
 
-  var all =
-    List.filled_by(depths.size - 1, index => Slice { piece: id, front: depths[index], cards: [] })
+  var by_depth = List.filled_by(depths.size - 1, _ => List<Card>())
   for cards in take by_notch {
-    for index, card in take cards { all[index].cards.push(card) }
+    for index, card in take cards { by_depth[index].push(card) }
+  }
+
+  var all = List<Slice>()
+  for index, cards in take by_depth {
+    front = depths[index]
+    all.push(Slice { piece: id, front, cards: Frozen.of(cards), shift: viewpoint.shift(front) })
   }
 
   all
@@ -108,7 +143,7 @@ fn turned_slices(rig: Rig, id: Int, inks: [u8; 256]) -> List<Slice> {
 
 // Returns those in line with the opening, with the nearest first. Of two that are just as near, the
 // later post comes first.
-fn landings(piece: Piece, notch: Int, opening_width: Int) -> List<Landing> {
+fn landings(piece: Piece, notch: Int, viewpoint: Viewpoint, opening_width: Int) -> List<Landing> {
   turn = turning.at_notch(piece, notch)
   var found = List<Landing>()
   for layer, front in reverse layer_fronts(piece) {
@@ -121,7 +156,9 @@ fn landings(piece: Piece, notch: Int, opening_width: Int) -> List<Landing> {
 
       for post_z in reverse front..front + piece.layers[layer].thickness {
         turn.each_square_under(piece.x + across, post_z, (x, z, depth) => {
-          if 0 <= x < opening_width { found.push(Landing { x, z, depth, layer, across }) }
+          if 0 <= x + viewpoint.shift(z).0 < opening_width {
+            found.push(Landing { x, z, depth, layer, across })
+          }
         })
       }
     }

@@ -11,6 +11,7 @@ import ./performance { Performance }
 import ./player
 import ./rig { Rig }
 import ./script
+import ./seat { Viewpoint }
 import ./show { Show }
 import ./theater { Theater }
 import ./view { Artwork, Ink }
@@ -28,11 +29,13 @@ type Command =
   | play(script: cli.File, Tempo)  // play the whole show
 
 data Still {
-  at: Tick?,  // draw just this tick
+  at: Tick?,    // draw just this tick
+  seat: Text?,  // look from one of the script's seats
 }
 
 data Tempo {
   tick: Duration = 60ms,  // how long a tick lasts
+  seat: Text?,            // look from one of the script's seats
 }
 
 type Effort = Int where it >= 1
@@ -40,8 +43,8 @@ type Tick = Int where it >= 0
 type When = auto | on | off
 
 Options is cli.Cli { color as "--color", command as "COMMAND" }
-Still is cli.Cli { at as "--at TICK" }
-Tempo is cli.Cli { tick as "--tick TIME" }
+Still is cli.Cli { at as "--at TICK", seat as "--seat NAME" }
+Tempo is cli.Cli { tick as "--tick TIME", seat as "--seat NAME" }
 
 table Failure | exit_code: u8 {
   unplayable  | 1
@@ -103,7 +106,18 @@ fn choose_ink(color: When) -> Ink {
   }
 }
 
-fn print_stills(planned: Show, at: Tick?, ink: Ink) {
+fn choose_viewpoint(described: Theater, command: Command) -> Viewpoint {
+  name = match command {
+    :show(_, Still { seat: some(wanted), .. }) | :play(_, Tempo { seat: some(wanted), .. }) =>
+      wanted
+    else => return seat.straight_on
+  }
+
+  described.seats.first_where(it => it.name == name)?.viewpoint
+    else fail Stop { failure: :bad_input, message: "the script has no seat named {name}" }
+}
+
+fn print_stills(planned: Show, at: Tick?, artwork: Artwork) {
   if at is some(tick) and tick >= planned.ticks() {
     fail Stop { failure: :bad_input, message: "the show's last tick is {planned.ticks() - 1}" }
   }
@@ -114,7 +128,6 @@ fn print_stills(planned: Show, at: Tick?, ink: Ink) {
     planned.acts.map(act => act.scene_start)
   }
 
-  artwork = Artwork(planned.rig, ink)
   var playing = Performance(planned, artwork)
   for tick in ticks {
     playing.run_to(tick)
@@ -122,8 +135,8 @@ fn print_stills(planned: Show, at: Tick?, ink: Ink) {
   }
 }
 
-fn play(planned: Show, tick_time: Duration, ink: Ink) {
-  player.play(planned, ink, tick_time) catch e {
+fn play(planned: Show, tick_time: Duration, artwork: Artwork) {
+  player.play(planned, artwork, tick_time) catch e {
     fail match e {
       player.TerminalTooSmall(needed) => Stop {
         failure: :bad_input,
@@ -142,11 +155,14 @@ fn run(options: Options) {
     :plan(file) | :show(file, _) | :play(file, _) => file
   })
 
+  viewpoint = choose_viewpoint(built.theater, options.command)
   planned = plan_show(built, options.effort)
   match options.command {
     :plan(_) => cue_sheet.write(planned, part => print(part))
-    :show(_, still) => print_stills(planned, still.at, choose_ink(options.color))
-    :play(_, tempo) => play(planned, tempo.tick, choose_ink(options.color))
+    :show(_, still) =>
+      print_stills(planned, still.at, Artwork(built, choose_ink(options.color), viewpoint))
+    :play(_, tempo) =>
+      play(planned, tempo.tick, Artwork(built, choose_ink(options.color), viewpoint))
   }
 }
 

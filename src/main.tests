@@ -395,6 +395,82 @@ test "a wall turns to face the audience if a secret piece would show past its ed
   )
 }
 
+test "a seat sees the sides of a thick piece and into the wings, but not under the floor"
+    with scenarios {
+  text = lines("""
+    opening 8 4; seat corner -50 25
+    piece tower; at 3 0 1; layer 1; |T; |T; layer 3; |s; |s
+    piece trap; at 6 -1 4; |u; |d
+    piece wing; at 9 0 6; |WW
+    piece cloth; at 0 0 8; |abcdefgh; |ijklmnop; |qrstuvwx
+    scene One; hold 1
+    """)
+  still = """
+    +--------+
+    |mnop    |
+    |ussx  WW|
+    | sT u   |
+    |  T     |
+    +--------+
+    tick 0, scene 1: One
+    A  idle
+    B  idle
+    C  idle
+
+
+    """
+  with_script(text, () => {
+    for command in [
+      "show in --seat corner --at 0",
+      "show in --seat corner",
+      "play in --seat corner",
+    ] {
+      expect run_command(command) == CommandResult { stdout: still }
+    }
+
+    expect run_command("show in").stdout.contains("|abcdefgh|\n|ijkTmnop|\n|qrsTuvux|")
+  })
+}
+
+test "each seat has its own picture, with the same curtain and captions" with scenarios {
+  seats = "clutch 1\nseat left -20 0\nseat front 20 0\nseat middle 0 0"
+  with_script(haunting.replace("clutch 1", seats), () => {
+    expect run_command("show in --at 13 --seat left").stdout.contains("|    G |")
+    expect run_command("show in --at 0 --seat front").stdout.contains("| G    |")
+    for color in ["on", "off"] {
+      play = "play in --tick 0s --color {color}"
+      (straight, aside) = (run_command(play), run_command("{play} --seat left"))
+      expect run_command("{play} --seat middle") == straight and aside != straight
+      expect captions(aside.stdout) == captions(straight.stdout)
+      closed = "show in --at 20 --color {color}"
+      expect run_command("{closed} --seat left") == run_command(closed)
+    }
+  })
+}
+
+// Leaves each line of a picture blank.
+fn captions(frames: Str) -> List<Text> {
+  frames.lines().map(line => if line.get(0) is some('|' | '\u{1b}') { "" } else { "{line}" })
+}
+
+test "a seat that the script doesn't have is a mistake in the options" with scenarios {
+  text = lines("""
+    opening 6 1; clutch 1; seat right 50 0
+    piece post; at 1 0 2; |P
+    piece tree; at 3 0 2; |T
+    piece ghost; at 1 -1 6; fly 1; motors B; secret; |G
+    scene One; hold 1; scene Two; hold 1; set ghost 1
+    """)
+  with_script(text, () => {
+    for command in ["show", "play"] {
+      for name in ["gallery", "front", "Right"] {
+        expect run_command("{command} in --seat {name}")
+          == refusal(2, "the script has no seat named {name}")
+      }
+    }
+  })
+}
+
 test "a reader that goes away ends the tool with 141" with scenarios {
   with_script(haunting, () => {
     process = start_command("plan in")

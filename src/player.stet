@@ -4,7 +4,7 @@ import tasks
 import unicode
 import ./performance { Performance }
 import ./show { Show }
-import ./view { Artwork, Ink }
+import ./view { Artwork }
 
 const clear_screen = "\u{1b}[2J"
 const go_to_top = "\u{1b}[H"
@@ -14,9 +14,8 @@ pub data TerminalTooSmall { columns: Int, rows: Int }
 
 // Each frame is drawn over the last if the cursor can be moved, and otherwise it follows it. No
 // mode of the terminal's is changed, so there's nothing to restore after Ctrl-C.
-pub fn play(planned: Show, ink: Ink, tick_time: Duration) {
+pub fn play(planned: Show, artwork: Artwork, tick_time: Duration) {
   can_move_cursor = Terminal.is_terminal(:output) and Env.get("TERM") != "dumb"
-  artwork = Artwork(planned.rig, ink)
   var playing = Performance(planned, artwork), due = Clock.monotonic()
   for tick in 0..planned.ticks() {
     playing.run_to(tick)

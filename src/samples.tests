@@ -5,6 +5,7 @@ import ./view { View }
 import ./moves { Move }
 import ./rig { Rig }
 import ./script
+import ./seat { Viewpoint }
 import ./stage { Stage }
 import ./theater { Color, Layer, Motor, Piece, Scene, Theater, Travel }
 
@@ -171,6 +172,20 @@ pub fn random_layer(edit rng: random.Rng, width: Int) -> Layer {
 
   rows[0] = "#" + rows[0][1..]
   layer(rng.between(1, 2), rows)
+}
+
+// Some are level with the stage or in line with it, and some have halves to round.
+pub fn random_viewpoint(edit rng: random.Rng) -> Viewpoint {
+  Viewpoint { right: random_slant(edit rng), up: random_slant(edit rng) }
+}
+
+fn random_slant(edit rng: random.Rng) -> Int {
+  match rng.below(6) {
+    0 => 0
+    1 => 25 * rng.between(-4, 4)
+    2 => rng.between(-100, 100)
+    else => rng.between(-30, 30)
+  }
 }
 
 // Adds pieces for as long as there's room to stand them, and returns where they stand.

@@ -1,6 +1,7 @@
 // Where the stage is watched from, and where its cells appear from there.
 //
 // The stage is seen in slices, each one cell deep. The deeper a slice is, the further it's shifted.
+import ./box { Bounds, Cell }
 
 pub const max_slant = 100
 
@@ -11,3 +12,36 @@ pub data Viewpoint { right: Slant, up: Slant }
 pub data Seat { name: Text, viewpoint: Viewpoint }
 
 pub const straight_on = Viewpoint { right: 0, up: 0 }
+
+// Returns how far right and up the slice at a depth appears.
+pub inline fn Viewpoint.shift(self, depth: Int) -> (Int, Int) {
+  (nearest_cell(@right * depth), nearest_cell(@up * depth))
+}
+
+inline fn nearest_cell(hundredths: Int) -> Int { (hundredths + 50 * hundredths.sign()) / 100 }
+
+// A box whose slices all appear shifted by the same number of cells.
+pub data Slab { bounds: Bounds, right: Int, up: Int }
+
+// Returns the part of a box that appears inside an opening of this size, from the front back.
+pub fn Viewpoint.slabs(self, space: Bounds, width: Int, height: Int) -> List<Slab> {
+  var slabs = List<Slab>(), front = space.front
+  while front < space.back {
+    (right, up) = @shift(front)
+    back = @next_shift(front, space.back)
+    opening = Bounds { left: 0, right: width, bottom: 0, top: height, front, back }
+    bounds = space.common(opening.shifted(-right, -up))
+    if not bounds.is_empty() { slabs.push(Slab { bounds, right, up }) }
+    front = back
+  }
+
+  slabs
+}
+
+// Returns the first depth after `front` that has another shift, or else `end`.
+fn Viewpoint.next_shift(self, front: Int, end: Int) -> Int {
+  if self == straight_on { return end }
+  var depth = front + 1
+  while depth < end and @shift(depth) == @shift(front) { depth += 1 }
+  depth
+}

@@ -1,15 +1,16 @@
-// Draws the stage as the audience sees it, from straight in front.
+// Draws the stage as the audience sees it, from straight in front or from a seat.
 import ./canvas { Canvas, Trimmings }
 import ./cards { Slice }
 import ./color_lines { ColorLines }
 import ./palette { Palette }
 import ./rig { Rig }
+import ./seat { Viewpoint }
 
 // Plain text has a character for each cell. In color, a character holds two cells, which makes them
 // about square.
 pub type Ink = plain | ansi256 | true_color
 
-// The scenery, ready to be drawn in one ink by any number of views.
+// The scenery, ready to be drawn in one ink and from one viewpoint, by any number of views.
 pub type Artwork { width: Int, height: Int, slices: List<Slice>, colors: Box<Palette>? }
 
 const plain_trimmings = Trimmings {
@@ -20,7 +21,7 @@ const plain_trimmings = Trimmings {
   folds: ['(', '|', '|', ')'],
 }
 
-pub fn Artwork.new(rig: Rig, ink: Ink) -> Artwork {
+pub fn Artwork.new(rig: Rig, ink: Ink, viewpoint: Viewpoint = seat.straight_on) -> Artwork {
   var inks = [u8(0); 256], colors: Box<Palette>? = none
   for symbol, edit drawn in inks { drawn = u8(symbol) }
   if ink is not :plain {
@@ -31,7 +32,7 @@ pub fn Artwork.new(rig: Rig, ink: Ink) -> Artwork {
   Artwork {
     width: rig.theater.width,
     height: rig.theater.height,
-    slices: cards.slices(rig, inks),
+    slices: cards.slices(rig, viewpoint, inks),
     colors,
   }
 }

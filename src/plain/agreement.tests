@@ -17,6 +17,7 @@ import /src/order { Stuck }
 import /src/rig { Rig }
 import /src/samples { Build }
 import /src/script
+import /src/seat { Viewpoint }
 import /src/stage { Stage }
 import /src/theater { Color, Scene, Theater }
 import /src/view { Artwork, Ink, View }
@@ -145,10 +146,12 @@ test "the example's changes are the plain planner's" {
   expect_same_changes(script.parse(lighthouse.utf8_lossy()), 20_000)
 }
 
-test "pictures are drawn as the plain view draws them" (seed: u64, ink: Ink, build: Build) {
-  var rng = random.new(seed)
-  var described = build.theater(edit rng, 6)
-
+fn expect_same_pictures(
+  take described: Theater,
+  ink: Ink,
+  viewpoint: Viewpoint,
+  edit rng: random.Rng,
+) {
   // Paints may match each other, or the theater's own colors.
   colors = [
     Color { red: 16, green: 14, blue: 24 },
@@ -157,7 +160,8 @@ test "pictures are drawn as the plain view draws them" (seed: u64, ink: Ink, bui
   ]
   for symbol in "#o".bytes { described.paints[symbol] = colors[rng.below(3)] }
 
-  (artwork, plain) = (Artwork(Rig(described), ink), plain_view.View(described, ink))
+  (artwork, plain) =
+    (Artwork(Rig(described), ink, viewpoint), plain_view.View(described, ink, viewpoint))
   var tuned = View(artwork), notches = List.filled(described.pieces.size, 0)
   for _ in 0..16 {
     for _ in 0..rng.below(4) {
@@ -168,4 +172,24 @@ test "pictures are drawn as the plain view draws them" (seed: u64, ink: Ink, bui
 
     expect samples.lines_of(edit tuned, notches) == plain.draw(notches)
   }
+}
+
+test "pictures are drawn as the plain view draws them" (seed: u64, ink: Ink, build: Build) {
+  var rng = random.new(seed)
+  expect_same_pictures(build.theater(edit rng, 6), ink, seat.straight_on, edit rng)
+}
+
+test "so are those from a seat, where thick pieces show their sides" (
+  seed: u64,
+  ink: Ink,
+  build: Build,
+) {
+  var rng = random.new(seed)
+  var described = build.theater(edit rng, 6)
+  for edit piece in described.pieces[1..] {
+    if piece.travel is not :turn(_) { piece.layers[0].thickness += rng.below(8) }
+  }
+
+  viewpoint = samples.random_viewpoint(edit rng)
+  expect_same_pictures(described, ink, viewpoint, edit rng)
 }

@@ -1,6 +1,7 @@
 // Works out which cells a piece takes up in each of its poses, and which it hides at each notch.
 import math { tau }
 import ./solid { Bounds, Solid }
+import /src/seat { Viewpoint }
 import /src/theater { Piece }
 
 // A turn is sampled so often that no point of the piece is ever further than this, in cells, from
@@ -219,6 +220,12 @@ inline fn each_square_under(x: F64, z: F64, cos: F64, sin: F64, margin: F64, vis
       }
     }
   }
+}
+
+// How far right and up the slice at a depth appears. `round` takes halves away from zero.
+pub fn shift(viewpoint: Viewpoint, depth: Int) -> (Int, Int) {
+  (right, up) = (F64(viewpoint.right * depth) / 100.0, F64(viewpoint.up * depth) / 100.0)
+  (whole(right.round()), whole(up.round()))
 }
 
 // As the notches count up, the right side goes away from the audience.

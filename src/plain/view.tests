@@ -1,5 +1,6 @@
-// Draws the stage as the audience sees it, from straight in front.
+// Draws the stage as the audience sees it, from straight in front or from a seat.
 import ./shape { Shape }
+import /src/seat { Viewpoint }
 import /src/theater { Color, Theater }
 import /src/view { Ink }
 
@@ -9,10 +10,10 @@ const gilt = Color { red: 196, green: 150, blue: 52 }
 
 data Spot { symbol: u8 = ' ', color: Color = darkness, depth: Int = Int.max_value() }
 
-pub type View { scenery: read Theater, shapes: List<Shape>, ink: Ink }
+pub type View { scenery: read Theater, shapes: List<Shape>, ink: Ink, viewpoint: Viewpoint }
 
-pub fn View.new(scenery: Theater, ink: Ink) -> View {
-  View { scenery, shapes: scenery.pieces.map(piece => Shape(piece)), ink }
+pub fn View.new(scenery: Theater, ink: Ink, viewpoint: Viewpoint) -> View {
+  View { scenery, shapes: scenery.pieces.map(piece => Shape(piece)), ink, viewpoint }
 }
 
 // Returns the lines of the picture, in a frame, given the notch that each piece is at.
@@ -28,8 +29,10 @@ fn View.nearest_spots(self, notches: [Int]) -> List<Spot> {
   (width, height) = (@scenery.width, @scenery.height)
   var spots = List.filled(width * height, Spot {})
   for id, piece_shape in @shapes {
-    piece_shape.each_cell(notches[id], (x, y, depth, symbol) => {
-      if 0 <= x < width and 0 <= y < height {
+    piece_shape.each_cell(notches[id], (real_x, real_y, depth, symbol) => {
+      (right, up) = shape.shift(@viewpoint, depth)
+      (x, y) = (real_x + right, real_y + up)
+      if real_y >= 0 and 0 <= x < width and 0 <= y < height {
         edit spot = spots[(height - 1 - y) * width + x]
         if depth <= spot.depth {
           spot = Spot { symbol, color: @scenery.paints.get(symbol) else bare_card, depth }
