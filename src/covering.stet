@@ -1,8 +1,8 @@
 // Finds where each piece of scenery would best hide a secret move.
 import ./box { Bounds }
-import ./figure { Figure }
 import ./moves { Move }
 import ./patch { Patch }
+import ./screen { Screen }
 import ./stage { Stage }
 
 // Calls visit with each piece that could hide more of a move's first step, and its best notch.
@@ -11,16 +11,16 @@ pub fn each_best_notch(stage: Stage, move: Move, visit: fn(Int, Int)) {
   first_step = move.first_steps(1)
   (step, whole) = (Seen(stage.in_view(first_step)), Seen(stage.in_view(move)))
   for cover in stage.rig.covers(move.piece) {
-    (id, figure) = (cover.piece, stage.rig.figure(cover.piece))
+    (id, screen) = (cover.piece, stage.rig.screen(cover.piece))
     if not step.patch.is_partly_behind(stage.rig.all_shade(id)) { continue }
 
     // What a cover is hiding now would be seen once it had moved.
     best = if stage.is_in_line(cover) {
       (bare_step, bare_whole) =
         (stage.in_view(first_step, without: id), stage.in_view(move, without: id))
-      best_notch(Seen(bare_step), Seen(bare_whole), figure, stage.notch(id))
+      best_notch(Seen(bare_step), Seen(bare_whole), screen, stage.notch(id))
     } else {
-      best_notch(step, whole, figure, stage.notch(id))
+      best_notch(step, whole, screen, stage.notch(id))
     }
 
     if best is some(score) and score.step < step.count { visit(id, score.notch) }
@@ -46,7 +46,7 @@ data Score { step: Int, whole: Int, distance: Int, notch: Int }
 Score is Ordered
 
 // Returns none if no notch is in line with the step.
-fn best_notch(step: Seen, whole: Seen, cover: Figure, origin: Int) -> Score? {
+fn best_notch(step: Seen, whole: Seen, cover: Screen, origin: Int) -> Score? {
   if nearest_to_hide_all(whole, cover, origin) is some(notch) {
     return Score { step: 0, whole: 0, distance: (notch - origin).abs(), notch }
   }
@@ -55,7 +55,7 @@ fn best_notch(step: Seen, whole: Seen, cover: Figure, origin: Int) -> Score? {
   notches = cover.notches_meeting(step.bounds)
   hopes = List.filled_by(max(notches.end - notches.start, 0), index => {
     notch = notches.start + index
-    bounds = cover.shade_at(notch).bounds()
+    bounds = cover.at_notch(notch).bounds()
     Score {
       step: step.least_left(bounds),
       whole: whole.least_left(bounds),
@@ -74,8 +74,8 @@ fn best_notch(step: Seen, whole: Seen, cover: Figure, origin: Int) -> Score? {
   best
 }
 
-fn improve(edit best: Score, hope: Score, step: Seen, whole: Seen, cover: Figure) {
-  standing = cover.shade_at(hope.notch)
+fn improve(edit best: Score, hope: Score, step: Seen, whole: Seen, cover: Screen) {
+  standing = cover.at_notch(hope.notch)
   score = Score { ..hope, step: step.count - step.patch.count_behind(standing) }
   if score < best {
     best = min(best, Score { ..score, whole: whole.count - whole.patch.count_behind(standing) })
@@ -83,13 +83,13 @@ fn improve(edit best: Score, hope: Score, step: Seen, whole: Seen, cover: Figure
 }
 
 // Of two that are as near, it returns the lower.
-fn nearest_to_hide_all(seen: Seen, cover: Figure, origin: Int) -> Int? {
+fn nearest_to_hide_all(seen: Seen, cover: Screen, origin: Int) -> Int? {
   notches = cover.notches_around(seen.bounds)
   var below = min(origin, notches.end - 1), above = max(origin + 1, notches.start)
   while below >= notches.start or above < notches.end {
     is_below = above >= notches.end or (below >= notches.start and origin - below <= above - origin)
     notch = if is_below { below } else { above }
-    if seen.patch.count_behind(cover.shade_at(notch)) == seen.count { return notch }
+    if seen.patch.count_behind(cover.at_notch(notch)) == seen.count { return notch }
     if is_below { below -= 1 } else { above += 1 }
   }
 

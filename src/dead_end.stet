@@ -63,7 +63,7 @@ pub fn is_bare_spot(rig: Rig, route: Move, spot: Spot) -> Bool {
   for id in 0..rig.piece_count() {
     invariant is_bare(rig, route.piece, id, spot.cell())
 
-    if id != route.piece and rig.figure(id).can_hide(spot) { return false }
+    if id != route.piece and rig.screen(id).can_hide(spot) { return false }
   }
 
   for step in 0..route.length() {

@@ -1,6 +1,4 @@
-// The space that a piece takes up in each of its poses, and its shade at each notch.
-//
-// A piece hides just what's behind its shade. Unless it turns, that's the same as its space.
+// The space that a piece takes up in each of its poses.
 import ./body { Body }
 import ./box { Bounds, Cell, Spot }
 import ./moves
@@ -40,7 +38,6 @@ pub type Figure {
   pub readonly is_turntable: Bool = false,
   pub readonly notch_count: Int,
   pub readonly reach: Bounds,  // around all that it ever takes up
-  shades: List<Body> = [],     // a turntable's, at each notch, if there's anything for it to hide
   arcs: List<List<Arc>> = [],  // a secret turntable's, from each notch, with the shortest first
 }
   claim 1 <= @notch_count <= theater.max_number + 1
@@ -57,9 +54,6 @@ pub type Figure {
         not body.has(cell) or @reach.has(cell.shifted(@right * notch, @up * notch))
       }
     }
-  }
-  claim every shade in @shades {
-    every cell: Cell { not shade.has(cell) or @reach.has(cell) }
   }
   claim every notch in 0..@arcs.size {
     every arc in @arcs[notch] { @stays_in(arc.body, notch, arc.steps) }
@@ -81,15 +75,6 @@ pub spec fn Figure.collides(self, pose: Int, other: Figure, other_pose: Int) -> 
   0 <= pose < @pose_count()
     and 0 <= other_pose < other.pose_count()
     and any cell: Cell { @has(pose, cell) and other.has(other_pose, cell) }
-}
-
-// Whether the piece's shade is straight in front of a cell, when it's at a notch.
-pub spec fn Figure.hides(self, notch: Int, cell: Cell) -> Bool {
-  if @is_turntable {
-    return @shades.get(notch) is some(shade) and shade.hides(cell)
-  }
-
-  @bodies.get(0) is some(body) and body.hides(cell.shifted(-@right * notch, -@up * notch))
 }
 
 // The pose of one of the steps forward from a notch.
@@ -121,8 +106,7 @@ pub spec fn Figure.depicts(self, piece: Piece) -> Bool {
     and (@is_turntable or every cell: Cell { @has_at(0, cell) == piece.has(cell) })
 }
 
-// A turntable's shades take time and memory, so they're left out if `may_hide` is false.
-pub fn Figure.new(piece: Piece, may_hide: Bool = true) -> Figure {
+pub fn Figure.new(piece: Piece) -> Figure {
   claim result.depicts(piece)
 
   notch_count = piece.notch_count()
@@ -132,12 +116,10 @@ pub fn Figure.new(piece: Piece, may_hide: Bool = true) -> Figure {
     :fly(cells) => (0, cells.sign())
     :turn(_) => {
       bodies = turning.pose_bodies(piece)
-      shades: List<Body> = if may_hide { turning.shade_bodies(piece) } else { [] }
       var reach = box.nowhere
       for each in bodies { reach = reach.hull(each.bounds) }
-      for each in shades { reach = reach.hull(each.bounds) }
 
-      var turntable = Figure { bodies, is_turntable: true, notch_count, reach, shades }
+      var turntable = Figure { bodies, is_turntable: true, notch_count, reach }
       if piece.is_secret { turntable.add_arcs() }
       return turntable
     }
@@ -154,7 +136,7 @@ fn Figure.add_arcs(edit self) {
   proved require @is_turntable
   claim identical(self, Figure { ..old self, arcs: @arcs })
 
-  cuts = patch.cuts_for(self, [])
+  cuts = patch.cuts_for(@bodies, @reach, [])
   @arcs = List.filled_by(@notch_count, _ => List<Arc>())
   var steps = 2
   while steps <= @notch_count {
@@ -192,7 +174,6 @@ pub spec fn Figure.has_notches_of(self, whole: Figure) -> Bool {
     and @right == whole.right
     and @up == whole.up
     and @is_turntable == whole.is_turntable
-    and identical(@shades, whole.shades)
     and @bodies.size == whole.bodies.size
     and every pose in 0..@bodies.size {
       pose % 2 == 1 or identical(@bodies[pose], whole.bodies[pose])
@@ -212,72 +193,10 @@ pub inline fn Figure.at_notch(self, notch: Int) -> Placed {
   Placed { body, right: @right * notch, up: @up * notch }
 }
 
-// Whatever asks what a piece hides has to use this, and not `at_notch`.
-pub inline fn Figure.shade_at(self, notch: Int) -> Placed {
-  claim every cell: Cell { result.hides(cell) == @hides(notch, cell) }
-
-  if @is_turntable { Placed { body: @shades[notch] } } else { @at_notch(notch) }
-}
-
 // Whether the piece takes up a spot in a pose.
 pub fn Figure.is_at(self, pose: Int, spot: Spot) -> Bool {
   claim result == @has(pose, spot.cell())
 
   if @is_turntable { return Placed { body: @bodies[pose] }.is_at(spot) }
   @at_notch(moves.notch_of(pose)).is_at(spot) or @at_notch(moves.notch_of(pose + 1)).is_at(spot)
-}
-
-// Whether the piece hides a spot at any of its notches.
-pub fn Figure.can_hide(self, spot: Spot) -> Bool {
-  claim result == any notch in 0..@notch_count { @hides(notch, spot.cell()) }
-
-  if not (@reach.left <= spot.x < @reach.right
-      and @reach.bottom <= spot.y < @reach.top
-      and @reach.front < spot.z) {
-    return false
-  }
-
-  for notch in 0..@notch_count {
-    if @shade_at(notch).is_before(spot) { return true }
-  }
-
-  false
-}
-
-// The notches from `start` up to `end`.
-pub data Notches { start: Int, end: Int }
-
-// Returns the notches at which the piece may be in line with any of a box, seen from the front.
-pub fn Figure.notches_meeting(self, other: Bounds) -> Notches {
-  ours = @bodies[0].bounds
-  @notches_within(
-    (other.left - ours.right + 1, other.right - ours.left - 1),
-    (other.bottom - ours.top + 1, other.top - ours.bottom - 1),
-  )
-}
-
-// Returns the notches at which the piece may be in line with all of a box.
-pub fn Figure.notches_around(self, other: Bounds) -> Notches {
-  ours = @bodies[0].bounds
-  @notches_within(
-    (other.right - ours.right, other.left - ours.left),
-    (other.top - ours.top, other.bottom - ours.bottom),
-  )
-}
-
-// Takes the least and the most that the piece may have gone right, and up.
-fn Figure.notches_within(self, right: (Int, Int), up: (Int, Int)) -> Notches {
-  var found = Notches { start: 0, end: @notch_count }
-  if @is_turntable { return found }
-  for (step, (least, most)) in [(@right, right), (@up, up)] {
-    if least > most or (step == 0 and not least <= 0 <= most) {
-      return Notches { start: 0, end: 0 }
-    }
-
-    if step == 0 { continue }
-    found.start = max(found.start, min(step * least, step * most))
-    found.end = min(found.end, max(step * least, step * most) + 1)
-  }
-
-  found
 }

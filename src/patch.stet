@@ -10,6 +10,7 @@ import ./body { Band, Body, Strip }
 import ./box { Bounds, Cell, Spot }
 import ./figure { Figure, Placed }
 import ./moves
+import ./screen { Screen }
 
 // `cuts` has the depths at which one plane ends and the next begins. Most patches have just one.
 pub type Patch { pub readonly bounds: Bounds, cuts: List<Int>, words: List<u64> }
@@ -21,11 +22,11 @@ pub spec fn Patch.holds(self, cell: Cell) -> Bool {
   }
 }
 
-// Returns the depths to cut a piece's space at, given the bounds of all that might hide it.
-pub fn cuts_for(figure: Figure, covers: [Bounds]) -> List<Int> {
-  (front, back) = (figure.reach.front, figure.reach.back)
+// Returns the depths to cut some bodies' space at, given the bounds of all that might hide it.
+pub fn cuts_for(bodies: [Body], space: Bounds, covers: [Bounds]) -> List<Int> {
+  (front, back) = (space.front, space.back)
   var depths = Set<Int>()
-  for body in figure.bodies {
+  for body in bodies {
     for band in body.bands {
       for strip in body.strips(band) { depths.extend([strip.front, strip.back]) }
     }
@@ -39,6 +40,14 @@ pub fn cuts_for(figure: Figure, covers: [Bounds]) -> List<Int> {
 }
 
 pub fn Patch.empty() -> Patch { Patch { bounds: box.nowhere, cuts: [], words: [] } }
+
+inline fn Patch.blank(bounds: Bounds, cuts: [Int]) -> Patch {
+  require cuts.is_sorted()
+
+  size =
+    (cuts.size + 1) * bits.word_count(bounds.right - bounds.left) * (bounds.top - bounds.bottom)
+  Patch { bounds, cuts, words: List.filled(size, u64(0)) }
+}
 
 // Returns the part of some bounds that a piece passes through, in going forward from a notch.
 pub fn Patch.swept(figure: Figure, cuts: [Int], notch: Int, steps: Int, clip: Bounds) -> Patch {
@@ -65,9 +74,7 @@ pub fn Patch.swept(figure: Figure, cuts: [Int], notch: Int, steps: Int, clip: Bo
   around = if figure.is_turntable { figure.reach } else { start.bounds().hull(end.bounds()) }
   bounds = around.common(clip)
   if bounds.is_empty() { return Patch.empty() }
-  size =
-    (cuts.size + 1) * bits.word_count(bounds.right - bounds.left) * (bounds.top - bounds.bottom)
-  var patch = Patch { bounds, cuts, words: List.filled(size, u64(0)) }
+  var patch = Patch.blank(bounds, cuts)
   if figure.is_turntable {
     var step = 0
     while step < steps {
@@ -485,7 +492,8 @@ pub fn reach_of(figure: Figure) -> Body {
     }
   }
 
-  var reach = Patch.swept(figure, cuts_for(figure, []), 0, figure.gap_count(), figure.reach)
+  cuts = cuts_for(figure.bodies, figure.reach, [])
+  var reach = Patch.swept(figure, cuts, 0, figure.gap_count(), figure.reach)
   if not figure.is_turntable { return reach.to_body() }
   prove every pose in 0..figure.bodies.size {
     every cell: Cell {
@@ -514,13 +522,16 @@ pub fn reach_of(figure: Figure) -> Body {
   reach.to_body()
 }
 
-// Returns a piece's shades at all of its notches, joined into one.
-pub fn all_shade_of(figure: Figure) -> Body {
-  if not figure.is_turntable { return reach_of(figure) }
+// Returns a piece's shades at all of its notches, joined into one, within an opening of this size.
+pub fn all_shade_of(cover: Screen, width: Int, height: Int) -> Body {
+  bounds = cover.reach.framed(width, height)
+  if bounds.is_empty() { return Body() }
+  var joined = Patch.blank(bounds, cuts_for(cover.shades, bounds, []))
+  (right, up) = (cover.right * (cover.notch_count - 1), cover.up * (cover.notch_count - 1))
+  for body in cover.shades {
+    joined.add(Placed { body, right: min(right, 0), up: min(up, 0) }, right.abs(), up.abs())
+  }
 
-  // A sweep of no steps is blank.
-  var joined = Patch.swept(figure, cuts_for(figure, [figure.reach]), 0, 0, figure.reach)
-  for notch in 0..figure.notch_count { joined.add(figure.shade_at(notch), 0, 0) }
   joined.to_body()
 }
 

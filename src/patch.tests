@@ -10,7 +10,7 @@ test "a patch is swept, framed and hidden as a plain solid is" (seed: u64, build
   piece = build.piece(edit rng, "secret")
   covers = List.filled_by(3, _ => build.piece(edit rng, "cover"))
   (figure, poses) = (Figure(piece), Shape(piece).pose_solids())
-  cuts = cuts_for(figure, covers.map(cover => Figure(cover).reach))
+  cuts = cuts_for(figure.bodies, figure.reach, covers.map(cover => Figure(cover).reach))
   notch = rng.below(piece.notch_count())
   steps = if figure.is_turntable {
     rng.between(1, 10)
@@ -29,11 +29,11 @@ test "a patch is swept, framed and hidden as a plain solid is" (seed: u64, build
     expect Bounds { ..patch.tight_bounds(), front: 0, back: 0 }
       == Bounds { ..patch.to_body().bounds, front: 0, back: 0 }
 
-    (cover_figure, at) = (Figure(cover), rng.below(cover.notch_count()))
+    (cover_screen, at) = (Screen(cover, Figure(cover)), rng.below(cover.notch_count()))
     standing = Shape(cover).shade_solids()[at]
-    expect patch.cell_count() - patch.count_behind(cover_figure.shade_at(at))
+    expect patch.cell_count() - patch.count_behind(cover_screen.at_notch(at))
       == expected.count_not_behind(standing)
-    patch.hide_behind(cover_figure.shade_at(at))
+    patch.hide_behind(cover_screen.at_notch(at))
     expected.hide_behind(standing)
   }
 
@@ -46,7 +46,7 @@ test "a turn that's swept by arcs has just the cells of its gaps" (seed: u64) {
   notches = rng.between(2, 70)
   piece = Piece { name: "it", travel: :turn(notches), layers: [layer] }
   (by_gaps, by_arcs) = (Figure(piece), Figure(Piece { ..piece, is_secret: true }))
-  (cuts, clip) = (cuts_for(by_gaps, []), by_gaps.reach)
+  (cuts, clip) = (cuts_for(by_gaps.bodies, by_gaps.reach, []), by_gaps.reach)
   for _ in 0..10 {
     (notch, steps) = (rng.below(notches), rng.between(1, notches))
     expect Patch.swept(by_arcs, cuts, notch, steps, clip)

@@ -4,9 +4,10 @@ part proofs/rig
 import parallel
 import ./body { Body }
 import ./collisions
-import ./figure { Figure, Notches, Placed }
+import ./figure { Figure, Placed }
 import ./moves { Move }
 import ./patch { Patch }
+import ./screen { Notches, Screen }
 import ./table { Table }
 import ./theater { Piece, Theater }
 import ./box { Bounds, Cell }
@@ -25,6 +26,7 @@ pub type Rig {
   figures: List<Figure>,
   whole: ProofOnly<List<Figure>>,  // the figures, before any gaps were dropped
   all_neighbors: List<List<Neighbor>>,
+  screens: List<Screen>,
   all_shades: List<Body> = [],  // each cover's shades, at all of its notches at once
   hidings: List<Hiding> = [],
 }
@@ -54,11 +56,7 @@ pub data TurnsThroughCurtain { piece: Text }
 pub fn Rig.new(take described: Theater) -> Rig {
   claim if succeeds { identical(result.theater, old described) }
 
-  secret_count = described.pieces.count(piece => piece.is_secret)
-  figures = parallel.map(
-    described.pieces,
-    piece => Figure(piece, may_hide: secret_count > Int(piece.is_secret)),
-  )
+  figures = parallel.map(described.pieces, piece => Figure(piece))
   for id, piece in described.pieces {
     if id != theater.curtain and figures[id].reach.front < 1 {
       fail TurnsThroughCurtain { piece: piece.name }
@@ -67,16 +65,29 @@ pub fn Rig.new(take described: Theater) -> Rig {
 
   all_neighbors = find_neighbors(figures)
   for id, neighbors in all_neighbors { check_tables(described.pieces, id, neighbors) }
-  var rig = Rig { theater: described, all_neighbors, whole: proof_only(figures), figures }
+  screens = find_screens(described, figures)
+  var rig = Rig { theater: described, all_neighbors, screens, whole: proof_only(figures), figures }
   candidates = List.filled_by(rig.piece_count(), id => rig.may_cover(id))
   all_candidates = Set.of(candidates.flatten())
   rig.all_shades = parallel.filled_by(rig.piece_count(), id => {
-    if all_candidates.has(id) { patch.all_shade_of(rig.figures[id]) } else { Body() }
+    if all_candidates.has(id) {
+      patch.all_shade_of(rig.screens[id], rig.theater.width, rig.theater.height)
+    } else {
+      Body()
+    }
   })
 
   rig.hidings = parallel.filled_by(rig.piece_count(), id => rig.find_hiding(id, candidates[id]))
   drop_gaps(edit rig.figures, rig.theater.pieces)
   rig
+}
+
+fn find_screens(described: Theater, figures: [Figure]) -> List<Screen> {
+  secret_count = described.pieces.count(piece => piece.is_secret)
+  parallel.filled_by(figures.size, id => {
+    piece = described.pieces[id]
+    Screen(piece, figures[id], may_hide: secret_count > Int(piece.is_secret))
+  })
 }
 
 fn drop_gaps(edit figures: [Figure], pieces: [Piece]) {
@@ -153,25 +164,26 @@ fn Rig.may_cover(self, id: Int) -> List<Int> {
   if not @piece(id).is_secret { return [] }
   in_view = @figures[id].reach.framed(@theater.width, @theater.height)
   List.filled_by(@piece_count(), other => other).filter(other => {
-    other != id and other != theater.curtain and @figures[other].reach.shadow().meets(in_view)
+    other != id and @screens[other].reach.shadow().meets(in_view)
   })
 }
 
 fn Rig.find_hiding(self, id: Int, candidates: [Int]) -> Hiding {
   if not @piece(id).is_secret { return Hiding {} }
   figure = @figures[id]
-  cuts = patch.cuts_for(figure, candidates.map(other => @figures[other].reach))
+  cuts = patch.cuts_for(figure.bodies, figure.reach, candidates.map(other => @screens[other].reach))
   frame = figure.reach.framed(@theater.width, @theater.height)
   in_view = Patch.swept(figure, cuts, 0, figure.gap_count(), frame)
   covers = candidates
     .filter(other => in_view.is_partly_behind(@all_shade(other)))
-    .map(piece => Cover { piece, notches: @figures[piece].notches_meeting(frame) })
+    .map(piece => Cover { piece, notches: @screens[piece].notches_meeting(frame) })
   Hiding { covers, cuts }
 }
 
 pub inline fn Rig.piece_count(self) -> Int { @theater.pieces.size }
 pub inline fn Rig.piece(self, id: Int) -> read Piece { @theater.pieces[id] }
 pub inline fn Rig.figure(self, id: Int) -> read Figure { @figures[id] }
+pub inline fn Rig.screen(self, id: Int) -> read Screen { @screens[id] }
 pub inline fn Rig.neighbors(self, id: Int) -> [Neighbor] { @all_neighbors[id] }
 
 pub spec fn Rig.neighbors_of(self, id: Int) -> [Neighbor] {
@@ -205,7 +217,7 @@ pub spec fn Rig.has(self, id: Int, pose: Int, cell: Cell) -> Bool {
 
 // Whether a piece that stands at a notch hides a cell.
 pub spec fn Rig.hides(self, id: Int, notch: Int, cell: Cell) -> Bool {
-  @whole.get(id) is some(figure) and figure.hides(notch, cell)
+  @screens.get(id) is some(screen) and screen.hides(notch, cell)
 }
 
 pub spec fn Rig.is_framed(self, cell: Cell) -> Bool {

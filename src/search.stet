@@ -371,9 +371,9 @@ fn secret_obstacles(
 // Most moves start from where they hid none of the route. Without their pieces, the same cells are
 // seen after all of them.
 fn exposed_count(stage: Stage, route: Move, last: Move, edit sightings: List<Sighting>) -> Int {
-  (secret, mover) = (stage.rig.figure(route.piece), stage.rig.figure(last.piece))
+  (secret, mover) = (stage.rig.figure(route.piece), stage.rig.screen(last.piece))
   if last.piece == route.piece
-      or mover.shade_at(last.origin).bounds().shadow().meets(secret.reach) {
+      or mover.at_notch(last.origin).bounds().shadow().meets(secret.reach) {
     return stage.in_view(route).cell_count()
   }
 
@@ -384,7 +384,7 @@ fn exposed_count(stage: Stage, route: Move, last: Move, edit sightings: List<Sig
   }
 
   sightings[index].seen_count
-    - sightings[index].seen.count_behind(mover.shade_at(stage.notch(last.piece)))
+    - sightings[index].seen.count_behind(mover.at_notch(stage.notch(last.piece)))
 }
 
 fn Search.moves_to(self, index: Int) -> List<Move> {

@@ -70,7 +70,7 @@ pub fn Stage.in_view(self, move: Move, without: Int? = none) -> Patch {
   var seen = @rig.framed_sweep(move)
   for cover in @rig.covers(move.piece) {
     if not @is_in_line(cover) or cover.piece == without { continue }
-    standing = @rig.figure(cover.piece).shade_at(@notch(cover.piece))
+    standing = @rig.screen(cover.piece).at_notch(@notch(cover.piece))
     prove every cell: Cell {
       if standing.hides(cell) { rules.is_unseen(@rig, @poses, cell) }
     } by {

@@ -79,7 +79,7 @@ fn shelters(stage: Stage, move: Move, sequence: [Move]) -> List<Shelter> {
     for cover in stage.rig.covers(move.piece) {
       if not stage.is_in_line(cover) { continue }
       if sequence.any(other => other.piece == cover.piece) != wants_movers { continue }
-      standing = stage.rig.figure(cover.piece).shade_at(stage.notch(cover.piece))
+      standing = stage.rig.screen(cover.piece).at_notch(stage.notch(cover.piece))
       if not seen.is_partly_behind(standing) { continue }
       if wants_movers {
         (start, end) = ticks_behind(stage.rig, move, standing, chosen)

@@ -1,0 +1,110 @@
+// What a piece hides, at each of its notches.
+//
+// It hides just what's behind its shade. Unless it turns, that's the same as its space.
+import ./body { Body }
+import ./box { Bounds, Cell, Spot }
+import ./figure { Figure, Placed }
+import ./theater { Piece }
+import ./turning
+
+// A turntable has a shade for each notch. Any other piece has just one, which goes `right` and `up`
+// by a cell or none for each.
+pub type Screen {
+  pub readonly shades: List<Body>,
+  pub readonly right: Int,
+  pub readonly up: Int,
+  pub readonly is_turntable: Bool,
+  pub readonly notch_count: Int,
+  pub readonly reach: Bounds,  // around its shades at all of its notches
+}
+  claim every notch in 0..@notch_count {
+    every cell: Cell {
+      not @hides(notch, cell)
+        or @reach.has(Cell { ..cell, z: @reach.front }) and @reach.front < cell.z
+    }
+  }
+
+// Whether the piece's shade is straight in front of a cell, when it's at a notch.
+pub spec fn Screen.hides(self, notch: Int, cell: Cell) -> Bool {
+  @shades.get(if @is_turntable { notch } else { 0 }) is some(shade)
+    and shade.hides(cell.shifted(-@right * notch, -@up * notch))
+}
+
+// A turntable's shades take time and memory, so they're left out if `may_hide` is false.
+pub fn Screen.new(piece: Piece, figure: Figure, may_hide: Bool = true) -> Screen {
+  shades: List<Body> = if not figure.is_turntable {
+    [copy figure.bodies[0]]
+  } else if may_hide {
+    turning.shade_bodies(piece)
+  } else {
+    []
+  }
+
+  (right, up, notch_count) = (figure.right, figure.up, figure.notch_count)
+  var first = box.nowhere
+  for shade in shades { first = first.hull(shade.bounds) }
+  reach = first.hull(first.shifted(right * (notch_count - 1), up * (notch_count - 1)))
+  Screen { shades, right, up, is_turntable: figure.is_turntable, notch_count, reach }
+}
+
+pub inline fn Screen.at_notch(self, notch: Int) -> Placed {
+  claim every cell: Cell { result.hides(cell) == @hides(notch, cell) }
+
+  body = @shades[if @is_turntable { notch } else { 0 }]
+  Placed { body, right: @right * notch, up: @up * notch }
+}
+
+// Whether the piece hides a spot at any of its notches.
+pub fn Screen.can_hide(self, spot: Spot) -> Bool {
+  claim result == any notch in 0..@notch_count { @hides(notch, spot.cell()) }
+
+  if not (@reach.left <= spot.x < @reach.right
+      and @reach.bottom <= spot.y < @reach.top
+      and @reach.front < spot.z) {
+    return false
+  }
+
+  for notch in 0..@notch_count {
+    if @at_notch(notch).is_before(spot) { return true }
+  }
+
+  false
+}
+
+// The notches from `start` up to `end`.
+pub data Notches { start: Int, end: Int }
+
+// Returns the notches at which the piece may be in line with any of a box, seen from the front.
+pub fn Screen.notches_meeting(self, other: Bounds) -> Notches {
+  ours = @shades[0].bounds
+  @notches_within(
+    (other.left - ours.right + 1, other.right - ours.left - 1),
+    (other.bottom - ours.top + 1, other.top - ours.bottom - 1),
+  )
+}
+
+// Returns the notches at which the piece may be in line with all of a box.
+pub fn Screen.notches_around(self, other: Bounds) -> Notches {
+  ours = @shades[0].bounds
+  @notches_within(
+    (other.right - ours.right, other.left - ours.left),
+    (other.top - ours.top, other.bottom - ours.bottom),
+  )
+}
+
+// Takes the least and the most that the piece may have gone right, and up.
+fn Screen.notches_within(self, right: (Int, Int), up: (Int, Int)) -> Notches {
+  var found = Notches { start: 0, end: @notch_count }
+  if @is_turntable { return found }
+  for (step, (least, most)) in [(@right, right), (@up, up)] {
+    if least > most or (step == 0 and not least <= 0 <= most) {
+      return Notches { start: 0, end: 0 }
+    }
+
+    if step == 0 { continue }
+    found.start = max(found.start, min(step * least, step * most))
+    found.end = min(found.end, max(step * least, step * most) + 1)
+  }
+
+  found
+}
