@@ -123,20 +123,35 @@ fn Shape.solid_over(self, landings: [Landing]) -> Solid {
   made
 }
 
-// Returns cells for each notch, such that the piece hides just what's behind them.
-pub fn Shape.shade_solids(self) -> List<Solid> {
-  :turn(notches) = @travel else return @pose_solids().chunks(2).map(poses => copy poses[0])
-  List.filled_by(notches, notch => @turned_shade(angle(notch, notches)))
+// Returns cells for each notch, such that the piece hides just what appears behind them.
+pub fn Shape.shade_solids(self, viewpoint: Viewpoint = seat.straight_on) -> List<Solid> {
+  :turn(notches) =
+    @travel else return @pose_solids().chunks(2).map(poses => seen_from(viewpoint, poses[0]))
+
+  List.filled_by(notches, notch => @turned_shade(angle(notch, notches), viewpoint))
 }
 
-// A cell is in the shade if the parts of cubes that are nearer than the next cover its whole width.
-fn Shape.turned_shade(self, by: F64) -> Solid {
-  var shade = Solid.new(@solid_over(@landings([by], 0.0)).bounds)
+// Puts each cell where it appears.
+pub fn seen_from(viewpoint: Viewpoint, space: Solid) -> Solid {
+  if viewpoint == seat.straight_on { copy space } else { space.slanted(z => shift(viewpoint, z)) }
+}
+
+// A cell is in the shade if the slices of cubes that are nearer than the next cover its whole
+// width.
+fn Shape.turned_shade(self, by: F64, viewpoint: Viewpoint) -> Solid {
+  var shade = Solid.new(seen_from(viewpoint, @solid_over(@landings([by], 0.0))).bounds)
   Bounds { left, right, bottom, top, front, back } = shade.bounds
   for y in bottom..top {
-    cubes = @posts.filter(post => post.cells.any(cell => cell.0 == y)).map(it => @corners(it, by))
+    var spans = List<(F64, F64)>()
     for z in front..back {
-      spans = cubes.filter_map(corners => span_before(corners, F64(z + 1))).sorted_by(it => it.0)
+      (across, up) = shift(viewpoint, z)
+      for post in @posts {
+        if not post.cells.any(cell => cell.0 + up == y) { continue }
+        (start, end) = span_in_slice(@corners(post, by), F64(z)) else continue
+        spans.push((start + F64(across), end + F64(across)))
+      }
+
+      spans.sort_by(it => it.0)
       for x in left..right {
         var reached = F64(x)
         for (start, end) in spans {
@@ -161,15 +176,18 @@ fn Shape.corners(self, post: Post, by: F64) -> List<(F64, F64)> {
   })
 }
 
-// Returns the left and right of the part of a square that's nearer than a depth, if there is one.
-fn span_before(corners: [(F64, F64)], depth: F64) -> (F64, F64)? {
-  if corners.all(corner => corner.1 > depth - touching) { return none }
+// Returns the left and right of the part of a square that's in the slice at a depth, if any is.
+fn span_in_slice(corners: [(F64, F64)], depth: F64) -> (F64, F64)? {
+  if corners.all(corner => corner.1 > depth + 1.0 - touching) { return none }
+  if corners.all(corner => corner.1 < depth + touching) { return none }
   var left = F64.infinity(), right = -F64.infinity()
   for index, (x, z) in corners {
-    if z > depth { continue }
-    for (far_x, far_z) in [corners[(index + 1) % 4], corners[(index + 3) % 4]] {
-      end = if far_z <= depth { far_x } else { x + (far_x - x) * (depth - z) / (far_z - z) }
-      (left, right) = (min(left, min(x, end)), max(right, max(x, end)))
+    if depth <= z <= depth + 1.0 { (left, right) = (min(left, x), max(right, x)) }
+    (next_x, next_z) = corners[(index + 1) % 4]
+    for face in [depth, depth + 1.0] {
+      if (z < face) == (next_z < face) { continue }
+      crossing = x + (next_x - x) * (face - z) / (next_z - z)
+      (left, right) = (min(left, crossing), max(right, crossing))
     }
   }
 

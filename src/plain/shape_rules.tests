@@ -5,6 +5,7 @@ import ./solid
 import /src/moves
 import /src/samples
 import /src/script
+import /src/seat { Viewpoint }
 import /src/theater { Piece }
 
 fn piece_from(lines: Str) -> Piece {
@@ -74,21 +75,35 @@ test "every point of a turning piece is in its gap's space" (
   }
 }
 
-// Whether a turntable stops each of some evenly spaced lines of sight to a cell. Here the lines are
-// turned, and the cubes are left as they're drawn.
-fn stops_sight(piece: Piece, notch: Int, cell: (Int, Int, Int), line_count: Int) -> Bool {
+// Whether a turntable stops each of some evenly spaced lines of sight to where a cell appears. A
+// line steps aside from one slice to the next. Here the lines are turned, and the cubes are left as
+// they're drawn.
+fn stops_sight(
+  piece: Piece,
+  notch: Int,
+  viewpoint: Viewpoint,
+  cell: (Int, Int, Int),
+  line_count: Int,
+) -> Bool {
   (x, y, depth) = cell
-  cubes = cells_at(Piece { ..piece, travel: :fixed }, 0).filter(cube => cube.1 == y)
+  cubes = cells_at(Piece { ..piece, travel: :fixed }, 0)
   axle_x = F64(piece.x) + F64(piece.width()) / 2.0
   axle_z = F64(piece.z) + F64(piece.thickness()) / 2.0
+  var crossings = List<(Int, Int, Int, Int)>()
+  for slice in 0..depth {
+    (right, up) = shape.shift(viewpoint, slice)
+    for cube in cubes {
+      if cube.1 == y - up { crossings.push((x - right, slice, cube.0, cube.2)) }
+    }
+  }
 
   // The tilt keeps a line from lying along a face.
   angle = tau * F64(notch) / F64(piece.notch_count()) + 1e-12
   (cos, sin) = (angle.cos(), angle.sin())
   samples.range_of(line_count).all(line => {
-    across = F64(x) + (F64(line) + 0.5) / F64(line_count) - axle_x
-    cubes.any(((cube_x, _, cube_z, _)) => {
-      var enters = -F64.infinity(), leaves = F64(depth) - axle_z - 1e-9
+    crossings.any(((real_x, slice, cube_x, cube_z)) => {
+      across = F64(real_x) + (F64(line) + 0.5) / F64(line_count) - axle_x
+      var enters = F64(slice) - axle_z + 1e-9, leaves = F64(slice + 1) - axle_z - 1e-9
       for (face, origin, slope) in [
         (F64(cube_x) - axle_x, across * cos, sin),
         (F64(cube_z) - axle_z, -across * sin, cos),
@@ -103,17 +118,31 @@ fn stops_sight(piece: Piece, notch: Int, cell: (Int, Int, Int), line_count: Int)
 }
 
 // A thousand lines find any gap that may not be ignored. It takes more to find one that may.
-test "a turntable hides a cell exactly when it stops every line of sight to it" (seed: u64) {
-  var rng = random.new(seed)
+fn expect_true_shades(viewpoint: Viewpoint, edit rng: random.Rng) {
   piece = copy samples.revolving_theater(edit rng).pieces[2]
-  shades = Shape(piece).shade_solids()
+  shades = Shape(piece).shade_solids(viewpoint)
+  (right, up) = shape.shift(viewpoint, piece.z)
   for _ in 0..20 {
     notch = rng.below(shades.size)
-    (x, y, depth) = (piece.x + rng.below(piece.width()), rng.below(2), rng.between(3, 11))
+    (x, y) = (piece.x + right + rng.below(piece.width()), up + rng.below(2))
+    depth = rng.between(3, 11)
     if samples.range_of(depth).any(z => shades[notch].has(x, y, z)) {
-      expect stops_sight(piece, notch, (x, y, depth), 1000)
+      expect stops_sight(piece, notch, viewpoint, (x, y, depth), 1000)
     } else {
-      expect [1000, 500_000].any(count => not stops_sight(piece, notch, (x, y, depth), count))
+      expect [1000, 500_000].any(
+        count => not stops_sight(piece, notch, viewpoint, (x, y, depth), count)
+      )
     }
   }
+}
+
+test "a turntable hides a cell exactly when it stops every line of sight to it" (seed: u64) {
+  var rng = random.new(seed)
+  expect_true_shades(seat.straight_on, edit rng)
+}
+
+test "so it does from a seat" (seed: u64) {
+  var rng = random.new(seed)
+  viewpoint = samples.random_viewpoint(edit rng)
+  expect_true_shades(viewpoint, edit rng)
 }

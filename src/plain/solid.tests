@@ -141,6 +141,28 @@ inline fn spread(word: u64, shift: Int) -> (u64, u64) {
   (word <<% shift, (word >> 1) >> (63 - shift))
 }
 
+// Moves each slice right and up, by what `shift` returns for its depth.
+pub fn Solid.slanted(self, shift: fn(Int) -> (Int, Int)) -> Solid {
+  var slices = List<Solid>()
+  for z in @bounds.front..@bounds.back {
+    (right, up) = shift(z)
+    slices.push(@part(Bounds { ..@bounds, front: z, back: z + 1 }).shifted(right, up))
+  }
+
+  union(slices)
+}
+
+pub fn Solid.above_floor(self) -> Solid {
+  @part(Bounds { ..@bounds, bottom: max(@bounds.bottom, 0) })
+}
+
+// Takes some of the solid's rows and depths, at its whole width.
+fn Solid.part(self, kept: Bounds) -> Solid {
+  var part = Solid.new(kept)
+  kept.each_word((column, y, z) => { part.words[part.index(column, y, z)] = @word(column, y, z) })
+  part
+}
+
 // Returns the cells that are in line with an opening of this size.
 pub fn Solid.framed(self, width: Int, height: Int) -> Solid {
   opening = Bounds { ..@bounds, left: 0, right: width, bottom: 0, top: height }
