@@ -6,6 +6,7 @@ part draft, proofs/body
 
 import ./bits
 import ./box { Bounds, Cell }
+import ./seat { Slab }
 import ./theater { Piece }
 
 // The cells at `left` and just before `right` are both there. `first_word` is where the bits for

@@ -245,6 +245,41 @@ pub fn of_piece(piece: Piece) -> Body {
   finished
 }
 
+// Returns the body as it appears from a seat: its cells at each slab's depths, with that slab's
+// shift. The slabs go from the front back.
+pub fn Body.slanted(self, slabs: [Slab]) -> Body {
+  var lowest = 0, highest = 0
+  for index, slab in slabs {
+    lowest = if index == 0 { slab.up } else { min(lowest, slab.up) }
+    highest = if index == 0 { slab.up } else { max(highest, slab.up) }
+  }
+
+  var made = Draft()
+  for y in @bounds.bottom + lowest..@bounds.top + highest {
+    for slab in slabs { made.add_shifted(self, slab, y - slab.up) }
+    made.end_band(y, y + 1)
+  }
+
+  var finished = made.finish()
+  finished.add_outline()
+  finished
+}
+
+// Adds the part of a body's row that's at a slab's depths, shifted right as the slab is.
+fn Draft.add_shifted(edit self, source: Body, slab: Slab, y: Int) {
+  for band in source.bands_between(y, y + 1) {
+    for strip in source.strips(band) {
+      (front, back) = (max(strip.front, slab.bounds.front), min(strip.back, slab.bounds.back))
+      if front >= back { continue }
+      cells = List.filled_by(
+        bits.word_count(strip.right - strip.left),
+        index => source.cells(strip, strip.left + 64 * index),
+      )
+      @add_strip(front, back, strip.left + slab.right, cells)
+    }
+  }
+}
+
 // Replaces the bits with one for each character that isn't a space.
 simd fn mark_cells(row: [u8], edit cells: List<u64>) {
   claim 64 * cells.size >= row.size

@@ -3,6 +3,7 @@ import ./cells
 import ./plain/shape { Shape }
 import ./plain/solid
 import ./samples { Build }
+import ./seat
 import ./theater { Piece }
 
 test "a patch is swept, framed and hidden as a plain solid is" (seed: u64, build: Build) {
@@ -29,7 +30,10 @@ test "a patch is swept, framed and hidden as a plain solid is" (seed: u64, build
     expect Bounds { ..patch.tight_bounds(), front: 0, back: 0 }
       == Bounds { ..patch.to_body().bounds, front: 0, back: 0 }
 
-    (cover_screen, at) = (Screen(cover, Figure(cover)), rng.below(cover.notch_count()))
+    (cover_screen, at) = (
+      Screen(cover, Figure(cover), seat.straight_on, width, height),
+      rng.below(cover.notch_count()),
+    )
     standing = Shape(cover).shade_solids()[at]
     expect patch.cell_count() - patch.count_behind(cover_screen.at_notch(at))
       == expected.count_not_behind(standing)

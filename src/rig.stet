@@ -8,6 +8,7 @@ import ./figure { Figure, Placed }
 import ./moves { Move }
 import ./patch { Patch }
 import ./screen { Notches, Screen }
+import ./seat
 import ./table { Table }
 import ./theater { Piece, Theater }
 import ./box { Bounds, Cell }
@@ -86,7 +87,14 @@ fn find_screens(described: Theater, figures: [Figure]) -> List<Screen> {
   secret_count = described.pieces.count(piece => piece.is_secret)
   parallel.filled_by(figures.size, id => {
     piece = described.pieces[id]
-    Screen(piece, figures[id], may_hide: secret_count > Int(piece.is_secret))
+    Screen(
+      piece,
+      figures[id],
+      seat.straight_on,
+      described.width,
+      described.height,
+      may_hide: secret_count > Int(piece.is_secret),
+    )
   })
 }
 

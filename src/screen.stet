@@ -1,9 +1,11 @@
-// What a piece hides, at each of its notches.
+// What a piece hides from one viewpoint, at each of its notches.
 //
-// It hides just what's behind its shade. Unless it turns, that's the same as its space.
+// It hides just what appears behind its shade. Unless it turns, that's its own cells, each where it
+// appears. Every cell here is such a place, with its real depth.
 import ./body { Body }
 import ./box { Bounds, Cell, Spot }
 import ./figure { Figure, Placed }
+import ./seat { Viewpoint }
 import ./theater { Piece }
 import ./turning
 
@@ -30,14 +32,22 @@ pub spec fn Screen.hides(self, notch: Int, cell: Cell) -> Bool {
     and shade.hides(cell.shifted(-@right * notch, -@up * notch))
 }
 
-// A turntable's shades take time and memory, so they're left out if `may_hide` is false.
-pub fn Screen.new(piece: Piece, figure: Figure, may_hide: Bool = true) -> Screen {
-  shades: List<Body> = if not figure.is_turntable {
+// It may leave out depths at which the piece never appears in an opening of this size. A
+// turntable's shades take time and memory, so they're left out if `may_hide` is false.
+pub fn Screen.new(
+  piece: Piece,
+  figure: Figure,
+  viewpoint: Viewpoint,
+  width: Int,
+  height: Int,
+  may_hide: Bool = true,
+) -> Screen {
+  shades: List<Body> = if figure.is_turntable {
+    if may_hide { turning.shade_bodies(piece, viewpoint) } else { [] }
+  } else if viewpoint == seat.straight_on {
     [copy figure.bodies[0]]
-  } else if may_hide {
-    turning.shade_bodies(piece)
   } else {
-    []
+    [figure.bodies[0].slanted(viewpoint.slabs(figure.reach, width, height))]
   }
 
   (right, up, notch_count) = (figure.right, figure.up, figure.notch_count)
@@ -74,7 +84,7 @@ pub fn Screen.can_hide(self, spot: Spot) -> Bool {
 // The notches from `start` up to `end`.
 pub data Notches { start: Int, end: Int }
 
-// Returns the notches at which the piece may be in line with any of a box, seen from the front.
+// Returns the notches at which the piece may be in line with any of a box.
 pub fn Screen.notches_meeting(self, other: Bounds) -> Notches {
   ours = @shades[0].bounds
   @notches_within(

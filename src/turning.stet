@@ -10,6 +10,7 @@ import parallel
 import ./bits
 import ./body { Band, Body }
 import ./moves
+import ./seat { Viewpoint }
 import ./shadow { Shadow, Span }
 import ./theater { Piece }
 

@@ -35,6 +35,19 @@ test "so they do at right angles and at 30 degrees, where they only touch some s
   expect_plain_poses(Piece { name: "it", x: -far, z: far, travel: :turn(12), layers: [layer] })
 }
 
+test "from a seat, blocks hide the cells that their posts' slices would" (seed: u64) {
+  var rng = random.new(seed)
+  width = rng.between(1, 12)
+  var layers = List.filled_by(rng.between(1, 3), _ => samples.random_layer(edit rng, width))
+  for edit layer in layers { layer.thickness += rng.below(3) }
+  far = if rng.chance(0.2) { 999_000 } else { 0 }
+  (x, z) = (rng.between(-70, 70) - far, rng.between(1, 20) + far)
+  piece = Piece { name: "it", x, z, travel: :turn(rng.between(2, 24)), layers }
+  viewpoint = samples.random_viewpoint(edit rng)
+  expect shade_bodies(piece, viewpoint).map(it => fronts(cells.of_body(it)))
+    == Shape(piece).shade_solids(viewpoint).map(it => fronts(cells.of_solid(it)))
+}
+
 test "a row of the floor can take several words" {
   layer = samples.layer(1, ["#".repeat(30) + "  " + "#".repeat(38)])
   expect_plain_poses(Piece { name: "it", travel: :turn(3), layers: [layer] })
