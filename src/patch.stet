@@ -49,7 +49,8 @@ inline fn Patch.blank(bounds: Bounds, cuts: [Int]) -> Patch {
   Patch { bounds, cuts, words: List.filled(size, u64(0)) }
 }
 
-// Returns the part of some bounds that a piece passes through, in going forward from a notch.
+// Returns the part of some bounds that a piece passes through, in going forward from a notch. The
+// cuts are those that are within the bounds.
 pub fn Patch.swept(figure: Figure, cuts: [Int], notch: Int, steps: Int, clip: Bounds) -> Patch {
   require cuts.is_sorted(), notch >= 0
 
@@ -176,8 +177,10 @@ inline fn Patch.add_band(edit self, placed: Placed, band: Band, right: Int, up: 
     invariant @has_grown_from(old self) and @has_band(placed, band, index, right, up)
 
     strip = placed.body.strip(index)
-    while @front(first_plane) < strip.front { first_plane += 1 }
-    if @front(first_plane) != strip.front { panic("a patch is cut where each strip starts") }
+    if strip.back <= @bounds.front or strip.front >= @bounds.back { continue }
+    front = max(strip.front, @bounds.front)
+    while @front(first_plane) < front { first_plane += 1 }
+    if @front(first_plane) != front { panic("a patch is cut where each strip starts") }
     for column in 0..@columns() {
       invariant @has_grown_from(old self) and @has_band(placed, band, index, right, up)
       invariant @has_strip(placed, band, strip, right, up, @bounds.left + 64 * column)

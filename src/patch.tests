@@ -44,6 +44,19 @@ test "a patch is swept, framed and hidden as a plain solid is" (seed: u64, build
   expect cells.of_body(patch.to_body()) == cells.of_solid(expected)
 }
 
+test "a patch can be of just some of a piece's depths" (seed: u64, build: Build) {
+  var rng = random.new(seed)
+  var piece = build.piece(edit rng, "secret")
+  piece.layers[0].thickness += rng.below(4)
+  figure = Figure(piece)
+  front = rng.between(figure.reach.front, figure.reach.back - 1)
+  clip = Bounds { ..figure.reach, front, back: rng.between(front + 1, figure.reach.back) }
+  patch = Patch.swept(figure, cuts_for(figure.bodies, clip, []), 0, figure.gap_count(), clip)
+  expect cells.of_body(patch.to_body())
+    == cells.of_solid(solid.union(Shape(piece).pose_solids()))
+      .filter(it => front <= it.2 < clip.back)
+}
+
 test "a turn that's swept by arcs has just the cells of its gaps" (seed: u64) {
   var rng = random.new(seed)
   layer = samples.random_layer(edit rng, rng.between(1, 12))
