@@ -2,42 +2,95 @@
 import ./box { Bounds }
 import ./moves { Move }
 import ./patch { Patch }
-import ./screen { Screen }
+import ./rig { Rig, Sightline }
+import ./screen { Notches }
 import ./stage { Stage }
 
 // Calls visit with each piece that could hide more of a move's first step, and its best notch.
 // That's the one that hides most of the step, then most of the whole move, then the nearest.
+// A cell counts once for each viewpoint that it's seen from.
 pub fn each_best_notch(stage: Stage, move: Move, visit: fn(Int, Int)) {
   first_step = move.first_steps(1)
-  (step, whole) = (Seen(stage.in_view(first_step)), Seen(stage.in_view(move)))
+  (step, whole) = (Seen(stage, first_step), Seen(stage, move))
   for cover in stage.rig.covers(move.piece) {
-    (id, screen) = (cover.piece, stage.rig.screen(cover.piece))
-    if not step.patch.is_partly_behind(stage.rig.all_shade(id)) { continue }
+    id = cover.piece
+    if not step.can_be_lessened_by(id) { continue }
 
     // What a cover is hiding now would be seen once it had moved.
     best = if stage.is_in_line(cover) {
-      (bare_step, bare_whole) =
-        (stage.in_view(first_step, without: id), stage.in_view(move, without: id))
-      best_notch(Seen(bare_step), Seen(bare_whole), screen, stage.notch(id))
+      best_notch(
+        Seen(stage, first_step, without: id),
+        Seen(stage, move, without: id),
+        id,
+        stage.notch(id),
+      )
     } else {
-      best_notch(step, whole, screen, stage.notch(id))
+      best_notch(step, whole, id, stage.notch(id))
     }
 
     if best is some(score) and score.step < step.count { visit(id, score.notch) }
   }
 }
 
-data Seen { patch: Patch, count: Int, bounds: Bounds }
+// What's seen of a move along one sightline. `place` is the box that it appears in.
+data Glimpse { line: read Sightline, patch: Patch, count: Int, place: Bounds }
 
-fn Seen.new(take patch: Patch) -> Seen {
-  Seen { count: patch.cell_count(), bounds: patch.tight_bounds(), patch }
+// What's seen of a move, along each sightline that any of it is.
+data Seen { rig: read Rig, glimpses: List<Glimpse>, count: Int }
+
+fn Seen.new(stage: Stage, move: Move, without: Int? = none) -> Seen {
+  var seen = Seen { rig: stage.rig, glimpses: [], count: 0 }
+  for line in stage.rig.sightlines(move.piece) {
+    patch = stage.in_view(move, line, without)
+    count = patch.cell_count()
+    if count == 0 { continue }
+    place = patch.tight_bounds().shifted(line.slab.right, line.slab.up)
+    seen.glimpses.push(Glimpse { line, patch, count, place })
+    seen.count += count
+  }
+
+  seen
 }
 
-// Returns no more than the cells that would still be seen past anything within these bounds.
-fn Seen.least_left(self, cover: Bounds) -> Int {
-  both = @bounds.common(cover.shadow())
-  if both.is_empty() { return @count }
-  max(@count - (both.right - both.left) * (both.top - both.bottom) * (both.back - both.front), 0)
+fn Seen.can_be_lessened_by(self, cover: Int) -> Bool {
+  @glimpses.any(it => it.patch.is_partly_behind(@rig.all_shade(it.line, cover)))
+}
+
+// Returns how many of the cells would still be seen past a cover at a notch.
+fn Seen.left(self, cover: Int, notch: Int) -> Int {
+  @count - @glimpses.sum(it => it.patch.count_behind(@rig.shade(it.line, cover, notch)))
+}
+
+// Returns no more than that, by just the cover's bounds.
+inline fn Seen.least_left(self, cover: Int, notch: Int) -> Int {
+  @glimpses.sum(it => {
+    both = it.place.common(@rig.screen(it.line.viewpoint, cover).at_notch(notch).bounds().shadow())
+    if both.is_empty() { return it.count }
+    max(
+      it.count - (both.right - both.left) * (both.top - both.bottom) * (both.back - both.front),
+      0,
+    )
+  })
+}
+
+// Returns the notches at which a cover may be in line with any of the cells.
+fn Seen.notches_meeting(self, cover: Int) -> Notches {
+  var notches = screen.no_notches
+  for it in @glimpses {
+    notches = notches.hull(@rig.screen(it.line.viewpoint, cover).notches_meeting(it.place))
+  }
+
+  notches
+}
+
+// Returns those at which it may be in line with them all.
+fn Seen.notches_around(self, cover: Int) -> Notches {
+  var notches = Notches { start: 0, end: @rig.piece(cover).notch_count() }
+  for it in @glimpses {
+    notches = notches.common(@rig.screen(it.line.viewpoint, cover).notches_around(it.place))
+  }
+
+  notches
 }
 
 // `step` and `whole` count the cells that are still seen. The least score is the best.
@@ -46,19 +99,18 @@ data Score { step: Int, whole: Int, distance: Int, notch: Int }
 Score is Ordered
 
 // Returns none if no notch is in line with the step.
-fn best_notch(step: Seen, whole: Seen, cover: Screen, origin: Int) -> Score? {
+fn best_notch(step: Seen, whole: Seen, cover: Int, origin: Int) -> Score? {
   if nearest_to_hide_all(whole, cover, origin) is some(notch) {
     return Score { step: 0, whole: 0, distance: (notch - origin).abs(), notch }
   }
 
   // Once the most promising notch has been scored, few others can hope to beat it.
-  notches = cover.notches_meeting(step.bounds)
+  notches = step.notches_meeting(cover)
   hopes = List.filled_by(max(notches.end - notches.start, 0), index => {
     notch = notches.start + index
-    bounds = cover.at_notch(notch).bounds()
     Score {
-      step: step.least_left(bounds),
-      whole: whole.least_left(bounds),
+      step: step.least_left(cover, notch),
+      whole: whole.least_left(cover, notch),
       distance: (notch - origin).abs(),
       notch,
     }
@@ -74,22 +126,21 @@ fn best_notch(step: Seen, whole: Seen, cover: Screen, origin: Int) -> Score? {
   best
 }
 
-fn improve(edit best: Score, hope: Score, step: Seen, whole: Seen, cover: Screen) {
-  standing = cover.at_notch(hope.notch)
-  score = Score { ..hope, step: step.count - step.patch.count_behind(standing) }
+fn improve(edit best: Score, hope: Score, step: Seen, whole: Seen, cover: Int) {
+  score = Score { ..hope, step: step.left(cover, hope.notch) }
   if score < best {
-    best = min(best, Score { ..score, whole: whole.count - whole.patch.count_behind(standing) })
+    best = min(best, Score { ..score, whole: whole.left(cover, hope.notch) })
   }
 }
 
 // Of two that are as near, it returns the lower.
-fn nearest_to_hide_all(seen: Seen, cover: Screen, origin: Int) -> Int? {
-  notches = cover.notches_around(seen.bounds)
+fn nearest_to_hide_all(seen: Seen, cover: Int, origin: Int) -> Int? {
+  notches = seen.notches_around(cover)
   var below = min(origin, notches.end - 1), above = max(origin + 1, notches.start)
   while below >= notches.start or above < notches.end {
     is_below = above >= notches.end or (below >= notches.start and origin - below <= above - origin)
     notch = if is_below { below } else { above }
-    if seen.patch.count_behind(cover.at_notch(notch)) == seen.count { return notch }
+    if seen.left(cover, notch) == 0 { return notch }
     if is_below { below -= 1 } else { above += 1 }
   }
 

@@ -39,7 +39,7 @@ spec fn is_bare_way(rig: Rig, id: Int, origin: Int, steps: Int) -> Bool {
 pub spec fn is_beyond_hiding(rig: Rig, route: Move) -> Bool {
   any cell: Cell {
     rig.sweeps(route, cell)
-      and rig.is_framed(cell)
+      and rig.is_framed(theater.in_front, cell)
       and is_bare(rig, route.piece, rig.piece_count(), cell)
   }
 }
@@ -48,7 +48,7 @@ pub spec fn is_beyond_hiding(rig: Rig, route: Move) -> Bool {
 spec fn is_bare(rig: Rig, secret: Int, count: Int, cell: Cell) -> Bool {
   every id in 0..count {
     every notch in 0..(rig.theater.pieces.get(id)?.notch_count() else 0) {
-      id == secret or not rig.hides(id, notch, cell)
+      id == secret or not rig.hides(theater.in_front, id, notch, cell)
     }
   }
 }
@@ -63,7 +63,7 @@ pub fn is_bare_spot(rig: Rig, route: Move, spot: Spot) -> Bool {
   for id in 0..rig.piece_count() {
     invariant is_bare(rig, route.piece, id, spot.cell())
 
-    if id != route.piece and rig.screen(id).can_hide(spot) { return false }
+    if id != route.piece and rig.screen(theater.in_front, id).can_hide(spot) { return false }
   }
 
   for step in 0..route.length() {

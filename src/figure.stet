@@ -14,6 +14,10 @@ pub spec fn Placed.hides(self, cell: Cell) -> Bool { @body.hides(cell.shifted(-@
 
 pub fn Placed.bounds(self) -> Bounds { @body.bounds.shifted(@right, @up) }
 
+pub inline fn Placed.shifted(self, right: Int, up: Int) -> Placed {
+  Placed { body: @body, right: @right + right, up: @up + up }
+}
+
 pub fn Placed.is_at(self, spot: Spot) -> Bool {
   claim result == @has(spot.cell())
 

@@ -395,6 +395,91 @@ test "a wall turns to face the audience if a secret piece would show past its ed
   )
 }
 
+test "a flat moves over to hide a secret piece from a seat, and still hides it from the front"
+    with scenarios {
+  sheet = """
+     0-0   SCENE 1: One
+
+     1-8   open change, 8 ticks
+     1-4     A  flat     slides left from 0 to 2
+     3-5     B  ghost    flies up from 0 to 1, unseen
+     5-8     A  flat     slides right from 2 to 0
+     9-9   SCENE 2: Two
+
+    10 ticks, 0 curtains
+
+    """
+  expect_sheet(
+    seated_ghost(
+      "8 1; seat left -50 0",
+      "piece flat; at 4 0 2; slide -4; motors A; |###",
+      "4 -1 5",
+      "",
+    ),
+    sheet,
+  )
+}
+
+// A secret ghost rises by one cell, behind some scenery that the first scene may set.
+fn seated_ghost(opening: Str, scenery: Str, place: Str, setting: Str) -> Text {
+  lines("""
+    opening {opening}; clutch 1
+    {scenery}
+    piece ghost; at {place}; fly 1; motors B; secret; |G
+    scene One; hold 1; {setting}
+    scene Two; hold 1; set ghost 1
+    """)
+}
+
+test "different pieces may hide a secret one from different seats" with scenarios {
+  sheet = """
+    0-0  SCENE 1: One
+
+    1-3  open change, 3 ticks
+    1-3    B  ghost    flies up from 0 to 1, unseen
+    4-4  SCENE 2: Two
+
+    5 ticks, 0 curtains
+
+    """
+  scenery = "piece post; at 1 0 2; |P; piece tree; at 3 0 2; |T"
+  expect_sheet(seated_ghost("6 1; seat right 50 0", scenery, "1 -1 6", ""), sheet)
+}
+
+test "one post can't be in two places, to hide a secret piece from two views" with scenarios {
+  sheet = """
+     0-0   SCENE 1: One
+
+     1-9   curtain change, 9 ticks: no order of moves gets ghost to its place with the others in theirs
+     1-3     A  curtain  flies down from open to closed
+     4-6     B  ghost    flies up from 0 to 1, unseen
+     7-9     A  curtain  flies up from closed to open
+    10-10  SCENE 2: Two
+
+    11 ticks, 1 curtain
+
+    """
+  post = "piece post; at 1 0 2; slide 2; motors A; |P"
+  expect_sheet(seated_ghost("6 1; seat right 50 0", post, "1 -1 6", ""), sheet)
+}
+
+test "a turntable turns until its shifted slices hide a secret piece from a seat" with scenarios {
+  sheet = """
+    0-0  SCENE 1: One
+
+    1-6  open change, 6 ticks
+    1-3    A  wall     turns counterclockwise from 1 to 2
+    2-4    B  ghost    flies up from 0 to 1, unseen
+    4-6    A  wall     turns clockwise from 2 to 1
+    7-7  SCENE 2: Two
+
+    8 ticks, 0 curtains
+
+    """
+  wall = "piece wall; at 2 0 5; turn 12; motors A; |#####"
+  expect_sheet(seated_ghost("16 1; seat right 100 0", wall, "3 -1 9", "set wall 1"), sheet)
+}
+
 test "a seat sees the sides of a thick piece and into the wings, but not under the floor"
     with scenarios {
   text = lines("""

@@ -4,20 +4,29 @@ import ./cells { Cell }
 import ./plain/shape { Shape }
 import ./clutches { Cue }
 import ./rig { Rig }
+import ./seat { Viewpoint }
 import ./theater { Motor }
 
 pub type Model {
   rig: read Rig,
-  cells: List<List<Set<Cell>>>,   // by piece and pose
-  shades: List<List<Set<Cell>>>,  // by piece and notch
+  cells: List<List<Set<Cell>>>,  // by piece and pose
+  viewpoints: List<Viewpoint>,
+  shades: List<List<List<Set<Cell>>>>,  // by viewpoint, piece and notch, where they appear
 }
 
 pub fn Model.new(rig: Rig) -> Model {
   shapes = rig.theater.pieces.map(piece => Shape(piece))
+  viewpoints: List<Viewpoint> =
+    [Viewpoint { right: 0, up: 0 }] + rig.theater.seats.map(it => it.viewpoint)
   Model {
     rig,
-    cells: shapes.map(shape => shape.pose_solids().map(it => Set.of(cells.of_solid(it)))),
-    shades: shapes.map(shape => shape.shade_solids().map(it => Set.of(cells.of_solid(it)))),
+    cells: shapes.map(each => each.pose_solids().map(it => Set.of(cells.of_solid(it)))),
+    shades: viewpoints.map(
+      viewpoint => shapes.map(
+        each => each.shade_solids(viewpoint).map(it => Set.of(cells.of_solid(it)))
+      )
+    ),
+    viewpoints,
   }
 }
 
@@ -29,7 +38,9 @@ pub fn Model.is_safe(self, poses: [Int], id: Int) -> Bool {
       if other != id and @cells[other][pose].has(cell) { return false }
     }
 
-    if must_hide and @is_seen(poses, cell) { return false }
+    for viewpoint in 0..@viewpoints.size {
+      if must_hide and @is_seen(poses, viewpoint, cell) { return false }
+    }
   }
 
   true
@@ -50,25 +61,35 @@ pub fn Model.nearest(self, notches: [Int], x: Int, y: Int) -> Int? {
   none
 }
 
-fn Model.is_seen(self, poses: [Int], cell: Cell) -> Bool {
-  (x, y, depth) = cell
-  if not (0 <= x < @rig.theater.width and 0 <= y < @rig.theater.height) { return false }
+// Returns where a cell appears, if that's in the opening and the cell isn't under the floor.
+fn Model.place_of(self, viewpoint: Int, cell: Cell) -> Cell? {
+  (right, up) = shape.shift(@viewpoints[viewpoint], cell.2)
+  (x, y) = (cell.0 + right, cell.1 + up)
+  if cell.1 < 0 or not (0 <= x < @rig.theater.width and 0 <= y < @rig.theater.height) {
+    return none
+  }
+
+  (x, y, cell.2)
+}
+
+fn Model.is_seen(self, poses: [Int], viewpoint: Int, cell: Cell) -> Bool {
+  (x, y, depth) = @place_of(viewpoint, cell) else return false
   if poses[theater.curtain] == 2 * @rig.theater.height { return false }
   for other, pose in poses {
     if pose % 2 == 1 { continue }
     for z in 0..depth {
-      if @shades[other][pose / 2].has((x, y, z)) { return false }
+      if @shades[viewpoint][other][pose / 2].has((x, y, z)) { return false }
     }
   }
 
   true
 }
 
-// Whether a piece has a cell in the opening that no other hides at any notch.
-pub fn Model.is_bare(self, id: Int, pose: Int) -> Bool {
-  @cells[id][pose].any(((x, y, depth)) => {
-    if not (0 <= x < @rig.theater.width and 0 <= y < @rig.theater.height) { return false }
-    for other, all in @shades {
+// Whether a piece has a cell in view from a viewpoint that no other hides at any notch.
+pub fn Model.is_bare(self, viewpoint: Int, id: Int, pose: Int) -> Bool {
+  @cells[id][pose].any(cell => {
+    (x, y, depth) = @place_of(viewpoint, cell) else return false
+    for other, all in @shades[viewpoint] {
       for shade in all {
         for z in 0..depth {
           if other != id and shade.has((x, y, z)) { return false }

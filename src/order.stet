@@ -128,10 +128,12 @@ fn is_always_seen(stage: Stage, route: Move) -> Bool {
   claim if result { dead_end.is_beyond_hiding(stage.rig, route) }
 
   rig = stage.rig
-  var seen = stage.in_view(route)
+  line = rig.sightlines(route.piece).first_where(it => it.viewpoint == theater.in_front)
+    else return false
+  var seen = stage.in_view(route, line)
   for cover in rig.covers(route.piece) {
     if seen.is_empty() { break }
-    seen.hide_behind(rig.all_shade(cover.piece))
+    seen.hide_behind(rig.all_shade(line, cover.piece))
   }
 
   spot = seen.any_spot() else return false

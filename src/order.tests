@@ -52,9 +52,7 @@ test "it says why it's stuck" {
   expect order_for(groove, [0, 0, 0], [0, 8, 8], effort: 3) == "left: gave_up"
 }
 
-test "it finds an order exactly when trying every step would" (seed: u64, variation: u8) {
-  var rng = random.new(seed)
-  built = Rig(samples.random_theater(edit rng, 4))
+fn expect_order_if_possible(built: Rig, variation: Int, edit rng: random.Rng) {
   var notches = samples.random_notches(built, edit rng) else return
   if rng.chance(0.2) { notches[theater.curtain] = built.theater.height }
   start = Stage(built, notches)
@@ -71,6 +69,18 @@ test "it finds an order exactly when trying every step would" (seed: u64, variat
   }
 }
 
+test "it finds an order exactly when trying every step would" (seed: u64, variation: u8) {
+  var rng = random.new(seed)
+  built = Rig(samples.random_theater(edit rng, 4))
+  expect_order_if_possible(built, variation, edit rng)
+}
+
+test "so it does with seats" (seed: u64, variation: u8) {
+  var rng = random.new(seed)
+  built = Rig(samples.seated_theater(edit rng))
+  expect_order_if_possible(built, variation, edit rng)
+}
+
 fn expect_true_verdicts_on_cover(take described: theater.Theater, edit rng: random.Rng) {
   described.pieces[1].is_secret = true
   built = Rig(described)
@@ -80,7 +90,7 @@ fn expect_true_verdicts_on_cover(take described: theater.Theater, edit rng: rand
     goal = rng.below(piece.notch_count())
     if goal == notches[1] { continue }
     is_bare = stage.routes(1, goal).all(route => {
-      samples.range_of(route.length()).any(step => plain.is_bare(1, route.gap(piece, step)))
+      samples.range_of(route.length()).any(step => plain.is_bare(0, 1, route.gap(piece, step)))
     })
 
     var goals = copy notches

@@ -8,7 +8,7 @@ import ./figure { Figure, Placed }
 import ./moves { Move }
 import ./patch { Patch }
 import ./screen { Notches, Screen }
-import ./seat
+import ./seat { Slab, Viewpoint }
 import ./table { Table }
 import ./theater { Piece, Theater }
 import ./box { Bounds, Cell }
@@ -19,16 +19,20 @@ pub data Neighbor { piece: Int, table: Table }
 // A piece that can hide some of a secret one, and the only notches at which it might.
 pub data Cover { piece: Int, notches: Notches }
 
-// What can hide a secret piece, and the depths to cut its patches at.
-data Hiding { covers: List<Cover> = [], cuts: List<Int> = [] }
+// A part of a secret piece's space that's in view from one viewpoint, and all at one shift. From
+// straight in front, one of these has all that's in view.
+pub data Sightline { viewpoint: Int, slab: Slab, cuts: List<Int> }
+
+// Where a secret piece may be seen, what can hide it, and the depths to cut its patches at.
+data Hiding { lines: List<Sightline> = [], covers: List<Cover> = [], cuts: List<Int> = [] }
 
 pub type Rig {
   pub readonly theater: Theater,
   figures: List<Figure>,
   whole: ProofOnly<List<Figure>>,  // the figures, before any gaps were dropped
   all_neighbors: List<List<Neighbor>>,
-  screens: List<Screen>,
-  all_shades: List<Body> = [],  // each cover's shades, at all of its notches at once
+  screens: List<List<Screen>>,        // by viewpoint and piece
+  all_shades: List<List<Body>> = [],  // likewise, each cover's shades at all of its notches at once
   hidings: List<Hiding> = [],
 }
   // The figures are those of the pieces, and no two can share a cell unless a table says so.
@@ -66,31 +70,36 @@ pub fn Rig.new(take described: Theater) -> Rig {
 
   all_neighbors = find_neighbors(figures)
   for id, neighbors in all_neighbors { check_tables(described.pieces, id, neighbors) }
-  screens = find_screens(described, figures)
+  screens = List.filled_by(
+    described.viewpoint_count(),
+    number => find_screens(described, figures, described.viewpoint(number)),
+  )
   var rig = Rig { theater: described, all_neighbors, screens, whole: proof_only(figures), figures }
-  candidates = List.filled_by(rig.piece_count(), id => rig.may_cover(id))
+  lines = List.filled_by(rig.piece_count(), id => rig.find_sightlines(id))
+  candidates = List.filled_by(rig.piece_count(), id => rig.may_cover(id, lines[id]))
   all_candidates = Set.of(candidates.flatten())
-  rig.all_shades = parallel.filled_by(rig.piece_count(), id => {
+  rig.all_shades = rig.screens.map(all => parallel.filled_by(all.size, id => {
     if all_candidates.has(id) {
-      patch.all_shade_of(rig.screens[id], rig.theater.width, rig.theater.height)
+      patch.all_shade_of(all[id], rig.theater.width, rig.theater.height)
     } else {
       Body()
     }
-  })
+  }))
 
-  rig.hidings = parallel.filled_by(rig.piece_count(), id => rig.find_hiding(id, candidates[id]))
+  rig.hidings =
+    parallel.filled_by(rig.piece_count(), id => rig.find_hiding(id, lines[id], candidates[id]))
   drop_gaps(edit rig.figures, rig.theater.pieces)
   rig
 }
 
-fn find_screens(described: Theater, figures: [Figure]) -> List<Screen> {
+fn find_screens(described: Theater, figures: [Figure], viewpoint: Viewpoint) -> List<Screen> {
   secret_count = described.pieces.count(piece => piece.is_secret)
   parallel.filled_by(figures.size, id => {
     piece = described.pieces[id]
     Screen(
       piece,
       figures[id],
-      seat.straight_on,
+      viewpoint,
       described.width,
       described.height,
       may_hide: secret_count > Int(piece.is_secret),
@@ -167,31 +176,57 @@ inline fn may_touch(a: Figure, b: Figure) -> Bool {
   a.reach.meets(b.reach)
 }
 
-// Returns the pieces whose bounds are in front of a secret piece's.
-fn Rig.may_cover(self, id: Int) -> List<Int> {
+// Returns them in order of their viewpoints, with no cuts yet.
+fn Rig.find_sightlines(self, id: Int) -> List<Sightline> {
   if not @piece(id).is_secret { return [] }
-  in_view = @figures[id].reach.framed(@theater.width, @theater.height)
+  reach = @figures[id].reach
+  above_floor = Bounds { ..reach, bottom: max(reach.bottom, 0) }
+  var lines = List<Sightline>()
+  for viewpoint in 0..@theater.viewpoint_count() {
+    for slab in @theater.viewpoint(viewpoint).slabs(above_floor, @theater.width, @theater.height) {
+      lines.push(Sightline { viewpoint, slab, cuts: [] })
+    }
+  }
+
+  lines
+}
+
+// Returns the pieces whose bounds appear in front of a secret piece's.
+fn Rig.may_cover(self, id: Int, lines: [Sightline]) -> List<Int> {
   List.filled_by(@piece_count(), other => other).filter(other => {
-    other != id and @screens[other].reach.shadow().meets(in_view)
+    other != id
+      and lines.any(line => @screen(line.viewpoint, other).reach.shadow().meets(line.slab.place()))
   })
 }
 
-fn Rig.find_hiding(self, id: Int, candidates: [Int]) -> Hiding {
+fn Rig.find_hiding(self, id: Int, take lines: List<Sightline>, candidates: [Int]) -> Hiding {
   if not @piece(id).is_secret { return Hiding {} }
   figure = @figures[id]
-  cuts = patch.cuts_for(figure.bodies, figure.reach, candidates.map(other => @screens[other].reach))
-  frame = figure.reach.framed(@theater.width, @theater.height)
-  in_view = Patch.swept(figure, cuts, 0, figure.gap_count(), frame)
-  covers = candidates
-    .filter(other => in_view.is_partly_behind(@all_shade(other)))
-    .map(piece => Cover { piece, notches: @screens[piece].notches_meeting(frame) })
-  Hiding { covers, cuts }
+  cuts = patch.cuts_for(figure.bodies, figure.reach, candidates.map(other => @figures[other].reach))
+  var notches = List.filled(candidates.size, screen.no_notches)
+  for edit line in lines {
+    line.cuts = cuts.filter(z => line.slab.bounds.front < z < line.slab.bounds.back)
+    in_view = Patch.swept(figure, line.cuts, 0, figure.gap_count(), line.slab.bounds)
+    for index, other in candidates {
+      if not in_view.is_partly_behind(@all_shade(line, other)) { continue }
+      notches[index] =
+        notches[index].hull(@screen(line.viewpoint, other).notches_meeting(line.slab.place()))
+    }
+  }
+
+  covers = List
+    .filled_by(candidates.size, index => Cover {
+      piece: candidates[index],
+      notches: notches[index],
+    })
+    .filter(cover => not cover.notches.is_empty())
+  Hiding { lines, covers, cuts }
 }
 
 pub inline fn Rig.piece_count(self) -> Int { @theater.pieces.size }
 pub inline fn Rig.piece(self, id: Int) -> read Piece { @theater.pieces[id] }
 pub inline fn Rig.figure(self, id: Int) -> read Figure { @figures[id] }
-pub inline fn Rig.screen(self, id: Int) -> read Screen { @screens[id] }
+pub inline fn Rig.screen(self, viewpoint: Int, id: Int) -> read Screen { @screens[viewpoint][id] }
 pub inline fn Rig.neighbors(self, id: Int) -> [Neighbor] { @all_neighbors[id] }
 
 pub spec fn Rig.neighbors_of(self, id: Int) -> [Neighbor] {
@@ -208,28 +243,48 @@ pub proof fn tables_suffice(rig: Rig, id: Int, pose: Int, other: Int, other_pose
   prove if do_share { rig.whole[id].collides(pose, rig.whole[other], other_pose) }
 }
 
-// Returns the scenery that could ever hide some of a secret piece. Other pieces have none.
+// Returns the scenery that could ever hide some of a secret piece from anyone. Other pieces have
+// none.
 pub inline fn Rig.covers(self, id: Int) -> [Cover] { @hidings[id].covers }
 
 pub spec fn Rig.covers_of(self, id: Int) -> [Cover] {
   if 0 <= id < @hidings.size { @hidings[id].covers } else { [] }
 }
 
-// Returns a shade that hides all that a cover does at one notch or another.
-pub fn Rig.all_shade(self, cover: Int) -> Placed { Placed { body: @all_shades[cover] } }
+// Returns the parts of a secret piece's space that anyone can see into. Other pieces have none.
+pub inline fn Rig.sightlines(self, id: Int) -> [Sightline] { @hidings[id].lines }
+
+// Returns a cover's shade at a notch, moved to be straight in front of the cells that it hides
+// along a sightline.
+pub inline fn Rig.shade(self, line: Sightline, cover: Int, notch: Int) -> Placed {
+  @screen(line.viewpoint, cover).at_notch(notch).shifted(-line.slab.right, -line.slab.up)
+}
+
+// Returns such a shade that hides all that a cover does at one notch or another.
+pub fn Rig.all_shade(self, line: Sightline, cover: Int) -> Placed {
+  Placed { body: @all_shades[line.viewpoint][cover], right: -line.slab.right, up: -line.slab.up }
+}
 
 // Whether a piece takes up a cell in a pose.
 pub spec fn Rig.has(self, id: Int, pose: Int, cell: Cell) -> Bool {
   @whole.get(id) is some(figure) and 0 <= pose < figure.pose_count() and figure.has(pose, cell)
 }
 
-// Whether a piece that stands at a notch hides a cell.
-pub spec fn Rig.hides(self, id: Int, notch: Int, cell: Cell) -> Bool {
-  @screens.get(id) is some(screen) and screen.hides(notch, cell)
+pub spec fn Rig.place_of(self, viewpoint: Int, cell: Cell) -> Cell {
+  (@theater.seats.get(viewpoint - 1)?.viewpoint else seat.straight_on).place_of(cell)
 }
 
-pub spec fn Rig.is_framed(self, cell: Cell) -> Bool {
-  0 <= cell.x < @theater.width and 0 <= cell.y < @theater.height
+// Whether a piece that stands at a notch hides a cell from a viewpoint.
+pub spec fn Rig.hides(self, viewpoint: Int, id: Int, notch: Int, cell: Cell) -> Bool {
+  @screens.get(viewpoint) is some(all)
+    and all.get(id) is some(it)
+    and it.hides(notch, @place_of(viewpoint, cell))
+}
+
+// Whether a cell is above the floor, and appears inside the opening.
+pub spec fn Rig.is_framed(self, viewpoint: Int, cell: Cell) -> Bool {
+  place = @place_of(viewpoint, cell)
+  cell.y >= 0 and 0 <= place.x < @theater.width and 0 <= place.y < @theater.height
 }
 
 pub spec fn Rig.sweeps(self, move: Move, cell: Cell) -> Bool {
@@ -240,24 +295,26 @@ pub spec fn Rig.sweeps(self, move: Move, cell: Cell) -> Bool {
 }
 
 // Returns all the space that a secret piece's move passes through.
-pub fn Rig.sweep(self, move: Move) -> Patch { @swept(move, @figures[move.piece].reach) }
-
-// Returns the part of that which is in line with the opening.
-pub fn Rig.framed_sweep(self, move: Move) -> Patch {
-  claim every cell: Cell {
-    not (@is_framed(cell) and @sweeps(move, cell)) or result.holds(cell)
-  }
-
-  @swept(move, @figures[move.piece].reach.framed(@theater.width, @theater.height))
+pub fn Rig.sweep(self, move: Move) -> Patch {
+  @swept(move, @figures[move.piece].reach, @hidings[move.piece].cuts)
 }
 
-fn Rig.swept(self, move: Move, clip: Bounds) -> Patch {
+// Returns the part of that which is in one of its sightlines.
+pub fn Rig.framed_sweep(self, move: Move, line: Sightline) -> Patch {
+  claim every cell: Cell {
+    not (line.slab.bounds.has(cell) and @sweeps(move, cell)) or result.holds(cell)
+  }
+
+  @swept(move, line.slab.bounds, line.cuts)
+}
+
+fn Rig.swept(self, move: Move, clip: Bounds, cuts: [Int]) -> Patch {
   claim every cell: Cell {
     not (clip.has(cell) and @sweeps(move, cell)) or result.holds(cell)
   }
 
   notch = if move.steps > 0 { move.origin } else { move.target(@piece(move.piece)) }
-  patch = Patch.swept(@figures[move.piece], @hidings[move.piece].cuts, notch, move.length(), clip)
+  patch = Patch.swept(@figures[move.piece], cuts, notch, move.length(), clip)
   spec piece = @theater.pieces[move.piece]
   prove every step in 0..move.step_count() {
     every cell: Cell {

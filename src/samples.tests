@@ -5,7 +5,7 @@ import ./view { View }
 import ./moves { Move }
 import ./rig { Rig }
 import ./script
-import ./seat { Viewpoint }
+import ./seat { Seat, Viewpoint }
 import ./stage { Stage }
 import ./theater { Color, Layer, Motor, Piece, Scene, Theater, Travel }
 
@@ -172,6 +172,33 @@ pub fn random_layer(edit rng: random.Rng, width: Int) -> Layer {
 
   rows[0] = "#" + rows[0][1..]
   layer(rng.between(1, 2), rows)
+}
+
+pub fn with_seats(take described: Theater, edit rng: random.Rng) -> Theater {
+  for number in 1..=rng.between(1, 3) {
+    described.seats.push(Seat { name: "seat{number}", viewpoint: random_viewpoint(edit rng) })
+  }
+
+  described
+}
+
+// Makes a small stage with seats and no scenes. Its first piece is secret, and is behind turntables
+// or behind flats that can slide or fly over it.
+pub fn seated_theater(edit rng: random.Rng) -> Theater {
+  if rng.chance(0.3) { return with_seats(revolving_theater(edit rng), edit rng) }
+  var described = random_theater(edit rng, 4)
+  for id in 1..=4 {
+    edit piece = described.pieces[id]
+    (piece.x, piece.y) = (rng.between(0, 3), rng.between(-1, 1))
+    if id == 1 { (piece.z, piece.is_secret) = (rng.between(5, 7), true) }
+    if id == 1 or piece.travel is :turn(_) { continue }
+    (piece.x, piece.z) = (piece.x - 1, id - 1)
+    piece.layers = [
+      layer(rng.between(1, 2), List.filled(rng.between(1, 3), "#".repeat(rng.between(2, 5)))),
+    ]
+  }
+
+  with_seats(described, edit rng)
 }
 
 // Some are level with the stage or in line with it, and some have halves to round.

@@ -84,6 +84,21 @@ pub fn Screen.can_hide(self, spot: Spot) -> Bool {
 // The notches from `start` up to `end`.
 pub data Notches { start: Int, end: Int }
 
+pub const no_notches = Notches { start: 0, end: 0 }
+
+pub inline fn Notches.is_empty(self) -> Bool { @start >= @end }
+
+// Returns the shortest range that has both.
+pub fn Notches.hull(self, other: Notches) -> Notches {
+  if @is_empty() { return other }
+  if other.is_empty() { return self }
+  Notches { start: min(@start, other.start), end: max(@end, other.end) }
+}
+
+pub fn Notches.common(self, other: Notches) -> Notches {
+  Notches { start: max(@start, other.start), end: min(@end, other.end) }
+}
+
 // Returns the notches at which the piece may be in line with any of a box.
 pub fn Screen.notches_meeting(self, other: Bounds) -> Notches {
   ours = @shades[0].bounds
@@ -107,9 +122,7 @@ fn Screen.notches_within(self, right: (Int, Int), up: (Int, Int)) -> Notches {
   var found = Notches { start: 0, end: @notch_count }
   if @is_turntable { return found }
   for (step, (least, most)) in [(@right, right), (@up, up)] {
-    if least > most or (step == 0 and not least <= 0 <= most) {
-      return Notches { start: 0, end: 0 }
-    }
+    if least > most or (step == 0 and not least <= 0 <= most) { return no_notches }
 
     if step == 0 { continue }
     found.start = max(found.start, min(step * least, step * most))

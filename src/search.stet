@@ -47,8 +47,9 @@ inline fn is_sooner(a: Entry, b: Entry) -> Bool {
   a.total < b.total or (a.total == b.total and a.node < b.node)
 }
 
-// What's seen of a secret route from the node that's being expanded.
-data Sighting { route: Move, seen: Patch, seen_count: Int }
+// What's seen of a secret route from the node that's being expanded, along one of its piece's
+// sightlines.
+data Sighting { route: Move, line: Int, seen: Patch, seen_count: Int }
 
 // One of these is used for many searches, so that its lists are made just once.
 pub type Search {
@@ -365,26 +366,42 @@ fn secret_obstacles(
   }
 
   sweep_size = (route, size)
-  blockers + 1.0 + 8.0 * F64(exposed) / F64(size)
+  blockers + 1.0 + 8.0 * F64(exposed) / F64(size * stage.rig.theater.viewpoint_count())
+}
+
+// A cell counts once for each viewpoint that it's seen from.
+fn exposed_count(stage: Stage, route: Move, last: Move, edit sightings: List<Sighting>) -> Int {
+  var count = 0
+  for line in 0..stage.rig.sightlines(route.piece).size {
+    count += exposed_along(stage, route, line, last, edit sightings)
+  }
+
+  count
 }
 
 // Most moves start from where they hid none of the route. Without their pieces, the same cells are
 // seen after all of them.
-fn exposed_count(stage: Stage, route: Move, last: Move, edit sightings: List<Sighting>) -> Int {
-  (secret, mover) = (stage.rig.figure(route.piece), stage.rig.screen(last.piece))
+inline fn exposed_along(
+  stage: Stage,
+  route: Move,
+  number: Int,
+  last: Move,
+  edit sightings: List<Sighting>,
+) -> Int {
+  (rig, line) = (stage.rig, stage.rig.sightlines(route.piece)[number])
   if last.piece == route.piece
-      or mover.at_notch(last.origin).bounds().shadow().meets(secret.reach) {
-    return stage.in_view(route).cell_count()
+      or rig.shade(line, last.piece, last.origin).bounds().shadow().meets(line.slab.bounds) {
+    return stage.in_view(route, line).cell_count()
   }
 
-  index = sightings.find_where(it => it.route == route) else sightings.size
+  index = sightings.find_where(it => it.line == number and it.route == route) else sightings.size
   if index == sightings.size {
-    seen = stage.in_view(route, without: last.piece)
-    sightings.push(Sighting { route, seen_count: seen.cell_count(), seen })
+    seen = stage.in_view(route, line, without: last.piece)
+    sightings.push(Sighting { route, line: number, seen_count: seen.cell_count(), seen })
   }
 
   sightings[index].seen_count
-    - sightings[index].seen.count_behind(mover.at_notch(stage.notch(last.piece)))
+    - sightings[index].seen.count_behind(rig.shade(line, last.piece, stage.notch(last.piece)))
 }
 
 fn Search.moves_to(self, index: Int) -> List<Move> {

@@ -13,6 +13,21 @@ pub data Seat { name: Text, viewpoint: Viewpoint }
 
 pub const straight_on = Viewpoint { right: 0, up: 0 }
 
+// Where a cell appears. It keeps its depth.
+pub spec fn Viewpoint.place_of(self, cell: Cell) -> Cell {
+  cell.shifted(rounded(@right * cell.z), rounded(@up * cell.z))
+}
+
+// The cell at another depth that appears in the same place as this one.
+pub spec fn Viewpoint.in_line_with(self, cell: Cell, z: Int) -> Cell {
+  Cell { ..@place_of(cell), z }.shifted(-rounded(@right * z), -rounded(@up * z))
+}
+
+// A number of hundredths to the nearest whole, with halves away from zero.
+pub spec fn rounded(hundredths: Int) -> Int {
+  if hundredths >= 0 { (hundredths + 50).floor_div(100) } else { -(50 - hundredths).floor_div(100) }
+}
+
 // Returns how far right and up the slice at a depth appears.
 pub inline fn Viewpoint.shift(self, depth: Int) -> (Int, Int) {
   (nearest_cell(@right * depth), nearest_cell(@up * depth))
@@ -22,6 +37,9 @@ inline fn nearest_cell(hundredths: Int) -> Int { (hundredths + 50 * hundredths.s
 
 // A box whose slices all appear shifted by the same number of cells.
 pub data Slab { bounds: Bounds, right: Int, up: Int }
+
+// Returns the box that a slab appears in.
+pub inline fn Slab.place(self) -> Bounds { @bounds.shifted(@right, @up) }
 
 // Returns the part of a box that appears inside an opening of this size, from the front back.
 pub fn Viewpoint.slabs(self, space: Bounds, width: Int, height: Int) -> List<Slab> {

@@ -134,6 +134,11 @@ test "so does a show whose covers are turntables" (seed: u64) {
   expect_good_show(samples.show_on(samples.revolving_theater(edit rng), edit rng, 4) else return)
 }
 
+test "so does a show that's watched from several seats" (seed: u64) {
+  var rng = random.new(seed)
+  expect_good_show(samples.show_on(samples.seated_theater(edit rng), edit rng, 4) else return)
+}
+
 test "so does a show on a wide or a tall stage" (seed: u64, build: Build) {
   var rng = random.new(seed)
   built = samples.show_on(build.theater(edit rng, 4), edit rng, 3) else return
@@ -207,6 +212,19 @@ test "it refuses to move the curtain without a reason" {
   expect is_sound(built, acts, 1)
   acts[1].curtain = none
   expect not is_sound(built, acts, 1)
+}
+
+test "it refuses a plan that hides a secret piece only from the front" {
+  pieces = """
+    piece post; at 1 0 2; |#; piece ghost; at 1 -1 6; fly 1; secret; |#
+    scene one; scene two; set ghost 1
+    """
+  (bare, seated) = (
+    samples.rig_from("opening 6 1; {pieces}"),
+    samples.rig_from("opening 6 1; seat near 0 0; seat side 50 0; {pieces}"),
+  )
+  acts = copy plan(bare, 100).acts
+  expect is_sound(bare, acts, 1) and not is_sound(seated, acts, 1)
 }
 
 test "a plan with an unsound act stops the program" {

@@ -2,7 +2,7 @@
 import ./box { Cell }
 import ./moves { Move }
 import ./patch { Patch }
-import ./rig { Cover, Neighbor, Rig }
+import ./rig { Cover, Neighbor, Rig, Sightline }
 import ./rules
 import ./theater
 
@@ -61,22 +61,16 @@ pub fn Stage.is_curtain_closed(self) -> Bool {
   @pose(theater.curtain) == moves.standing(@rig.theater.height)
 }
 
-// Returns the cells that the audience could see a secret piece in during a move. Only scenery
+// Returns the cells of a sightline that a secret piece could be seen in during a move. Only scenery
 // that's standing still counts as hiding it, and `without` leaves out one piece of that.
-pub fn Stage.in_view(self, move: Move, without: Int? = none) -> Patch {
-  claim @is_all_seen_in(result, move)
+pub fn Stage.in_view(self, move: Move, line: Sightline, without: Int? = none) -> Patch {
+  claim @is_all_seen_in(result, move, line)
 
   if @is_curtain_closed() { return Patch.empty() }
-  var seen = @rig.framed_sweep(move)
+  var seen = @rig.framed_sweep(move, line)
   for cover in @rig.covers(move.piece) {
     if not @is_in_line(cover) or cover.piece == without { continue }
-    standing = @rig.screen(cover.piece).at_notch(@notch(cover.piece))
-    prove every cell: Cell {
-      if standing.hides(cell) { rules.is_unseen(@rig, @poses, cell) }
-    } by {
-      prove @rig.hides(cover.piece, @poses[cover.piece].floor_div(2), cell)
-    }
-
+    standing = @rig.shade(line, cover.piece, @notch(cover.piece))
     seen.hide_behind(standing)
     if seen.is_empty() { break }
   }
@@ -84,9 +78,11 @@ pub fn Stage.in_view(self, move: Move, without: Int? = none) -> Patch {
   seen
 }
 
-spec fn Stage.is_all_seen_in(self, seen: Patch, move: Move) -> Bool {
+spec fn Stage.is_all_seen_in(self, seen: Patch, move: Move, line: Sightline) -> Bool {
   every cell: Cell {
-    if @rig.sweeps(move, cell) { seen.holds(cell) or rules.is_unseen(@rig, @poses, cell) }
+    if @rig.sweeps(move, cell) and line.slab.bounds.has(cell) {
+      seen.holds(cell) or rules.is_unseen_from(@rig, @poses, line.viewpoint, cell)
+    }
   }
 }
 
@@ -97,7 +93,7 @@ pub inline fn Stage.is_in_line(self, cover: Cover) -> Bool {
     & moves.is_standing(@poses[cover.piece])
 }
 
-// Whether the piece is a secret one, and some of it would be seen during this move.
+// Whether the piece is a secret one, and anyone would see some of it during this move.
 pub inline fn Stage.is_exposed(self, move: Move) -> Bool {
   claim if not result and @rig.piece(move.piece).is_secret {
     every cell: Cell {
@@ -105,7 +101,8 @@ pub inline fn Stage.is_exposed(self, move: Move) -> Bool {
     }
   }
 
-  @rig.piece(move.piece).is_secret and not @in_view(move).is_empty()
+  @rig.piece(move.piece).is_secret
+    and @rig.sightlines(move.piece).any(line => not @in_view(move, line).is_empty())
 }
 
 // How many of a move's steps can be made, and the piece that's in the way of the next. There's none

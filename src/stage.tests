@@ -48,9 +48,8 @@ test "a cloth that's moving hides nothing, though it's in front all the way" {
   expect stage.is_exposed(Move { piece: 1, origin: 0, steps: 1 }) == (pose == 1 or pose == 3)
 }
 
-test "a secret step is allowed exactly when the real shapes hide it, at any angle" (seed: u64) {
-  var rng = random.new(seed)
-  built = Rig(samples.revolving_theater(edit rng))
+fn expect_steps_as_in_model(take described: theater.Theater, edit rng: random.Rng) {
+  built = Rig(described)
   plain = Model(built)
   for _ in 0..40 {
     stage = Stage(built, samples.random_notches(built, edit rng) else return)
@@ -62,6 +61,34 @@ test "a secret step is allowed exactly when the real shapes hide it, at any angl
       expect stage.allows(step) == plain.is_safe(poses, id)
     }
   }
+}
+
+test "a secret step is allowed exactly when the real shapes hide it, at any angle" (seed: u64) {
+  var rng = random.new(seed)
+  expect_steps_as_in_model(samples.revolving_theater(edit rng), edit rng)
+}
+
+test "with seats, it has to be hidden from them all and from the front" (seed: u64) {
+  var rng = random.new(seed)
+  expect_steps_as_in_model(samples.seated_theater(edit rng), edit rng)
+}
+
+test "so it does on a wide or a tall stage" (seed: u64, build: samples.Build) {
+  var rng = random.new(seed)
+  expect_steps_as_in_model(samples.with_seats(build.theater(edit rng, 4), edit rng), edit rng)
+}
+
+// Only the last slice of the ghost appears in the opening, and the last of the wall before it.
+test "each slice of a thick piece is seen, or hides, in its own place" {
+  (ghost, wall) = (each(2, 3), each(1, 2, 3))
+  built = samples.rig_from("""
+    opening 2 1; seat side 100 0
+    piece ghost; at -12 -1 10; fly 1; secret; layer {ghost}; |#
+    piece wall; at -3 0 1; layer {wall}; |#
+    scene one
+    """)
+  expect Stage(built, [0, 0, 0]).is_exposed(Move { piece: 1, origin: 0, steps: 1 })
+    == (ghost == 3 and wall < 3)
 }
 
 // Edge on, each wall covers half of the ghost's cell.

@@ -3,7 +3,7 @@
 // Space is a grid of cells. x runs to the audience's right, y runs up, and z runs away from the
 // audience. The proscenium masks everything but the opening, whose bottom left cell is (0, 0).
 import ./box { Cell }
-import ./seat { Seat }
+import ./seat { Seat, Viewpoint }
 
 // Far more than any stage needs. It's here so that sums of cells and ticks can't overflow.
 pub const max_number = 1_000_000
@@ -56,6 +56,15 @@ pub data Theater {
   seats: List<Seat> = [],
   pieces: List<Piece>,
   scenes: List<Scene>,
+}
+
+// Viewpoint 0 is straight in front, which always counts. The seats' come after it, in their order.
+pub const in_front = 0
+
+pub fn Theater.viewpoint_count(self) -> Int { 1 + @seats.size }
+
+pub fn Theater.viewpoint(self, number: Int) -> Viewpoint {
+  if number == in_front { seat.straight_on } else { @seats[number - 1].viewpoint }
 }
 
 // The curtain is the first piece of every theater. It's open at notch 0, and closed at its last.

@@ -82,13 +82,11 @@ test "a scene is drawn with the cells that the rules count, and the nearest in f
   }
 }
 
-test "nothing of a secret piece is drawn while it moves" (seed: u64) {
-  var rng = random.new(seed)
-  built = samples.random_show(edit rng, 5) else return
+fn expect_no_secret_drawn_moving(built: Rig, viewpoint: Viewpoint) {
   planned = show.plan(built, 100_000)
 
   numbered = in_digits(built)
-  artwork = Artwork(Rig(numbered), :plain)
+  artwork = Artwork(Rig(numbered), :plain, viewpoint)
   var view = View(artwork)
   cues = planned.acts.flat_map(act => copy act.cues)
   var machine = Machine(built, built.theater.scenes[0].notches, cues)
@@ -102,4 +100,16 @@ test "nothing of a secret piece is drawn while it moves" (seed: u64) {
       expect not lines.any(line => line.contains("{id}"))
     }
   }
+}
+
+test "nothing of a secret piece is drawn while it moves" (seed: u64) {
+  var rng = random.new(seed)
+  expect_no_secret_drawn_moving(samples.random_show(edit rng, 5) else return, seat.straight_on)
+}
+
+test "nor is it from any of the seats" (seed: u64) {
+  var rng = random.new(seed)
+  built = samples.show_on(samples.seated_theater(edit rng), edit rng, 4) else return
+  expect_no_secret_drawn_moving(built, seat.straight_on)
+  for it in built.theater.seats { expect_no_secret_drawn_moving(built, it.viewpoint) }
 }

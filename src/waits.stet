@@ -5,7 +5,7 @@
 // Likewise, a cover only has to stand still while a secret piece is behind it.
 import ./figure { Placed }
 import ./moves { Move }
-import ./rig { Rig }
+import ./rig { Rig, Sightline }
 import ./stage { Stage }
 
 // A move can't start until `lag` ticks after an earlier one has. That's negative if the later move
@@ -52,7 +52,8 @@ pub fn of(start: Stage, sequence: [Move]) -> List<Wait> {
     })
 
     if piece.is_secret and not stage.is_curtain_closed() {
-      for shelter in shelters(stage, move, sequence) {
+      for shelter in rig.sightlines(move.piece)
+          .flat_map(line => shelters(stage, move, line, sequence)) {
         hidden.push((later, shelter))
         earlier = latest[shelter.cover]
         if earlier < 0 { continue }
@@ -71,18 +72,18 @@ pub fn of(start: Stage, sequence: [Move]) -> List<Wait> {
 // The ticks of a secret move for which it needs a cover, counting from its first step.
 data Shelter { cover: Int, start: Int, end: Int }
 
-// Chooses enough scenery to hide a move, first from what isn't going to move at all. Returns the
-// rest of what it chose.
-fn shelters(stage: Stage, move: Move, sequence: [Move]) -> List<Shelter> {
-  var seen = stage.rig.framed_sweep(move), chosen = List<Placed>(), found = List<Shelter>()
+// Chooses enough scenery to hide a move along a sightline, first from what isn't going to move at
+// all. Returns the rest of what it chose.
+fn shelters(stage: Stage, move: Move, line: Sightline, sequence: [Move]) -> List<Shelter> {
+  var seen = stage.rig.framed_sweep(move, line), chosen = List<Placed>(), found = List<Shelter>()
   for wants_movers in [false, true] {
     for cover in stage.rig.covers(move.piece) {
       if not stage.is_in_line(cover) { continue }
       if sequence.any(other => other.piece == cover.piece) != wants_movers { continue }
-      standing = stage.rig.screen(cover.piece).at_notch(stage.notch(cover.piece))
+      standing = stage.rig.shade(line, cover.piece, stage.notch(cover.piece))
       if not seen.is_partly_behind(standing) { continue }
       if wants_movers {
-        (start, end) = ticks_behind(stage.rig, move, standing, chosen)
+        (start, end) = ticks_behind(stage.rig, move, line, standing, chosen)
         found.push(Shelter { cover: cover.piece, start, end })
       }
 
@@ -97,17 +98,23 @@ fn shelters(stage: Stage, move: Move, sequence: [Move]) -> List<Shelter> {
 
 // Returns when a move first has a cell that's behind a cover and none of the others, and when it
 // has had its last.
-fn ticks_behind(rig: Rig, move: Move, cover: Placed, others: [Placed]) -> (Int, Int) {
+fn ticks_behind(
+  rig: Rig,
+  move: Move,
+  line: Sightline,
+  cover: Placed,
+  others: [Placed],
+) -> (Int, Int) {
   piece = rig.piece(move.piece)
   first = move.length()
-    .partition_point(step => not needs_cover(rig, move.first_steps(step + 1), cover, others))
+    .partition_point(step => not needs_cover(rig, move.first_steps(step + 1), line, cover, others))
   end = move.length()
-    .partition_point(step => needs_cover(rig, move.after_steps(piece, step), cover, others))
+    .partition_point(step => needs_cover(rig, move.after_steps(piece, step), line, cover, others))
   (first * piece.pace, end * piece.pace)
 }
 
-fn needs_cover(rig: Rig, move: Move, cover: Placed, others: [Placed]) -> Bool {
-  var seen = rig.framed_sweep(move)
+fn needs_cover(rig: Rig, move: Move, line: Sightline, cover: Placed, others: [Placed]) -> Bool {
+  var seen = rig.framed_sweep(move, line)
   for other in others { seen.hide_behind(other) }
   seen.is_partly_behind(cover)
 }

@@ -83,3 +83,8 @@ test "so it does when the covers are turntables" (seed: u64) {
   var rng = random.new(seed)
   expect_least_waits(samples.revolving_theater(edit rng), edit rng)
 }
+
+test "so it does with seats" (seed: u64) {
+  var rng = random.new(seed)
+  expect_least_waits(samples.seated_theater(edit rng), edit rng)
+}
