@@ -28,7 +28,7 @@ test "a cloth that can hide a secret piece is used in place of the curtain" {
 
 test "with nothing to hide behind, the curtain is closed for the whole change" {
   change = change_to("{ghost}; piece cart; at 0 1 5; slide 1; |#", "set ghost 8; set cart 1")
-  expect change.curtain == :stuck(Stuck { piece: 1, cause: :no_cover })
+  expect change.curtain == :stuck(Stuck { piece: 1, cause: :no_cover(theater.in_front) })
   expect change.summary() == [(0, 0, 2), (4, 1, 8), (4, 2, 1), (14, 0, -2)]
   expect change.timetable.ticks == 18
 }

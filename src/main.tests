@@ -480,6 +480,64 @@ test "a turntable turns until its shifted slices hide a secret piece from a seat
   expect_sheet(seated_ghost("16 1; seat right 100 0", wall, "3 -1 9", "set wall 1"), sheet)
 }
 
+test "nothing can hide a piece from the first seat that sees it, unless the front does"
+    with scenarios {
+  (x, reason) = each((-3, "nothing can hide ghost from right"), (-1, "nothing can hide ghost"))
+  sheet = """
+     0-0   SCENE 1: One
+
+     1-9   curtain change, 9 ticks: {reason}
+     1-3     A  curtain  flies down from open to closed
+     4-6     B  ghost    slides right from 0 to 1, unseen
+     7-9     A  curtain  flies up from closed to open
+    10-10  SCENE 2: Two
+
+    11 ticks, 1 curtain
+
+    """
+  text = lines("""
+    opening 4 1; clutch 1
+    seat left -50 0; seat near 10 0; seat right 50 0; seat far 100 0
+    piece ghost; at {x} 0 6; slide 1; motors B; secret; |G
+    scene One; hold 1
+    scene Two; hold 1; set ghost 1
+    """)
+  expect_sheet(text, sheet)
+}
+
+test "a balcony sees over a wall, but not under the floor" with scenarios {
+  sheet = """
+     0-0   SCENE 1: One
+
+     1-3   open change, 3 ticks
+     1-3     B  ghost    flies up from 0 to 1, unseen
+     4-4   SCENE 2: Two
+
+     5-7   open change, 3 ticks
+     5-7     B  ghost    flies up from 1 to 2, unseen
+     8-8   SCENE 3: Three
+
+     9-23  curtain change, 15 ticks: nothing can hide ghost from balcony
+     9-14    A  curtain  flies down from open to closed
+    15-17    B  ghost    flies up from 2 to 3, unseen
+    18-23    A  curtain  flies up from closed to open
+    24-24  SCENE 4: Four
+
+    25 ticks, 1 curtain
+
+    """
+  text = lines("""
+    opening 3 4; clutch 1; seat balcony 0 50
+    piece wall; at 0 0 2; |###; |###
+    piece ghost; at 1 -2 4; fly 3; motors B; secret; |G
+    scene One; hold 1
+    scene Two; hold 1; set ghost 1
+    scene Three; hold 1; set ghost 2
+    scene Four; hold 1; set ghost 3
+    """)
+  expect_sheet(text, sheet)
+}
+
 test "a seat sees the sides of a thick piece and into the wings, but not under the floor"
     with scenarios {
   text = lines("""

@@ -11,8 +11,9 @@ import ./stage { Stage }
 import ./theater
 import ./tidy
 
-// `no_cover` and `no_way` are certain. After `gave_up`, there may still be a way.
-pub type Cause = no_cover | no_way | gave_up
+// `no_cover` and `no_way` are certain. After `gave_up`, there may still be a way. `no_cover` has
+// the first viewpoint that the piece can't be hidden from.
+pub type Cause = no_cover(Int) | no_way | gave_up
 pub data Stuck { piece: Int, cause: Cause }
 
 // How many arrangements a search may try, unless the maker says otherwise.
@@ -33,8 +34,8 @@ pub fn find(
     dead_end.has_no_way(start, goals) and dead_end.has_to_move(start, goals, blamed)
   }
 
-  claim if fails Stuck { piece: secret, cause: :no_cover } {
-    dead_end.cannot_hide(start, goals, secret)
+  claim if fails Stuck { piece: secret, cause: :no_cover(viewpoint) } {
+    dead_end.cannot_hide(start, goals, secret, viewpoint)
   }
 
   claim if fails Stuck { cause: :gave_up, .. } { search.has_spent(effort) }
@@ -48,7 +49,10 @@ pub fn find(
       if stage.allows(route) {
         sequence.push(route)
       } else {
-        if has_no_cover(start, goals, piece) { fail Stuck { piece, cause: :no_cover } }
+        if first_without_cover(start, goals, piece) is some(viewpoint) {
+          fail Stuck { piece, cause: :no_cover(viewpoint) }
+        }
+
         errand = Errand { piece, goals, is_settled, prices: preferences.prices }
         match settle(edit search, edit stage, errand, effort) {
           :found(way) => sequence.append(way)
@@ -112,34 +116,44 @@ fn piece_to_blame(start: Stage, goals: [Int], stuck: Int) -> Int {
     else panic("pieces that are all at their goals aren't stuck")
 }
 
-fn has_no_cover(stage: Stage, goals: [Int], id: Int) -> Bool {
-  claim if result { dead_end.cannot_hide(stage, goals, id) }
+// Returns the first viewpoint from which nothing can hide a secret piece on its way to its goal.
+fn first_without_cover(stage: Stage, goals: [Int], id: Int) -> Int? {
+  claim if result is some(viewpoint) { dead_end.cannot_hide(stage, goals, id, viewpoint) }
 
   (piece, origin) = (stage.rig.piece(id), stage.notch(id))
   direct = Move { piece: id, origin, steps: goals[id] - origin }
-  piece.is_secret
-    and direct.steps != 0
-    and is_always_seen(stage, direct)
-    and (piece.travel is not :turn(notches) or is_always_seen(stage, direct.other_way(notches)))
+  if not piece.is_secret or direct.steps == 0 { return none }
+  for viewpoint in 0..stage.rig.theater.viewpoint_count() {
+    if is_always_seen(stage, viewpoint, direct)
+        and (piece.travel is not :turn(notches)
+          or is_always_seen(stage, viewpoint, direct.other_way(notches))) {
+      return viewpoint
+    }
+  }
+
+  none
 }
 
 // Whether a secret move would be seen even if each cover could be at all of its notches at once.
-fn is_always_seen(stage: Stage, route: Move) -> Bool {
-  claim if result { dead_end.is_beyond_hiding(stage.rig, route) }
+fn is_always_seen(stage: Stage, viewpoint: Int, route: Move) -> Bool {
+  claim if result { dead_end.is_beyond_hiding(stage.rig, viewpoint, route) }
 
   rig = stage.rig
-  line = rig.sightlines(route.piece).first_where(it => it.viewpoint == theater.in_front)
-    else return false
-  var seen = stage.in_view(route, line)
-  for cover in rig.covers(route.piece) {
-    if seen.is_empty() { break }
-    seen.hide_behind(rig.all_shade(line, cover.piece))
+  for line in rig.sightlines(route.piece) {
+    if line.viewpoint != viewpoint { continue }
+    var seen = stage.in_view(route, line)
+    for cover in rig.covers(route.piece) {
+      if seen.is_empty() { break }
+      seen.hide_behind(rig.all_shade(line, cover.piece))
+    }
+
+    spot = seen.any_spot() else continue
+    if not dead_end.is_bare_spot(rig, viewpoint, route, spot) {
+      panic("what's left of a patch is in no cover's shadow")
+    }
+
+    return true
   }
 
-  spot = seen.any_spot() else return false
-  if not dead_end.is_bare_spot(rig, route, spot) {
-    panic("what's left of a patch is in no cover's shadow")
-  }
-
-  true
+  false
 }

@@ -11,7 +11,7 @@ fn order_for(pieces: Str, start: [Int], goals: [Int], effort: Int = 1000) -> Tex
   built = samples.rig_from("opening 9 2; {pieces}; scene one")
   stage = Stage(built, start)
   sequence = find_once(stage, goals, effort, 0) catch stuck {
-    return "{built.piece(stuck.piece).name}: {stuck.cause.name}"
+    return "{built.piece(stuck.piece).name}: {stuck.cause}"
   }
 
   expect samples.replay(stage, sequence) == goals
@@ -44,7 +44,7 @@ test "a secret piece crosses in stages, behind a bush that's too narrow" {
 
 test "it says why it's stuck" {
   ghost = "piece ghost; at 0 0 3; slide 8; secret; |#"
-  expect order_for(ghost, [0, 0], [0, 8]) == "ghost: no_cover"
+  expect order_for(ghost, [0, 0], [0, 8]) == "ghost: no_cover(0)"
   expect order_for(ghost, [2, 0], [2, 8]) == "ghost 8"
 
   groove = "piece left; at 0 0 1; slide 8; |#; piece right; at 8 0 1; slide -8; |#"
@@ -89,13 +89,16 @@ fn expect_true_verdicts_on_cover(take described: theater.Theater, edit rng: rand
   for _ in 0..4 {
     goal = rng.below(piece.notch_count())
     if goal == notches[1] { continue }
-    is_bare = stage.routes(1, goal).all(route => {
-      samples.range_of(route.length()).any(step => plain.is_bare(0, 1, route.gap(piece, step)))
+    first_bare = samples.range_of(1 + built.theater.seats.size).find_where(viewpoint => {
+      stage.routes(1, goal).all(route => {
+        samples.range_of(route.length())
+          .any(step => plain.is_bare(viewpoint, 1, route.gap(piece, step)))
+      })
     })
 
     var goals = copy notches
     goals[1] = goal
-    expect has_no_cover(stage, goals, 1) == is_bare
+    expect first_without_cover(stage, goals, 1) == first_bare
   }
 }
 
@@ -116,6 +119,29 @@ test "it says that nothing can hide a piece exactly if each route has a cell tha
 test "so it does when the covers are turntables" (seed: u64) {
   var rng = random.new(seed)
   expect_true_verdicts_on_cover(samples.revolving_theater(edit rng), edit rng)
+}
+
+test "with seats, it gives the first viewpoint of which that's true" (
+  seed: u64,
+  build: samples.Build?,
+) {
+  var rng = random.new(seed)
+  described = if build is some(large) {
+    samples.with_seats(large.theater(edit rng, 4), edit rng)
+  } else {
+    samples.seated_theater(edit rng)
+  }
+
+  expect_true_verdicts_on_cover(described, edit rng)
+}
+
+// The arm is above the opening. One seat sees it only at the back, and the other only at the front.
+test "a turntable isn't beyond hiding if no one seat sees both of its ways round" {
+  arm = "piece arm; at 0 17 20; turn 2; secret; |        #"
+  (back, front) = ("seat back 0 -68", "seat front 0 -100")
+  expect order_for("{back}; {arm}", [0, 0], [0, 1]) == "arm -1"
+  expect order_for("{front}; {arm}", [0, 0], [0, 1]) == "arm 1"
+  expect order_for("{back}; {front}; {arm}", [0, 0], [0, 1]) == "arm: no_way"
 }
 
 fn expect_way_on_packed_stage(seed: u64, effort: Int) {

@@ -63,7 +63,10 @@ fn settle(edit stage: Stage, errand: Errand, effort: Int) -> List<Move> {
   routes = stage.routes(piece, errand.goals[piece])
   shortest = routes.first() else return []
   if stage.allows(shortest) { return [shortest] }
-  if routes.all(route => is_beyond_hiding(stage, route)) { fail Stuck { piece, cause: :no_cover } }
+  if routes.all(route => is_beyond_hiding(stage, route)) {
+    fail Stuck { piece, cause: :no_cover(0) }
+  }
+
   if search.run(edit stage, errand, :hinted, effort) is :found(sequence) { return sequence }
 
   match search.run(edit stage, errand, :steps_of(linked_pieces(stage, piece)), effort) {
