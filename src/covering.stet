@@ -58,19 +58,33 @@ fn Seen.can_be_lessened_by(self, cover: Int) -> Bool {
 
 // Returns how many of the cells would still be seen past a cover at a notch.
 fn Seen.left(self, cover: Int, notch: Int) -> Int {
-  @count - @glimpses.sum(it => it.patch.count_behind(@rig.shade(it.line, cover, notch)))
+  var left = @count
+  for it in @glimpses {
+    if not it.place.meets(@rig.screen(it.line.viewpoint, cover).at_notch(notch).bounds().shadow()) {
+      continue
+    }
+
+    left -= it.patch.count_behind(@rig.shade(it.line, cover, notch))
+  }
+
+  left
 }
 
-// Returns no more than that, by just the cover's bounds.
-inline fn Seen.least_left(self, cover: Int, notch: Int) -> Int {
-  @glimpses.sum(it => {
-    both = it.place.common(@rig.screen(it.line.viewpoint, cover).at_notch(notch).bounds().shadow())
-    if both.is_empty() { return it.count }
-    max(
-      it.count - (both.right - both.left) * (both.top - both.bottom) * (both.back - both.front),
-      0,
-    )
-  })
+// Returns no more than that for each of some notches, by just the cover's bounds.
+fn Seen.least_left(self, cover: Int, notches: Notches) -> List<Int> {
+  var left = List.filled(notches.end - notches.start, @count)
+  for it in @glimpses {
+    theirs = @rig.screen(it.line.viewpoint, cover)
+    meeting = theirs.notches_meeting(it.place).common(notches)
+    for notch in meeting.start..meeting.end {
+      both = it.place.common(theirs.at_notch(notch).bounds().shadow())
+      if both.is_empty() { continue }
+      room = (both.right - both.left) * (both.top - both.bottom) * (both.back - both.front)
+      left[notch - notches.start] -= min(room, it.count)
+    }
+  }
+
+  left
 }
 
 // Returns the notches at which a cover may be in line with any of the cells.
@@ -106,11 +120,13 @@ fn best_notch(step: Seen, whole: Seen, cover: Int, origin: Int) -> Score? {
 
   // Once the most promising notch has been scored, few others can hope to beat it.
   notches = step.notches_meeting(cover)
-  hopes = List.filled_by(max(notches.end - notches.start, 0), index => {
+  if notches.is_empty() { return none }
+  (step_left, whole_left) = (step.least_left(cover, notches), whole.least_left(cover, notches))
+  hopes = List.filled_by(step_left.size, index => {
     notch = notches.start + index
     Score {
-      step: step.least_left(cover, notch),
-      whole: whole.least_left(cover, notch),
+      step: step_left[index],
+      whole: whole_left[index],
       distance: (notch - origin).abs(),
       notch,
     }
