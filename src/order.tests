@@ -42,6 +42,18 @@ test "a secret piece crosses in stages, behind a bush that's too narrow" {
   expect order_for(pieces, [0, 0, 0], [0, 8, 4]) == "ghost 4, bush 4, ghost 4"
 }
 
+test "many narrow posts are lined up to hide a secret piece from four seats" {
+  seats = "seat a -40 0; seat b -20 0; seat c 20 0; seat d 40 0"
+  posts = List.filled_by(49, i => "piece post{i}; at -2 0 {1 + i}; slide 110; |##").join("; ")
+  built = samples.rig_from("""
+    opening 100 1; {seats}; {posts}
+    piece ghost; at 40 -1 70; fly 1; secret; |{"#".repeat(14)}
+    scene one; scene two; set ghost 1
+    """)
+  (start, goals) = (Stage(built, built.theater.scenes[0].notches), built.theater.scenes[1].notches)
+  expect samples.replay(start, find_once(start, goals, usual_effort, 0)) == goals
+}
+
 test "it says why it's stuck" {
   ghost = "piece ghost; at 0 0 3; slide 8; secret; |#"
   expect order_for(ghost, [0, 0], [0, 8]) == "ghost: no_cover(0)"

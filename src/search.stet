@@ -348,7 +348,9 @@ inline fn Errand.price(self, move: Move, ticks: Int) -> F64 {
 }
 
 // Each piece in the way of a route counts as one obstacle. Being seen counts as one too, and more
-// the more is seen, so that a cover that does half of the job looks like progress.
+// the more is seen, so that a cover that does half of the job looks like progress. With seats the
+// job is shared among more covers, and a small share has to be worth a long trip, so it counts
+// more.
 fn secret_obstacles(
   stage: Stage,
   route: Move,
@@ -366,7 +368,7 @@ fn secret_obstacles(
   }
 
   sweep_size = (route, size)
-  blockers + 1.0 + 8.0 * F64(exposed) / F64(size * stage.rig.theater.viewpoint_count())
+  blockers + 1.0 + 8.0 * F64(exposed * stage.rig.theater.viewpoint_count()) / F64(size)
 }
 
 // A cell counts once for each viewpoint that it's seen from.
