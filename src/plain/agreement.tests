@@ -73,10 +73,20 @@ test "changes whose covers are turntables are the plain planner's" (seed: u64) {
   expect_same_changes(described, rng.between(1, 300))
 }
 
-// A whole change seldom shows a poor hint or a wrong wait, so these are compared by themselves.
-test "hints and waits for a secret piece behind turntables are the plain planner's" (seed: u64) {
+test "changes that are watched from seats are the plain planner's" (seed: u64) {
   var rng = random.new(seed)
-  described = samples.revolving_theater(edit rng)
+  described = with_random_scenes(samples.seated_theater(edit rng), edit rng)
+  expect_same_changes(described, rng.between(1, 300))
+}
+
+test "so are those on a wide or a tall stage with seats" (seed: u64, build: Build) {
+  var rng = random.new(seed)
+  described = samples.with_seats(build.theater(edit rng, 6), edit rng)
+  expect_same_changes(with_random_scenes(described, edit rng), 60)
+}
+
+// A whole change seldom shows a poor hint or a wrong wait, so these are compared by themselves.
+fn expect_same_hints_and_waits(described: Theater, edit rng: random.Rng) {
   (built, plain_built) = (Rig(described), plain_rig.Rig(described))
   var tuned = Hints(built.piece_count())
   for _ in 0..10 {
@@ -98,6 +108,18 @@ test "hints and waits for a secret piece behind turntables are the plain planner
   }
 }
 
+test "hints and waits for a secret piece behind turntables are the plain planner's" (seed: u64) {
+  var rng = random.new(seed)
+  described = samples.revolving_theater(edit rng)
+  expect_same_hints_and_waits(described, edit rng)
+}
+
+test "so are those for one that's watched from seats" (seed: u64) {
+  var rng = random.new(seed)
+  described = samples.seated_theater(edit rng)
+  expect_same_hints_and_waits(described, edit rng)
+}
+
 // These take no care to keep the rules.
 fn random_cues(built: Rig, start: [Int], edit rng: random.Rng) -> List<Cue> {
   var cues = List<Cue>(), notches = copy start, tick = 1
@@ -115,14 +137,7 @@ fn random_cues(built: Rig, start: [Int], edit rng: random.Rng) -> List<Cue> {
   cues
 }
 
-test "the machine is where the plain one is, and finds the same fault" (seed: u64, build: Build?) {
-  var rng = random.new(seed)
-  described = if build is some(large) {
-    large.theater(edit rng, 6)
-  } else {
-    samples.random_theater(edit rng, 8)
-  }
-
+fn expect_same_runs(described: Theater, edit rng: random.Rng) {
   (built, plain_built) = (Rig(described), plain_rig.Rig(described))
   notches = samples.random_notches(built, edit rng) else return
   for _ in 0..60 {
@@ -140,10 +155,31 @@ test "the machine is where the plain one is, and finds the same fault" (seed: u6
   }
 }
 
+test "the machine is where the plain one is, and finds the same fault" (seed: u64, build: Build?) {
+  var rng = random.new(seed)
+  described = if build is some(large) {
+    large.theater(edit rng, 6)
+  } else {
+    samples.random_theater(edit rng, 8)
+  }
+
+  expect_same_runs(described, edit rng)
+}
+
+test "so it is with seats" (seed: u64) {
+  var rng = random.new(seed)
+  described = samples.seated_theater(edit rng)
+  expect_same_runs(described, edit rng)
+}
+
 const lighthouse: [u8] = embed "../../examples/lighthouse.theater"
 
 test "the example's changes are the plain planner's" {
   expect_same_changes(script.parse(lighthouse.utf8_lossy()), 20_000)
+}
+
+test "so they are with a seat to its left" {
+  expect_same_changes(script.parse("seat left -40 0\n{lighthouse.utf8_lossy()}"), 20_000)
 }
 
 fn expect_same_pictures(

@@ -63,8 +63,10 @@ fn settle(edit stage: Stage, errand: Errand, effort: Int) -> List<Move> {
   routes = stage.routes(piece, errand.goals[piece])
   shortest = routes.first() else return []
   if stage.allows(shortest) { return [shortest] }
-  if routes.all(route => is_beyond_hiding(stage, route)) {
-    fail Stuck { piece, cause: :no_cover(0) }
+  for viewpoint in stage.rig.viewpoints() {
+    if routes.all(route => is_beyond_hiding(stage, viewpoint, route)) {
+      fail Stuck { piece, cause: :no_cover(viewpoint) }
+    }
   }
 
   if search.run(edit stage, errand, :hinted, effort) is :found(sequence) { return sequence }
@@ -77,11 +79,11 @@ fn settle(edit stage: Stage, errand: Errand, effort: Int) -> List<Move> {
 }
 
 // Whether a secret move would be seen even if each cover could be at all of its notches at once.
-fn is_beyond_hiding(stage: Stage, route: Move) -> Bool {
+fn is_beyond_hiding(stage: Stage, viewpoint: Int, route: Move) -> Bool {
   rig = stage.rig
   if not rig.piece(route.piece).is_secret { return false }
-  var seen = stage.in_view(route.piece, rig.sweep(route))
-  for cover in rig.covers(route.piece) { seen.hide_behind(rig.all_shade(cover)) }
+  var seen = stage.in_view(viewpoint, route.piece, rig.sweep(route))
+  for cover in rig.covers(route.piece) { seen.hide_behind(rig.all_shade(viewpoint, cover)) }
   not seen.is_empty()
 }
 

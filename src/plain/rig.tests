@@ -20,12 +20,12 @@ type Table {
 
 pub type Rig {
   pub readonly theater: Theater,
-  solids: List<List<Solid>>,    // by piece and pose
-  reaches: List<Solid>,         // all the space that each piece ever takes up
-  shades: List<List<Solid>>,    // by piece and notch
-  all_shades: List<Solid>,      // each piece's, at all of its notches at once
-  first_words: List<Int> = [],  // where each piece's words start in a whole set
-  owners: List<Int> = [],       // the piece that each word of a whole set belongs to
+  solids: List<List<Solid>>,        // by piece and pose
+  reaches: List<Solid>,             // all the space that each piece ever takes up
+  shades: List<List<List<Solid>>>,  // by viewpoint, piece and notch
+  all_shades: List<List<Solid>>,    // each piece's, at all of its notches at once
+  first_words: List<Int> = [],      // where each piece's words start in a whole set
+  owners: List<Int> = [],           // the piece that each word of a whole set belongs to
   tables: List<Table> = [],
   covers: List<List<Int>> = [],
 }
@@ -41,8 +41,11 @@ pub fn Rig.new(take described: Theater) -> Rig {
     }
   }
 
-  shades = described.pieces.map(piece => Shape(piece).shade_solids())
-  all_shades = shades.map(notches => solid.union(notches))
+  shades = List.filled_by(described.viewpoint_count(), number => {
+    described.pieces.map(piece => Shape(piece).shade_solids(described.viewpoint(number)))
+  })
+
+  all_shades = shades.map(all => all.map(notches => solid.union(notches)))
   var rig = Rig { theater: described, solids, reaches, shades, all_shades }
   rig.lay_out_tables()
   rig.fill_tables()
@@ -53,9 +56,23 @@ pub fn Rig.new(take described: Theater) -> Rig {
 pub fn Rig.piece_count(self) -> Int { @theater.pieces.size }
 pub fn Rig.piece(self, id: Int) -> read Piece { @theater.pieces[id] }
 pub fn Rig.solid(self, id: Int, pose: Int) -> read Solid { @solids[id][pose] }
-pub fn Rig.shade(self, id: Int, notch: Int) -> read Solid { @shades[id][notch] }
-pub fn Rig.all_shade(self, id: Int) -> read Solid { @all_shades[id] }
+
+pub fn Rig.shade(self, viewpoint: Int, id: Int, notch: Int) -> read Solid {
+  @shades[viewpoint][id][notch]
+}
+
+pub fn Rig.all_shade(self, viewpoint: Int, id: Int) -> read Solid { @all_shades[viewpoint][id] }
 pub fn Rig.neighbors(self, id: Int) -> [Neighbor] { @tables[id].neighbors }
+
+pub fn Rig.viewpoints(self) -> List<Int> {
+  List.filled_by(@theater.viewpoint_count(), number => number)
+}
+
+// Returns the cells of some space that are in view from a viewpoint, each where it appears.
+pub fn Rig.framed(self, viewpoint: Int, space: Solid) -> Solid {
+  shape.seen_from(@theater.viewpoint(viewpoint), space.above_floor())
+    .framed(@theater.width, @theater.height)
+}
 
 // Returns the scenery that could ever hide some of a secret piece. Other pieces have none.
 pub fn Rig.covers(self, id: Int) -> [Int] { @covers[id] }
@@ -118,9 +135,12 @@ inline fn bit(pose: Int) -> u64 { u64(1) << (pose & 63) }
 
 fn Rig.find_covers(self, id: Int) -> List<Int> {
   if not @piece(id).is_secret { return [] }
-  in_view = @reaches[id].framed(@theater.width, @theater.height)
+  in_view = @viewpoints().map(viewpoint => @framed(viewpoint, @reaches[id]))
   List.filled_by(@piece_count(), other => other).filter(other => {
-    other != id and other != theater.curtain and in_view.is_partly_behind(@all_shades[other])
+    other != id
+      and other != theater.curtain
+      and @viewpoints()
+        .any(viewpoint => in_view[viewpoint].is_partly_behind(@all_shades[viewpoint][other]))
   })
 }
 

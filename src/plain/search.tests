@@ -181,16 +181,18 @@ fn Search.price(self, move: Move, ticks: Int) -> F64 {
 }
 
 // Each piece in the way counts as one. Being seen counts as one too, and more the more is seen, so
-// that a cover that does half of the job looks like progress.
+// that a cover that does half of the job looks like progress. It counts more with seats.
 fn obstacles(stage: Stage, route: Move) -> F64 {
   blockers = F64(stage.blockers(route).size)
   if not stage.rig.piece(route.piece).is_secret { return blockers }
   space = stage.rig.sweep(route)
-  exposed = stage.in_view(route.piece, space).cell_count()
+  exposed = stage.seen_count(route.piece, space)
   if exposed == 0 {
     blockers
   } else {
-    blockers + 1.0 + 8.0 * F64(exposed) / F64(space.cell_count())
+    blockers
+      + 1.0
+      + 8.0 * F64(exposed * stage.rig.theater.viewpoint_count()) / F64(space.cell_count())
   }
 }
 

@@ -51,22 +51,33 @@ pub fn Stage.blockers(self, move: Move) -> List<Int> {
 
 pub fn Stage.is_curtain_closed(self) -> Bool { @notch(theater.curtain) == @rig.theater.height }
 
-// Returns the cells of some space that the audience could see a secret piece in. Only scenery
+// Returns the cells of some space that a viewpoint could see a secret piece in. Only scenery
 // that's standing still counts as hiding it, and `without` leaves out one piece of that.
-pub fn Stage.in_view(self, secret: Int, space: Solid, without: Int? = none) -> Solid {
+pub fn Stage.in_view(
+  self,
+  viewpoint: Int,
+  secret: Int,
+  space: Solid,
+  without: Int? = none,
+) -> Solid {
   if @is_curtain_closed() { return Solid.new(solid.nowhere) }
-  var seen = space.framed(@rig.theater.width, @rig.theater.height)
+  var seen = @rig.framed(viewpoint, space)
   for cover in @rig.covers(secret) {
     if cover == without or not moves.is_standing(@poses[cover]) { continue }
-    seen.hide_behind(@rig.shade(cover, @notch(cover)))
+    seen.hide_behind(@rig.shade(viewpoint, cover, @notch(cover)))
   }
 
   seen
 }
 
+// Counts each cell once for each viewpoint that it's seen from.
+pub fn Stage.seen_count(self, secret: Int, space: Solid) -> Int {
+  @rig.viewpoints().sum(viewpoint => @in_view(viewpoint, secret, space).cell_count())
+}
+
 // Whether the piece is a secret one, and some of it would be seen in this pose.
 pub fn Stage.is_exposed(self, id: Int, pose: Int) -> Bool {
-  @rig.piece(id).is_secret and not @in_view(id, @rig.solid(id, pose)).is_empty()
+  @rig.piece(id).is_secret and @seen_count(id, @rig.solid(id, pose)) > 0
 }
 
 // Returns how many of a move's steps can be made while everything else stands still.
