@@ -11,6 +11,10 @@ pub spec fn Bounds.has(self, cell: Cell) -> Bool {
   @left <= cell.x < @right and @bottom <= cell.y < @top and @front <= cell.z < @back
 }
 
+pub spec fn Cell.is_framed(self, width: Int, height: Int) -> Bool {
+  0 <= @x < width and 0 <= @y < height
+}
+
 // A cell that the program has found.
 pub data Spot { x: Int, y: Int, z: Int }
 

@@ -59,14 +59,13 @@ pub fn is_bare_spot(rig: Rig, viewpoint: Int, route: Move, spot: Spot) -> Bool {
   claim if result { is_beyond_hiding(rig, viewpoint, route) }
 
   piece = rig.piece(route.piece)
-  (right, up) = rig.theater.viewpoint(viewpoint).shift(spot.z)
-  place = Spot { ..spot, x: spot.x + right, y: spot.y + up }
+  place = rig.theater.viewpoint(viewpoint).place(spot)
   is_framed = spot.y >= 0 and 0 <= place.x < rig.theater.width and 0 <= place.y < rig.theater.height
   if not (is_framed and piece.is_secret and route.is_on_track(piece)) { return false }
   for id in 0..rig.piece_count() {
     invariant is_bare(rig, viewpoint, route.piece, id, spot.cell())
 
-    if id != route.piece and rig.screen(viewpoint, id).can_hide(place) { return false }
+    if id != route.piece and rig.can_hide(viewpoint, id, spot) { return false }
   }
 
   for step in 0..route.length() {

@@ -248,15 +248,32 @@ pub fn of_piece(piece: Piece) -> Body {
 // Returns the body as it appears from a seat: its cells at each slab's depths, with that slab's
 // shift. The slabs go from the front back.
 pub fn Body.slanted(self, slabs: [Slab]) -> Body {
+  claim every cell: Cell {
+    result.has(cell) == any slab in slabs { @appears_in(slab, cell) }
+  }
+
   var lowest = 0, highest = 0
   for index, slab in slabs {
+    invariant every passed in slabs[..index] { lowest <= passed.up <= highest }
+
     lowest = if index == 0 { slab.up } else { min(lowest, slab.up) }
     highest = if index == 0 { slab.up } else { max(highest, slab.up) }
   }
 
   var made = Draft()
   for y in @bounds.bottom + lowest..@bounds.top + highest {
-    for slab in slabs { made.add_shifted(self, slab, y - slab.up) }
+    for index, slab in slabs {
+      invariant every cell: Cell {
+        made.has(cell) == (cell.y < y and any it in slabs { @appears_in(it, cell) })
+      }
+
+      invariant every cell: Cell {
+        cell.y != y or made.has_new(cell) == any it in slabs[..index] { @appears_in(it, cell) }
+      }
+
+      made.add_shifted(self, slab, y - slab.up)
+    }
+
     made.end_band(y, y + 1)
   }
 
@@ -265,19 +282,50 @@ pub fn Body.slanted(self, slabs: [Slab]) -> Body {
   finished
 }
 
+// Whether a slab's shift puts one of the body's cells at its depths in this place.
+pub spec fn Body.appears_in(self, slab: Slab, place: Cell) -> Bool {
+  slab.has_depth(place.z) and @has(place.shifted(-slab.right, -slab.up))
+}
+
 // Adds the part of a body's row that's at a slab's depths, shifted right as the slab is.
 fn Draft.add_shifted(edit self, source: Body, slab: Slab, y: Int) {
-  for band in source.bands_between(y, y + 1) {
-    for strip in source.strips(band) {
-      (front, back) = (max(strip.front, slab.bounds.front), min(strip.back, slab.bounds.back))
-      if front >= back { continue }
-      cells = List.filled_by(
-        bits.word_count(strip.right - strip.left),
-        index => source.cells(strip, strip.left + 64 * index),
-      )
-      @add_strip(front, back, strip.left + slab.right, cells)
+  claim every cell: Cell { @has(cell) == (old self).has(cell) }
+  claim every cell: Cell {
+    @has_new(cell)
+      == ((old self).has_new(cell)
+        or (slab.has_depth(cell.z) and source.has(Cell { x: cell.x - slab.right, y, z: cell.z })))
+  }
+
+  band = source.bands_between(y, y + 1).first_where(it => it.bottom <= y < it.top) else return
+  for index in band.first_strip..band.end_strip {
+    invariant every cell: Cell { @has(cell) == (old self).has(cell) }
+    invariant every cell: Cell {
+      @has_new(cell)
+        == ((old self).has_new(cell)
+          or (slab.has_depth(cell.z)
+            and source.band_has(Band { ..band, end_strip: index }, cell.x - slab.right, cell.z)))
+    }
+
+    strip = source.strip(index)
+    (front, back) = (max(strip.front, slab.bounds.front), min(strip.back, slab.bounds.back))
+    if front < back {
+      @add_strip(front, back, strip.left + slab.right, source.row_of(strip))
     }
   }
+}
+
+// Returns a bit for each of a strip's cells, from its left.
+fn Body.row_of(self, strip: Strip) -> List<u64> {
+  claim if @owns(strip) {
+    every at: Int {
+      bits.is_set(result, at) == @strip_has(strip, strip.left + at)
+    }
+  }
+
+  if not strip.is_unbroken() { return copy @bits(strip) }
+  var row = bits.cleared(strip.right - strip.left)
+  bits.fill(edit row, 0, strip.right - strip.left)
+  row
 }
 
 // Replaces the bits with one for each character that isn't a space.

@@ -3,6 +3,7 @@ import ./body { Body }
 import ./box { Bounds, Cell, Spot }
 import ./moves
 import ./patch
+import ./seat { Viewpoint }
 import ./theater { Piece }
 import ./turning
 
@@ -79,6 +80,14 @@ pub spec fn Figure.collides(self, pose: Int, other: Figure, other_pose: Int) -> 
   0 <= pose < @pose_count()
     and 0 <= other_pose < other.pose_count()
     and any cell: Cell { @has(pose, cell) and other.has(other_pose, cell) }
+}
+
+// Whether one of the piece's nearer cells appears in the same place as a cell, when it's at a
+// notch.
+pub spec fn Figure.is_before(self, viewpoint: Viewpoint, notch: Int, cell: Cell) -> Bool {
+  any z: Int {
+    z < cell.z and @has_at(notch, viewpoint.in_line_with(cell, z))
+  }
 }
 
 // The pose of one of the steps forward from a notch.

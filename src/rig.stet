@@ -11,7 +11,7 @@ import ./screen { Notches, Screen }
 import ./seat { Slab, Viewpoint }
 import ./table { Table }
 import ./theater { Piece, Theater }
-import ./box { Bounds, Cell }
+import ./box { Bounds, Cell, Spot }
 
 // A piece that another can touch, and which of the other's poses it blocks.
 pub data Neighbor { piece: Int, table: Table }
@@ -22,6 +22,14 @@ pub data Cover { piece: Int, notches: Notches }
 // A part of a secret piece's space that's in view from one viewpoint, and all at one shift. From
 // straight in front, one of these has all that's in view.
 pub data Sightline { viewpoint: Int, slab: Slab, cuts: List<Int> }
+
+pub spec fn Sightline.suits(self, described: Theater) -> Bool {
+  @slab.suits(described.viewpoint_at(@viewpoint))
+}
+
+pub spec fn Sightline.has(self, described: Theater, viewpoint: Int, cell: Cell) -> Bool {
+  @viewpoint == viewpoint and @suits(described) and @slab.bounds.has(cell)
+}
 
 // Where a secret piece may be seen, what can hide it, and the depths to cut its patches at.
 data Hiding { lines: List<Sightline> = [], covers: List<Cover> = [], cuts: List<Int> = [] }
@@ -43,6 +51,12 @@ pub type Rig {
   }
   claim @figures.size == @whole.size
   claim every id in 0..@figures.size { stands_for(@figures[id], @whole[id], @theater.pieces[id]) }
+  // Each viewpoint has the pieces' own screens, and a sightline to each secret cell that's in view.
+  claim @screens.size == @theater.seats.size + 1
+  claim every viewpoint in 0..@screens.size {
+    are_cast(@screens[viewpoint], @whole, @theater, @theater.viewpoint_at(viewpoint))
+  }
+  claim every id in 0..@hidings.size { are_sightlines_of(@hidings[id].lines, @theater, @whole, id) }
   claim @all_neighbors.size == @theater.pieces.size
   claim every id in 0..@all_neighbors.size {
     every neighbor in @all_neighbors[id] { neighbor.suits(@theater.pieces, id) }
@@ -75,8 +89,7 @@ pub fn Rig.new(take described: Theater) -> Rig {
     number => find_screens(described, figures, described.viewpoint(number)),
   )
   var rig = Rig { theater: described, all_neighbors, screens, whole: proof_only(figures), figures }
-  lines = List.filled_by(rig.piece_count(), id => rig.find_sightlines(id))
-  candidates = List.filled_by(rig.piece_count(), id => rig.may_cover(id, lines[id]))
+  candidates = List.filled_by(rig.piece_count(), id => rig.may_cover(id))
   all_candidates = Set.of(candidates.flatten())
   rig.all_shades = rig.screens.map(all => parallel.filled_by(all.size, id => {
     if all_candidates.has(id) {
@@ -86,13 +99,14 @@ pub fn Rig.new(take described: Theater) -> Rig {
     }
   }))
 
-  rig.hidings =
-    parallel.filled_by(rig.piece_count(), id => rig.find_hiding(id, lines[id], candidates[id]))
+  rig.hidings = parallel.filled_by(rig.piece_count(), id => rig.find_hiding(id, candidates[id]))
   drop_gaps(edit rig.figures, rig.theater.pieces)
   rig
 }
 
 fn find_screens(described: Theater, figures: [Figure], viewpoint: Viewpoint) -> List<Screen> {
+  claim are_cast(result, figures, described, viewpoint)
+
   secret_count = described.pieces.count(piece => piece.is_secret)
   parallel.filled_by(figures.size, id => {
     piece = described.pieces[id]
@@ -176,15 +190,26 @@ inline fn may_touch(a: Figure, b: Figure) -> Bool {
   a.reach.meets(b.reach)
 }
 
-// Returns them in order of their viewpoints, with no cuts yet.
-fn Rig.find_sightlines(self, id: Int) -> List<Sightline> {
-  if not @piece(id).is_secret { return [] }
-  reach = @figures[id].reach
-  above_floor = Bounds { ..reach, bottom: max(reach.bottom, 0) }
+// Returns them in order of their viewpoints. Each gets those of the cuts that are within it.
+fn find_sightlines(described: Theater, space: Bounds, cuts: [Int]) -> List<Sightline> {
+  claim every viewpoint in 0..=described.seats.size {
+    has_all_in_view(result, described, viewpoint, space)
+  }
+
+  above_floor = Bounds { ..space, bottom: max(space.bottom, 0) }
   var lines = List<Sightline>()
-  for viewpoint in 0..@theater.viewpoint_count() {
-    for slab in @theater.viewpoint(viewpoint).slabs(above_floor, @theater.width, @theater.height) {
-      lines.push(Sightline { viewpoint, slab, cuts: [] })
+  for viewpoint in 0..described.viewpoint_count() {
+    invariant every passed in 0..viewpoint { has_all_in_view(lines, described, passed, space) }
+
+    slabs = described.viewpoint(viewpoint).slabs(above_floor, described.width, described.height)
+    for at, slab in slabs {
+      invariant every passed in 0..viewpoint { has_all_in_view(lines, described, passed, space) }
+      invariant every passed in slabs[..at] {
+        any line in lines { line.viewpoint == viewpoint and line.slab == passed }
+      }
+
+      within = cuts.filter(z => slab.bounds.front < z < slab.bounds.back)
+      lines.push(Sightline { viewpoint, slab, cuts: within })
     }
   }
 
@@ -192,20 +217,24 @@ fn Rig.find_sightlines(self, id: Int) -> List<Sightline> {
 }
 
 // Returns the pieces whose bounds appear in front of a secret piece's.
-fn Rig.may_cover(self, id: Int, lines: [Sightline]) -> List<Int> {
+fn Rig.may_cover(self, id: Int) -> List<Int> {
+  if not @piece(id).is_secret { return [] }
+  lines = find_sightlines(@theater, @figures[id].reach, [])
   List.filled_by(@piece_count(), other => other).filter(other => {
     other != id
       and lines.any(line => @screen(line.viewpoint, other).reach.shadow().meets(line.slab.place()))
   })
 }
 
-fn Rig.find_hiding(self, id: Int, take lines: List<Sightline>, candidates: [Int]) -> Hiding {
+fn Rig.find_hiding(self, id: Int, candidates: [Int]) -> Hiding {
+  claim are_sightlines_of(result.lines, @theater, @whole, id)
+
   if not @piece(id).is_secret { return Hiding {} }
   figure = @figures[id]
   cuts = patch.cuts_for(figure.bodies, figure.reach, candidates.map(other => @figures[other].reach))
+  lines = find_sightlines(@theater, figure.reach, cuts)
   var notches = List.filled(candidates.size, screen.no_notches)
-  for edit line in lines {
-    line.cuts = cuts.filter(z => line.slab.bounds.front < z < line.slab.bounds.back)
+  for line in lines {
     in_view = Patch.swept(figure, line.cuts, 0, figure.gap_count(), line.slab.bounds)
     for index, other in candidates {
       if not in_view.is_partly_behind(@all_shade(line, other)) { continue }
@@ -252,11 +281,36 @@ pub spec fn Rig.covers_of(self, id: Int) -> [Cover] {
 }
 
 // Returns the parts of a secret piece's space that anyone can see into. Other pieces have none.
-pub inline fn Rig.sightlines(self, id: Int) -> [Sightline] { @hidings[id].lines }
+pub inline fn Rig.sightlines(self, id: Int) -> [Sightline] {
+  claim every move: Move {
+    every viewpoint in 0..=@theater.seats.size {
+      every cell: Cell {
+        if move.piece == id and @sweeps(move, cell) and @is_framed(viewpoint, cell) {
+          any line in result { line.has(@theater, viewpoint, cell) }
+        }
+      }
+    }
+  }
+
+  lines = @hidings[id].lines
+  prove every move: Move {
+    every cell: Cell {
+      if move.piece == id and @sweeps(move, cell) { @whole[id].reach.has(cell) }
+    }
+  }
+
+  lines
+}
 
 // Returns a cover's shade at a notch, moved to be straight in front of the cells that it hides
 // along a sightline.
 pub inline fn Rig.shade(self, line: Sightline, cover: Int, notch: Int) -> Placed {
+  claim every cell: Cell {
+    if line.has(@theater, line.viewpoint, cell) and result.hides(cell) {
+      @hides(line.viewpoint, cover, notch, cell)
+    }
+  }
+
   @screen(line.viewpoint, cover).at_notch(notch).shifted(-line.slab.right, -line.slab.up)
 }
 
@@ -265,26 +319,35 @@ pub fn Rig.all_shade(self, line: Sightline, cover: Int) -> Placed {
   Placed { body: @all_shades[line.viewpoint][cover], right: -line.slab.right, up: -line.slab.up }
 }
 
+// Whether a piece hides a spot from a viewpoint at any of its notches. The spot has to be in view.
+pub fn Rig.can_hide(self, viewpoint: Int, id: Int, spot: Spot) -> Bool {
+  claim if @is_framed(viewpoint, spot.cell()) {
+    result == any notch in 0..@piece(id).notch_count() { @hides(viewpoint, id, notch, spot.cell()) }
+  }
+
+  @screen(viewpoint, id).can_hide(@theater.viewpoint(viewpoint).place(spot))
+}
+
 // Whether a piece takes up a cell in a pose.
 pub spec fn Rig.has(self, id: Int, pose: Int, cell: Cell) -> Bool {
   @whole.get(id) is some(figure) and 0 <= pose < figure.pose_count() and figure.has(pose, cell)
 }
 
-pub spec fn Rig.place_of(self, viewpoint: Int, cell: Cell) -> Cell {
-  (@theater.seats.get(viewpoint - 1)?.viewpoint else seat.straight_on).place_of(cell)
-}
-
 // Whether a piece that stands at a notch hides a cell from a viewpoint.
 pub spec fn Rig.hides(self, viewpoint: Int, id: Int, notch: Int, cell: Cell) -> Bool {
-  @screens.get(viewpoint) is some(all)
-    and all.get(id) is some(it)
-    and it.hides(notch, @place_of(viewpoint, cell))
+  figure = @whole.get(id) else return false
+  from_there = @theater.viewpoint_at(viewpoint)
+  if not figure.is_turntable { return figure.is_before(from_there, notch, cell) }
+  @screen_hides(viewpoint, id, notch, from_there.place_of(cell))
+}
+
+pub spec fn Rig.screen_hides(self, viewpoint: Int, id: Int, notch: Int, place: Cell) -> Bool {
+  @screens.get(viewpoint) is some(all) and all.get(id) is some(it) and it.hides(notch, place)
 }
 
 // Whether a cell is above the floor, and appears inside the opening.
 pub spec fn Rig.is_framed(self, viewpoint: Int, cell: Cell) -> Bool {
-  place = @place_of(viewpoint, cell)
-  cell.y >= 0 and 0 <= place.x < @theater.width and 0 <= place.y < @theater.height
+  @theater.shows(viewpoint, cell)
 }
 
 pub spec fn Rig.sweeps(self, move: Move, cell: Cell) -> Bool {

@@ -2,6 +2,8 @@
 //
 // It hides just what appears behind its shade. Unless it turns, that's its own cells, each where it
 // appears. Every cell here is such a place, with its real depth.
+part proofs/screen
+
 import ./body { Body }
 import ./box { Bounds, Cell, Spot }
 import ./figure { Figure, Placed }
@@ -19,10 +21,11 @@ pub type Screen {
   pub readonly notch_count: Int,
   pub readonly reach: Bounds,  // around its shades at all of its notches
 }
-  claim every notch in 0..@notch_count {
-    every cell: Cell {
-      not @hides(notch, cell)
-        or @reach.has(Cell { ..cell, z: @reach.front }) and @reach.front < cell.z
+  claim every shade in @shades {
+    every notch in 0..@notch_count {
+      every cell: Cell {
+        not shade.has(cell) or @reach.has(cell.shifted(@right * notch, @up * notch))
+      }
     }
   }
 
@@ -30,6 +33,29 @@ pub type Screen {
 pub spec fn Screen.hides(self, notch: Int, cell: Cell) -> Bool {
   @shades.get(if @is_turntable { notch } else { 0 }) is some(shade)
     and shade.hides(cell.shifted(-@right * notch, -@up * notch))
+}
+
+// Unless a piece turns, its screen hides just what appears behind its own cells, within an opening.
+pub spec fn Screen.is_cast_by(
+  self,
+  figure: Figure,
+  viewpoint: Viewpoint,
+  width: Int,
+  height: Int,
+) -> Bool {
+  @notch_count == figure.notch_count
+    and (figure.is_turntable or every notch: Int {
+      every cell: Cell {
+        place = viewpoint.place_of(cell)
+        if @hides(notch, place) {
+          figure.is_before(viewpoint, notch, cell)
+        } else {
+          not (0 <= notch < @notch_count
+            and place.is_framed(width, height)
+            and figure.is_before(viewpoint, notch, cell))
+        }
+      }
+    })
 }
 
 // It may leave out depths at which the piece never appears in an opening of this size. A
@@ -42,19 +68,54 @@ pub fn Screen.new(
   height: Int,
   may_hide: Bool = true,
 ) -> Screen {
-  shades: List<Body> = if figure.is_turntable {
-    if may_hide { turning.shade_bodies(piece, viewpoint) } else { [] }
-  } else if viewpoint == seat.straight_on {
-    [copy figure.bodies[0]]
+  claim result.is_cast_by(figure, viewpoint, width, height)
+
+  shades: List<Body> = if not figure.is_turntable {
+    [straight_shade(figure, viewpoint, width, height)]
+  } else if may_hide {
+    turning.shade_bodies(piece, viewpoint)
   } else {
-    [figure.bodies[0].slanted(viewpoint.slabs(figure.reach, width, height))]
+    []
   }
 
   (right, up, notch_count) = (figure.right, figure.up, figure.notch_count)
+  reach = reach_of(shades, right, up, notch_count)
+  made = Screen { shades, right, up, is_turntable: figure.is_turntable, notch_count, reach }
+  proof if not figure.is_turntable { casts_screen(made, figure, viewpoint, width, height) }
+  made
+}
+
+fn reach_of(shades: [Body], right: Int, up: Int, notch_count: Int) -> Bounds {
+  proved require -1 <= right <= 1 and -1 <= up <= 1
+  claim every shade in shades {
+    every notch in 0..notch_count {
+      every cell: Cell {
+        not shade.has(cell) or result.has(cell.shifted(right * notch, up * notch))
+      }
+    }
+  }
+
   var first = box.nowhere
   for shade in shades { first = first.hull(shade.bounds) }
-  reach = first.hull(first.shifted(right * (notch_count - 1), up * (notch_count - 1)))
-  Screen { shades, right, up, is_turntable: figure.is_turntable, notch_count, reach }
+  first.hull(first.shifted(right * (notch_count - 1), up * (notch_count - 1)))
+}
+
+fn straight_shade(figure: Figure, viewpoint: Viewpoint, width: Int, height: Int) -> Body {
+  proved require not figure.is_turntable
+  claim is_shade_of(result, figure, viewpoint, width, height)
+
+  if viewpoint == seat.straight_on { return copy figure.bodies[0] }
+  slabs = viewpoint.slabs(figure.reach, width, height)
+  shade = figure.bodies[0].slanted(slabs)
+  prove every cell: Cell {
+    every slab in slabs {
+      if slab.has_depth(cell.z) {
+        viewpoint.place_of(cell).shifted(-slab.right, -slab.up) == cell
+      }
+    }
+  }
+
+  shade
 }
 
 pub inline fn Screen.at_notch(self, notch: Int) -> Placed {

@@ -71,6 +71,16 @@ pub fn Stage.in_view(self, move: Move, line: Sightline, without: Int? = none) ->
   for cover in @rig.covers(move.piece) {
     if not @is_in_line(cover) or cover.piece == without { continue }
     standing = @rig.shade(line, cover.piece, @notch(cover.piece))
+    prove not rules.is_moving(@poses[cover.piece])
+      and @notch(cover.piece) == @poses[cover.piece].floor_div(2)
+    prove every cell: Cell {
+      if line.has(@rig.theater, line.viewpoint, cell) and standing.hides(cell) {
+        rules.is_unseen_from(@rig, @poses, line.viewpoint, cell)
+      }
+    } by {
+      prove @rig.hides(line.viewpoint, cover.piece, @poses[cover.piece].floor_div(2), cell)
+    }
+
     seen.hide_behind(standing)
     if seen.is_empty() { break }
   }
@@ -80,7 +90,7 @@ pub fn Stage.in_view(self, move: Move, line: Sightline, without: Int? = none) ->
 
 spec fn Stage.is_all_seen_in(self, seen: Patch, move: Move, line: Sightline) -> Bool {
   every cell: Cell {
-    if @rig.sweeps(move, cell) and line.slab.bounds.has(cell) {
+    if @rig.sweeps(move, cell) and line.has(@rig.theater, line.viewpoint, cell) {
       seen.holds(cell) or rules.is_unseen_from(@rig, @poses, line.viewpoint, cell)
     }
   }

@@ -64,7 +64,18 @@ pub const in_front = 0
 pub fn Theater.viewpoint_count(self) -> Int { 1 + @seats.size }
 
 pub fn Theater.viewpoint(self, number: Int) -> Viewpoint {
+  claim result == @viewpoint_at(number)
+
   if number == in_front { seat.straight_on } else { @seats[number - 1].viewpoint }
+}
+
+pub spec fn Theater.viewpoint_at(self, number: Int) -> Viewpoint {
+  @seats.get(number - 1)?.viewpoint else Viewpoint { right: 0, up: 0 }
+}
+
+// Whether a cell is above the floor, and appears inside the opening.
+pub spec fn Theater.shows(self, viewpoint: Int, cell: Cell) -> Bool {
+  cell.y >= 0 and @viewpoint_at(viewpoint).place_of(cell).is_framed(@width, @height)
 }
 
 // The curtain is the first piece of every theater. It's open at notch 0, and closed at its last.

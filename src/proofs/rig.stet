@@ -17,3 +17,39 @@ spec fn is_listed(pairs: [(Int, Int)], figures: [Figure], a: Int, b: Int) -> Boo
   (some(first), some(second)) = (figures.get(a), figures.get(b)) else return false
   pairs.has((a, b)) or collisions.are_tables_of(none, first, second)
 }
+
+spec fn are_cast(
+  screens: [Screen],
+  figures: [Figure],
+  described: Theater,
+  viewpoint: Viewpoint,
+) -> Bool {
+  screens.size == figures.size and every id in 0..figures.size {
+    screens[id].is_cast_by(figures[id], viewpoint, described.width, described.height)
+  }
+}
+
+spec fn are_sightlines_of(
+  lines: [Sightline],
+  described: Theater,
+  figures: [Figure],
+  id: Int,
+) -> Bool {
+  (some(piece), some(figure)) = (described.pieces.get(id), figures.get(id)) else return false
+  not piece.is_secret or every viewpoint in 0..=described.seats.size {
+    has_all_in_view(lines, described, viewpoint, figure.reach)
+  }
+}
+
+spec fn has_all_in_view(
+  lines: [Sightline],
+  described: Theater,
+  viewpoint: Int,
+  space: Bounds,
+) -> Bool {
+  every cell: Cell {
+    if space.has(cell) and described.shows(viewpoint, cell) {
+      any line in lines { line.has(described, viewpoint, cell) }
+    }
+  }
+}

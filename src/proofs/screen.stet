@@ -1,0 +1,66 @@
+// How a screen answers to its piece's own cells. Only the proofs in screen.stet use these.
+part of screen
+
+// A shade has a cell just where one of the piece's appears at notch 0, at least at each depth
+// that's ever in view.
+spec fn is_shade_of(
+  shade: Body,
+  figure: Figure,
+  viewpoint: Viewpoint,
+  width: Int,
+  height: Int,
+) -> Bool {
+  (every cell: Cell {
+    not shade.has(viewpoint.place_of(cell)) or figure.has_at(0, cell)
+  })
+    and every cell: Cell {
+      every other: Cell {
+        if figure.has_at(0, cell)
+            and other.z == cell.z
+            and figure.reach.has(other)
+            and viewpoint.place_of(other).is_framed(width, height) {
+          shade.has(viewpoint.place_of(cell))
+        }
+      }
+    }
+}
+
+proof fn casts_screen(made: Screen, figure: Figure, viewpoint: Viewpoint, width: Int, height: Int) {
+  require not figure.is_turntable, not made.is_turntable, made.notch_count == figure.notch_count
+  require made.right == figure.right, made.up == figure.up
+  require made.shades.size == 1, is_shade_of(made.shades[0], figure, viewpoint, width, height)
+  claim made.is_cast_by(figure, viewpoint, width, height)
+
+  prove every notch: Int {
+    every cell: Cell {
+      every z: Int {
+        if made.shades[0].has(
+          Cell { ..viewpoint.place_of(cell), z }.shifted(-made.right * notch, -made.up * notch)
+        ) {
+          figure.has_at(notch, viewpoint.in_line_with(cell, z))
+        }
+      }
+    }
+  } by {
+    spec at_start = viewpoint.in_line_with(cell, z).shifted(-made.right * notch, -made.up * notch)
+    prove made.shades[0].has(viewpoint.place_of(at_start)) and figure.has_at(0, at_start)
+  }
+
+  prove every notch in 0..made.notch_count {
+    every cell: Cell {
+      every z: Int {
+        if z < cell.z
+            and viewpoint.place_of(cell).is_framed(width, height)
+            and figure.has_at(notch, viewpoint.in_line_with(cell, z)) {
+          made.hides(notch, viewpoint.place_of(cell))
+        }
+      }
+    }
+  } by {
+    spec nearer = viewpoint.in_line_with(cell, z)
+    spec at_start = nearer.shifted(-made.right * notch, -made.up * notch)
+    prove figure.has_at(0, at_start) and figure.reach.has(nearer)
+    prove viewpoint.place_of(nearer).is_framed(width, height)
+    prove made.shades[0].has(viewpoint.place_of(at_start))
+  }
+}
