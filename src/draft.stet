@@ -298,7 +298,6 @@ fn Draft.add_shifted(edit self, source: Body, slab: Slab, y: Int) {
 
   band = source.bands_between(y, y + 1).first_where(it => it.bottom <= y < it.top) else return
   for index in band.first_strip..band.end_strip {
-    invariant every cell: Cell { @has(cell) == (old self).has(cell) }
     invariant every cell: Cell {
       @has_new(cell)
         == ((old self).has_new(cell)

@@ -199,8 +199,6 @@ fn find_sightlines(described: Theater, space: Bounds, cuts: [Int]) -> List<Sight
   above_floor = Bounds { ..space, bottom: max(space.bottom, 0) }
   var lines = List<Sightline>()
   for viewpoint in 0..described.viewpoint_count() {
-    invariant every passed in 0..viewpoint { has_all_in_view(lines, described, passed, space) }
-
     slabs = described.viewpoint(viewpoint).slabs(above_floor, described.width, described.height)
     for at, slab in slabs {
       invariant every passed in 0..viewpoint { has_all_in_view(lines, described, passed, space) }

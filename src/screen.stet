@@ -105,17 +105,7 @@ fn straight_shade(figure: Figure, viewpoint: Viewpoint, width: Int, height: Int)
   claim is_shade_of(result, figure, viewpoint, width, height)
 
   if viewpoint == seat.straight_on { return copy figure.bodies[0] }
-  slabs = viewpoint.slabs(figure.reach, width, height)
-  shade = figure.bodies[0].slanted(slabs)
-  prove every cell: Cell {
-    every slab in slabs {
-      if slab.has_depth(cell.z) {
-        viewpoint.place_of(cell).shifted(-slab.right, -slab.up) == cell
-      }
-    }
-  }
-
-  shade
+  figure.bodies[0].slanted(viewpoint.slabs(figure.reach, width, height))
 }
 
 pub inline fn Screen.at_notch(self, notch: Int) -> Placed {

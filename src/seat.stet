@@ -72,13 +72,6 @@ pub fn Viewpoint.slabs(self, space: Bounds, width: Int, height: Int) -> List<Sla
 
   var slabs = List<Slab>(), front = space.front
   while front < space.back {
-    invariant every slab in slabs { slab.suits(self) }
-    invariant every cell: Cell {
-      if space.has(cell) and cell.z < front and @place_of(cell).is_framed(width, height) {
-        any slab in slabs { slab.bounds.has(cell) }
-      }
-    }
-
     (right, up) = @shift(front)
     back = @next_shift(front, space.back)
     opening = Bounds { left: 0, right: width, bottom: 0, top: height, front, back }

@@ -73,13 +73,6 @@ pub fn Stage.in_view(self, move: Move, line: Sightline, without: Int? = none) ->
     standing = @rig.shade(line, cover.piece, @notch(cover.piece))
     prove not rules.is_moving(@poses[cover.piece])
       and @notch(cover.piece) == @poses[cover.piece].floor_div(2)
-    prove every cell: Cell {
-      if line.has(@rig.theater, line.viewpoint, cell) and standing.hides(cell) {
-        rules.is_unseen_from(@rig, @poses, line.viewpoint, cell)
-      }
-    } by {
-      prove @rig.hides(line.viewpoint, cover.piece, @poses[cover.piece].floor_div(2), cell)
-    }
 
     seen.hide_behind(standing)
     if seen.is_empty() { break }

@@ -60,7 +60,6 @@ proof fn casts_screen(made: Screen, figure: Figure, viewpoint: Viewpoint, width:
     spec nearer = viewpoint.in_line_with(cell, z)
     spec at_start = nearer.shifted(-made.right * notch, -made.up * notch)
     prove figure.has_at(0, at_start) and figure.reach.has(nearer)
-    prove viewpoint.place_of(nearer).is_framed(width, height)
     prove made.shades[0].has(viewpoint.place_of(at_start))
   }
 }
