@@ -70,21 +70,20 @@ fn Seen.left(self, cover: Int, notch: Int) -> Int {
   left
 }
 
-// Returns no more than that for each of some notches, by just the cover's bounds.
-fn Seen.least_left(self, cover: Int, notches: Notches) -> List<Int> {
-  var left = List.filled(notches.end - notches.start, @count)
+// Calls visit for each glimpse, with each of some notches at which a cover may be in front of it,
+// and the most cells that it could hide there, by just its bounds.
+inline fn Seen.each_hope(self, cover: Int, notches: Notches, visit: fn(Int, Int)) {
   for it in @glimpses {
-    theirs = @rig.screen(it.line.viewpoint, cover)
-    meeting = theirs.notches_meeting(it.place).common(notches)
-    for notch in meeting.start..meeting.end {
-      both = it.place.common(theirs.at_notch(notch).bounds().shadow())
-      if both.is_empty() { continue }
-      room = (both.right - both.left) * (both.top - both.bottom) * (both.back - both.front)
-      left[notch - notches.start] -= min(room, it.count)
-    }
+    (theirs, place, count) = (@rig.screen(it.line.viewpoint, cover), it.place, it.count)
+    theirs.each_bounds(theirs.notches_meeting(place).common(notches), (notch, bounds) => {
+      both = place.common(bounds.shadow())
+      if both.is_empty() { return }
+      visit(
+        notch,
+        min((both.right - both.left) * (both.top - both.bottom) * (both.back - both.front), count),
+      )
+    })
   }
-
-  left
 }
 
 // Returns the notches at which a cover may be in line with any of the cells.
@@ -120,16 +119,14 @@ fn best_notch(step: Seen, whole: Seen, cover: Int, origin: Int) -> Score? {
 
   // Once the most promising notch has been scored, few others can hope to beat it.
   notches = step.notches_meeting(cover)
-  if notches.is_empty() { return none }
-  (step_left, whole_left) = (step.least_left(cover, notches), whole.least_left(cover, notches))
-  hopes = List.filled_by(step_left.size, index => {
+  var hopes = List.filled_by(max(notches.end - notches.start, 0), index => {
     notch = notches.start + index
-    Score {
-      step: step_left[index],
-      whole: whole_left[index],
-      distance: (notch - origin).abs(),
-      notch,
-    }
+    Score { step: step.count, whole: whole.count, distance: (notch - origin).abs(), notch }
+  })
+
+  step.each_hope(cover, notches, (notch, hidden) => { hopes[notch - notches.start].step -= hidden })
+  whole.each_hope(cover, notches, (notch, hidden) => {
+    hopes[notch - notches.start].whole -= hidden
   })
 
   favorite = try hopes.min()

@@ -115,6 +115,17 @@ pub inline fn Screen.at_notch(self, notch: Int) -> Placed {
   Placed { body, right: @right * notch, up: @up * notch }
 }
 
+// Calls visit with each of some notches, and the bounds of the shade there.
+pub inline fn Screen.each_bounds(self, notches: Notches, visit: fn(Int, Bounds)) {
+  if @is_turntable {
+    for notch in notches.start..notches.end { visit(notch, @shades[notch].bounds) }
+    return
+  }
+
+  (first, right, up) = (@shades[0].bounds, @right, @up)
+  for notch in notches.start..notches.end { visit(notch, first.shifted(right * notch, up * notch)) }
+}
+
 // Whether the piece hides a spot at any of its notches.
 pub fn Screen.can_hide(self, spot: Spot) -> Bool {
   claim result == any notch in 0..@notch_count { @hides(notch, spot.cell()) }
