@@ -206,8 +206,9 @@ fn find_sightlines(described: Theater, space: Bounds, cuts: [Int]) -> List<Sight
         any line in lines { line.viewpoint == viewpoint and line.slab == passed }
       }
 
-      within = cuts.filter(z => slab.bounds.front < z < slab.bounds.back)
-      lines.push(Sightline { viewpoint, slab, cuts: within })
+      first = cuts.partition_point(z => z <= slab.bounds.front)
+      end = cuts.partition_point(z => z < slab.bounds.back)
+      lines.push(Sightline { viewpoint, slab, cuts: cuts[first..end] })
     }
   }
 

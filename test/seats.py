@@ -58,3 +58,10 @@ lines += ["piece moon", "at -399990 -99990 1000000", "fly 1000000", "secret", "|
 lines += ["scene one", "scene two", "set ghost 8", "set moon 1000000"]
 assert "nothing can hide ghost\n" in run(lines, "plan")
 assert "GGG" in run(lines, "show", "--seat", "right")
+
+# A level seat has a sightline to every depth of a thick piece that can slide as far.
+SEATS = {"side": "100 0"}
+lines = ["opening 8 2", "piece wall", "at 0 1 1", "layer 1000000", "|###"]
+lines += ["piece ghost", "at 5 0 1", "slide -1000000", "secret", "layer 1000000", "|G"]
+lines += ["scene one", "scene two", "set ghost 1000000"]
+assert "nothing can hide ghost\n" in run(lines, "plan")
