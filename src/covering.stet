@@ -12,15 +12,14 @@ import ./stage { Stage }
 pub fn each_best_notch(stage: Stage, move: Move, visit: fn(Int, Int)) {
   first_step = move.first_steps(1)
   (step, whole) = (Seen(stage, first_step), Seen(stage, move))
-  for cover in stage.rig.covers(move.piece) {
-    id = cover.piece
+  for id in stage.rig.covers(move.piece) {
     if not step.can_be_lessened_by(id) { continue }
 
     // What a cover is hiding now would be seen once it had moved.
-    best = if stage.is_in_line(cover) {
+    best = if stage.rig.sightlines(move.piece).any(line => may_be_hiding(stage, line, id)) {
       best_notch(
-        Seen(stage, first_step, without: id),
-        Seen(stage, move, without: id),
+        step.without(stage, first_step, id),
+        whole.without(stage, move, id),
         id,
         stage.notch(id),
       )
@@ -32,24 +31,43 @@ pub fn each_best_notch(stage: Stage, move: Move, visit: fn(Int, Int)) {
   }
 }
 
+inline fn may_be_hiding(stage: Stage, line: Sightline, cover: Int) -> Bool {
+  stage.rig.shade(line, cover, stage.notch(cover)).bounds().shadow().meets(line.slab.bounds)
+}
+
 // What's seen of a move along one sightline. `place` is the box that it appears in.
 data Glimpse { line: read Sightline, patch: Patch, count: Int, place: Bounds }
 
 // What's seen of a move, along each sightline that any of it is.
 data Seen { rig: read Rig, glimpses: List<Glimpse>, count: Int }
 
-fn Seen.new(stage: Stage, move: Move, without: Int? = none) -> Seen {
+fn Seen.new(stage: Stage, move: Move) -> Seen {
   var seen = Seen { rig: stage.rig, glimpses: [], count: 0 }
+  for line in stage.rig.sightlines(move.piece) { seen.add(line, stage.in_view(move, line)) }
+  seen
+}
+
+// Returns what would be seen of the same move if a cover weren't there.
+fn Seen.without(self, stage: Stage, move: Move, cover: Int) -> Seen {
+  glimpses = @glimpses.filter(it => not may_be_hiding(stage, it.line, cover))
+  var bare = Seen { rig: stage.rig, count: glimpses.sum(it => it.count), glimpses }
   for line in stage.rig.sightlines(move.piece) {
-    patch = stage.in_view(move, line, without)
-    count = patch.cell_count()
-    if count == 0 { continue }
-    place = patch.tight_bounds().shifted(line.slab.right, line.slab.up)
-    seen.glimpses.push(Glimpse { line, patch, count, place })
-    seen.count += count
+    if may_be_hiding(stage, line, cover) {
+      bare.add(line, stage.in_view(move, line, without: cover))
+    }
   }
 
-  seen
+  bare
+}
+
+inline fn Seen.add(edit self, line: Sightline, take patch: Patch) {
+  from line
+
+  count = patch.cell_count()
+  if count == 0 { return }
+  place = patch.tight_bounds().shifted(line.slab.right, line.slab.up)
+  @glimpses.push(Glimpse { line, patch, count, place })
+  @count += count
 }
 
 fn Seen.can_be_lessened_by(self, cover: Int) -> Bool {

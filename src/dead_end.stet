@@ -91,7 +91,7 @@ spec fn is_contained(start: Stage, group: [Int], id: Int) -> Bool {
   is_closed = start.poses.get(theater.curtain) == 2 * start.rig.theater.height
   (every it in start.rig.neighbors_of(id) { is_accounted_for(start.rig, group, it.piece) })
     and (is_closed
-      or every it in start.rig.covers_of(id) { is_accounted_for(start.rig, group, it.piece) })
+      or every it in start.rig.covers_of(id) { is_accounted_for(start.rig, group, it) })
 }
 
 spec fn is_accounted_for(rig: Rig, group: [Int], id: Int) -> Bool {
@@ -187,7 +187,7 @@ pub fn linked_pieces(stage: Stage, piece: Int) -> List<Int> {
     invariant every it in linked { unvisited.has(it) or is_contained(stage, linked.keys(), it) }
 
     var others = rig.neighbors(id).map(neighbor => neighbor.piece)
-    if not stage.is_curtain_closed() { others.extend(rig.covers(id).map(cover => cover.piece)) }
+    if not stage.is_curtain_closed() { others.extend(rig.covers(id)) }
     for at, other in others {
       invariant linked.has(piece)
         and every passed in others[..at] { is_accounted_for(rig, linked.keys(), passed) }

@@ -2,7 +2,7 @@
 =equal#2f43f6ca ad2ee0d4 262144 10dd8010dd8010dd8010dd8010dd7f00007f00006600007c000078000001000001
 =equal#5ee62218 4f4135ab 2097152 10dd8010dd7f10dd7f10dd7900007900000100007f00007a00007b
 =equal#612818dc 9022b33e 4194304 10dd8010dd8010dd8000007f00007b000070000072
-=equal#85556804 ac7ee4f1 33554432 10dd8010dd7d10dd7610dd7510dd7410dd7400007400000100005c00007200007100007d00007f
+=equal#85556804 ac7ee4f1 16777216 10dd8010dd7d10dd7610dd7610dd7510dd7500007500000100005800007200007000007d00007f
 =equal#a988ba8a 9022b33e 65536 10dd8010dd7e10dd7e00007e00000100007800007d
 =equal#ab35cdf7 4f4135ab 1048576 10dd8010dd8010dd8010dd8000008000005f00006600006f000077
 =equal#b6484789 9022b33e 1024 10dd8010dd7f10dd7f00007800007f00000100007b
@@ -22,7 +22,7 @@
 =Body_new#202a70ed 00000000 65536 000080
 =Body_row_of#3ed6e615 548def46 65536 3e8080cd6080c36273
 =Body_slanted#344e2d30 ebbc9275 1024 0001801b748210dd8000018010300110dd8000018044e701bb34809ef8801b748a00018a1b748c78e88abcc38a30fd80
-=Draft_add_shifted#d7286f18 6dcd6128 32768 9dac800001801b74848ea284377682000184000180cb10800001760001801b74845334833776800001830001800001801b7480cb10807d9780000101000280000180bb340100010110dd800001801b74825a03804b4b80bb3480000080000001
+=Draft_add_shifted#d7286f18 6dcd6128 65536 9dac800001801b74848ea284377681000184000180cb10800001760001801b74845334833776800001830001800001801b7480cb10807d9780000101000280000180bb340100010110dd800001801b74825a03804b4b80bb3480000080000001
 =Draft_add_strip#1af91c34 641869ca 8388608 aa6a8000007d0fe67f66767a1b747c90e97b1b747b00017b8e8e7b1b747b00017b48777b00017a00007f
 =Draft_end_band#7c826816 7339879c 524288 1b7480f0808010dd800000711b7480f578803e80801b747ef0807ef3687e1b7480ee127e00016fbb347e00017e10dd7e00016f00017e0ad87e00017e585b01cb107e00017e585b0142c97e00017e1b7487db878700007e
 =Draft_finish#d324824b adfc57be 65536 3e808004ab80000001
@@ -30,16 +30,16 @@
 =Draft_is_in_order#0d443a2c e9d6e1d8 65536 0001801b7485cb10840001841b748dd0788d1b748dbb348d000101cb10841b7484cb10847d9784000101000184000284bb34840000010001801b748d23268d1b748dcb108dcb108d1b748dcb108d3e808d81898800018d00010100028dbb348d00010100018000028010dd8010dd7843af787479783a6080000001
 =Draft_new#c37f6240 00000000 65536 000080
 =Strip_is_unbroken#3b20879e 8af4d7c1 67108864 fcdf80
-=mark_cells#a2d05314 fad12b2a 131072 00018093a2831b748bea118bd0e38be0408bbb34810001801b7488358487000080
+=mark_cells#a2d05314 fad12b2a 131072 00018093a2821b748bea118bd0e38be0408bbb34810001801b7488358487000080
 =of_piece#2601bda8 71bc3939 2048 43af801b748b00018b1b748df46c8b1b748b43af8bbb348b57e78b30fd80
 @./src/box
-=Bounds_common#d7604edd 7fa5167e 134217728 e8e680
+=Bounds_common#d7604edd 7fa5167e 67108864 e8e680
 =Bounds_framed#5c3279c9 4f99c18e 2048 2a3280
 =Bounds_hull#336815a3 4a0b251c 8388608 3e808000007a3e8080000001e81380
-=Bounds_is_empty#fbffe4b8 da9663bb 134217728 cb1080cb107fcdcb7f000080
+=Bounds_is_empty#fbffe4b8 da9663bb 67108864 cb1080cb107fcdcb7f000080
 =Bounds_meets#c0b0ac6c 926b9205 16777216 6d6c80
 =Bounds_shadow#2b32a97e ea0621ff 67108864 b2a980
-=Bounds_shifted#251d421c 35a63c66 134217728 8e9680
+=Bounds_shifted#251d421c 35a63c66 67108864 8e9680
 @./src/canvas
 =Canvas_draw#8f55cd4c c618b2c8 131072 10dd802a32660001801b748c9e658c6ac283585b7f000183bb348c000080
 =Canvas_draw_first#35183454 191e455e 16 1b7480d46d800001801b748de0c08c84b78cbb348c2a3280
@@ -50,9 +50,9 @@
 =Canvas_set_caption#46d3e7c3 5436f065 65536 589680725d62587e80
 @./src/cards
 =Card_blank#3a3e2c9e bff67848 8192 e12d80
-=Card_finish#a6c288c0 3080dec3 8192 df9d801b7497278997000080
+=Card_finish#a6c288c0 3080dec3 8192 df9d801b7496278996000080
 =flat_card#09da9e1c 8f95c1c4 512 43af801b748cea3e8c2a3280
-=landings#066c27d0 d080d1ad 4096 43af801b7482a27d801b748ef0808e1b7496cb10961b749600019600018210dd964e749600018200029600018cbb349600018d00028e81eb8c1b748f501c8d1b7401186101cb108d1b748d18618dcb108dcb108d00018d000101585b0110dd8d44bf8d1b7401186101cb108d1b748d18618dcb108dcb108d00018d000101585b0110dd8d00018dcb108f68c58f1b7401186101cb108f1b748f18618fcb108fcb108f00018f000101585b0110dd8f44bf8f1b7401186101cb108f1b748f18618fcb108fcb108f00018f000101585b0110dd8f00018fcb1092515a9240ad911b74910001910001911b7492bb34901b748fbb348e00000100000100018d00000100000100018e2a3280
+=landings#066c27d0 d080d1ad 4096 43af801b7482a27d801b748ef0808e1b7496cb10961b749600019600018210dd964e749600018200029600018cbb349600018d00028e81eb8c1b748f501c8d1b7401186101cb108d1b748d18618dcb108dcb108d00018d000101585b0110dd8d44bf8d1b7401186101cb108d1b748d18618dcb108dcb108d00018d000101585b0110dd8d00018dcb109068c5901b7401186101cb10901b7490186190cb1090cb1090000190000101585b0110dd9044bf901b7401186101cb10901b748f186190cb1090cb1090000190000101585b0110dd90000190cb1092515a9240ad911b74910001910001911b7492bb34901b7490bb348e00000100000100018d00000100000100018e2a3280
 =layer_fronts#865b0506 4d246000 8192 0001801b7482eddc80000080
 =slices#e9c472fc 7ad37d80 16 0001801b748c174f8c585b83585b8c1b748e3d658c1b748ebb348cbb348c00018cbb348c2a3280
 =turned_card#f3fb9b13 74c47e95 8192 10dd8000017c00017f1b748e00028e00028ecdcb017d978e00028e00028ebb348e00017f10dd8010dd7f00010100017f1b748e00028e00028ecdcb017d978e00028e00028ebb348e00017f10dd7f00017fcba37f1b748ef5788e988c8a1b7494d06194cb10941b749400019400018310dd94a3b89481eb94bb3494bb348e2a327f2a327c
@@ -85,11 +85,12 @@
 @./src/covering
 =Seen_can_be_lessened_by#af49665e 4f99c18e 2097152 2a3280
 =Seen_left#1e02efb0 f6f66ee2 4194304 0001801b7484dd2c8324db83000281812781bb3483000080
-=Seen_new#3ff428c3 365bfdae 1048576 988c801b748382518200017e316d81bb3482000080
-=Seen_notches_around#e479be3a ff7ddd0c 1048576 a311801b74837a8182000080
-=Seen_notches_meeting#e6151aa1 f70fe51c 524288 0001801b74837a8181000080
+=Seen_new#3ff428c3 365bfdae 131072 988c801b748382518200017f316d81bb3482000080
+=Seen_notches_around#e479be3a ff7ddd0c 1048576 a311801b74837a8181000080
+=Seen_notches_meeting#e6151aa1 f70fe51c 1048576 0001801b74837a8181000080
+=Seen_without#34e93499 748dbe93 524288 0001801b748370ce81fedb8100017abb34810001801b7480eddc7a988c801b748370ce82a2288282518100017d316d81000181bb3482000080
 =best_notch#b04150e0 f9b98309 1048576 abc380a1fe7c1b5f7a00017b00007c60747f1b7487a1c8871b5f82000186bb348700017f1b7482cb67800001631b746de62c6d00016aa7f76bbb346d000163988c801b74877e7287000101a7f787bb3487000180bb348000017f1b7482cb67810001631b746de62c6d00016aa7f76bbb346d000163988c811b74887e7288000101a7f788bb3488000181bb348110dd7f000101cb107f585b7400017f1b748600028600010110dd860001867d978110dd8600018110dd860001857d977e10dd8600017e10dd8500017f7d978510dd8500018500027fcdcb017d977f00017f000286000183000185bb348600017f10dd7f585b7f1b748710dd860001857d978410dd8600018410dd850001857d977f10dd8500017f10dd8500017e7d978410dd8500018400027ecdcb017d977e00017e0002863e8082585b82bb348600007f000001
-=each_best_notch#39efe24a 46c16a57 65536 2c3b801b74893e80892c9288412e8443af8610dd881b748837cd87000101f39187537e6aa3a801000187988c87cb108a9e6589000185988c8800018500028700018510dd87a3a86acb106c9e656a000101988c6a00016a00026a00016a00016a000187000187000188bb3489000080
+=each_best_notch#39efe24a 88a50322 65536 2c3b801b74893e80890001881b748a70ce89a22889000184bb3489000187000288412e8488f28710dd881b748837cd87000101f39187537e6aa3a801000187988c87cb108a9e6589000185988c8800018500028700018510dd87a3a86acb106c9e656a000101988c6a00016a00026a00016a00016a000187000187000188bb3489000080
 =improve#f1433a83 e4503e78 2097152 abc38000017b7d977f10dd8000017f10dd7b0001737d977b10dd7b00017b10dd7300015e7d977310dd7300017300025ecdcb017d975e00015e0002803e807e10dd7e00017b7d977c10dd7e00017c10dd7b00017b7d977610dd7b00017610dd7b0001627d977b10dd7b00017b000262cdcb017d976200016200027e00027b00017d00017b00017e000080
 =nearest_to_hide_all#9a061387 1a45bd6d 1048576 fb3780cb10801b7480cb107dcb107c99c07100017c00027dabc37d00007c0002781b5f72bb347700017800007f
 @./src/cue_sheet
@@ -98,12 +99,12 @@
 =objection_text#cf744dc1 88e450cd 512 0003802a327a2a3280000001
 =write#3b49d1cb dc47709a 16 43af801b748dc6418d10dd80000101cb1080585b7f00017c1b7481000281000101000281cdcb017d9781000281000101bb348100017c10dd800001800001801b748dc3d68d0001801b7484bb34830001801b748f10dd8f72b58f585b8900018f00018f00018f1b749a5a7b9a8a4b8fabc38500018500010110dd85000185000001bb348f0001801b748f10dd8fbb3489bb348f9a288000018000010110dd80000080000001
 @./src/dead_end
-=linked_pieces#aaf7d3cf e60ce37a 1024 585b801b748bf0808b00018010dd8b988c8b1b748bbb34823e808b988c8b1b748dbb348c00018b00018b1b748dabc38c9e658b585b8bbb348c00018b2a3280
+=linked_pieces#aaf7d3cf 1ba5cce6 1024 585b801b748bf0808b00018010dd8b988c8b1b748bbb34823e808b988c8b00018b1b748dabc38c9e658b585b8bbb348c00018b2a3280
 @./src/figure
 =Figure_add_arcs#d855d516 e325b84d 2 29df801b7493bb3493000180cb10863776851b7493f02f93bb349395b885000080
 =Figure_drop_gaps#65274977 605a3c4f 2048 0001801b7486f02f86bb3486000080
 =Figure_new#a5799556 782774ab 2048 60d78000016d42437f42437c537a80585b771b7488c64188000277585b6c000077000001
-=Figure_pose_count#8f073639 d5d559d4 16384 cefc80
+=Figure_pose_count#8f073639 d5d559d4 8192 cefc80
 =Placed_bounds#372096d2 4f99c18e 67108864 2a3280
 @./src/hints
 =Hints_ask_for_cover#b71627f5 4f99c18e 65536 2a3280
@@ -111,8 +112,8 @@
 =Hints_new#713426ba afdcce09 2048 b78280
 =MoveSet_clear#ce7176cc c9c9078a 524288 0001801b7486904186000080
 @./src/machine
-=Machine_do_meet#c49f935b c4b7c38b 131072 cb8880cec38000028074787f585b7b0001801b74841216841b7484bb34821b7484f080829d4d84cb107e1b747e00017e1b7478cb1078d029718cd178090301bb34010001010001780001835f0c84bb34821b7484f080829d4d84cb107e1b747e00017e1b7478cb1078d029718cd178090301bb3401000101000178000183a50a84909d80cdd779000184000284000001870584f4b18310dd84f4b183000184000080
-=Machine_drive#9ae356ea 5f7a49c6 1048576 10dd8019f880000177cb10801b747c00017b00017a00017c10dd7ff0807fee0076a7bc7f0005801b747fbb347d1b747ff0807d9d4d7fcb10761b74760001751b7473cb1073d0296a8cd172090301bb340100010100017300017f75967f585b7b43af7a000080000001000078
+=Machine_do_meet#c49f935b c4b7c38b 131072 cb8880cec38000028074787f585b7b0001801b74841216841b7484bb34821b7484f080829d4d84cb107f1b747e00017e1b7478cb1078d029718cd178090301bb34010001010001780001835f0c84bb34821b7484f080829d4d84cb107f1b747e00017e1b7478cb1078d029718cd178090301bb3401000101000178000183a50a84909d80cdd779000184000284000001870584f4b18410dd84f4b184000184000080
+=Machine_drive#9ae356ea 5f7a49c6 2097152 10dd8019f880000176cb10801b747c00017b00017a00017c10dd7ff0807fee0076a7bc7f0005801b747fbb347d1b747ff0807d9d4d7fcb10761b74750001751b7473cb1073d0296a8cd172090301bb340100010100017300017f75967f585b7b43af7a000080000001000078
 =Machine_drive_to#6eb9049c f8ea1c00 524288 04ab80
 =Machine_engage#6293eb67 b0df45b3 262144 447980585b805c25010002803e80808e52803e808093a280b782800000012a32012a32012a3201
 =Machine_has_set#74e399d0 10a0768b 4096 000280a3b8803e80802a3280000001
@@ -140,7 +141,7 @@
 =standing#73015e11 12585808 67108864 7eba80
 @./src/offsets
 =Offsets_mark#3c5a00a6 803beb5d 65536 c4f58034ca80000080
-=Offsets_mark_sideways#8140b867 4877df13 16384 4885800001761b74788ea276377601000176000176cb108000017c00017f1b748153347f37767f00017f00017f9a22800001011b74018ea201377601000101000101cb108000018000017a1b747c53347a37767a00017a00017a0001800001841b74851b7485fe5885000183000184345085fe588500018400018010dd8557ca840001861b74881b74881b748800017f0001881b74881b748500018500018410dd865f19853e8085585b84585b718218714ee3019c27019c2701000171000184000184000080
+=Offsets_mark_sideways#8140b867 4877df13 16384 4885800001761b74788ea276377601000176000176cb108000017c00017f1b748153347f37767f00017f00017f9a22800001011b74018ea201377601000101000101cb108000018000017a1b747c53347a37767a00017a00017a0001800001841b74851b7485fe5885000183000183345085fe588500018400018010dd8557ca840001861b74881b74881b748800017f0001881b74881b748500018500018410dd865f19853e8084585b84585b718218714ee3019c27019c2701000171000184000184000080
 =Offsets_new#92c333ba a2edb888 16384 50c380
 =Offsets_poses#ebf5decb ff14a21b 16384 585b8028da82e22980000080
 =meetings#392c872b 4be276a8 16384 3e808039c60139c680742380000001000280585b01585b80000080
@@ -153,20 +154,20 @@
 @./src/palette
 =Palette_new#3c612316 bc289a91 2 585b80cb108d514c8d00018700018d11818dbb348d585b801b7485c64184585b801b7488dc2a88000080
 @./src/patch
-=Patch_add#3e0ca5dd ea6282eb 4194304 b572800001771b747a8ea279377675000179000177cb10800001800001701b74725334703776700001700001700001801b7483a9fe821b7487d07887cb108644e78610dd8800018216ec881b7488bb348610dd86000181f08085a3b886000001794f861b748853f9863e80869a228600017acb108600017b244e86cb1086000179cb1086000181244e854e8586238e7f1b747d00017c8e8e7f1b747f00017e637d7f0001863e807e23265b813c7e000176cb107e000101244e7ecb107e000101cb107e00017e244e604e857eca090128da01671a01000101cb1001000101244e01cb1001000101cb1001000101244e01c2d101000101c6a78600017fcb1086000101244e86cb1086000101cb1086000186244e0187888634508810dd88000181f080881b7488f6f9861b748de0408dbb3486bb3486bb3487bb3482000080
+=Patch_add#3e0ca5dd ea6282eb 4194304 b572800001771b747b8ea279377675000179000177cb108000018000016f1b747153346f37766f00016f00016f0001801b7483a9fe821b7487d07887cb108644e78610dd8800018216ec881b7488bb348610dd86000181f08086a3b886000001794f861b748853f9863e80869a228600017acb108600017b244e86cb1086000179cb1086000181244e854e8586238e801b747d00017c8e8e801b747f00017e637d800001863e807e23265c813c7e000176cb107e000101244e7ecb107e000101cb107e00017e244e604e857eca090128da01671a01000101cb1001000101244e01cb1001000101cb1001000101244e01c2d101000101c6a78600017fcb1086000101244e86cb1086000101cb1086000186244e0187888634508810dd88000181f080881b7488f6f9861b748de0408dbb3486bb3486bb3487bb3482000080
 =Patch_any_spot#0a5b1b39 0fe4ee18 8192 0001801b7488a3b88800016abb348800018010dd8046916a00016a16ec0100006a000080
 =Patch_cell_count#e96d6224 4e9a6269 2097152 bb34801b7484b7388300018000018210dd83000180f080821b5f831b748ace4b8a7c0e83000080
-=Patch_count_behind#d98916a3 b826f9e4 8388608 a3b880cdcb78000180000280ef69780001759205761b74786b3876000176805b760001742bbc76cb1076d47e761b74801d8e7f10dd7600017600010110dd76000176f08001575b76bb3401bb3476000176000078ef698000017bce647f00017b1b747d8ea27b37766700017b00017bcb107f00017b00017f1b748153347f37767f00017f00017f8d7d7f1b748185707f1b7481bdd97fcb108410dd8400017ff080840001841b748544797f3e807f9a227f000175cb107f00016b244e7fcb107f000101cb107f00017d244e7e4e857f238e751b74750001748e8e751b7475000173637d75e0407f2d628413e08400017f00018310dd8400017ff080836d45841b748ab79d8a2541841b7484bb3484bb347fbb347f00017f000080
+=Patch_count_behind#d98916a3 b826f9e4 8388608 a3b880cdcb78000180000280ef69780001759205761b74786b3876000176805b760001742bbc76cb1076d47e761b74801d8e7f10dd7600017600010110dd76000176f08001575b76bb3401bb3476000176000078ef698000017bce647f00017b1b747d8ea27b37766700017b00017bcb107f00017b00017f1b748153347f37767f00017f00017f8d7d7f1b748185707f1b7481bdd97fcb108410dd8400017ff080840001841b748544797f3e807f9a227f000175cb107f00016b244e7fcb107f000101cb107f00017d244e7e4e857f238e751b74750001748e8e751b7475000173637d75e0407f2d628413e08400017f00018410dd8400017ff080846d45841b748ab79d8a2541841b7484bb3484bb347fbb347f00017f000080
 =Patch_empty#0303932a 00000000 16384 000080
-=Patch_hide_behind#1ebd4196 2f8aa4f7 33554432 10dd80585b80000177000280ef6980000074a3b880cdcb77000180000280ef697700016d9205771b74796b3877000176805b770001762bbc77cb10773824771b747f93c97f1b7477bb3401bb3477000177000077ef698000017ece647e00017c1b747e8ea27c37765c00017c00017ccb107e00017b00017d1b747e53347d37767d00017d00017d8d7d7e1b748085707e1b7480bdd97ecb108010dd8000017ef0807e0001801b748144797e3e807e9a227e00016ccb107e000162244e7ecb107e000101cb107e00017a244e7d4e857e238e601b74600001608e8e601b746000015f637d60e0407e2d6280739e801b74863441860001801b7480bb347ebb347ebb347e00017e000080
-=Patch_is_empty#988829db 4f99c18e 33554432 2a3280
+=Patch_hide_behind#1ebd4196 2f8aa4f7 16777216 10dd80585b80000178000280ef6980000075a3b880cdcb78000180000280ef697800015c9205781b747a6b3878000177805b780001762bbc78cb10783824781b748093c9801b7478bb3401bb3478000178000078ef698000017dce647f00017c1b747e8ea27c37765d00017c00017ccb107f00017c00017d1b747f53347d37767d00017d00017d8d7d7f1b748085707f1b7480bdd97fcb108110dd8100017ff0807f0001811b748244797f3e807f9a227f00016dcb107f000162244e7fcb107f000101cb107f00017b244e7e4e857f238e601b74600001608e8e601b746000015f637d60e0407f2d6281739e811b74873441870001801b7480bb347fbb347ebb347e00017e000080
+=Patch_is_empty#988829db 4f99c18e 16777216 2a3280
 =Patch_is_partly_behind#882244d1 738c4209 2097152 136280
-=Patch_swept#3a5a6bb0 0e1a4eda 4194304 000280585b7bb8a68081eb80000280585b7b10bd8000017bba8a8075c2802a32701294801b747ecf447d1b747d00017d1b747e70f67e00017c00017710dd7d00017c759677630e7df423801b5f01000180a1fe801b5f01000180585b80000080
-=Patch_tight_bounds#9055561d 406e0ea5 1048576 bb34801b7483794f821b74845f4e821b7486a3b886000182bb348500017e10dd820001821b74825cbb8200018200010110dd820001821b7488e04088654b82bb3482bb3482000080
+=Patch_swept#3a5a6bb0 0e1a4eda 4194304 000280585b7ab8a68081eb80000280585b7a10bd8000017aba8a8075c2802a326f1294801b747dcf447c1b747c00017c1b747e70f67d00017c00017610dd7c00017c759676630e7cf423801b5f01000180a1fe801b5f01000180585b80000080
+=Patch_tight_bounds#9055561d 406e0ea5 1048576 bb34801b7483794f821b74845f4e821b7486a3b886000181bb348500017e10dd820001811b74825cbb8200018100010110dd810001811b7488e04088654b81bb3482bb3482000080
 =Patch_to_body#e5e52eef 209e2162 4096 8bd5801b748bbb348b1b74900001901b7493d0039110dd9000018bf0808f10dd9000018b00018fc6419036bf8b2a3280
 =all_shade_of#a9ddbd2b c58dac2f 2048 75c2802a326b8680801b74856db8851b5f7c0001851b74851b5f7a000185c641852a3280
 =arc_of#fa1fb534 c53d1e1c 1024 cc8b80
-=cuts_for#8f3e60d0 dbd67fed 2048 585b801b74860001861b748da95d8d1b7494c64194bb348dbb34860001801b7484ad8482cb1082121601bb3401bb3482585b801b74831b74827d978100018000028200017cbb34822a3280
+=cuts_for#8f3e60d0 dbd67fed 2048 585b801b74860001861b748da95d8d1b7494c64194bb348dbb34860001801b7483ad8482cb1082121601bb3401bb3482585b801b74831b74827d978100018000028200017cbb34822a3280
 @./src/performance
 =Performance_frame#8609a018 4f99c18e 131072 2a3280
 =Performance_run_to#2752dfb0 265026c2 131072 d0788043af738b3080000180000179375a801b7484c641832a3280
@@ -180,18 +181,19 @@
 =Recall_new#698d5f37 00000000 2048 000080
 @./src/rig
 =Rig_all_shade#17a155af 8e1a8efa 2097152 054d80
-=Rig_find_hiding#c2033453 5d706625 2048 174f80988c791b748390418343af791b747c36aa7b1b748575c285a9d485bb3484bb347b0001791b7483bb34830001791b7483a16283000183bb3483000079000080
+=Rig_find_covers#8cb8ee5f 1287718f 512 36aa801b748a75c289000189bb34890001801b748a7a818a000080
+=Rig_find_hiding#c2033453 b899a13e 2048 174f80988c791b7483904183ba8a791b747d585b7b1b7485bb3485c6417b30fd79000080
 =Rig_framed_sweep#aede6ea3 4f99c18e 4194304 2a3280
 =Rig_may_cover#80ddfc1c 7b8e2544 2048 174f80a311791b7488bb34880001791b7488a3b8880001881b748aaae588000183bb3488000187000188000179000288000183bb3488000079000080
 =Rig_new#8a89bab1 33496925 32 433f80ee0080cb108c1b748cbb348c000180a140802b1f80c0748016ba801b748a22738a0001801b748cf5788c00018c000101bb348c10dd800001800001011b7401c641010001010001801b748ca3b88c1b748c000001bb348c585b801b748cc6418c585b801b748321e482585b801b748cc6418c43af801b7483433f82ee0082cb108e1b748ebb348e000182a140822b1f82c0748216ba821b748c22738c0001821b748ef5788e00018e000101bb348e10dd820001820001011b7401abc301585b01585b01bb3401000101bb34822a32012a32012a3201837f802b1f80c0748030fd802a32012a32012a32012a32012a32012a3201
 =Rig_piece_count#e61eac0f 00000000 16384 000080
 =Rig_sweep#5b883d86 d9ca7d25 131072 1aea80
-=Rig_swept#561f5091 b6402309 4194304 1b748000017fccdb7df0807d9d4d7dcb10791b74770001771b7476cb1076d029018cd176090301bb340100010100017600017d00017d284480
+=Rig_swept#561f5091 b6402309 4194304 1b748000017fccdb7df0807d9d4d7dcb10781b74770001771b7475cb1075d029018cd175090301bb340100010100017500017d00017d284480
 =check_tables#2fd01f5c f3c6e982 2048 0001801b7483a1868200028210dd7bbb3482000001000080
 =drop_gaps#6b0515e5 58a7feb2 32 0001801b748c174f8c585b8cbb348c000080
 =find_neighbors#d288ded9 7ad9e1d0 32 585b801b748cbb348c837f802b1f80c0748016ba801b748b22738b0001801b748df5788d00018d000101bb348d0000802a32012a32012a3201
 =find_screens#6cd45813 132e42f9 64 0001801b748c00028cbb3486bb348c433f80ee0080cb108c1b748cbb348c000180a140802b1f80c0748016ba801b748a22738a0001801b748cf5788c00018c000101bb348c10dd800001800001011b7401ea7c010001010000802a32012a32012a3201
-=find_sightlines#890d2a8c 2bda2723 512 54de801b748343af821b74840001821b74831b74817d977f00017e00028100017cbb3481bb3482bb3482000080
+=find_sightlines#890d2a8c 262f9500 512 54de801b748343af821b74840001821b74828ea27d37767a00017d0001821b748253347d37767b00017d537982bb3482000080
 =pairs_in_reach#3faad5d0 06ebebb0 32 0001801b748cbb348c1b74993e809900018dbb3499bb348c000080
 =worker#6cd45813 da583265 4096 07ff80cb10800ad6801b74826bc2801b74800001800001010000802a32012a3201
 =worker#8a89bab1 2e568b80 2048 07ff80cb10800ad6801b7482bcc3801b74800001800001010000802a32012a3201
@@ -232,7 +234,7 @@
 =Reader_read_words#bf95c401 5e162915 262144 10dd8010dd80000278abc373000173000001cb1080000280825175000175000001000480abc36d00016d000001abc375000175000001abc380000180000180000180000180000080000001000001
 =Reader_set_travel#2d913f10 7271ea48 2048 abc380901080000001
 @./src/search
-=Search_expand#25ccdc76 1a587382 262144 7641801b7483c6418210dd800001791b74820001821b74854765843e8083000182bb3484bb34820001790001801b7483174f82b29d7d000101f3917d537e73a3a80100017d10dd7da3a87300017d00017dbb3482de15808d2680000101f39180537e7da3a87800017f10dd80a3a87d000180000180174f80abc37a000174585b800001801b7487abc38600018624b486d58187c6d4853e808100018102ba83585b861b74881b7487bb34861b748610dd83bb347ea3b886174f864e74850002869e658500017cf39185537e78a3a874000185b8748510dd85000183f39182537e77ffa96f000182b87482f080850001860001861b7488bb34860001861b748a174f89784481000101f39181537e74a3a86000018100028110dd773e806f585b77000177d78281b25b8100018110dd8170c87410dd013e8001585b01000101d7827467e574000101000174000181bb3481bb3489de1586c1bb86000101f39185537e81a3a87c00018500028510dd843e807e585b84000184d78283b25b8500018510dd8570c88110dd7c3e807c585b7c00017cd7828067e58100016f000181000185bb34850001861b748a3f7e8910dd86bb01820db686585b74f080863e8086cb10869c2786bb3486000280585b7a0001801b7483c64182000080
+=Search_expand#25ccdc76 1a587382 262144 7641801b7483c6418210dd800001791b74820001821b74854765843e8083000182bb3484bb34820001790001801b7483174f82b29d7d000101f3917d537e73a3a80100017d10dd7da3a87300017d00017dbb3482de15808d2680000101f39180537e7da3a87800017f10dd80a3a87d000180000180174f80abc37a000174585b800001801b7487abc38600018624b486d58187c6d4853e808100018102ba83585b861b74881b7487bb34861b748610dd83bb347ea3b886174f864e74850002869e658500017cf39185537e78a3a874000185b8748510dd85000183f39182537e77ffa96f000182b87482f080850001860001861b7488bb34860001861b748a174f89784481000101f39181537e74a3a86000018100028110dd773e806f585b77000177d78281b25b8100018110dd8170c87410dd013e8001585b01000101d7827467e574000101000174000181bb3481bb3489de1586c1bb86000101f39186537e81a3a87c00018500028510dd843e807e585b84000184d78283b25b8600018510dd8570c88110dd7c3e807c585b7c00017cd7828067e58100016f000181000185bb34850001861b748a3f7e8910dd86bb01820db686585b74f080863e8086cb10869c2786bb3486000280585b7a0001801b7483c64182000080
 =Search_grow_slots#5f82bc2f b451f7d8 4096 4cb0801b749020c190d5819002ba891d6190000080
 =Search_is_same#0c3b2148 c474c637 524288 a95d801b748310dd8200017fbb348100017d10dd8000017f00017d10dd8060f27f7d26800001801b74848d2683bb3483000101000180000080000001
 =Search_moves_to#4ff54081 2a40d8b8 65536 0001801b7484988c83dbd3801b7482227380000080
@@ -247,7 +249,7 @@
 @./src/shadow
 =Shadow_add#6da0b11f 097a35ff 1048576 d15a80cb1080cb1080baff801b7401a0d001dbd3011b7480cb1080dbd3805415011b7401064401dbd3012a3280
 =Shadow_new#f5f885a4 4f99c18e 32768 2a3280
-=join#0d3cffc7 bdb75369 1048576 0001801b74845334833776810001830001801b74848ea2833776810001831b74806e9f7f00017dcb1080cb108075698000017f000080000001000001
+=join#0d3cffc7 bdb75369 1048576 0001801b74845334833776810001830001801b74848ea2833776820001831b74806e9f7f00017dcb1080cb108075698000017f000080000001000001
 @./src/show
 =Act_is_on_time#3608cbe4 4c41a56f 4096 a3b8803e80800000011b748094298000000110dd8000007a10dd8030517f0002800000019daa80
 =Show_act_at#8378aad3 84568c9e 1024 0001801b74868ea286377684000186000080
@@ -268,16 +270,16 @@
 =Stage_blocker_count#ad43addf 80f3fd36 2097152 988c801b7483ee2f82eebb81eebb7f14d28200027b0001011b747b9c277977b4791b748200017d7ee382121682bb347ebb3482000080
 =Stage_has_room#600c1bcf 830a4538 262144 9f8c80000001000080
 =Stage_hidden_steps#95007b4d ffef51e0 65536 585b801b74833c3b82a311820001010002827a9382000080
-=Stage_in_view#28026199 ee290807 4194304 3e80802a326fabe4801b74892c928910dd8610dd84049d868f9586bb3489000080
+=Stage_in_view#28026199 89fa64fc 2097152 3e80802a326f585b801b74892c928910dd8610dd84049d858f9585bb3489000080
 =Stage_is_blocked#25cc22f8 2f671a1d 262144 1a7080
-=Stage_is_curtain_closed#e29c3e24 9c36ef9e 4194304 3c8880
+=Stage_is_curtain_closed#e29c3e24 9c36ef9e 2097152 3c8880
 =Stage_is_set_as#bdc7f394 b4a98213 4096 0001801b748cc6418c000080
 =Stage_make#f13bbccb bb5a7a48 8388608 ccdb80f0807e9d4d80cb10781b74770001761b7476cb1076d029748cd173090301bb34010001010001760001802a3280
 =Stage_new#f5fd7132 b4a98213 16384 0001801b748cc6418c000080
 =Stage_notch#ef7d4305 3c3980c7 16384 ce7f80
 =Stage_stand#003d514f 61117911 16777216 54dc80
 @./src/table
-=Table_add_row#dca33b9e a4035ee2 65536 10dd8000007e00017e1b7481146a802ddc7e1b7481962e7f1b747ec06d7ecb107b00017b585b0100017b00017d00007e
+=Table_add_row#dca33b9e a4035ee2 65536 10dd8000007e00017e1b7481146a802ddc7e1b7481962e801b747ec06d7ecb107b00017b585b0100017b00017d00007e
 =Table_blocking_runs#912ff161 b5de19d9 512 3d0c801b748bcb108b1b748b00018b00018070f68b1b748b00018b0001803e808b21a58af2ca8c1b748a000182c7ea8a76a18a1b74890001898e8e8a1b748a000187e6ee8a000181cb108a000182244e8acb108a000182cb108a000189244e861bbf8a000182c7ea8a76a18a1b74890001898e8e8a1b748a000187e6ee8a000182cb108a000182244e8acb108a000182cb108a000189244e8706138aa3b890362590909d8e70798e00018e00029000018e000190bb348abb348b000080
 =Table_clearance#20b46c72 0a8926d3 524288 0002800c0c80e5737ee5737df6a480b1747f2b2b7ce1738000007f39fd7c585b7a1b74841b7484bb34821b7484f080829d4d84cb107f1b747e00017e1b747bcb107bd029708cd17b090301bb340100010100017b000183f0e484eebb82eebb8214d28400027f0001011b747f9c277e77b47b1b748300017d7ee383d15a84724b8100018144e781bb348400007a
 =Table_is_alike#dc9cb9b1 e0254a1c 32768 10dd8010dd7f1b747e000101c7ea7e1b747e000101c7ea7e00007e00007e
@@ -309,7 +311,7 @@
 =Turn_is_over#0816feb7 81d21099 65536 1f1a801b7401186101cb10801b7480186180cb1080cb1080000180000101585b0110dd80867c801b7401186101cb10801b7480186180cb1080cb1080000180000101585b0110dd80e8aa801b74844686831b7401186101cb10831b7483186183cb1083cb1083000183000101585b0110dd83867c831b7401186101cb10831b7483186183cb1083cb1083000183000101585b0110dd83e8aa831b74867660851b7401186101cb10851b7485186185cb1085cb1085000185000101585b0110dd8544bf851b7401186101cb10851b7485186185cb1085cb1085000185000101585b0110dd85000185cb108568c5851b7401186101cb10851b7485186185cb1085cb1085000185000101585b0110dd8544bf851b7401186101cb10851b7485186185cb1085cb1085000185000101585b0110dd85000185cb1086515a8610dd8610dd8100017a0001861b7486bb34831b7485bb3480000001000001bb3485000001000001bb3483000001000001000080000001000001
 =Turntable_runs_under#5d8b7a78 d0eebc01 2097152 cdcb801b7483ca4f811b7401186101cb10811b7481186181cb1081cb1081000181000101585b0110dd81594e811b7401186101cb10811b7481186181cb1081cb1081000181000101585b0110dd81000181cb10843e5d840001820001831b74840001810001830213840001820001831b748400018100018334508400018400010144bf841b7401186101cb10841b7484186184cb1084cb1084000184000101585b0110dd84be1e8400018400010144bf841b7401186101cb10841b7484186184cb1084cb1084000184000101585b0110dd84f0e8840001820001831b74840001820001830213840001820001831b748400018100018334508400018400016c44bf841b7401186101cb10841b7484186184cb1084cb1084000184000101585b0110dd84be1e8400018400016c44bf841b7401186101cb10841b7484186184cb1084cb1084000184000101585b0110dd841b74848df8846e6984cb1082cb1082ca77820001830001840001841b74843e8074d4456dcb106ccb106cca776c00016900016dbb34741b74843e80711be56ccb106ccb106cca776c00010100016cbb34711b7484bb3483000001000001000001000001bb3481000001000001000080
 =Turntable_samples#896ae452 5de41866 32768 ef69802a327e834b7e1b7401186101cb107e1b747e18617ecb107ecb107e00017e000101585b0110dd7e99007e1b7483eb8a8200007e000001
-=Turntable_shade#75494495 4e0e3557 16384 585b801b7483585b821b7490396d902b0b9000018600029000018dbb3490000182cb108d10dd8da3b88d00018d1b748dbb348d0001821b748d00018d1b748fcb108da4ad8d00000143d88da4ad822a3280
+=Turntable_shade#75494495 4e0e3557 16384 585b801b7483585b821b7490396d902b0b9000018600029000018ebb3490000182cb108e10dd8ea3b88d00018d1b748ebb348d0001821b748c00018c1b748fcb108da4ad8d00000143d88ca4ad822a3280
 =Turntable_sized#c286ab80 6ab36000 4096 0477801b7401186101cb10801b7480186180cb1080cb1080000180000101585b0110dd801749801b7401186101cb10801b7480186180cb1080cb1080000180000101585b0110dd803140801b7401186101cb10801b7480186180cb1080cb1080000180000101585b0110dd8026c680000001000001000001
 =Turntable_stack#5717431e 8d3ef663 32768 bfe8801b74840001831b748ea95d8e1b749053348e37767f00018ecb108e1b748e10dd8e3e808e9a228a000174cb108a000186244e89cb108a000101cb108a000189244e864e858a238e8d1b748d00018d8e8e8d1b748d00018d637d8d346d8e00010100010100028e988c8c1b7490109e8fbb348e0001831b748f267a8fa4ad832a3280
 =Turntable_tiers#e379c25d 08b9f95b 128 cdcb801b748b08fa8a43af801b74830001821b748474cf82bb3482b60b801b7484bb34831b748e78e88ebb3483000080
@@ -317,8 +319,8 @@
 =angle#d29240b8 cd382e6f 65536 dce680
 =at_notch#9920a34f cad7507a 4096 a11280
 =band_at#595092d0 69021f4e 16384 0001801b74828ea28137767c000181cb10801b7480cb108000007f00007d
-=blocks_of#e9eb36ed 4302c6ca 256 585b801b7482a95d811b74833e8082585b818c517528da822a0b82000175bb3481bb348143af801b7485f57885000185bb3485000080
-=inverse#8637f13c 4d378190 8388608 10dd8000006799fa80
+=blocks_of#e9eb36ed 4302c6ca 256 585b801b7482a95d811b74833e8082585b818c517528da822a0b82000175bb3482bb348143af801b7485f57885000185bb3485000080
+=inverse#8637f13c 4d378190 8388608 10dd8000006699fa80
 =pose_bodies#a765453e 24796e0b 128 412e801b7490c641904402802b1f80c074802a32802a32012a32012a3201
 =sections#4d825138 243a12e7 16384 0001801b748d75208d9d698dbb347a44bf8d1b7401186101cb108d1b748d18618dcb108dcb108d00018d000101585b0110dd8d61d28d1b7401186101cb108d1b748d18618dcb108dcb108d00018d000101585b0110dd8d00018dcb108f0d088fbb348dbb348d0000010000012a3280
 =shade_bodies#6ee46f8b 13d1493f 128 ba8a801b74820001811b7488a95d881b748a533489377684000189cb10881b748810dd883e80889a2287000176cb1087000182244e86cb1087000101cb1087000186244e824e8587238e831b74830001838e8e831b7483000183637d83346d88000101000101bb3488bb3481ba8a801b748ec6418e4402802b1f80c074802a32802a32012a32012a3201
@@ -329,9 +331,9 @@
 =View_draw#faae2794 5367cfcd 131072 abc38010dd7d30fd7d0000012a327f
 =View_printed#fb9d5806 d289a101 131072 10dd8000007d2a327f
 @./src/waits
-=needs_cover#f9585347 f23e67d4 262144 585b801b7482c641802a3280
+=needs_cover#f9585347 f23e67d4 262144 585b801b7482c641812a3280
 =of#a7f53d05 62255984 8192 95b8801b748ad0788a585b83988c8a1b748e988c8dcb108eabc38b00018800018bbb348d00018a1b748f10dd8f000183a3b88f1b748f000185bb348fbb348f00028a3e8083988c831b7485c641830001831b7485447983ca8a82bb3483000183c6418a000080
-=shelters#ee19e3bf 81d0fff2 32768 585b801b7482988c821b748a2c928a0001871b748f10dd8f000186bb348f000181a3b887049d83f12283000282585b8075c282000080000180bb348abb347f00006f
+=shelters#ee19e3bf 77bf559b 32768 585b801b74820001821b748a2c928a0001871b748f10dd8f000186bb348f000180a3b887049d82f12282000282585b8075c282000080000180bb348abb347f00006f
 =ticks_behind#971f6574 bdca4e48 32768 a311801b74854e4384bb347e000184585b801b7485ef2784bb3483000184e04980
 @random/random
 =Rng_below#d159bb61 62adea8f 32768 50e180cb108097ab011b7401cb1001567901ae92013f5280
@@ -407,30 +409,31 @@
 =Map_clear#74f88bae 5c146f1a 65536 1b74801b7473645273000173000280000073000080
 =Map_clear#e0e884d8 5c146f1a 8192 1b74801b746f64526f00016f00028000006f000080
 =Map_find#014faa82 eb2b450b 256 1b74800001011b740110dd01000101bb340100010100000178a58010dd80585b8043af01000180abc301585b0143af0178a501abc30100010100010100000124e780cad97ac93b7a000101a3b88000010100018000048000007a000080825101000101000101000001000001
-=Map_find#2c70ec93 eb2b450b 4194304 1b74800001751b747810dd77000175bb347600016f00007578a58010dd80585b8043af01000180abc301585b0143af0178a501abc30100010100010100000124e780cad980c93b80000101a3b87300016000017300048000008000007382516000015f00015c000060000001
+=Map_find#2c70ec93 eb2b450b 4194304 1b74800001751b747810dd77000175bb347600017000007578a58010dd80585b8043af01000180abc301585b0143af0178a501abc30100010100010100000124e780cad980c93b80000101a3b87300015d00017300048000008000007382515d00010100015d00005d000001
 =Map_find#45acec47 8c3a0502 16384 1b74800001801b748100027e000179bb347d00018000008078a57410dd74585b7443af01000174abc301585b0143af0178a501abc30100010100010100000124e774d2606cc93b6c000101a3b87400010100017400047400006c000074825101000101000101000001000001
-=Map_find#547bcaad d5a099e4 2097152 1b74800001701b74753e8074000162bb347400017000007078a58010dd80585b8043af01000180abc301585b0143af0178a501abc30100010100010100000124e780599b7fc93b7f000101a3b87c00016f00017c00048000007f00007c82516f00016b00016e00006f000001
-=Map_find#643cedb4 d5a099e4 2048 1b748000017d1b747f3e807e000101bb347e00017d00007d78a57f10dd7f585b7f43af0100017fabc301585b0143af0178a501abc30100010100010100000124e77f599b78c93b78000101a3b87e00017100017e00047f00007800007e825171000101000171000071000001
-=Map_find#966b9e02 d5a099e4 256 1b748000017d1b74803e808000017cbb347f00017900007d78a57f10dd7f585b7f43af0100017fabc301585b0143af0178a501abc30100010100010100000124e77f599b7fc93b7f000101a3b87800010100017800047f00007f000078825101000101000101000001000001
-=Map_find#d7c2cc5b 8c3a0502 131072 1b748000016e1b7472000271000169bb347100016d00006e78a58010dd80585b8043af01000180abc301585b0143af0178a501abc30100010100010100000124e780d26080c93b80000101a3b87300016c00017300048000008000007382516c00016b00016300006c000001
-=Map_find_room_by_probing#45941139 83fbf4f0 8192 0f7880585b7f78a580585b8043af014a6d8078a57946ba79000079abc380abc301585b0143af01585b010004800000010000802a3201000001
+=Map_find#547bcaad d5a099e4 2097152 1b74800001701b74753e8074000162bb347400017000007078a58010dd80585b8043af01000180abc301585b0143af0178a501abc30100010100010100000124e780599b7fc93b7f00015ea3b87c00017000017c00048000007f00007c82517000016c00016e000070000001
+=Map_find#643cedb4 d5a099e4 2048 1b748000017d1b747f3e807e000101bb347e00017d00007d78a57f10dd7f585b7f43af0100017fabc301585b0143af0178a501abc30100010100010100000124e77f599b78c93b78000101a3b87e00016c00017e00047f00007800007e82516c00010100016c00006c000001
+=Map_find#966b9e02 d5a099e4 256 1b748000017d1b74803e808000017cbb347f00017900007d78a57f10dd7f585b7f43af0100017fabc301585b0143af0178a501abc30100010100010100000124e77f599b7fc93b7f000101a3b87800017000017800047f00007f000078825170000101000170000070000001
+=Map_find#d7c2cc5b 8c3a0502 131072 1b748000016e1b7472000271000169bb347100016d00006e78a58010dd80585b8043af01000180abc301585b0143af0178a501abc30100010100010100000124e780d26080c93b80000101a3b87300016e00017300048000008000007382516e00016e00016600006e000001
+=Map_find_room_by_probing#45941139 83fbf4f0 8192 0f7880585b7e78a580585b8043af014a6d8078a57946ba79000079abc380abc301585b0143af01585b010004800000010000802a3201000001
 =Map_find_room_by_probing#4646eda5 83fbf4f0 2048 0f7880585b8078a580585b8043af014a6d8078a57d46ba7d00007dabc37fabc301585b0143af01585b0100047f00000100007f2a3201000001
+=Map_find_room_by_probing#df00bf61 83fbf4f0 128 0f7880585b7f78a580585b8043af014a6d8078a57c46ba7c00007cabc37fabc301585b0143af01585b0100047f00000100007f2a3201000001
 =Map_keys#64913cd2 320fb825 256 0001801b7486bb3485000080
-=Map_keys#db9e863a 320fb825 4096 0001801b7488bb3487000080
+=Map_keys#db9e863a 320fb825 4096 0001801b7488bb3488000080
 =Map_new#52cf722f 00000000 2048 000080
 =Map_new#8c2f994c 00000000 4096 000080
 =Map_new#e0ce8907 00000000 2048 000080
-=Map_probe#8d54a152 ecea4d65 16384 43af801b7480aad68078a5800001011030801b7480000080000001599b793f52793f7e01000001
-=Map_probe#c19300c3 ff391fb3 256 43af801b7480aad68078a57d00010110307d1b747d00007d000001d2607f3f527f3f7e01000001
-=Map_probe#f129f42e 0bb2b497 2048 43af801b7480aad68078a5800001011030801b7480000080000001cad9773f52773f7e01000001
-=Map_put#019df4fe abdf936e 524288 cb10802a32011b74800001741b74783e8078000101bb347800017410dd740001011b747400017378a58010dd80585b8043af0124e780599b01c93b01000101a3b88000017200018010dd8000010110dd801b7480000273c45380645273000280000180a38f740001010001740005800001018cf58000bd74000180000080000001000001
-=Map_put#57d998c7 abdf936e 32 cb10802a32011b748000017e1b74833e8082000101bb348200017e10dd7e0001011b747e00017e78a57e10dd7e585b7e43af0124e77e599b01c93b01000101a3b87e00010100017e10dd7e00010110dd7e1b747e000201c4537e64520100027e00017ea38f780001010001780005800001018cf57e00bd78000180000080000001000001
-=Map_put#61e8ca56 abdf936e 1024 cb10802a32011b748000017d1b74803e807e000101bb347e00017d10dd7d0001011b747d00017d78a57f10dd7f585b7f43af0124e77f599b01c93b01000101a3b87f00017100017f10dd7f00010110dd7f1b747f000201c4537f64520100027f00017ea38f760001010001760005800001018cf57e00bd76000180000080000001000001
-=Map_put#7bbe3691 cbac47ef 65536 cb10802a32011b748000017d1b748010dd7f000179bb347f00017c10dd7d0001791b747c00017c78a57f10dd7f585b7f43af0124e77fcad979c93b79000101a3b87f00016900017f10dd7f00017910dd7f1b747f000201c4537f64520100027f00017ea38f7700010100017700058000017b8cf57e00bd7700017f000080000001000001
+=Map_probe#8d54a152 ecea4d65 16384 43af801b7480aad68078a5800001011030801b7480000080000001599b7a3f527a3f7e6a000001
+=Map_probe#c19300c3 ff391fb3 512 43af801b7480aad68078a57c00010110307c1b747c00007c000001d2607f3f527f3f7e01000001
+=Map_probe#f129f42e 0bb2b497 2048 43af801b7480aad68078a5800001011030801b7480000080000001cad9013f52013f7e01000001
+=Map_put#019df4fe abdf936e 524288 cb10802a32011b74800001741b74783e8078000101bb347800017410dd740001011b747400017378a58010dd80585b8043af0124e780599b5ec93b0100015ea3b88000017200018010dd8000010110dd801b7480000273c45380645273000280000180a38f740001010001740005800001018cf58000bd74000180000080000001000001
+=Map_put#57d998c7 abdf936e 32 cb10802a32011b748000017e1b74833e8082000101bb348200017e10dd7e0001011b747e00017e78a57e10dd7e585b7e43af0124e77e599b01c93b01000101a3b87e00017500017d10dd7e00010110dd7e1b747d000201c4537d64520100027d00017da38f790001010001790005800001018cf57d00bd79000180000080000001000001
+=Map_put#61e8ca56 abdf936e 1024 cb10802a32011b748000017d1b74803e807e000101bb347e00017d10dd7d0001011b747d00017d78a57f10dd7f585b7f43af0124e77f599b01c93b01000101a3b87f00016c00017f10dd7f00010110dd7f1b747f000201c4537f64520100027f00017fa38f760001010001760005800001018cf57f00bd76000180000080000001000001
+=Map_put#7bbe3691 cbac47ef 65536 cb10802a32011b748000017d1b748010dd7f000178bb347f00017c10dd7d0001781b747c00017c78a57f10dd7f585b7f43af0124e77fcad979c93b79000101a3b87f00016a00017f10dd7f00017910dd7f1b747f000201c4537f64520100027f00017ea38f7700010100017700058000017b8cf57e00bd77000180000080000001000001
 =Map_put#f6a83158 ab9f33e2 8192 cb10802a32011b74800001801b748100027d000101bb347d00018010dd800001011b748000018078a57410dd74585b7443af0124e774d26001c93b01000101a3b87400010100017410dd7400010110dd741b7474000201c45374645201000274000174a38f6f00010100016f0005800001018cf57400bd6f000180000080000001000001
 =Map_reserve#8466f5fe 84cc1651 2048 cb108000007e993a7ecb10740e6f74000201c453746452010002741b74741b74742a327422880100007e
 =Map_room_for#a9732bdd 5e393482 2048 e26580
-=Map_set#5006a091 ab9f33e2 2048 cb10802a32011b748000017a1b747e00027e000101bb347e00017a10dd7a0001011b747a00017a78a58010dd80585b8043af0124e780d26001c93b01000101a3b88000016f00018010dd8000010110dd801b7480000201c4538064520100028000017fa38f770001010001770005800001018cf57f00bd77000180000080000001000001
+=Map_set#5006a091 ab9f33e2 2048 cb10802a32011b748000017a1b747e00027e000101bb347e00017a10dd7a0001011b747a00017a78a58010dd80585b8043af0124e780d26001c93b01000101a3b88000017300018010dd8000010110dd801b7480000201c4538064520100028000017fa38f770001010001770005800001018cf57f00bd77000180000080000001000001
 =Map_set#8eeed642 cbac47ef 256 cb10802a32011b748000017f1b748410dd83000101bb348300017f10dd7f0001011b747f00017f78a57c10dd7c585b7c43af0124e77ccad901c93b01000101a3b87c00010100017c10dd7c00010110dd7c1b747c000201c4537c64520100027c00017ca38f790001010001790005800001018cf57c00bd79000180000080000001000001
 =Set_add#24a23de4 28170a05 2097152 abc38000007f2a327c
 =Set_add#94902922 28170a05 4194304 abc3800000802a3272
@@ -452,7 +455,7 @@
 =Slice_all#8264dc04 3cf6e3e1 4096 0001801b748a1b748abb348a000001000080
 =Slice_all#970db45a 5d486a3b 2048 0001801b74803e8080bb3401000080000001
 =Slice_all#a1360b28 38b55e9b 4096 0001801b748410dd83bb3483000001000080
-=Slice_all#f59f819a 38b55e9b 33554432 0001801b748310dd83bb3482000080000078
+=Slice_all#f59f819a 38b55e9b 16777216 0001801b748310dd83bb3482000080000078
 =Slice_any#2258c0e5 0e95ed2a 131072 0001801b748410dd8310dd83585b80000182000283000001bb3483000080
 =Slice_any#94b8fc97 b5d19281 524288 0001801b74822ae38100007fbb348000007d
 =Slice_any#96a62722 bbc53896 1024 0001801b748210dd8200007ebb348100007e
@@ -474,6 +477,7 @@
 =Slice_copy_each_from#87a72b8c 47e387cb 4096 585b801b748dbb348d000080
 =Slice_copy_each_from#8ed39dcb 47e387cb 512 585b801b748cbb348c000080
 =Slice_copy_each_from#ee2d320d 47e387cb 8192 585b801b748abb348a000080
+=Slice_copy_each_from#f74a54c2 47e387cb 32 585b801b7489bb3488000080
 =Slice_find_buckets#0ea55cc7 6d473e85 4 585b8093a2913f7e911b7495ba729410dd937d97910001931f889410dd937d97920001931f889410dd937d97910001931f889410dd927d9791000192f0c5943130910001801b7480403001000080
 =Slice_flatten#9f0c6171 320fb825 32 0001801b748cbb348c000080
 =Slice_group_by_bucket#7087942b a3d4db4f 4 f10c801b7495cb10951b74950001957462950001801b748701ce870001801b7495cb10951b7495000195df6f951b749500019583b8952a3280
@@ -481,11 +485,11 @@
 =Slice_insertion_sort_by_shifts#6d5baf69 19868dba 32768 585b801b748854c88810dd857d9784000185000288f080861b748b54c88b10dd877d978700018700028bf0808a000186bb3488000080
 =Slice_insertion_sort_by_shifts#6e4808a9 be89c006 2048 585b801b7488c61687cdcb017d9787000287f080801b7486c61686cdcb017d9786000286f08086000180bb3487000080
 =Slice_insertion_sort_by_shifts#729624b0 ea7506b5 8192 585b801b748854c888f080871b748c54c88cf0808b000187bb3488000080
-=Slice_insertion_sort_by_shifts#84ce1d7d ea7506b5 128 585b801b748454c884f080811b748454c884f08083000181bb3484000080
+=Slice_insertion_sort_by_shifts#84ce1d7d ea7506b5 256 585b801b748554c885f080801b748454c883f08082000180bb3485000080
 =Slice_insertion_sort_by_shifts#999b298f ea7506b5 2048 585b801b748754c887f080791b747d54c87df0807c000179bb3487000080
 =Slice_insertion_sort_by_shifts#99d21102 ea7506b5 8192 585b801b748354c882f080781b747a54c878f08078000178bb3482000080
 =Slice_insertion_sort_by_shifts#ee00a148 19868dba 16384 585b801b748854c88810dd887d9782000188000288f0807e1b747e54c87d10dd7d7d977800017d00027df0807300017ebb3488000080
-=Slice_is_sorted#b0019e98 10765772 4194304 0001801b7482e76b81cdcb817d9701000281bb3481000001000080
+=Slice_is_sorted#b0019e98 10765772 4194304 0001801b7483e76b81cdcb817d9701000281bb3481000001000080
 =Slice_is_sorted_by#db074cd8 10765772 4096 0001801b748ae76b8acdcb8a7d970100028abb348a000001000080
 =Slice_join_strs#0d181f9d aff00d68 4096 0001801b7482cdd2800001801b74821b748010dd721b7472000172000101000172bb3480000080
 =Slice_leading_run#0e47a56c 8e77e8b8 16384 1216800000010001801b748954c88910dd897d9787000189a3b889000180bb34890001781b748000008000017a1b747b54c87b10dd7a7d977a00017aa3b87b00017abb347200016300007a
@@ -493,6 +497,7 @@
 =Slice_leading_run#16cdc6af d59cf346 32 1216800000780001801b7486f5788600017f7d978510dd8600018500027fcdcb017d977f00017fa3b886000180bb34850001781b748000007e00017d1b7481f578810001817d977d10dd8100017d000281cdcb017d9781000181a3b88100017dbb348100010100007d
 =Slice_leading_run#19d669f4 64fd1246 64 1216800000010001801b7489116d89000176bb34890001801b74800000800001011b7401116d01000101bb3401000101000001
 =Slice_leading_run#313d9538 24cf1c2e 16 1216800000010001801b748cf5788c00018c7d978010dd8c00018010dd8c00018c7d970110dd8c00010100028ccdcb017d978c00018ca3b88c00017ebb348c00017e1b74800000800001011b7401f578010001017d970110dd0100010110dd010001017d970110dd01000101000201cdcb017d9701000101a3b801000101bb3401000101000001
+=Slice_leading_run#32570b71 64fd1246 128 1216800000730001801b748a116d8a00017bbb348a00017f1b74800000800001011b7401116d01000101bb3401000101000001
 =Slice_leading_run#360e1c5d 64fd1246 1024 1216800000010001801b748a116d8a000175bb348a0001801b74800000800001731b7475116d75000173bb3473000101000073
 =Slice_leading_run#72b2bc74 64fd1246 8192 1216800000010001801b748d116d8d00017fbb348d00017c1b74800000800001771b7477116d77000177bb3401000101000077
 =Slice_leading_run#7af1b304 d2188523 1024 12168000006e0001801b7487c61687cdcb017d9787a3b887000180bb34870001791b74800000800001771b7477c61677cdcb017d9777a3b877000177bb3401000101000077
@@ -500,8 +505,10 @@
 =Slice_leading_run#bc447827 8e77e8b8 8192 12168000006d0001801b748a54c88a10dd8a7d978200018aa3b88a00017fbb348900017d1b748000008000017a1b747a54c87a10dd7a7d977900017aa3b87a00017abb347400010100007a
 =Slice_leading_run#d99c0e13 4201cd91 256 1216800000010001801b7487f8fd87cdcb017d97870002875ac886cdcb867d97010002860001865ac880cdcb807d9701000180a3b887000180bb34860001711b74800000800001791b7479f8fd79cdcb017d97790002795ac879cdcb797d97010002790001795ac801cdcb017d9701000101a3b879000179bb3401000101000079
 =Slice_leading_run#daf94504 64fd1246 8192 1216800000010001801b7482116d82000180bb34800001011b748000007f00017d1b747e116d7e00017dbb347b00010100007d
+=Slice_leading_run#f55a212a 64fd1246 16 1216800000010001801b748c116d8c00017bbb348c00017f1b74800000800001011b7401116d01000101bb3401000101000001
 =Slice_merge#05eddec7 8cdac8a3 65536 585b80000280ecbf7d1c097b1b7485ba498510dd847d97840001848bbf8510dd847d9784000184bc1c8554c87b54c87b30fd01c5ef801b748b00018b1b748c1b748b10dd8a7d978800018a00028b3f7e893f7e8b171680585b7f000080
 =Slice_merge#0e621ab4 8cdac8a3 4096 585b80000280ecbf7b1c09791b747eba497e10dd7e7d977600017e8bbf7e10dd7e7d977700017ebc1c7e54c87954c87930fd01c5ef801b748c00018c1b748f1b748d10dd8d7d977f00018d00028d3f7e8d3f7e8c171680585b77000080
+=Slice_merge#6e3cb1ec 3778cab7 32 585b80000282ecbf811c09801b74851fce8554c88054c88030fd01c5ef801b74820001801b74851b74853f7e853f7e80171680585b7e000080
 =Slice_merge#b8846500 5bfc2ef7 8 585b80000282ecbf821c09801b748882dd880001877d978410dd8800018410dd870001877d970110dd87000101000287cdcb017d97870001876fa2880001877d978410dd8800018410dd870001877d970110dd87000101000287cdcb017d9787000187bc1c8854c88054c88030fd01c5ef801b74800001011b740110dd010001017d970110dd0100010110dd010001017d970110dd01000101000201cdcb017d97010001010002013f7e013f7e01171680585b01000080
 =Slice_merge#ba32479a 8c6a5cc4 64 585b80000281ecbf7f1c097d1b748282dd8200017c7d978110dd8200018100027ccdcb017d977c00017c6fa28200017d7d978110dd8200018100027dcdcb017d977d00017dbc1c8254c87d54c87d30fd01c5ef801b74880001881b748a10dd890001807d978910dd89000189000280cdcb017d97800001800002893f7e893f7e88171680585b76000080
 =Slice_merge#d4550584 3778cab7 32 585b80000282ecbf811c097f1b74871fce8654c87f54c87f30fd01c5ef801b74860001851b74881b74873f7e863f7e85171680585b7b000080
@@ -514,7 +521,7 @@
 =Slice_merge_pass#a641289e f28704c7 64 585b801b7484821f83cb1082f5787f00017d7d977d10dd7f00017d00027dcdcb017d977d00017d74797f0001820002831b7482585b7e000182000283d7108195b880000283585b7ed71082585b8095b8801b74850b3a850001807d978410dd85000184000280cdcb017d97800001806fa2850001807d978410dd85000184000280cdcb017d97800001807448850001807d978410dd85000184000280cdcb017d97800001806fa2850001807d978410dd85000184000280cdcb017d978000018067a98546ba802a7e80000101000280000180585b01000180000182bb3483000080
 =Slice_merge_pass#b27b7d53 a8209c76 1024 585b801b7483821f82cb1082c61681cdcb017d97817479810001820002821b7481585b80000181000282d7107e95b87c000282585b7ed71081585b8195b87c1b7482167081cdcb017d9781b4cb81cdcb017d9781c03a81cdcb017d9781b4cb81cdcb017d978167a98146ba7c2a7e7c00010100027c00017c585b0100017c000181bb3482000080
 =Slice_merge_sort#1895d515 cd4924c4 16 585b801b74870a4086d710800001801b74854e6685184583585b830001850001801b74820001801b748274218054c8801716800001800001010002800001011b7482f0738100018000018095b880000080
-=Slice_merge_sort#4c2ee9df a536ca59 2048 585b801b7488e9228810dd877d9786000187c3c788d710800001801b748c4e668c1b748c10dd8b7d978a00018b70278c10dd8b7d978a00018b70278c10dd897d978700018970278c10dd8a7d978a00018a70278c10dd8a7d978a00018a70278c10dd8b7d978800018b43af8c585b8800018c0001801b74830001821b748674218554c88617168610dd817d978000018100028600018500017b00028500017b1b7488f0738700018500018595b882000080
+=Slice_merge_sort#4c2ee9df a536ca59 2048 585b801b7488e9228810dd877d9786000187c3c788d710800001801b748c4e668c1b748c10dd8b7d978a00018b70278c10dd8b7d978a00018b70278c10dd897d978700018970278c10dd8b7d978a00018b70278c10dd8a7d978a00018a70278c10dd8b7d978800018b43af8c585b8800018c0001801b74830001821b748674218554c88617168610dd817d978000018100028600018500017b00028500017b1b7488f0738700018500018595b882000080
 =Slice_merge_sort#54585be2 21db7318 16 585b801b7486aa46860001857d978410dd86000184000285cdcb017d9785000185c3c786d710800001801b74884e668810dd880001867d978610dd88000186000286cdcb017d97860001868251880001867d978610dd88000186000286cdcb017d97860001868251880001867d978710dd88000187000286cdcb017d97860001868251880001867d978610dd88000186000286cdcb017d97860001868251880001867d978710dd88000187000286cdcb017d97860001868251880001867d978710dd88000187000286cdcb017d978600018643af88585b7f0001880001801b74820001801b748274218154c88169d9810001807d977e10dd8100017e000280cdcb017d97800001800002810001810001010002810001011b7484f0738300018100018195b880000080
 =Slice_merge_sort#5e9d0095 cd4924c4 2048 585b801b74860a4086d710800001801b748a4e6689184589585b800001890001801b74820001811b748474218354c88317168300018300016d00028300016d1b7486f0738500018300018395b881000080
 =Slice_merge_sort#75705682 a536ca59 2048 585b801b7487e9228610dd867d9781000186c3c786d710800001801b74864e66861b748410dd847d977f00018470278410dd847d977e00018470278410dd847d977e00018470278410dd847d977f00018470278410dd847d977e00018470278410dd847d977e00018443af84585b840001860001801b74820001801b748274218154c88517168510dd857d977e00018500028500017d00017f00028100017f1b7480f0737f00017d00018195b880000080
@@ -542,16 +549,17 @@
 =Slice_reverse_first#97a31c53 52a62a5a 8192 16ba801b7480227301000080
 =Slice_reverse_first#9ad8022c 52a62a5a 2048 16ba801b7480227301000080
 =Slice_reverse_first#eee84450 52a62a5a 4096 16ba801b7480227301000080
-=Slice_reverse_first#fd00f2da 52a62a5a 256 16ba801b7480227301000080
+=Slice_reverse_first#fd00f2da 52a62a5a 512 16ba801b7480227301000080
 =Slice_sort_by_saved_keys#2f2e9266 25864557 512 cb108000017c1b74821b7483f8fd83cdcb017d97830002835ac881cdcb817d97010002810001815ac881cdcb817d9701000181000283f08081bb348100007cabc37f00007100017f1b748c92298c585b7f1b748cbb348c30fd7f
 =Slice_sort_by_saved_keys#ce238363 75749c88 16 cb108000017c1b74831b7483d85b8300017d7d978210dd8300018200027dcdcb017d977d00017d00028310dd820001827d970110dd82000101000282cdcb827d970100018200028200018210dd7e00017e7d970110dd7e00010100027ecdcb7e7d970100017e00017e000283f0807ebb348200007cabc37f00000100017f1b748c31b48c585b7f1b748cbb348c30fd7f
 =Slice_sort_keyed#884b34d1 3e67bcca 512 28da804e767f10dd800001011b74803e807f00017f585b7b10dd8000018010dd0110dd01000101ba8a01000101000080
 =Slice_sort_keyed#b9b0d514 3e67bcca 16384 28da804e767f10dd8000017b1b747f3e807e00017e585b7c10dd7f00017f10dd6710dd67000101ba8a67000167000080
-=Slice_sort_up_integer#c9766c82 71a52160 2048 22a9804e766c10dd800001801b74783e806c00016c585b7810dd7800017810dd0110dd01000101ba8a01000101000080
+=Slice_sort_up_integer#c9766c82 71a52160 2048 22a9804e767110dd800001801b747a3e806c00016c585b7a10dd7a00017a10dd0110dd01000101ba8a01000101000080
 =Slice_sort_values#02d8a16b ee2a9368 256 cb1080585b80e5a6781b74781216780001751030761b747883b376585b0110dd761b74766d17017d970147800193a2011b74011b740110dd0110dd01000201000101cb0801f578010001017d970110dd0100010110dd010001017d970110dd01000101000201cdcb017d970100010100020100010192a301674c010002010002010001010001011b740100010143af0100010100017610dd76585b760001011b7401345001ca7701af4a01000201585b01bb340100010100017646ba780001780001010001011b7401585b011b7401df920110dd01000101ba8a01bb3401000101000101000080
 =Slice_sort_values#075eb95f b48361ca 256 cb1080585b01e5a6801b748112168100017c1030801b748483b383585b8110dd831b74806d17017d970147800193a2011b74011b740110dd0110dd01000201000101cb0801c61601cdcb017d970100020100010192a301674c010002010002010001010001011b740100010143af0100010100018010dd80585b800001011b7401345001ca7701af4a01000201585b01bb340100010100018046ba8100017f00017f00017c1b747f585b7d1b747fdf927e10dd7e000179ba8a7dbb347e00017d00017c000080
 =Slice_sort_values#46ebac9f cb1b6c0b 4096 cb1080585b7fe5a67c1b747c12167c00017c1030701b747383b371585b6e10dd711b74706d17017d970147800193a2011b74011b740110dd0110dd01000201000101cb080154c80100010192a301674c010002010002010001010001011b740100010143af0100010100017010dd70585b700001011b7401345001ca7701af4a01000201585b01bb340100010100017046ba7c00017c0001010001011b7401585b011b7401df920110dd01000101ba8a01bb3401000101000101000080
 =Slice_sort_values#90fe345f 93e1ed8b 4096 cb1080585b01e5a6801b748012168000017d10307f1b748583b385585b8410dd851b747f6d17767d970147807693a27f1b747f1b747f10dd7f10dd76000275000175cb087f54c87e10dd7b7d977b00017b00027e00017f92a37f674c7000026f00020100016d00016f1b747600017643af6d00017600017f10dd7f585b7f00016d1b7474345074ca7774af4a74000273585b6fbb347400016d00017f46ba800001800001790001751b7479585b781b747bdf927a10dd7a000176ba8a79bb347a000178000175000080
+=Slice_sort_values#a49ffd81 cb1b6c0b 256 cb1080585b7fe5a67d1b747e12167d00017d1030781b747883b373585b0110dd731b74786d17017d970147800193a2011b74011b740110dd0110dd01000201000101cb080154c80100010192a301674c010002010002010001010001011b740100010143af0100010100017810dd78585b780001011b7401345001ca7701af4a01000201585b01bb340100010100017846ba7d00017d0001780001761b7478585b761b7478df927610dd76000101ba8a76bb3476000176000176000080
 =Slice_sort_values#cddf58e9 93e1ed8b 8192 cb1080585b7fe5a67b1b747e12167d00017c10307b1b747d83b37c585b7c10dd7c1b747b6d17017d970147800193a2011b74011b740110dd0110dd01000201000101cb080154c80110dd017d970100010100020100010192a301674c010002010002010001010001011b740100010143af0100010100017b10dd7b585b7b0001011b7401345001ca7701af4a01000201585b01bb340100010100017b46ba7d00017a00017c0001781b747c585b7a1b747ddf927c10dd7c000178ba8a7bbb347c00017a000178000080
 =Slice_sort_values#e74b3e8f cb1b6c0b 8192 cb1080585b80e5a6011b74011216010001011030011b740183b301585b0110dd011b74016d17017d970147800193a2011b74011b740110dd0110dd01000201000101cb080154c80100010192a301674c010002010002010001010001011b740100010143af0100010100010110dd01585b010001011b7401345001ca7701af4a01000201585b01bb340100010100010146ba010001010001010001011b7401585b011b7401df920110dd01000101ba8a01bb3401000101000101000080
 =Slice_sort_values#efb20981 cb1b6c0b 8192 cb1080585b7fe5a67b1b747b12167b00010110307b1b747f83b37e585b7d10dd7e1b747b6d17017d970147800193a2011b74011b740110dd0110dd01000201000101cb080154c80100010192a301674c010002010002010001010001011b740100010143af0100010100017b10dd7b585b7b0001011b7401345001ca7701af4a01000201585b01bb340100010100017b46ba7b00017b0001010001011b7401585b011b7401df920110dd01000101ba8a01bb3401000101000101000080
@@ -571,7 +579,7 @@
 =Text_add_int#b94fedba f617a545 1048576 cb10801b7480271f7f585b7c000080
 =Text_lower_after#8df804d4 cff5685e 512 0001801b74826792804ee380bb3480000080
 =WordParts_list#fbe7c2b9 1abea02a 2048 0001800001841b748510dd8510dd8310dd8310dd83253e83000285bb348210dd8400018054c883bb34831b748510dd8410dd8310dd8310dd83253e83000284000181bb3483000180bb34808644805a6480bb346e9def7f10dd0110dd0110dd01253e0100027f00017fbb340100016eabc36cbb340100016c00018310dd84000183000080
-=add_cell#e222fd5b f94887c0 1048576 00bd8046ba801886808251682a3268000001
+=add_cell#e222fd5b f94887c0 1048576 00bd8046ba801886808251692a3269000001
 =array_of_copies#b2d180ca 00000000 16384 000080
 =array_of_copies#e5ef4689 00000000 16384 000080
 =ascii_prefix_size#0c0b6378 aeaa3175 262144 cb108030fd781b74801b747f10dd72000167ee00727fbb7e00017f1b7487cb108738b901e04087cad97f00017fa8bc0171fc01ae920100017fbb34811b7489cb108938b901e040895f7b81310501f5788100017dbc7f8070270100010100010110dd80000101000180000080
@@ -581,7 +589,7 @@
 =build_table#c4df3f67 59939b62 64 43af801b748010dd8010dd8000010110dd801b747f585b7d1b748310dd83585b8343af01bb3483585b801b748a12e38a3f7e8a10dd80f43580bb34012a3201
 =build_table#dfb6d506 59939b62 16 43af801b748010dd8010dd8000010110dd801b747a585b801b748610dd86585b8643af01bb3486585b801b748712e3863f7e8610dd80f43580bb34012a3201
 =build_table#ed94e942 59939b62 16 43af801b748010dd8010dd8000010110dd801b747a585b801b748610dd86585b8643af01bb3486585b801b748712e3863f7e8610dd80f43580bb34012a3201
-=cell_of_entry#2c7c7fca 3885f9b4 256 3e80803bab0120c1800002800001011030800001801b74856a558500008000028499c701fc4784bb3484345080bb34803c80010001800001847a0284000001
+=cell_of_entry#2c7c7fca 3885f9b4 256 3e80803bab0120c1800002800001011030800001801b74856a558500008000028499c701fc4784bb3484345080bb34803c80730001800001847a0284000001
 =cells_for#2e12c130 18dfdc31 8192 585b801b74831b7483000267c45383645267000283bc9382000080
 =choose_index#ecc84296 f7564351 8388608 277280
 =digits_to_ascii#dd655fda 268d4c75 262144 e8a1801b7486719c86000080
@@ -592,15 +600,15 @@
 =empty_proof_only#84a85548 00000000 524288 000080
 =empty_table#c4ae253a cb5e209e 8192 70278000017f000080
 =ends_of_pairs#6ddd1899 fdcefa74 2048 13fa801b74837b1682000080
-=fill_cell#cae1a22a 3f90226a 8192 3e808000000115bd80
+=fill_cell#cae1a22a 3f90226a 16384 3e808000000115bd80
 =first_candidates#16b904da 85d58736 32 312a803450809c277e1b748a92fc8a38b97ee0408aa3b87e00017ebb340100017ea3b88000007eae927e1b748892fc8838b97ee04088f0807e1b748892fc8838b901e0408852047e
 =first_index_in_long#149081fe 205fa464 2048 f080801b7482bb34801b748ab75d8a00018a0001012d8f8a00018a00010147578a00018a00010147578a00018a0001019a198a000280000101bb3480bb34801b748ab75d8a00018a0001012d8f8a00018a00010147578a00018a00010147578a00018a0001019a198a00028000010100018010dd80000080bb34011b7401b75d01000101000101cfde0138b901e040015f7b01d5e601f57801000001319901
 =first_index_in_long#efe429f4 64989482 16384 f080801b7486bb34851b7490b1178f00028500017fbb3485bb347b1b7485b1178500027b00016d00017b10dd8000007bbb34811b748910dd8938b97fe040895f7b81d5e67ff5787f00000131997f
 =first_index_in_long#f26f7ff3 7cfafb2c 16384 f080801b7484bb34841b748e74618e000284000101bb3484bb34801b748a74618a00028000010100018010dd80000080bb34011b7401af200138b901e040015f7b01d5e601f57801000001319901
 =four_digits_to_ascii#121f4ab4 35a24ced 1048576 71f8801b7485719c84000080
 =hypot_in_range#42a82fbd 0bf9fbf7 4096 ff8e80
-=needs_larger_table#a3ba8fd3 87bdb215 8192 19798000026ec4538064526e000080
-=next_lead#27c4a160 08711906 16384 e17b8000010110308010dd800002803bab0120c180000180e76b0199c701fc4701bb3401345001bb34013c8001000101000101cb1d010001801b7484a3b884e8658300028399c701fc4783bb348334507fbb347f3c807100017f0001837a02831b74804e7480000280137579000080
+=needs_larger_table#a3ba8fd3 87bdb215 8192 19798000026fc4538064526f000080
+=next_lead#27c4a160 08711906 16384 e17b8000010110308010dd800002803bab0120c180000180e76b6a99c701fc476abb346a345001bb34013c800100010100016acb1d6a0001801b7484a3b884e8658400028399c701fc4783bb348334507fbb347f3c807600017f0001837a02831b74804e748000028013757a000080
 =plan_table#f67f095b 57e6c10a 8192 98d48000000100000178a58000018058f580253e80000080000001
 =quick_hash_native#2acbe737 e1c1cc33 2048 9a598055c50165e501000101331480779b80779b01689e8055c50165e501000101331480779b01779b80689e8055c58065e580000180331480779b80779b01aeb080cb1080c99c807c990165e5011cd301000080
 =quick_hash_native#4ff9f26e 874c574a 2097152 9a598055c50165e501000101331480779b80779b01689e8055c50165e501000101331480779b01779b80689e8055c58065e580000180331480779b80779b01689e8055c50165e501000101331480779b01779b80aeb080cb1080c99c017c998065e5801cd380000080

@@ -142,7 +142,7 @@ fn is_always_seen(stage: Stage, viewpoint: Int, route: Move) -> Bool {
   for line in rig.sightlines(route.piece) {
     if line.viewpoint != viewpoint { continue }
     var seen = stage.in_view(route, line)
-    for cover in rig.covers(route.piece) {
+    for cover in line.covers {
       if seen.is_empty() { break }
       seen.hide_behind(rig.all_shade(line, cover.piece))
     }

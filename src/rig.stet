@@ -20,8 +20,9 @@ pub data Neighbor { piece: Int, table: Table }
 pub data Cover { piece: Int, notches: Notches }
 
 // A part of a secret piece's space that's in view from one viewpoint, and all at one shift. From
-// straight in front, one of these has all that's in view.
-pub data Sightline { viewpoint: Int, slab: Slab, cuts: List<Int> }
+// straight in front, one of these has all that's in view. Its covers are those that can hide some
+// of it.
+pub data Sightline { viewpoint: Int, slab: Slab, cuts: List<Int>, covers: List<Cover> = [] }
 
 pub spec fn Sightline.suits(self, described: Theater) -> Bool {
   @slab.suits(described.viewpoint_at(@viewpoint))
@@ -32,7 +33,7 @@ pub spec fn Sightline.has(self, described: Theater, viewpoint: Int, cell: Cell) 
 }
 
 // Where a secret piece may be seen, what can hide it, and the depths to cut its patches at.
-data Hiding { lines: List<Sightline> = [], covers: List<Cover> = [], cuts: List<Int> = [] }
+data Hiding { lines: List<Sightline> = [], covers: List<Int> = [], cuts: List<Int> = [] }
 
 pub type Rig {
   pub readonly theater: Theater,
@@ -231,24 +232,21 @@ fn Rig.find_hiding(self, id: Int, candidates: [Int]) -> Hiding {
   if not @piece(id).is_secret { return Hiding {} }
   figure = @figures[id]
   cuts = patch.cuts_for(figure.bodies, figure.reach, candidates.map(other => @figures[other].reach))
-  lines = find_sightlines(@theater, figure.reach, cuts)
-  var notches = List.filled(candidates.size, screen.no_notches)
-  for line in lines {
-    in_view = Patch.swept(figure, line.cuts, 0, figure.gap_count(), line.slab.bounds)
-    for index, other in candidates {
-      if not in_view.is_partly_behind(@all_shade(line, other)) { continue }
-      notches[index] =
-        notches[index].hull(@screen(line.viewpoint, other).notches_meeting(line.slab.place()))
-    }
+  var lines = find_sightlines(@theater, figure.reach, cuts), found = Set<Int>()
+  for edit line in lines {
+    line.covers = @find_covers(figure, line, candidates)
+    found.extend(line.covers.map(cover => cover.piece))
   }
 
-  covers = List
-    .filled_by(candidates.size, index => Cover {
-      piece: candidates[index],
-      notches: notches[index],
-    })
-    .filter(cover => not cover.notches.is_empty())
-  Hiding { lines, covers, cuts }
+  Hiding { lines, covers: found.keys().sorted(), cuts }
+}
+
+fn Rig.find_covers(self, secret: Figure, line: Sightline, candidates: [Int]) -> List<Cover> {
+  in_view = Patch.swept(secret, line.cuts, 0, secret.gap_count(), line.slab.bounds)
+  candidates.filter(other => in_view.is_partly_behind(@all_shade(line, other))).map(piece => Cover {
+    piece,
+    notches: @screen(line.viewpoint, piece).notches_meeting(line.slab.place()),
+  })
 }
 
 pub inline fn Rig.piece_count(self) -> Int { @theater.pieces.size }
@@ -273,9 +271,9 @@ pub proof fn tables_suffice(rig: Rig, id: Int, pose: Int, other: Int, other_pose
 
 // Returns the scenery that could ever hide some of a secret piece from anyone. Other pieces have
 // none.
-pub inline fn Rig.covers(self, id: Int) -> [Cover] { @hidings[id].covers }
+pub inline fn Rig.covers(self, id: Int) -> [Int] { @hidings[id].covers }
 
-pub spec fn Rig.covers_of(self, id: Int) -> [Cover] {
+pub spec fn Rig.covers_of(self, id: Int) -> [Int] {
   if 0 <= id < @hidings.size { @hidings[id].covers } else { [] }
 }
 

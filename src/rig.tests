@@ -42,7 +42,7 @@ test "a secret piece's covers are those that can get in front of it" {
     piece behind; at 0 0 3; |####
     scene one
     """)
-  expect rig.covers(1).map(cover => cover.piece) == [2] and rig.covers(4).is_empty()
+  expect rig.covers(1) == [2] and rig.covers(4).is_empty()
 }
 
 test "a turntable needs room behind the curtain" {

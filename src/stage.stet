@@ -68,7 +68,7 @@ pub fn Stage.in_view(self, move: Move, line: Sightline, without: Int? = none) ->
 
   if @is_curtain_closed() { return Patch.empty() }
   var seen = @rig.framed_sweep(move, line)
-  for cover in @rig.covers(move.piece) {
+  for cover in line.covers {
     if not @is_in_line(cover) or cover.piece == without { continue }
     standing = @rig.shade(line, cover.piece, @notch(cover.piece))
     prove not rules.is_moving(@poses[cover.piece])
@@ -89,7 +89,7 @@ spec fn Stage.is_all_seen_in(self, seen: Patch, move: Move, line: Sightline) -> 
   }
 }
 
-// Whether a cover is standing still where it might hide some of its secret piece.
+// Whether a cover is standing still where it might hide some of its sightline.
 pub inline fn Stage.is_in_line(self, cover: Cover) -> Bool {
   (cover.notches.start <= @notch(cover.piece))
     & (@notch(cover.piece) < cover.notches.end)

@@ -77,7 +77,7 @@ data Shelter { cover: Int, start: Int, end: Int }
 fn shelters(stage: Stage, move: Move, line: Sightline, sequence: [Move]) -> List<Shelter> {
   var seen = stage.rig.framed_sweep(move, line), chosen = List<Placed>(), found = List<Shelter>()
   for wants_movers in [false, true] {
-    for cover in stage.rig.covers(move.piece) {
+    for cover in line.covers {
       if not stage.is_in_line(cover) { continue }
       if sequence.any(other => other.piece == cover.piece) != wants_movers { continue }
       standing = stage.rig.shade(line, cover.piece, stage.notch(cover.piece))
