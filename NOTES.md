@@ -1,7 +1,7 @@
 # Notes
 
 ## Open questions about the spec
-None.
+- Should the planner stop sooner when there are too few covers for all the seats at once? The ticket keeps `--effort` and the reasons as they were, so on a large stage such a change spends all of its effort and says that the search gave up, as the lighthouse's serpent does with `seat left -40 0`. A show of 60 scenes in which nearly every change ends that way can take minutes, not seconds.
 
 ## Rules that must always hold
 1. No two pieces are ever in the same space, whether they're standing or moving.
@@ -29,5 +29,5 @@ None.
 - The curtain moves one row a tick, on motor A, through a clutch like any other piece. It closes before anything else moves, and opens when all is done.
 - A scene with two pieces in one space, or a change that's impossible even behind the curtain, refuses the whole show.
 - "No order of moves" names a piece that the change moves, from among those that are stuck together. The fault may lie with another of them.
-- A number in a script is at most a million either way, so that sums can't overflow. Nothing else is limited, and memory grows with the pictures, with the opening when it's drawn, with a turntable's notches (by half as much again if another piece is secret), with the space that a secret piece or its cover sweeps, and with `--effort` for each core. If it runs out, the exit code is 102. Two turntables that can touch take time for each pair of their notches, which is seconds once both have thousands.
+- A number in a script is at most a million either way, so that sums can't overflow. Nothing else is limited, and memory grows with the pictures, with the opening when it's drawn, with a turntable's notches (by half as much again for the front and for each seat, if another piece is secret), with the space that a secret piece or its cover sweeps, and with `--effort` for each core. If it runs out, the exit code is 102. Two turntables that can touch take time for each pair of their notches, which is seconds once both have thousands. From a seat that's high or low, a piece takes time for each pair of its depths that can come into view, which is seconds if it's both 100,000 thick and flies as far.
 - `play` refuses a terminal that's too small for the picture. Into a pipe, or on a terminal of any size with `TERM=dumb`, it prints one frame after another.
