@@ -1,27 +1,29 @@
 # Notes
 
 ## Open questions about the spec
-- Should the planner stop sooner when there are too few covers for all the seats at once? The ticket keeps `--effort` and the reasons as they were, so on a large stage such a change spends all of its effort and says that the search gave up, as the lighthouse's serpent does with `seat left -40 0`. A show of 60 scenes in which nearly every change ends that way can take minutes, not seconds.
+- May a secret piece's own glass move in view? The ticket says that glass is never drawn, but not that a secret piece needs less hiding, and real acetate can catch the light. So for now all of a secret piece has to be hidden, glass included. A secret gull on a clear sheet gets the curtain if only the gull can be covered.
 
 ## Rules that must always hold
-1. No two pieces are ever in the same space, whether they're standing or moving.
+1. No two pieces are ever in the same space, whether they're standing or moving. Nothing ever passes through a pane of glass.
 2. A motor drives only one piece at a time, and a piece is driven by only one motor, which has to reach it.
-3. Nobody in a seat that I named, or straight in front, ever sees a secret piece move, not even through a turntable or past its edge.
+3. Nobody in a seat that I named, or straight in front, ever sees a secret piece move, not even through glass, or through a turntable or past its edge.
 4. The curtain comes down only when the planner has found no acceptable open change. A seat brings it only if none is found that's hidden from everyone. A turntable that really covers a secret piece counts as its cover.
 5. Every scene is shown exactly as I set it, for as long as I asked.
 6. A script without seats gets the same cue sheet and pictures as before there were seats, and as quickly.
+7. A script without glass gets the same cue sheet and pictures as before there was glass, and as quickly.
 
 ## Other rules
 - An open change is acceptable if it keeps the rules above, and takes no longer than the scene's `within`, if it has one. So `within 0` brings the curtain for any change that moves something. A change behind the curtain has no time limit.
 - A late change gets the curtain even if that makes it later still. A cart that needs 12 ticks and is given `within 11` gets a curtain change of 22, and the later scenes start later.
-- If the search for an open change gives up, the curtain comes down, and the cue sheet says why.
+- If the search for an open change gives up, the curtain comes down, and the cue sheet says why. A search may spend its whole effort first, even if there are too few covers for all the seats. The planner isn't to stop sooner, since I can lower `--effort`.
 - Hidden means hidden from straight in front and from every seat in the script, though different pieces may do it for each. Places between the seats aren't considered.
 - A seat sees the slice at depth D shifted by RIGHT × D / 100 and UP × D / 100 cells, each rounded to the nearest, with halves away from zero. The opening and the curtain aren't shifted, and no seat sees anything below row 0.
 - "Nothing can hide" names no seat if it's true of that piece from the front, and otherwise the first seat of which it's true. It's about the first secret piece that gets stuck, even if a later one can't be hidden from the front. A turntable that one seat would see going one way round, and only another going the other, gets one of the other reasons.
 - A seat's name may be any word, even a piece's name or `front`. A `--seat` that the script doesn't have is refused before the show is planned.
 - A piece that's between two notches takes up all the space that it sweeps, and is drawn at the notch that it last reached.
-- A turntable takes up, and is drawn in, every cell that it's partly over. If it's secret, all of those have to be hidden. While it turns it's given a margin of an eighth of a cell, so it can't turn while it's flush against another piece. It has to stay at depth 1 or more all the way round.
-- A standing turntable hides a cell exactly when its real shape covers the cell's whole width. That shape is the cells of its pictures, each a solid cube, turned about the axle, and only the parts that are nearer than the cell's front count. For a seat, it's cut into slices, which are shifted like any others. So it may be drawn over a cell that it doesn't hide.
+- Glass hides nothing, from the front or from a seat. A piece with glass hides just what it would if that were air, though a turntable's axle stays where the glass puts it.
+- A turntable takes up every cell that it's partly over, and is drawn in those that more than its glass is over. If it's secret, all that it takes up has to be hidden. While it turns it's given a margin of an eighth of a cell, so it can't turn while it's flush against another piece. It has to stay at depth 1 or more all the way round.
+- A standing turntable hides a cell exactly when its real shape covers the cell's whole width. That shape is the cells of its pictures that aren't glass, each a solid cube, turned about the axle, and only the parts that are nearer than the cell's front count. For a seat, it's cut into slices, which are shifted like any others. So it may be drawn over a cell that it doesn't hide.
 - A turntable's cubes may cover a cell between them, but two pieces never add up their parts of one. A gap under a thousandth of a cell may be ignored, and one of up to two millionths is.
 - Only scenery that's standing still hides a secret piece, and the curtain only when it's fully closed. A cover may move before the secret piece gets behind it, or once that has passed. A secret piece may be seen while it stands still.
 - The planner may move any piece during a change, even one that neither scene sets, and puts it back.
