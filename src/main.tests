@@ -614,6 +614,46 @@ test "a seat that the script doesn't have is a mistake in the options" with scen
   })
 }
 
+test "glass is solid, so nothing else can stand in it" with scenarios {
+  text = "opening 6 1; glass _; piece gull; at 0 0 1; |v___; piece boat; at 3 0 1; |B; scene One"
+  with_script(lines(text), () => {
+    expect run_command("plan in") == refusal(1, "scene 1, One: gull and boat are in the same space")
+  })
+}
+
+test "a pane of glass is flown out of a cart's way" with scenarios {
+  sheet = """
+     0-0   SCENE 1: One
+
+     1-10  open change, 10 ticks
+     1-3     A  pane     flies up from 0 to 1
+     4-7     A  cart     slides right from 0 to 2
+     8-10    A  pane     flies down from 1 to 0
+    11-11  SCENE 2: Two
+
+    12 ticks, 0 curtains
+
+    """
+  text = lines("""
+    opening 4 1; clutch 1; glass _
+    piece pane; at 1 0 1; fly 1; motors A; |_
+    piece cart; at 0 0 1; slide 2; motors A; |C
+    scene One; hold 1
+    scene Two; hold 1; set cart 2
+    """)
+  expect_sheet(text, sheet)
+}
+
+test "a mistake in giving glass exits with 2, and has its line" with scenarios {
+  (settings, message) = each(
+    ("glass _; paint _ 9fd3f0", "in:3: _ can't be both glass and paint"),
+    ("glass __", "in:2: glass is for one ASCII character"),
+  )
+  with_script(lines("opening 3 1; {settings}; piece wall; at 0 0 1; |#_#; scene One"), () => {
+    expect run_command("plan in") == refusal(2, message)
+  })
+}
+
 test "a reader that goes away ends the tool with 141" with scenarios {
   with_script(haunting, () => {
     process = start_command("plan in")

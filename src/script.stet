@@ -14,6 +14,7 @@ pub type Reader {
   section: Section = :top,
   section_line: Int = 0,
   given: Set<Text> = Set(),  // what this section has set, so that nothing is set twice
+  glass: List<u8> = [],      // the characters that are glass, in every piece
   piece_ids: Map<Text, Int> = Map(),
   last_set: List<Int> = [],  // the line that began the last scene to set each piece
 }
@@ -90,8 +91,15 @@ fn Reader.read_setting(edit self, words: [Str]) {
     ["paint", symbol, hex] => {
       @give("paint {symbol}")
       if symbol.size != 1 { fail @mistake("a paint is for one ASCII character") }
+      if @glass.has(symbol[0]) { fail @mistake("{symbol} can't be both glass and paint") }
       color = parse_color(hex) else fail @mistake("a color is six hex digits, such as 2e7d32")
       @theater.paints[symbol[0]] = color
+    }
+    ["glass", symbol] => {
+      @give("glass {symbol}")
+      if symbol.size != 1 { fail @mistake("glass is for one ASCII character") }
+      if @theater.paints.has(symbol[0]) { fail @mistake("{symbol} can't be both glass and paint") }
+      @glass.push(symbol[0])
     }
     ["seat", name, right, up] => {
       @check_printable(name)
@@ -104,7 +112,7 @@ fn Reader.read_setting(edit self, words: [Str]) {
       @theater.seats.push(Seat { name, viewpoint })
     }
     else => fail @mistake(
-      "expected opening WIDTH HEIGHT, clutch TICKS, paint CHARACTER COLOR, "
+      "expected opening WIDTH HEIGHT, clutch TICKS, paint CHARACTER COLOR, glass CHARACTER, "
         + "seat NAME RIGHT UP, piece NAME or scene TITLE"
     )
   }
@@ -121,7 +129,7 @@ fn Reader.begin_piece(edit self, name: Str) {
   @begin_section(:piece, name)
   if name == "curtain" or @piece_ids.has(name) { fail @mistake("the name {name} is taken") }
   @piece_ids[name] = @theater.pieces.size
-  @theater.pieces.push(Piece { name })
+  @theater.pieces.push(Piece { name, glass: @glass })
 }
 
 fn Reader.piece(self) -> edit Piece { @theater.pieces[@theater.pieces.size - 1] }

@@ -144,6 +144,26 @@ test "a seat needs a new name of one word and two numbers in range, before the p
   expect complaint("hold 7", "seat left 1 2").starts_with("24: expected hold TICKS")
 }
 
+test "every piece has the script's glass" {
+  parsed = parse(sample.replace("clutch 3", "glass _\nglass |\nglass / // a pane"))
+  expect parsed.pieces[1..].all(piece => piece.glass == "_|/".bytes)
+  expect parse(sample).pieces.all(piece => piece.glass.is_empty())
+}
+
+test "glass is one ASCII character that's not yet glass or paint, before the pieces" {
+  for symbol in ["__", "é"] {
+    expect complaint("clutch 3", "glass {symbol}") == "2: glass is for one ASCII character"
+  }
+
+  expect complaint("clutch 3", "glass _\nglass =\nglass _") == "4: glass _ is given twice"
+  expect complaint("clutch 3", "glass #") == "3: # can't be both glass and paint"
+  expect complaint("2e7d32", "2e7d32\nglass #") == "4: # can't be both glass and paint"
+  expect complaint("clutch 3", "glass").contains("glass CHARACTER")
+  expect complaint("clutch 3", "glass _ =").contains("glass CHARACTER")
+  expect complaint("secret", "glass _").starts_with("10: expected at X Y DEPTH")
+  expect complaint("hold 7", "glass _").starts_with("24: expected hold TICKS")
+}
+
 type Digit = Int where 0 <= it <= 9
 
 test "every scene has what was last set for each piece, and its own hold" (

@@ -37,6 +37,7 @@ pub data Piece {
   is_secret: Bool = false,
   marks: Map<Text, Int> = Map(),  // names for notches
   layers: List<Layer> = [],       // from front to back
+  glass: List<u8> = [],           // the characters that are clear glass in its pictures
 }
 
 pub data Scene {
