@@ -644,6 +644,47 @@ test "a pane of glass is flown out of a cart's way" with scenarios {
   expect_sheet(text, sheet)
 }
 
+// Returns the line of the cue sheet that says how the ghost gets to rise.
+fn glazed_change(opening: Str, scenery: Str, ghost: Str = "G") -> Text {
+  var heading = ""
+  text = seated_ghost("{opening}; glass _", scenery, "1 -1 6", "").replace("|G", "|{ghost}")
+  with_script(text, () => { heading = run_command("plan in").stdout.lines()[2].trim() })
+  heading
+}
+
+const open_change = "1-3  open change, 3 ticks"
+const bare_ghost = "1-9   curtain change, 9 ticks: nothing can hide ghost"
+
+test "glass hides nothing, but what's behind it in the same piece does" with scenarios {
+  wall = "piece wall; at 0 0 3; {each("", "fly 1", "turn 2")}"
+  expect glazed_change("6 1", "{wall}; |#_#") == bare_ghost
+  expect glazed_change("6 1", "{wall}; |___") == bare_ghost
+  expect glazed_change("6 1", "{wall}; |_#_") == open_change
+  expect glazed_change("6 1", "{wall}; |#_#; layer 1; |_#") == open_change
+}
+
+test "a seat may see a secret piece through a pane that the front doesn't" with scenarios {
+  seated = "6 1; seat right 50 0"
+  expect glazed_change(seated, "piece wall; at 1 0 2; |##_#") == "{bare_ghost} from right"
+  expect glazed_change(seated, "piece wall; at 1 0 2; |#_#_") == open_change
+}
+
+test "a cover is moved until its pane is out of a secret piece's way" with scenarios {
+  with_script(
+    seated_ghost("6 1; glass _", "piece wall; at 0 0 2; slide 3; |#_#", "1 -1 6", ""),
+    () => {
+      sheet = run_command("plan in").stdout
+      expect sheet.contains("wall     slides right from 0 to 1")
+        and sheet.ends_with(" 0 curtains\n")
+    },
+  )
+}
+
+test "a secret piece's own glass has to be hidden too" with scenarios {
+  expect glazed_change("6 1", "piece wall; at 1 0 2; |#", ghost: "G_") == bare_ghost
+  expect glazed_change("6 1", "piece wall; at 1 0 2; |##", ghost: "G_") == open_change
+}
+
 test "a mistake in giving glass exits with 2, and has its line" with scenarios {
   (settings, message) = each(
     ("glass _; paint _ 9fd3f0", "in:3: _ can't be both glass and paint"),

@@ -133,6 +133,11 @@ test "so it does when the covers are turntables" (seed: u64) {
   expect_true_verdicts_on_cover(samples.revolving_theater(edit rng), edit rng)
 }
 
+test "so it does when they have glass" (seed: u64) {
+  var rng = random.new(seed)
+  expect_true_verdicts_on_cover(samples.glazed_theater(edit rng), edit rng)
+}
+
 test "with seats, it gives the first viewpoint of which that's true" (
   seed: u64,
   build: samples.Build?,

@@ -201,6 +201,37 @@ pub fn seated_theater(edit rng: random.Rng) -> Theater {
   with_seats(described, edit rng)
 }
 
+// Turns some of a piece's cells to glass, or none of them, or all.
+pub fn glazed(take piece: Piece, edit rng: random.Rng) -> Piece {
+  piece.glass = copy "_+".bytes
+  share = [0.0, 0.1, 0.2, 0.5, 1.0][rng.below(5)]
+  for edit each in piece.layers {
+    for edit row in each.rows {
+      var text = ""
+      for symbol in row.bytes {
+        is_glass = symbol != ' ' and rng.chance(share)
+        text.push_char(Char(if is_glass { piece.glass[rng.below(2)] } else { symbol }))
+      }
+
+      row = Frozen.of(text)
+    }
+  }
+
+  piece
+}
+
+pub fn with_glass(take described: Theater, edit rng: random.Rng) -> Theater {
+  for edit piece in described.pieces[1..] { piece = glazed(piece, edit rng) }
+  described
+}
+
+// Makes a small stage with glass and no scenes, whose first piece is secret. It may have seats.
+pub fn glazed_theater(edit rng: random.Rng) -> Theater {
+  var described = with_glass(seated_theater(edit rng), edit rng)
+  if rng.chance(0.5) { described.seats.clear() }
+  described
+}
+
 // Some are level with the stage or in line with it, and some have halves to round.
 pub fn random_viewpoint(edit rng: random.Rng) -> Viewpoint {
   Viewpoint { right: random_slant(edit rng), up: random_slant(edit rng) }

@@ -1,7 +1,7 @@
 // What a piece hides from one viewpoint, at each of its notches.
 //
-// It hides just what appears behind its shade. Unless it turns, that's its own cells, each where it
-// appears. Every cell here is such a place, with its real depth.
+// It hides just what appears behind its shade. Unless it turns, that's its own cells that aren't
+// glass, each where it appears. Every cell here is such a place, with its real depth.
 part proofs/screen
 
 import ./body { Body }
@@ -71,7 +71,7 @@ pub fn Screen.new(
   claim result.is_cast_by(figure, viewpoint, width, height)
 
   shades: List<Body> = if not figure.is_turntable {
-    [straight_shade(figure, viewpoint, width, height)]
+    [straight_shade(piece, figure, viewpoint, width, height)]
   } else if may_hide {
     turning.shade_bodies(piece, viewpoint)
   } else {
@@ -100,12 +100,24 @@ fn reach_of(shades: [Body], right: Int, up: Int, notch_count: Int) -> Bounds {
   first.hull(first.shifted(right * (notch_count - 1), up * (notch_count - 1)))
 }
 
-fn straight_shade(figure: Figure, viewpoint: Viewpoint, width: Int, height: Int) -> Body {
+fn straight_shade(
+  piece: Piece,
+  figure: Figure,
+  viewpoint: Viewpoint,
+  width: Int,
+  height: Int,
+) -> Body {
   proved require not figure.is_turntable
   claim is_shade_of(result, figure, viewpoint, width, height)
 
-  if viewpoint == seat.straight_on { return copy figure.bodies[0] }
-  figure.bodies[0].slanted(viewpoint.slabs(figure.reach, width, height))
+  opaque = if piece.glass.is_empty() {
+    figure.bodies[0]
+  } else {
+    body.of_piece(piece.without_glass())
+  }
+
+  if viewpoint == seat.straight_on { return opaque }
+  opaque.slanted(viewpoint.slabs(figure.reach, width, height))
 }
 
 pub inline fn Screen.at_notch(self, notch: Int) -> Placed {

@@ -12,12 +12,7 @@ fn fronts(take sorted: List<cells.Cell>, width: Int, height: Int) -> List<cells.
   sorted
 }
 
-test "a screen hides what the plain shades do, at a notch and at all of them" (
-  seed: u64,
-  build: Build,
-) {
-  var rng = random.new(seed)
-  var piece = build.piece(edit rng, "cover")
+fn expect_plain_shades(take piece: Piece, build: Build, edit rng: random.Rng) {
   if piece.travel is not :turn(_) { piece.layers[0].thickness += rng.below(12) }
   viewpoint = samples.random_viewpoint(edit rng)
   (width, height) = (rng.between(1, 140), rng.between(1, if build is :tall { 140 } else { 8 }))
@@ -30,6 +25,19 @@ test "a screen hides what the plain shades do, at a notch and at all of them" (
   expect fronts(found, width, height) == fronts(cells.of_solid(plain[notch]), width, height)
   expect fronts(cells.of_body(patch.all_shade_of(made, width, height)), width, height)
     == fronts(cells.of_solid(solid.union(plain)), width, height)
+}
+
+test "a screen hides what the plain shades do, at a notch and at all of them" (
+  seed: u64,
+  build: Build,
+) {
+  var rng = random.new(seed)
+  expect_plain_shades(build.piece(edit rng, "cover"), build, edit rng)
+}
+
+test "so it does for a piece with glass" (seed: u64, build: Build) {
+  var rng = random.new(seed)
+  expect_plain_shades(samples.glazed(build.piece(edit rng, "cover"), edit rng), build, edit rng)
 }
 
 test "a very thick piece has a shade only at the depths where it can be seen" {

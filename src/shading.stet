@@ -2,7 +2,8 @@
 //
 // That's less than the cells that it's drawn in, since it's only partly over some of those. Its
 // shade has a cell wherever the slices of its real shape, up to that cell's back, appear to cover
-// the cell's whole width. So the turntable hides just what appears behind its shade.
+// the cell's whole width. So the turntable hides just what appears behind its shade. Its glass
+// is no part of that shape.
 part of turning
 
 // Each block is widened by this much on each side, so that rounding leaves no crack between two.
@@ -24,7 +25,7 @@ data Tier { bottom: Int, top: Int, sources: List<Int?> }
 pub fn shade_bodies(piece: Piece, viewpoint: Viewpoint = seat.straight_on) -> List<Body> {
   claim result.size == piece.notch_count()
 
-  (turntable, upright) = (Turntable.sized(piece), body.of_piece(piece))
+  (turntable, upright) = (Turntable.sized(piece), body.of_piece(piece.without_glass()))
   blocks = blocks_of(upright)
   is_there = upright.bands.map(band => blocks.map(block => has_block(upright, band, block)))
   (line, tiers) = (turntable.line(viewpoint), turntable.tiers(upright, viewpoint))
@@ -50,6 +51,8 @@ fn Turntable.tiers(self, upright: Body, viewpoint: Viewpoint) -> List<Tier> {
     for band in upright.bands { edges.extend([band.bottom + up, band.top + up]) }
   }
 
+  // A turntable that's nothing but glass has none.
+  if edges.is_empty() { return [] }
   in_order = edges.keys().sorted()
   List.filled_by(in_order.size - 1, index => {
     bottom = in_order[index]

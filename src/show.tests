@@ -139,6 +139,11 @@ test "so does a show that's watched from several seats" (seed: u64) {
   expect_good_show(samples.show_on(samples.seated_theater(edit rng), edit rng, 4) else return)
 }
 
+test "so does a show with glass" (seed: u64) {
+  var rng = random.new(seed)
+  expect_good_show(samples.show_on(samples.glazed_theater(edit rng), edit rng, 4) else return)
+}
+
 test "so does a show on a wide or a tall stage" (seed: u64, build: Build) {
   var rng = random.new(seed)
   built = samples.show_on(build.theater(edit rng, 4), edit rng, 3) else return
@@ -225,6 +230,17 @@ test "it refuses a plan that hides a secret piece only from the front" {
   )
   acts = copy plan(bare, 100).acts
   expect is_sound(bare, acts, 1) and not is_sound(seated, acts, 1)
+}
+
+test "it refuses a plan that hides a secret piece behind glass" {
+  pieces = """
+    piece post; at 1 0 2; {each("slide 1", "turn 2")}; |_; piece ghost; at 1 -1 6; fly 1; secret; |#
+    scene one; scene two; set ghost 1
+    """
+  (painted, glazed) =
+    (samples.rig_from("opening 6 1; {pieces}"), samples.rig_from("opening 6 1; glass _; {pieces}"))
+  acts = copy plan(painted, 100).acts
+  expect is_sound(painted, acts, 1) and not is_sound(glazed, acts, 1)
 }
 
 test "a plan with an unsound act stops the program" {

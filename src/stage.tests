@@ -78,6 +78,25 @@ test "so it does on a wide or a tall stage" (seed: u64, build: samples.Build) {
   expect_steps_as_in_model(samples.with_seats(build.theater(edit rng, 4), edit rng), edit rng)
 }
 
+test "so it does with glass, which blocks a step and hides none of it" (seed: u64) {
+  var rng = random.new(seed)
+  expect_steps_as_in_model(samples.glazed_theater(edit rng), edit rng)
+}
+
+test "a pane stops a piece just as wood would, whichever of the two moves, and however" {
+  (travel, place) = each(("slide 2", "4 0 5"), ("fly 2", "0 2 5"), ("turn 2", "1 0 6"))
+  (mover, other) = each(("___", "#"), ("###", "_"), ("___", "_"))
+  built = samples.rig_from("""
+    opening 9 3; glass _
+    piece mover; at 0 0 5; {travel}; |{mover}
+    piece other; at {place}; |{other}
+    scene one
+    """)
+  stage = Stage(built, [0, 0, 0])
+  expect stage.has_room(1)
+    and stage.headway(Move { piece: 1, origin: 0, steps: 2 }).blocker?.piece == 2
+}
+
 // Only the last slice of the ghost appears in the opening, and the last of the wall before it.
 test "each slice of a thick piece is seen, or hides, in its own place" {
   (ghost, wall) = (each(2, 3), each(1, 2, 3))

@@ -119,6 +119,22 @@ pub spec fn Piece.layer_has(self, index: Int, cell: Cell) -> Bool {
 
 pub spec fn is_painted(row: [u8], at: Int) -> Bool { 0 <= at < row.size and row[at] != ' ' }
 
+// Returns the piece with air in place of its glass, which is all that can be seen or hide anything.
+// Each row keeps its width, so a turntable keeps its axle.
+pub fn Piece.without_glass(self) -> Piece {
+  if @glass.is_empty() { return self }
+  Piece { ..self, glass: [], layers: @layers.map(layer => layer.without(@glass)) }
+}
+
+fn Layer.without(self, glass: [u8]) -> Layer {
+  Layer { ..self, rows: @rows.map(row => Frozen.of(row_without(row, glass))) }
+}
+
+fn row_without(row: Str, glass: [u8]) -> Text {
+  row.bytes.map(symbol => if glass.has(symbol) { u8(' ') } else { symbol }).into_text()
+    else panic("a picture is ASCII")
+}
+
 pub fn Piece.width(self) -> Int { @layers.map(layer => layer.width()).max() else 0 }
 
 pub fn Piece.height(self) -> Int {

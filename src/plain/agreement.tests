@@ -85,6 +85,17 @@ test "so are those on a wide or a tall stage with seats" (seed: u64, build: Buil
   expect_same_changes(with_random_scenes(described, edit rng), 60)
 }
 
+test "so are those with glass" (seed: u64, build: Build?) {
+  var rng = random.new(seed)
+  described = if build is some(large) {
+    samples.with_glass(large.theater(edit rng, 6), edit rng)
+  } else {
+    samples.glazed_theater(edit rng)
+  }
+
+  expect_same_changes(with_random_scenes(described, edit rng), 60)
+}
+
 // A whole change seldom shows a poor hint or a wrong wait, so these are compared by themselves.
 fn expect_same_hints_and_waits(described: Theater, edit rng: random.Rng) {
   (built, plain_built) = (Rig(described), plain_rig.Rig(described))

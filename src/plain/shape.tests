@@ -20,7 +20,7 @@ data Post { x: Int, z: Int, cells: List<(Int, u8)> }
 // A square of the floor that a turned post is over. `depth` is exactly how far back the post is.
 data Landing { x: Int, z: Int, post: Int, depth: F64 }
 
-pub type Shape { travel: theater.Travel, bounds: Bounds, posts: List<Post> }
+pub type Shape { travel: theater.Travel, bounds: Bounds, posts: List<Post>, glass: List<u8> }
 
 pub fn Shape.new(piece: Piece) -> Shape {
   var posts = List<Post>(), back = piece.z, width = 0, height = 0
@@ -45,7 +45,14 @@ pub fn Shape.new(piece: Piece) -> Shape {
 
   (left, bottom, front) = (piece.x, piece.y, piece.z)
   bounds = Bounds { left, right: left + width, bottom, top: bottom + height, front, back }
-  Shape { travel: piece.travel, bounds, posts }
+  Shape { travel: piece.travel, bounds, posts, glass: piece.glass }
+}
+
+// Returns the cells that light can't pass through, within the same bounds.
+pub fn Shape.opaque(self) -> Shape {
+  var posts = copy @posts
+  for edit post in posts { post.cells.retain(((_, symbol)) => not @glass.has(symbol)) }
+  Shape { ..self, posts: posts.filter(post => not post.cells.is_empty()) }
 }
 
 // Calls visit with the x, y, z and character of each cell at a notch. Where a turntable puts two
@@ -125,10 +132,11 @@ fn Shape.solid_over(self, landings: [Landing]) -> Solid {
 
 // Returns cells for each notch, such that the piece hides just what appears behind them.
 pub fn Shape.shade_solids(self, viewpoint: Viewpoint = seat.straight_on) -> List<Solid> {
+  opaque = @opaque()
   :turn(notches) =
-    @travel else return @pose_solids().chunks(2).map(poses => seen_from(viewpoint, poses[0]))
+    @travel else return opaque.pose_solids().chunks(2).map(poses => seen_from(viewpoint, poses[0]))
 
-  List.filled_by(notches, notch => @turned_shade(angle(notch, notches), viewpoint))
+  List.filled_by(notches, notch => opaque.turned_shade(angle(notch, notches), viewpoint))
 }
 
 // Puts each cell where it appears.

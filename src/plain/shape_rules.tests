@@ -86,7 +86,7 @@ fn stops_sight(
   line_count: Int,
 ) -> Bool {
   (x, y, depth) = cell
-  cubes = cells_at(Piece { ..piece, travel: :fixed }, 0)
+  cubes = cells_at(Piece { ..piece, travel: :fixed }, 0).filter(it => not piece.glass.has(it.3))
   axle_x = F64(piece.x) + F64(piece.width()) / 2.0
   axle_z = F64(piece.z) + F64(piece.thickness()) / 2.0
   var crossings = List<(Int, Int, Int, Int)>()
@@ -118,8 +118,9 @@ fn stops_sight(
 }
 
 // A thousand lines find any gap that may not be ignored. It takes more to find one that may.
-fn expect_true_shades(viewpoint: Viewpoint, edit rng: random.Rng) {
-  piece = copy samples.revolving_theater(edit rng).pieces[2]
+fn expect_true_shades(viewpoint: Viewpoint, edit rng: random.Rng, has_glass: Bool = false) {
+  var piece = copy samples.revolving_theater(edit rng).pieces[2]
+  if has_glass { piece = samples.glazed(piece, edit rng) }
   shades = Shape(piece).shade_solids(viewpoint)
   (right, up) = shape.shift(viewpoint, piece.z)
   for _ in 0..20 {
@@ -145,4 +146,10 @@ test "so it does from a seat" (seed: u64) {
   var rng = random.new(seed)
   viewpoint = samples.random_viewpoint(edit rng)
   expect_true_shades(viewpoint, edit rng)
+}
+
+test "its glass stops no line of sight" (seed: u64) {
+  var rng = random.new(seed)
+  viewpoint = samples.random_viewpoint(edit rng)
+  expect_true_shades(viewpoint, edit rng, has_glass: true)
 }
