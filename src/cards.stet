@@ -31,13 +31,14 @@ pub inline fn Slice.card(self, notch: Int) -> read Card {
   @cards[if @cards.size == 1 { 0 } else { notch }]
 }
 
-// Returns the slices from the front back. `inks` has what to draw for each character.
+// Returns the slices from the front back. `inks` has what to draw for each character. Glass
+// is drawn as air.
 pub fn slices(rig: Rig, viewpoint: Viewpoint, inks: [u8; 256]) -> List<Slice> {
   var all = List<Slice>()
-  for id, piece in rig.theater.pieces {
-    figure = rig.figure(id)
+  for id, whole in rig.theater.pieces {
+    (piece, figure) = (whole.without_glass(), rig.figure(id))
     if figure.is_turntable {
-      all.append(turned_slices(rig, id, viewpoint, inks))
+      all.append(turned_slices(rig, id, piece, viewpoint, inks))
       continue
     }
 
@@ -117,8 +118,14 @@ fn turned_depths(rig: Rig, id: Int, viewpoint: Viewpoint) -> List<Int> {
   cuts.keys().filter(z => reach.front <= z <= reach.back).sorted()
 }
 
-fn turned_slices(rig: Rig, id: Int, viewpoint: Viewpoint, inks: [u8; 256]) -> List<Slice> {
-  (piece, depths) = (rig.piece(id), turned_depths(rig, id, viewpoint))
+fn turned_slices(
+  rig: Rig,
+  id: Int,
+  piece: Piece,
+  viewpoint: Viewpoint,
+  inks: [u8; 256],
+) -> List<Slice> {
+  depths = turned_depths(rig, id, viewpoint)
   by_notch = parallel.filled_by(piece.notch_count(), notch => {
     found = landings(piece, notch, viewpoint, rig.theater.width)
     List.filled_by(depths.size - 1, index => {

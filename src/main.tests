@@ -644,6 +644,78 @@ test "a pane of glass is flown out of a cart's way" with scenarios {
   expect_sheet(text, sheet)
 }
 
+// A frame in which no motor is busy.
+fn still(rows: [Str], caption: Str) -> Text {
+  edge = "+{"-".repeat(rows[0].size)}+\n"
+  "{edge}{rows.map(row => "|{row}|\n").join("")}{edge}{caption}\nA  idle\nB  idle\nC  idle\n\n"
+}
+
+fn expect_drawn(text: Str, command: Str, frames: Str) {
+  with_script(lines(text), () => {
+    expect run_command(command) == CommandResult { stdout: frames }
+  })
+}
+
+test "a pane shows the nearest cell behind it that isn't glass, even in the same piece"
+    with scenarios {
+  text = """
+    opening 7 2; clutch 1; glass _; glass =
+    piece house; at 0 0 1; layer 1; |#_#=#=#; |#_#_#_#; layer 1; |   o
+    piece day; at 0 0 3; fly 2; |....; |....
+    piece night; at 0 0 4; |****; |****
+    scene Day; hold 1
+    scene Night; hold 1; set day 2
+    """
+  day = still(["#.#.# #", "#.#o# #"], "tick 0, scene 1: Day")
+  expect_drawn(text, "show in", day + still(["#*#*# #", "#*#o# #"], "tick 5, scene 2: Night"))
+}
+
+test "a seat sees through a pane at a slant" with scenarios {
+  text = """
+    opening 8 1; glass _; seat left -50 0
+    piece wall; at 1 0 2; |##___###
+    piece cloth; at 3 0 6; |abcdefgh
+    scene One; hold 1
+    """
+  command = each("show in --seat left", "play in --seat left")
+  expect_drawn(text, command, still(["##cde###"], "tick 0, scene 1: One"))
+}
+
+test "glass counts in the width that places a turntable's axle" with scenarios {
+  text = """
+    opening 6 1; clutch 1; glass _
+    piece revolve; at 1 0 4; turn 2; |AB__
+    piece cloth; at 0 0 9; |......
+    scene One; hold 1
+    scene Two; hold 1; set revolve 1
+    """
+  first = still([".AB..."], "tick 0, scene 1: One")
+  expect_drawn(text, "show in", first + still(["...BA."], "tick 4, scene 2: Two"))
+}
+
+test "the curtain, the frame and the captions are drawn even in characters that are glass"
+    with scenarios {
+  text = """
+    opening 4 2; clutch 1; glass =; glass |; glass (
+    piece cart; at 0 0 1; slide 1; |C=
+    scene One; hold 1
+    scene Two; within 0; hold 1; set cart 1
+    """
+  frame = """
+    +----+
+    |(||)|
+    |====|
+    +----+
+    tick 6, changing to scene 2: Two
+    A  cart slides right from 0 to 1
+    B  idle
+    C  idle
+
+
+    """
+  expect_drawn(text, "show in --at 6", frame)
+}
+
 // Returns the line of the cue sheet that says how the ghost gets to rise.
 fn glazed_change(opening: Str, scenery: Str, ghost: Str = "G") -> Text {
   var heading = ""

@@ -113,3 +113,10 @@ test "nor is it from any of the seats" (seed: u64) {
   expect_no_secret_drawn_moving(built, seat.straight_on)
   for it in built.theater.seats { expect_no_secret_drawn_moving(built, it.viewpoint) }
 }
+
+test "nor is it through glass" (seed: u64) {
+  var rng = random.new(seed)
+  built = samples.show_on(samples.glazed_theater(edit rng), edit rng, 4) else return
+  expect_no_secret_drawn_moving(built, seat.straight_on)
+  for it in built.theater.seats { expect_no_secret_drawn_moving(built, it.viewpoint) }
+}

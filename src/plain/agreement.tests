@@ -240,3 +240,15 @@ test "so are those from a seat, where thick pieces show their sides" (
   viewpoint = samples.random_viewpoint(edit rng)
   expect_same_pictures(described, ink, viewpoint, edit rng)
 }
+
+test "so are those with glass, from the front or a seat" (seed: u64, ink: Ink, build: Build?) {
+  var rng = random.new(seed)
+  described = if build is some(large) {
+    large.theater(edit rng, 6)
+  } else {
+    samples.revolving_theater(edit rng)
+  }
+
+  viewpoint = if rng.chance(0.5) { seat.straight_on } else { samples.random_viewpoint(edit rng) }
+  expect_same_pictures(samples.with_glass(described, edit rng), ink, viewpoint, edit rng)
+}

@@ -13,7 +13,7 @@ data Spot { symbol: u8 = ' ', color: Color = darkness, depth: Int = Int.max_valu
 pub type View { scenery: read Theater, shapes: List<Shape>, ink: Ink, viewpoint: Viewpoint }
 
 pub fn View.new(scenery: Theater, ink: Ink, viewpoint: Viewpoint) -> View {
-  View { scenery, shapes: scenery.pieces.map(piece => Shape(piece)), ink, viewpoint }
+  View { scenery, shapes: scenery.pieces.map(piece => Shape(piece).opaque()), ink, viewpoint }
 }
 
 // Returns the lines of the picture, in a frame, given the notch that each piece is at.
