@@ -82,11 +82,21 @@ pub spec fn Figure.collides(self, pose: Int, other: Figure, other_pose: Int) -> 
     and any cell: Cell { @has(pose, cell) and other.has(other_pose, cell) }
 }
 
-// Whether one of the piece's nearer cells appears in the same place as a cell, when it's at a
-// notch.
-pub spec fn Figure.is_before(self, viewpoint: Viewpoint, notch: Int, cell: Cell) -> Bool {
+// Whether a piece that doesn't turn has a cell that isn't glass, when it's at a notch.
+pub spec fn Figure.has_opaque_at(self, piece: Piece, notch: Int, cell: Cell) -> Bool {
+  piece.has_opaque(cell.shifted(-@right * notch, -@up * notch))
+}
+
+// Whether one of those is nearer than a cell, and appears in the same place.
+pub spec fn Figure.is_before(
+  self,
+  piece: Piece,
+  viewpoint: Viewpoint,
+  notch: Int,
+  cell: Cell,
+) -> Bool {
   any z: Int {
-    z < cell.z and @has_at(notch, viewpoint.in_line_with(cell, z))
+    z < cell.z and @has_opaque_at(piece, notch, viewpoint.in_line_with(cell, z))
   }
 }
 

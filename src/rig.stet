@@ -106,6 +106,8 @@ pub fn Rig.new(take described: Theater) -> Rig {
 }
 
 fn find_screens(described: Theater, figures: [Figure], viewpoint: Viewpoint) -> List<Screen> {
+  proved require figures.size == described.pieces.size
+  proved require every id in 0..figures.size { figures[id].depicts(described.pieces[id]) }
   claim are_cast(result, figures, described, viewpoint)
 
   secret_count = described.pieces.count(piece => piece.is_secret)
@@ -330,11 +332,11 @@ pub spec fn Rig.has(self, id: Int, pose: Int, cell: Cell) -> Bool {
   @whole.get(id) is some(figure) and 0 <= pose < figure.pose_count() and figure.has(pose, cell)
 }
 
-// Whether a piece that stands at a notch hides a cell from a viewpoint.
+// Whether a piece that stands at a notch hides a cell from a viewpoint. Its glass doesn't.
 pub spec fn Rig.hides(self, viewpoint: Int, id: Int, notch: Int, cell: Cell) -> Bool {
-  figure = @whole.get(id) else return false
+  (some(piece), some(figure)) = (@theater.pieces.get(id), @whole.get(id)) else return false
   from_there = @theater.viewpoint_at(viewpoint)
-  if not figure.is_turntable { return figure.is_before(from_there, notch, cell) }
+  if not figure.is_turntable { return figure.is_before(piece, from_there, notch, cell) }
   @screen_hides(viewpoint, id, notch, from_there.place_of(cell))
 }
 

@@ -35,9 +35,11 @@ pub spec fn Screen.hides(self, notch: Int, cell: Cell) -> Bool {
     and shade.hides(cell.shifted(-@right * notch, -@up * notch))
 }
 
-// Unless a piece turns, its screen hides just what appears behind its own cells, within an opening.
+// Unless a piece turns, its screen hides just what appears behind its own cells that aren't glass,
+// within an opening.
 pub spec fn Screen.is_cast_by(
   self,
+  piece: Piece,
   figure: Figure,
   viewpoint: Viewpoint,
   width: Int,
@@ -48,11 +50,11 @@ pub spec fn Screen.is_cast_by(
       every cell: Cell {
         place = viewpoint.place_of(cell)
         if @hides(notch, place) {
-          figure.is_before(viewpoint, notch, cell)
+          figure.is_before(piece, viewpoint, notch, cell)
         } else {
           not (0 <= notch < @notch_count
             and place.is_framed(width, height)
-            and figure.is_before(viewpoint, notch, cell))
+            and figure.is_before(piece, viewpoint, notch, cell))
         }
       }
     })
@@ -68,7 +70,8 @@ pub fn Screen.new(
   height: Int,
   may_hide: Bool = true,
 ) -> Screen {
-  claim result.is_cast_by(figure, viewpoint, width, height)
+  proved require figure.depicts(piece)
+  claim result.is_cast_by(piece, figure, viewpoint, width, height)
 
   shades: List<Body> = if not figure.is_turntable {
     [straight_shade(piece, figure, viewpoint, width, height)]
@@ -81,7 +84,7 @@ pub fn Screen.new(
   (right, up, notch_count) = (figure.right, figure.up, figure.notch_count)
   reach = reach_of(shades, right, up, notch_count)
   made = Screen { shades, right, up, is_turntable: figure.is_turntable, notch_count, reach }
-  proof if not figure.is_turntable { casts_screen(made, figure, viewpoint, width, height) }
+  proof if not figure.is_turntable { casts_screen(made, piece, figure, viewpoint, width, height) }
   made
 }
 
@@ -107,8 +110,8 @@ fn straight_shade(
   width: Int,
   height: Int,
 ) -> Body {
-  proved require not figure.is_turntable
-  claim is_shade_of(result, figure, viewpoint, width, height)
+  proved require not figure.is_turntable and figure.depicts(piece)
+  claim is_shade_of(result, piece, figure, viewpoint, width, height)
 
   opaque = if piece.glass.is_empty() {
     figure.bodies[0]

@@ -105,7 +105,7 @@ pub fn Piece.add_notch_name(self, notch: Int, edit text: Text) {
   text.add_int(notch)
 }
 
-// Whether the piece's pictures take up a cell, when it's at notch 0.
+// Whether the piece's pictures take up a cell, when it's at notch 0. Glass does, like any other.
 pub spec fn Piece.has(self, cell: Cell) -> Bool {
   any index in 0..@layers.size { @layer_has(index, cell) }
 }
@@ -119,9 +119,24 @@ pub spec fn Piece.layer_has(self, index: Int, cell: Cell) -> Bool {
 
 pub spec fn is_painted(row: [u8], at: Int) -> Bool { 0 <= at < row.size and row[at] != ' ' }
 
+// Whether it has a cell there that isn't glass.
+pub spec fn Piece.has_opaque(self, cell: Cell) -> Bool {
+  any index in 0..@layers.size {
+    @layer_has(index, cell) and not @layer_has_glass(index, cell)
+  }
+}
+
+spec fn Piece.layer_has_glass(self, index: Int, cell: Cell) -> Bool {
+  layer = @layers.get(index) else return false
+  row = layer.rows.get(layer.rows.size - 1 - (cell.y - @y)) else return false
+  row.value.bytes.get(cell.x - @x) is some(symbol) and @glass.has(symbol)
+}
+
 // Returns the piece with air in place of its glass, which is all that can be seen or hide anything.
 // Each row keeps its width, so a turntable keeps its axle.
 pub fn Piece.without_glass(self) -> Piece {
+  claim every cell: Cell { result.has(cell) == @has_opaque(cell) }
+
   if @glass.is_empty() { return self }
   Piece { ..self, glass: [], layers: @layers.map(layer => layer.without(@glass)) }
 }
@@ -131,6 +146,11 @@ fn Layer.without(self, glass: [u8]) -> Layer {
 }
 
 fn row_without(row: Str, glass: [u8]) -> Text {
+  claim result.size == row.size
+  claim every at: Int {
+    is_painted(result.bytes, at) == (is_painted(row.bytes, at) and not glass.has(row.bytes[at]))
+  }
+
   row.bytes.map(symbol => if glass.has(symbol) { u8(' ') } else { symbol }).into_text()
     else panic("a picture is ASCII")
 }

@@ -25,7 +25,8 @@ spec fn are_cast(
   viewpoint: Viewpoint,
 ) -> Bool {
   screens.size == figures.size and every id in 0..figures.size {
-    screens[id].is_cast_by(figures[id], viewpoint, described.width, described.height)
+    described.pieces.get(id) is some(piece)
+      and screens[id].is_cast_by(piece, figures[id], viewpoint, described.width, described.height)
   }
 }
 

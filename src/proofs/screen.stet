@@ -1,21 +1,22 @@
 // How a screen answers to its piece's own cells. Only the proofs in screen.stet use these.
 part of screen
 
-// A shade has a cell just where one of the piece's appears at notch 0, at least at each depth
-// that's ever in view.
+// A shade has a cell just where one of the piece's that isn't glass appears at notch 0, at least at
+// each depth that's ever in view.
 spec fn is_shade_of(
   shade: Body,
+  piece: Piece,
   figure: Figure,
   viewpoint: Viewpoint,
   width: Int,
   height: Int,
 ) -> Bool {
   (every cell: Cell {
-    not shade.has(viewpoint.place_of(cell)) or figure.has_at(0, cell)
+    not shade.has(viewpoint.place_of(cell)) or piece.has_opaque(cell)
   })
     and every cell: Cell {
       every other: Cell {
-        if figure.has_at(0, cell)
+        if piece.has_opaque(cell)
             and other.z == cell.z
             and figure.reach.has(other)
             and viewpoint.place_of(other).is_framed(width, height) {
@@ -25,11 +26,19 @@ spec fn is_shade_of(
     }
 }
 
-proof fn casts_screen(made: Screen, figure: Figure, viewpoint: Viewpoint, width: Int, height: Int) {
+proof fn casts_screen(
+  made: Screen,
+  piece: Piece,
+  figure: Figure,
+  viewpoint: Viewpoint,
+  width: Int,
+  height: Int,
+) {
   require not figure.is_turntable, not made.is_turntable, made.notch_count == figure.notch_count
-  require made.right == figure.right, made.up == figure.up
-  require made.shades.size == 1, is_shade_of(made.shades[0], figure, viewpoint, width, height)
-  claim made.is_cast_by(figure, viewpoint, width, height)
+  require figure.depicts(piece), made.right == figure.right, made.up == figure.up
+  require made.shades.size == 1,
+    is_shade_of(made.shades[0], piece, figure, viewpoint, width, height)
+  claim made.is_cast_by(piece, figure, viewpoint, width, height)
 
   prove every notch: Int {
     every cell: Cell {
@@ -37,13 +46,13 @@ proof fn casts_screen(made: Screen, figure: Figure, viewpoint: Viewpoint, width:
         if made.shades[0].has(
           Cell { ..viewpoint.place_of(cell), z }.shifted(-made.right * notch, -made.up * notch)
         ) {
-          figure.has_at(notch, viewpoint.in_line_with(cell, z))
+          figure.has_opaque_at(piece, notch, viewpoint.in_line_with(cell, z))
         }
       }
     }
   } by {
     spec at_start = viewpoint.in_line_with(cell, z).shifted(-made.right * notch, -made.up * notch)
-    prove made.shades[0].has(viewpoint.place_of(at_start)) and figure.has_at(0, at_start)
+    prove made.shades[0].has(viewpoint.place_of(at_start)) and piece.has_opaque(at_start)
   }
 
   prove every notch in 0..made.notch_count {
@@ -51,7 +60,7 @@ proof fn casts_screen(made: Screen, figure: Figure, viewpoint: Viewpoint, width:
       every z: Int {
         if z < cell.z
             and viewpoint.place_of(cell).is_framed(width, height)
-            and figure.has_at(notch, viewpoint.in_line_with(cell, z)) {
+            and figure.has_opaque_at(piece, notch, viewpoint.in_line_with(cell, z)) {
           made.hides(notch, viewpoint.place_of(cell))
         }
       }
@@ -59,7 +68,7 @@ proof fn casts_screen(made: Screen, figure: Figure, viewpoint: Viewpoint, width:
   } by {
     spec nearer = viewpoint.in_line_with(cell, z)
     spec at_start = nearer.shifted(-made.right * notch, -made.up * notch)
-    prove figure.has_at(0, at_start) and figure.reach.has(nearer)
+    prove piece.has_opaque(at_start) and figure.has_at(0, at_start) and figure.reach.has(nearer)
     prove made.shades[0].has(viewpoint.place_of(at_start))
   }
 }
