@@ -206,11 +206,10 @@ fn Machine.is_safe_until(self, until: Int) -> Bool {
 
   stretches = [@stretch(:a, until), @stretch(:b, until), @stretch(:c, until)]
   spec is_known = @is_current() and @is_steady(until)
-  prove if is_known { @is_foretold(stretches, until) } by {
-    stretches_foretell(self, stretches, until)
-  }
+  prove if is_known { @is_foretold(stretches, until) }
 
   for motor, found in stretches {
+    // Each earlier motor's piece is safe until then.
     invariant if is_known {
       every passed in 0..motor {
         stretches[passed] is not some(it) or @is_safe_for(it.move.piece, until)

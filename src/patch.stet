@@ -98,7 +98,6 @@ pub fn Patch.swept(figure: Figure, cuts: [Int], notch: Int, steps: Int, clip: Bo
         }
       } by {
         prove figure.gap_after(notch, passed) == figure.gap_after(reached, passed - step)
-        prove arc.body.has(cell) and arc.has(cell.shifted(0, 0))
       }
 
       step += length
@@ -510,7 +509,6 @@ pub fn reach_of(figure: Figure) -> Body {
 
   // A turntable's gaps should have its notches in them already, but only floats say so.
   for notch in 0..figure.notch_count {
-    invariant every cell: Cell { reach.bounds.has(cell) or not figure.reach.has(cell) }
     invariant every pose in 0..figure.bodies.size {
       every cell: Cell {
         if (pose % 2 == 1 or pose < 2 * notch) and figure.bodies[pose].has(cell) {

@@ -140,12 +140,6 @@ spec fn Machine.is_foretold(self, stretches: [Stretch?; 3], until: Int) -> Bool 
   }
 }
 
-proof fn stretches_foretell(machine: Machine, stretches: [Stretch?; 3], until: Int) {
-  require machine.is_current() and machine.is_steady(until)
-  require every motor in 0..3 { machine.is_stretch_of(motor, stretches[motor], until) }
-  claim machine.is_foretold(stretches, until)
-}
-
 spec fn Machine.is_safe_for(self, id: Int, until: Int) -> Bool {
   every tick in @now..=until {
     rules.is_clear(@stage.rig, @plot().poses(tick), id)
@@ -190,10 +184,6 @@ proof fn the_rest_stay_safe(machine: Machine, stretches: [Stretch?; 3], until: I
           and plot.pose(id, machine.now - 1) == poses[id]
       }
     }
-  }
-
-  prove every id in 0..poses.size {
-    not rules.is_moving(poses[id]) or machine.is_safe_for(id, until)
   }
 
   prove every tick in machine.now..=until {

@@ -51,6 +51,7 @@ proof fn casts_screen(
       }
     }
   } by {
+    // That place in the shade is where one of the piece's opaque cells appears at notch 0.
     spec at_start = viewpoint.in_line_with(cell, z).shifted(-made.right * notch, -made.up * notch)
     prove made.shades[0].has(viewpoint.place_of(at_start)) and piece.has_opaque(at_start)
   }
