@@ -1,12 +1,12 @@
 # Notes
 
 ## Open questions about the spec
-- May a secret piece's own glass move in view? The ticket says that glass is never drawn, but not that a secret piece needs less hiding, and real acetate can catch the light. So for now all of a secret piece has to be hidden, glass included. A secret gull on a clear sheet gets the curtain if only the gull can be covered.
+None.
 
 ## Rules that must always hold
 1. No two pieces are ever in the same space, whether they're standing or moving. Nothing ever passes through a pane of glass.
 2. A motor drives only one piece at a time, and a piece is driven by only one motor, which has to reach it.
-3. Nobody in a seat that I named, or straight in front, ever sees a secret piece move, not even through glass, or through a turntable or past its edge.
+3. Nobody in a seat that I named, or straight in front, ever sees a secret piece move, not even through glass, or through a turntable or past its edge. Its own glass has to be hidden like the rest of it.
 4. The curtain comes down only when the planner has found no acceptable open change. A seat brings it only if none is found that's hidden from everyone. A turntable that really covers a secret piece counts as its cover.
 5. Every scene is shown exactly as I set it, for as long as I asked.
 6. A script without seats gets the same cue sheet and pictures as before there were seats, and as quickly.

@@ -757,6 +757,29 @@ test "a secret piece's own glass has to be hidden too" with scenarios {
   expect glazed_change("6 1", "piece wall; at 1 0 2; |##", ghost: "G_") == open_change
 }
 
+test "a secret gull on a clear sheet gets the curtain if only the gull can be covered"
+    with scenarios {
+  sheet = """
+     0-19  SCENE 1: One
+
+    20-43  curtain change, 24 ticks: nothing can hide gull
+    20-27    A  curtain  flies down from open to closed
+    28-35    A  gull     slides right from 0 to 4, unseen
+    36-43    A  curtain  flies up from closed to open
+    44-63  SCENE 2: Two
+
+    64 ticks, 1 curtain
+
+    """
+  text = lines("""
+    opening 8 4; glass _
+    piece cloud; at 0 2 1; |########
+    piece gull; at 0 1 2; slide 4; secret; |v; |_
+    scene One; scene Two; set gull 4
+    """)
+  expect_sheet(text, sheet)
+}
+
 test "a mistake in giving glass exits with 2, and has its line" with scenarios {
   (settings, message) = each(
     ("glass _; paint _ 9fd3f0", "in:3: _ can't be both glass and paint"),
