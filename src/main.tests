@@ -790,6 +790,49 @@ test "a mistake in giving glass exits with 2, and has its line" with scenarios {
   })
 }
 
+// The lines for a piece that's a solid rectangle.
+fn flat(name: Str, width: Int, height: Int, settings: Str) -> Text {
+  "piece {name}; {settings}; {"|{"#".repeat(width)};".repeat(height)}"
+}
+
+// The lines for a scene that sets p0, p1 and so on.
+fn scene(name: Str, notches: [Int]) -> Text {
+  "scene {name}; {List.filled_by(notches.size, id => "set p{id} {notches[id]};").join("")}"
+}
+
+// Returns the line of the cue sheet that heads its first change, less the ticks that it starts
+// with.
+fn first_change(text: Str) -> Text {
+  var heading = ""
+  with_script(lines(text), () => {
+    planned = run_command("plan in")
+    expect planned.exit_code == 0 and planned.stderr == ""
+    heading = (planned.stdout.lines()[2].trim().cut(' ').1 else "").trim()
+  })
+
+  heading
+}
+
+test "a ghost in front of a puzzle brings the curtain, and the puzzle is still solved"
+    with scenarios {
+  text = """
+    opening 15 15
+    {flat("p0", 3, 9, "at 3 0 2; fly 6")} {flat("p1", 9, 3, "at 0 0 2; slide 6")}
+    {flat("p2", 3, 3, "at 6 0 2; fly 12")} {flat("p3", 3, 3, "at 12 0 2; fly 12")}
+    {flat("p4", 6, 3, "at 0 6 2; slide 9")} {flat("p5", 3, 3, "at 0 9 2; slide 12")}
+    {flat("p6", 3, 6, "at 0 0 2; fly 9")} {flat("p7", 6, 3, "at 0 3 2; slide 9")}
+    piece ghost; at 0 0 1; slide 1; secret; |#
+    {scene("One", [0, 6, 6, 9, 9, 0, 0, 9])}
+    {scene("Two", [6, 3, 3, 3, 9, 12, 9, 0])} set ghost 1
+    """
+  expect first_change(text.replace("secret;", "")) == "open change, 41 ticks"
+  expect first_change(text).ends_with(": nothing can hide ghost")
+  closed = "|{"(||)".repeat(3)}(|||\n".repeat(14) + "|{"=".repeat(15)}|\n"
+  edge = "+{"-".repeat(15)}+\n"
+  caption = "tick 38, changing to scene 2: Two\nA  releasing curtain\nB  idle\nC  idle\n\n"
+  expect_drawn(text, "show in --at 38", "{edge}{closed}{edge}{caption}")
+}
+
 test "a reader that goes away ends the tool with 141" with scenarios {
   with_script(haunting, () => {
     process = start_command("plan in")
