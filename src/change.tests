@@ -84,3 +84,35 @@ test "a change that can be made in full view can be made behind the curtain" (se
 test "a slow open order is used if the search behind the curtain gives up" {
   expect_curtain_to_work(0)
 }
+
+// Marks some pieces of a puzzle secret, `at_once` at a time. A search seldom gives up on so small a
+// stage, so it's given little effort.
+fn expect_marks_to_refuse_nothing(seed: u64, count: Int, at_once: Int) {
+  var rng = random.new(seed)
+  (unmarked, notches) = samples.puzzle(edit rng)
+  start = Stage(unmarked, notches)
+  goals = samples.replay(start, samples.wander(start, edit rng, 2000))
+  (scene, effort) = (Scene { name: "next", notches: goals }, rng.between(1, 40))
+  var described = copy unmarked.theater, was_playable = is_playable(start, scene, effort)
+  for ids in rng.sample(samples.range_of(notches.size)[1..], min(count, notches.size - 1))
+      .chunks(at_once) {
+    for id in ids { described.pieces[id].is_secret = true }
+    marked = Rig(described)
+    is_still_playable = is_playable(Stage(marked, notches), scene, effort)
+    expect is_still_playable or not was_playable
+    was_playable = is_still_playable
+  }
+}
+
+fn is_playable(start: Stage, scene: Scene, effort: Int) -> Bool {
+  _ = plan(start, scene, effort) catch _ { return false }
+  true
+}
+
+test "a change that's playable with no secrets is playable with any" {
+  for seed in 0..2000 { expect_marks_to_refuse_nothing(u64(seed), 1 + seed % 13, 13) }
+}
+
+test "one that's playable with up to three secrets is playable with another" {
+  for seed in 0..2000 { expect_marks_to_refuse_nothing(u64(seed), 4, 1) }
+}

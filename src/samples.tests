@@ -253,19 +253,51 @@ pub fn packed_theater(edit rng: random.Rng, piece_count: Int) -> (Rig, List<Int>
     var piece = random_piece(edit rng, "piece{attempt}")
     piece.x += rng.below(4)
     piece.z += rng.below(2)
-    notches.push(rng.below(piece.notch_count()))
-    described.pieces.push(piece)
-    (built, id) = (Rig(described), notches.size - 1)
-    if Stage(built, notches).is_blocked(id, moves.standing(notches[id])) {
-      notches.truncate(id)
-      described.pieces.truncate(id)
-    }
-
+    add_if_room(edit described, edit notches, piece, edit rng)
     if notches.size > piece_count { break }
   }
 
   (Rig(described), notches)
 }
+
+fn add_if_room(
+  edit described: Theater,
+  edit notches: List<Int>,
+  take piece: Piece,
+  edit rng: random.Rng,
+) {
+  notches.push(rng.below(piece.notch_count()))
+  described.pieces.push(piece)
+  (built, id) = (Rig(described), notches.size - 1)
+  if Stage(built, notches).is_blocked(id, moves.standing(notches[id])) {
+    notches.truncate(id)
+    described.pieces.truncate(id)
+  }
+}
+
+// Makes a sliding-block puzzle that fills an opening of 6 by 6, and returns where its pieces stand.
+// Its first piece is a fixed wall, which hides some of the columns or all of them.
+pub fn puzzle(edit rng: random.Rng) -> (Rig, List<Int>) {
+  wall = Piece { name: "wall", layers: [block(min(rng.between(1, 12), 6), 6)] }
+  var described = Theater { ..random_theater(edit rng, 0), width: 6, height: 6 }
+  described.pieces = [theater.new_curtain(6), wall]
+  var notches: List<Int> = [0, 0]
+  for attempt in 0..40 {
+    (name, length, lane) = ("piece{attempt}", rng.between(1, 3), rng.below(6))
+    piece = if rng.chance(0.5) {
+      Piece { name, y: lane, z: 2, travel: :slide(6 - length), layers: [block(length, 1)] }
+    } else {
+      Piece { name, x: lane, z: 2, travel: :fly(6 - length), layers: [block(1, length)] }
+    }
+
+    add_if_room(edit described, edit notches, piece, edit rng)
+    if notches.size == 14 { break }
+  }
+
+  (Rig(described), notches)
+}
+
+fn block(width: Int, height: Int) -> Layer { layer(1, List.filled(height, "#".repeat(width))) }
 
 // Returns a notch for each piece, with the curtain open, or none if they keep overlapping.
 pub fn random_notches(built: Rig, edit rng: random.Rng) -> List<Int>? {
