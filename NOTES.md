@@ -1,7 +1,7 @@
 # Notes
 
 ## Open questions about the spec
-None.
+- Is rule 8 good enough for a change with more than four secret pieces in play? Those are the ones that it moves, that can touch another piece, or that can hide a secret one. A mark changes the course of a search, so before it refuses a show, the planner tries again without each choice of their marks. Those choices double with each piece, so it tries only 14, besides having no marks at all. With a fifth piece, a show that was playable only by the luck of its other marks could be refused, though never one that's playable with no marks. To close that gap, a refusal would have to take twice as long for each further piece.
 
 ## Rules that must always hold
 1. No two pieces are ever in the same space, whether they're standing or moving. Nothing ever passes through a pane of glass.
@@ -11,6 +11,7 @@ None.
 5. Every scene is shown exactly as I set it, for as long as I asked.
 6. A script without seats gets the same cue sheet and pictures as before there were seats, and as quickly.
 7. A script without glass gets the same cue sheet and pictures as before there was glass, and as quickly.
+8. Marking a piece secret may bring the curtain, but never gets a show refused.
 
 ## Other rules
 - An open change is acceptable if it keeps the rules above, and takes no longer than the scene's `within`, if it has one. So `within 0` brings the curtain for any change that moves something. A change behind the curtain has no time limit.

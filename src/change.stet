@@ -2,14 +2,15 @@
 import ./clutches { Cue }
 import ./dead_end
 import ./moves { Move }
-import ./order { Preferences, Stuck }
+import ./order { Preferences, Round, Stuck }
 import ./rig { Rig }
 import ./search { Search }
 import ./schedule { Jobs, Timetable }
 import ./stage { Stage }
 import ./theater { Scene }
+import ./unmarking
 
-// How many orders are tried before an open change is judged too slow.
+// How many orders are tried in each round.
 const variations = 16
 
 // Why there's no acceptable open change. `too_slow` has the ticks of the quickest that was found.
@@ -21,15 +22,15 @@ pub data Change { timetable: Timetable, curtain: Objection? }
 // A refusal keeps an order that was safe but too slow, if there was one.
 type Attempt = accepted(Timetable) | refused(Objection, List<Move>?)
 
-// Returns the preferences that each order is found with.
-pub fn all_preferences(rig: Rig) -> List<Preferences> {
-  List.filled_by(variations, variation => Preferences(rig, variation))
+// Returns the preferences that each order is found with, by round and variation.
+pub fn all_preferences(rig: Rig) -> List<List<Preferences>> {
+  Round.all.map(round => List.filled_by(variations, it => Preferences(rig, round, it)))
 }
 
 // One of these plans many changes. Nothing that it keeps from one can affect the next.
-pub type Planner { preferences: [Preferences], effort: Int, search: Search }
+pub type Planner { preferences: [List<Preferences>], effort: Int, search: Search }
 
-pub fn Planner.new(rig: Rig, preferences: [Preferences], effort: Int) -> Planner {
+pub fn Planner.new(rig: Rig, preferences: [List<Preferences>], effort: Int) -> Planner {
   Planner { preferences, effort, search: Search(rig.piece_count()) }
 }
 
@@ -98,15 +99,7 @@ fn Planner.in_full_view(edit self, start: Stage, scene: Scene) -> Attempt {
   for variation in 0..variations {
     invariant objection is some(:too_slow(_)) or (tried.is_empty() and not order.find returned _)
 
-    // The later variations share as much effort as the first has to itself.
-    share = if variation == 0 { @effort } else { @effort.ceil_div(variations) }
-    sequence = order.find(
-      edit @search,
-      start,
-      scene.notches,
-      share,
-      @preferences[variation],
-    ) catch stuck {
+    sequence = @find(start, scene.notches, :first, variation) catch stuck {
       if stuck.cause is not :gave_up { return :refused(:stuck(stuck), none) }
       objection = objection else :stuck(stuck)
       continue
@@ -117,7 +110,7 @@ fn Planner.in_full_view(edit self, start: Stage, scene: Scene) -> Attempt {
     first = jobs.first_fit()
     ticks = first.ticks
     if ticks <= limit { return :accepted(first) }
-    if jobs.fit(limit, share) is some(timetable) { return :accepted(timetable) }
+    if jobs.fit(limit, @share(variation)) is some(timetable) { return :accepted(timetable) }
     if objection is not some(:too_slow(quickest)) or ticks < quickest {
       objection = :too_slow(ticks)
       slow_order = sequence
@@ -127,6 +120,30 @@ fn Planner.in_full_view(edit self, start: Stage, scene: Scene) -> Attempt {
   }
 
   :refused(objection else panic("the first variation is accepted or objected to"), slow_order)
+}
+
+// The later variations share as much effort as the first has to itself.
+fn Planner.share(self, variation: Int) -> Int {
+  if variation == 0 { @effort } else { @effort.ceil_div(variations) }
+}
+
+inline fn Planner.find(
+  edit self,
+  start: Stage,
+  goals: [Int],
+  round: Round,
+  variation: Int,
+) -> List<Move> {
+  order.find(edit @search, start, goals, @share(variation), @preferences[Int(round)][variation])
+}
+
+// Returns the first order that a round finds, or none if all of its searches give up.
+fn Planner.first_order(edit self, start: Stage, goals: [Int], round: Round) -> List<Move>? {
+  for variation in 0..variations {
+    return @find(start, goals, round, variation) catch Stuck { cause: :gave_up, .. } { continue }
+  }
+
+  none
 }
 
 // The curtain closes, the scenery is changed, and the curtain opens, each after the one before.
@@ -141,13 +158,15 @@ fn Planner.behind_curtain(
   open = Move { piece: theater.curtain, origin: height, steps: -height }
   curtain_ticks = close.ticks(start.rig.piece(theater.curtain), start.rig.theater.clutch_ticks)
 
-  var hidden = copy start, goals = copy scene.notches
-  hidden.make(close)
-  goals[theater.curtain] = height
-
-  // A new order is better, as it needs no covers. But the search for one may give up.
-  sequence = order.find(edit @search, hidden, goals, @effort, @preferences[0]) catch stuck {
-    slow_order else fail stuck
+  // A new order is better, as it needs no covers. But the search for one may give up. Then every
+  // search is tried that might have found one with no secrets, or with fewer.
+  (hidden, goals) = with_curtain_closed(start, scene)
+  sequence = @find(hidden, goals, :first, 0) catch stuck {
+    if stuck.cause is not :gave_up { fail stuck }
+    slow_order
+      else @first_order(hidden, goals, :second)
+      else order_with_fewer_secrets(start, scene, @effort)
+      else fail stuck
   }
 
   scenery = Jobs(hidden, sequence).first_fit()
@@ -156,4 +175,43 @@ fn Planner.behind_curtain(
   cues.append(scenery.cues_from(curtain_ticks))
   cues.push(Cue { start: curtain_ticks + scenery.ticks, motor: :a, move: open })
   Timetable { cues, ticks: scenery.ticks + 2 * curtain_ticks }
+}
+
+// Returns the stage and the goals.
+fn with_curtain_closed(start: Stage, scene: Scene) -> (Stage, List<Int>) {
+  from start
+
+  var hidden = copy start, goals = copy scene.notches
+  hidden.stand(theater.curtain, start.rig.theater.height)
+  goals[theater.curtain] = start.rig.theater.height
+  (hidden, goals)
+}
+
+// Whichever pieces an order was found for as secret, it's safe behind the curtain.
+fn order_with_fewer_secrets(start: Stage, scene: Scene, effort: Int) -> List<Move>? {
+  for chosen in unmarking.choices(secrets_in_play(start, scene)) {
+    rig = Rig(unmarking.without_marks(copy start.rig.theater, chosen)) catch _ {
+      panic("a mark doesn't change a piece's shape")
+    }
+
+    (open, preferences) = (Stage(rig, start.poses.map(moves.notch_of)), all_preferences(rig))
+    (hidden, goals) = with_curtain_closed(open, scene)
+    var planner = Planner(rig, preferences, effort)
+    in_view = planner.first_order(open, scene.notches, :first) catch _ { none }
+    if in_view is not none { return in_view }
+    return planner.find(hidden, goals, :first, 0) catch _ { continue }
+  }
+
+  none
+}
+
+// Returns the secret pieces that a search might move. The marks of the others make no difference.
+fn secrets_in_play(start: Stage, scene: Scene) -> List<Int> {
+  rig = start.rig
+  secrets = List.filled_by(rig.piece_count(), id => id).filter(id => rig.piece(id).is_secret)
+  secrets.filter(id => {
+    start.notch(id) != scene.notches[id]
+      or not rig.neighbors(id).is_empty()
+      or secrets.any(other => rig.covers(other).has(id))
+  })
 }

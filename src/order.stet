@@ -70,11 +70,15 @@ pub fn find(
   tidy.joined(start, sequence)
 }
 
+// The second round of searches is for a change that the first has failed on. It finds every order
+// that the first would if no piece were secret, unless that would let one be seen.
+pub type Round = first | second
+
 // The order to settle the pieces in, and the prices to search with.
 pub type Preferences { pieces: List<Int>, prices: Prices }
 
 // Each variation after 0 shuffles the preferences, so that the planner may find another order.
-pub fn Preferences.new(rig: Rig, variation: Int) -> Preferences {
+pub fn Preferences.new(rig: Rig, round: Round, variation: Int) -> Preferences {
   // At this price, removing an obstacle is progress even if the longest move has to be made twice.
   longest = rig.theater.pieces.map(piece => piece.notch_count() * piece.pace).max() else 0
   obstacle = 4.0 * F64(longest + 2 * rig.theater.clutch_ticks)
@@ -89,8 +93,9 @@ pub fn Preferences.new(rig: Rig, variation: Int) -> Preferences {
     prices.haste = 1.0 + greed
   }
 
-  // Secret pieces go first, while their covers are free to stay wherever they're needed.
-  Preferences { pieces: pieces.sorted_by(id => not rig.piece(id).is_secret), prices }
+  // Secret pieces had better go first, while their covers are free to stay wherever they're needed.
+  if round is :first { pieces.sort_by(id => not rig.piece(id).is_secret) }
+  Preferences { pieces, prices }
 }
 
 // Looks for moves that get a piece to its goal, when its shortest route isn't free. The stage is

@@ -3,7 +3,7 @@ import ./samples
 
 fn find_once(start: Stage, goals: [Int], effort: Int, variation: Int) -> List<Move> {
   var search = Search(goals.size)
-  find(edit search, start, goals, effort, Preferences(start.rig, variation))
+  find(edit search, start, goals, effort, Preferences(start.rig, :first, variation))
 }
 
 // Returns each move as the piece's name and its steps.

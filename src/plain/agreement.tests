@@ -62,6 +62,17 @@ test "changes on a small, crowded stage are the plain planner's" (seed: u64) {
   expect_same_changes(described, rng.between(1, 300))
 }
 
+test "so are those of a puzzle with secret pieces, on which most searches give up" (seed: u64) {
+  var rng = random.new(seed)
+  (built, notches) = samples.puzzle(edit rng)
+  start = Stage(built, notches)
+  goals = samples.replay(start, samples.wander(start, edit rng, 2000))
+  var described = copy built.theater
+  for edit piece in described.pieces[2..] { piece.is_secret = rng.chance(0.2) }
+  described.scenes = [Scene { name: "one", notches }, Scene { name: "two", notches: goals }]
+  expect_same_changes(described, rng.between(1, 20))
+}
+
 test "changes on a wide or a tall stage are the plain planner's" (seed: u64, build: Build) {
   var rng = random.new(seed)
   expect_same_changes(with_random_scenes(build.theater(edit rng, 6), edit rng), 60)

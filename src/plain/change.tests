@@ -2,13 +2,16 @@
 import /src/clutches { Cue }
 import /src/moves { Move }
 import ./order
+import ./rig { Rig }
 import ./schedule { Jobs }
 import /src/change { Change, Objection }
+import /src/order as tuned_order { Round, Stuck }
 import /src/schedule as tuned { Timetable }
 import ./stage { Stage }
 import /src/theater { Scene }
+import /src/unmarking
 
-// How many orders are tried before an open change is judged too slow.
+// How many orders are tried in each round.
 const variations = 16
 
 // A refusal keeps an order that was safe but too slow, if there was one.
@@ -29,9 +32,8 @@ fn in_full_view(start: Stage, scene: Scene, effort: Int) -> Attempt {
   limit = scene.limit else Int.max_value()
   var objection: Objection? = none, slow_order: List<Move>? = none, tried = Set<List<Move>>()
   for variation in 0..variations {
-    // The later variations share as much effort as the first has to itself.
-    share = if variation == 0 { effort } else { effort.ceil_div(variations) }
-    sequence = order.find(start, scene.notches, share, variation) catch stuck {
+    share = share_of(effort, variation)
+    sequence = order.find(start, scene.notches, share, :first, variation) catch stuck {
       if stuck.cause is not :gave_up { return :refused(:stuck(stuck), none) }
       objection = objection else :stuck(stuck)
       continue
@@ -51,6 +53,23 @@ fn in_full_view(start: Stage, scene: Scene, effort: Int) -> Attempt {
   :refused(objection else panic("the first variation is accepted or objected to"), slow_order)
 }
 
+// The later variations share as much effort as the first has to itself.
+fn share_of(effort: Int, variation: Int) -> Int {
+  if variation == 0 { effort } else { effort.ceil_div(variations) }
+}
+
+// Returns none if all of the round's searches give up.
+fn first_order(start: Stage, goals: [Int], effort: Int, round: Round) -> List<Move>? {
+  for variation in 0..variations {
+    share = share_of(effort, variation)
+    return order.find(start, goals, share, round, variation) catch Stuck { cause: :gave_up, .. } {
+      continue
+    }
+  }
+
+  none
+}
+
 // The curtain closes, the scenery is changed, and the curtain opens, each after the one before.
 fn behind_curtain(start: Stage, scene: Scene, effort: Int, slow_order: List<Move>?) -> Timetable {
   height = start.rig.theater.height
@@ -63,11 +82,42 @@ fn behind_curtain(start: Stage, scene: Scene, effort: Int, slow_order: List<Move
   goals[theater.curtain] = height
 
   // A new order is better, as it needs no covers. But the search for one may give up.
-  sequence = order.find(hidden, goals, effort, 0) catch stuck { slow_order else fail stuck }
+  sequence = order.find(hidden, goals, effort, :first, 0) catch stuck {
+    if stuck.cause is not :gave_up { fail stuck }
+    slow_order
+      else first_order(hidden, goals, effort, :second)
+      else order_with_fewer_secrets(start, scene, effort)
+      else fail stuck
+  }
+
   scenery = Jobs(hidden, sequence).first_fit()
 
   var cues: List<Cue> = [Cue { start: 0, motor: :a, move: close }]
   cues.append(scenery.cues_from(curtain_ticks))
   cues.push(Cue { start: curtain_ticks + scenery.ticks, motor: :a, move: open })
   Timetable { cues, ticks: scenery.ticks + 2 * curtain_ticks }
+}
+
+// Makes the searches that would be made if some of the secret pieces weren't marked.
+fn order_with_fewer_secrets(start: Stage, scene: Scene, effort: Int) -> List<Move>? {
+  ids = List.filled_by(start.rig.piece_count(), id => id)
+  in_play = ids.filter(id => {
+    may_move = start.notch(id) != scene.notches[id]
+      or start.rig.neighbors(id).size > 0
+      or ids.any(other => start.rig.covers(other).has(id))
+    start.rig.piece(id).is_secret and may_move
+  })
+
+  for chosen in unmarking.choices(in_play) {
+    rig = Rig(unmarking.without_marks(start.rig.theater, chosen)) catch _ { panic("it was built") }
+    var stage = Stage(rig, ids.map(id => start.notch(id))), goals = copy scene.notches
+    in_view = first_order(stage, goals, effort, :first) catch _ { none }
+    if in_view is not none { return in_view }
+
+    stage.stand(theater.curtain, rig.theater.height)
+    goals[theater.curtain] = rig.theater.height
+    return order.find(stage, goals, effort, :first, 0) catch _ { continue }
+  }
+
+  none
 }

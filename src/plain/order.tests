@@ -7,16 +7,16 @@ import /src/moves { Move }
 import ./rig { Rig }
 import ./search { Errand, Prices }
 import ./stage { Stage }
-import /src/order { Stuck }
+import /src/order { Round, Stuck }
 import /src/theater
 import ./tidy
 
 // The curtain stays as it is. `effort` limits each search, and each variation after 0 shuffles the
 // planner's preferences, so that it may find another order.
-pub fn find(start: Stage, goals: [Int], effort: Int, variation: Int) -> List<Move> {
+pub fn find(start: Stage, goals: [Int], effort: Int, round: Round, variation: Int) -> List<Move> {
   require goals[theater.curtain] == start.notch(theater.curtain)
 
-  (pieces, prices) = preferences(start.rig, variation)
+  (pieces, prices) = preferences(start.rig, round, variation)
   var stage = copy start, sequence = List<Move>()
   var is_settled = List.filled(pieces.size, false)
   for piece in pieces {
@@ -38,7 +38,7 @@ pub fn find(start: Stage, goals: [Int], effort: Int, variation: Int) -> List<Mov
 }
 
 // Returns the order to settle the pieces in, and the prices to search with.
-fn preferences(rig: Rig, variation: Int) -> (List<Int>, Prices) {
+fn preferences(rig: Rig, round: Round, variation: Int) -> (List<Int>, Prices) {
   // At this price, removing an obstacle is progress even if the longest move has to be made twice.
   longest = rig.theater.pieces.map(piece => piece.notch_count() * piece.pace).max() else 0
   obstacle = 4.0 * F64(longest + 2 * rig.theater.clutch_ticks)
@@ -53,8 +53,8 @@ fn preferences(rig: Rig, variation: Int) -> (List<Int>, Prices) {
     prices.haste = 1.0 + greed
   }
 
-  // Secret pieces go first, while their covers are free to stay wherever they're needed.
-  (pieces.sorted_by(id => not rig.piece(id).is_secret), prices)
+  // Secret pieces had better go first, while their covers are free to stay wherever they're needed.
+  (pieces.sorted_by(id => round is :first and not rig.piece(id).is_secret), prices)
 }
 
 // Returns the moves that get a piece to its goal. The stage is left as it was.

@@ -1,0 +1,10 @@
+test "with up to four secrets, each choice of some but not all is made once" {
+  expect choices([]) == [] and choices([7]) == [] and choices([2, 7]) == [[2], [7]]
+  expect choices([1, 2, 3]) == [[1], [2], [3], [1, 2], [1, 3], [2, 3]]
+  four = choices([1, 2, 3, 4])
+  expect Set.of(four).size == 2.pow(4) - 2 and four.all(it => it.is_sorted() and 0 < it.size < 4)
+}
+
+test "with many more, just one is chosen at a time" {
+  expect choices(List.filled_by(400, id => id)).flatten() == List.filled_by(most_choices, id => id)
+}
