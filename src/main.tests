@@ -833,6 +833,75 @@ test "a ghost in front of a puzzle brings the curtain, and the puzzle is still s
   expect_drawn(text, "show in --at 38", "{edge}{closed}{edge}{caption}")
 }
 
+// Each piece may be trimmed in its width and its height.
+fn full_size_puzzle(trims: [(Int, Int)]) -> Text {
+  pieces = [
+    (10, 20, "at 50 0 1; fly 40"),
+    (30, 10, "at 0 20 1; slide 30"),
+    (10, 30, "at 50 0 1; fly 30"),
+    (10, 20, "at 40 0 1; fly 40"),
+    (30, 10, "at 0 50 1; slide 30"),
+    (10, 20, "at 0 0 1; fly 40"),
+    (20, 10, "at 0 30 1; slide 40"),
+    (10, 20, "at 0 0 1; fly 40"),
+    (10, 20, "at 10 0 1; fly 40"),
+    (10, 20, "at 30 0 1; fly 40"),
+  ]
+  var text = "opening 60 60;"
+  for id, (width, height, settings) in pieces {
+    text.add(flat("p{id}", width - trims[id].0, height - trims[id].1, settings))
+  }
+
+  text
+    + scene("One", [0, 10, 30, 20, 20, 0, 10, 30, 40, 0])
+    + scene("Two", [0, 20, 20, 30, 0, 10, 20, 30, 30, 40])
+}
+
+// Each run of rows is given as its height, and its cells.
+fn tall_still(runs: [(Int, Text)], caption: Str) -> Text {
+  rows = runs.flat_map(((height, row)) => List.filled(height, row))
+  still(rows.map(row => row[..]), caption)
+}
+
+test "a puzzle that takes 13 moves is solved at full size" with scenarios {
+  text = full_size_puzzle([(0, 0); 10])
+  expect first_change(text).starts_with("open change")
+  runs: List<(Int, Text)> = [
+    (10, "          ##################################################"),
+    (10, "####################                              ##########"),
+    (10, "##############################          ####################"),
+    (10, "          ########################################          "),
+    (20, "##########                    ##########          ##########"),
+  ]
+  expect_drawn(text, "show in --at 0", tall_still(runs, "tick 0, scene 1: One"))
+}
+
+test "so it is with some of its pieces trimmed by a cell" with scenarios {
+  text = full_size_puzzle([
+    (1, 1),
+    (0, 0),
+    (1, 0),
+    (0, 1),
+    (1, 0),
+    (0, 0),
+    (1, 1),
+    (0, 0),
+    (1, 0),
+    (0, 1),
+  ])
+  expect first_change(text).starts_with("open change")
+  runs: List<(Int, Text)> = [
+    (10, "          ######### ############################# ######### "),
+    (10, "###################                               ######### "),
+    (1, "##########                                        ######### "),
+    (9, "#############################           ################### "),
+    (10, "          ########################################          "),
+    (1, "##########                                                  "),
+    (19, "##########                    ##########          ######### "),
+  ]
+  expect_drawn(text, "show in --at 0", tall_still(runs, "tick 0, scene 1: One"))
+}
+
 test "a reader that goes away ends the tool with 141" with scenarios {
   with_script(haunting, () => {
     process = start_command("plan in")
