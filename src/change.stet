@@ -77,6 +77,44 @@ fn Planner.in_full_view(edit self, start: Stage, scene: Scene) -> Attempt {
   claim if result is :accepted(timetable) { is_in_time(timetable, scene) }
   claim if result is :refused(why, _) { is_upheld(why, start, scene) }
 
+  // It refuses only if each round that it has tried does, and gives up only if they all did.
+  claim if result is :refused(_, _) {
+    Planner.try_round(round: Round.first) returned _
+      and every Planner.try_round returned attempt { attempt is :refused(_, _) }
+  }
+
+  claim if result is :refused(:stuck(Stuck { cause: :gave_up, .. }), _) {
+    (Planner.try_round(round: Round.second) returned _ or not may_be_in_time(start, scene))
+      and every Planner.try_round returned attempt {
+        attempt is :refused(:stuck(Stuck { cause: :gave_up, .. }), _)
+      }
+  }
+
+  first = @try_round(start, scene, :first)
+  if first is not :refused(:stuck(Stuck { cause: :gave_up, .. }), _) { return first }
+  if not may_be_in_time(start, scene) { return first }
+  second = @try_round(start, scene, :second)
+  if second is :refused(:stuck(Stuck { cause: :gave_up, .. }), _) { first } else { second }
+}
+
+// Whether a scene's limit leaves each piece the time to go straight to its place.
+fn may_be_in_time(start: Stage, scene: Scene) -> Bool {
+  limit = scene.limit else return true
+  for id, goal in scene.notches {
+    piece = start.rig.piece(id)
+    route = moves.shortest_route(piece, id, start.notch(id), goal)
+    if route.steps != 0 and route.ticks(piece, start.rig.theater.clutch_ticks) > limit {
+      return false
+    }
+  }
+
+  true
+}
+
+fn Planner.try_round(edit self, start: Stage, scene: Scene, round: Round) -> Attempt {
+  claim if result is :accepted(timetable) { is_in_time(timetable, scene) }
+  claim if result is :refused(why, _) { is_upheld(why, start, scene) }
+
   // It refuses no timetable that it has found to be in time.
   claim if result is :refused(_, _) {
     every Jobs.fit returned found { found is not some(it) or not is_in_time(it, scene) }
@@ -99,7 +137,7 @@ fn Planner.in_full_view(edit self, start: Stage, scene: Scene) -> Attempt {
   for variation in 0..variations {
     invariant objection is some(:too_slow(_)) or (tried.is_empty() and not order.find returned _)
 
-    sequence = @find(start, scene.notches, :first, variation) catch stuck {
+    sequence = @find(start, scene.notches, round, variation) catch stuck {
       if stuck.cause is not :gave_up { return :refused(:stuck(stuck), none) }
       objection = objection else :stuck(stuck)
       continue
@@ -197,8 +235,11 @@ fn order_with_fewer_secrets(start: Stage, scene: Scene, effort: Int) -> List<Mov
     (open, preferences) = (Stage(rig, start.poses.map(moves.notch_of)), all_preferences(rig))
     (hidden, goals) = with_curtain_closed(open, scene)
     var planner = Planner(rig, preferences, effort)
-    in_view = planner.first_order(open, scene.notches, :first) catch _ { none }
-    if in_view is not none { return in_view }
+    for round in Round.all {
+      in_view = planner.first_order(open, scene.notches, round) catch _ { break }
+      if in_view is not none { return in_view }
+    }
+
     return planner.find(hidden, goals, :first, 0) catch _ { continue }
   }
 

@@ -96,3 +96,21 @@ fn Hints.ask_for_cover(edit self, stage: Stage, wish: Move) {
     )
   })
 }
+
+// Calls visit with the moves that take a piece as far as it can go each way, or half way round.
+pub fn each_stride(stage: Stage, id: Int, visit: fn(Move)) {
+  (piece, origin) = (stage.rig.piece(id), stage.notch(id))
+  count = piece.notch_count()
+  ends = if piece.travel is :turn(_) {
+    [count / 2, -count / 2]
+  } else {
+    [count - 1 - origin, -origin]
+  }
+
+  for steps in ends {
+    if steps == 0 { continue }
+    way = Move { piece: id, origin, steps }
+    free = stage.headway(way).steps
+    if free > 0 { visit(way.first_steps(free)) }
+  }
+}

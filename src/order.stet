@@ -38,7 +38,7 @@ pub fn find(
     dead_end.cannot_hide(start, goals, secret, viewpoint)
   }
 
-  claim if fails Stuck { cause: :gave_up, .. } { search.has_spent(effort) }
+  claim if fails Stuck { cause: :gave_up, .. } { Search.run(effort: effort) returned :gave_up }
 
   var stage = copy start, sequence = List<Move>()
   var is_settled = List.filled(goals.size, false)
@@ -54,7 +54,7 @@ pub fn find(
         }
 
         errand = Errand { piece, goals, is_settled, prices: preferences.prices }
-        match settle(edit search, edit stage, errand, effort) {
+        match settle(edit search, edit stage, errand, effort, preferences.round) {
           :found(way) => sequence.append(way)
           :no_way => fail Stuck { piece: piece_to_blame(start, goals, piece), cause: :no_way }
           :gave_up => fail Stuck { piece, cause: :gave_up }
@@ -71,11 +71,12 @@ pub fn find(
 }
 
 // The second round of searches is for a change that the first has failed on. It finds every order
-// that the first would if no piece were secret, unless that would let one be seen.
+// that the first would if no piece were secret, unless that would let one be seen. Where single
+// steps give up, it goes on by strides.
 pub type Round = first | second
 
 // The order to settle the pieces in, and the prices to search with.
-pub type Preferences { pieces: List<Int>, prices: Prices }
+pub type Preferences { pieces: List<Int>, prices: Prices, round: Round }
 
 // Each variation after 0 shuffles the preferences, so that the planner may find another order.
 pub fn Preferences.new(rig: Rig, round: Round, variation: Int) -> Preferences {
@@ -95,17 +96,34 @@ pub fn Preferences.new(rig: Rig, round: Round, variation: Int) -> Preferences {
 
   // Secret pieces had better go first, while their covers are free to stay wherever they're needed.
   if round is :first { pieces.sort_by(id => not rig.piece(id).is_secret) }
-  Preferences { pieces, prices }
+  Preferences { pieces, prices, round }
 }
 
 // Looks for moves that get a piece to its goal, when its shortest route isn't free. The stage is
 // left as it was.
-fn settle(edit search: Search, edit stage: Stage, errand: Errand, effort: Int) -> Outcome {
-  claim if result is :gave_up { search.has_spent(effort) }
+fn settle(
+  edit search: Search,
+  edit stage: Stage,
+  errand: Errand,
+  effort: Int,
+  round: Round,
+) -> Outcome {
+  claim if result is :gave_up { Search.run(effort: effort) returned :gave_up }
 
   hinted = search.run(edit stage, errand, :hinted, effort)
   if hinted is :found(_) { return hinted }
-  search.run(edit stage, errand, :steps_of(dead_end.linked_pieces(stage, errand.piece)), effort)
+  linked = dead_end.linked_pieces(stage, errand.piece)
+  stepped = search.run(edit stage, errand, :steps_of(linked), effort)
+  if stepped is not :gave_up or round is :first { return stepped }
+
+  // Any way will do now, however slow. The hints alone do best among many pieces, so they go first.
+  prices = Prices { ticks: List.filled(errand.goals.size, 0.0), obstacle: 1.0, stray: 1.0 }
+  for pieces in [List<Int>(), linked] {
+    outcome = search.run(edit stage, Errand { ..errand, prices }, :strides_of(pieces), effort)
+    if outcome is :found(_) { return outcome }
+  }
+
+  :gave_up
 }
 
 // Takes a piece that no arrangement gets to its goal. It may only have been moved aside for

@@ -10,13 +10,17 @@ import ./stage { Stage }
 
 // What the search takes a tick of each piece's time to cost, and each obstacle that's left. Travel
 // that's still to come costs `haste` times as much, so above 1 it prefers getting nearer to looking
-// for a cheaper way.
-pub data Prices { ticks: List<F64>, obstacle: F64, haste: F64 = 2.0 }
+// for a cheaper way. Each piece that isn't at its goal costs `stray` as well.
+pub data Prices { ticks: List<F64>, obstacle: F64, haste: F64 = 2.0, stray: F64 = 0.0 }
 
 pub data Errand { piece: Int, goals: [Int], is_settled: [Bool], prices: read Prices }
 
 // The hints are few and usually enough. Single steps of these pieces miss nothing, but are slow.
-pub type Choices = hinted | steps_of(List<Int>)
+// Strides of these pieces come with the hints. They miss little, and suit tracks of any length.
+pub type Choices = hinted | steps_of(List<Int>) | strides_of(List<Int>)
+
+// A search by strides counts the notches in each of this many parts of a track as one place.
+const zones_per_track = 12
 
 // `no_way` means that every arrangement that the choices lead to was tried.
 pub type Outcome = found(List<Move>) | no_way | gave_up
@@ -186,6 +190,15 @@ inline fn Search.find_options(
     moves.each_route(piece, id, stage.notch(id), goal, route => wishes.push(route))
   })
 
+  if choices is :strides_of(pieces) {
+    @hints.each_useful(stage, errand.goals, wishes, move => options.push(Option { move }))
+    for id in pieces {
+      hints.each_stride(stage, id, move => options.push(Option { move }))
+    }
+
+    return false
+  }
+
   is_secret = stage.rig.piece(errand.piece).is_secret
   if is_secret and @earlier.find(stage, errand.goals, wishes) is some(known) {
     options.extend(known)
@@ -240,14 +253,20 @@ inline fn Search.reach(
       if cost < least { least = cost }
     })
 
-    total += least
+    total += least + errand.prices.stray
     is_done = false
   })
 
   // A piece that has to step aside anyway had better do it toward its goal.
   for place in arrangement { total += place.detour }
 
-  is_familiar = choices is :steps_of(_) and not @note_pairs(first_place, move.piece, notch)
+  is_familiar = match choices {
+    :hinted => false
+    :steps_of(_) => not @note_pairs(first_place, move.piece, notch, (_, it) => it)
+    :strides_of(_) => not is_done
+      and not @note_pairs(first_place, move.piece, notch, (id, it) => errand.zone(stage, id, it))
+  }
+
   @nodes.push(Node {
     first_place,
     end_place: @places.size,
@@ -320,17 +339,27 @@ inline fn Search.add_places(edit self, stage: Stage, errand: Errand, parent: Nod
 }
 
 // Returns whether a piece that has just moved makes a new pair of places with any that's displaced.
-// Arrangements that don't are tried last, or single steps would be spent on every combination of
+// Arrangements that don't are tried last, or the effort would be spent on every combination of
 // pieces that have nothing to do with each other.
-fn Search.note_pairs(edit self, first_place: Int, id: Int, notch: Int) -> Bool {
-  known = @seen_pairs.size
+fn Search.note_pairs(
+  edit self,
+  first_place: Int,
+  id: Int,
+  notch: Int,
+  place_of: fn(Int, Int) -> Int,
+) -> Bool {
+  (known, ours) = (@seen_pairs.size, place_of(id, notch))
   for other in @places[first_place..] {
-    @seen_pairs.add(
-      min((id, notch, other.piece, other.notch), (other.piece, other.notch, id, notch))
-    )
+    theirs = place_of(other.piece, other.notch)
+    @seen_pairs.add(min((id, ours, other.piece, theirs), (other.piece, theirs, id, ours)))
   }
 
   @seen_pairs.size > known
+}
+
+// Ragged pieces stop each other at many notches that are all much alike. A goal is like no other.
+fn Errand.zone(self, stage: Stage, id: Int, notch: Int) -> Int {
+  if notch == @goals[id] { -1 } else { notch * zones_per_track / stage.rig.piece(id).notch_count() }
 }
 
 inline fn Errand.cost_from(self, stage: Stage, id: Int, notch: Int) -> F64 {

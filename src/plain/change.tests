@@ -29,11 +29,32 @@ pub fn plan(start: Stage, scene: Scene, effort: Int) -> Change {
 }
 
 fn in_full_view(start: Stage, scene: Scene, effort: Int) -> Attempt {
+  first = try_round(start, scene, effort, :first)
+  if not (has_given_up(first) and may_be_in_time(start, scene)) { return first }
+  second = try_round(start, scene, effort, :second)
+  if has_given_up(second) { first } else { second }
+}
+
+fn has_given_up(attempt: Attempt) -> Bool {
+  attempt is :refused(:stuck(Stuck { cause: :gave_up, .. }), _)
+}
+
+fn may_be_in_time(start: Stage, scene: Scene) -> Bool {
+  rig = start.rig
+  times = List.filled_by(rig.piece_count(), id => {
+    routes = start.routes(id, scene.notches[id])
+    routes.map(route => route.ticks(rig.piece(id), rig.theater.clutch_ticks)).min() else 0
+  })
+
+  times.all(ticks => scene.limit is not some(limit) or ticks <= limit)
+}
+
+fn try_round(start: Stage, scene: Scene, effort: Int, round: Round) -> Attempt {
   limit = scene.limit else Int.max_value()
   var objection: Objection? = none, slow_order: List<Move>? = none, tried = Set<List<Move>>()
   for variation in 0..variations {
     share = share_of(effort, variation)
-    sequence = order.find(start, scene.notches, share, :first, variation) catch stuck {
+    sequence = order.find(start, scene.notches, share, round, variation) catch stuck {
       if stuck.cause is not :gave_up { return :refused(:stuck(stuck), none) }
       objection = objection else :stuck(stuck)
       continue
@@ -111,8 +132,10 @@ fn order_with_fewer_secrets(start: Stage, scene: Scene, effort: Int) -> List<Mov
   for chosen in unmarking.choices(in_play) {
     rig = Rig(unmarking.without_marks(start.rig.theater, chosen)) catch _ { panic("it was built") }
     var stage = Stage(rig, ids.map(id => start.notch(id))), goals = copy scene.notches
-    in_view = first_order(stage, goals, effort, :first) catch _ { none }
-    if in_view is not none { return in_view }
+    for round in Round.all {
+      in_view = first_order(stage, goals, effort, round) catch _ { break }
+      if in_view is not none { return in_view }
+    }
 
     stage.stand(theater.curtain, rig.theater.height)
     goals[theater.curtain] = rig.theater.height

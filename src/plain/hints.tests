@@ -80,3 +80,18 @@ fn ways_to_hide(stage: Stage, wish: Move) -> List<Move> {
 
   ways
 }
+
+// Returns the moves that take a piece as far as it can go each way, or half way round.
+pub fn strides(stage: Stage, id: Int) -> List<Move> {
+  piece = stage.rig.piece(id)
+  most = if piece.travel is :turn(notches) { notches / 2 } else { piece.notch_count() }
+  [1, -1].filter_map(direction => {
+    ways = List.filled_by(most, it => Move {
+      piece: id,
+      origin: stage.notch(id),
+      steps: direction * (it + 1),
+    })
+
+    ways.filter(way => way.is_on_track(piece) and stage.allows(way)).pop()
+  })
+}

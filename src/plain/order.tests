@@ -20,7 +20,12 @@ pub fn find(start: Stage, goals: [Int], effort: Int, round: Round, variation: In
   var stage = copy start, sequence = List<Move>()
   var is_settled = List.filled(pieces.size, false)
   for piece in pieces {
-    way = settle(edit stage, Errand { piece, goals, is_settled, prices }, effort) catch stuck {
+    way = settle(
+      edit stage,
+      Errand { piece, goals, is_settled, prices },
+      effort,
+      round,
+    ) catch stuck {
       if stuck.cause is not :no_way { fail stuck }
       movers = linked_pieces(start, piece).filter(id => start.notch(id) != goals[id])
       fail Stuck { ..stuck, piece: movers[0] }
@@ -58,7 +63,7 @@ fn preferences(rig: Rig, round: Round, variation: Int) -> (List<Int>, Prices) {
 }
 
 // Returns the moves that get a piece to its goal. The stage is left as it was.
-fn settle(edit stage: Stage, errand: Errand, effort: Int) -> List<Move> {
+fn settle(edit stage: Stage, errand: Errand, effort: Int, round: Round) -> List<Move> {
   piece = errand.piece
   routes = stage.routes(piece, errand.goals[piece])
   shortest = routes.first() else return []
@@ -71,11 +76,21 @@ fn settle(edit stage: Stage, errand: Errand, effort: Int) -> List<Move> {
 
   if search.run(edit stage, errand, :hinted, effort) is :found(sequence) { return sequence }
 
-  match search.run(edit stage, errand, :steps_of(linked_pieces(stage, piece)), effort) {
-    :found(sequence) => sequence
+  linked = linked_pieces(stage, piece)
+  match search.run(edit stage, errand, :steps_of(linked), effort) {
+    :found(sequence) => return sequence
     :no_way => fail Stuck { piece, cause: :no_way }
-    :gave_up => fail Stuck { piece, cause: :gave_up }
+    :gave_up => if round is :first { fail Stuck { piece, cause: :gave_up } }
   }
+
+  prices = Prices { ticks: errand.prices.ticks.map(_ => 0.0), obstacle: 1.0, stray: 1.0 }
+  for choices in [search.Choices.strides_of([]), :strides_of(linked)] {
+    if search.run(edit stage, Errand { ..errand, prices }, choices, effort) is :found(sequence) {
+      return sequence
+    }
+  }
+
+  fail Stuck { piece, cause: :gave_up }
 }
 
 // Whether a secret move would be seen even if each cover could be at all of its notches at once.

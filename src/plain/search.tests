@@ -8,13 +8,14 @@ import ./stage { Stage }
 
 // What the search takes a tick of each piece's time to cost, and each obstacle that's left. Travel
 // that's still to come costs `haste` times as much, so above 1 it prefers getting nearer to looking
-// for a cheaper way.
-pub data Prices { ticks: List<F64>, obstacle: F64, haste: F64 = 2.0 }
+// for a cheaper way. Each piece that isn't at its goal costs `stray` as well.
+pub data Prices { ticks: List<F64>, obstacle: F64, haste: F64 = 2.0, stray: F64 = 0.0 }
 
 pub data Errand { piece: Int, goals: [Int], is_settled: [Bool], prices: read Prices }
 
 // The hints are few and usually enough. Single steps of these pieces miss nothing, but are slow.
-pub type Choices = hinted | steps_of(List<Int>)
+// Strides of these pieces come with the hints.
+pub type Choices = hinted | steps_of(List<Int>) | strides_of(List<Int>)
 
 // `no_way` means that every arrangement that the choices lead to was tried.
 pub type Outcome = found(List<Move>) | no_way | gave_up
@@ -89,11 +90,11 @@ fn Search.expand(edit self, edit stage: Stage, index: Int) {
 }
 
 fn Search.options(self, stage: Stage, arrangement: Arrangement) -> List<Move> {
+  wishes = @strays(arrangement).flat_map(id => stage.routes(id, @errand.goals[id]))
   match @choices {
-    :hinted => {
-      wishes = @strays(arrangement).flat_map(id => stage.routes(id, @errand.goals[id]))
-      hints.useful_moves(stage, @errand.goals, wishes)
-    }
+    :hinted => hints.useful_moves(stage, @errand.goals, wishes)
+    :strides_of(pieces) => hints.useful_moves(stage, @errand.goals, wishes)
+      + pieces.flat_map(id => hints.strides(stage, id))
     :steps_of(pieces) => pieces
       .flat_map(piece => [1, -1].map(steps => Move { piece, origin: stage.notch(piece), steps }))
       .filter(step => step.is_on_track(stage.rig.piece(step.piece)) and stage.allows(step))
@@ -121,9 +122,11 @@ fn Search.reach(
   index = @seen.get_or_insert(arrangement, @nodes.size)
   if index == @nodes.size {
     estimate = @estimate(stage, arrangement)
-    is_familiar = @choices is :steps_of(_)
+    is_final_stride = @choices is :strides_of(_) and @strays(arrangement).is_empty()
+    is_familiar = @choices is not :hinted
+      and not is_final_stride
       and way is some((_, move))
-      and not @note_pairs(arrangement, move.piece, stage.notch(move.piece))
+      and not @note_pairs(stage, arrangement, move.piece)
     @nodes.push(Node { arrangement, estimate, is_familiar, cost: F64.infinity(), reached_by: none })
   }
 
@@ -135,15 +138,23 @@ fn Search.reach(
 }
 
 // Returns whether a piece that has just moved makes a new pair of places with any that's displaced.
-// Arrangements that don't are tried last, or single steps would be spent on every combination of
+// Arrangements that don't are tried last, or the effort would be spent on every combination of
 // pieces that have nothing to do with each other.
-fn Search.note_pairs(edit self, arrangement: Arrangement, id: Int, notch: Int) -> Bool {
+fn Search.note_pairs(edit self, stage: Stage, arrangement: Arrangement, id: Int) -> Bool {
   known = @seen_pairs.size
-  for (other, other_notch) in arrangement {
-    @seen_pairs.add(min((id, notch, other, other_notch), (other, other_notch, id, notch)))
+  for (other, _) in arrangement {
+    (ours, theirs) = (@place(stage, id), @place(stage, other))
+    @seen_pairs.add(min((id, ours, other, theirs), (other, theirs, id, ours)))
   }
 
   @seen_pairs.size > known
+}
+
+// For strides, a place is a piece's goal, or else a twelfth of its track.
+fn Search.place(self, stage: Stage, id: Int) -> Int {
+  notch = stage.notch(id)
+  if @choices is :steps_of(_) { return notch }
+  if notch == @errand.goals[id] { 12 } else { 12 * notch / stage.rig.piece(id).notch_count() }
 }
 
 // Guesses at the cost that's left, compared with other arrangements.
@@ -154,7 +165,7 @@ fn Search.estimate(self, stage: Stage, arrangement: Arrangement) -> F64 {
       @travel_cost(stage, route) + @errand.prices.obstacle * obstacles(stage, route)
     })
 
-    total += costs.min() else panic("a stray has somewhere to go")
+    total += (costs.min() else panic("a stray has somewhere to go")) + @errand.prices.stray
   }
 
   // A piece that has to step aside anyway had better do it toward its goal.
