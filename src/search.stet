@@ -66,7 +66,7 @@ pub type Search {
   wishes: List<Move> = [],
   options: List<Option> = [],
   earlier: Recall = Recall(),
-  sweep_size: (Move, Int)? = none,  // the cells of the last secret route that was measured
+  sweep_sizes: Map<Move, Int> = Map(),  // the cells of each secret route that has been measured
 }
 
 pub fn Search.new(piece_count: Int) -> Search { Search { hints: Hints(piece_count) } }
@@ -84,6 +84,7 @@ pub fn Search.run(
   @nodes.clear()
   @places.clear()
   @seen_pairs.clear()
+  @sweep_sizes.clear()
   @queue.clear()
   @slots.clear()
   @slots.grow_by(128, 0)
@@ -234,7 +235,7 @@ inline fn Search.reach(
   @add_places(stage, errand, parent, move)
   arrangement = @places[first_place..]
   var total = 0.0, is_done = true
-  edit sweep_size = @sweep_size
+  edit sweep_sizes = @sweep_sizes
   edit known = @options[option].obstacles
   each_stray(stage, errand, arrangement, id => {
     var least = F64.infinity()
@@ -244,7 +245,7 @@ inline fn Search.reach(
       } else if known is some((known_route, count)) and known_route == route {
         count
       } else {
-        count = secret_obstacles(stage, route, move, edit sightings, edit sweep_size)
+        count = secret_obstacles(stage, route, move, edit sightings, edit sweep_sizes)
         known = (route, count)
         count
       }
@@ -385,18 +386,12 @@ fn secret_obstacles(
   route: Move,
   last: Move,
   edit sightings: List<Sighting>,
-  edit sweep_size: (Move, Int)?,
+  edit sweep_sizes: Map<Move, Int>,
 ) -> F64 {
   blockers = F64(stage.blocker_count(route))
   exposed = exposed_count(stage, route, last, edit sightings)
   if exposed == 0 { return blockers }
-  size = if sweep_size is some((known, cells)) and known == route {
-    cells
-  } else {
-    stage.rig.sweep(route).cell_count()
-  }
-
-  sweep_size = (route, size)
+  size = sweep_sizes.get_or_insert_by(route, () => stage.rig.sweep(route).cell_count())
   blockers + 1.0 + 8.0 * F64(exposed * stage.rig.theater.viewpoint_count()) / F64(size)
 }
 
