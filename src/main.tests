@@ -902,6 +902,22 @@ test "so it is with some of its pieces trimmed by a cell" with scenarios {
   expect_drawn(text, "show in --at 0", tall_still(runs, "tick 0, scene 1: One"))
 }
 
+test "a rod doesn't wait for a ghost that's hidden all the way, if that would make it late"
+    with scenarios {
+  text = """
+    opening 20 5; clutch 1
+    {flat("wall", 10, 3, "at 0 0 1")}
+    piece ghost; at 0 1 2; slide 9; secret; |#
+    piece rod; at 8 0 2; fly 10; |#
+    scene One; set ghost 0; set rod 0
+    scene Two; within {each(12, 20)}; set ghost 9; set rod 10
+    """
+  expect first_change(text) == "open change, 12 ticks"
+  runs: List<(Int, Text)> = [(2, "                    "), (3, "##########          ")]
+  stills = tall_still(runs, "tick 0, scene 1: One") + tall_still(runs, "tick 32, scene 2: Two")
+  expect_drawn(text, "show in", stills)
+}
+
 test "a reader that goes away ends the tool with 141" with scenarios {
   with_script(haunting, () => {
     process = start_command("plan in")
