@@ -116,3 +116,20 @@ test "a change that's playable with no secrets is playable with any" {
 test "one that's playable with up to three secrets is playable with another" {
   for seed in 0..2000 { expect_marks_to_refuse_nothing(u64(seed), 4, 1) }
 }
+
+// The limit is tightened for as long as the puzzle meets it with no secrets.
+test "marking pieces that are always hidden never makes a change late" (seed: u64) {
+  var rng = random.new(seed)
+  (unmarked, notches) = samples.puzzle(edit rng)
+  if unmarked.piece(1).width() < unmarked.theater.width { return }
+  start = Stage(unmarked, notches)
+  goals = samples.replay(start, samples.wander(start, edit rng, 200))
+  var described = copy unmarked.theater, scene = Scene { name: "next", notches: goals }
+  for edit piece in described.pieces[2..] { piece.is_secret = rng.chance(0.3) }
+  marked = Rig(described)
+  while is_playable(start, scene, 1000) {
+    Change { timetable, curtain: none } = plan(start, scene, 1000) else return
+    expect plan(Stage(marked, notches), scene, 1000).curtain is none
+    scene.limit = timetable.ticks - 1
+  }
+}
