@@ -90,11 +90,27 @@ fn Planner.in_full_view(edit self, start: Stage, scene: Scene) -> Attempt {
       }
   }
 
+  // A change isn't late just because its secret pieces were taken first.
+  claim if result is :refused(:too_slow(_), _) and may_be_in_time(start, scene) {
+    Planner.try_round(round: Round.second) returned _ or secrets_in_play(start, scene).is_empty()
+  }
+
   first = @try_round(start, scene, :first)
-  if first is not :refused(:stuck(Stuck { cause: :gave_up, .. }), _) { return first }
-  if not may_be_in_time(start, scene) { return first }
+  :refused(why, _) = first else return first
+  may_do_better = match why {
+    :stuck(stuck) => stuck.cause is :gave_up
+    :too_slow(_) => not secrets_in_play(start, scene).is_empty()
+  }
+
+  if not (may_do_better and may_be_in_time(start, scene)) { return first }
+
+  // The first round's reason stands, unless it gave up and the second doesn't.
   second = @try_round(start, scene, :second)
-  if second is :refused(:stuck(Stuck { cause: :gave_up, .. }), _) { first } else { second }
+  match second {
+    :refused(:stuck(Stuck { cause: :gave_up, .. }), _) => first
+    :refused(_, _) if why is :too_slow(_) => first
+    else => second
+  }
 }
 
 // Whether a scene's limit leaves each piece the time to go straight to its place.

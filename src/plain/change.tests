@@ -30,7 +30,13 @@ pub fn plan(start: Stage, scene: Scene, effort: Int) -> Change {
 
 fn in_full_view(start: Stage, scene: Scene, effort: Int) -> Attempt {
   first = try_round(start, scene, effort, :first)
-  if not (has_given_up(first) and may_be_in_time(start, scene)) { return first }
+  if not may_be_in_time(start, scene) { return first }
+  if first is :refused(:too_slow(_), _) and secrets_in_play(start, scene).size > 0 {
+    retried = try_round(start, scene, effort, :second)
+    return if retried is :accepted(_) { retried } else { first }
+  }
+
+  if not has_given_up(first) { return first }
   second = try_round(start, scene, effort, :second)
   if has_given_up(second) { first } else { second }
 }
@@ -121,17 +127,10 @@ fn behind_curtain(start: Stage, scene: Scene, effort: Int, slow_order: List<Move
 
 // Makes the searches that would be made if some of the secret pieces weren't marked.
 fn order_with_fewer_secrets(start: Stage, scene: Scene, effort: Int) -> List<Move>? {
-  ids = List.filled_by(start.rig.piece_count(), id => id)
-  in_play = ids.filter(id => {
-    may_move = start.notch(id) != scene.notches[id]
-      or start.rig.neighbors(id).size > 0
-      or ids.any(other => start.rig.covers(other).has(id))
-    start.rig.piece(id).is_secret and may_move
-  })
-
-  for chosen in unmarking.choices(in_play) {
+  notches = List.filled_by(start.rig.piece_count(), id => start.notch(id))
+  for chosen in unmarking.choices(secrets_in_play(start, scene)) {
     rig = Rig(unmarking.without_marks(start.rig.theater, chosen)) catch _ { panic("it was built") }
-    var stage = Stage(rig, ids.map(id => start.notch(id))), goals = copy scene.notches
+    var stage = Stage(rig, notches), goals = copy scene.notches
     for round in Round.all {
       in_view = first_order(stage, goals, effort, round) catch _ { break }
       if in_view is not none { return in_view }
@@ -143,4 +142,14 @@ fn order_with_fewer_secrets(start: Stage, scene: Scene, effort: Int) -> List<Mov
   }
 
   none
+}
+
+fn secrets_in_play(start: Stage, scene: Scene) -> List<Int> {
+  ids = List.filled_by(start.rig.piece_count(), id => id)
+  ids.filter(id => {
+    may_move = start.notch(id) != scene.notches[id]
+      or start.rig.neighbors(id).size > 0
+      or ids.any(other => start.rig.covers(other).has(id))
+    start.rig.piece(id).is_secret and may_move
+  })
 }
