@@ -918,6 +918,24 @@ test "a rod doesn't wait for a ghost that's hidden all the way, if that would ma
   expect_drawn(text, "show in", stills)
 }
 
+test "a secret piece crosses behind two screens that take turns to move" with scenarios {
+  text = """
+    opening 112 120
+    {flat("p0", 32, 16, "at -32 16 4; slide 112; secret")} {flat("p1", 16, 16, "at 80 0 1; fly 32")}
+    {flat("p2", 16, 32, "at -16 0 2; slide 80")} {flat("p3", 32, 32, "at -16 0 1; slide 64")}
+    {scene("One", [96, 16, 32, 64])}
+    {scene("Two", [16, 16, 32, 0])} hold 1000
+    """
+  expect first_change(text).starts_with("open change")
+  left = "#".repeat(32)
+  runs: List<(Int, Text)> = [
+    (88, " ".repeat(112)),
+    (16, "{left.pad_end(80)}{"#".repeat(16)}".pad_end(112)),
+    (16, left.pad_end(112)),
+  ]
+  expect_drawn(text, "show in --at 340", tall_still(runs, "tick 340, scene 2: Two"))
+}
+
 test "a reader that goes away ends the tool with 141" with scenarios {
   with_script(haunting, () => {
     process = start_command("plan in")
