@@ -49,6 +49,33 @@ test "a table says what comparing the solids would" (seed: u64, build: Build) {
   }
 }
 
+// Their reaches have more than a word of cells in common, or of poses.
+test "so does that of two turntables, wide or finely notched" (seed: u64, is_wide: Bool) {
+  var rng = random.new(seed)
+  [a, b] = List.filled_by(2, _ => {
+    (width, notches) = if is_wide { (rng.between(60, 100), 5) } else { (rng.between(2, 9), 70) }
+    Piece {
+      name: "turntable",
+      x: rng.between(-4, 4),
+      y: rng.between(-1, 1),
+      z: rng.between(60, 66),
+      travel: :turn(rng.between(2, notches)),
+      layers: List.filled_by(rng.between(1, 2), _ => samples.random_layer(edit rng, width)),
+    }
+  }) else panic("two were made")
+
+  (solids_a, solids_b) = (Shape(a).pose_solids(), Shape(b).pose_solids())
+  tables = between(Figure(a), Figure(b))
+  expect (tables is not none) == solid.union(solids_a).overlaps(solid.union(solids_b))
+  (for_a, for_b) = tables else return
+  for pose, ours in solids_a {
+    for other, theirs in solids_b {
+      expect for_a.collides(pose, other) == ours.overlaps(theirs)
+      expect for_b.collides(other, pose) == for_a.collides(pose, other)
+    }
+  }
+}
+
 test "a piece has room until its first collision, and its blocker goes just clear" (
   seed: u64,
   build: Build,

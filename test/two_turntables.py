@@ -1,6 +1,7 @@
 #!/usr/bin/env python3
 """Checks that $PROGRAM plans for two finely notched turntables that can touch in a few seconds."""
 import os
+import random
 import resource
 import subprocess
 
@@ -38,3 +39,13 @@ assert plan(board, board, ["scene One", "set a 900", "scene Two", "set a 0", "se
 
 1,848 ticks, 0 curtains
 """
+
+# It's as quick with any pictures, from a few dots to nearly solid, and flat or thick.
+rng = random.Random(1)
+for filled, thickness in (0.02, 1), (0.3, 1), (0.9, 2), (0.1, 12):
+    first, second = (
+        [f"layer {thickness}"]
+        + ["|" + "".join(rng.choices("# ", [filled, 1 - filled], k=59)) + "#" for _ in range(60)]
+        for _ in range(2)
+    )
+    assert plan(first, second, ["scene One", "set a 900"]) == STILL
