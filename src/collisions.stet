@@ -3,11 +3,11 @@
 // It's proved that a table misses no collision. That it marks no others is only tested.
 part proofs/collisions
 
-import ./body { Body }
+import ./bits
 import ./box { Cell }
 import ./figure { Figure, Placed }
-import ./offsets { meetings, overlaps }
-import ./patch
+import ./offsets { meetings }
+import ./stints
 import ./table { Poses, Table, has_pose }
 
 // A piece's table for a neighbor marks every pair of poses in which they share a cell.
@@ -90,41 +90,30 @@ fn between_turntables(a: Figure, b: Figure) -> (Table, Table)? {
   proved require a.is_turntable and b.is_turntable
   claim are_tables_of(result, a, b)
 
-  (reach_a, reach_b) = (patch.reach_of(a), patch.reach_of(b))
-  near =
-    List.filled_by(a.pose_count(), pose => pose).filter(pose => overlaps(a.bodies[pose], reach_b))
-
+  blocked = stints.meetings(a.bodies, b.bodies, a.reach.common(b.reach))
   var table = Table(a.pose_count())
-  for other, body in b.bodies {
+  for other, row in blocked {
     invariant has_rows(table, a, b, other)
 
-    blocked: List<Poses> = if overlaps(body, reach_a) {
-      poses_overlapping(a, near, body)
-    } else {
-      []
-    }
-
-    table.add_row(blocked)
+    table.add_row(runs_of(row))
   }
 
   with_mirror(table, a, b)
 }
 
-fn poses_overlapping(turntable: Figure, near: [Int], body: Body) -> List<Poses> {
-  claim every pose in near {
-    every cell: Cell {
-      if turntable.bodies.get(pose) is some(ours) and ours.has(cell) and body.has(cell) {
-        has_pose(result, pose)
-      }
-    }
+fn runs_of(row: [u64]) -> List<Poses> {
+  claim every pose: Int { has_pose(result, pose) or not bits.is_set(row, pose) }
+
+  var runs = List<Poses>(), start = bits.next_set(row, 0)
+  while start < 64 * row.size {
+    invariant every pose in 0..start { has_pose(runs, pose) or not bits.is_set(row, pose) }
+
+    end = bits.next_clear(row, start)
+    runs.push(Poses { start, end })
+    start = bits.next_set(row, end)
   }
 
-  var blocked = List<Poses>()
-  for pose in near {
-    if overlaps(turntable.bodies[pose], body) { blocked.push(Poses { start: pose, end: pose + 1 }) }
-  }
-
-  blocked
+  runs
 }
 
 fn with_mirror(take table: Table, ours: Figure, theirs: Figure) -> (Table, Table)? {

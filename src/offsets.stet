@@ -189,31 +189,6 @@ inline fn Offsets.mark_passing(edit self, body: Body, ours: Band, obstacle: Plac
   }
 }
 
-pub fn overlaps(body: Body, other: Body) -> Bool {
-  claim result or every cell: Cell { not (body.has(cell) and other.has(cell)) } by {
-    meeting_is_in_bands(body, 0, 0, Placed { body: other })
-  }
-
-  if not body.bounds.meets(other.bounds) { return false }
-  var rest = pairs.of_bands(body, other, 0)
-  spec all = rest
-  while rest.next() is some((ours, theirs)) {
-    invariant every a: Band {
-      every b: Band {
-        if rest.has(a, b) {
-          all.has(a, b)
-        } else {
-          not (all.has(a, b) and do_bands_meet(body, a, other, b, 0))
-        }
-      }
-    }
-
-    if bands_meet(body, ours, other, theirs, 0) { return true }
-  }
-
-  false
-}
-
 inline fn bands_meet(body: Body, ours: Band, other: Body, theirs: Band, right: Int) -> Bool {
   proved require body.bands.has(ours) and other.bands.has(theirs)
   claim result or not do_bands_meet(body, ours, other, theirs, right)

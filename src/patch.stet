@@ -486,43 +486,6 @@ pub simd fn Patch.count_behind(self, cover: Placed) -> Int {
 
 pub fn Patch.is_partly_behind(self, cover: Placed) -> Bool { @count_behind(cover) > 0 }
 
-// Returns all the space that a piece ever takes up.
-pub fn reach_of(figure: Figure) -> Body {
-  claim if figure.is_turntable {
-    every body in figure.bodies {
-      every cell: Cell { result.has(cell) or not body.has(cell) }
-    }
-  }
-
-  cuts = cuts_for(figure.bodies, figure.reach, [])
-  var reach = Patch.swept(figure, cuts, 0, figure.gap_count(), figure.reach)
-  if not figure.is_turntable { return reach.to_body() }
-  prove every pose in 0..figure.bodies.size {
-    every cell: Cell {
-      if pose % 2 == 1 and figure.bodies[pose].has(cell) { reach.holds(cell) }
-    }
-  } by {
-    prove figure.gap_after(0, pose / 2) == pose
-      and figure.has(pose, cell)
-      and figure.reach.has(cell)
-  }
-
-  // A turntable's gaps should have its notches in them already, but only floats say so.
-  for notch in 0..figure.notch_count {
-    invariant every pose in 0..figure.bodies.size {
-      every cell: Cell {
-        if (pose % 2 == 1 or pose < 2 * notch) and figure.bodies[pose].has(cell) {
-          reach.holds(cell)
-        }
-      }
-    }
-
-    reach.add(figure.at_notch(notch), 0, 0)
-  }
-
-  reach.to_body()
-}
-
 // Returns a piece's shades at all of its notches, joined into one, within an opening of this size.
 pub fn all_shade_of(cover: Screen, width: Int, height: Int) -> Body {
   bounds = cover.reach.framed(width, height)
