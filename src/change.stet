@@ -266,9 +266,9 @@ fn order_with_fewer_secrets(start: Stage, scene: Scene, effort: Int) -> List<Mov
 fn secrets_in_play(start: Stage, scene: Scene) -> List<Int> {
   rig = start.rig
   secrets = List.filled_by(rig.piece_count(), id => id).filter(id => rig.piece(id).is_secret)
+  var covers = Set<Int>()
+  for id in secrets { covers.extend(rig.covers(id)) }
   secrets.filter(id => {
-    start.notch(id) != scene.notches[id]
-      or not rig.neighbors(id).is_empty()
-      or secrets.any(other => rig.covers(other).has(id))
+    start.notch(id) != scene.notches[id] or not rig.neighbors(id).is_empty() or covers.has(id)
   })
 }
