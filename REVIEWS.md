@@ -85,3 +85,6 @@ Nothing else was wrong.
 - 1,500 stages of up to 100 pieces with scenes chosen at random, many of them impossible. None took over a second. With many impossible changes in one show, the first was blamed on any number of cores.
 - A ring turning around another turntable, six secret turntables side by side, 3,000 snowflakes, a thick secret piece with 30 seats, and a change of a million million ticks.
 - Titles in Persian, Japanese and emoji, marks that look like numbers, pieces named `scene` or `|`, a row of 80 million cells, a link or a folder as the script, the program's own output as its script, and signals during `play`.
+
+### Since then
+Both bugs are fixed, and so are the stages in gaps 1, 8 and 9. Gap 5 is now a rule. The other gaps stay as they are.
