@@ -106,8 +106,6 @@ fn runs_of(row: [u64]) -> List<Poses> {
 
   var runs = List<Poses>(), start = bits.next_set(row, 0)
   while start < 64 * row.size {
-    invariant every pose in 0..start { has_pose(runs, pose) or not bits.is_set(row, pose) }
-
     end = bits.next_clear(row, start)
     runs.push(Poses { start, end })
     start = bits.next_set(row, end)

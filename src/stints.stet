@@ -25,7 +25,6 @@ pub fn meetings(ours: [Body], theirs: [Body], within: Bounds) -> List<List<u64>>
 
   var blocked = List.filled(theirs.size, List<u64>())
   for y in heights {
-    invariant blocked.size == theirs.size
     invariant every cell: Cell {
       if within.has(cell) and heights.has(cell.y) and not _rest.has(cell.y) {
         has_cell(blocked, ours, theirs, cell)
@@ -85,12 +84,7 @@ fn by_depth(bodies: [Body], within: Bounds, x: Int, y: Int) -> List<List<Stint>>
   claim every pose in 0..bodies.size { has_body(result, pose, bodies[pose], within, x, y) }
 
   var rows = List.filled(within.back - within.front, List<Stint>())
-  for pose, body in bodies {
-    invariant rows.size == within.back - within.front
-    invariant every passed in 0..pose { has_body(rows, passed, bodies[passed], within, x, y) }
-
-    add_body(edit rows, pose, body, within, x, y)
-  }
+  for pose, body in bodies { add_body(edit rows, pose, body, within, x, y) }
 
   rows
 }
@@ -108,7 +102,6 @@ inline fn add_body(
 
   band = body.bands_between(y, y + 1).first_where(it => it.bottom <= y < it.top) else return
   for index in band.first_strip..band.end_strip {
-    invariant keeps_all(rows, old rows)
     invariant every z in within.front..within.back {
       every bit in 0..min(within.right - x, 64) {
         if body.band_has(Band { ..band, end_strip: index }, x + bit, z) {
@@ -193,12 +186,7 @@ fn poses_with(stints: [Stint], bit: Int, pose_count: Int) -> List<u64> {
   }
 
   var poses = bits.cleared(pose_count)
-  for at, stint in stints {
-    invariant 64 * poses.size >= pose_count
-    invariant every pose in 0..pose_count {
-      bits.is_set(poses, pose) or not has_bit_in(stints[..at], pose, bit)
-    }
-
+  for stint in stints {
     if (stint.cells >> bit) & 1 == 1 { bits.fill(edit poses, stint.start, stint.end) }
   }
 
@@ -237,7 +225,6 @@ simd fn join(edit row: List<u64>, other: [u64]) {
   row.grow_to(other.size, 0)
   spec grown = row
   for index, word in other {
-    invariant row.size == grown.size
     invariant every at in 0..row.size {
       row[at] == if at < index { grown[at] | other[at] } else { grown[at] }
     }
