@@ -49,6 +49,11 @@ test "a table says what comparing the solids would" (seed: u64, build: Build) {
   }
 }
 
+test "a turntable that's well behind another has no table for it" {
+  near = Piece { name: "near", z: 5, travel: :turn(4), layers: [samples.layer(1, ["###"])] }
+  expect between(Figure(near), Figure(Piece { ..near, z: 20 })) is none
+}
+
 // Their reaches have more than a word of cells in common, or of poses.
 test "so does that of two turntables, wide or finely notched" (seed: u64, is_wide: Bool) {
   var rng = random.new(seed)

@@ -18,12 +18,13 @@ pub fn meetings(ours: [Body], theirs: [Body], within: Bounds) -> List<List<u64>>
   claim result.size == theirs.size
   claim every cell: Cell { not within.has(cell) or has_cell(result, ours, theirs, cell) }
 
+  var blocked = List.filled(theirs.size, List<u64>())
+  if within.is_empty() { return blocked }
+
   // If two bands share a cell, they share one at the bottom of the higher.
   var heights = Set<Int>()
   add_bottoms(edit heights, ours, within)
   add_bottoms(edit heights, theirs, within)
-
-  var blocked = List.filled(theirs.size, List<u64>())
   for y in heights {
     invariant every cell: Cell {
       if within.has(cell) and heights.has(cell.y) and not _rest.has(cell.y) {
