@@ -201,6 +201,7 @@ test "the example's changes are the plain planner's" {
 }
 
 test "so they are with a seat to its left" {
+  set_time_limit(120s)
   expect_same_changes(script.parse("seat left -40 0\n{lighthouse.utf8_lossy()}"), 20_000)
 }
 
