@@ -936,6 +936,152 @@ test "a secret piece crosses behind two screens that take turns to move" with sc
   expect_drawn(text, "show in --at 340", tall_still(runs, "tick 340, scene 2: Two"))
 }
 
+test "play has a caption for each stage of a move, and draws a piece at its last notch"
+    with scenarios {
+  text = """
+    opening 3 1; clutch 1
+    piece cart; at 0 0 1; slide 2; motors B; mark left 0; |C
+    scene One; hold 1
+    scene Two; hold 1; set cart 2
+    """
+  frames = [
+    ("C  ", "tick 0, scene 1: One", "idle"),
+    ("C  ", "tick 1, changing to scene 2: Two", "engaging cart"),
+    ("C  ", "tick 2, changing to scene 2: Two", "cart slides right from left to 2"),
+    (" C ", "tick 3, changing to scene 2: Two", "cart slides right from left to 2"),
+    ("  C", "tick 4, changing to scene 2: Two", "releasing cart"),
+    ("  C", "tick 5, scene 2: Two", "idle"),
+  ].map(((row, caption, motor)) => {
+    "+---+\n|{row}|\n+---+\n{caption}\nA  idle\nB  {motor}\nC  idle\n\n"
+  })
+
+  expect_drawn(text, "play in --tick 0s", frames.join(""))
+}
+
+test "show draws two cells to a character in color, with plain captions" with scenarios {
+  (gold, dark, orange) = ("2;196;150;52", "2;16;14;24", "2;255;135;0")
+  side = "\u{1b}[38;{gold};48;{gold}m▀"
+  picture = "{side}\u{1b}[38;{gold};48;{orange}m▀{side}\u{1b}[0m\n"
+    + "{side}\u{1b}[38;{dark};48;{gold}m▀{side}\u{1b}[0m\n"
+  expect_drawn(
+    "opening 1 2; paint o ff8700; piece dot; at 0 1 1; |o; scene One",
+    "show in --color on",
+    "{picture}tick 0, scene 1: One\nA  idle\nB  idle\nC  idle\n\n",
+  )
+}
+
+test "a quick cart sets off late, to follow a slow horse to its mark" with scenarios {
+  sheet = """
+     0-0   SCENE 1: One
+
+     1-15  open change, 15 ticks
+     1-14    B  horse    slides right from 0 to gate
+    10-15    A  cart     slides right from 0 to 4
+    16-16  SCENE 2: Two
+
+    17 ticks, 0 curtains
+
+    """
+  text = lines("""
+    opening 6 1; clutch 1
+    piece cart; at 0 0 1; slide 4; motors A; |C
+    piece horse; at 1 0 1; slide 4; pace 3; motors B; mark gate 4; |H
+    scene One; hold 1
+    scene Two; hold 1; set cart 4; set horse gate
+    """)
+  expect_sheet(text, sheet)
+}
+
+test "seven cloths are shared among the motors so that they just fit their limit" with scenarios {
+  sheet = """
+     0-19  SCENE 1: One
+
+    20-28  open change, 9 ticks
+    20-24    A  c0       flies up from 0 to 3
+    20-24    B  c1       flies up from 0 to 3
+    20-22    C  c4       flies up from 0 to 1
+    23-25    C  c5       flies up from 0 to 1
+    25-28    A  c2       flies up from 0 to 2
+    25-28    B  c3       flies up from 0 to 2
+    26-28    C  c6       flies up from 0 to 1
+    29-48  SCENE 2: Two
+
+    49 ticks, 0 curtains
+
+    """
+  var pieces = "", before = "", after = ""
+  for id, cells in [3, 3, 2, 2, 1, 1, 1] {
+    pieces.add("piece c{id}; at {id} 0 1; fly {cells}; |#;")
+    before.add("set c{id} 0;")
+    after.add("set c{id} {cells};")
+  }
+
+  text = "opening 20 10; clutch 1; {pieces} scene One; {before} scene Two; within 9; {after}"
+  expect_sheet(lines(text), sheet)
+}
+
+test "the second round finds nine moves that take a secret piece behind two screens"
+    with scenarios {
+  sheet = """
+      0-19   SCENE 1: One
+
+     20-215  open change, 196 ticks
+     20-39     A  p2       slides right from 32 to 48
+     20-55     B  p0       slides left from 96 to 64, unseen
+     52-87     A  p3       slides left from 64 to 32
+     52-71     C  p2       slides right from 48 to 64
+     84-103    B  p0       slides left from 64 to 48, unseen
+    100-151    A  p2       slides left from 64 to 16
+    148-183    B  p0       slides left from 48 to 16, unseen
+    180-215    A  p3       slides left from 32 to 0
+    180-199    C  p2       slides right from 16 to 32
+    216-235  SCENE 2: Two
+
+    236 ticks, 0 curtains
+
+    """
+  text = lines("""
+    opening 112 32
+    {flat("p0", 32, 16, "at -32 16 4; slide 112; secret")} {flat("p1", 16, 16, "at 80 0 1; fly 32")}
+    {flat("p2", 16, 32, "at -16 0 2; slide 80")} {flat("p3", 32, 32, "at -16 0 1; slide 64")}
+    {scene("One", [96, 16, 32, 64])}
+    {scene("Two", [16, 16, 32, 0])}
+    """)
+  expect_sheet(text, sheet)
+}
+
+test "a puzzle with two secret pieces is solved behind the curtain, even at a low effort"
+    with scenarios {
+  sheet = """
+     0-0   SCENE 1: One
+
+     1-32  curtain change, 32 ticks: nothing can hide p2
+     1-10    A  curtain  flies down from open to closed
+    11-16    A  p7       flies up from 0 to 2
+    12-17    B  p3       slides right from 2 to 4, unseen
+    14-18    C  p5       flies down from 1 to 0
+    17-22    A  p2       slides right from 0 to 2, unseen
+    23-32    A  curtain  flies up from closed to open
+    33-33  SCENE 2: Two
+
+    34 ticks, 1 curtain
+
+    """
+  text = lines("""
+    opening 6 6
+    {flat("p0", 2, 1, "at 0 0 3; slide 4")} {flat("p1", 1, 1, "at 0 4 3; slide 5")}
+    {flat("p2", 2, 1, "at 0 2 3; slide 4; secret")} {flat("p3", 2, 1, "at 0 0 3; slide 4; secret")}
+    {flat("p4", 1, 2, "at 5 0 3; fly 4")} {flat("p5", 1, 2, "at 3 0 3; fly 4")}
+    {flat("p6", 1, 2, "at 2 0 3; fly 4")} {flat("p7", 1, 1, "at 4 0 3; fly 5")}
+    {flat("p8", 2, 1, "at 0 3 3; slide 4")}
+    {scene("One", [0, 3, 0, 2, 3, 1, 3, 0, 0])} hold 1
+    {scene("Two", [0, 3, 2, 4, 3, 0, 3, 2, 0])} hold 1
+    """)
+  with_script(text, () => {
+    expect run_command("plan in --effort 16") == CommandResult { stdout: sheet }
+  })
+}
+
 test "a reader that goes away ends the tool with 141" with scenarios {
   with_script(haunting, () => {
     process = start_command("plan in")
