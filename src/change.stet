@@ -2,16 +2,14 @@
 import ./clutches { Cue }
 import ./dead_end
 import ./moves { Move }
-import ./order { Preferences, Round, Stuck }
+import ./order { Preferences, Stuck }
 import ./rig { Rig }
+import ./rounds { Round, variations }
 import ./search { Search }
 import ./schedule { Jobs, Timetable }
 import ./stage { Stage }
 import ./theater { Scene }
 import ./unmarking
-
-// How many orders are tried in each round.
-const variations = 16
 
 // Why there's no acceptable open change. `too_slow` has the ticks of the quickest that was found.
 pub type Objection = stuck(Stuck) | too_slow(Int)
@@ -21,11 +19,6 @@ pub data Change { timetable: Timetable, curtain: Objection? }
 
 // A refusal keeps an order that was safe but too slow, if there was one.
 type Attempt = accepted(Timetable) | refused(Objection, List<Move>?)
-
-// Returns the preferences that each order is found with, by round and variation.
-pub fn all_preferences(rig: Rig) -> List<List<Preferences>> {
-  Round.all.map(round => List.filled_by(variations, it => Preferences(rig, round, it)))
-}
 
 // One of these plans many changes. Nothing that it keeps from one can affect the next.
 pub type Planner { preferences: [List<Preferences>], effort: Int, search: Search }
@@ -248,7 +241,7 @@ fn order_with_fewer_secrets(start: Stage, scene: Scene, effort: Int) -> List<Mov
       panic("a mark doesn't change a piece's shape")
     }
 
-    (open, preferences) = (Stage(rig, start.poses.map(moves.notch_of)), all_preferences(rig))
+    (open, preferences) = (Stage(rig, start.poses.map(moves.notch_of)), rounds.all_preferences(rig))
     (hidden, goals) = with_curtain_closed(open, scene)
     var planner = Planner(rig, preferences, effort)
     for round in Round.all {

@@ -2,7 +2,7 @@ import random
 import ./samples
 
 fn plan(start: Stage, scene: Scene, effort: Int) -> Change {
-  preferences = all_preferences(start.rig)
+  preferences = rounds.all_preferences(start.rig)
   var planner = Planner(start.rig, preferences, effort)
   planner.plan(start, scene)
 }
@@ -68,7 +68,7 @@ fn expect_curtain_to_work(seed: u64) {
     notches: samples.replay(start, samples.wander(start, edit rng, 500)),
   }
 
-  preferences = all_preferences(built)
+  preferences = rounds.all_preferences(built)
   for effort in 1..=4 {
     var planner = Planner(built, preferences, effort)
     :accepted(timetable) = planner.in_full_view(start, scene) else continue

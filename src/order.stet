@@ -54,7 +54,7 @@ pub fn find(
         }
 
         errand = Errand { piece, goals, is_settled, prices: preferences.prices }
-        match settle(edit search, edit stage, errand, effort, preferences.round) {
+        match settle(edit search, edit stage, errand, effort, preferences.stride_prices) {
           :found(way) => sequence.append(way)
           :no_way => fail Stuck { piece: piece_to_blame(start, goals, piece), cause: :no_way }
           :gave_up => fail Stuck { piece, cause: :gave_up }
@@ -70,16 +70,12 @@ pub fn find(
   tidy.joined(start, sequence)
 }
 
-// The second round of searches is for a change that the first has failed on. It finds every order
-// that the first would if no piece were secret, unless that would let one be seen. Where single
-// steps give up, it goes on by strides.
-pub type Round = first | second
-
-// The order to settle the pieces in, and the prices to search with.
-pub type Preferences { pieces: List<Int>, prices: Prices, round: Round }
+// The order to settle the pieces in, and the prices to search with. Where single steps give up, the
+// search goes on by strides if it has prices for them.
+pub data Preferences { pieces: List<Int>, prices: Prices, stride_prices: Prices? = none }
 
 // Each variation after 0 shuffles the preferences, so that the planner may find another order.
-pub fn Preferences.new(rig: Rig, round: Round, variation: Int) -> Preferences {
+pub fn Preferences.new(rig: Rig, variation: Int) -> Preferences {
   // At this price, removing an obstacle is progress even if the longest move has to be made twice.
   longest = rig.theater.pieces.map(piece => piece.notch_count() * piece.pace).max() else 0
   obstacle = 4.0 * F64(longest + 2 * rig.theater.clutch_ticks)
@@ -94,9 +90,7 @@ pub fn Preferences.new(rig: Rig, round: Round, variation: Int) -> Preferences {
     prices.haste = 1.0 + greed
   }
 
-  // Secret pieces had better go first, while their covers are free to stay wherever they're needed.
-  if round is :first { pieces.sort_by(id => not rig.piece(id).is_secret) }
-  Preferences { pieces, prices, round }
+  Preferences { pieces, prices }
 }
 
 // Looks for moves that get a piece to its goal, when its shortest route isn't free. The stage is
@@ -106,7 +100,7 @@ fn settle(
   edit stage: Stage,
   errand: Errand,
   effort: Int,
-  round: Round,
+  stride_prices: Prices?,
 ) -> Outcome {
   claim if result is :gave_up { Search.run(effort: effort) returned :gave_up }
 
@@ -114,10 +108,10 @@ fn settle(
   if hinted is :found(_) { return hinted }
   linked = dead_end.linked_pieces(stage, errand.piece)
   stepped = search.run(edit stage, errand, :steps_of(linked), effort)
-  if stepped is not :gave_up or round is :first { return stepped }
+  if stepped is not :gave_up { return stepped }
 
-  // Any way will do now, however slow. The hints alone do best among many pieces, so they go first.
-  prices = Prices { ticks: List.filled(errand.goals.size, 0.0), obstacle: 1.0, stray: 1.0 }
+  // The hints alone do best among many pieces, so they go first.
+  prices = stride_prices else return :gave_up
   for pieces in [List<Int>(), linked] {
     outcome = search.run(edit stage, Errand { ..errand, prices }, :strides_of(pieces), effort)
     if outcome is :found(_) { return outcome }

@@ -1,9 +1,10 @@
 import ./model { Model }
+import ./rounds { Round }
 import ./samples
 
 fn find_once(start: Stage, goals: [Int], effort: Int, variation: Int) -> List<Move> {
   var search = Search(goals.size)
-  find(edit search, start, goals, effort, Preferences(start.rig, :first, variation))
+  find(edit search, start, goals, effort, Round.first.preferences(start.rig, variation))
 }
 
 // Returns each move as the piece's name and its steps.

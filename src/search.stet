@@ -13,6 +13,11 @@ import ./stage { Stage }
 // for a cheaper way. Each piece that isn't at its goal costs `stray` as well.
 pub data Prices { ticks: List<F64>, obstacle: F64, haste: F64 = 2.0, stray: F64 = 0.0 }
 
+// Takes no account of time, so that any way will do, however slow.
+pub fn Prices.unhurried(piece_count: Int) -> Prices {
+  Prices { ticks: List.filled(piece_count, 0.0), obstacle: 1.0, stray: 1.0 }
+}
+
 pub data Errand { piece: Int, goals: [Int], is_settled: [Bool], prices: read Prices }
 
 // The hints are few and usually enough. Single steps of these pieces miss nothing, but are slow.

@@ -5,6 +5,7 @@ import ./clutches { Cue }
 import ./machine { Machine }
 import ./order
 import ./rig { Rig }
+import ./rounds
 import ./rules { Plot }
 import ./stage { Stage }
 import ./theater { Scene }
@@ -56,7 +57,7 @@ pub fn plan(rig: Rig, effort: Int) -> Show {
     if find_overlap(rig, index) is some(problem) { fail Unplayable { scene: index, problem } }
   }
 
-  preferences = change.all_preferences(rig)
+  preferences = rounds.all_preferences(rig)
   var acts = List.filled(scenes.size, Act {
     change_start: 0,
     cues: [],

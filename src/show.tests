@@ -156,7 +156,7 @@ test "so does a long show, whose changes are planned in batches just as they'd b
   var rng = random.new(seed)
   scene_count = rng.between(batch_count + 1, 3 * batch_count)
   built = samples.show_on(samples.random_theater(edit rng, 4), edit rng, scene_count) else return
-  (show, preferences) = (plan(built, 10_000), change.all_preferences(built))
+  (show, preferences) = (plan(built, 10_000), rounds.all_preferences(built))
   expect_rules_kept(show, Model(built))
   for index in 1..scene_count {
     var planner = Planner(built, preferences, 10_000)

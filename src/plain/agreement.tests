@@ -15,6 +15,7 @@ import /src/machine { Fault, Machine }
 import /src/moves { Move }
 import /src/order { Stuck }
 import /src/rig { Rig }
+import /src/rounds
 import /src/samples { Build }
 import /src/script
 import /src/seat { Viewpoint }
@@ -35,7 +36,7 @@ fn tuned_answer(edit planner: Planner, start: Stage, scene: Scene) -> Answer {
 
 fn expect_same_changes(described: Theater, effort: Int) {
   (tuned, plain) = (Rig(described), plain_rig.Rig(described))
-  preferences = change.all_preferences(tuned)
+  preferences = rounds.all_preferences(tuned)
   var planner = Planner(tuned, preferences, effort)
   for index in 1..described.scenes.size {
     (notches, scene) = (described.scenes[index - 1].notches, described.scenes[index])

@@ -5,7 +5,8 @@ import ./order
 import ./rig { Rig }
 import ./schedule { Jobs }
 import /src/change { Change, Objection }
-import /src/order as tuned_order { Round, Stuck }
+import /src/order as tuned_order { Stuck }
+import /src/rounds { Round }
 import /src/schedule as tuned { Timetable }
 import ./stage { Stage }
 import /src/theater { Scene }

@@ -7,7 +7,8 @@ import /src/moves { Move }
 import ./rig { Rig }
 import ./search { Errand, Prices }
 import ./stage { Stage }
-import /src/order { Round, Stuck }
+import /src/order { Stuck }
+import /src/rounds { Round }
 import /src/theater
 import ./tidy
 
