@@ -1,72 +1,50 @@
 // Plans the change from one scene to the next: in full view if it can, or else behind the curtain.
-import ./clutches { Cue }
-import ./dead_end
+//
+// A change gets these searches, in this order, until one of them has found what it needs.
+// `in_full_view` makes the first two, and `behind_curtain` the rest.
+// 1. The first round.
+// 2. The second round, if the first gave up, or was too slow with a secret piece in play.
+// 3. With the curtain closed, the first round's first search. If that gives up and an open order
+//    was only too slow, that order is used.
+// 4. With the curtain closed, the second round.
+// 5. Steps 1 to 3 again with no time limit, as if fewer of the pieces were secret.
+//
+// A certain reason in step 1 or 2 leads straight to step 3. One in step 3 or 4 refuses the change.
+import ./curtain
 import ./moves { Move }
-import ./order { Preferences, Stuck }
+import ./order { Stuck }
 import ./rig { Rig }
-import ./rounds { Round, variations }
-import ./search { Search }
-import ./schedule { Jobs, Timetable }
+import ./rounds { Attempt, Objection, Planner, Round, Series, is_in_time, is_upheld }
+import ./schedule { Timetable }
 import ./stage { Stage }
 import ./theater { Scene }
 import ./unmarking
 
-// Why there's no acceptable open change. `too_slow` has the ticks of the quickest that was found.
-pub type Objection = stuck(Stuck) | too_slow(Int)
-
 // `curtain` is none if the change is made in full view.
 pub data Change { timetable: Timetable, curtain: Objection? }
 
-// A refusal keeps an order that was safe but too slow, if there was one.
-type Attempt = accepted(Timetable) | refused(Objection, List<Move>?)
-
-// One of these plans many changes. Nothing that it keeps from one can affect the next.
-pub type Planner { preferences: [List<Preferences>], effort: Int, search: Search }
-
-pub fn Planner.new(rig: Rig, preferences: [List<Preferences>], effort: Int) -> Planner {
-  Planner { preferences, effort, search: Search(rig.piece_count()) }
-}
-
 // Fails if the change can't be made even behind the curtain.
-pub fn Planner.plan(edit self, start: Stage, scene: Scene) -> Change {
+pub fn plan(edit planner: Planner, start: Stage, scene: Scene) -> Change {
   // The curtain is added only after the search for an open change has failed.
-  claim before Planner.behind_curtain(_, _, _, _) {
-    last Planner.in_full_view returned :refused(_, _)
-  }
+  claim before behind_curtain(_, _, _, _) { last in_full_view returned :refused(_, _) }
 
   // It's added only for a reason that holds, and an open change that's been found is always used.
   claim if succeeds and result.curtain is some(why) { is_upheld(why, start, scene) }
-  claim if Planner.in_full_view returned :accepted(_) { succeeds and result.curtain is none }
+  claim if in_full_view returned :accepted(_) { succeeds and result.curtain is none }
 
   // The audience never has to watch a change for longer than the scene allows.
   claim if succeeds and result.curtain is none { is_in_time(result.timetable, scene) }
 
-  match @in_full_view(start, scene) {
+  match in_full_view(edit planner, start, scene) {
     :accepted(timetable) => Change { timetable, curtain: none }
-    :refused(why, slow_order) => Change {
-      timetable: @behind_curtain(start, scene, slow_order),
-      curtain: why,
+    :refused(why, slow_order) => {
+      sequence = behind_curtain(edit planner, start, scene, slow_order)
+      Change { timetable: curtain.around(start, sequence), curtain: why }
     }
   }
 }
 
-spec fn is_in_time(timetable: Timetable, scene: Scene) -> Bool {
-  scene.limit is not some(limit) or timetable.ticks <= limit
-}
-
-// A search that gave up proves nothing, and the maker is told as much.
-spec fn is_upheld(objection: Objection, start: Stage, scene: Scene) -> Bool {
-  match objection {
-    :too_slow(ticks) => scene.limit is some(limit) and ticks > limit
-    :stuck(Stuck { piece, cause: :no_cover(viewpoint) }) =>
-      dead_end.cannot_hide(start, scene.notches, piece, viewpoint)
-    :stuck(Stuck { piece, cause: :no_way }) => dead_end.has_no_way(start, scene.notches)
-      and dead_end.has_to_move(start, scene.notches, piece)
-    :stuck(Stuck { cause: :gave_up, .. }) => true
-  }
-}
-
-fn Planner.in_full_view(edit self, start: Stage, scene: Scene) -> Attempt {
+fn in_full_view(edit planner: Planner, start: Stage, scene: Scene) -> Attempt {
   claim if result is :accepted(timetable) { is_in_time(timetable, scene) }
   claim if result is :refused(why, _) { is_upheld(why, start, scene) }
 
@@ -88,7 +66,7 @@ fn Planner.in_full_view(edit self, start: Stage, scene: Scene) -> Attempt {
     Planner.try_round(round: Round.second) returned _ or secrets_in_play(start, scene).is_empty()
   }
 
-  first = @try_round(start, scene, :first)
+  first = planner.try_round(start, scene, :first)
   :refused(why, _) = first else return first
   may_do_better = match why {
     :stuck(stuck) => stuck.cause is :gave_up
@@ -98,7 +76,7 @@ fn Planner.in_full_view(edit self, start: Stage, scene: Scene) -> Attempt {
   if not (may_do_better and may_be_in_time(start, scene)) { return first }
 
   // The first round's reason stands, unless it gave up and the second doesn't.
-  second = @try_round(start, scene, :second)
+  second = planner.try_round(start, scene, :second)
   match second {
     :refused(:stuck(Stuck { cause: :gave_up, .. }), _) => first
     :refused(_, _) if why is :too_slow(_) => first
@@ -120,118 +98,20 @@ fn may_be_in_time(start: Stage, scene: Scene) -> Bool {
   true
 }
 
-fn Planner.try_round(edit self, start: Stage, scene: Scene, round: Round) -> Attempt {
-  claim if result is :accepted(timetable) { is_in_time(timetable, scene) }
-  claim if result is :refused(why, _) { is_upheld(why, start, scene) }
-
-  // It refuses no timetable that it has found to be in time.
-  claim if result is :refused(_, _) {
-    every Jobs.fit returned found { found is not some(it) or not is_in_time(it, scene) }
-  }
-
-  // The first search is given all of the effort.
-  claim before order.find(_, _, _, effort, _) { order.find.calls.size > 0 or effort == old @effort }
-
-  // Short of a certain reason, it tries every variation. It gives up only if they all did.
-  claim if result is :refused(:too_slow(_) | :stuck(Stuck { cause: :gave_up, .. }), _) {
-    order.find.calls.size == variations
-  }
-
-  claim if result is :refused(:stuck(Stuck { cause: :gave_up, .. }), _) {
-    order.find never returned _
-  }
-
-  limit = scene.limit else Int.max_value()
-  var objection: Objection? = none, slow_order: List<Move>? = none, tried = List<List<Move>>()
-  for variation in 0..variations {
-    invariant objection is some(:too_slow(_)) or (tried.is_empty() and not order.find returned _)
-
-    sequence = @find(start, scene.notches, round, variation) catch stuck {
-      if stuck.cause is not :gave_up { return :refused(:stuck(stuck), none) }
-      objection = objection else :stuck(stuck)
-      continue
-    }
-
-    if tried.has(sequence) { continue }
-    jobs = Jobs(start, sequence)
-    first = jobs.first_fit()
-    ticks = first.ticks
-    if ticks <= limit { return :accepted(first) }
-    if jobs.fit(limit, @share(variation)) is some(timetable) { return :accepted(timetable) }
-    if objection is not some(:too_slow(quickest)) or ticks < quickest {
-      objection = :too_slow(ticks)
-      slow_order = sequence
-    }
-
-    tried.push(sequence)
-  }
-
-  :refused(objection else panic("the first variation is accepted or objected to"), slow_order)
-}
-
-// The later variations share as much effort as the first has to itself.
-fn Planner.share(self, variation: Int) -> Int {
-  if variation == 0 { @effort } else { @effort.ceil_div(variations) }
-}
-
-inline fn Planner.find(
-  edit self,
-  start: Stage,
-  goals: [Int],
-  round: Round,
-  variation: Int,
-) -> List<Move> {
-  order.find(edit @search, start, goals, @share(variation), @preferences[Int(round)][variation])
-}
-
-// Returns the first order that a round finds, or none if all of its searches give up.
-fn Planner.first_order(edit self, start: Stage, goals: [Int], round: Round) -> List<Move>? {
-  for variation in 0..variations {
-    return @find(start, goals, round, variation) catch Stuck { cause: :gave_up, .. } { continue }
-  }
-
-  none
-}
-
-// The curtain closes, the scenery is changed, and the curtain opens, each after the one before.
-fn Planner.behind_curtain(
-  edit self,
+// Any order will do behind the curtain, however slow. A new one is best, as it needs no covers.
+fn behind_curtain(
+  edit planner: Planner,
   start: Stage,
   scene: Scene,
   slow_order: List<Move>?,
-) -> Timetable {
-  height = start.rig.theater.height
-  close = Move { piece: theater.curtain, origin: 0, steps: height }
-  open = Move { piece: theater.curtain, origin: height, steps: -height }
-  curtain_ticks = close.ticks(start.rig.piece(theater.curtain), start.rig.theater.clutch_ticks)
-
-  // A new order is better, as it needs no covers. But the search for one may give up. Then every
-  // search is tried that might have found one with no secrets, or with fewer.
-  (hidden, goals) = with_curtain_closed(start, scene)
-  sequence = @find(hidden, goals, :first, 0) catch stuck {
+) -> List<Move> {
+  planner.first_order(start, scene, :first_hidden) catch stuck {
     if stuck.cause is not :gave_up { fail stuck }
-    slow_order
-      else @first_order(hidden, goals, :second)
-      else order_with_fewer_secrets(start, scene, @effort)
-      else fail stuck
+    if slow_order is some(known) { return known }
+    planner.first_order(start, scene, :later_hidden) catch Stuck { cause: :gave_up, .. } {
+      order_with_fewer_secrets(start, scene, planner.effort) else fail stuck
+    }
   }
-
-  scenery = Jobs(hidden, sequence).first_fit()
-
-  var cues: List<Cue> = [Cue { start: 0, motor: :a, move: close }]
-  cues.append(scenery.cues_from(curtain_ticks))
-  cues.push(Cue { start: curtain_ticks + scenery.ticks, motor: :a, move: open })
-  Timetable { cues, ticks: scenery.ticks + 2 * curtain_ticks }
-}
-
-// Returns the stage and the goals.
-fn with_curtain_closed(start: Stage, scene: Scene) -> (Stage, List<Int>) {
-  from start
-
-  var hidden = copy start, goals = copy scene.notches
-  hidden.stand(theater.curtain, start.rig.theater.height)
-  goals[theater.curtain] = start.rig.theater.height
-  (hidden, goals)
 }
 
 // Whichever pieces an order was found for as secret, it's safe behind the curtain.
@@ -241,15 +121,13 @@ fn order_with_fewer_secrets(start: Stage, scene: Scene, effort: Int) -> List<Mov
       panic("a mark doesn't change a piece's shape")
     }
 
-    (open, preferences) = (Stage(rig, start.poses.map(moves.notch_of)), rounds.all_preferences(rig))
-    (hidden, goals) = with_curtain_closed(open, scene)
+    (unmarked, preferences) =
+      (Stage(rig, start.poses.map(moves.notch_of)), rounds.all_preferences(rig))
     var planner = Planner(rig, preferences, effort)
-    for round in Round.all {
-      in_view = planner.first_order(open, scene.notches, round) catch _ { break }
-      if in_view is not none { return in_view }
+    for series in Series.all.filter(it => it.depends_on_marks) {
+      // Even a certain reason holds only for these marks and this series, so the rest are tried.
+      return planner.first_order(unmarked, scene, series) catch Stuck { .. } { continue }
     }
-
-    return planner.find(hidden, goals, :first, 0) catch _ { continue }
   }
 
   none

@@ -1,16 +1,16 @@
 import random
 import ./samples
 
-fn plan(start: Stage, scene: Scene, effort: Int) -> Change {
+fn plan_once(start: Stage, scene: Scene, effort: Int) -> Change {
   preferences = rounds.all_preferences(start.rig)
   var planner = Planner(start.rig, preferences, effort)
-  planner.plan(start, scene)
+  plan(edit planner, start, scene)
 }
 
 // Plans the change from every piece at notch 0 to a scene.
 fn change_to(pieces: Str, scene: Str, effort: Int = 1000) -> Change {
   built = samples.rig_from("opening 9 2; clutch 1; {pieces}; scene one; scene two; {scene}")
-  plan(Stage(built, built.theater.scenes[0].notches), built.theater.scenes[1], effort)
+  plan_once(Stage(built, built.theater.scenes[0].notches), built.theater.scenes[1], effort)
 }
 
 fn Change.summary(self) -> List<(Int, Int, Int)> {
@@ -71,8 +71,8 @@ fn expect_curtain_to_work(seed: u64) {
   preferences = rounds.all_preferences(built)
   for effort in 1..=4 {
     var planner = Planner(built, preferences, effort)
-    :accepted(timetable) = planner.in_full_view(start, scene) else continue
-    hurried = plan(start, Scene { ..scene, limit: 0 }, effort)
+    :accepted(timetable) = in_full_view(edit planner, start, scene) else continue
+    hurried = plan_once(start, Scene { ..scene, limit: 0 }, effort)
     expect (hurried.curtain is none) == timetable.cues.is_empty()
   }
 }
@@ -105,7 +105,7 @@ fn expect_marks_to_refuse_nothing(seed: u64, count: Int, at_once: Int) {
 }
 
 fn is_playable(start: Stage, scene: Scene, effort: Int) -> Bool {
-  _ = plan(start, scene, effort) catch _ { return false }
+  _ = plan_once(start, scene, effort) catch _ { return false }
   true
 }
 
@@ -128,8 +128,8 @@ test "marking pieces that are always hidden never makes a change late" (seed: u6
   for edit piece in described.pieces[2..] { piece.is_secret = rng.chance(0.3) }
   marked = Rig(described)
   while is_playable(start, scene, 1000) {
-    Change { timetable, curtain: none } = plan(start, scene, 1000) else return
-    expect plan(Stage(marked, notches), scene, 1000).curtain is none
+    Change { timetable, curtain: none } = plan_once(start, scene, 1000) else return
+    expect plan_once(Stage(marked, notches), scene, 1000).curtain is none
     scene.limit = timetable.ticks - 1
   }
 }

@@ -1,9 +1,9 @@
 // Puts a plan into words.
 import unicode
-import ./change { Objection }
 import ./moves { Move }
 import ./order { Stuck }
 import ./rig { Rig }
+import ./rounds { Objection }
 import ./show { Show, Unplayable }
 import ./theater { Motor, Piece }
 

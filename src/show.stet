@@ -1,11 +1,11 @@
 // Puts the scenes and their changes on one clock.
 import parallel
-import ./change { Change, Objection, Planner }
+import ./change { Change }
 import ./clutches { Cue }
 import ./machine { Machine }
 import ./order
 import ./rig { Rig }
-import ./rounds
+import ./rounds { Objection, Planner }
 import ./rules { Plot }
 import ./stage { Stage }
 import ./theater { Scene }
@@ -85,7 +85,8 @@ pub fn plan(rig: Rig, effort: Int) -> Show {
 // Returns an act as it would be if it began at tick 0.
 fn plan_act(edit planner: Planner, rig: Rig, index: Int) -> Act {
   scene = rig.theater.scenes[index]
-  Change { timetable, curtain } = planner.plan(
+  Change { timetable, curtain } = change.plan(
+    edit planner,
     Stage(rig, notches_before(rig, index)),
     scene,
   ) catch stuck {

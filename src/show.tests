@@ -161,7 +161,7 @@ test "so does a long show, whose changes are planned in batches just as they'd b
   for index in 1..scene_count {
     var planner = Planner(built, preferences, 10_000)
     (act, scenes) = (show.acts[index], built.theater.scenes)
-    alone = planner.plan(Stage(built, scenes[index - 1].notches), scenes[index])
+    alone = change.plan(edit planner, Stage(built, scenes[index - 1].notches), scenes[index])
     expect act.cues == alone.timetable.cues_from(act.change_start) and act.curtain == alone.curtain
     expect act.scene_start == act.change_start + alone.timetable.ticks
   }

@@ -8,14 +8,14 @@ import ./rig as plain_rig
 import ./stage as plain_stage
 import ./view as plain_view
 import ./waits as plain_waits
-import /src/change { Change, Planner }
+import /src/change { Change }
 import /src/clutches { Cue }
 import /src/hints { Hints }
 import /src/machine { Fault, Machine }
 import /src/moves { Move }
 import /src/order { Stuck }
 import /src/rig { Rig }
-import /src/rounds
+import /src/rounds { Planner }
 import /src/samples { Build }
 import /src/script
 import /src/seat { Viewpoint }
@@ -31,7 +31,7 @@ fn plain_answer(start: plain_stage.Stage, scene: Scene, effort: Int) -> Answer {
 }
 
 fn tuned_answer(edit planner: Planner, start: Stage, scene: Scene) -> Answer {
-  :planned(planner.plan(start, scene) catch stuck { return :stuck(stuck) })
+  :planned(change.plan(edit planner, start, scene) catch stuck { return :stuck(stuck) })
 }
 
 fn expect_same_changes(described: Theater, effort: Int) {

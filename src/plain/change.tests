@@ -4,9 +4,9 @@ import /src/moves { Move }
 import ./order
 import ./rig { Rig }
 import ./schedule { Jobs }
-import /src/change { Change, Objection }
+import /src/change { Change }
 import /src/order as tuned_order { Stuck }
-import /src/rounds { Round }
+import /src/rounds { Objection, Round }
 import /src/schedule as tuned { Timetable }
 import ./stage { Stage }
 import /src/theater { Scene }
