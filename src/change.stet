@@ -13,12 +13,11 @@
 import ./curtain
 import ./moves { Move }
 import ./order { Stuck }
-import ./rig { Rig }
-import ./rounds { Attempt, Objection, Planner, Round, Series, is_in_time, is_upheld }
+import ./rounds { Attempt, Objection, Planner, Round, is_in_time, is_upheld }
 import ./schedule { Timetable }
 import ./stage { Stage }
 import ./theater { Scene }
-import ./unmarking
+import ./unmarking { secrets_in_play }
 
 // `curtain` is none if the change is made in full view.
 pub data Change { timetable: Timetable, curtain: Objection? }
@@ -109,37 +108,7 @@ fn behind_curtain(
     if stuck.cause is not :gave_up { fail stuck }
     if slow_order is some(known) { return known }
     planner.first_order(start, scene, :later_hidden) catch Stuck { cause: :gave_up, .. } {
-      order_with_fewer_secrets(start, scene, planner.effort) else fail stuck
+      unmarking.find_order(start, scene, planner.effort) else fail stuck
     }
   }
-}
-
-// Whichever pieces an order was found for as secret, it's safe behind the curtain.
-fn order_with_fewer_secrets(start: Stage, scene: Scene, effort: Int) -> List<Move>? {
-  for chosen in unmarking.choices(secrets_in_play(start, scene)) {
-    rig = Rig(unmarking.without_marks(copy start.rig.theater, chosen)) catch _ {
-      panic("a mark doesn't change a piece's shape")
-    }
-
-    (unmarked, preferences) =
-      (Stage(rig, start.poses.map(moves.notch_of)), rounds.all_preferences(rig))
-    var planner = Planner(rig, preferences, effort)
-    for series in Series.all.filter(it => it.depends_on_marks) {
-      // Even a certain reason holds only for these marks and this series, so the rest are tried.
-      return planner.first_order(unmarked, scene, series) catch Stuck { .. } { continue }
-    }
-  }
-
-  none
-}
-
-// Returns the secret pieces that a search might move. The marks of the others make no difference.
-fn secrets_in_play(start: Stage, scene: Scene) -> List<Int> {
-  rig = start.rig
-  secrets = List.filled_by(rig.piece_count(), id => id).filter(id => rig.piece(id).is_secret)
-  var covers = Set<Int>()
-  for id in secrets { covers.extend(rig.covers(id)) }
-  secrets.filter(id => {
-    start.notch(id) != scene.notches[id] or not rig.neighbors(id).is_empty() or covers.has(id)
-  })
 }

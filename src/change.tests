@@ -1,5 +1,6 @@
 import random
 import ./samples
+import ./rig { Rig }
 
 fn plan_once(start: Stage, scene: Scene, effort: Int) -> Change {
   preferences = rounds.all_preferences(start.rig)
