@@ -4,9 +4,10 @@
 // make a later one impossible. If one piece has no way to its goal, neither has the whole change.
 import random
 import ./dead_end
+import ./errand { Errand, Prices }
 import ./moves { Move }
 import ./rig { Rig }
-import ./search { Errand, Outcome, Prices, Search }
+import ./search { Outcome, Search }
 import ./stage { Stage }
 import ./theater
 import ./tidy

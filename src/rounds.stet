@@ -2,11 +2,12 @@
 // change.stet says which rounds a change gets.
 import ./curtain
 import ./dead_end
+import ./errand { Prices }
 import ./moves { Move }
 import ./order { Preferences, Stuck }
 import ./rig { Rig }
 import ./schedule { Jobs, Timetable }
-import ./search { Prices, Search }
+import ./search { Search }
 import ./stage { Stage }
 import ./theater { Scene }
 

@@ -2,23 +2,13 @@
 //
 // The pieces that are already settled may be moved out of the way, but have to be put back. The
 // others can be left anywhere.
+import ./arrangements { Arrangements, each_stray }
+import ./errand { Errand }
 import ./hints { Hints }
 import ./patch { Patch }
 import ./moves { Move }
 import ./recall { Option, Recall }
 import ./stage { Stage }
-
-// What the search takes a tick of each piece's time to cost, and each obstacle that's left. Travel
-// that's still to come costs `haste` times as much, so above 1 it prefers getting nearer to looking
-// for a cheaper way. Each piece that isn't at its goal costs `stray` as well.
-pub data Prices { ticks: List<F64>, obstacle: F64, haste: F64 = 2.0, stray: F64 = 0.0 }
-
-// Takes no account of time, so that any way will do, however slow.
-pub fn Prices.unhurried(piece_count: Int) -> Prices {
-  Prices { ticks: List.filled(piece_count, 0.0), obstacle: 1.0, stray: 1.0 }
-}
-
-pub data Errand { piece: Int, goals: [Int], is_settled: [Bool], prices: read Prices }
 
 // The hints are few and usually enough. Single steps of these pieces miss nothing, but are slow.
 // Strides of these pieces come with the hints. They miss little, and suit tracks of any length.
@@ -30,15 +20,8 @@ const zones_per_track = 12
 // `no_way` means that every arrangement that the choices lead to was tried.
 pub type Outcome = found(List<Move>) | no_way | gave_up
 
-// A piece that isn't where it was when the search began. `detour` is how much that adds to the cost
-// of getting it to its goal later, or 0 if it has to be there when this search ends.
-data Place { piece: Int, notch: Int, origin: Int, detour: F64 }
-
-// A node's arrangement is a run of the search's places, in order of their pieces.
+// Each node has the same index as its arrangement.
 data Node {
-  first_place: Int,
-  end_place: Int,
-  hash: u64,
   estimate: F64,
   cost: F64,
   parent: Int,  // the node before, or -1
@@ -64,8 +47,7 @@ data Sighting { route: Move, line: Int, seen: Patch, seen_count: Int }
 pub type Search {
   hints: Hints,
   nodes: List<Node> = [],
-  places: List<Place> = [],
-  slots: List<u32> = [],  // a hash table of nodes, each as its index and 1
+  arrangements: Arrangements = Arrangements(),
   seen_pairs: Set<(Int, Int, Int, Int)> = Set(),
   queue: Heap<Entry> = Heap(),
   wishes: List<Move> = [],
@@ -87,19 +69,14 @@ pub fn Search.run(
   claim if result is :gave_up { @has_spent(effort) }
 
   @nodes.clear()
-  @places.clear()
+  @arrangements.restart()
   @seen_pairs.clear()
   @sweep_sizes.clear()
   @queue.clear()
-  @slots.clear()
-  @slots.grow_by(128, 0)
 
   // The first node has no rivals, so it needs no estimate.
   still = Move { piece: -1, origin: 0, steps: 0 }
   @nodes.push(Node {
-    first_place: 0,
-    end_place: 0,
-    hash: 0,
     estimate: 0.0,
     cost: 0.0,
     parent: -1,
@@ -108,7 +85,6 @@ pub fn Search.run(
     is_familiar: false,
   })
 
-  @slots[0] = 1
   @queue.push(Entry { is_familiar: false, total: 0.0, node: 0 }, is_sooner)
   while @queue.pop(is_sooner) is some(Entry { node, .. }) {
     if @nodes[node].is_expanded { continue }
@@ -123,24 +99,11 @@ pub fn Search.run(
 // The last search reached more arrangements than it was allowed to.
 pub spec fn Search.has_spent(self, effort: Int) -> Bool { @nodes.size > effort }
 
-inline fn Search.arrangement(self, node: Node) -> [Place] {
-  @places[node.first_place..node.end_place]
-}
-
-// Calls visit with each piece that has to be at its goal, and isn't.
-inline fn each_stray(stage: Stage, errand: Errand, arrangement: [Place], visit: fn(Int)) {
-  for place in arrangement {
-    if errand.is_settled[place.piece] { visit(place.piece) }
-  }
-
-  if stage.notch(errand.piece) != errand.goals[errand.piece] { visit(errand.piece) }
-}
-
 fn Search.expand(edit self, edit stage: Stage, errand: Errand, choices: Choices, index: Int) {
   @nodes[index].is_expanded = true
   node = @nodes[index]
-  for place in @arrangement(node) { stage.stand(place.piece, place.notch) }
-  is_worth_keeping = @find_options(stage, errand, choices, node)
+  for it in @arrangements.get(index) { stage.stand(it.piece, it.notch) }
+  is_worth_keeping = @find_options(stage, errand, choices, index)
   var sightings = List<Sighting>()
   for option in 0..@options.size {
     move = @options[option].move
@@ -149,7 +112,7 @@ fn Search.expand(edit self, edit stage: Stage, errand: Errand, choices: Choices,
     // A move that carries on from the last needs no new clutching.
     clutch_ticks = if node.move.piece == move.piece { 0 } else { stage.rig.theater.clutch_ticks }
     cost = node.cost + errand.price(move, move.ticks(stage.rig.piece(move.piece), clutch_ticks))
-    reached = @reach(stage, errand, choices, node, option, edit sightings)
+    reached = @reach(stage, errand, choices, index, option, edit sightings)
     stage.stand(move.piece, move.origin)
 
     // Until a node has been expanded, a cheaper way replaces an earlier one.
@@ -163,7 +126,7 @@ fn Search.expand(edit self, edit stage: Stage, errand: Errand, choices: Choices,
   }
 
   if is_worth_keeping { @earlier.keep(stage, errand.goals, @wishes, @options) }
-  for place in @arrangement(node) { stage.stand(place.piece, place.origin) }
+  for it in @arrangements.get(index) { stage.stand(it.piece, it.origin) }
 }
 
 // Lists the moves to try from a node. Returns whether they're new hints for a secret piece.
@@ -172,7 +135,7 @@ inline fn Search.find_options(
   stage: Stage,
   errand: Errand,
   choices: Choices,
-  node: Node,
+  node: Int,
 ) -> Bool {
   edit options = @options
   options.clear()
@@ -191,7 +154,7 @@ inline fn Search.find_options(
 
   edit wishes = @wishes
   wishes.clear()
-  each_stray(stage, errand, @places[node.first_place..node.end_place], id => {
+  each_stray(stage, errand, @arrangements.get(node), id => {
     (piece, goal) = (stage.rig.piece(id), errand.goals[id])
     moves.each_route(piece, id, stage.notch(id), goal, route => wishes.push(route))
   })
@@ -222,23 +185,16 @@ inline fn Search.reach(
   stage: Stage,
   errand: Errand,
   choices: Choices,
-  parent: Node,
+  parent: Int,
   option: Int,
   edit sightings: List<Sighting>,
 ) -> Int {
   move = @options[option].move
   notch = stage.notch(move.piece)
-  hash = parent.hash ^ place_hash(move.piece, move.origin) ^ place_hash(move.piece, notch)
-  var slot = Int.wrap(hash) & (@slots.size - 1)
-  while @slots[slot] != 0 {
-    known = Int(@slots[slot]) - 1
-    if @nodes[known].hash == hash and @is_same(@nodes[known], parent, stage, move) { return known }
-    slot = (slot + 1) & (@slots.size - 1)
-  }
+  index = @arrangements.find_or_add(stage, errand, parent, move)
+  if index < @nodes.size { return index }
 
-  first_place = @places.size
-  @add_places(stage, errand, parent, move)
-  arrangement = @places[first_place..]
+  arrangement = @arrangements.get(index)
   var total = 0.0, is_done = true
   edit sweep_sizes = @sweep_sizes
   edit known = @options[option].obstacles
@@ -264,19 +220,16 @@ inline fn Search.reach(
   })
 
   // A piece that has to step aside anyway had better do it toward its goal.
-  for place in arrangement { total += place.detour }
+  for it in arrangement { total += it.detour }
 
   is_familiar = match choices {
     :hinted => false
-    :steps_of(_) => not @note_pairs(first_place, move.piece, notch, (_, it) => it)
+    :steps_of(_) => not @note_pairs(index, move.piece, notch, (_, it) => it)
     :strides_of(_) => not is_done
-      and not @note_pairs(first_place, move.piece, notch, (id, it) => errand.zone(stage, id, it))
+      and not @note_pairs(index, move.piece, notch, (id, it) => zone(errand, stage, id, it))
   }
 
   @nodes.push(Node {
-    first_place,
-    end_place: @places.size,
-    hash,
     estimate: total,
     cost: F64.infinity(),
     parent: -1,
@@ -285,63 +238,7 @@ inline fn Search.reach(
     is_familiar,
   })
 
-  @slots[slot] = u32(@nodes.size)
-  if 2 * @nodes.size > @slots.size { @grow_slots() }
-  @nodes.size - 1
-}
-
-// An arrangement's hash has one of these for each displaced piece, and another for its origin.
-inline fn place_hash(piece: Int, notch: Int) -> u64 {
-  mixed = (u64.wrap(piece) <<% 32 | u64.wrap(notch)) *% 0x9e37_79b9_7f4a_7c15
-  again = (mixed ^ (mixed >> 32)) *% 0xd6e8_feb8_6659_fd93
-  again ^ (again >> 32)
-}
-
-// Whether a node's arrangement is the stage's, which is one move on from the parent's.
-fn Search.is_same(self, node: Node, parent: Node, stage: Stage, move: Move) -> Bool {
-  moved = @arrangement(parent).first_where(place => place.piece == move.piece)
-  change = if moved is some(place) { -Int(place.origin == stage.notch(move.piece)) } else { 1 }
-  @arrangement(node).size == @arrangement(parent).size + change
-    and @arrangement(node).all(place => place.notch == stage.notch(place.piece))
-}
-
-fn Search.grow_slots(edit self) {
-  size = 4 * @slots.size
-  @slots.clear()
-  @slots.grow_by(size, 0)
-  for index, node in @nodes {
-    var slot = Int.wrap(node.hash) & (size - 1)
-    while @slots[slot] != 0 { slot = (slot + 1) & (size - 1) }
-    @slots[slot] = u32(index + 1)
-  }
-}
-
-// Adds the parent's places, as a move has changed them.
-inline fn Search.add_places(edit self, stage: Stage, errand: Errand, parent: Node, move: Move) {
-  (piece, notch) = (move.piece, stage.notch(move.piece))
-  var at = parent.first_place, origin = move.origin
-  while at < parent.end_place and @places[at].piece < piece {
-    @places.push(@places[at])
-    at += 1
-  }
-
-  if at < parent.end_place and @places[at].piece == piece {
-    origin = @places[at].origin
-    at += 1
-  }
-
-  if notch != origin {
-    is_free = not errand.is_settled[piece] and piece != errand.piece
-    detour = if is_free {
-      errand.cost_from(stage, piece, notch) - errand.cost_from(stage, piece, origin)
-    } else {
-      0.0
-    }
-
-    @places.push(Place { piece, notch, origin, detour })
-  }
-
-  for rest in at..parent.end_place { @places.push(@places[rest]) }
+  index
 }
 
 // Returns whether a piece that has just moved makes a new pair of places with any that's displaced.
@@ -349,13 +246,13 @@ inline fn Search.add_places(edit self, stage: Stage, errand: Errand, parent: Nod
 // pieces that have nothing to do with each other.
 fn Search.note_pairs(
   edit self,
-  first_place: Int,
+  node: Int,
   id: Int,
   notch: Int,
   place_of: fn(Int, Int) -> Int,
 ) -> Bool {
   (known, ours) = (@seen_pairs.size, place_of(id, notch))
-  for other in @places[first_place..] {
+  for other in @arrangements.get(node) {
     theirs = place_of(other.piece, other.notch)
     @seen_pairs.add(min((id, ours, other.piece, theirs), (other.piece, theirs, id, ours)))
   }
@@ -364,22 +261,12 @@ fn Search.note_pairs(
 }
 
 // Ragged pieces stop each other at many notches that are all much alike. A goal is like no other.
-fn Errand.zone(self, stage: Stage, id: Int, notch: Int) -> Int {
-  if notch == @goals[id] { -1 } else { notch * zones_per_track / stage.rig.piece(id).notch_count() }
-}
-
-inline fn Errand.cost_from(self, stage: Stage, id: Int, notch: Int) -> F64 {
-  if notch == @goals[id] { return 0.0 }
-  @travel_cost(stage, moves.shortest_route(stage.rig.piece(id), id, notch, @goals[id]))
-}
-
-inline fn Errand.travel_cost(self, stage: Stage, move: Move) -> F64 {
-  ticks = move.ticks(stage.rig.piece(move.piece), stage.rig.theater.clutch_ticks)
-  @prices.haste * @price(move, ticks)
-}
-
-inline fn Errand.price(self, move: Move, ticks: Int) -> F64 {
-  @prices.ticks[move.piece] * F64(ticks)
+fn zone(errand: Errand, stage: Stage, id: Int, notch: Int) -> Int {
+  if notch == errand.goals[id] {
+    -1
+  } else {
+    notch * zones_per_track / stage.rig.piece(id).notch_count()
+  }
 }
 
 // Each piece in the way of a route counts as one obstacle. Being seen counts as one too, and more

@@ -1,3 +1,4 @@
+import ./errand { Prices }
 import ./samples
 
 const crossing = """
