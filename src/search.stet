@@ -4,10 +4,10 @@
 // others can be left anywhere.
 import ./arrangements { Arrangements, each_stray }
 import ./errand { Errand }
-import ./hints { Hints }
-import ./patch { Patch }
+import ./estimates
+import ./hints { Hints, each_stride }
 import ./moves { Move }
-import ./recall { Option, Recall }
+import ./recall { Recall }
 import ./stage { Stage }
 
 // The hints are few and usually enough. Single steps of these pieces miss nothing, but are slow.
@@ -39,10 +39,6 @@ inline fn is_sooner(a: Entry, b: Entry) -> Bool {
   a.total < b.total or (a.total == b.total and a.node < b.node)
 }
 
-// What's seen of a secret route from the node that's being expanded, along one of its piece's
-// sightlines.
-data Sighting { route: Move, line: Int, seen: Patch, seen_count: Int }
-
 // One of these is used for many searches, so that its lists are made just once.
 pub type Search {
   hints: Hints,
@@ -51,9 +47,8 @@ pub type Search {
   seen_pairs: Set<(Int, Int, Int, Int)> = Set(),
   queue: Heap<Entry> = Heap(),
   wishes: List<Move> = [],
-  options: List<Option> = [],
-  earlier: Recall = Recall(),
-  sweep_sizes: Map<Move, Int> = Map(),  // the cells of each secret route that has been measured
+  options: List<Move> = [],
+  recall: Recall = Recall(),
 }
 
 pub fn Search.new(piece_count: Int) -> Search { Search { hints: Hints(piece_count) } }
@@ -71,7 +66,7 @@ pub fn Search.run(
   @nodes.clear()
   @arrangements.restart()
   @seen_pairs.clear()
-  @sweep_sizes.clear()
+  @recall.start_search()
   @queue.clear()
 
   // The first node has no rivals, so it needs no estimate.
@@ -103,16 +98,16 @@ fn Search.expand(edit self, edit stage: Stage, errand: Errand, choices: Choices,
   @nodes[index].is_expanded = true
   node = @nodes[index]
   for it in @arrangements.get(index) { stage.stand(it.piece, it.notch) }
-  is_worth_keeping = @find_options(stage, errand, choices, index)
-  var sightings = List<Sighting>()
+  @recall.start_node()
+  @find_options(stage, errand, choices, index)
   for option in 0..@options.size {
-    move = @options[option].move
+    move = @options[option]
     stage.make(move)
 
     // A move that carries on from the last needs no new clutching.
     clutch_ticks = if node.move.piece == move.piece { 0 } else { stage.rig.theater.clutch_ticks }
     cost = node.cost + errand.price(move, move.ticks(stage.rig.piece(move.piece), clutch_ticks))
-    reached = @reach(stage, errand, choices, index, option, edit sightings)
+    reached = @reach(stage, errand, choices, index, move)
     stage.stand(move.piece, move.origin)
 
     // Until a node has been expanded, a cheaper way replaces an earlier one.
@@ -125,31 +120,28 @@ fn Search.expand(edit self, edit stage: Stage, errand: Errand, choices: Choices,
     )
   }
 
-  if is_worth_keeping { @earlier.keep(stage, errand.goals, @wishes, @options) }
   for it in @arrangements.get(index) { stage.stand(it.piece, it.origin) }
 }
 
-// Lists the moves to try from a node. Returns whether they're new hints for a secret piece.
+// Lists the moves to try from a node.
 inline fn Search.find_options(
   edit self,
   stage: Stage,
   errand: Errand,
   choices: Choices,
   node: Int,
-) -> Bool {
+) {
   edit options = @options
   options.clear()
   if choices is :steps_of(pieces) {
     for piece in pieces {
       for steps in [1, -1] {
         move = Move { piece, origin: stage.notch(piece), steps }
-        if move.is_on_track(stage.rig.piece(piece)) and stage.allows(move) {
-          options.push(Option { move })
-        }
+        if move.is_on_track(stage.rig.piece(piece)) and stage.allows(move) { options.push(move) }
       }
     }
 
-    return false
+    return
   }
 
   edit wishes = @wishes
@@ -159,23 +151,18 @@ inline fn Search.find_options(
     moves.each_route(piece, id, stage.notch(id), goal, route => wishes.push(route))
   })
 
+  edit hints = @hints
+  if stage.rig.piece(errand.piece).is_secret {
+    @recall.add_hints(stage, errand.goals, wishes, edit options, (edit found) => {
+      hints.each_useful(stage, errand.goals, wishes, move => found.push(move))
+    })
+  } else {
+    hints.each_useful(stage, errand.goals, wishes, move => options.push(move))
+  }
+
   if choices is :strides_of(pieces) {
-    @hints.each_useful(stage, errand.goals, wishes, move => options.push(Option { move }))
-    for id in pieces {
-      hints.each_stride(stage, id, move => options.push(Option { move }))
-    }
-
-    return false
+    for id in pieces { each_stride(stage, id, move => options.push(move)) }
   }
-
-  is_secret = stage.rig.piece(errand.piece).is_secret
-  if is_secret and @earlier.find(stage, errand.goals, wishes) is some(known) {
-    options.extend(known)
-    return false
-  }
-
-  @hints.each_useful(stage, errand.goals, wishes, move => options.push(Option { move }))
-  is_secret
 }
 
 // Returns the node of the arrangement that a move has just put the stage in, and adds it if it's
@@ -186,42 +173,14 @@ inline fn Search.reach(
   errand: Errand,
   choices: Choices,
   parent: Int,
-  option: Int,
-  edit sightings: List<Sighting>,
+  move: Move,
 ) -> Int {
-  move = @options[option].move
   notch = stage.notch(move.piece)
   index = @arrangements.find_or_add(stage, errand, parent, move)
   if index < @nodes.size { return index }
 
-  arrangement = @arrangements.get(index)
-  var total = 0.0, is_done = true
-  edit sweep_sizes = @sweep_sizes
-  edit known = @options[option].obstacles
-  each_stray(stage, errand, arrangement, id => {
-    var least = F64.infinity()
-    moves.each_route(stage.rig.piece(id), id, stage.notch(id), errand.goals[id], route => {
-      obstacles = if not stage.rig.piece(id).is_secret {
-        F64(stage.blocker_count(route))
-      } else if known is some((known_route, count)) and known_route == route {
-        count
-      } else {
-        count = secret_obstacles(stage, route, move, edit sightings, edit sweep_sizes)
-        known = (route, count)
-        count
-      }
-
-      cost = errand.travel_cost(stage, route) + errand.prices.obstacle * obstacles
-      if cost < least { least = cost }
-    })
-
-    total += least + errand.prices.stray
-    is_done = false
-  })
-
-  // A piece that has to step aside anyway had better do it toward its goal.
-  for it in arrangement { total += it.detour }
-
+  estimate = estimates.of(stage, errand, @arrangements.get(index), move, edit @recall)
+  is_done = estimate.is_done
   is_familiar = match choices {
     :hinted => false
     :steps_of(_) => not @note_pairs(index, move.piece, notch, (_, it) => it)
@@ -230,7 +189,7 @@ inline fn Search.reach(
   }
 
   @nodes.push(Node {
-    estimate: total,
+    estimate: estimate.cost,
     cost: F64.infinity(),
     parent: -1,
     move,
@@ -267,59 +226,6 @@ fn zone(errand: Errand, stage: Stage, id: Int, notch: Int) -> Int {
   } else {
     notch * zones_per_track / stage.rig.piece(id).notch_count()
   }
-}
-
-// Each piece in the way of a route counts as one obstacle. Being seen counts as one too, and more
-// the more is seen, so that a cover that does half of the job looks like progress. With seats the
-// job is shared among more covers, and a small share has to be worth a long trip, so it counts
-// more.
-fn secret_obstacles(
-  stage: Stage,
-  route: Move,
-  last: Move,
-  edit sightings: List<Sighting>,
-  edit sweep_sizes: Map<Move, Int>,
-) -> F64 {
-  blockers = F64(stage.blocker_count(route))
-  exposed = exposed_count(stage, route, last, edit sightings)
-  if exposed == 0 { return blockers }
-  size = sweep_sizes.get_or_insert_by(route, () => stage.rig.sweep(route).cell_count())
-  blockers + 1.0 + 8.0 * F64(exposed * stage.rig.theater.viewpoint_count()) / F64(size)
-}
-
-// A cell counts once for each viewpoint that it's seen from.
-fn exposed_count(stage: Stage, route: Move, last: Move, edit sightings: List<Sighting>) -> Int {
-  var count = 0
-  for line in 0..stage.rig.sightlines(route.piece).size {
-    count += exposed_along(stage, route, line, last, edit sightings)
-  }
-
-  count
-}
-
-// Most moves start from where they hid none of the route. Without their pieces, the same cells are
-// seen after all of them.
-inline fn exposed_along(
-  stage: Stage,
-  route: Move,
-  number: Int,
-  last: Move,
-  edit sightings: List<Sighting>,
-) -> Int {
-  (rig, line) = (stage.rig, stage.rig.sightlines(route.piece)[number])
-  if last.piece == route.piece
-      or rig.shade(line, last.piece, last.origin).bounds().shadow().meets(line.slab.bounds) {
-    return stage.in_view(route, line).cell_count()
-  }
-
-  index = sightings.find_where(it => it.line == number and it.route == route) else sightings.size
-  if index == sightings.size {
-    seen = stage.in_view(route, line, without: last.piece)
-    sightings.push(Sighting { route, line: number, seen_count: seen.cell_count(), seen })
-  }
-
-  sightings[index].seen_count
-    - sightings[index].seen.count_behind(rig.shade(line, last.piece, stage.notch(last.piece)))
 }
 
 fn Search.moves_to(self, index: Int) -> List<Move> {
