@@ -3,6 +3,7 @@
 // It settles the pieces one by one. Every move can be undone, so no choice for an earlier piece can
 // make a later one impossible. If one piece has no way to its goal, neither has the whole change.
 import random
+import ./choices { Choices }
 import ./dead_end
 import ./errand { Errand, Prices }
 import ./moves { Move }
@@ -105,16 +106,17 @@ fn settle(
 ) -> Outcome {
   claim if result is :gave_up { Search.run(effort: effort) returned :gave_up }
 
-  hinted = search.run(edit stage, errand, :hinted, effort)
+  hinted = search.run(edit stage, errand, Choices.hinted(), effort)
   if hinted is :found(_) { return hinted }
   linked = dead_end.linked_pieces(stage, errand.piece)
-  stepped = search.run(edit stage, errand, :steps_of(linked), effort)
+  stepped = search.run(edit stage, errand, Choices.steps_of(linked), effort)
   if stepped is not :gave_up { return stepped }
 
   // The hints alone do best among many pieces, so they go first.
   prices = stride_prices else return :gave_up
   for pieces in [List<Int>(), linked] {
-    outcome = search.run(edit stage, Errand { ..errand, prices }, :strides_of(pieces), effort)
+    outcome =
+      search.run(edit stage, Errand { ..errand, prices }, Choices.strides_of(pieces), effort)
     if outcome is :found(_) { return outcome }
   }
 

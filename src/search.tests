@@ -25,17 +25,17 @@ const cross = Move { piece: 1, origin: 0, steps: 7 }
 const lower = Move { piece: 2, origin: 1, steps: -1 }
 
 test "a blocker is moved aside, and put back only if it was settled" {
-  expect search_for(7, false, :hinted, 100) == :found([lift, cross])
-  expect search_for(7, true, :hinted, 100) == :found([lift, cross, lower])
+  expect search_for(7, false, Choices.hinted(), 100) == :found([lift, cross])
+  expect search_for(7, true, Choices.hinted(), 100) == :found([lift, cross, lower])
 }
 
 test "single steps get there too" {
-  expect search_for(7, true, :steps_of([1, 2]), 100) is :found(steps) and steps.size == 9
+  expect search_for(7, true, Choices.steps_of([1, 2]), 100) is :found(steps) and steps.size == 9
 }
 
 test "running out of arrangements isn't the same as running out of effort" {
-  expect search_for(8, true, :steps_of([1, 2]), 100) == :no_way
-  expect search_for(8, true, :steps_of([1, 2]), 5) == :gave_up
+  expect search_for(8, true, Choices.steps_of([1, 2]), 100) == :no_way
+  expect search_for(8, true, Choices.steps_of([1, 2]), 5) == :gave_up
 }
 
 test "a turntable that's free to go either way takes the shorter" {
@@ -49,7 +49,7 @@ test "a turntable that's free to go either way takes the shorter" {
   prices = Prices { ticks: List.filled(3, 1.0), obstacle: 50.0 }
   errand = Errand { piece: 1, goals: [0, 2, 1], is_settled: [true, false, false], prices }
   var search = Search(3)
-  expect search.run(edit stage, errand, :hinted, 100)
+  expect search.run(edit stage, errand, Choices.hinted(), 100)
     == :found([lift, Move { piece: 1, origin: 0, steps: 2 }])
 }
 
@@ -63,6 +63,6 @@ test "a search that runs out of arrangements has met each of them once" {
   var stage = Stage(built, [0, 0, 0, 0, 0]), search = Search(5)
   prices = Prices { ticks: List.filled(5, 1.0), obstacle: 50.0 }
   errand = Errand { piece: 1, goals: [0, 8, 0, 0, 0], is_settled: List.filled(5, false), prices }
-  expect search.run(edit stage, errand, :steps_of([1, 3, 4]), 8 * 30 * 7) == :no_way
+  expect search.run(edit stage, errand, Choices.steps_of([1, 3, 4]), 8 * 30 * 7) == :no_way
   expect search.nodes.size == 8 * 30 * 7
 }
