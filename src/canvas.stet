@@ -158,8 +158,8 @@ fn Canvas.move_piece(edit self, id: Int, notch: Int) -> Area {
 
 inline fn area_of(slice: Slice, notch: Int) -> Area {
   card = slice.card(notch)
-  left = card.left + slice.right * notch + slice.shift.0
-  bottom = card.bottom + slice.up * notch + slice.shift.1
+  left = card.left + slice.track.right * notch + slice.shift.0
+  bottom = card.bottom + slice.track.up * notch + slice.shift.1
   Area { left, right: left + card.width, bottom, top: bottom + card.height }
 }
 

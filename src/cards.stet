@@ -4,6 +4,7 @@ import ./box { Bounds }
 import ./rig { Rig }
 import ./seat { Viewpoint }
 import ./theater { Layer, Piece }
+import ./track { Track }
 import ./turning
 
 // A space is air.
@@ -16,15 +17,14 @@ pub const lanes = 32
 pub data Card { left: Int, bottom: Int, width: Int, height: Int, cells: List<u8>, is_opaque: Bool }
 
 // The part of a piece that's at some depths, where no other piece has a front. A turntable has a
-// card for each notch. Any other piece has one, which goes `right` and `up` with each. All of it
-// appears shifted right and up by `shift`.
+// card for each notch. Any other piece has one, which goes along its track. All of it appears
+// shifted right and up by `shift`.
 pub data Slice {
   piece: Int,
   front: Int,
   cards: Frozen<List<Card>>,
   shift: (Int, Int),
-  right: Int = 0,
-  up: Int = 0,
+  track: Track,
 }
 
 pub inline fn Slice.card(self, notch: Int) -> read Card {
@@ -37,7 +37,7 @@ pub fn slices(rig: Rig, viewpoint: Viewpoint, inks: [u8; 256]) -> List<Slice> {
   var all = List<Slice>()
   for id, whole in rig.theater.pieces {
     (piece, figure) = (whole.without_glass(), rig.figure(id))
-    if figure.is_turntable {
+    if figure.track.is_turntable {
       all.append(turned_slices(rig, id, piece, viewpoint, inks))
       continue
     }
@@ -52,8 +52,7 @@ pub fn slices(rig: Rig, viewpoint: Viewpoint, inks: [u8; 256]) -> List<Slice> {
           front: slab.bounds.front,
           cards,
           shift: (slab.right, slab.up),
-          right: figure.right,
-          up: figure.up,
+          track: figure.track,
         })
       }
     }
@@ -108,7 +107,7 @@ fn turned_depths(rig: Rig, id: Int, viewpoint: Viewpoint) -> List<Int> {
   var cuts = Set.of([reach.front, reach.back])
   for other, figure in List.filled_by(rig.piece_count(), other => rig.figure(other).reach) {
     if other == id { continue }
-    if rig.figure(other).is_turntable {
+    if rig.figure(other).track.is_turntable {
       for z in max(figure.front, reach.front)..=min(figure.back, reach.back) { cuts.add(z) }
     } else {
       for z in layer_fronts(rig.piece(other)) { cuts.extend([z, z + 1]) }
@@ -141,8 +140,14 @@ fn turned_slices(
 
   var all = List<Slice>()
   for index, cards in take by_depth {
-    front = depths[index]
-    all.push(Slice { piece: id, front, cards: Frozen.of(cards), shift: viewpoint.shift(front) })
+    (front, track) = (depths[index], rig.figure(id).track)
+    all.push(Slice {
+      piece: id,
+      front,
+      cards: Frozen.of(cards),
+      shift: viewpoint.shift(front),
+      track,
+    })
   }
 
   all

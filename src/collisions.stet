@@ -9,19 +9,20 @@ import ./figure { Figure, Placed }
 import ./offsets { meetings }
 import ./stints
 import ./table { Poses, Table, has_pose }
+import ./track { Track }
 
 // A piece's table for a neighbor marks every pair of poses in which they share a cell.
 pub spec fn misses_nothing(table: Table, ours: Figure, theirs: Figure) -> Bool {
-  every pose in 0..ours.pose_count() {
-    every other in 0..theirs.pose_count() {
+  every pose in 0..ours.track.pose_count() {
+    every other in 0..theirs.track.pose_count() {
       table.marks(pose, other) or not ours.collides(pose, theirs, other)
     }
   }
 }
 
 pub spec fn never_touch(a: Figure, b: Figure) -> Bool {
-  every pose in 0..a.pose_count() {
-    every other in 0..b.pose_count() { not a.collides(pose, b, other) }
+  every pose in 0..a.track.pose_count() {
+    every other in 0..b.track.pose_count() { not a.collides(pose, b, other) }
   }
 }
 
@@ -35,10 +36,13 @@ pub spec fn are_tables_of(found: (Table, Table)?, a: Figure, b: Figure) -> Bool 
 pub fn between(a: Figure, b: Figure) -> (Table, Table)? {
   claim are_tables_of(result, a, b)
 
-  is_crossing = (a.right != 0 and b.up != 0) or (a.up != 0 and b.right != 0)
-  if not (a.is_turntable or b.is_turntable or is_crossing) { return along_one_axis(a, b) }
-  if a.is_turntable and b.is_turntable { return between_turntables(a, b) }
-  if a.is_turntable or b.right != 0 {
+  is_crossing = (a.track.right != 0 and b.track.up != 0) or (a.track.up != 0 and b.track.right != 0)
+  if not (a.track.is_turntable or b.track.is_turntable or is_crossing) {
+    return along_one_axis(a, b)
+  }
+
+  if a.track.is_turntable and b.track.is_turntable { return between_turntables(a, b) }
+  if a.track.is_turntable or b.track.right != 0 {
     (for_b, for_a) = try pose_by_pose(b, a)
     return (for_a, for_b)
   }
@@ -47,17 +51,18 @@ pub fn between(a: Figure, b: Figure) -> (Table, Table)? {
 }
 
 fn along_one_axis(a: Figure, b: Figure) -> (Table, Table)? {
-  proved require not a.is_turntable and not b.is_turntable
-  proved require (a.right == 0 and b.right == 0) or (a.up == 0 and b.up == 0)
+  proved require not a.track.is_turntable and not b.track.is_turntable
+  proved require (a.track.right == 0 and b.track.right == 0)
+    or (a.track.up == 0 and b.track.up == 0)
   claim are_tables_of(result, a, b)
 
-  (travel_a, travel_b) = (travel(a), travel(b))
+  (travel_a, travel_b) = (travel(a.track), travel(b.track))
   (low, high) = (min(travel_a, 0) - max(travel_b, 0), max(travel_a, 0) - min(travel_b, 0))
-  found = meetings(a.bodies[0], a.up != 0 or b.up != 0, low, high + 1, b.at_notch(0))
-  (for_a, for_b) = (found.poses(direction(a)), found.poses(-direction(b)))
-  slope = direction(a) * direction(b)
-  prove every ours in 0..a.notch_count {
-    every theirs in 0..b.notch_count {
+  found = meetings(a.bodies[0], a.track.up != 0 or b.track.up != 0, low, high + 1, b.at_notch(0))
+  (for_a, for_b) = (found.poses(direction(a.track)), found.poses(-direction(b.track)))
+  slope = direction(a.track) * direction(b.track)
+  prove every ours in 0..a.track.notch_count {
+    every theirs in 0..b.track.notch_count {
       every cell: Cell {
         if a.has_at(ours, cell) and b.has_at(theirs, cell) {
           offsets.has_notch(for_a, ours - slope * theirs)
@@ -66,7 +71,8 @@ fn along_one_axis(a: Figure, b: Figure) -> (Table, Table)? {
       }
     }
   } by {
-    spec (right, up) = (a.right * ours - b.right * theirs, a.up * ours - b.up * theirs)
+    spec (right, up) =
+      (a.track.right * ours - b.track.right * theirs, a.track.up * ours - b.track.up * theirs)
     prove offsets.do_meet(a.bodies[0], right, up, b.at_notch(0))
   }
 
@@ -80,18 +86,18 @@ fn along_one_axis(a: Figure, b: Figure) -> (Table, Table)? {
   tables
 }
 
-fn travel(straight: Figure) -> Int { direction(straight) * (straight.notch_count - 1) }
+fn travel(straight: Track) -> Int { direction(straight) * (straight.notch_count - 1) }
 
-fn direction(straight: Figure) -> Int {
+fn direction(straight: Track) -> Int {
   if straight.right + straight.up < 0 { -1 } else { 1 }
 }
 
 fn between_turntables(a: Figure, b: Figure) -> (Table, Table)? {
-  proved require a.is_turntable and b.is_turntable
+  proved require a.track.is_turntable and b.track.is_turntable
   claim are_tables_of(result, a, b)
 
   blocked = stints.meetings(a.bodies, b.bodies, a.reach.common(b.reach))
-  var table = Table(a.pose_count())
+  var table = Table(a.track)
   for other, row in blocked {
     invariant has_rows(table, a, b, other)
 
@@ -115,21 +121,20 @@ fn runs_of(row: [u64]) -> List<Poses> {
 }
 
 fn with_mirror(take table: Table, ours: Figure, theirs: Figure) -> (Table, Table)? {
-  proved require has_rows(table, ours, theirs, theirs.pose_count())
+  proved require has_rows(table, ours, theirs, theirs.track.pose_count())
   claim are_tables_of(result, ours, theirs)
 
   if table.is_empty() { return none }
-  mirror =
-    table.transposed(ours.pose_count(), if theirs.is_turntable { theirs.pose_count() } else { 0 })
+  mirror = table.transposed(ours.track.pose_count(), theirs.track)
   (table, mirror)
 }
 
 fn pose_by_pose(mover: Figure, other: Figure) -> (Table, Table)? {
-  proved require not mover.is_turntable
+  proved require not mover.track.is_turntable
   claim are_tables_of(result, mover, other)
 
-  var table = Table(0), before = List<Poses>()
-  if other.is_turntable {
+  var table = Table(mover.track), before = List<Poses>()
+  if other.track.is_turntable {
     for pose, body in other.bodies {
       invariant has_rows(table, mover, other, pose)
 
@@ -137,7 +142,7 @@ fn pose_by_pose(mover: Figure, other: Figure) -> (Table, Table)? {
       table.add_row(blocked)
     }
   } else {
-    for notch in 0..other.notch_count {
+    for notch in 0..other.track.notch_count {
       invariant has_rows(table, mover, other, max(2 * notch - 1, 0))
       invariant notch == 0 or is_row(before, mover, other, 2 * notch - 2)
 
@@ -152,25 +157,25 @@ fn pose_by_pose(mover: Figure, other: Figure) -> (Table, Table)? {
 }
 
 fn blocked_poses(mover: Figure, obstacle: Placed) -> List<Poses> {
-  proved require not mover.is_turntable
-  claim every pose in 0..mover.pose_count() {
+  proved require not mover.track.is_turntable
+  claim every pose in 0..mover.track.pose_count() {
     every cell: Cell {
       if mover.has(pose, cell) and obstacle.has(cell) { has_pose(result, pose) }
     }
   }
 
   if not mover.reach.meets(obstacle.bounds()) { return [] }
-  (low, high) = (min(travel(mover), 0), max(travel(mover), 0))
-  found = meetings(mover.bodies[0], mover.up != 0, low, high + 1, obstacle)
-  var blocked = found.poses(direction(mover))
-  prove every notch in 0..mover.notch_count {
+  (low, high) = (min(travel(mover.track), 0), max(travel(mover.track), 0))
+  found = meetings(mover.bodies[0], mover.track.up != 0, low, high + 1, obstacle)
+  var blocked = found.poses(direction(mover.track))
+  prove every notch in 0..mover.track.notch_count {
     every cell: Cell {
       if mover.has_at(notch, cell) and obstacle.has(cell) { offsets.has_notch(blocked, notch) }
     }
   }
 
   for edit run in blocked {
-    run = Poses { start: max(run.start, 0), end: min(run.end, mover.pose_count()) }
+    run = Poses { start: max(run.start, 0), end: min(run.end, mover.track.pose_count()) }
   }
 
   blocked

@@ -5,6 +5,7 @@ import ./moves
 import ./patch
 import ./seat { Viewpoint }
 import ./theater { Piece }
+import ./track { Track }
 import ./turning
 
 // A body that has been moved by some cells.
@@ -34,29 +35,19 @@ pub fn Placed.is_before(self, spot: Spot) -> Bool {
 // All the space that a turntable passes through in some steps forward.
 pub data Arc { steps: Int, body: Body }
 
-// A turntable has a body for each pose. Any other piece has just one, which goes `right` and `up`
-// by a cell or none for each notch, and whose gaps are the notches on each side.
+// A turntable has a body for each pose. Any other piece has just one, which goes along its track,
+// and whose gaps are the notches on each side.
 pub type Figure {
   pub readonly bodies: List<Body>,
-  pub readonly right: Int = 0,
-  pub readonly up: Int = 0,
-  pub readonly is_turntable: Bool = false,
-  pub readonly notch_count: Int,
+  pub readonly track: Track,
   pub readonly reach: Bounds,  // around all that it ever takes up
   arcs: List<List<Arc>> = [],  // a secret turntable's, from each notch, with the shortest first
 }
-  claim 1 <= @notch_count <= theater.max_number + 1
-  claim @is_turntable or @notch_count == 1 or @right + @up != 0
-  claim -1 <= @right <= 1 and -1 <= @up <= 1 and (@right == 0 or @up == 0)
-  claim if @is_turntable {
-    @right == 0 and @up == 0 and @bodies.size == 2 * @notch_count
-  } else {
-    @bodies.size == 1
-  }
+  claim @bodies.size == if @track.is_turntable { 2 * @track.notch_count } else { 1 }
   claim every body in @bodies {
-    every notch in 0..@notch_count {
+    every notch in 0..@track.notch_count {
       every cell: Cell {
-        not body.has(cell) or @reach.has(cell.shifted(@right * notch, @up * notch))
+        not body.has(cell) or @reach.has(cell.shifted(@track.right * notch, @track.up * notch))
       }
     }
   }
@@ -66,25 +57,25 @@ pub type Figure {
 
 // Whether the piece takes up a cell in a pose.
 pub spec fn Figure.has(self, pose: Int, cell: Cell) -> Bool {
-  if @is_turntable { return @bodies.get(pose) is some(body) and body.has(cell) }
+  if @track.is_turntable { return @bodies.get(pose) is some(body) and body.has(cell) }
   @has_at(pose.floor_div(2), cell) or @has_at((pose + 1).floor_div(2), cell)
 }
 
 pub spec fn Figure.has_at(self, notch: Int, cell: Cell) -> Bool {
-  @bodies.get(if @is_turntable { 2 * notch } else { 0 }) is some(body)
-    and body.has(cell.shifted(-@right * notch, -@up * notch))
+  @bodies.get(if @track.is_turntable { 2 * notch } else { 0 }) is some(body)
+    and body.has(cell.shifted(-@track.right * notch, -@track.up * notch))
 }
 
 // Whether two pieces share a cell in these poses.
 pub spec fn Figure.collides(self, pose: Int, other: Figure, other_pose: Int) -> Bool {
-  0 <= pose < @pose_count()
-    and 0 <= other_pose < other.pose_count()
+  0 <= pose < @track.pose_count()
+    and 0 <= other_pose < other.track.pose_count()
     and any cell: Cell { @has(pose, cell) and other.has(other_pose, cell) }
 }
 
 // Whether a piece that doesn't turn has a cell that isn't glass, when it's at a notch.
 pub spec fn Figure.has_opaque_at(self, piece: Piece, notch: Int, cell: Cell) -> Bool {
-  piece.has_opaque(cell.shifted(-@right * notch, -@up * notch))
+  piece.has_opaque(cell.shifted(-@track.right * notch, -@track.up * notch))
 }
 
 // Whether one of those is nearer than a cell, and appears in the same place.
@@ -102,7 +93,7 @@ pub spec fn Figure.is_before(
 
 // The pose of one of the steps forward from a notch.
 pub spec fn Figure.gap_after(self, notch: Int, step: Int) -> Int {
-  2 * ((notch + step) % @notch_count) + 1
+  2 * ((notch + step) % @track.notch_count) + 1
 }
 
 // Whether a body has all that the piece passes through in some steps forward.
@@ -112,58 +103,41 @@ pub spec fn Figure.stays_in(self, body: Body, notch: Int, steps: Int) -> Bool {
   }
 }
 
-pub spec fn Figure.suits(self, piece: Piece) -> Bool {
-  @notch_count == piece.notch_count() and @is_turntable == (piece.travel is :turn(_))
-}
-
 // Unless a piece turns, its figure has just the cells of its pictures, and goes the same way.
 pub spec fn Figure.depicts(self, piece: Piece) -> Bool {
-  has_same_way = match piece.travel {
-    :fixed | :turn(_) => @right == 0 and @up == 0
-    :slide(cells) => @right == cells.sign() and @up == 0
-    :fly(cells) => @right == 0 and @up == cells.sign()
-  }
-
-  @suits(piece)
-    and has_same_way
-    and (@is_turntable or every cell: Cell { @has_at(0, cell) == piece.has(cell) })
+  @track.suits(piece)
+    and (@track.is_turntable or every cell: Cell { @has_at(0, cell) == piece.has(cell) })
 }
 
 pub fn Figure.new(piece: Piece) -> Figure {
   claim result.depicts(piece)
 
-  notch_count = piece.notch_count()
-  (right, up) = match piece.travel {
-    :fixed => (0, 0)
-    :slide(cells) => (cells.sign(), 0)
-    :fly(cells) => (0, cells.sign())
-    :turn(_) => {
-      bodies = turning.pose_bodies(piece)
-      var reach = box.nowhere
-      for each in bodies { reach = reach.hull(each.bounds) }
-
-      var turntable = Figure { bodies, is_turntable: true, notch_count, reach }
-      if piece.is_secret { turntable.add_arcs() }
-      return turntable
-    }
+  track = Track(piece)
+  if not track.is_turntable {
+    only = body.of_piece(piece)
+    return Figure { reach: track.reach(only.bounds), bodies: [only], track }
   }
 
-  only = body.of_piece(piece)
-  reach = only.bounds.hull(only.bounds.shifted(right * (notch_count - 1), up * (notch_count - 1)))
-  Figure { bodies: [only], right, up, notch_count, reach }
+  bodies = turning.pose_bodies(piece)
+  var reach = box.nowhere
+  for each in bodies { reach = reach.hull(each.bounds) }
+
+  var turntable = Figure { bodies, track, reach }
+  if piece.is_secret { turntable.add_arcs() }
+  turntable
 }
 
 // The planner sweeps a secret piece's moves again and again. So its gaps are joined in twos, fours,
 // eights and so on, and even a long turn is made of just a few.
 fn Figure.add_arcs(edit self) {
-  proved require @is_turntable
+  proved require @track.is_turntable
   claim identical(self, Figure { ..old self, arcs: @arcs })
 
   cuts = patch.cuts_for(@bodies, @reach, [])
-  @arcs = List.filled_by(@notch_count, _ => List<Arc>())
+  @arcs = List.filled_by(@track.notch_count, _ => List<Arc>())
   var steps = 2
-  while steps <= @notch_count {
-    for notch in 0..@notch_count - steps + 1 by steps {
+  while steps <= @track.notch_count {
+    for notch in 0..@track.notch_count - steps + 1 by steps {
       body = patch.arc_of(self, cuts, notch, steps)
       @arcs[notch].push(Arc { steps, body })
     }
@@ -175,7 +149,7 @@ fn Figure.add_arcs(edit self) {
 // Returns the space of as many of a turntable's steps forward from a notch as one body has, up to
 // `most`, and how many that is.
 pub inline fn Figure.longest_arc(self, notch: Int, most: Int) -> (Placed, Int) {
-  proved require @is_turntable and 0 <= notch < @notch_count and most > 0
+  proved require @track.is_turntable and 0 <= notch < @track.notch_count and most > 0
   claim @stays_in(result.0.body, notch, result.1) and result.0.right == 0 and result.0.up == 0
 
   if @arcs.get(notch) is some(arcs) and arcs.last_where(it => it.steps <= most) is some(arc) {
@@ -193,33 +167,26 @@ pub fn Figure.drop_gaps(edit self) {
 }
 
 pub spec fn Figure.has_notches_of(self, whole: Figure) -> Bool {
-  @notch_count == whole.notch_count
-    and @right == whole.right
-    and @up == whole.up
-    and @is_turntable == whole.is_turntable
+  identical(@track, whole.track)
     and @bodies.size == whole.bodies.size
     and every pose in 0..@bodies.size {
       pose % 2 == 1 or identical(@bodies[pose], whole.bodies[pose])
     }
 }
 
-pub fn Figure.pose_count(self) -> Int { 2 * @notch_count - Int(not @is_turntable) }
-
-pub fn Figure.gap_count(self) -> Int { @notch_count - Int(not @is_turntable) }
-
 pub inline fn Figure.at_notch(self, notch: Int) -> Placed {
-  claim identical(result.body, @bodies[if @is_turntable { 2 * notch } else { 0 }])
-  claim result.right == @right * notch and result.up == @up * notch
+  claim identical(result.body, @bodies[if @track.is_turntable { 2 * notch } else { 0 }])
+  claim result.right == @track.right * notch and result.up == @track.up * notch
   claim every cell: Cell { result.has(cell) == @has_at(notch, cell) }
 
-  body = @bodies[if @is_turntable { moves.standing(notch) } else { 0 }]
-  Placed { body, right: @right * notch, up: @up * notch }
+  body = @bodies[if @track.is_turntable { moves.standing(notch) } else { 0 }]
+  Placed { body, right: @track.right * notch, up: @track.up * notch }
 }
 
 // Whether the piece takes up a spot in a pose.
 pub fn Figure.is_at(self, pose: Int, spot: Spot) -> Bool {
   claim result == @has(pose, spot.cell())
 
-  if @is_turntable { return Placed { body: @bodies[pose] }.is_at(spot) }
+  if @track.is_turntable { return Placed { body: @bodies[pose] }.is_at(spot) }
   @at_notch(moves.notch_of(pose)).is_at(spot) or @at_notch(moves.notch_of(pose + 1)).is_at(spot)
 }

@@ -8,11 +8,6 @@ pub fn standing(notch: Int) -> Int { 2 * notch }
 pub fn is_standing(pose: Int) -> Bool { pose & 1 == 0 }
 pub fn notch_of(pose: Int) -> Int { pose >> 1 }
 
-// Only a turntable has a gap after its last notch.
-pub fn pose_count(piece: Piece) -> Int {
-  2 * piece.notch_count() - Int(piece.travel is not :turn(_))
-}
-
 // One unbroken run of a piece, by a number of notches that's negative if it goes backward.
 pub data Move { piece: Int, origin: Int, steps: Int }
 

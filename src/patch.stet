@@ -54,15 +54,15 @@ inline fn Patch.blank(bounds: Bounds, cuts: [Int]) -> Patch {
 pub fn Patch.swept(figure: Figure, cuts: [Int], notch: Int, steps: Int, clip: Bounds) -> Patch {
   require cuts.is_sorted(), notch >= 0
 
-  claim if figure.is_turntable {
+  claim if figure.track.is_turntable {
     every cell: Cell {
       result.bounds.has(cell) or not (clip.has(cell) and figure.reach.has(cell))
     }
   }
 
   // No cell that the piece passes through is left out.
-  claim if 0 <= notch < figure.notch_count
-      and (figure.is_turntable or notch + steps < figure.notch_count) {
+  claim if 0 <= notch < figure.track.notch_count
+      and (figure.track.is_turntable or notch + steps < figure.track.notch_count) {
     every step in 0..steps {
       every cell: Cell {
         if clip.has(cell) and figure.has(figure.gap_after(notch, step), cell) { result.holds(cell) }
@@ -70,13 +70,15 @@ pub fn Patch.swept(figure: Figure, cuts: [Int], notch: Int, steps: Int, clip: Bo
     }
   }
 
-  (start, end) =
-    (figure.at_notch(notch), figure.at_notch(if figure.is_turntable { 0 } else { notch + steps }))
-  around = if figure.is_turntable { figure.reach } else { start.bounds().hull(end.bounds()) }
+  (start, end) = (
+    figure.at_notch(notch),
+    figure.at_notch(if figure.track.is_turntable { 0 } else { notch + steps }),
+  )
+  around = if figure.track.is_turntable { figure.reach } else { start.bounds().hull(end.bounds()) }
   bounds = around.common(clip)
   if bounds.is_empty() { return Patch.empty() }
   var patch = Patch.blank(bounds, cuts)
-  if figure.is_turntable {
+  if figure.track.is_turntable {
     var step = 0
     while step < steps {
       invariant every passed in 0..step {
@@ -87,7 +89,7 @@ pub fn Patch.swept(figure: Figure, cuts: [Int], notch: Int, steps: Int, clip: Bo
         }
       }
 
-      reached = (notch + step) % figure.notch_count
+      reached = (notch + step) % figure.track.notch_count
       (arc, length) = figure.longest_arc(reached, steps - step)
       patch.add(arc, 0, 0)
       prove every passed in step..step + length {
@@ -115,7 +117,8 @@ pub fn Patch.swept(figure: Figure, cuts: [Int], notch: Int, steps: Int, clip: Bo
         if clip.has(cell) and figure.has_at(passed, cell) { patch.holds(cell) }
       }
     } by {
-      spec (right, up) = (figure.right * passed - corner.right, figure.up * passed - corner.up)
+      spec (right, up) =
+        (figure.track.right * passed - corner.right, figure.track.up * passed - corner.up)
       prove corner.has(cell.shifted(-right, -up)) and bounds.has(cell)
     }
   }
@@ -491,7 +494,8 @@ pub fn all_shade_of(cover: Screen, width: Int, height: Int) -> Body {
   bounds = cover.reach.framed(width, height)
   if bounds.is_empty() { return Body() }
   var joined = Patch.blank(bounds, cuts_for(cover.shades, bounds, []))
-  (right, up) = (cover.right * (cover.notch_count - 1), cover.up * (cover.notch_count - 1))
+  (right, up) =
+    (cover.track.right * cover.track.gap_count(), cover.track.up * cover.track.gap_count())
   for body in cover.shades {
     joined.add(Placed { body, right: min(right, 0), up: min(up, 0) }, right.abs(), up.abs())
   }
@@ -501,7 +505,7 @@ pub fn all_shade_of(cover: Screen, width: Int, height: Int) -> Body {
 
 // Returns the space that a turntable passes through, in going forward from a notch.
 pub fn arc_of(figure: Figure, cuts: [Int], notch: Int, steps: Int) -> Body {
-  proved require figure.is_turntable and 0 <= notch < figure.notch_count and steps > 0
+  proved require figure.track.is_turntable and 0 <= notch < figure.track.notch_count and steps > 0
   claim figure.stays_in(result, notch, steps)
 
   Patch.swept(figure, cuts, notch, steps, figure.reach).to_body()

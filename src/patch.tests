@@ -13,7 +13,7 @@ test "a patch is swept, framed and hidden as a plain solid is" (seed: u64, build
   (figure, poses) = (Figure(piece), Shape(piece).pose_solids())
   cuts = cuts_for(figure.bodies, figure.reach, covers.map(cover => Figure(cover).reach))
   notch = rng.below(piece.notch_count())
-  steps = if figure.is_turntable {
+  steps = if figure.track.is_turntable {
     rng.between(1, 10)
   } else {
     rng.below(piece.notch_count() - notch)
@@ -51,7 +51,7 @@ test "a patch can be of just some of a piece's depths" (seed: u64, build: Build)
   figure = Figure(piece)
   front = rng.between(figure.reach.front, figure.reach.back - 1)
   clip = Bounds { ..figure.reach, front, back: rng.between(front + 1, figure.reach.back) }
-  patch = Patch.swept(figure, cuts_for(figure.bodies, clip, []), 0, figure.gap_count(), clip)
+  patch = Patch.swept(figure, cuts_for(figure.bodies, clip, []), 0, figure.track.gap_count(), clip)
   expect cells.of_body(patch.to_body())
     == cells.of_solid(solid.union(Shape(piece).pose_solids()))
       .filter(it => front <= it.2 < clip.back)

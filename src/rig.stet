@@ -244,7 +244,7 @@ fn Rig.find_hiding(self, id: Int, candidates: [Int]) -> Hiding {
 }
 
 fn Rig.find_covers(self, secret: Figure, line: Sightline, candidates: [Int]) -> List<Cover> {
-  in_view = Patch.swept(secret, line.cuts, 0, secret.gap_count(), line.slab.bounds)
+  in_view = Patch.swept(secret, line.cuts, 0, secret.track.gap_count(), line.slab.bounds)
   candidates.filter(other => in_view.is_partly_behind(@all_shade(line, other))).map(piece => Cover {
     piece,
     notches: @screen(line.viewpoint, piece).notches_meeting(line.slab.place()),
@@ -329,14 +329,16 @@ pub fn Rig.can_hide(self, viewpoint: Int, id: Int, spot: Spot) -> Bool {
 
 // Whether a piece takes up a cell in a pose.
 pub spec fn Rig.has(self, id: Int, pose: Int, cell: Cell) -> Bool {
-  @whole.get(id) is some(figure) and 0 <= pose < figure.pose_count() and figure.has(pose, cell)
+  @whole.get(id) is some(figure)
+    and 0 <= pose < figure.track.pose_count()
+    and figure.has(pose, cell)
 }
 
 // Whether a piece that stands at a notch hides a cell from a viewpoint. Its glass doesn't.
 pub spec fn Rig.hides(self, viewpoint: Int, id: Int, notch: Int, cell: Cell) -> Bool {
   (some(piece), some(figure)) = (@theater.pieces.get(id), @whole.get(id)) else return false
   from_there = @theater.viewpoint_at(viewpoint)
-  if not figure.is_turntable { return figure.is_before(piece, from_there, notch, cell) }
+  if not figure.track.is_turntable { return figure.is_before(piece, from_there, notch, cell) }
   @screen_hides(viewpoint, id, notch, from_there.place_of(cell))
 }
 

@@ -9,30 +9,27 @@ import ./box { Bounds, Cell, Spot }
 import ./figure { Figure, Placed }
 import ./seat { Viewpoint }
 import ./theater { Piece }
+import ./track { Track }
 import ./turning
 
-// A turntable has a shade for each notch. Any other piece has just one, which goes `right` and `up`
-// by a cell or none for each.
+// A turntable has a shade for each notch. Any other piece has just one, which goes along its track.
 pub type Screen {
   pub readonly shades: List<Body>,
-  pub readonly right: Int,
-  pub readonly up: Int,
-  pub readonly is_turntable: Bool,
-  pub readonly notch_count: Int,
+  pub readonly track: Track,
   pub readonly reach: Bounds,  // around its shades at all of its notches
 }
   claim every shade in @shades {
-    every notch in 0..@notch_count {
+    every notch in 0..@track.notch_count {
       every cell: Cell {
-        not shade.has(cell) or @reach.has(cell.shifted(@right * notch, @up * notch))
+        not shade.has(cell) or @reach.has(cell.shifted(@track.right * notch, @track.up * notch))
       }
     }
   }
 
 // Whether the piece's shade is straight in front of a cell, when it's at a notch.
 pub spec fn Screen.hides(self, notch: Int, cell: Cell) -> Bool {
-  @shades.get(if @is_turntable { notch } else { 0 }) is some(shade)
-    and shade.hides(cell.shifted(-@right * notch, -@up * notch))
+  @shades.get(if @track.is_turntable { notch } else { 0 }) is some(shade)
+    and shade.hides(cell.shifted(-@track.right * notch, -@track.up * notch))
 }
 
 // Unless a piece turns, its screen hides just what appears behind its own cells that aren't glass,
@@ -45,14 +42,14 @@ pub spec fn Screen.is_cast_by(
   width: Int,
   height: Int,
 ) -> Bool {
-  @notch_count == figure.notch_count
-    and (figure.is_turntable or every notch: Int {
+  @track.notch_count == figure.track.notch_count
+    and (figure.track.is_turntable or every notch: Int {
       every cell: Cell {
         place = viewpoint.place_of(cell)
         if @hides(notch, place) {
           figure.is_before(piece, viewpoint, notch, cell)
         } else {
-          not (0 <= notch < @notch_count
+          not (0 <= notch < @track.notch_count
             and place.is_framed(width, height)
             and figure.is_before(piece, viewpoint, notch, cell))
         }
@@ -73,7 +70,7 @@ pub fn Screen.new(
   proved require figure.depicts(piece)
   claim result.is_cast_by(piece, figure, viewpoint, width, height)
 
-  shades: List<Body> = if not figure.is_turntable {
+  shades: List<Body> = if not figure.track.is_turntable {
     [straight_shade(piece, figure, viewpoint, width, height)]
   } else if may_hide {
     turning.shade_bodies(piece, viewpoint)
@@ -81,26 +78,26 @@ pub fn Screen.new(
     []
   }
 
-  (right, up, notch_count) = (figure.right, figure.up, figure.notch_count)
-  reach = reach_of(shades, right, up, notch_count)
-  made = Screen { shades, right, up, is_turntable: figure.is_turntable, notch_count, reach }
-  proof if not figure.is_turntable { casts_screen(made, piece, figure, viewpoint, width, height) }
+  made = Screen { reach: reach_of(shades, figure.track), shades, track: figure.track }
+  proof if not figure.track.is_turntable {
+    casts_screen(made, piece, figure, viewpoint, width, height)
+  }
+
   made
 }
 
-fn reach_of(shades: [Body], right: Int, up: Int, notch_count: Int) -> Bounds {
-  proved require -1 <= right <= 1 and -1 <= up <= 1
+fn reach_of(shades: [Body], track: Track) -> Bounds {
   claim every shade in shades {
-    every notch in 0..notch_count {
+    every notch in 0..track.notch_count {
       every cell: Cell {
-        not shade.has(cell) or result.has(cell.shifted(right * notch, up * notch))
+        not shade.has(cell) or result.has(cell.shifted(track.right * notch, track.up * notch))
       }
     }
   }
 
   var first = box.nowhere
   for shade in shades { first = first.hull(shade.bounds) }
-  first.hull(first.shifted(right * (notch_count - 1), up * (notch_count - 1)))
+  track.reach(first)
 }
 
 fn straight_shade(
@@ -110,7 +107,7 @@ fn straight_shade(
   width: Int,
   height: Int,
 ) -> Body {
-  proved require not figure.is_turntable and figure.depicts(piece)
+  proved require not figure.track.is_turntable and figure.depicts(piece)
   claim is_shade_of(result, piece, figure, viewpoint, width, height)
 
   opaque = if piece.glass.is_empty() {
@@ -126,24 +123,24 @@ fn straight_shade(
 pub inline fn Screen.at_notch(self, notch: Int) -> Placed {
   claim every cell: Cell { result.hides(cell) == @hides(notch, cell) }
 
-  body = @shades[if @is_turntable { notch } else { 0 }]
-  Placed { body, right: @right * notch, up: @up * notch }
+  body = @shades[if @track.is_turntable { notch } else { 0 }]
+  Placed { body, right: @track.right * notch, up: @track.up * notch }
 }
 
 // Calls visit with each of some notches, and the bounds of the shade there.
 pub inline fn Screen.each_bounds(self, notches: Notches, visit: fn(Int, Bounds)) {
-  if @is_turntable {
+  if @track.is_turntable {
     for notch in notches.start..notches.end { visit(notch, @shades[notch].bounds) }
     return
   }
 
-  (first, right, up) = (@shades[0].bounds, @right, @up)
+  (first, right, up) = (@shades[0].bounds, @track.right, @track.up)
   for notch in notches.start..notches.end { visit(notch, first.shifted(right * notch, up * notch)) }
 }
 
 // Whether the piece hides a spot at any of its notches.
 pub fn Screen.can_hide(self, spot: Spot) -> Bool {
-  claim result == any notch in 0..@notch_count { @hides(notch, spot.cell()) }
+  claim result == any notch in 0..@track.notch_count { @hides(notch, spot.cell()) }
 
   if not (@reach.left <= spot.x < @reach.right
       and @reach.bottom <= spot.y < @reach.top
@@ -151,7 +148,7 @@ pub fn Screen.can_hide(self, spot: Spot) -> Bool {
     return false
   }
 
-  for notch in 0..@notch_count {
+  for notch in 0..@track.notch_count {
     if @at_notch(notch).is_before(spot) { return true }
   }
 
@@ -196,9 +193,9 @@ pub fn Screen.notches_around(self, other: Bounds) -> Notches {
 
 // Takes the least and the most that the piece may have gone right, and up.
 fn Screen.notches_within(self, right: (Int, Int), up: (Int, Int)) -> Notches {
-  var found = Notches { start: 0, end: @notch_count }
-  if @is_turntable { return found }
-  for (step, (least, most)) in [(@right, right), (@up, up)] {
+  var found = Notches { start: 0, end: @track.notch_count }
+  if @track.is_turntable { return found }
+  for (step, (least, most)) in [(@track.right, right), (@track.up, up)] {
     if least > most or (step == 0 and not least <= 0 <= most) { return no_notches }
 
     if step == 0 { continue }

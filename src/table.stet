@@ -9,6 +9,7 @@ part proofs/table
 import ./bits
 import ./moves { Move }
 import ./theater { Piece }
+import ./track { Track }
 
 // The poses from `start` up to `end`.
 pub data Poses { start: Int, end: Int }
@@ -36,11 +37,11 @@ pub type Table {
 
 pub spec fn Table.row_count(self) -> Int { @rows.size }
 
-// Starts a table that has a row for each pose.
-pub fn Table.new(circle: Int) -> Table {
+// Starts the table of a piece on this track. It's to have a row for each of the neighbor's poses.
+pub fn Table.new(track: Track) -> Table {
   claim result.slope == 0 and result.row_count() == 0
 
-  Table { lap: if circle == 0 { far } else { circle }, slope: 0, row_mask: -1 }
+  Table { lap: if track.is_turntable { track.pose_count() } else { far }, slope: 0, row_mask: -1 }
 }
 
 // Makes a table from the poses that are blocked when the neighbor is at notch 0. They may be off
@@ -143,7 +144,7 @@ pub fn Table.is_empty(self) -> Bool {
 }
 
 // Returns the neighbor's table for the piece. Neither may be one that shifts.
-pub fn Table.transposed(self, pose_count: Int, neighbor_circle: Int) -> Table {
+pub fn Table.transposed(self, pose_count: Int, neighbor: Track) -> Table {
   claim result.slope == 0
   claim every pose in 0..pose_count {
     every index in 0..@row_count() { not @row_marks(index, pose) or result.row_marks(pose, index) }
@@ -151,7 +152,7 @@ pub fn Table.transposed(self, pose_count: Int, neighbor_circle: Int) -> Table {
 
   var runs = @blocking_runs(pose_count)
   runs.sort_by_int(run => run.pose)
-  var other = Table(neighbor_circle), blocked = List<Poses>(), at = 0
+  var other = Table(neighbor), blocked = List<Poses>(), at = 0
   other.rows.reserve_exact(pose_count)
   for pose in 0..pose_count {
     invariant other.slope == 0 and other.row_count() == pose

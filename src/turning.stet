@@ -13,6 +13,7 @@ import ./moves
 import ./seat { Viewpoint }
 import ./shadow { Shadow, Span }
 import ./theater { Piece }
+import ./track { Track }
 
 // A turn is sampled so often that no point of the piece is ever further than this, in cells, from
 // where a sample has it. Each sample is widened by as much, so nothing slips between two of them.
@@ -189,7 +190,7 @@ pub fn pose_bodies(piece: Piece) -> List<Body> {
   blocks = blocks_of(upright)
 
   // A Body has claims, so `parallel.filled_by` would hold the list twice.
-  var bodies = List.filled_by(moves.pose_count(piece), _ => Body())
+  var bodies = List.filled_by(Track(piece).pose_count(), _ => Body())
   parallel.each_index(bodies.size, pose => {
     turns = turntable.samples(pose, piece.notch_count())
     runs = blocks.map(block => turntable.runs_under(block, turns))

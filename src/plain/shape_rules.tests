@@ -7,6 +7,7 @@ import /src/samples
 import /src/script
 import /src/seat { Viewpoint }
 import /src/theater { Piece }
+import /src/track { Track }
 
 fn piece_from(lines: Str) -> Piece {
   script.parse("opening 4 4\npiece it\n{lines.replace(";", "\n")}\nscene one").pieces[1]
@@ -55,7 +56,7 @@ test "every point of a turning piece is in its gap's space" (
   notches = gaps + 1
   piece = piece_from("at 60 0 20; turn {notches}; layer {thickness}; |{"#".repeat(width)}")
   poses = Shape(piece).pose_solids()
-  expect poses.size == moves.pose_count(piece)
+  expect poses.size == Track(piece).pose_count()
 
   // The point is given by its distance and bearing from the axle.
   (dx, dz) = (F64(width * (along - 500)) / 1000.0, F64(thickness * (behind - 500)) / 1000.0)

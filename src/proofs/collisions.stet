@@ -4,8 +4,8 @@ part of collisions
 // The runs have each of our notches that collides with one of theirs, less the way that they've
 // gone.
 spec fn has_notches(blocked: [Poses], slope: Int, ours: Figure, theirs: Figure) -> Bool {
-  every notch in 0..ours.notch_count {
-    every other in 0..theirs.notch_count {
+  every notch in 0..ours.track.notch_count {
+    every other in 0..theirs.track.notch_count {
       every cell: Cell {
         if ours.has_at(notch, cell) and theirs.has_at(other, cell) {
           offsets.has_notch(blocked, notch - slope * other)
@@ -22,12 +22,12 @@ proof fn shifting_misses_nothing(
   ours: Figure,
   theirs: Figure,
 ) {
-  require not ours.is_turntable and not theirs.is_turntable
+  require not ours.track.is_turntable and not theirs.track.is_turntable
   require has_notches(blocked, slope, ours, theirs) and table.shifts(blocked, slope)
   claim misses_nothing(table, ours, theirs)
 
-  prove every pose in 0..ours.pose_count() {
-    every other in 0..theirs.pose_count() {
+  prove every pose in 0..ours.track.pose_count() {
+    every other in 0..theirs.track.pose_count() {
       every cell: Cell {
         if ours.has(pose, cell) and theirs.has(other, cell) { table.marks(pose, other) }
       }
@@ -41,14 +41,14 @@ proof fn shifting_misses_nothing(
 
 // The runs have each of our poses that collides with one of theirs.
 spec fn is_row(blocked: [Poses], ours: Figure, theirs: Figure, other: Int) -> Bool {
-  every pose in 0..ours.pose_count() {
+  every pose in 0..ours.track.pose_count() {
     has_pose(blocked, pose) or not ours.collides(pose, theirs, other)
   }
 }
 
 spec fn has_rows(table: Table, ours: Figure, theirs: Figure, count: Int) -> Bool {
   table.slope == 0 and table.row_count() == count and every other in 0..count {
-    every pose in 0..ours.pose_count() {
+    every pose in 0..ours.track.pose_count() {
       table.row_marks(other, pose) or not ours.collides(pose, theirs, other)
     }
   }

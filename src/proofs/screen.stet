@@ -34,8 +34,7 @@ proof fn casts_screen(
   width: Int,
   height: Int,
 ) {
-  require not figure.is_turntable, not made.is_turntable, made.notch_count == figure.notch_count
-  require figure.depicts(piece), made.right == figure.right, made.up == figure.up
+  require not figure.track.is_turntable, figure.depicts(piece), identical(made.track, figure.track)
   require made.shades.size == 1,
     is_shade_of(made.shades[0], piece, figure, viewpoint, width, height)
   claim made.is_cast_by(piece, figure, viewpoint, width, height)
@@ -44,7 +43,10 @@ proof fn casts_screen(
     every cell: Cell {
       every z: Int {
         if made.shades[0].has(
-          Cell { ..viewpoint.place_of(cell), z }.shifted(-made.right * notch, -made.up * notch)
+          Cell { ..viewpoint.place_of(cell), z }.shifted(
+            -made.track.right * notch,
+            -made.track.up * notch,
+          )
         ) {
           figure.has_opaque_at(piece, notch, viewpoint.in_line_with(cell, z))
         }
@@ -52,11 +54,12 @@ proof fn casts_screen(
     }
   } by {
     // That place in the shade is where one of the piece's opaque cells appears at notch 0.
-    spec at_start = viewpoint.in_line_with(cell, z).shifted(-made.right * notch, -made.up * notch)
+    spec at_start =
+      viewpoint.in_line_with(cell, z).shifted(-made.track.right * notch, -made.track.up * notch)
     prove made.shades[0].has(viewpoint.place_of(at_start)) and piece.has_opaque(at_start)
   }
 
-  prove every notch in 0..made.notch_count {
+  prove every notch in 0..made.track.notch_count {
     every cell: Cell {
       every z: Int {
         if z < cell.z
@@ -68,7 +71,7 @@ proof fn casts_screen(
     }
   } by {
     spec nearer = viewpoint.in_line_with(cell, z)
-    spec at_start = nearer.shifted(-made.right * notch, -made.up * notch)
+    spec at_start = nearer.shifted(-made.track.right * notch, -made.track.up * notch)
     prove piece.has_opaque(at_start) and figure.has_at(0, at_start) and figure.reach.has(nearer)
     prove made.shades[0].has(viewpoint.place_of(at_start))
   }
