@@ -1,4 +1,4 @@
-// How a rig's parts answer to each other. Only the proofs in rig.stet use these.
+// How a rig's parts answer to each other. Only the proofs of the rig use these.
 part of rig
 
 spec fn is_tabled(figures: [Figure], all: [List<Neighbor>], id: Int, other: Int) -> Bool {
