@@ -8,7 +8,7 @@ import ./stage { Stage }
 
 // Calls visit with each piece that could hide more of a move's first step, and its best notch.
 // That's the one that hides most of the step, then most of the whole move, then the nearest.
-// A cell counts once for each viewpoint that it's seen from.
+// A cell counts once for each viewer who sees it.
 pub fn each_best_notch(stage: Stage, move: Move, visit: fn(Int, Int)) {
   first_step = move.first_steps(1)
   (step, whole) = (Seen(stage, first_step), Seen(stage, move))
@@ -78,7 +78,7 @@ fn Seen.can_be_lessened_by(self, cover: Int) -> Bool {
 fn Seen.left(self, cover: Int, notch: Int) -> Int {
   var left = @count
   for it in @glimpses {
-    if not it.place.meets(@rig.screen(it.line.viewpoint, cover).at_notch(notch).bounds().shadow()) {
+    if not it.place.meets(@rig.screen(it.line.viewer, cover).at_notch(notch).bounds().shadow()) {
       continue
     }
 
@@ -92,7 +92,7 @@ fn Seen.left(self, cover: Int, notch: Int) -> Int {
 // and the most cells that it could hide there, by just its bounds.
 inline fn Seen.each_hope(self, cover: Int, notches: Notches, visit: fn(Int, Int)) {
   for it in @glimpses {
-    (theirs, place, count) = (@rig.screen(it.line.viewpoint, cover), it.place, it.count)
+    (theirs, place, count) = (@rig.screen(it.line.viewer, cover), it.place, it.count)
     theirs.each_bounds(theirs.notches_meeting(place).common(notches), (notch, bounds) => {
       both = place.common(bounds.shadow())
       if both.is_empty() { return }
@@ -108,7 +108,7 @@ inline fn Seen.each_hope(self, cover: Int, notches: Notches, visit: fn(Int, Int)
 fn Seen.notches_meeting(self, cover: Int) -> Notches {
   var notches = screen.no_notches
   for it in @glimpses {
-    notches = notches.hull(@rig.screen(it.line.viewpoint, cover).notches_meeting(it.place))
+    notches = notches.hull(@rig.screen(it.line.viewer, cover).notches_meeting(it.place))
   }
 
   notches
@@ -118,7 +118,7 @@ fn Seen.notches_meeting(self, cover: Int) -> Notches {
 fn Seen.notches_around(self, cover: Int) -> Notches {
   var notches = Notches { start: 0, end: @rig.piece(cover).notch_count() }
   for it in @glimpses {
-    notches = notches.common(@rig.screen(it.line.viewpoint, cover).notches_around(it.place))
+    notches = notches.common(@rig.screen(it.line.viewer, cover).notches_around(it.place))
   }
 
   notches

@@ -102,8 +102,8 @@ fn objection_text(rig: Rig, objection: Objection) -> Text {
 fn stuck_text(rig: Rig, stuck: Stuck) -> Text {
   name = rig.piece(stuck.piece).name
   match stuck.cause {
-    :no_cover(viewpoint) if viewpoint == theater.in_front => "nothing can hide {name}"
-    :no_cover(viewpoint) => "nothing can hide {name} from {rig.theater.seats[viewpoint - 1].name}"
+    :no_cover(viewer) if viewer == theater.in_front => "nothing can hide {name}"
+    :no_cover(viewer) => "nothing can hide {name} from {rig.theater.seats[viewer - 1].name}"
     :no_way => "no order of moves gets {name} to its place with the others in theirs"
     :gave_up => "the search for a way to move {name} gave up (a larger --effort may find one)"
   }

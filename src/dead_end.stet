@@ -15,57 +15,57 @@ pub spec fn has_to_move(start: Stage, goals: [Int], id: Int) -> Bool {
 }
 
 // A secret piece has to move, and each way from its start to its goal is beyond hiding from one
-// viewpoint.
-pub spec fn cannot_hide(start: Stage, goals: [Int], id: Int, viewpoint: Int) -> Bool {
+// viewer.
+pub spec fn cannot_hide(start: Stage, goals: [Int], id: Int, viewer: Int) -> Bool {
   (rig, origin) = (start.rig, (start.poses.get(id) else 0).floor_div(2))
   piece = rig.theater.pieces.get(id) else return false
   straight = (goals.get(id) else origin) - origin
   has_to_move(start, goals, id)
-    and is_bare_way(rig, viewpoint, id, origin, straight)
+    and is_bare_way(rig, viewer, id, origin, straight)
     and (piece.travel is not :turn(notches)
-      or is_bare_way(rig, viewpoint, id, origin, straight - straight.sign() * notches))
+      or is_bare_way(rig, viewer, id, origin, straight - straight.sign() * notches))
 }
 
-spec fn is_bare_way(rig: Rig, viewpoint: Int, id: Int, origin: Int, steps: Int) -> Bool {
+spec fn is_bare_way(rig: Rig, viewer: Int, id: Int, origin: Int, steps: Int) -> Bool {
   any route: Move {
     route.piece == id
       and route.origin == origin
       and route.steps == steps
-      and is_beyond_hiding(rig, viewpoint, route)
+      and is_beyond_hiding(rig, viewer, route)
   }
 }
 
 // A secret move passes through a cell that's in view, and that no other piece hides at any
 // of its notches.
-pub spec fn is_beyond_hiding(rig: Rig, viewpoint: Int, route: Move) -> Bool {
+pub spec fn is_beyond_hiding(rig: Rig, viewer: Int, route: Move) -> Bool {
   any cell: Cell {
     rig.sweeps(route, cell)
-      and rig.is_framed(viewpoint, cell)
-      and is_bare(rig, viewpoint, route.piece, rig.piece_count(), cell)
+      and rig.is_framed(viewer, cell)
+      and is_bare(rig, viewer, route.piece, rig.piece_count(), cell)
   }
 }
 
 // None of the first few pieces can hide a cell of a secret one.
-spec fn is_bare(rig: Rig, viewpoint: Int, secret: Int, count: Int, cell: Cell) -> Bool {
+spec fn is_bare(rig: Rig, viewer: Int, secret: Int, count: Int, cell: Cell) -> Bool {
   every id in 0..count {
     every notch in 0..(rig.theater.pieces.get(id)?.notch_count() else 0) {
-      id == secret or not rig.hides(viewpoint, id, notch, cell)
+      id == secret or not rig.hides(viewer, id, notch, cell)
     }
   }
 }
 
 // Whether a spot shows that a move is beyond hiding.
-pub fn is_bare_spot(rig: Rig, viewpoint: Int, route: Move, spot: Spot) -> Bool {
-  claim if result { is_beyond_hiding(rig, viewpoint, route) }
+pub fn is_bare_spot(rig: Rig, viewer: Int, route: Move, spot: Spot) -> Bool {
+  claim if result { is_beyond_hiding(rig, viewer, route) }
 
   piece = rig.piece(route.piece)
-  place = rig.theater.viewpoint(viewpoint).place(spot)
+  place = rig.theater.viewpoint(viewer).place(spot)
   is_framed = spot.y >= 0 and 0 <= place.x < rig.theater.width and 0 <= place.y < rig.theater.height
   if not (is_framed and piece.is_secret and route.is_on_track(piece)) { return false }
   for id in 0..rig.piece_count() {
-    invariant is_bare(rig, viewpoint, route.piece, id, spot.cell())
+    invariant is_bare(rig, viewer, route.piece, id, spot.cell())
 
-    if id != route.piece and rig.can_hide(viewpoint, id, spot) { return false }
+    if id != route.piece and rig.can_hide(viewer, id, spot) { return false }
   }
 
   for step in 0..route.length() {

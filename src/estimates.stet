@@ -49,10 +49,10 @@ fn secret_obstacles(stage: Stage, route: Move, last: Move, edit recall: Recall) 
   exposed = exposed_count(stage, route, last, edit recall)
   if exposed == 0 { return blockers }
   size = recall.sweep_size(route, () => stage.rig.sweep(route).cell_count())
-  blockers + 1.0 + 8.0 * F64(exposed * stage.rig.theater.viewpoint_count()) / F64(size)
+  blockers + 1.0 + 8.0 * F64(exposed * stage.rig.theater.viewer_count()) / F64(size)
 }
 
-// A cell counts once for each viewpoint that it's seen from.
+// A cell counts once for each viewer who sees it.
 fn exposed_count(stage: Stage, route: Move, last: Move, edit recall: Recall) -> Int {
   var count = 0
   for line in 0..stage.rig.sightlines(route.piece).size {

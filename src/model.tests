@@ -11,7 +11,7 @@ pub type Model {
   rig: read Rig,
   cells: List<List<Set<Cell>>>,  // by piece and pose
   viewpoints: List<Viewpoint>,
-  shades: List<List<List<Set<Cell>>>>,  // by viewpoint, piece and notch, where they appear
+  shades: List<List<List<Set<Cell>>>>,  // by viewer, piece and notch, where they appear
 }
 
 pub fn Model.new(rig: Rig) -> Model {
@@ -38,8 +38,8 @@ pub fn Model.is_safe(self, poses: [Int], id: Int) -> Bool {
       if other != id and @cells[other][pose].has(cell) { return false }
     }
 
-    for viewpoint in 0..@viewpoints.size {
-      if must_hide and @is_seen(poses, viewpoint, cell) { return false }
+    for viewer in 0..@viewpoints.size {
+      if must_hide and @is_seen(poses, viewer, cell) { return false }
     }
   }
 
@@ -62,8 +62,8 @@ pub fn Model.nearest(self, notches: [Int], x: Int, y: Int) -> Int? {
 }
 
 // Returns where a cell appears, if that's in the opening and the cell isn't under the floor.
-fn Model.place_of(self, viewpoint: Int, cell: Cell) -> Cell? {
-  (right, up) = shape.shift(@viewpoints[viewpoint], cell.2)
+fn Model.place_of(self, viewer: Int, cell: Cell) -> Cell? {
+  (right, up) = shape.shift(@viewpoints[viewer], cell.2)
   (x, y) = (cell.0 + right, cell.1 + up)
   if cell.1 < 0 or not (0 <= x < @rig.theater.width and 0 <= y < @rig.theater.height) {
     return none
@@ -72,24 +72,24 @@ fn Model.place_of(self, viewpoint: Int, cell: Cell) -> Cell? {
   (x, y, cell.2)
 }
 
-fn Model.is_seen(self, poses: [Int], viewpoint: Int, cell: Cell) -> Bool {
-  (x, y, depth) = @place_of(viewpoint, cell) else return false
+fn Model.is_seen(self, poses: [Int], viewer: Int, cell: Cell) -> Bool {
+  (x, y, depth) = @place_of(viewer, cell) else return false
   if poses[theater.curtain] == 2 * @rig.theater.height { return false }
   for other, pose in poses {
     if pose % 2 == 1 { continue }
     for z in 0..depth {
-      if @shades[viewpoint][other][pose / 2].has((x, y, z)) { return false }
+      if @shades[viewer][other][pose / 2].has((x, y, z)) { return false }
     }
   }
 
   true
 }
 
-// Whether a piece has a cell in view from a viewpoint that no other hides at any notch.
-pub fn Model.is_bare(self, viewpoint: Int, id: Int, pose: Int) -> Bool {
+// Whether a piece has a cell in a viewer's sight that no other hides at any notch.
+pub fn Model.is_bare(self, viewer: Int, id: Int, pose: Int) -> Bool {
   @cells[id][pose].any(cell => {
-    (x, y, depth) = @place_of(viewpoint, cell) else return false
-    for other, all in @shades[viewpoint] {
+    (x, y, depth) = @place_of(viewer, cell) else return false
+    for other, all in @shades[viewer] {
       for shade in all {
         for z in 0..depth {
           if other != id and shade.has((x, y, z)) { return false }

@@ -14,7 +14,7 @@ import ./theater
 import ./tidy
 
 // `no_cover` and `no_way` are certain. After `gave_up`, there may still be a way. `no_cover` has
-// the first viewpoint that the piece can't be hidden from.
+// the first viewer that the piece can't be hidden from.
 pub type Cause = no_cover(Int) | no_way | gave_up
 pub data Stuck { piece: Int, cause: Cause }
 
@@ -36,8 +36,8 @@ pub fn find(
     dead_end.has_no_way(start, goals) and dead_end.has_to_move(start, goals, blamed)
   }
 
-  claim if fails Stuck { piece: secret, cause: :no_cover(viewpoint) } {
-    dead_end.cannot_hide(start, goals, secret, viewpoint)
+  claim if fails Stuck { piece: secret, cause: :no_cover(viewer) } {
+    dead_end.cannot_hide(start, goals, secret, viewer)
   }
 
   claim if fails Stuck { cause: :gave_up, .. } { Search.run(effort: effort) returned :gave_up }
@@ -51,8 +51,8 @@ pub fn find(
       if stage.allows(route) {
         sequence.push(route)
       } else {
-        if first_without_cover(start, goals, piece) is some(viewpoint) {
-          fail Stuck { piece, cause: :no_cover(viewpoint) }
+        if first_without_cover(start, goals, piece) is some(viewer) {
+          fail Stuck { piece, cause: :no_cover(viewer) }
         }
 
         errand = Errand { piece, goals, is_settled, prices: preferences.prices }
@@ -136,18 +136,18 @@ fn piece_to_blame(start: Stage, goals: [Int], stuck: Int) -> Int {
     else panic("pieces that are all at their goals aren't stuck")
 }
 
-// Returns the first viewpoint from which nothing can hide a secret piece on its way to its goal.
+// Returns the first viewer from whom nothing can hide a secret piece on its way to its goal.
 fn first_without_cover(stage: Stage, goals: [Int], id: Int) -> Int? {
-  claim if result is some(viewpoint) { dead_end.cannot_hide(stage, goals, id, viewpoint) }
+  claim if result is some(viewer) { dead_end.cannot_hide(stage, goals, id, viewer) }
 
   (piece, origin) = (stage.rig.piece(id), stage.notch(id))
   direct = Move { piece: id, origin, steps: goals[id] - origin }
   if not piece.is_secret or direct.steps == 0 { return none }
-  for viewpoint in 0..stage.rig.theater.viewpoint_count() {
-    if is_always_seen(stage, viewpoint, direct)
+  for viewer in 0..stage.rig.theater.viewer_count() {
+    if is_always_seen(stage, viewer, direct)
         and (piece.travel is not :turn(notches)
-          or is_always_seen(stage, viewpoint, direct.other_way(notches))) {
-      return viewpoint
+          or is_always_seen(stage, viewer, direct.other_way(notches))) {
+      return viewer
     }
   }
 
@@ -155,12 +155,12 @@ fn first_without_cover(stage: Stage, goals: [Int], id: Int) -> Int? {
 }
 
 // Whether a secret move would be seen even if each cover could be at all of its notches at once.
-fn is_always_seen(stage: Stage, viewpoint: Int, route: Move) -> Bool {
-  claim if result { dead_end.is_beyond_hiding(stage.rig, viewpoint, route) }
+fn is_always_seen(stage: Stage, viewer: Int, route: Move) -> Bool {
+  claim if result { dead_end.is_beyond_hiding(stage.rig, viewer, route) }
 
   rig = stage.rig
   for line in rig.sightlines(route.piece) {
-    if line.viewpoint != viewpoint { continue }
+    if line.viewer != viewer { continue }
     var seen = stage.in_view(route, line)
     for cover in line.covers {
       if seen.is_empty() { break }
@@ -168,7 +168,7 @@ fn is_always_seen(stage: Stage, viewpoint: Int, route: Move) -> Bool {
     }
 
     spot = seen.any_spot() else continue
-    if not dead_end.is_bare_spot(rig, viewpoint, route, spot) {
+    if not dead_end.is_bare_spot(rig, viewer, route, spot) {
       panic("what's left of a patch is in no cover's shadow")
     }
 

@@ -24,7 +24,7 @@ pub type Rig {
   figures: List<Figure>,
   whole: ProofOnly<List<Figure>>,  // the figures, before any gaps were dropped
   all_neighbors: List<List<Neighbor>>,
-  screens: List<List<Screen>>,        // by viewpoint and piece
+  screens: List<List<Screen>>,        // by viewer and piece
   all_shades: List<List<Body>> = [],  // likewise, each cover's shades at all of its notches at once
   hidings: List<Hiding> = [],
 }
@@ -36,10 +36,10 @@ pub type Rig {
   }
   claim @figures.size == @whole.size
   claim every id in 0..@figures.size { stands_for(@figures[id], @whole[id], @theater.pieces[id]) }
-  // Each viewpoint has the pieces' own screens, and a sightline to each secret cell that's in view.
+  // Each viewer has the pieces' own screens, and a sightline to each secret cell that's in view.
   claim @screens.size == @theater.seats.size + 1
-  claim every viewpoint in 0..@screens.size {
-    are_cast(@screens[viewpoint], @whole, @theater, @theater.viewpoint_at(viewpoint))
+  claim every viewer in 0..@screens.size {
+    are_cast(@screens[viewer], @whole, @theater, @theater.viewpoint_at(viewer))
   }
   claim every id in 0..@hidings.size { are_sightlines_of(@hidings[id].lines, @theater, @whole, id) }
   claim @all_neighbors.size == @theater.pieces.size
@@ -70,8 +70,8 @@ pub fn Rig.new(take described: Theater) -> Rig {
   all_neighbors = find_neighbors(figures)
   for id, neighbors in all_neighbors { check_tables(described.pieces, id, neighbors) }
   screens = List.filled_by(
-    described.viewpoint_count(),
-    number => find_screens(described, figures, described.viewpoint(number)),
+    described.viewer_count(),
+    viewer => find_screens(described, figures, described.viewpoint(viewer)),
   )
   var rig = Rig { theater: described, all_neighbors, screens, whole: proof_only(figures), figures }
   rig.add_hidings()

@@ -58,8 +58,8 @@ pub spec fn is_in_time(timetable: Timetable, scene: Scene) -> Bool {
 pub spec fn is_upheld(objection: Objection, start: Stage, scene: Scene) -> Bool {
   match objection {
     :too_slow(ticks) => scene.limit is some(limit) and ticks > limit
-    :stuck(Stuck { piece, cause: :no_cover(viewpoint) }) =>
-      dead_end.cannot_hide(start, scene.notches, piece, viewpoint)
+    :stuck(Stuck { piece, cause: :no_cover(viewer) }) =>
+      dead_end.cannot_hide(start, scene.notches, piece, viewer)
     :stuck(Stuck { piece, cause: :no_way }) => dead_end.has_no_way(start, scene.notches)
       and dead_end.has_to_move(start, scene.notches, piece)
     :stuck(Stuck { cause: :gave_up, .. }) => true

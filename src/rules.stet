@@ -81,16 +81,16 @@ pub spec fn is_discreet(rig: Rig, poses: [Int], id: Int) -> Bool {
 
 // Nobody sees a cell, from straight in front or from any of the seats.
 pub spec fn is_unseen(rig: Rig, poses: [Int], cell: Cell) -> Bool {
-  every viewpoint in 0..=rig.theater.seats.size { is_unseen_from(rig, poses, viewpoint, cell) }
+  every viewer in 0..=rig.theater.seats.size { is_unseen_from(rig, poses, viewer, cell) }
 }
 
 // A cell is under the floor, appears outside the opening, is behind the closed curtain, or is
 // hidden by one piece that's standing still.
-pub spec fn is_unseen_from(rig: Rig, poses: [Int], viewpoint: Int, cell: Cell) -> Bool {
-  not rig.is_framed(viewpoint, cell)
+pub spec fn is_unseen_from(rig: Rig, poses: [Int], viewer: Int, cell: Cell) -> Bool {
+  not rig.is_framed(viewer, cell)
     or poses.get(theater.curtain) == 2 * rig.theater.height
     or any id in 0..poses.size {
-      not is_moving(poses[id]) and rig.hides(viewpoint, id, poses[id].floor_div(2), cell)
+      not is_moving(poses[id]) and rig.hides(viewer, id, poses[id].floor_div(2), cell)
     }
 }
 

@@ -4,17 +4,17 @@ part of rig
 // A piece that can hide some of a secret one, and the only notches at which it might.
 pub data Cover { piece: Int, notches: Notches }
 
-// A part of a secret piece's space that's in view from one viewpoint, and all at one shift. From
+// A part of a secret piece's space that's in one viewer's sight, and all at one shift. From
 // straight in front, one of these has all that's in view. Its covers are those that can hide some
 // of it.
-pub data Sightline { viewpoint: Int, slab: Slab, cuts: List<Int>, covers: List<Cover> = [] }
+pub data Sightline { viewer: Int, slab: Slab, cuts: List<Int>, covers: List<Cover> = [] }
 
 pub spec fn Sightline.suits(self, described: Theater) -> Bool {
-  @slab.suits(described.viewpoint_at(@viewpoint))
+  @slab.suits(described.viewpoint_at(@viewer))
 }
 
-pub spec fn Sightline.has(self, described: Theater, viewpoint: Int, cell: Cell) -> Bool {
-  @viewpoint == viewpoint and @suits(described) and @slab.bounds.has(cell)
+pub spec fn Sightline.has(self, described: Theater, viewer: Int, cell: Cell) -> Bool {
+  @viewer == viewer and @suits(described) and @slab.bounds.has(cell)
 }
 
 // Where a secret piece may be seen, what can hide it, and the depths to cut its patches at.
@@ -56,25 +56,25 @@ fn Rig.add_hidings(edit self) {
   @hidings = parallel.filled_by(@piece_count(), id => @find_hiding(id, candidates[id]))
 }
 
-// Returns them in order of their viewpoints. Each gets those of the cuts that are within it.
+// Returns them in order of their viewers. Each gets those of the cuts that are within it.
 fn find_sightlines(described: Theater, space: Bounds, cuts: [Int]) -> List<Sightline> {
-  claim every viewpoint in 0..=described.seats.size {
-    has_all_in_view(result, described, viewpoint, space)
+  claim every viewer in 0..=described.seats.size {
+    has_all_in_view(result, described, viewer, space)
   }
 
   above_floor = Bounds { ..space, bottom: max(space.bottom, 0) }
   var lines = List<Sightline>()
-  for viewpoint in 0..described.viewpoint_count() {
-    slabs = described.viewpoint(viewpoint).slabs(above_floor, described.width, described.height)
+  for viewer in 0..described.viewer_count() {
+    slabs = described.viewpoint(viewer).slabs(above_floor, described.width, described.height)
     for at, slab in slabs {
-      invariant every passed in 0..viewpoint { has_all_in_view(lines, described, passed, space) }
+      invariant every passed in 0..viewer { has_all_in_view(lines, described, passed, space) }
       invariant every passed in slabs[..at] {
-        any line in lines { line.viewpoint == viewpoint and line.slab == passed }
+        any line in lines { line.viewer == viewer and line.slab == passed }
       }
 
       first = cuts.partition_point(z => z <= slab.bounds.front)
       end = cuts.partition_point(z => z < slab.bounds.back)
-      lines.push(Sightline { viewpoint, slab, cuts: cuts[first..end] })
+      lines.push(Sightline { viewer, slab, cuts: cuts[first..end] })
     }
   }
 
@@ -87,7 +87,7 @@ fn Rig.may_cover(self, id: Int) -> List<Int> {
   lines = find_sightlines(@theater, @figures[id].reach, [])
   List.filled_by(@piece_count(), other => other).filter(other => {
     other != id
-      and lines.any(line => @screen(line.viewpoint, other).reach.shadow().meets(line.slab.place()))
+      and lines.any(line => @screen(line.viewer, other).reach.shadow().meets(line.slab.place()))
   })
 }
 
@@ -110,11 +110,11 @@ fn Rig.find_covers(self, secret: Figure, line: Sightline, candidates: [Int]) -> 
   in_view = Patch.swept(secret, line.cuts, 0, secret.track.gap_count(), line.slab.bounds)
   candidates.filter(other => in_view.is_partly_behind(@all_shade(line, other))).map(piece => Cover {
     piece,
-    notches: @screen(line.viewpoint, piece).notches_meeting(line.slab.place()),
+    notches: @screen(line.viewer, piece).notches_meeting(line.slab.place()),
   })
 }
 
-pub inline fn Rig.screen(self, viewpoint: Int, id: Int) -> read Screen { @screens[viewpoint][id] }
+pub inline fn Rig.screen(self, viewer: Int, id: Int) -> read Screen { @screens[viewer][id] }
 
 // Returns the scenery that could ever hide some of a secret piece from anyone. Other pieces have
 // none.
@@ -127,10 +127,10 @@ pub spec fn Rig.covers_of(self, id: Int) -> [Int] {
 // Returns the parts of a secret piece's space that anyone can see into. Other pieces have none.
 pub inline fn Rig.sightlines(self, id: Int) -> [Sightline] {
   claim every move: Move {
-    every viewpoint in 0..=@theater.seats.size {
+    every viewer in 0..=@theater.seats.size {
       every cell: Cell {
-        if move.piece == id and @sweeps(move, cell) and @is_framed(viewpoint, cell) {
-          any line in result { line.has(@theater, viewpoint, cell) }
+        if move.piece == id and @sweeps(move, cell) and @is_framed(viewer, cell) {
+          any line in result { line.has(@theater, viewer, cell) }
         }
       }
     }
@@ -150,43 +150,43 @@ pub inline fn Rig.sightlines(self, id: Int) -> [Sightline] {
 // along a sightline.
 pub inline fn Rig.shade(self, line: Sightline, cover: Int, notch: Int) -> Placed {
   claim every cell: Cell {
-    if line.has(@theater, line.viewpoint, cell) and result.hides(cell) {
-      @hides(line.viewpoint, cover, notch, cell)
+    if line.has(@theater, line.viewer, cell) and result.hides(cell) {
+      @hides(line.viewer, cover, notch, cell)
     }
   }
 
-  @screen(line.viewpoint, cover).at_notch(notch).shifted(-line.slab.right, -line.slab.up)
+  @screen(line.viewer, cover).at_notch(notch).shifted(-line.slab.right, -line.slab.up)
 }
 
 // Returns such a shade that hides all that a cover does at one notch or another.
 pub fn Rig.all_shade(self, line: Sightline, cover: Int) -> Placed {
-  Placed { body: @all_shades[line.viewpoint][cover], right: -line.slab.right, up: -line.slab.up }
+  Placed { body: @all_shades[line.viewer][cover], right: -line.slab.right, up: -line.slab.up }
 }
 
-// Whether a piece hides a spot from a viewpoint at any of its notches. The spot has to be in view.
-pub fn Rig.can_hide(self, viewpoint: Int, id: Int, spot: Spot) -> Bool {
-  claim if @is_framed(viewpoint, spot.cell()) {
-    result == any notch in 0..@piece(id).notch_count() { @hides(viewpoint, id, notch, spot.cell()) }
+// Whether a piece hides a spot from a viewer at any of its notches. The spot has to be in view.
+pub fn Rig.can_hide(self, viewer: Int, id: Int, spot: Spot) -> Bool {
+  claim if @is_framed(viewer, spot.cell()) {
+    result == any notch in 0..@piece(id).notch_count() { @hides(viewer, id, notch, spot.cell()) }
   }
 
-  @screen(viewpoint, id).can_hide(@theater.viewpoint(viewpoint).place(spot))
+  @screen(viewer, id).can_hide(@theater.viewpoint(viewer).place(spot))
 }
 
-// Whether a piece that stands at a notch hides a cell from a viewpoint. Its glass doesn't.
-pub spec fn Rig.hides(self, viewpoint: Int, id: Int, notch: Int, cell: Cell) -> Bool {
+// Whether a piece that stands at a notch hides a cell from a viewer. Its glass doesn't.
+pub spec fn Rig.hides(self, viewer: Int, id: Int, notch: Int, cell: Cell) -> Bool {
   (some(piece), some(figure)) = (@theater.pieces.get(id), @whole.get(id)) else return false
-  from_there = @theater.viewpoint_at(viewpoint)
+  from_there = @theater.viewpoint_at(viewer)
   if not figure.track.is_turntable { return figure.is_before(piece, from_there, notch, cell) }
-  @screen_hides(viewpoint, id, notch, from_there.place_of(cell))
+  @screen_hides(viewer, id, notch, from_there.place_of(cell))
 }
 
-pub spec fn Rig.screen_hides(self, viewpoint: Int, id: Int, notch: Int, place: Cell) -> Bool {
-  @screens.get(viewpoint) is some(all) and all.get(id) is some(it) and it.hides(notch, place)
+pub spec fn Rig.screen_hides(self, viewer: Int, id: Int, notch: Int, place: Cell) -> Bool {
+  @screens.get(viewer) is some(all) and all.get(id) is some(it) and it.hides(notch, place)
 }
 
 // Whether a cell is above the floor, and appears inside the opening.
-pub spec fn Rig.is_framed(self, viewpoint: Int, cell: Cell) -> Bool {
-  @theater.shows(viewpoint, cell)
+pub spec fn Rig.is_framed(self, viewer: Int, cell: Cell) -> Bool {
+  @theater.shows(viewer, cell)
 }
 
 pub spec fn Rig.sweeps(self, move: Move, cell: Cell) -> Bool {

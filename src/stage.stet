@@ -83,8 +83,8 @@ pub fn Stage.in_view(self, move: Move, line: Sightline, without: Int? = none) ->
 
 spec fn Stage.is_all_seen_in(self, seen: Patch, move: Move, line: Sightline) -> Bool {
   every cell: Cell {
-    if @rig.sweeps(move, cell) and line.has(@rig.theater, line.viewpoint, cell) {
-      seen.holds(cell) or rules.is_unseen_from(@rig, @poses, line.viewpoint, cell)
+    if @rig.sweeps(move, cell) and line.has(@rig.theater, line.viewer, cell) {
+      seen.holds(cell) or rules.is_unseen_from(@rig, @poses, line.viewer, cell)
     }
   }
 }

@@ -59,24 +59,25 @@ pub data Theater {
   scenes: List<Scene>,
 }
 
-// Viewpoint 0 is straight in front, which always counts. The seats' come after it, in their order.
+// A viewer is the number of a viewpoint. Viewer 0 is straight in front, and always counts. Those in
+// the seats come next, in the script's order.
 pub const in_front = 0
 
-pub fn Theater.viewpoint_count(self) -> Int { 1 + @seats.size }
+pub fn Theater.viewer_count(self) -> Int { 1 + @seats.size }
 
-pub fn Theater.viewpoint(self, number: Int) -> Viewpoint {
-  claim result == @viewpoint_at(number)
+pub fn Theater.viewpoint(self, viewer: Int) -> Viewpoint {
+  claim result == @viewpoint_at(viewer)
 
-  if number == in_front { seat.straight_on } else { @seats[number - 1].viewpoint }
+  if viewer == in_front { seat.straight_on } else { @seats[viewer - 1].viewpoint }
 }
 
-pub spec fn Theater.viewpoint_at(self, number: Int) -> Viewpoint {
-  @seats.get(number - 1)?.viewpoint else Viewpoint { right: 0, up: 0 }
+pub spec fn Theater.viewpoint_at(self, viewer: Int) -> Viewpoint {
+  @seats.get(viewer - 1)?.viewpoint else Viewpoint { right: 0, up: 0 }
 }
 
 // Whether a cell is above the floor, and appears inside the opening.
-pub spec fn Theater.shows(self, viewpoint: Int, cell: Cell) -> Bool {
-  cell.y >= 0 and @viewpoint_at(viewpoint).place_of(cell).is_framed(@width, @height)
+pub spec fn Theater.shows(self, viewer: Int, cell: Cell) -> Bool {
+  cell.y >= 0 and @viewpoint_at(viewer).place_of(cell).is_framed(@width, @height)
 }
 
 // The curtain is the first piece of every theater. It's open at notch 0, and closed at its last.

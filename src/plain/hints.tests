@@ -58,16 +58,16 @@ fn ways_aside(stage: Stage, blocker: Int, goal: Int, wish: Move) -> List<Move> {
 fn ways_to_hide(stage: Stage, wish: Move) -> List<Move> {
   rig = stage.rig
   (step_space, whole_space) = (rig.sweep(wish.first_steps(1)), rig.sweep(wish))
-  viewpoints = rig.viewpoints()
-  exposed = viewpoints.map(it => stage.in_view(it, wish.piece, step_space))
+  viewers = rig.viewers()
+  exposed = viewers.map(it => stage.in_view(it, wish.piece, step_space))
   var ways = List<Move>()
   for cover in rig.covers(wish.piece) {
-    if not viewpoints.any(it => exposed[it].is_partly_behind(rig.all_shade(it, cover))) { continue }
-    step = viewpoints.map(it => stage.in_view(it, wish.piece, step_space, without: cover))
-    whole = viewpoints.map(it => stage.in_view(it, wish.piece, whole_space, without: cover))
+    if not viewers.any(it => exposed[it].is_partly_behind(rig.all_shade(it, cover))) { continue }
+    step = viewers.map(it => stage.in_view(it, wish.piece, step_space, without: cover))
+    whole = viewers.map(it => stage.in_view(it, wish.piece, whole_space, without: cover))
     scores = List.filled_by(rig.piece(cover).notch_count(), notch => {
-      step_left = viewpoints.sum(it => step[it].count_not_behind(rig.shade(it, cover, notch)))
-      whole_left = viewpoints.sum(it => whole[it].count_not_behind(rig.shade(it, cover, notch)))
+      step_left = viewers.sum(it => step[it].count_not_behind(rig.shade(it, cover, notch)))
+      whole_left = viewers.sum(it => whole[it].count_not_behind(rig.shade(it, cover, notch)))
       distance = (notch - stage.notch(cover)).abs()
       (step_left, whole_left, distance, notch)
     })

@@ -69,9 +69,9 @@ fn settle(edit stage: Stage, errand: Errand, effort: Int, round: Round) -> List<
   routes = stage.routes(piece, errand.goals[piece])
   shortest = routes.first() else return []
   if stage.allows(shortest) { return [shortest] }
-  for viewpoint in stage.rig.viewpoints() {
-    if routes.all(route => is_beyond_hiding(stage, viewpoint, route)) {
-      fail Stuck { piece, cause: :no_cover(viewpoint) }
+  for viewer in stage.rig.viewers() {
+    if routes.all(route => is_beyond_hiding(stage, viewer, route)) {
+      fail Stuck { piece, cause: :no_cover(viewer) }
     }
   }
 
@@ -95,11 +95,11 @@ fn settle(edit stage: Stage, errand: Errand, effort: Int, round: Round) -> List<
 }
 
 // Whether a secret move would be seen even if each cover could be at all of its notches at once.
-fn is_beyond_hiding(stage: Stage, viewpoint: Int, route: Move) -> Bool {
+fn is_beyond_hiding(stage: Stage, viewer: Int, route: Move) -> Bool {
   rig = stage.rig
   if not rig.piece(route.piece).is_secret { return false }
-  var seen = stage.in_view(viewpoint, route.piece, rig.sweep(route))
-  for cover in rig.covers(route.piece) { seen.hide_behind(rig.all_shade(viewpoint, cover)) }
+  var seen = stage.in_view(viewer, route.piece, rig.sweep(route))
+  for cover in rig.covers(route.piece) { seen.hide_behind(rig.all_shade(viewer, cover)) }
   not seen.is_empty()
 }
 

@@ -22,7 +22,7 @@ pub type Rig {
   pub readonly theater: Theater,
   solids: List<List<Solid>>,        // by piece and pose
   reaches: List<Solid>,             // all the space that each piece ever takes up
-  shades: List<List<List<Solid>>>,  // by viewpoint, piece and notch
+  shades: List<List<List<Solid>>>,  // by viewer, piece and notch
   all_shades: List<List<Solid>>,    // each piece's, at all of its notches at once
   first_words: List<Int> = [],      // where each piece's words start in a whole set
   owners: List<Int> = [],           // the piece that each word of a whole set belongs to
@@ -41,8 +41,8 @@ pub fn Rig.new(take described: Theater) -> Rig {
     }
   }
 
-  shades = List.filled_by(described.viewpoint_count(), number => {
-    described.pieces.map(piece => Shape(piece).shade_solids(described.viewpoint(number)))
+  shades = List.filled_by(described.viewer_count(), viewer => {
+    described.pieces.map(piece => Shape(piece).shade_solids(described.viewpoint(viewer)))
   })
 
   all_shades = shades.map(all => all.map(notches => solid.union(notches)))
@@ -57,20 +57,20 @@ pub fn Rig.piece_count(self) -> Int { @theater.pieces.size }
 pub fn Rig.piece(self, id: Int) -> read Piece { @theater.pieces[id] }
 pub fn Rig.solid(self, id: Int, pose: Int) -> read Solid { @solids[id][pose] }
 
-pub fn Rig.shade(self, viewpoint: Int, id: Int, notch: Int) -> read Solid {
-  @shades[viewpoint][id][notch]
+pub fn Rig.shade(self, viewer: Int, id: Int, notch: Int) -> read Solid {
+  @shades[viewer][id][notch]
 }
 
-pub fn Rig.all_shade(self, viewpoint: Int, id: Int) -> read Solid { @all_shades[viewpoint][id] }
+pub fn Rig.all_shade(self, viewer: Int, id: Int) -> read Solid { @all_shades[viewer][id] }
 pub fn Rig.neighbors(self, id: Int) -> [Neighbor] { @tables[id].neighbors }
 
-pub fn Rig.viewpoints(self) -> List<Int> {
-  List.filled_by(@theater.viewpoint_count(), number => number)
+pub fn Rig.viewers(self) -> List<Int> {
+  List.filled_by(@theater.viewer_count(), viewer => viewer)
 }
 
-// Returns the cells of some space that are in view from a viewpoint, each where it appears.
-pub fn Rig.framed(self, viewpoint: Int, space: Solid) -> Solid {
-  shape.seen_from(@theater.viewpoint(viewpoint), space.above_floor())
+// Returns the cells of some space that are in a viewer's sight, each where it appears.
+pub fn Rig.framed(self, viewer: Int, space: Solid) -> Solid {
+  shape.seen_from(@theater.viewpoint(viewer), space.above_floor())
     .framed(@theater.width, @theater.height)
 }
 
@@ -135,12 +135,12 @@ inline fn bit(pose: Int) -> u64 { u64(1) << (pose & 63) }
 
 fn Rig.find_covers(self, id: Int) -> List<Int> {
   if not @piece(id).is_secret { return [] }
-  in_view = @viewpoints().map(viewpoint => @framed(viewpoint, @reaches[id]))
+  in_view = @viewers().map(viewer => @framed(viewer, @reaches[id]))
   List.filled_by(@piece_count(), other => other).filter(other => {
     other != id
       and other != theater.curtain
-      and @viewpoints()
-        .any(viewpoint => in_view[viewpoint].is_partly_behind(@all_shades[viewpoint][other]))
+      and @viewers()
+        .any(viewer => in_view[viewer].is_partly_behind(@all_shades[viewer][other]))
   })
 }
 

@@ -203,7 +203,7 @@ fn obstacles(stage: Stage, route: Move) -> F64 {
   } else {
     blockers
       + 1.0
-      + 8.0 * F64(exposed * stage.rig.theater.viewpoint_count()) / F64(space.cell_count())
+      + 8.0 * F64(exposed * stage.rig.theater.viewer_count()) / F64(space.cell_count())
   }
 }
 

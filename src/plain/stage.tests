@@ -51,28 +51,28 @@ pub fn Stage.blockers(self, move: Move) -> List<Int> {
 
 pub fn Stage.is_curtain_closed(self) -> Bool { @notch(theater.curtain) == @rig.theater.height }
 
-// Returns the cells of some space that a viewpoint could see a secret piece in. Only scenery
+// Returns the cells of some space that a viewer could see a secret piece in. Only scenery
 // that's standing still counts as hiding it, and `without` leaves out one piece of that.
 pub fn Stage.in_view(
   self,
-  viewpoint: Int,
+  viewer: Int,
   secret: Int,
   space: Solid,
   without: Int? = none,
 ) -> Solid {
   if @is_curtain_closed() { return Solid.new(solid.nowhere) }
-  var seen = @rig.framed(viewpoint, space)
+  var seen = @rig.framed(viewer, space)
   for cover in @rig.covers(secret) {
     if cover == without or not moves.is_standing(@poses[cover]) { continue }
-    seen.hide_behind(@rig.shade(viewpoint, cover, @notch(cover)))
+    seen.hide_behind(@rig.shade(viewer, cover, @notch(cover)))
   }
 
   seen
 }
 
-// Counts each cell once for each viewpoint that it's seen from.
+// Counts each cell once for each viewer who sees it.
 pub fn Stage.seen_count(self, secret: Int, space: Solid) -> Int {
-  @rig.viewpoints().sum(viewpoint => @in_view(viewpoint, secret, space).cell_count())
+  @rig.viewers().sum(viewer => @in_view(viewer, secret, space).cell_count())
 }
 
 // Whether the piece is a secret one, and some of it would be seen in this pose.

@@ -80,10 +80,10 @@ fn needed_covers(stage: Stage, move: Move, movers: Set<Int>) -> Map<Int, List<In
   var needed = Map<Int, List<Int>>()
   if not piece.is_secret or stage.is_curtain_closed() { return needed }
   for step in 0..move.length() {
-    for viewpoint in rig.viewpoints() {
-      var seen = rig.framed(viewpoint, rig.solid(move.piece, move.gap(piece, step)))
+    for viewer in rig.viewers() {
+      var seen = rig.framed(viewer, rig.solid(move.piece, move.gap(piece, step)))
       for cover in rig.covers(move.piece).sorted_by(id => movers.has(id)) {
-        standing = rig.shade(viewpoint, cover, stage.notch(cover))
+        standing = rig.shade(viewer, cover, stage.notch(cover))
         if not seen.is_partly_behind(standing) { continue }
         seen.hide_behind(standing)
         needed.get_or_insert(cover, []).push(step)

@@ -37,20 +37,20 @@ spec fn are_sightlines_of(
   id: Int,
 ) -> Bool {
   (some(piece), some(figure)) = (described.pieces.get(id), figures.get(id)) else return false
-  not piece.is_secret or every viewpoint in 0..=described.seats.size {
-    has_all_in_view(lines, described, viewpoint, figure.reach)
+  not piece.is_secret or every viewer in 0..=described.seats.size {
+    has_all_in_view(lines, described, viewer, figure.reach)
   }
 }
 
 spec fn has_all_in_view(
   lines: [Sightline],
   described: Theater,
-  viewpoint: Int,
+  viewer: Int,
   space: Bounds,
 ) -> Bool {
   every cell: Cell {
-    if space.has(cell) and described.shows(viewpoint, cell) {
-      any line in lines { line.has(described, viewpoint, cell) }
+    if space.has(cell) and described.shows(viewer, cell) {
+      any line in lines { line.has(described, viewer, cell) }
     }
   }
 }
