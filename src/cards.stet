@@ -105,10 +105,11 @@ fn turned_depths(rig: Rig, id: Int, viewpoint: Viewpoint) -> List<Int> {
   }
 
   var cuts = Set.of([reach.front, reach.back])
-  for other, figure in List.filled_by(rig.piece_count(), other => rig.figure(other).reach) {
+  for other in 0..rig.piece_count() {
     if other == id { continue }
     if rig.figure(other).track.is_turntable {
-      for z in max(figure.front, reach.front)..=min(figure.back, reach.back) { cuts.add(z) }
+      theirs = rig.figure(other).reach
+      for z in max(theirs.front, reach.front)..=min(theirs.back, reach.back) { cuts.add(z) }
     } else {
       for z in layer_fronts(rig.piece(other)) { cuts.extend([z, z + 1]) }
     }

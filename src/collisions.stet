@@ -6,7 +6,7 @@ part proofs/collisions
 import ./bits
 import ./box { Cell }
 import ./figure { Figure, Placed }
-import ./offsets { meetings }
+import ./offsets { colliding_offsets }
 import ./stints
 import ./table { Poses, Table, has_pose }
 import ./track { Track }
@@ -58,7 +58,8 @@ fn along_one_axis(a: Figure, b: Figure) -> (Table, Table)? {
 
   (travel_a, travel_b) = (travel(a.track), travel(b.track))
   (low, high) = (min(travel_a, 0) - max(travel_b, 0), max(travel_a, 0) - min(travel_b, 0))
-  found = meetings(a.bodies[0], a.track.up != 0 or b.track.up != 0, low, high + 1, b.at_notch(0))
+  found =
+    colliding_offsets(a.bodies[0], a.track.up != 0 or b.track.up != 0, low, high + 1, b.at_notch(0))
   (for_a, for_b) = (found.poses(direction(a.track)), found.poses(-direction(b.track)))
   slope = direction(a.track) * direction(b.track)
   prove every ours in 0..a.track.notch_count {
@@ -96,7 +97,7 @@ fn between_turntables(a: Figure, b: Figure) -> (Table, Table)? {
   proved require a.track.is_turntable and b.track.is_turntable
   claim are_tables_of(result, a, b)
 
-  blocked = stints.meetings(a.bodies, b.bodies, a.reach.common(b.reach))
+  blocked = stints.colliding_poses(a.bodies, b.bodies, a.reach.common(b.reach))
   var table = Table(a.track)
   for other, row in blocked {
     invariant has_rows(table, a, b, other)
@@ -166,7 +167,7 @@ fn blocked_poses(mover: Figure, obstacle: Placed) -> List<Poses> {
 
   if not mover.reach.meets(obstacle.bounds()) { return [] }
   (low, high) = (min(travel(mover.track), 0), max(travel(mover.track), 0))
-  found = meetings(mover.bodies[0], mover.track.up != 0, low, high + 1, obstacle)
+  found = colliding_offsets(mover.bodies[0], mover.track.up != 0, low, high + 1, obstacle)
   var blocked = found.poses(direction(mover.track))
   prove every notch in 0..mover.track.notch_count {
     every cell: Cell {

@@ -72,7 +72,13 @@ pub fn Offsets.poses(self, direction: Int) -> List<Poses> {
 
 // Returns which distances from `start` up to `end` would put a body in an obstacle's space, if it
 // were moved that far up or right.
-pub fn meetings(body: Body, is_upward: Bool, start: Int, end: Int, obstacle: Placed) -> Offsets {
+pub fn colliding_offsets(
+  body: Body,
+  is_upward: Bool,
+  start: Int,
+  end: Int,
+  obstacle: Placed,
+) -> Offsets {
   claim every offset in start..end {
     result.has(offset)
       or not do_meet(

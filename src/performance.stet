@@ -12,13 +12,13 @@ pub type Performance {
   planned: read Show,
   act: Int = 0,
   works: Machine,
-  seat: View,
+  view: View,
   notches: List<Int> = [],
   captions: Text = "",
 }
 
 pub fn Performance.new(planned: Show, artwork: Artwork) -> Performance {
-  Performance { planned, works: planned.start(0), seat: View(artwork) }
+  Performance { planned, works: planned.start(0), view: View(artwork) }
 }
 
 // Runs on to a tick of the show, which can't be before the last one, and draws it.
@@ -38,11 +38,11 @@ pub fn Performance.run_to(edit self, tick: Int) {
   @captions.add("tick {tick}, {doing} {@act + 1}: {@planned.rig.theater.scenes[@act].name}\n")
   for motor in Motor.all { add_motor_caption(edit @captions, @works, motor) }
   @captions.push('\n')
-  @seat.draw(@notches, @captions)
+  @view.draw(@notches, @captions)
 }
 
 // Returns the lines to print for the last tick, which end with a blank one.
-pub fn Performance.frame(self) -> [u8] { @seat.printed() }
+pub fn Performance.frame(self) -> [u8] { @view.printed() }
 
 fn add_motor_caption(edit captions: Text, works: Machine, motor: Motor) {
   captions.add("{motor.letter}  ")

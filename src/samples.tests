@@ -319,9 +319,9 @@ pub fn notches_of(works: Machine) -> List<Int> {
   notches
 }
 
-pub fn lines_of(edit seat: View, notches: [Int]) -> List<Text> {
-  seat.draw(notches, "")
-  seat.printed().lines().map(line => line.utf8_lossy())
+pub fn lines_of(edit view: View, notches: [Int]) -> List<Text> {
+  view.draw(notches, "")
+  view.printed().lines().map(line => line.utf8_lossy())
 }
 
 pub fn range_of(count: Int) -> List<Int> { List.filled_by(count, i => i) }

@@ -111,19 +111,19 @@ pub fn Jobs.fit(self, limit: Int, effort: Int) -> Timetable? {
   claim if result is some(found) { found.ticks <= limit }
 
   if limit < 0 { return none }
-  var draft = Draft(self), rejected = no_choice, taken_back = 0
-  while draft.chosen.size < @jobs.size {
-    if draft.next_choice(rejected, limit) is some(choice) {
-      draft.choose(choice)
+  var partial = PartialTimetable(self), rejected = no_choice, taken_back = 0
+  while partial.chosen.size < @jobs.size {
+    if partial.next_choice(rejected, limit) is some(choice) {
+      partial.choose(choice)
       rejected = no_choice
     } else {
       if taken_back >= effort { return none }
-      rejected = try draft.take_back()
+      rejected = try partial.take_back()
       taken_back += 1
     }
   }
 
-  found = draft.timetable()
+  found = partial.timetable()
   if found.ticks > limit { panic("every choice fits in the limit") }
   found
 }
@@ -136,11 +136,11 @@ const no_choice = Choice { start: -1, way: 0 }
 inline fn Choice.job(self) -> Int { @way >> 2 }
 inline fn Choice.motor(self) -> Int { @way & 3 }
 
-// Where a job stands in a draft. Once it has no unmet waits, it can start at `earliest`, and
-// `ready_after` is how many choices had been made by then.
+// Where a job stands in a partial timetable. Once it has no unmet waits, it can start at
+// `earliest`, and `ready_after` is how many choices had been made by then.
 data Progress { unmet_waits: Int, earliest: Int = 0, ready_after: Int = 0, start: Int = 0 }
 
-type Draft {
+type PartialTimetable {
   all: read Jobs,
   chosen: List<(Choice, Int)>,  // each with when its motor was free before it
   progress: List<Progress>,
@@ -149,7 +149,7 @@ type Draft {
   work_left: Int,
 }
 
-fn Draft.new(all: Jobs) -> Draft {
+fn PartialTimetable.new(all: Jobs) -> PartialTimetable {
   progress = all.jobs.map(job => Progress { unmet_waits: job.end_wait - job.first_wait })
   var ready = bits.cleared(all.jobs.size), chosen = List<(Choice, Int)>()
   chosen.reserve(all.jobs.size)
@@ -157,11 +157,11 @@ fn Draft.new(all: Jobs) -> Draft {
     if job.unmet_waits == 0 { bits.flip(edit ready, number) }
   }
 
-  Draft { all, chosen, progress, ready, work_left: all.jobs.sum(job => job.ticks) }
+  PartialTimetable { all, chosen, progress, ready, work_left: all.jobs.sum(job => job.ticks) }
 }
 
 // Returns the first choice after a rejected one, or none if the limit is already out of reach.
-inline fn Draft.next_choice(self, rejected: Choice, limit: Int) -> Choice? {
+inline fn PartialTimetable.next_choice(self, rejected: Choice, limit: Int) -> Choice? {
   if (@free_at[0] + @free_at[1] + @free_at[2] + @work_left + 2) / 3 > limit { return none }
 
   // A choice that comes before the last one would give a timetable that's been reached already, by
@@ -196,7 +196,7 @@ inline fn Draft.next_choice(self, rejected: Choice, limit: Int) -> Choice? {
   if best.way < 0 { none } else { best }
 }
 
-inline fn Draft.choose(edit self, choice: Choice) {
+inline fn PartialTimetable.choose(edit self, choice: Choice) {
   job = @all.jobs[choice.job()]
   @chosen.push((choice, replace(edit @free_at[choice.motor()], choice.start + job.ticks)))
   @progress[choice.job()].start = choice.start
@@ -215,7 +215,7 @@ inline fn Draft.choose(edit self, choice: Choice) {
   }
 }
 
-inline fn Draft.take_back(edit self) -> Choice? {
+inline fn PartialTimetable.take_back(edit self) -> Choice? {
   (choice, was_free_at) = try @chosen.pop()
   job = @all.jobs[choice.job()]
   @free_at[choice.motor()] = was_free_at
@@ -229,7 +229,7 @@ inline fn Draft.take_back(edit self) -> Choice? {
   choice
 }
 
-fn Draft.timetable(self) -> Timetable {
+fn PartialTimetable.timetable(self) -> Timetable {
   var cues = @chosen.map(((choice, _)) => {
     Cue {
       start: choice.start,

@@ -185,9 +185,7 @@ pub spec fn Rig.screen_hides(self, viewer: Int, id: Int, notch: Int, place: Cell
 }
 
 // Whether a cell is above the floor, and appears inside the opening.
-pub spec fn Rig.is_framed(self, viewer: Int, cell: Cell) -> Bool {
-  @theater.shows(viewer, cell)
-}
+pub spec fn Rig.is_framed(self, viewer: Int, cell: Cell) -> Bool { @theater.shows(viewer, cell) }
 
 pub spec fn Rig.sweeps(self, move: Move, cell: Cell) -> Bool {
   @theater.pieces.get(move.piece) is some(piece)

@@ -14,7 +14,7 @@ type Stint { cells: u64, start: Int, end: Int }
 
 // Takes the bodies of two turntables' poses. For each of theirs, it returns a bit for each of ours
 // that shares a cell with it, within some bounds.
-pub fn meetings(ours: [Body], theirs: [Body], within: Bounds) -> List<List<u64>> {
+pub fn colliding_poses(ours: [Body], theirs: [Body], within: Bounds) -> List<List<u64>> {
   claim result.size == theirs.size
   claim every cell: Cell { not within.has(cell) or has_cell(result, ours, theirs, cell) }
 
@@ -153,7 +153,8 @@ fn mark(edit blocked: [List<u64>], ours: [Stint], theirs: [Stint], pose_count: I
     invariant has_grown(blocked, old blocked)
       and has_stints(blocked, ours, theirs[..at], pose_count)
 
-    join_each(edit blocked, stint.start, stint.end, joined(by_cell, stint.cells & shared))
+    poses = union_of_chosen(by_cell, stint.cells & shared)
+    set_bits_in_rows(edit blocked, stint.start, stint.end, poses)
   }
 }
 
@@ -195,7 +196,7 @@ fn poses_with(stints: [Stint], bit: Int, pose_count: Int) -> List<u64> {
 }
 
 // Returns all the bits of the rows that a word has a bit for.
-fn joined(rows: [List<u64>], chosen: u64) -> List<u64> {
+fn union_of_chosen(rows: [List<u64>], chosen: u64) -> List<u64> {
   claim every bit in 0..min(rows.size, 64) {
     not has_bit(chosen, bit) or has_all(result, rows[bit])
   }
@@ -206,21 +207,21 @@ fn joined(rows: [List<u64>], chosen: u64) -> List<u64> {
       has_bit(rest, bit) or not has_bit(chosen, bit) or has_all(all, rows[bit])
     }
 
-    join(edit all, rows[bits.take_lowest(edit rest)])
+    set_bits(edit all, rows[bits.take_lowest(edit rest)])
   }
 
   all
 }
 
-fn join_each(edit rows: [List<u64>], start: Int, end: Int, other: [u64]) {
+fn set_bits_in_rows(edit rows: [List<u64>], start: Int, end: Int, other: [u64]) {
   claim has_grown(rows, old rows)
   claim every index in max(start, 0)..min(end, rows.size) { has_all(rows[index], other) }
 
-  for index in start..end { join(edit rows[index], other) }
+  for index in start..end { set_bits(edit rows[index], other) }
 }
 
 // Sets each bit that's set in another row.
-simd fn join(edit row: List<u64>, other: [u64]) {
+simd fn set_bits(edit row: List<u64>, other: [u64]) {
   claim has_all(row, old row) and has_all(row, other)
 
   row.grow_to(other.size, 0)

@@ -64,9 +64,7 @@ pub fn Rig.shade(self, viewer: Int, id: Int, notch: Int) -> read Solid {
 pub fn Rig.all_shade(self, viewer: Int, id: Int) -> read Solid { @all_shades[viewer][id] }
 pub fn Rig.neighbors(self, id: Int) -> [Neighbor] { @tables[id].neighbors }
 
-pub fn Rig.viewers(self) -> List<Int> {
-  List.filled_by(@theater.viewer_count(), viewer => viewer)
-}
+pub fn Rig.viewers(self) -> List<Int> { List.filled_by(@theater.viewer_count(), viewer => viewer) }
 
 // Returns the cells of some space that are in a viewer's sight, each where it appears.
 pub fn Rig.framed(self, viewer: Int, space: Solid) -> Solid {
@@ -139,8 +137,7 @@ fn Rig.find_covers(self, id: Int) -> List<Int> {
   List.filled_by(@piece_count(), other => other).filter(other => {
     other != id
       and other != theater.curtain
-      and @viewers()
-        .any(viewer => in_view[viewer].is_partly_behind(@all_shades[viewer][other]))
+      and @viewers().any(viewer => in_view[viewer].is_partly_behind(@all_shades[viewer][other]))
   })
 }
 

@@ -50,19 +50,19 @@ pub fn Jobs.first_fit(self) -> Timetable {
 // Looks for a timetable that takes at most `limit` ticks, and takes back at most `effort` choices.
 pub fn Jobs.fit(self, limit: Int, effort: Int) -> Timetable? {
   if limit < 0 { return none }
-  var draft = Draft(self), rejected: Choice? = none, taken_back = 0
-  while draft.chosen.size < @jobs.size {
-    if draft.next_choice(rejected, limit) is some(choice) {
-      draft.choose(choice)
+  var partial = PartialTimetable(self), rejected: Choice? = none, taken_back = 0
+  while partial.chosen.size < @jobs.size {
+    if partial.next_choice(rejected, limit) is some(choice) {
+      partial.choose(choice)
       rejected = none
     } else {
       if taken_back >= effort { return none }
-      rejected = try draft.take_back()
+      rejected = try partial.take_back()
       taken_back += 1
     }
   }
 
-  found = draft.timetable()
+  found = partial.timetable()
   if found.ticks > limit { panic("every choice fits in the limit") }
   found
 }
@@ -72,7 +72,7 @@ data Choice { start: Int, minus_tail: Int, job: Int, demand: Int, motor: Int }
 
 Choice is Ordered
 
-type Draft {
+type PartialTimetable {
   all: read Jobs,
   chosen: List<(Choice, Int)> = [],  // each with when its motor was free before it
   starts: List<Int>,
@@ -82,9 +82,9 @@ type Draft {
   work_left: Int,
 }
 
-fn Draft.new(all: Jobs) -> Draft {
+fn PartialTimetable.new(all: Jobs) -> PartialTimetable {
   unmet_waits = all.jobs.map(job => job.waits.size)
-  Draft {
+  PartialTimetable {
     all,
     starts: List.filled(all.jobs.size, 0),
     ready: List.filled_by(all.jobs.size, job => job).filter(job => unmet_waits[job] == 0),
@@ -94,7 +94,7 @@ fn Draft.new(all: Jobs) -> Draft {
 }
 
 // Returns the first choice after a rejected one, or none if the limit is already out of reach.
-fn Draft.next_choice(self, rejected: Choice?, limit: Int) -> Choice? {
+fn PartialTimetable.next_choice(self, rejected: Choice?, limit: Int) -> Choice? {
   if (@free_at.sum() + @work_left).ceil_div(3) > limit { return none }
   var best: Choice? = none
   for index in @ready {
@@ -125,12 +125,12 @@ fn Draft.next_choice(self, rejected: Choice?, limit: Int) -> Choice? {
 }
 
 // Whether the same timetable was already reached by making this choice before the last one.
-fn Draft.is_reshuffle(self, choice: Choice) -> Bool {
+fn PartialTimetable.is_reshuffle(self, choice: Choice) -> Bool {
   (last, _) = @chosen.last() else return false
   choice < last and not @all.jobs[last.job].followers.has(choice.job)
 }
 
-fn Draft.choose(edit self, choice: Choice) {
+fn PartialTimetable.choose(edit self, choice: Choice) {
   job = @all.jobs[choice.job]
   @chosen.push((choice, @free_at[choice.motor]))
   @starts[choice.job] = choice.start
@@ -143,7 +143,7 @@ fn Draft.choose(edit self, choice: Choice) {
   }
 }
 
-fn Draft.take_back(edit self) -> Choice? {
+fn PartialTimetable.take_back(edit self) -> Choice? {
   (choice, was_free_at) = try @chosen.pop()
   job = @all.jobs[choice.job]
   @free_at[choice.motor] = was_free_at
@@ -154,7 +154,7 @@ fn Draft.take_back(edit self) -> Choice? {
   choice
 }
 
-fn Draft.timetable(self) -> Timetable {
+fn PartialTimetable.timetable(self) -> Timetable {
   cues = @chosen.map(((choice, _)) => {
     Cue { start: choice.start, motor: Motor.all[choice.motor], move: @all.jobs[choice.job].move }
   })

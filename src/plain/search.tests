@@ -201,9 +201,7 @@ fn obstacles(stage: Stage, route: Move) -> F64 {
   if exposed == 0 {
     blockers
   } else {
-    blockers
-      + 1.0
-      + 8.0 * F64(exposed * stage.rig.theater.viewer_count()) / F64(space.cell_count())
+    blockers + 1.0 + 8.0 * F64(exposed * stage.rig.theater.viewer_count()) / F64(space.cell_count())
   }
 }
 

@@ -53,13 +53,7 @@ pub fn Stage.is_curtain_closed(self) -> Bool { @notch(theater.curtain) == @rig.t
 
 // Returns the cells of some space that a viewer could see a secret piece in. Only scenery
 // that's standing still counts as hiding it, and `without` leaves out one piece of that.
-pub fn Stage.in_view(
-  self,
-  viewer: Int,
-  secret: Int,
-  space: Solid,
-  without: Int? = none,
-) -> Solid {
+pub fn Stage.in_view(self, viewer: Int, secret: Int, space: Solid, without: Int? = none) -> Solid {
   if @is_curtain_closed() { return Solid.new(solid.nowhere) }
   var seen = @rig.framed(viewer, space)
   for cover in @rig.covers(secret) {
