@@ -5,7 +5,8 @@ fn hints_for(pieces: Str, notches: [Int], goals: [Int]) -> List<(Int, Int)> {
   built = samples.rig_from("opening 9 2; {pieces}; scene one")
   stage = Stage(built, notches)
   var hints = Hints(notches.size), found = List<Move>()
-  hints.each_useful(stage, goals, stage.routes(1, goals[1]), move => found.push(move))
+  wishes = samples.routes(built.piece(1), 1, notches[1], goals[1])
+  hints.each_useful(stage, goals, wishes, move => found.push(move))
   found.map(it => (it.piece, it.steps)).sorted()
 }
 

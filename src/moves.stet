@@ -107,9 +107,3 @@ pub inline fn each_route(piece: Piece, id: Int, origin: Int, target: Int, visit:
   visit(shortest)
   if piece.travel is :turn(notches) { visit(shortest.other_way(notches)) }
 }
-
-pub fn routes(piece: Piece, id: Int, origin: Int, target: Int) -> List<Move> {
-  var all = List<Move>()
-  each_route(piece, id, origin, target, route => all.push(route))
-  all
-}

@@ -1,3 +1,4 @@
+import ./samples { routes }
 import ./track { Track }
 
 fn gaps(move: Move, piece: Piece) -> List<Int> {

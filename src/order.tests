@@ -103,7 +103,7 @@ fn expect_true_verdicts_on_cover(take described: theater.Theater, edit rng: rand
     goal = rng.below(piece.notch_count())
     if goal == notches[1] { continue }
     first_bare = samples.range_of(1 + built.theater.seats.size).find_where(viewer => {
-      stage.routes(1, goal).all(route => {
+      samples.routes(piece, 1, notches[1], goal).all(route => {
         samples.range_of(route.length())
           .any(step => plain.is_bare(viewer, 1, route.gap(piece, step)))
       })

@@ -9,8 +9,14 @@ import ./seat { Seat, Viewpoint }
 import ./stage { Stage }
 import ./theater { Color, Layer, Motor, Piece, Scene, Theater, Travel }
 
+pub fn parse(text: Str) -> Theater {
+  var reader = script.Reader()
+  for line in text.lines() { reader.read_line(line) }
+  reader.finish()
+}
+
 // A semicolon stands for a new line.
-pub fn rig_from(text: Str) -> Rig { Rig(script.parse(text.replace(";", "\n"))) }
+pub fn rig_from(text: Str) -> Rig { Rig(parse(text.replace(";", "\n"))) }
 
 pub fn layer(thickness: Int, rows: [Text]) -> Layer {
   Layer { thickness, rows: rows.map(row => Frozen.of(copy row)) }
@@ -322,6 +328,13 @@ pub fn notches_of(works: Machine) -> List<Int> {
 pub fn lines_of(edit view: View, notches: [Int]) -> List<Text> {
   view.draw(notches, "")
   view.printed().lines().map(line => line.utf8_lossy())
+}
+
+// Returns the ways from one notch to another, whether or not they're free.
+pub fn routes(piece: Piece, id: Int, origin: Int, target: Int) -> List<Move> {
+  var all = List<Move>()
+  moves.each_route(piece, id, origin, target, route => all.push(route))
+  all
 }
 
 pub fn range_of(count: Int) -> List<Int> { List.filled_by(count, i => i) }

@@ -19,12 +19,6 @@ pub type Reader {
   last_set: List<Int> = [],  // the line that began the last scene to set each piece
 }
 
-pub fn parse(text: Str) -> Theater {
-  var reader = Reader()
-  for line in text.lines() { reader.read_line(line) }
-  reader.finish()
-}
-
 // A script is read a line at a time, so that it needn't all be in memory.
 pub fn Reader.new() -> Reader {
   Reader {

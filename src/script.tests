@@ -1,4 +1,4 @@
-import ./samples
+import ./samples { parse }
 
 const sample = """
   opening 8 4  // a comment

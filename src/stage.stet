@@ -145,8 +145,3 @@ pub fn Stage.allows(self, move: Move) -> Bool {
   not @rig.neighbors(move.piece).any(it => it.table.blocks(move, @poses[it.piece]))
     and not @is_exposed(move)
 }
-
-// Returns the ways for a piece to get from where it is to a notch, whether or not they're free.
-pub fn Stage.routes(self, id: Int, notch: Int) -> List<Move> {
-  moves.routes(@rig.piece(id), id, @notch(id), notch)
-}

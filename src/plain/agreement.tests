@@ -17,7 +17,6 @@ import /src/order { Stuck }
 import /src/rig { Rig }
 import /src/rounds { Planner }
 import /src/samples { Build }
-import /src/script
 import /src/seat { Viewpoint }
 import /src/stage { Stage }
 import /src/theater { Color, Scene, Theater }
@@ -115,7 +114,7 @@ fn expect_same_hints_and_waits(described: Theater, edit rng: random.Rng) {
   for _ in 0..10 {
     notches = samples.random_notches(built, edit rng) else return
     (stage, plain) = (Stage(built, notches), plain_stage.Stage(plain_built, notches))
-    wishes = stage.routes(1, rng.below(built.piece(1).notch_count()))
+    wishes = samples.routes(built.piece(1), 1, notches[1], rng.below(built.piece(1).notch_count()))
     var found = List<Move>()
     tuned.each_useful(stage, notches, wishes, move => found.push(move))
     expect found == plain_hints.useful_moves(plain, notches, wishes)
@@ -198,12 +197,12 @@ test "so it is with seats" (seed: u64) {
 const lighthouse: [u8] = embed "../../examples/lighthouse.theater"
 
 test "the example's changes are the plain planner's" {
-  expect_same_changes(script.parse(lighthouse.utf8_lossy()), 20_000)
+  expect_same_changes(samples.parse(lighthouse.utf8_lossy()), 20_000)
 }
 
 test "so they are with a seat to its left" {
   set_time_limit(120s)
-  expect_same_changes(script.parse("seat left -40 0\n{lighthouse.utf8_lossy()}"), 20_000)
+  expect_same_changes(samples.parse("seat left -40 0\n{lighthouse.utf8_lossy()}"), 20_000)
 }
 
 fn expect_same_pictures(

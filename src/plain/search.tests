@@ -4,6 +4,7 @@
 // others can be left anywhere.
 import ./hints
 import /src/moves { Move }
+import /src/samples
 import ./stage { Stage }
 
 // What the search takes a tick of each piece's time to cost, and each obstacle that's left. Travel
@@ -178,7 +179,8 @@ fn Search.estimate(self, stage: Stage, arrangement: Arrangement) -> F64 {
 }
 
 fn Search.cost_from(self, stage: Stage, id: Int, notch: Int) -> F64 {
-  shortest = moves.routes(stage.rig.piece(id), id, notch, @errand.goals[id]).first() else return 0.0
+  shortest =
+    samples.routes(stage.rig.piece(id), id, notch, @errand.goals[id]).first() else return 0.0
   @travel_cost(stage, shortest)
 }
 

@@ -4,13 +4,12 @@ import ./shape { Shape }
 import ./solid
 import /src/moves
 import /src/samples
-import /src/script
 import /src/seat { Viewpoint }
 import /src/theater { Piece }
 import /src/track { Track }
 
 fn piece_from(lines: Str) -> Piece {
-  script.parse("opening 4 4\npiece it\n{lines.replace(";", "\n")}\nscene one").pieces[1]
+  samples.parse("opening 4 4\npiece it\n{lines.replace(";", "\n")}\nscene one").pieces[1]
 }
 
 fn cells_at(piece: Piece, notch: Int) -> List<(Int, Int, Int, u8)> {

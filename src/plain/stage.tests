@@ -1,6 +1,7 @@
 // Where every piece is at one moment, and what that lets each of them do.
 import /src/moves { Move }
 import ./rig { PoseSet, Rig }
+import /src/samples
 import ./solid { Solid }
 import /src/theater
 
@@ -88,5 +89,5 @@ pub fn Stage.allows(self, move: Move) -> Bool { @free_steps(move) == move.length
 
 // Returns the ways for a piece to get from where it is to a notch, whether or not they're free.
 pub fn Stage.routes(self, id: Int, notch: Int) -> List<Move> {
-  moves.routes(@rig.piece(id), id, @notch(id), notch)
+  samples.routes(@rig.piece(id), id, @notch(id), notch)
 }
