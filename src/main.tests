@@ -263,7 +263,7 @@ test "within 0 asks for the curtain on a change that moves something" with scena
 
     """
   cart = "opening 4 1; clutch 1; piece cart; at 0 0 1; slide 3; motors B; |#"
-  expect_sheet(lines("{cart}; scene One; hold 1; scene Two; within 0; hold 1; set cart 3"), sheet)
+  expect_sheet("{cart}; scene One; hold 1; scene Two; within 0; hold 1; set cart 3", sheet)
 }
 
 test "an effort that's larger than the usual one reaches the search" with scenarios {
@@ -303,7 +303,7 @@ test "the cue sheet says which way each piece goes" with scenarios {
 }
 
 fn expect_sheet(text: Str, sheet: Str) {
-  with_script(text, () => {
+  with_script(lines(text), () => {
     expect run_command("plan in") == CommandResult { stdout: sheet }
   })
 }
@@ -325,22 +325,41 @@ test "an arcade turns until its posts close up, before a secret piece moves behi
   expect_sheet(arcade(), sheet)
 }
 
-// A secret ghost rises into an opening of one row, behind a turntable that the first scene sets.
-fn rising_ghost(width: Int, turntable: Str, ghost: Str, setting: Str) -> Text {
-  lines("""
-    opening {width} 1; clutch 1
-    piece {turntable}; motors A
+// A secret ghost rises by one cell, behind some scenery that the first scene may set. Other
+// settings, such as seats, may follow the opening's size.
+fn rising_ghost(
+  opening: Str,
+  scenery: Str,
+  ghost: Str = "at 1 -1 6; |G",
+  setting: Str = "",
+) -> Text {
+  """
+    opening {opening}; clutch 1
+    {scenery}
     piece ghost; {ghost}; fly 1; motors B; secret
     scene One; hold 1; {setting}
     scene Two; hold 1; set ghost 1
-    """)
+    """
 }
 
-test "a turntable can't hide a cell that it covers only part of at each notch" with scenarios {
-  sheet = """
+// Its cue sheet, if nothing else has to move.
+const open_rise = """
+  0-0  SCENE 1: One
+
+  1-3  open change, 3 ticks
+  1-3    B  ghost    flies up from 0 to 1, unseen
+  4-4  SCENE 2: Two
+
+  5 ticks, 0 curtains
+
+  """
+
+// Its cue sheet, if it needs the curtain of an opening of one row.
+fn curtained_rise(reason: Str) -> Text {
+  """
      0-0   SCENE 1: One
 
-     1-9   curtain change, 9 ticks: nothing can hide ghost
+     1-9   curtain change, 9 ticks: {reason}
      1-3     A  curtain  flies down from open to closed
      4-6     B  ghost    flies up from 0 to 1, unseen
      7-9     A  curtain  flies up from closed to open
@@ -349,31 +368,34 @@ test "a turntable can't hide a cell that it covers only part of at each notch" w
     11 ticks, 1 curtain
 
     """
-  porch = "porch; at 2 0 4; turn 5; |#; layer 3; |; layer 1; |# #"
+}
+
+test "a turntable can't hide a cell that it covers only part of at each notch" with scenarios {
+  porch = "piece porch; at 2 0 4; turn 5; motors A; |#; layer 3; |; layer 1; |# #"
   text = each(
-    rising_ghost(3, "post; at 1 0 2; turn 8; |P", "at 0 -1 5; |GGG", ""),
-    rising_ghost(8, porch, "at 3 -1 7; |G", "set porch 3"),
+    rising_ghost("3 1", "piece post; at 1 0 2; turn 8; motors A; |P", "at 0 -1 5; |GGG"),
+    rising_ghost("8 1", porch, "at 3 -1 7; |G", "set porch 3"),
   )
-  expect_sheet(text, sheet)
+  expect_sheet(text, curtained_rise("nothing can hide ghost"))
 }
 
 test "a post or a wall at 45 degrees hides the cells that it covers, with no cracks"
     with scenarios {
-  sheet = """
-    0-0  SCENE 1: One
-
-    1-3  open change, 3 ticks
-    1-3    B  ghost    flies up from 0 to 1, unseen
-    4-4  SCENE 2: Two
-
-    5 ticks, 0 curtains
-
-    """
   text = each(
-    rising_ghost(3, "post; at 1 0 2; turn 8; |P", "at 1 -1 5; |G", "set post 1"),
-    rising_ghost(5, "wall; at 0 0 4; turn 8; |#####", "at 1 -1 9; |GGG", "set wall 1"),
+    rising_ghost(
+      "3 1",
+      "piece post; at 1 0 2; turn 8; motors A; |P",
+      "at 1 -1 5; |G",
+      "set post 1",
+    ),
+    rising_ghost(
+      "5 1",
+      "piece wall; at 0 0 4; turn 8; motors A; |#####",
+      "at 1 -1 9; |GGG",
+      "set wall 1",
+    ),
   )
-  expect_sheet(text, sheet)
+  expect_sheet(text, open_rise)
 }
 
 test "a wall turns to face the audience if a secret piece would show past its edge" with scenarios {
@@ -390,7 +412,12 @@ test "a wall turns to face the audience if a secret piece would show past its ed
 
     """
   expect_sheet(
-    rising_ghost(5, "wall; at 0 0 4; turn 8; |#####", "at 0 -1 9; |GGGGG", "set wall 1"),
+    rising_ghost(
+      "5 1",
+      "piece wall; at 0 0 4; turn 8; motors A; |#####",
+      "at 0 -1 9; |GGGGG",
+      "set wall 1",
+    ),
     sheet,
   )
 }
@@ -409,58 +436,19 @@ test "a flat moves over to hide a secret piece from a seat, and still hides it f
     10 ticks, 0 curtains
 
     """
-  expect_sheet(
-    seated_ghost(
-      "8 1; seat left -50 0",
-      "piece flat; at 4 0 2; slide -4; motors A; |###",
-      "4 -1 5",
-      "",
-    ),
-    sheet,
-  )
-}
-
-// A secret ghost rises by one cell, behind some scenery that the first scene may set.
-fn seated_ghost(opening: Str, scenery: Str, place: Str, setting: Str) -> Text {
-  lines("""
-    opening {opening}; clutch 1
-    {scenery}
-    piece ghost; at {place}; fly 1; motors B; secret; |G
-    scene One; hold 1; {setting}
-    scene Two; hold 1; set ghost 1
-    """)
+  cover = "piece flat; at 4 0 2; slide -4; motors A; |###"
+  expect_sheet(rising_ghost("8 1; seat left -50 0", cover, "at 4 -1 5; |G"), sheet)
 }
 
 test "different pieces may hide a secret one from different seats" with scenarios {
-  sheet = """
-    0-0  SCENE 1: One
-
-    1-3  open change, 3 ticks
-    1-3    B  ghost    flies up from 0 to 1, unseen
-    4-4  SCENE 2: Two
-
-    5 ticks, 0 curtains
-
-    """
   scenery = "piece post; at 1 0 2; |P; piece tree; at 3 0 2; |T"
-  expect_sheet(seated_ghost("6 1; seat right 50 0", scenery, "1 -1 6", ""), sheet)
+  expect_sheet(rising_ghost("6 1; seat right 50 0", scenery), open_rise)
 }
 
 test "one post can't be in two places, to hide a secret piece from two views" with scenarios {
-  sheet = """
-     0-0   SCENE 1: One
-
-     1-9   curtain change, 9 ticks: no order of moves gets ghost to its place with the others in theirs
-     1-3     A  curtain  flies down from open to closed
-     4-6     B  ghost    flies up from 0 to 1, unseen
-     7-9     A  curtain  flies up from closed to open
-    10-10  SCENE 2: Two
-
-    11 ticks, 1 curtain
-
-    """
+  reason = "no order of moves gets ghost to its place with the others in theirs"
   post = "piece post; at 1 0 2; slide 2; motors A; |P"
-  expect_sheet(seated_ghost("6 1; seat right 50 0", post, "1 -1 6", ""), sheet)
+  expect_sheet(rising_ghost("6 1; seat right 50 0", post), curtained_rise(reason))
 }
 
 test "a turntable turns until its shifted slices hide a secret piece from a seat" with scenarios {
@@ -477,7 +465,7 @@ test "a turntable turns until its shifted slices hide a secret piece from a seat
 
     """
   wall = "piece wall; at 2 0 5; turn 12; motors A; |#####"
-  expect_sheet(seated_ghost("16 1; seat right 100 0", wall, "3 -1 9", "set wall 1"), sheet)
+  expect_sheet(rising_ghost("16 1; seat right 100 0", wall, "at 3 -1 9; |G", "set wall 1"), sheet)
 }
 
 test "nothing can hide a piece from the first seat that sees it, unless the front does"
@@ -495,13 +483,13 @@ test "nothing can hide a piece from the first seat that sees it, unless the fron
     11 ticks, 1 curtain
 
     """
-  text = lines("""
+  text = """
     opening 4 1; clutch 1
     seat left -50 0; seat near 10 0; seat right 50 0; seat far 100 0
     piece ghost; at {x} 0 6; slide 1; motors B; secret; |G
     scene One; hold 1
     scene Two; hold 1; set ghost 1
-    """)
+    """
   expect_sheet(text, sheet)
 }
 
@@ -526,7 +514,7 @@ test "a balcony sees over a wall, but not under the floor" with scenarios {
     25 ticks, 1 curtain
 
     """
-  text = lines("""
+  text = """
     opening 3 4; clutch 1; seat balcony 0 50
     piece wall; at 0 0 2; |###; |###
     piece ghost; at 1 -2 4; fly 3; motors B; secret; |G
@@ -534,7 +522,7 @@ test "a balcony sees over a wall, but not under the floor" with scenarios {
     scene Two; hold 1; set ghost 1
     scene Three; hold 1; set ghost 2
     scene Four; hold 1; set ghost 3
-    """)
+    """
   expect_sheet(text, sheet)
 }
 
@@ -634,13 +622,13 @@ test "a pane of glass is flown out of a cart's way" with scenarios {
     12 ticks, 0 curtains
 
     """
-  text = lines("""
+  text = """
     opening 4 1; clutch 1; glass _
     piece pane; at 1 0 1; fly 1; motors A; |_
     piece cart; at 0 0 1; slide 2; motors A; |C
     scene One; hold 1
     scene Two; hold 1; set cart 2
-    """)
+    """
   expect_sheet(text, sheet)
 }
 
@@ -716,45 +704,37 @@ test "the curtain, the frame and the captions are drawn even in characters that 
   expect_drawn(text, "show in --at 6", frame)
 }
 
-// Returns the line of the cue sheet that says how the ghost gets to rise.
-fn glazed_change(opening: Str, scenery: Str, ghost: Str = "G") -> Text {
-  var heading = ""
-  text = seated_ghost("{opening}; glass _", scenery, "1 -1 6", "").replace("|G", "|{ghost}")
-  with_script(text, () => { heading = run_command("plan in").stdout.lines()[2].trim() })
-  heading
-}
-
 const open_change = "1-3  open change, 3 ticks"
 const bare_ghost = "1-9   curtain change, 9 ticks: nothing can hide ghost"
 
 test "glass hides nothing, but what's behind it in the same piece does" with scenarios {
   wall = "piece wall; at 0 0 3; {each("", "fly 1", "turn 2")}"
-  expect glazed_change("6 1", "{wall}; |#_#") == bare_ghost
-  expect glazed_change("6 1", "{wall}; |___") == bare_ghost
-  expect glazed_change("6 1", "{wall}; |_#_") == open_change
-  expect glazed_change("6 1", "{wall}; |#_#; layer 1; |_#") == open_change
+  expect first_change(rising_ghost("6 1; glass _", "{wall}; |#_#")) == bare_ghost
+  expect first_change(rising_ghost("6 1; glass _", "{wall}; |___")) == bare_ghost
+  expect first_change(rising_ghost("6 1; glass _", "{wall}; |_#_")) == open_change
+  expect first_change(rising_ghost("6 1; glass _", "{wall}; |#_#; layer 1; |_#")) == open_change
 }
 
 test "a seat may see a secret piece through a pane that the front doesn't" with scenarios {
-  seated = "6 1; seat right 50 0"
-  expect glazed_change(seated, "piece wall; at 1 0 2; |##_#") == "{bare_ghost} from right"
-  expect glazed_change(seated, "piece wall; at 1 0 2; |#_#_") == open_change
+  seated = "6 1; seat right 50 0; glass _"
+  expect first_change(rising_ghost(seated, "piece wall; at 1 0 2; |##_#"))
+    == "{bare_ghost} from right"
+  expect first_change(rising_ghost(seated, "piece wall; at 1 0 2; |#_#_")) == open_change
 }
 
 test "a cover is moved until its pane is out of a secret piece's way" with scenarios {
-  with_script(
-    seated_ghost("6 1; glass _", "piece wall; at 0 0 2; slide 3; |#_#", "1 -1 6", ""),
-    () => {
-      sheet = run_command("plan in").stdout
-      expect sheet.contains("wall     slides right from 0 to 1")
-        and sheet.ends_with(" 0 curtains\n")
-    },
-  )
+  text = rising_ghost("6 1; glass _", "piece wall; at 0 0 2; slide 3; |#_#")
+  with_script(lines(text), () => {
+    sheet = run_command("plan in").stdout
+    expect sheet.contains("wall     slides right from 0 to 1") and sheet.ends_with(" 0 curtains\n")
+  })
 }
 
 test "a secret piece's own glass has to be hidden too" with scenarios {
-  expect glazed_change("6 1", "piece wall; at 1 0 2; |#", ghost: "G_") == bare_ghost
-  expect glazed_change("6 1", "piece wall; at 1 0 2; |##", ghost: "G_") == open_change
+  ghost = "at 1 -1 6; |G_"
+  expect first_change(rising_ghost("6 1; glass _", "piece wall; at 1 0 2; |#", ghost)) == bare_ghost
+  expect first_change(rising_ghost("6 1; glass _", "piece wall; at 1 0 2; |##", ghost))
+    == open_change
 }
 
 test "a secret gull on a clear sheet gets the curtain if only the gull can be covered"
@@ -771,12 +751,12 @@ test "a secret gull on a clear sheet gets the curtain if only the gull can be co
     64 ticks, 1 curtain
 
     """
-  text = lines("""
+  text = """
     opening 8 4; glass _
     piece cloud; at 0 2 1; |########
     piece gull; at 0 1 2; slide 4; secret; |v; |_
     scene One; scene Two; set gull 4
-    """)
+    """
   expect_sheet(text, sheet)
 }
 
@@ -800,14 +780,13 @@ fn scene(name: Str, notches: [Int]) -> Text {
   "scene {name}; {List.filled_by(notches.size, id => "set p{id} {notches[id]};").join("")}"
 }
 
-// Returns the line of the cue sheet that heads its first change, less the ticks that it starts
-// with.
+// Returns the line of the cue sheet that heads its first change.
 fn first_change(text: Str) -> Text {
   var heading = ""
   with_script(lines(text), () => {
     planned = run_command("plan in")
     expect planned.exit_code == 0 and planned.stderr == ""
-    heading = (planned.stdout.lines()[2].trim().cut(' ').1 else "").trim()
+    heading = planned.stdout.lines()[2].trim()
   })
 
   heading
@@ -825,7 +804,7 @@ test "a ghost in front of a puzzle brings the curtain, and the puzzle is still s
     {scene("One", [0, 6, 6, 9, 9, 0, 0, 9])}
     {scene("Two", [6, 3, 3, 3, 9, 12, 9, 0])} set ghost 1
     """
-  expect first_change(text.replace("secret;", "")) == "open change, 41 ticks"
+  expect first_change(text.replace("secret;", "")) == "20-60  open change, 41 ticks"
   expect first_change(text).ends_with(": nothing can hide ghost")
   closed = "|{"(||)".repeat(3)}(|||\n".repeat(14) + "|{"=".repeat(15)}|\n"
   edge = "+{"-".repeat(15)}+\n"
@@ -865,7 +844,7 @@ fn tall_still(runs: [(Int, Text)], caption: Str) -> Text {
 
 test "a puzzle that takes 13 moves is solved at full size" with scenarios {
   text = full_size_puzzle([(0, 0); 10])
-  expect first_change(text).starts_with("open change")
+  expect first_change(text).contains("  open change, ")
   runs: List<(Int, Text)> = [
     (10, "          ##################################################"),
     (10, "####################                              ##########"),
@@ -876,7 +855,7 @@ test "a puzzle that takes 13 moves is solved at full size" with scenarios {
   expect_drawn(text, "show in --at 0", tall_still(runs, "tick 0, scene 1: One"))
 }
 
-test "so it is with some of its pieces trimmed by a cell" with scenarios {
+test "a full-size puzzle is solved with some of its pieces trimmed by a cell" with scenarios {
   text = full_size_puzzle([
     (1, 1),
     (0, 0),
@@ -889,7 +868,7 @@ test "so it is with some of its pieces trimmed by a cell" with scenarios {
     (1, 0),
     (0, 1),
   ])
-  expect first_change(text).starts_with("open change")
+  expect first_change(text).contains("  open change, ")
   runs: List<(Int, Text)> = [
     (10, "          ######### ############################# ######### "),
     (10, "###################                               ######### "),
@@ -912,7 +891,7 @@ test "a rod doesn't wait for a ghost that's hidden all the way, if that would ma
     scene One; set ghost 0; set rod 0
     scene Two; within {each(12, 20)}; set ghost 9; set rod 10
     """
-  expect first_change(text) == "open change, 12 ticks"
+  expect first_change(text) == "20-31  open change, 12 ticks"
   runs: List<(Int, Text)> = [(2, "                    "), (3, "##########          ")]
   stills = tall_still(runs, "tick 0, scene 1: One") + tall_still(runs, "tick 32, scene 2: Two")
   expect_drawn(text, "show in", stills)
@@ -926,7 +905,7 @@ test "a secret piece crosses behind two screens that take turns to move" with sc
     {scene("One", [96, 16, 32, 64])}
     {scene("Two", [16, 16, 32, 0])} hold 1000
     """
-  expect first_change(text).starts_with("open change")
+  expect first_change(text).contains("  open change, ")
   left = "#".repeat(32)
   runs: List<(Int, Text)> = [
     (88, " ".repeat(112)),
@@ -982,13 +961,13 @@ test "a quick cart sets off late, to follow a slow horse to its mark" with scena
     17 ticks, 0 curtains
 
     """
-  text = lines("""
+  text = """
     opening 6 1; clutch 1
     piece cart; at 0 0 1; slide 4; motors A; |C
     piece horse; at 1 0 1; slide 4; pace 3; motors B; mark gate 4; |H
     scene One; hold 1
     scene Two; hold 1; set cart 4; set horse gate
-    """)
+    """
   expect_sheet(text, sheet)
 }
 
@@ -1017,7 +996,7 @@ test "seven cloths are shared among the motors so that they just fit their limit
   }
 
   text = "opening 20 10; clutch 1; {pieces} scene One; {before} scene Two; within 9; {after}"
-  expect_sheet(lines(text), sheet)
+  expect_sheet(text, sheet)
 }
 
 test "the second round finds nine moves that take a secret piece behind two screens"
@@ -1040,13 +1019,13 @@ test "the second round finds nine moves that take a secret piece behind two scre
     236 ticks, 0 curtains
 
     """
-  text = lines("""
+  text = """
     opening 112 32
     {flat("p0", 32, 16, "at -32 16 4; slide 112; secret")} {flat("p1", 16, 16, "at 80 0 1; fly 32")}
     {flat("p2", 16, 32, "at -16 0 2; slide 80")} {flat("p3", 32, 32, "at -16 0 1; slide 64")}
     {scene("One", [96, 16, 32, 64])}
     {scene("Two", [16, 16, 32, 0])}
-    """)
+    """
   expect_sheet(text, sheet)
 }
 
