@@ -166,7 +166,7 @@ fn run(options: Options) {
   }
 }
 
-fn main() -> u8 {
+pub fn main() -> u8 {
   options = cli.read<Options>("theater") catch e { return cli.report(e) }
   run(options) catch stop {
     return io.report(stop.failure.exit_code, "theater: {system.unquoted_line(stop.message)}")

@@ -2,7 +2,6 @@ import math { tau }
 import random
 import ./shape { Shape }
 import ./solid
-import /src/moves
 import /src/samples
 import /src/seat { Viewpoint }
 import /src/theater { Piece }
