@@ -1,6 +1,6 @@
 import ./model { Model }
 import ./rounds { Round }
-import ./samples
+import ./samples { Kind }
 
 fn find_once(start: Stage, goals: [Int], effort: Int, variation: Int) -> List<Move> {
   var search = Search(goals.size)
@@ -55,7 +55,7 @@ test "many narrow posts are lined up to hide a secret piece from four seats" {
   expect samples.replay(start, find_once(start, goals, usual_effort, 0)) == goals
 }
 
-test "it says why it's stuck" {
+test "a search for an order says why it's stuck" {
   ghost = "piece ghost; at 0 0 3; slide 8; secret; |#"
   expect order_for(ghost, [0, 0], [0, 8]) == "ghost: no_cover(0)"
   expect order_for(ghost, [2, 0], [2, 8]) == "ghost 8"
@@ -82,16 +82,11 @@ fn expect_order_if_possible(built: Rig, variation: Int, edit rng: random.Rng) {
   }
 }
 
-test "it finds an order exactly when trying every step would" (seed: u64, variation: u8) {
-  var rng = random.new(seed)
-  built = Rig(samples.random_theater(edit rng, 4))
-  expect_order_if_possible(built, variation, edit rng)
-}
-
-test "so it does with seats" (seed: u64, variation: u8) {
-  var rng = random.new(seed)
-  built = Rig(samples.seated_theater(edit rng))
-  expect_order_if_possible(built, variation, edit rng)
+test "an order is found exactly when trying every step finds one" (seed: u64, variation: u8) {
+  kind = each<Kind>(:crowded, :seated)
+  kind.each_theater(seed, 4, (described, edit rng) => {
+    expect_order_if_possible(Rig(described), variation, edit rng)
+  })
 }
 
 fn expect_true_verdicts_on_cover(take described: theater.Theater, edit rng: random.Rng) {
@@ -115,42 +110,14 @@ fn expect_true_verdicts_on_cover(take described: theater.Theater, edit rng: rand
   }
 }
 
-test "it says that nothing can hide a piece exactly if each route has a cell that nothing can" (
+test "nothing can hide a piece from the first viewer who'd see a bare cell on each route" (
   seed: u64,
-  build: samples.Build?,
 ) {
-  var rng = random.new(seed)
-  described = if build is some(large) {
-    large.theater(edit rng, 4)
-  } else {
-    samples.random_theater(edit rng, 8)
-  }
-
-  expect_true_verdicts_on_cover(described, edit rng)
-}
-
-test "so it does when the covers are turntables" (seed: u64) {
-  var rng = random.new(seed)
-  expect_true_verdicts_on_cover(samples.revolving_theater(edit rng), edit rng)
-}
-
-test "so it does when they have glass" (seed: u64) {
-  var rng = random.new(seed)
-  expect_true_verdicts_on_cover(samples.glazed_theater(edit rng), edit rng)
-}
-
-test "with seats, it gives the first viewpoint of which that's true" (
-  seed: u64,
-  build: samples.Build?,
-) {
-  var rng = random.new(seed)
-  described = if build is some(large) {
-    samples.with_seats(large.theater(edit rng, 4), edit rng)
-  } else {
-    samples.seated_theater(edit rng)
-  }
-
-  expect_true_verdicts_on_cover(described, edit rng)
+  kind =
+    each<Kind>(:crowded, :revolving, :seated, :glazed, :wide, :tall, :wide_seated, :tall_seated)
+  kind.each_theater(seed, if kind is :crowded { 8 } else { 4 }, (described, edit rng) => {
+    expect_true_verdicts_on_cover(described, edit rng)
+  })
 }
 
 // The arm is above the opening. One seat sees it only at the back, and the other only at the front.

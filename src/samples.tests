@@ -80,7 +80,7 @@ pub fn revolving_theater(edit rng: random.Rng) -> Theater {
 
 // Makes a stage with no scenes, whose rows and travels can take several words. Its pieces have
 // layers, and their pictures are solid, ragged or full of holes.
-pub fn wide_theater(edit rng: random.Rng, piece_count: Int) -> Theater {
+fn wide_theater(edit rng: random.Rng, piece_count: Int) -> Theater {
   (width, height) = (rng.between(20, 140), rng.between(3, 8))
   var pieces: List<Piece> = [theater.new_curtain(height)]
   for id in 1..=piece_count { pieces.push(wide_piece(edit rng, "piece{id}", width)) }
@@ -115,7 +115,7 @@ pub fn wide_piece(edit rng: random.Rng, name: Str, stage_width: Int) -> Piece {
 
 // Makes a stage with no scenes, whose flies and turntables can have several words of poses. Its
 // pieces are narrow, and some are made of many bands or of very tall ones.
-pub fn tall_theater(edit rng: random.Rng, piece_count: Int) -> Theater {
+fn tall_theater(edit rng: random.Rng, piece_count: Int) -> Theater {
   var described = Theater { ..wide_theater(edit rng, 0), width: 12, height: rng.between(20, 140) }
   described.pieces = [theater.new_curtain(described.height)]
   for id in 1..=piece_count { described.pieces.push(tall_piece(edit rng, "piece{id}")) }
@@ -146,20 +146,51 @@ pub fn tall_piece(edit rng: random.Rng, name: Str) -> Piece {
   piece
 }
 
-// The kinds of stage on which a row of cells or of poses can take several words.
+// The kinds of piece whose rows of cells or of poses can take several words.
 pub type Build = wide | tall
-
-pub fn Build.theater(self, edit rng: random.Rng, piece_count: Int) -> Theater {
-  match self {
-    :wide => wide_theater(edit rng, piece_count)
-    :tall => tall_theater(edit rng, piece_count)
-  }
-}
 
 pub fn Build.piece(self, edit rng: random.Rng, name: Str) -> Piece {
   match self {
     :wide => wide_piece(edit rng, name, 20)
     :tall => tall_piece(edit rng, name)
+  }
+}
+
+// The kinds of random stage that a rule is tried on.
+pub table Kind     | is_small: Bool {
+  crowded          | true
+  revolving        | true
+  seated           | true
+  glazed           | true
+  revolving_glazed | true
+  wide             | false
+  tall             | false
+  wide_seated      | false
+  tall_seated      | false
+  wide_glazed      | false
+  tall_glazed      | false
+}
+
+// Calls check with some stages that have no scenes. A slow test gets only 200 seeds for each kind,
+// so one seed makes many small stages. Those have four pieces unless they're crowded.
+pub fn Kind.each_theater(self, seed: u64, piece_count: Int, check: fn(Theater, edit random.Rng)) {
+  var rng = random.new(seed)
+  for _ in 0..if @is_small { 20 } else { 1 } {
+    described = match self {
+      :crowded => random_theater(edit rng, piece_count)
+      :revolving => revolving_theater(edit rng)
+      :seated => seated_theater(edit rng)
+      :glazed => glazed_theater(edit rng)
+      :revolving_glazed => with_glass(revolving_theater(edit rng), edit rng)
+      :wide => wide_theater(edit rng, piece_count)
+      :tall => tall_theater(edit rng, piece_count)
+      :wide_seated => with_seats(wide_theater(edit rng, piece_count), edit rng)
+      :tall_seated => with_seats(tall_theater(edit rng, piece_count), edit rng)
+      :wide_glazed => with_glass(wide_theater(edit rng, piece_count), edit rng)
+      :tall_glazed => with_glass(tall_theater(edit rng, piece_count), edit rng)
+    }
+
+    check(described, edit rng)
   }
 }
 
@@ -180,7 +211,7 @@ pub fn random_layer(edit rng: random.Rng, width: Int) -> Layer {
   layer(rng.between(1, 2), rows)
 }
 
-pub fn with_seats(take described: Theater, edit rng: random.Rng) -> Theater {
+fn with_seats(take described: Theater, edit rng: random.Rng) -> Theater {
   for number in 1..=rng.between(1, 3) {
     described.seats.push(Seat { name: "seat{number}", viewpoint: random_viewpoint(edit rng) })
   }
@@ -190,7 +221,7 @@ pub fn with_seats(take described: Theater, edit rng: random.Rng) -> Theater {
 
 // Makes a small stage with seats and no scenes. Its first piece is secret, and is behind turntables
 // or behind flats that can slide or fly over it.
-pub fn seated_theater(edit rng: random.Rng) -> Theater {
+fn seated_theater(edit rng: random.Rng) -> Theater {
   if rng.chance(0.3) { return with_seats(revolving_theater(edit rng), edit rng) }
   var described = random_theater(edit rng, 4)
   for id in 1..=4 {
@@ -226,13 +257,13 @@ pub fn glazed(take piece: Piece, edit rng: random.Rng) -> Piece {
   piece
 }
 
-pub fn with_glass(take described: Theater, edit rng: random.Rng) -> Theater {
+fn with_glass(take described: Theater, edit rng: random.Rng) -> Theater {
   for edit piece in described.pieces[1..] { piece = glazed(piece, edit rng) }
   described
 }
 
 // Makes a small stage with glass and no scenes, whose first piece is secret. It may have seats.
-pub fn glazed_theater(edit rng: random.Rng) -> Theater {
+fn glazed_theater(edit rng: random.Rng) -> Theater {
   var described = with_glass(seated_theater(edit rng), edit rng)
   if rng.chance(0.5) { described.seats.clear() }
   described

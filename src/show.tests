@@ -3,7 +3,7 @@ import sim
 import tasks
 import ./model { Model }
 import ./moves { Move }
-import ./samples { Build }
+import ./samples { Kind }
 import ./theater
 
 test "each scene is held for its time, after its change" {
@@ -124,33 +124,23 @@ fn expect_good_show(built: Rig) {
   }
 }
 
-test "a whole show keeps every rule at every tick" (seed: u64) {
-  var rng = random.new(seed)
-  expect_good_show(samples.random_show(edit rng, 4) else return)
+test "a show keeps every rule at every tick, and has a curtain only where it has to" (seed: u64) {
+  kind = each<Kind>(:crowded, :revolving, :seated, :glazed)
+  kind.each_theater(seed, 4, (described, edit rng) => {
+    expect_good_show(samples.show_on(described, edit rng, 4) else return)
+  })
 }
 
-test "so does a show whose covers are turntables" (seed: u64) {
-  var rng = random.new(seed)
-  expect_good_show(samples.show_on(samples.revolving_theater(edit rng), edit rng, 4) else return)
+// These have too many arrangements for the model to say whether a curtain was needed.
+test "a show on a wide or a tall stage keeps every rule at every tick" (seed: u64) {
+  kind = each<Kind>(:wide, :tall)
+  kind.each_theater(seed, 4, (described, edit rng) => {
+    built = samples.show_on(described, edit rng, 3) else return
+    expect_rules_kept(plan(built, 10_000), Model(built))
+  })
 }
 
-test "so does a show that's watched from several seats" (seed: u64) {
-  var rng = random.new(seed)
-  expect_good_show(samples.show_on(samples.seated_theater(edit rng), edit rng, 4) else return)
-}
-
-test "so does a show with glass" (seed: u64) {
-  var rng = random.new(seed)
-  expect_good_show(samples.show_on(samples.glazed_theater(edit rng), edit rng, 4) else return)
-}
-
-test "so does a show on a wide or a tall stage" (seed: u64, build: Build) {
-  var rng = random.new(seed)
-  built = samples.show_on(build.theater(edit rng, 4), edit rng, 3) else return
-  expect_rules_kept(plan(built, 10_000), Model(built))
-}
-
-test "so does a long show, whose changes are planned in batches just as they'd be alone" (
+test "a long show keeps every rule, and its changes are planned just as they'd be alone" (
   seed: u64,
 ) {
   var rng = random.new(seed)
@@ -199,7 +189,7 @@ test "the rehearsal refuses an act that's early, late, short of its scene or uns
   expect not is_sound(built, acts, index)
 }
 
-test "it refuses a scene that's held for the wrong time, and a change that's too slow" {
+test "the rehearsal refuses a scene that's held for the wrong time, and a change that's too slow" {
   built = cart_and_rock()
   var acts = copy plan(built, 100).acts
   (change, setting, ending) = each((0, 0, 1), (0, 0, -1), (-1, 0, 0), (0, 1, 1))
@@ -209,7 +199,7 @@ test "it refuses a scene that's held for the wrong time, and a change that's too
   expect not is_sound(built, acts, 2)
 }
 
-test "it refuses to move the curtain without a reason" {
+test "the rehearsal refuses to move the curtain without a reason" {
   built = samples.rig_from(
     "opening 9 1; piece ghost; at 0 0 1; slide 8; secret; |#; scene one; scene two; set ghost 1"
   )
@@ -219,7 +209,7 @@ test "it refuses to move the curtain without a reason" {
   expect not is_sound(built, acts, 1)
 }
 
-test "it refuses a plan that hides a secret piece only from the front" {
+test "the rehearsal refuses a plan that hides a secret piece only from the front" {
   pieces = """
     piece post; at 1 0 2; |#; piece ghost; at 1 -1 6; fly 1; secret; |#
     scene one; scene two; set ghost 1
@@ -232,7 +222,7 @@ test "it refuses a plan that hides a secret piece only from the front" {
   expect is_sound(bare, acts, 1) and not is_sound(seated, acts, 1)
 }
 
-test "it refuses a plan that hides a secret piece behind glass" {
+test "the rehearsal refuses a plan that hides a secret piece behind glass" {
   pieces = """
     piece post; at 1 0 2; {each("slide 1", "turn 2")}; |_; piece ghost; at 1 -1 6; fly 1; secret; |#
     scene one; scene two; set ghost 1

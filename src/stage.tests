@@ -1,6 +1,6 @@
 import random
 import ./model { Model }
-import ./samples
+import ./samples { Kind }
 
 const haunted = """
   opening 6 1
@@ -63,24 +63,11 @@ fn expect_steps_as_in_model(take described: theater.Theater, edit rng: random.Rn
   }
 }
 
-test "a secret step is allowed exactly when the real shapes hide it, at any angle" (seed: u64) {
-  var rng = random.new(seed)
-  expect_steps_as_in_model(samples.revolving_theater(edit rng), edit rng)
-}
-
-test "with seats, it has to be hidden from them all and from the front" (seed: u64) {
-  var rng = random.new(seed)
-  expect_steps_as_in_model(samples.seated_theater(edit rng), edit rng)
-}
-
-test "so it does on a wide or a tall stage" (seed: u64, build: samples.Build) {
-  var rng = random.new(seed)
-  expect_steps_as_in_model(samples.with_seats(build.theater(edit rng, 4), edit rng), edit rng)
-}
-
-test "so it does with glass, which blocks a step and hides none of it" (seed: u64) {
-  var rng = random.new(seed)
-  expect_steps_as_in_model(samples.glazed_theater(edit rng), edit rng)
+test "a step is allowed exactly when the real shapes let it by, and hide it if it's secret" (
+  seed: u64,
+) {
+  kind = each<Kind>(:revolving, :seated, :glazed, :wide_seated, :tall_seated)
+  kind.each_theater(seed, 4, (described, edit rng) => expect_steps_as_in_model(described, edit rng))
 }
 
 test "a pane stops a piece just as wood would, whichever of the two moves, and however" {

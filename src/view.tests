@@ -1,7 +1,7 @@
 import random
 import ./machine { Machine }
 import ./model { Model }
-import ./samples
+import ./samples { Kind }
 import ./show
 import ./theater
 
@@ -102,21 +102,11 @@ fn expect_no_secret_drawn_moving(built: Rig, viewpoint: Viewpoint) {
   }
 }
 
-test "nothing of a secret piece is drawn while it moves" (seed: u64) {
-  var rng = random.new(seed)
-  expect_no_secret_drawn_moving(samples.random_show(edit rng, 5) else return, seat.straight_on)
-}
-
-test "nor is it from any of the seats" (seed: u64) {
-  var rng = random.new(seed)
-  built = samples.show_on(samples.seated_theater(edit rng), edit rng, 4) else return
-  expect_no_secret_drawn_moving(built, seat.straight_on)
-  for it in built.theater.seats { expect_no_secret_drawn_moving(built, it.viewpoint) }
-}
-
-test "nor is it through glass" (seed: u64) {
-  var rng = random.new(seed)
-  built = samples.show_on(samples.glazed_theater(edit rng), edit rng, 4) else return
-  expect_no_secret_drawn_moving(built, seat.straight_on)
-  for it in built.theater.seats { expect_no_secret_drawn_moving(built, it.viewpoint) }
+test "nothing of a secret piece is drawn while it moves, from the front or a seat" (seed: u64) {
+  kind = each<Kind>(:crowded, :seated, :glazed)
+  kind.each_theater(seed, 5, (described, edit rng) => {
+    built = samples.show_on(described, edit rng, 4) else return
+    expect_no_secret_drawn_moving(built, seat.straight_on)
+    for it in built.theater.seats { expect_no_secret_drawn_moving(built, it.viewpoint) }
+  })
 }

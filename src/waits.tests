@@ -1,6 +1,6 @@
 import random
 import ./model { Model }
-import ./samples
+import ./samples { Kind }
 import ./theater
 
 // Each move is a piece, the notch that it starts from, and its steps.
@@ -75,16 +75,6 @@ fn expect_least_waits(take described: theater.Theater, edit rng: random.Rng) {
 }
 
 test "a move waits for another until it's safe, and not a tick longer" (seed: u64) {
-  var rng = random.new(seed)
-  expect_least_waits(samples.random_theater(edit rng, 6), edit rng)
-}
-
-test "so it does when the covers are turntables" (seed: u64) {
-  var rng = random.new(seed)
-  expect_least_waits(samples.revolving_theater(edit rng), edit rng)
-}
-
-test "so it does with seats" (seed: u64) {
-  var rng = random.new(seed)
-  expect_least_waits(samples.seated_theater(edit rng), edit rng)
+  kind = each<Kind>(:crowded, :revolving, :seated)
+  kind.each_theater(seed, 6, (described, edit rng) => expect_least_waits(described, edit rng))
 }

@@ -16,7 +16,7 @@ import /src/moves { Move }
 import /src/order { Stuck }
 import /src/rig { Rig }
 import /src/rounds { Planner }
-import /src/samples { Build }
+import /src/samples { Kind }
 import /src/seat { Viewpoint }
 import /src/stage { Stage }
 import /src/theater { Color, Scene, Theater }
@@ -56,13 +56,15 @@ fn with_random_scenes(take described: Theater, edit rng: random.Rng) -> Theater 
   described
 }
 
-test "changes on a small, crowded stage are the plain planner's" (seed: u64) {
-  var rng = random.new(seed)
-  described = with_random_scenes(samples.random_theater(edit rng, 6), edit rng)
-  expect_same_changes(described, rng.between(1, 300))
+test "changes on every kind of stage are the plain planner's" (seed: u64) {
+  kind = each(Kind.all)
+  kind.each_theater(seed, 6, (described, edit rng) => {
+    effort = if kind.is_small { rng.between(1, 300) } else { 60 }
+    expect_same_changes(with_random_scenes(described, edit rng), effort)
+  })
 }
 
-test "so are those of a puzzle with secret pieces, on which most searches give up" (seed: u64) {
+test "a puzzle with secret pieces, where most searches give up, gets the plain answer" (seed: u64) {
   var rng = random.new(seed)
   (built, notches) = samples.puzzle(edit rng)
   start = Stage(built, notches)
@@ -71,40 +73,6 @@ test "so are those of a puzzle with secret pieces, on which most searches give u
   for edit piece in described.pieces[2..] { piece.is_secret = rng.chance(0.2) }
   described.scenes = [Scene { name: "one", notches }, Scene { name: "two", notches: goals }]
   expect_same_changes(described, rng.between(1, 20))
-}
-
-test "changes on a wide or a tall stage are the plain planner's" (seed: u64, build: Build) {
-  var rng = random.new(seed)
-  expect_same_changes(with_random_scenes(build.theater(edit rng, 6), edit rng), 60)
-}
-
-test "changes whose covers are turntables are the plain planner's" (seed: u64) {
-  var rng = random.new(seed)
-  described = with_random_scenes(samples.revolving_theater(edit rng), edit rng)
-  expect_same_changes(described, rng.between(1, 300))
-}
-
-test "changes that are watched from seats are the plain planner's" (seed: u64) {
-  var rng = random.new(seed)
-  described = with_random_scenes(samples.seated_theater(edit rng), edit rng)
-  expect_same_changes(described, rng.between(1, 300))
-}
-
-test "so are those on a wide or a tall stage with seats" (seed: u64, build: Build) {
-  var rng = random.new(seed)
-  described = samples.with_seats(build.theater(edit rng, 6), edit rng)
-  expect_same_changes(with_random_scenes(described, edit rng), 60)
-}
-
-test "so are those with glass" (seed: u64, build: Build?) {
-  var rng = random.new(seed)
-  described = if build is some(large) {
-    samples.with_glass(large.theater(edit rng, 6), edit rng)
-  } else {
-    samples.glazed_theater(edit rng)
-  }
-
-  expect_same_changes(with_random_scenes(described, edit rng), 60)
 }
 
 // A whole change seldom shows a poor hint or a wrong wait, so these are compared by themselves.
@@ -130,16 +98,11 @@ fn expect_same_hints_and_waits(described: Theater, edit rng: random.Rng) {
   }
 }
 
-test "hints and waits for a secret piece behind turntables are the plain planner's" (seed: u64) {
-  var rng = random.new(seed)
-  described = samples.revolving_theater(edit rng)
-  expect_same_hints_and_waits(described, edit rng)
-}
-
-test "so are those for one that's watched from seats" (seed: u64) {
-  var rng = random.new(seed)
-  described = samples.seated_theater(edit rng)
-  expect_same_hints_and_waits(described, edit rng)
+test "hints and waits for a secret piece are the plain planner's" (seed: u64) {
+  kind = each<Kind>(:revolving, :seated)
+  kind.each_theater(seed, 4, (described, edit rng) => {
+    expect_same_hints_and_waits(described, edit rng)
+  })
 }
 
 // These take no care to keep the rules.
@@ -177,21 +140,11 @@ fn expect_same_runs(described: Theater, edit rng: random.Rng) {
   }
 }
 
-test "the machine is where the plain one is, and finds the same fault" (seed: u64, build: Build?) {
-  var rng = random.new(seed)
-  described = if build is some(large) {
-    large.theater(edit rng, 6)
-  } else {
-    samples.random_theater(edit rng, 8)
-  }
-
-  expect_same_runs(described, edit rng)
-}
-
-test "so it is with seats" (seed: u64) {
-  var rng = random.new(seed)
-  described = samples.seated_theater(edit rng)
-  expect_same_runs(described, edit rng)
+test "the machine is where the plain one is, and finds the same fault" (seed: u64) {
+  kind = each<Kind>(:crowded, :seated, :wide, :tall)
+  kind.each_theater(seed, if kind is :crowded { 8 } else { 6 }, (described, edit rng) => {
+    expect_same_runs(described, edit rng)
+  })
 }
 
 const lighthouse: [u8] = embed "../../examples/lighthouse.theater"
@@ -200,7 +153,7 @@ test "the example's changes are the plain planner's" {
   expect_same_changes(samples.parse(lighthouse.utf8_lossy()), 20_000)
 }
 
-test "so they are with a seat to its left" {
+test "the example's changes are the plain planner's with a seat to its left" {
   set_time_limit(120s)
   expect_same_changes(samples.parse("seat left -40 0\n{lighthouse.utf8_lossy()}"), 20_000)
 }
@@ -233,34 +186,21 @@ fn expect_same_pictures(
   }
 }
 
-test "pictures are drawn as the plain view draws them" (seed: u64, ink: Ink, build: Build) {
-  var rng = random.new(seed)
-  expect_same_pictures(build.theater(edit rng, 6), ink, seat.straight_on, edit rng)
-}
+// From a seat, thick pieces show their sides.
+test "pictures are drawn as the plain view draws them, from the front or a seat" (seed: u64) {
+  kind = each<Kind>(:wide, :tall, :wide_glazed, :tall_glazed, :revolving_glazed)
+  (ink, is_seated) = (each(Ink.all), each(false, true))
+  kind.each_theater(seed, 6, (described, edit rng) => {
+    if not is_seated {
+      return expect_same_pictures(described, ink, seat.straight_on, edit rng)
+    }
 
-test "so are those from a seat, where thick pieces show their sides" (
-  seed: u64,
-  ink: Ink,
-  build: Build,
-) {
-  var rng = random.new(seed)
-  var described = build.theater(edit rng, 6)
-  for edit piece in described.pieces[1..] {
-    if piece.travel is not :turn(_) { piece.layers[0].thickness += rng.below(8) }
-  }
+    var thickened = copy described
+    for edit piece in thickened.pieces[1..] {
+      if piece.travel is not :turn(_) { piece.layers[0].thickness += rng.below(8) }
+    }
 
-  viewpoint = samples.random_viewpoint(edit rng)
-  expect_same_pictures(described, ink, viewpoint, edit rng)
-}
-
-test "so are those with glass, from the front or a seat" (seed: u64, ink: Ink, build: Build?) {
-  var rng = random.new(seed)
-  described = if build is some(large) {
-    large.theater(edit rng, 6)
-  } else {
-    samples.revolving_theater(edit rng)
-  }
-
-  viewpoint = if rng.chance(0.5) { seat.straight_on } else { samples.random_viewpoint(edit rng) }
-  expect_same_pictures(samples.with_glass(described, edit rng), ink, viewpoint, edit rng)
+    viewpoint = samples.random_viewpoint(edit rng)
+    expect_same_pictures(thickened, ink, viewpoint, edit rng)
+  })
 }
