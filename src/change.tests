@@ -114,7 +114,7 @@ test "a change that's playable with no secrets is playable with any" {
   for seed in 0..2000 { expect_marks_to_refuse_nothing(u64(seed), 1 + seed % 13, 13) }
 }
 
-test "one that's playable with up to three secrets is playable with another" {
+test "a change that's playable with up to three secrets is playable with one more" {
   for seed in 0..2000 { expect_marks_to_refuse_nothing(u64(seed), 4, 1) }
 }
 

@@ -55,7 +55,10 @@ test "a turntable that's well behind another has no table for it" {
 }
 
 // Their reaches have more than a word of cells in common, or of poses.
-test "so does that of two turntables, wide or finely notched" (seed: u64, is_wide: Bool) {
+test "two wide or finely notched turntables' tables say what their solids would" (
+  seed: u64,
+  is_wide: Bool,
+) {
   var rng = random.new(seed)
   [a, b] = List.filled_by(2, _ => {
     (width, notches) = if is_wide { (rng.between(60, 100), 5) } else { (rng.between(2, 9), 70) }

@@ -101,7 +101,9 @@ test "two moves are stopped at the first tick at which the cells break a rule, i
   }
 }
 
-test "so are three moves on a random stage" (seed: u64) {
+test "three random moves are stopped at the first tick at which the cells break a rule" (
+  seed: u64,
+) {
   var rng = random.new(seed), crowded = samples.random_theater(edit rng, 5)
   for edit piece in crowded.pieces { piece.motors = Motor.all }
   built = Rig(crowded)

@@ -24,7 +24,7 @@ test "a motor is left free for a piece that has no other" {
   expect flats([8, 4], ["A B", "A"]).first_fit().ticks == 10
 }
 
-test "a time limit makes it look past its first choices" {
+test "a time limit makes the scheduler look past its first choices" {
   jobs = flats([3, 3, 2, 2, 1, 1, 1], List.filled(7, "A B C"))
   expect jobs.first_fit().ticks == 11
   expect jobs.fit(9, 1000)?.ticks == 9
@@ -36,7 +36,7 @@ test "no moves take no time" {
   expect flats([], []).fit(-1, 0) is none
 }
 
-test "it finds the best way to share out separate moves" (seed: u64) {
+test "separate moves are shared among the motors in the best way" (seed: u64) {
   var rng = random.new(seed)
   distances = List.filled_by(6, _ => rng.between(1, 9))
   motors = List.filled_by(6, _ => rng.sample(["A", "B", "C"], rng.between(1, 3)).join(" "))

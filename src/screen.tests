@@ -35,7 +35,7 @@ test "a screen hides what the plain shades do, at a notch and at all of them" (
   expect_plain_shades(build.piece(edit rng, "cover"), build, edit rng)
 }
 
-test "so it does for a piece with glass" (seed: u64, build: Build) {
+test "the screen of a piece with glass hides what the plain shades do" (seed: u64, build: Build) {
   var rng = random.new(seed)
   expect_plain_shades(samples.glazed(build.piece(edit rng, "cover"), edit rng), build, edit rng)
 }

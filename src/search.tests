@@ -29,7 +29,7 @@ test "a blocker is moved aside, and put back only if it was settled" {
   expect search_for(7, true, Choices.hinted(), 100) == :found([lift, cross, lower])
 }
 
-test "single steps get there too" {
+test "single steps move a blocker aside and put it back" {
   expect search_for(7, true, Choices.steps_of([1, 2]), 100) is :found(steps) and steps.size == 9
 }
 

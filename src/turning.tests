@@ -23,13 +23,13 @@ test "blocks take up and hide the cells that their posts would" (seed: u64) {
   expect_plain_poses(Piece { name: "it", x, z, travel: :turn(rng.between(2, 12)), layers })
 }
 
-test "so they do on a turntable with many notches" (seed: u64) {
+test "blocks match their posts on a turntable with many notches" (seed: u64) {
   var rng = random.new(seed)
   layer = samples.random_layer(edit rng, rng.between(1, 6))
   expect_plain_poses(Piece { name: "it", travel: :turn(rng.between(13, 200)), layers: [layer] })
 }
 
-test "so they do at right angles and at 30 degrees, where they only touch some squares" {
+test "blocks match their posts at 30 and 90 degrees, where they only touch some squares" {
   layer = samples.layer(each(1, 2, 5), ["#".repeat(each(1, 4, 7))])
   far = each(0, 1_000_000)
   expect_plain_poses(Piece { name: "it", x: -far, z: far, travel: :turn(12), layers: [layer] })

@@ -5,11 +5,11 @@ test "with up to four secrets, each choice of some but not all is made once" {
   expect Set.of(four).size == 2.pow(4) - 2 and four.all(it => it.is_sorted() and 0 < it.size < 4)
 }
 
-test "with five, each is chosen alone, and then as many pairs as there's room for" {
+test "with five secrets, each is chosen alone, and then as many pairs as there's room for" {
   five = choices([1, 2, 3, 4, 5])
   expect five[..7] == [[1], [2], [3], [4], [5], [1, 2], [1, 3]] and five[13..] == [[3, 5]]
 }
 
-test "with many more, just one is chosen at a time" {
+test "with hundreds of secrets, just one is chosen at a time" {
   expect choices(List.filled_by(400, id => id)).flatten() == List.filled_by(most_choices, id => id)
 }

@@ -141,13 +141,13 @@ test "a turntable hides a cell exactly when it stops every line of sight to it" 
   expect_true_shades(seat.straight_on, edit rng)
 }
 
-test "so it does from a seat" (seed: u64) {
+test "a turntable hides a cell from a seat exactly when it stops every line of sight" (seed: u64) {
   var rng = random.new(seed)
   viewpoint = samples.random_viewpoint(edit rng)
   expect_true_shades(viewpoint, edit rng)
 }
 
-test "its glass stops no line of sight" (seed: u64) {
+test "a turntable's glass stops no line of sight" (seed: u64) {
   var rng = random.new(seed)
   viewpoint = samples.random_viewpoint(edit rng)
   expect_true_shades(viewpoint, edit rng, has_glass: true)
