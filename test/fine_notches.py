@@ -3,9 +3,7 @@
 
 In each stage the flats are too narrow to hide the piece, so every search spends all its effort.
 """
-import os
-import resource
-import subprocess
+import program
 
 TOWER = ["|" + ("#" * (20 - 2 * (row % 8))).center(20) for row in range(24)]
 
@@ -15,17 +13,10 @@ def seconds_to_give_up(travel, goal, effort):
     for flat in range(3):
         lines += [f"piece flat{flat}", f"at -6 0 {1 + flat}", "slide 70"] + ["|######"] * 32
     lines += ["scene one", "scene two", f"set tower {goal}"]
-    with open("fine.theater", "w") as script:
-        script.write("\n".join(lines))
-
-    # This counts the processor's time, so a busy machine makes little difference.
-    before = resource.getrusage(resource.RUSAGE_CHILDREN).ru_utime
-    command = [os.environ["PROGRAM"], "plan", "fine.theater", "--effort", str(effort)]
-    sheet = subprocess.run(command, check=True, stdout=subprocess.PIPE, text=True).stdout
-    seconds = resource.getrusage(resource.RUSAGE_CHILDREN).ru_utime - before
-    print(f"{travel}, effort {effort}: {seconds:.2f} s")
-    assert "gave up" in sheet
-    return seconds
+    print(travel, end=", ")
+    planned = program.run(lines, "plan", "--effort", str(effort))
+    assert "gave up" in planned.text
+    return planned.seconds
 
 
 assert seconds_to_give_up("turn 360", 180, 20_000) < 20

@@ -6,10 +6,10 @@ figures are from `full_size.py 10`, which tries ten times as many.
 """
 import collections
 import multiprocessing
-import os
 import random
-import subprocess
 import sys
+
+import program
 
 TIMES = int(sys.argv[1]) if sys.argv[1:] else 1
 Piece = collections.namedtuple("Piece", "x y z width height travel cells is_secret", defaults=[False])
@@ -143,13 +143,11 @@ KINDS = {
 
 
 def outcome(kind, seed):
-    script = "\n".join(KINDS[kind][2](random.Random(seed)))
-    command = [os.environ["PROGRAM"], "plan", "/dev/stdin"]
-    run = subprocess.run(command, input=script, capture_output=True, text=True)
-    if run.returncode == 0 and run.stdout.endswith(" 0 curtains\n"):
+    planned = program.attempt(KINDS[kind][2](random.Random(seed)), "plan")
+    if planned.exit_code == 0 and planned.text.endswith(" 0 curtains\n"):
         return "open"
-    assert "gave up" in run.stdout + run.stderr, (kind, seed, run.stdout, run.stderr)
-    return {0: "curtain", 1: "refused"}[run.returncode]
+    assert "gave up" in planned.text + planned.errors, (kind, seed, planned)
+    return {0: "curtain", 1: "refused"}[planned.exit_code]
 
 
 if __name__ == "__main__":

@@ -4,11 +4,10 @@
 The stage is a row of bays, one behind another. Each has a turntable that swings across two grooves,
 a gate across another, four flats that share a groove, a cloth, and a secret piece.
 """
-import os
 import random
-import subprocess
 import sys
-import time
+
+import program
 
 BAYS, SCENES = (int(word) for word in sys.argv[1:] or (25, 100))
 rng = random.Random(1)
@@ -43,31 +42,22 @@ def bay_places(bay):
     return [f"set {name}{bay} {notch}" for name, notch in places.items()]
 
 
-def run(*arguments):
-    started = time.monotonic()
-    command = [os.environ["PROGRAM"], *arguments, "large.theater"]
-    output = subprocess.run(command, check=True, stdout=subprocess.PIPE, text=True).stdout
-    print(f"{arguments[0]}: {time.monotonic() - started:.2f} s")
-    return output
-
-
-def write_script(scene_count, limit_every):
+def script(scene_count, limit_every):
     lines = ["opening 64 32"] + [line for bay in range(BAYS) for line in bay_pieces(bay)]
     for scene in range(scene_count):
         lines += [f"scene {scene}"] + [line for bay in range(BAYS) for line in bay_places(bay)]
         if scene % limit_every == limit_every - 1:
             lines.append("within 10")
-    with open("large.theater", "w") as script:
-        script.write("\n".join(lines))
+    return lines
 
 
 # Every change can be made in full view, but each tenth is given too little time.
-write_script(SCENES, 10)
-sheet = run("plan")
+lines = script(SCENES, 10)
+sheet = program.run(lines, "plan").text
 assert sheet.count("SCENE") == SCENES
 assert sheet.count("curtain change") == sheet.count("which is too long") == SCENES // 10
-assert run("show").count("C  idle") == SCENES
+assert program.run(lines, "show").text.count("C  idle") == SCENES
 
-write_script(2, 10)
-ticks = int(run("plan").splitlines()[-1].split()[0].replace(",", ""))
-assert run("play", "--tick", "0s").count("tick ") == ticks
+lines = script(2, 10)
+ticks = int(program.run(lines, "plan").text.splitlines()[-1].split()[0].replace(",", ""))
+assert program.run(lines, "play", "--tick", "0s").text.count("tick ") == ticks

@@ -1,13 +1,11 @@
 #!/usr/bin/env python3
-"""Plans and plays a long show for a full stage with $PROGRAM, and prints how long each run takes.
+"""Plans and plays a long show for a full stage with $PROGRAM, and prints the time that each run takes.
 
 The checksums are of shows whose changes are those of the plain planner, in src/plain.
 """
-import os
 import random
-import subprocess
-import time
-import zlib
+
+import program
 
 GROOVES = 6
 
@@ -64,29 +62,22 @@ def scene(rng, scale):
     return [f"within {235 * scale + 20}"] + [f"set {name} {notch}" for name, notch in places.items()]
 
 
-def write_script(path, scene_count, scale):
+def script(scene_count, scale):
     rng = random.Random(1)
     lines = stage(scale)
     for number in range(scene_count):
         lines += [f"scene {number}"] + scene(rng, scale)
-    with open(path, "w") as script:
-        script.write("\n".join(lines) + "\n")
+    return lines
 
 
-def expect_output(command, checksum):
-    started, found = time.monotonic(), 0
-    with subprocess.Popen([os.environ["PROGRAM"], *command.split()], stdout=subprocess.PIPE) as program:
-        while chunk := program.stdout.read1(1 << 20):
-            found = zlib.crc32(chunk, found)
-    print(f"{command}: {time.monotonic() - started:.2f} s, checksum {found:#010x}")
-    assert program.returncode == 0 and found == checksum
+def expect_output(lines, command, checksum):
+    found = program.checksum(lines, *command.split())
+    assert found == checksum, f"{found:#010x}"
 
 
-write_script("long.theater", 1000, 1)
-write_script("wide.theater", 300, 4)
-write_script("short.theater", 60, 1)
-expect_output("plan long.theater", 0x5c4ca30f)
-expect_output("plan wide.theater", 0xd678c827)
-expect_output("show wide.theater --color off", 0x2541922c)
-expect_output("play short.theater --tick 0s --color off", 0xfafc3aad)
-expect_output("play short.theater --tick 0s --color on", 0xc14b2282)
+long, wide, short = script(1000, 1), script(300, 4), script(60, 1)
+expect_output(long, "plan", 0x5c4ca30f)
+expect_output(wide, "plan", 0xd678c827)
+expect_output(wide, "show --color off", 0x2541922c)
+expect_output(short, "play --tick 0s --color off", 0xfafc3aad)
+expect_output(short, "play --tick 0s --color on", 0xc14b2282)

@@ -1,28 +1,18 @@
 #!/usr/bin/env python3
 """Checks that $PROGRAM plans a full stage for four seats in seconds, and keeps its secrets from each."""
-import os
 import random
 import re
-import resource
-import subprocess
+
+import program
 
 SEATS = {"left": "-40 10", "right": "40 10", "balcony": "0 30", "pit": "25 -10"}
 SECRETS = "ABCDEF"
 rng = random.Random(1)
 
 
-def run(lines, *arguments):
-    with open("seats.theater", "w") as script:
-        script.write("\n".join([f"seat {name} {place}" for name, place in SEATS.items()] + lines))
-
-    # This counts the processor's time, so a busy machine makes little difference.
-    before = resource.getrusage(resource.RUSAGE_CHILDREN).ru_utime
-    command = [os.environ["PROGRAM"], *arguments, "seats.theater"]
-    output = subprocess.run(command, check=True, stdout=subprocess.PIPE, text=True).stdout
-    seconds = resource.getrusage(resource.RUSAGE_CHILDREN).ru_utime - before
-    print(f"{' '.join(arguments)}: {seconds:.2f} s")
-    assert seconds < 10
-    return output
+def output(seats, lines, *arguments):
+    seated = [f"seat {name} {place}" for name, place in seats.items()] + lines
+    return program.run(seated, *arguments, most_seconds=10).text
 
 
 # There are 43 flats and a turntable, and behind them 6 secret pieces that are drawn in their names.
@@ -42,11 +32,12 @@ for scene in range(60):
     lines += [f"set {name} {rng.choice([0, rng.randint(0, tracks[name])])}" for name in rng.sample(list(tracks), 8)]
     lines += [f"set {name} {rng.randint(0, 8)}" for name in rng.sample(SECRETS, 2)]
 
-sheet = run(lines, "plan")
+sheet = output(SEATS, lines, "plan")
 assert sheet.count("SCENE") == 60 and sheet.endswith(" 0 curtains\n")
 
 for options in [[]] + [["--seat", name] for name in SEATS]:
-    frames = re.findall(r"^\+-+\+\n(.*?)\+-+\+\n(.*?)\n\n", run(lines, "play", "--tick", "0s", *options), re.S | re.M)
+    played = output(SEATS, lines, "play", "--tick", "0s", *options)
+    frames = re.findall(r"^\+-+\+\n(.*?)\+-+\+\n(.*?)\n\n", played, re.S | re.M)
     moving = [(name, picture) for picture, captions in frames for name in re.findall(r"(\w) \w+ .*unseen", captions)]
     assert len(moving) > 300 and not any(name in picture for name, picture in moving)
     assert any(name in picture for picture, _ in frames for name in SECRETS)
@@ -56,12 +47,11 @@ lines = ["opening 64 32", "piece wall", "at 0 0 1", "slide 9", "layer 1000000", 
 lines += ["piece ghost", "at 5 -3 2", "fly 8", "secret", "layer 1000000", "|GG"]
 lines += ["piece moon", "at -399990 -99990 1000000", "fly 1000000", "secret", "|O"]
 lines += ["scene one", "scene two", "set ghost 8", "set moon 1000000"]
-assert "nothing can hide ghost\n" in run(lines, "plan")
-assert "GGG" in run(lines, "show", "--seat", "right")
+assert "nothing can hide ghost\n" in output(SEATS, lines, "plan")
+assert "GGG" in output(SEATS, lines, "show", "--seat", "right")
 
 # A level seat has a sightline to every depth of a thick piece that can slide as far.
-SEATS = {"side": "100 0"}
 lines = ["opening 8 2", "piece wall", "at 0 1 1", "layer 1000000", "|###"]
 lines += ["piece ghost", "at 5 0 1", "slide -1000000", "secret", "layer 1000000", "|G"]
 lines += ["scene one", "scene two", "set ghost 1000000"]
-assert "nothing can hide ghost\n" in run(lines, "plan")
+assert "nothing can hide ghost\n" in output({"side": "100 0"}, lines, "plan")

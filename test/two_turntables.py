@@ -1,9 +1,8 @@
 #!/usr/bin/env python3
 """Checks that $PROGRAM plans for two finely notched turntables that can touch in a few seconds."""
-import os
 import random
-import resource
-import subprocess
+
+import program
 
 TREE = ["|" + ("#" * (row // 2 * 2 + 2)).center(60) for row in range(60)]
 CHECKERBOARD = ["|" + ("# " if row % 2 else " #") * 30 for row in range(60)]
@@ -12,17 +11,7 @@ CHECKERBOARD = ["|" + ("# " if row % 2 else " #") * 30 for row in range(60)]
 def plan(first, second, scenes):
     lines = ["opening 160 80", "piece a", "at 20 0 40", "turn 3600", *first]
     lines += ["piece b", "at 60 0 40", "turn 3600", *second, *scenes]
-
-    # This counts the processor's time, so a busy machine makes little difference.
-    before = resource.getrusage(resource.RUSAGE_CHILDREN).ru_utime
-    command = [os.environ["PROGRAM"], "plan", "/dev/stdin"]
-    sheet = subprocess.run(
-        command, input="\n".join(lines), check=True, stdout=subprocess.PIPE, text=True, timeout=40
-    ).stdout
-    seconds = resource.getrusage(resource.RUSAGE_CHILDREN).ru_utime - before
-    print(f"{seconds:.2f} s")
-    assert seconds < 15
-    return sheet
+    return program.run(lines, "plan", most_seconds=15, timeout=40).text
 
 
 STILL = " 0-19  SCENE 1: One\n\n20 ticks, 0 curtains\n"
