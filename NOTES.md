@@ -23,12 +23,12 @@
 ### Space and hiding
 - A piece that's between two notches takes up all the space that it sweeps, and is drawn at the notch that it last reached.
 - A cover may move before a secret piece gets behind it, or once that has passed. The curtain hides it only when it's fully closed. A secret piece may be seen while it stands still.
-- A turntable takes up every cell that it's partly over, and if it's secret, all of those have to be hidden. While it turns it's given a margin of an eighth of a cell, so it can't turn while it's flush against another piece. It has to stay at depth 1 or more all the way round.
+- A turntable takes up every cell that it's partly over, and if it's secret, all of those have to be hidden. It isn't drawn in one that only its glass is over. While it turns it's given a margin of an eighth of a cell, so it can't turn while it's flush against another piece. It has to stay at depth 1 or more all the way round.
 - A turntable's real shape is the cells of its pictures that aren't glass, each a solid cube, turned about the axle. Only the parts that are nearer than a cell's front count toward hiding it. Its cubes may cover a cell between them, but two pieces never add up their parts of one. A gap under a thousandth of a cell may be ignored, and one of up to two millionths is.
 
 ### The command and its limits
 - A seat's name may be any word, even a piece's name or `front`. A `--seat` that the script doesn't have is refused before the show is planned.
 - `play` refuses a terminal that's too small for the picture. Into a pipe, or on a terminal of any size with `TERM=dumb`, it prints one frame after another.
 - A number in a script is at most a million either way, so that sums can't overflow. Nothing else is limited.
-- Memory grows with the pictures, with the opening when it's drawn, with a turntable's notches (by half as much again for the front and for each seat, if another piece is secret), with the space that a secret piece or its cover sweeps, and with `--effort` for each core. If it runs out, the exit code is 102.
+- Memory grows with the pictures, with the opening when it's drawn, with a turntable's notches (by half as much again for the front and for each seat, if another piece is secret), with the space that a secret piece or its cover sweeps, and with `--effort` for each core.
 - Two turntables that can touch take time and memory for each pair of their notches, which is a few seconds once both have thousands. From a seat that's high or low, a piece takes time for each pair of its depths that can come into view, which is seconds if it's both 100,000 thick and flies as far.

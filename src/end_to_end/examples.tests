@@ -2,9 +2,24 @@
 import server/scenarios { run_command }
 import ./helpers { with_script }
 
+const readme: [u8] = embed "../../README.md"
+const ghost: [u8] = embed "../../examples/ghost.theater"
 const lighthouse: [u8] = embed "../../examples/lighthouse.theater"
-
 const hall: [u8] = embed "../../examples/haunted_hall.theater"
+
+fn as_code_block(text: Str) -> Text {
+  text.lines().map(line => if line.is_empty() { "\n" } else { "    {line}\n" }).join("")
+}
+
+test "README.md shows its first script as it is, and the cue sheet that it gets" with scenarios {
+  with_script(ghost.utf8_lossy(), () => {
+    planned = run_command("plan in")
+    expect planned.exit_code == 0
+    for shown in [ghost.utf8_lossy(), planned.stdout] {
+      expect readme.contains("\n\n{as_code_block(shown)}\n")
+    }
+  })
+}
 
 test "the example hides its serpent in a cloud, and needs the curtain only for its moon"
     with scenarios {
