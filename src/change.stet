@@ -3,7 +3,8 @@
 // A change gets these searches, in this order, until one of them has found what it needs.
 // `in_full_view` makes the first two, and `behind_curtain` the rest.
 // 1. The first round.
-// 2. The second round, if the first gave up, or was too slow with a secret piece in play.
+// 2. The second round, if the first gave up, or was too slow with a secret piece in play. It's left
+//    out if a single piece needs longer than the scene's limit.
 // 3. With the curtain closed, the first round's first search. If that gives up and an open order
 //    was only too slow, that order is used.
 // 4. With the curtain closed, the second round.

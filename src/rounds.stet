@@ -116,8 +116,8 @@ pub fn Planner.try_round(edit self, start: Stage, scene: Scene, round: Round) ->
   :refused(objection else panic("the first variation is accepted or objected to"), slow_order)
 }
 
-// The searches that are made when any order will do, however slow. With the curtain closed, only
-// the first round's search is affected by which pieces are marked secret.
+// The searches that are made when any order will do, however slow. In change.stet's list, they're
+// steps 1 and 2, step 3 and step 4. The last goes the same way whichever pieces are marked secret.
 pub table Series | is_hidden: Bool | rounds: [Round] | variation_count: Int
     | depends_on_marks: Bool {
   in_view      | false | [:first, :second] | variations | true
